@@ -1,0 +1,56 @@
+// Whole-number sRGB colors, and how a translucent one is laid over another.
+
+// A color or a pixel, as 0xRRGGBBAA. The channels aren't multiplied by the alpha.
+pub type Rgba = u32
+
+pub const black: Rgba = 0x000000ff
+pub const white: Rgba = 0xffffffff
+pub const clear: Rgba = 0
+
+pub inline fn red(color: Rgba) -> u8 { u8(color >> 24) }
+pub inline fn green(color: Rgba) -> u8 { u8((color >> 16) & 0xff) }
+pub inline fn blue(color: Rgba) -> u8 { u8((color >> 8) & 0xff) }
+pub inline fn alpha(color: Rgba) -> u8 { u8(color & 0xff) }
+
+pub inline fn rgba(r: u8, g: u8, b: u8, a: u8) -> Rgba {
+  (u32(r) << 24) | (u32(g) << 16) | (u32(b) << 8) | u32(a)
+}
+
+pub inline fn with_alpha(color: Rgba, opacity: u8) -> Rgba { (color & 0xffffff00) | u32(opacity) }
+
+// The whole number that's nearest to the weighted mean. There are no ties, since 255 is odd.
+spec fn nearest_mix(under: Int, over: Int, opacity: Int) -> Int {
+  (under * (255 - opacity) + over * opacity + 127) / 255
+}
+
+// Lays `over` on an opaque pixel. The channels are mixed as they're stored, as browsers mix them.
+pub inline fn blend(under: Rgba, over: Rgba) -> Rgba {
+  claim red(result) == nearest_mix(red(under), red(over), alpha(over))
+  claim green(result) == nearest_mix(green(under), green(over), alpha(over))
+  claim blue(result) == nearest_mix(blue(under), blue(over), alpha(over))
+  claim alpha(result) == 255
+
+  opacity = alpha(over)
+  rgba(
+    mix(red(under), red(over), opacity),
+    mix(green(under), green(over), opacity),
+    mix(blue(under), blue(over), opacity),
+    255,
+  )
+}
+
+// Everything here fits in 16 bits, and the division by 255 is two shifts.
+inline fn mix(under: u8, over: u8, opacity: u8) -> u8 {
+  claim result == nearest_mix(under, over, opacity)
+
+  sum = u32(under) * u32(255 - opacity) + u32(over) * u32(opacity) + 128
+  u8((sum + (sum >> 8)) >> 8)
+}
+
+// Lays each pixel of `layer` over the one at the same place in `pixels`.
+pub simd fn blend_row(edit pixels: [Rgba], layer: [Rgba]) {
+  require layer.size == pixels.size
+  claim every i in 0..pixels.size { pixels[i] == blend((old pixels)[i], layer[i]) }
+
+  for i in 0..pixels.size { pixels[i] = blend(pixels[i], layer[i]) }
+}
