@@ -46,6 +46,7 @@ pub spec fn is_reading(reading: Reading, sample: Sample, overlay: Rgba, size: In
 pub fn measure_all(samples: [Sample], overlay: Rgba) -> List<Reading> {
   claim result.size == samples.size
   claim every i, sample in samples { is_reading(result[i], sample, overlay, sample.pixels.size) }
+  claim every i, sample in samples { (result[i].failing == 0) == passes(sample, overlay) }
 
   parallel.map(samples, sample => measure(sample, overlay))
 }
@@ -54,6 +55,7 @@ const lanes = 16
 
 pub simd fn measure(sample: Sample, overlay: Rgba) -> Reading {
   claim is_reading(result, sample, overlay, sample.pixels.size)
+  claim (result.failing == 0) == passes(sample, overlay)
 
   simd.enable_gathers()
   pixels = sample.pixels[..]
