@@ -1,0 +1,43 @@
+import ./helpers { checksum }
+
+const samples = embed "../samples/png/"
+
+test "every kind of PNG is decoded as libpng decodes it" {
+  (name, file) = samples[each(0..samples.size)]
+  expect name.split('.').get(1) == checksum(decode(file))[..]
+}
+
+test "a file that's cut short anywhere is refused" {
+  (_, file) = samples[0]
+  for end in 0..file.size { expect decode(file[..end]) fails Unreadable { .. } }
+}
+
+test "a changed byte is refused" (at: u16, change: u8) {
+  var file = copy samples[0].1
+  file[Int(at) % file.size] ^= max(change, 1)
+  expect decode(file) fails Unreadable { .. }
+}
+
+// Gives a sample another header, with the right checksum.
+fn with_header(sample: [u8], change: fn(edit [u8])) -> List<u8> {
+  var file = copy sample
+  change(edit file[16..29])
+  sum = crc.crc32(0, file[12..29])
+  file.store_be32(29, sum)
+  file
+}
+
+test "a header that promises more than the file holds is refused" {
+  file = with_header(samples[each(0..samples.size)].1, (edit header) => {
+    header.store_be32(0, 0x7fff_ffff)
+    header.store_be32(4, each(1, 0x7fff_ffff))
+  })
+
+  expect decode(file) fails Unreadable { .. }
+}
+
+test "no header makes the decoder panic" (sample: u8, at: u8, byte: u8) {
+  file =
+    with_header(samples[Int(sample) % samples.size].1, (edit header) => { header[at % 13] = byte })
+  _ = decode(file) catch _ { return }
+}
