@@ -1,0 +1,133 @@
+// CSS's linear gradients, with stops in percent.
+import colors
+import ./color { Rgba }
+
+// `toward` is a side or a corner, as steps of -1, 0 or 1 to the right and down.
+type Direction = degrees(F64) | toward(right: Int, down: Int)
+
+// `at` runs from 0 at the start of the gradient's line to 1 at its end.
+data Stop { color: Rgba, at: F64 }
+
+pub type Gradient { direction: Direction, stops: List<Stop> } where stops.size >= 2
+
+// Parses what's between the parentheses of `linear-gradient(…)`.
+pub fn parse(arguments: Str) -> Gradient? {
+  parts = split_outside_parentheses(arguments, ',')
+  direction = parse_direction(parts[0].trim())
+  var shades = List<Rgba>(), places = List<F64?>()
+  for part in parts[Int(direction is not none)..] {
+    words = split_outside_parentheses(part.trim(), ' ').filter(word => not word.is_empty())
+    if not 1 <= words.size <= 3 { return none }
+    shade = (try colors.parse(words[0])).rgba
+    if words.size == 1 { places.push(none) }
+    for word in words[1..] { places.push((try number_before(word, "%")) / 100.0) }
+    shades.grow_to(places.size, shade)
+  }
+
+  if shades.size < 2 { return none }
+  Gradient { direction: direction else :toward(0, 1), stops: placed(shades, places) }
+}
+
+fn split_outside_parentheses(text: Str, separator: u8) -> List<Str> {
+  var parts = List<Str>(), start = 0, depth = 0
+  for at, byte in text.bytes {
+    depth += Int(byte == '(') - Int(byte == ')')
+    if byte == separator and depth == 0 {
+      parts.push(text[start..at])
+      start = at + 1
+    }
+  }
+
+  parts.push(text[start..])
+  parts
+}
+
+// Like a browser, this holds a number in 32 bits, so that no sum of them can overflow an F64.
+fn number_before(text: Str, unit: Str) -> F64? {
+  number = try (try text.strip_suffix(unit)).to_float()
+  if number.abs() <= F64(F32.max_value()) { number } else { none }
+}
+
+fn parse_direction(text: Str) -> Direction? {
+  if number_before(text, "deg") is some(angle) { return :degrees(angle) }
+
+  var right = 0, down = 0
+  for word in (try text.strip_prefix("to ")).words() {
+    match word {
+      "left" if right == 0 => right = -1
+      "right" if right == 0 => right = 1
+      "top" if down == 0 => down = -1
+      "bottom" if down == 0 => down = 1
+      else => return none
+    }
+  }
+
+  :toward(right, down)
+}
+
+// As in CSS, no stop comes before an earlier one, and those with no place are spread evenly.
+fn placed(shades: [Rgba], places: [F64?]) -> List<Stop> {
+  var stops: List<Stop> = [Stop { color: shades[0], at: places[0] else 0.0 }]
+  for i in 1..shades.size {
+    if places[i] is none and i < shades.size - 1 { continue }
+    (known, start) = (stops.size - 1, stops[stops.size - 1].at)
+    end = max(places[i] else 1.0, start)
+    for between in known + 1..i {
+      stops.push(Stop {
+        color: shades[between],
+        at: start + (end - start) * F64(between - known) / F64(i - known),
+      })
+    }
+
+    stops.push(Stop { color: shades[i], at: end })
+  }
+
+  stops
+}
+
+pub fn Gradient.is_opaque(self) -> Bool { @stops.all(stop => color.alpha(stop.color) == 255) }
+
+// Writes the pixels from (x, y) rightward, when the gradient fills a box of this width and height.
+pub fn Gradient.fill(self, width: Int, height: Int, x: Int, y: Int, edit out: [Rgba]) {
+  (w, h) = (F64(width), F64(height))
+  (right, down) = match @direction {
+    :degrees(angle) => ((angle % 360.0).to_radians().sin(), -(angle % 360.0).to_radians().cos())
+    // This is square to the diagonal between the two other corners.
+    :toward(across, along) => (F64(across) * h, F64(along) * w)
+  }
+
+  length = (w * right).abs() + (h * down).abs()
+  from_row = (F64(y) + 0.5 - h / 2.0) * down
+  if right == 0.0 { return out.fill(@color_at(from_row / length + 0.5)) }
+  for i in 0..out.size {
+    out[i] = @color_at(((F64(x + i) + 0.5 - w / 2.0) * right + from_row) / length + 0.5)
+  }
+}
+
+fn Gradient.color_at(self, at: F64) -> Rgba {
+  next = @stops.find_where(stop => stop.at > at) else return @stops[@stops.size - 1].color
+  if next == 0 { return @stops[0].color }
+  (before, after) = (@stops[next - 1], @stops[next])
+  between(before.color, after.color, (at - before.at) / (after.at - before.at))
+}
+
+// Each color counts in proportion to its alpha, so fading to `transparent` doesn't pass through
+// gray.
+fn between(start: Rgba, end: Rgba, progress: F64) -> Rgba {
+  end_weight = F64(color.alpha(end)) * progress
+  opacity = F64(color.alpha(start)) * (1.0 - progress) + end_weight
+  if opacity == 0.0 { return color.clear }
+  share = end_weight / opacity
+  color.rgba(
+    mix(color.red(start), color.red(end), share),
+    mix(color.green(start), color.green(end), share),
+    mix(color.blue(start), color.blue(end), share),
+    nearest_level(opacity),
+  )
+}
+
+inline fn mix(start: u8, end: u8, share: F64) -> u8 {
+  nearest_level(F64(start) + (F64(end) - F64(start)) * share)
+}
+
+inline fn nearest_level(level: F64) -> u8 { u8((level + 0.5).to_int_clamped(0, 255)) }
