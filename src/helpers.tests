@@ -1,5 +1,7 @@
 import crc
 import ./picture { Picture }
+import ./png
+import ./zlib
 
 // The CRC-32 of a picture's RGBA bytes, as it's written in the names of the files in samples/.
 pub fn checksum(picture: Picture) -> Text {
@@ -20,4 +22,24 @@ pub fn sketch(rows: [Str]) -> Picture {
   }))
 
   Picture { width: rows[0].size, height: rows.size, pixels }
+}
+
+// Writes a picture as a PNG in the simplest way, with no filters and no compression.
+pub fn plain_png(picture: Picture) -> List<u8> {
+  var rows = List<u8>()
+  for y in 0..picture.height {
+    rows.push(0)
+    for pixel in picture.row(y) { rows.put_be32(pixel) }
+  }
+
+  size = u16(rows.size)
+  stream =
+    concat([[0x78, 1, 1], size.le_bytes(), (~size).le_bytes(), rows, zlib.adler32(rows).be_bytes()])
+  header = concat([u32(picture.width).be_bytes(), u32(picture.height).be_bytes(), [8, 6, 0, 0, 0]])
+  concat([png.signature, chunk("IHDR", header), chunk("IDAT", stream), chunk("IEND", [])])
+}
+
+pub fn chunk(name: Str, body: [u8]) -> List<u8> {
+  named = concat([name, body])
+  concat([u32(body.size).be_bytes(), named, crc.crc32(0, named).be_bytes()])
 }

@@ -17,6 +17,18 @@ spec fn fixes(samples: [Sample], shade: Shade, opacity: Int) -> Bool {
     and every sample in samples { passes(sample, with_alpha(shade.tint, u8(opacity))) }
 }
 
+// A fix passes, every fainter one fails, and its readings are true. With no fix, no opacity passes.
+pub spec fn is_faintest(found: Fix?, samples: [Sample], shade: Shade) -> Bool {
+  fix = found else return every opacity in 0..256 { not fixes(samples, shade, opacity) }
+  fix.shade == shade
+    and fixes(samples, shade, fix.opacity)
+    and (every fainter in 0..fix.opacity { not fixes(samples, shade, fainter) })
+    and fix.readings.size == samples.size
+    and every i, sample in samples {
+      is_reading(fix.readings[i], sample, fix.color(), sample.pixels.size)
+    }
+}
+
 // Returns none if no opacity works. `hints` has a reading of each sample, under any overlay.
 //
 // A binary search would be wrong, since a stronger overlay can break a word that passed: darkening
@@ -25,21 +37,7 @@ spec fn fixes(samples: [Sample], shade: Shade, opacity: Int) -> Bool {
 // and all the pixels are only measured at an opacity that those few allow.
 pub fn faintest(samples: [Sample], shade: Shade, take hints: List<Reading>) -> Fix? {
   require hints.size == samples.size
-  claim if result is some(fix) {
-    fix.shade == shade
-      and fixes(samples, shade, fix.opacity)
-      and every fainter in 0..fix.opacity { not fixes(samples, shade, fainter) }
-  }
-
-  claim if result is none {
-    every opacity in 0..256 { not fixes(samples, shade, opacity) }
-  }
-
-  claim if result is some(fix) {
-    fix.readings.size == samples.size and every i, sample in samples {
-      is_reading(fix.readings[i], sample, fix.color(), sample.pixels.size)
-    }
-  }
+  claim is_faintest(result, samples, shade)
 
   var readings = hints, opacity = 0
   while opacity <= 255 {

@@ -1,0 +1,132 @@
+// Reads what a job names, and collects the pixels under each word on each background.
+import colors
+import cores
+import io
+import json
+import ./color { Rgba }
+import ./contrast { Ratio }
+import ./gradient
+import ./job { Job }
+import ./mask { Mask }
+import ./measure { Sample }
+import ./picture { Picture, Side }
+import ./png
+import ./scene { Paint, Scene }
+
+// A mistake in the audit's files, as a message for the auditor.
+pub data BadInput { message: Text }
+
+pub data Word { text: Text, mask: Mask, ink: Rgba, required: Ratio }
+
+// The backgrounds are only named here, since all of them together may not fit in memory.
+pub data Audit {
+  backgrounds: List<Text>,
+  size: (Side, Side)?,
+  layers: List<Paint>,
+  words: List<Word>,
+}
+
+pub fn load(folder: Path) -> Audit {
+  job = json.decode_strict<Job>(read(folder, "audit.json")) catch json.Error(e) {
+    fail bad("audit.json", "{e}")
+  }
+
+  words = load_each(job.words, word => Word {
+    text: word.text,
+    mask: load_mask(folder, word),
+    ink: word.color.rgba,
+    required: job.required(word),
+  })
+
+  layers = load_each(job.layers, layer => load_paint(folder, layer))
+  size: (Side, Side)? = if job.size is some((width, height)) { (width, height) } else { none }
+  Audit { backgrounds: job.backgrounds, size, layers, words }
+}
+
+// Has every word on the first background, then every word on the second, and so on.
+pub fn Audit.samples(self, folder: Path) -> List<Sample> {
+  groups = load_each(@backgrounds, background => {
+    scene = @load_scene(folder, background)
+    @words.map(word => Sample {
+      pixels: scene.under(word.mask),
+      ink: word.ink,
+      required: word.required,
+    })
+  })
+
+  var samples = List<Sample>()
+  for group in take groups { samples.append(group) }
+  samples
+}
+
+// Picks out one background's items, from a list that's in the order of the samples.
+pub fn Audit.on<T>(self, background: Size, items: [T]) -> [T] {
+  items[background * @words.size..(background + 1) * @words.size]
+}
+
+pub fn Audit.load_scene(self, folder: Path, background: Str) -> Scene {
+  scene = Scene.of(load_paint(folder, background), @layers, @size) catch scene.Problem(problem) {
+    fail bad(background, problem.message)
+  }
+
+  if @words.first_where(word => not word.mask.fits(scene.width, scene.height)) is some(word) {
+    fail bad(background, "\"{word.text}\" runs off its {scene.width} by {scene.height} pixels")
+  }
+
+  scene
+}
+
+type Outcome<R> = loaded(R) | refused(BadInput)
+
+// Loads the items on all cores. A failure doesn't cancel the others, so that the mistake that's
+// reported is the first in the list, and not whichever was found soonest.
+fn load_each<T, R: Copy + Owned>(
+  items: [T],
+  load_one: concurrent fn(T) -> R fails BadInput,
+) -> List<R> {
+  outcomes = cores.map(items, item => Outcome<R>.loaded(load_one(item) catch e {
+    return Outcome<R>.refused(e)
+  }))
+
+  var results = List<R>()
+  for outcome in take outcomes {
+    match take outcome {
+      :loaded(value) => results.push(value)
+      :refused(e) => fail e
+    }
+  }
+
+  results
+}
+
+fn load_mask(folder: Path, word: job.Word) -> Mask {
+  picture = png.decode(read(folder, word.mask)) catch picture.Unreadable(e) {
+    fail bad(word.mask, e.why)
+  }
+
+  Mask.of(picture, word.x, word.y) catch problem { fail bad(word.mask, problem.message) }
+}
+
+fn load_paint(folder: Path, text: Str) -> Paint {
+  if colors.parse(text) is some(solid) { return :solid(solid.rgba) }
+  if text.contains("-gradient(") and text.ends_with(")") {
+    if text.strip_prefix("linear-gradient(") is some(rest)
+        and gradient.parse(rest.trim_suffix(")")) is some(linear) {
+      return :gradient(linear)
+    }
+
+    fail bad(text, "expected a gradient like linear-gradient(to right, white, #0008 80%)")
+  }
+
+  :picture(decode(read(folder, text)) catch picture.Unreadable(e) { fail bad(text, e.why) })
+}
+
+fn decode(file: [u8]) -> Picture { png.decode(file) }
+
+fn read(folder: Path, name: Str) -> List<u8> {
+  path =
+    folder.inside(name.trim_prefix("./")) else fail bad(name, "it isn't inside the audit's folder")
+  io.read(path) catch e { fail BadInput { message: "{e.unquoted()}" } }
+}
+
+fn bad(name: Str, why: Str) -> BadInput { BadInput { message: "{name}: {why}" } }

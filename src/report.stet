@@ -1,0 +1,66 @@
+// Words the findings for the auditor.
+import printf
+import ./audit { Audit }
+import ./contrast { ratio_text }
+import ./findings { Findings }
+import ./measure { Reading }
+import ./overlay { Fix }
+
+pub fn report(audit: Audit, findings: Findings) -> Text {
+  var text = ""
+  for i, background in audit.backgrounds {
+    text.add(background_lines(background, audit.words, audit.on(i, findings.readings)))
+  }
+
+  if findings.is_readable { return text + "\nEvery word passes on every background.\n" }
+  text.add("\nFaintest dark overlay:  {overlay_text(findings.dark)}\n")
+  text.add("Faintest light overlay: {overlay_text(findings.light)}\n")
+  fix = findings.proposal()
+    else return text + "No one overlay fixes every word. Change a text color, or move a word.\n"
+
+  text
+    + "Proposed: put {hex(fix)} under the text. Measured again, every word passes (lowest {lowest(fix.readings)}).\n"
+}
+
+fn background_lines(background: Str, words: [audit.Word], readings: [Reading]) -> Text {
+  name = printf.replace_control_chars(background)
+  failures = readings.count(reading => reading.failing > 0)
+  if failures == 0 {
+    return "{name}: every word passes (lowest {lowest(readings)})\n"
+  }
+
+  var text = "{name}: {failures} of {words.size.with_noun("word", "words")} {if failures == 1 { "fails" } else { "fail" }}\n"
+  for i, word in words {
+    reading = readings[i]
+    if reading.failing == 0 { continue }
+    (x, y) = word.mask.position(reading.worst_at)
+    text.add(
+      "  \"{printf.replace_control_chars(word.text)}\" is under {ratio_text(word.required)}:1"
+    )
+    text.add(
+      " at {reading.failing.with_commas()} of {word.mask.coverage.size.with_commas()} pixels,"
+    )
+    text.add(" down to {ratio_text(reading.worst)}:1 at ({x}, {y})\n")
+  }
+
+  text
+}
+
+fn lowest(readings: [Reading]) -> Text {
+  worst = readings.map(reading => reading.worst).min() else panic("an audit has words")
+  "{ratio_text(worst)}:1"
+}
+
+fn overlay_text(found: Fix?) -> Text {
+  fix = found else return "none works"
+  "{hex(fix)}, opacity {fix.opacity}/255 ({percent(fix.opacity)})"
+}
+
+fn hex(fix: Fix) -> Text { "#{Int(fix.color()).hex(8)}" }
+
+// Rounds up, so that whoever types it in gets the same opacity, whether their tool rounds or
+// truncates.
+fn percent(opacity: u8) -> Text {
+  tenths = (Int(opacity) * 1000).ceil_div(255)
+  "{tenths / 10}.{tenths % 10}%"
+}
