@@ -24,6 +24,7 @@ pub data Audit {
   size: (Side, Side)?,
   layers: List<Paint>,
   words: List<Word>,
+  named: List<Text>,  // everything in the job that may be a file
 }
 
 pub fn load(folder: Path) -> Audit {
@@ -40,7 +41,13 @@ pub fn load(folder: Path) -> Audit {
 
   layers = load_each(job.layers, layer => load_paint(folder, layer))
   size: (Side, Side)? = if job.size is some((width, height)) { (width, height) } else { none }
-  Audit { backgrounds: job.backgrounds, size, layers, words }
+  Audit {
+    backgrounds: job.backgrounds,
+    size,
+    layers,
+    words,
+    named: job.backgrounds + job.layers + job.words.map(word => word.mask),
+  }
 }
 
 // Has every word on the first background, then every word on the second, and so on.
@@ -109,7 +116,7 @@ fn load_mask(folder: Path, word: job.Word) -> Mask {
 
 fn load_paint(folder: Path, text: Str) -> Paint {
   if colors.parse(text) is some(solid) { return :solid(solid.rgba) }
-  if text.contains("-gradient(") and text.ends_with(")") {
+  if is_gradient(text) {
     if text.strip_prefix("linear-gradient(") is some(rest)
         and gradient.parse(rest.trim_suffix(")")) is some(linear) {
       return :gradient(linear)
@@ -122,6 +129,21 @@ fn load_paint(folder: Path, text: Str) -> Paint {
 }
 
 fn decode(file: [u8]) -> Picture { png.decode(file) }
+
+fn locate(folder: Path, name: Str) -> Path? { folder.inside(name.trim_prefix("./")) }
+
+// Fails if writing to `path` would replace one of the audit's own pictures.
+pub fn Audit.check_not_input(self, folder: Path, path: Path) {
+  if not io.exists(path) { return }
+  for name in @named {
+    if colors.parse(name) is not none or is_gradient(name) { continue }
+    if io.is_same_file(locate(folder, name) else continue, path) {
+      fail bad(name, "--out would overwrite it")
+    }
+  }
+}
+
+fn is_gradient(text: Str) -> Bool { text.contains("-gradient(") and text.ends_with(")") }
 
 fn read(folder: Path, name: Str) -> List<u8> {
   path =

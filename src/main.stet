@@ -2,6 +2,7 @@ import cli
 import io
 import system
 import ./audit
+import ./evidence
 import ./findings { Findings }
 import ./report { report }
 
@@ -10,21 +11,23 @@ import ./report { report }
 // lost.
 data Options {
   folder: cli.File,  // holds audit.json and the pictures that it names
+  out: cli.File?,    // save marked and fixed pictures in this folder
 }
 
-Options is cli.Cli { folder as "FOLDER" }
+Options is cli.Cli { folder as "FOLDER", out as "-o --out DIR" }
 
 // Returns whether every word passes.
-fn run(folder: Path) -> Bool {
+fn run(folder: Path, out: Path?) -> Bool {
   loaded = audit.load(folder)
   findings = Findings.of(loaded.samples(folder))
-  io.write_stdout(report(loaded, findings))
+  saved = if out is some(dir) { evidence.save(loaded, findings, folder, dir) } else { [] }
+  io.write_stdout(report(loaded, findings, saved))
   findings.is_readable
 }
 
 fn main() -> u8 {
   options = cli.read<Options>("legible") catch e { return cli.report(e) }
-  is_readable = run(options.folder.path()) catch failure {
+  is_readable = run(options.folder.path(), options.out?.path()) catch failure {
     return match failure {
       audit.BadInput(e) => io.report(2, "legible: {system.unquoted_line(e.message)}")
       io.Error(e) => io.report(3, "legible: output was lost: {e}")

@@ -1,5 +1,6 @@
 // These tests run the real main on a simulated machine.
-import server/scenarios { CommandResult, run_command, write_file }
+import server/scenarios { CommandResult, read_file_bytes, run_command, write_file }
+import ./png
 import ./helpers { plain_png, sketch }
 
 const job = """
@@ -76,5 +77,38 @@ test "what can't be measured is an error" with scenarios {
     result = run_command("a")
     expect result.exit_code == 2 and result.stdout == ""
     expect result.stderr.contains(mistake.message)
+  })
+}
+
+test "--out marks the backgrounds that fail, and shows the fix on all of them" with scenarios {
+  with_audit(job, () => {
+    result = run_command("a --out o")
+    expect result.exit_code == 1
+    expect result.stdout.ends_with(
+      "\n\nSaved 1-photo-marked.png\nSaved 1-photo-fixed.png\nSaved 2-111-fixed.png\n"
+    )
+    fixed = png.decode(read_file_bytes("o/1-photo-fixed.png") else panic("it was saved"))
+    expect fixed.row(0) == [0xffffffff, 0xffffffff, 0x767676ff, 0x767676ff]
+    expect run_command("a --out o") == result
+  })
+}
+
+test "--out never overwrites an input" with scenarios {
+  with_audit(job.replace("word.png", "1-photo-fixed.png"), () => {
+    mask = plain_png(sketch(["##"]))
+    write_file("a/1-photo-fixed.png", mask)
+    expect run_command("a --out a") == CommandResult {
+      exit_code: 2,
+      stderr: "legible: 1-photo-fixed.png: --out would overwrite it\n",
+    }
+
+    expect read_file_bytes("a/1-photo-fixed.png") == mask
+  })
+}
+
+test "pictures that can't be saved are lost output" with scenarios {
+  with_audit(job, () => {
+    write_file("o", "a file")
+    expect run_command("a --out o").exit_code == 3
   })
 }

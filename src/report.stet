@@ -6,14 +6,22 @@ import ./findings { Findings }
 import ./measure { Reading }
 import ./overlay { Fix }
 
-pub fn report(audit: Audit, findings: Findings) -> Text {
+// `saved` has the names of the pictures that were written.
+pub fn report(audit: Audit, findings: Findings, saved: [Text]) -> Text {
   var text = ""
   for i, background in audit.backgrounds {
     text.add(background_lines(background, audit.words, audit.on(i, findings.readings)))
   }
 
-  if findings.is_readable { return text + "\nEvery word passes on every background.\n" }
-  text.add("\nFaintest dark overlay:  {overlay_text(findings.dark)}\n")
+  text.add("\n{verdict(findings)}")
+  if not saved.is_empty() { text.add("\n") }
+  for name in saved { text.add("Saved {name}\n") }
+  text
+}
+
+fn verdict(findings: Findings) -> Text {
+  if findings.is_readable { return "Every word passes on every background.\n" }
+  var text = "Faintest dark overlay:  {overlay_text(findings.dark)}\n"
   text.add("Faintest light overlay: {overlay_text(findings.light)}\n")
   fix = findings.proposal()
     else return text + "No one overlay fixes every word. Change a text color, or move a word.\n"

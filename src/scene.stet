@@ -61,6 +61,25 @@ pub fn Scene.under(self, mask: Mask) -> List<Rgba> {
   pixels
 }
 
+// Every pixel, with one more layer on top.
+pub fn Scene.draw(self, overlay: Rgba) -> Picture {
+  var pixels = List.filled(@width * @height, color.clear)
+  pixels.parallel_chunks(@width, (start, edit row) => {
+    y = start / @width
+    var layer_pixels = List.filled(row.size, color.clear)
+    @fill(@background, 0, y, edit row)
+    for layer in @layers {
+      @fill(layer, 0, y, edit layer_pixels)
+      color.blend_row(edit row, layer_pixels)
+    }
+
+    layer_pixels.fill(overlay)
+    color.blend_row(edit row, layer_pixels)
+  })
+
+  Picture { width: @width, height: @height, pixels }
+}
+
 fn Scene.gather(self, paint: Paint, mask: Mask, edit out: [Rgba]) {
   var at = 0
   for run in mask.runs {
