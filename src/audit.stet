@@ -7,6 +7,7 @@ import ./color { Rgba }
 import ./contrast { Ratio }
 import ./gradient
 import ./job { Job }
+import ./jpeg
 import ./mask { Mask }
 import ./measure { Sample }
 import ./picture { Picture, Side }
@@ -106,6 +107,7 @@ fn load_each<T, R: Copy + Owned>(
   results
 }
 
+// A mask can't be a JPEG, whose noise would count as letters.
 fn load_mask(folder: Path, word: job.Word) -> Mask {
   picture = png.decode(read(folder, word.mask)) catch picture.Unreadable(e) {
     fail bad(word.mask, e.why)
@@ -128,7 +130,11 @@ fn load_paint(folder: Path, text: Str) -> Paint {
   :picture(decode(read(folder, text)) catch picture.Unreadable(e) { fail bad(text, e.why) })
 }
 
-fn decode(file: [u8]) -> Picture { png.decode(file) }
+fn decode(file: [u8]) -> Picture {
+  if file.starts_with(jpeg.signature) { return jpeg.decode(file) }
+  if file.starts_with(png.signature) { return png.decode(file) }
+  fail picture.Unreadable { why: "it isn't a PNG or a JPEG" }
+}
 
 fn locate(folder: Path, name: Str) -> Path? { folder.inside(name.trim_prefix("./")) }
 

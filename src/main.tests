@@ -59,6 +59,7 @@ test "words that need opposite overlays get none" with scenarios {
 table Mistake    | right: Str            | wrong: Str                   | message: Str {
   missing_file   | "photo.png"           | "gone.png"                   | "a/gone.png: no such file or folder"
   outside        | "photo.png"           | "../x.png"                   | "../x.png: it isn't inside the audit's folder"
+  not_a_picture  | "photo.png"           | "audit.json"                 | "audit.json: it isn't a PNG or a JPEG"
   not_a_mask     | "word.png"            | "audit.json"                 | "audit.json: it isn't a PNG"
   empty_mask     | "word.png"            | "blank.png"                  | "blank.png: it has no letter pixels"
   off_the_edge   | `"x": 2`              | `"x": 3`                     | `photo.png: "small" runs off its 4 by 2 pixels`

@@ -1,0 +1,33 @@
+import ./helpers { checksum }
+
+const samples = embed "../samples/jpeg/"
+
+fn sample(prefix: Str) -> List<u8> {
+  copy (samples.first_where(((name, _)) => name.starts_with(prefix)) else panic("it's there")).1
+}
+
+test "every kind of JPEG is decoded exactly as libjpeg decodes it" {
+  (name, file) = samples[each(0..samples.size)]
+  expect name.split('.').get(1) == checksum(decode(file))[..]
+}
+
+test "a file that's cut short anywhere is refused, even if it's given an end marker" {
+  file = sample(each("420-separate", "420-restarts"))
+  for end in 0..file.size - 2 {
+    expect decode(file[..end]) fails Unreadable { .. }
+    expect decode(concat([file[..end], [0xff, 0xd9]])) fails Unreadable { .. }
+  }
+}
+
+test "a frame that promises more than the file holds is refused" {
+  var file = sample("420.")
+  frame = file.find_bytes([0xff, 0xc0]) else panic("it has a frame")
+  file[frame + 5..frame + 9].fill(0xff)
+  expect decode(file) fails damaged("it's too short for its size")
+}
+
+test "no damage makes the decoder panic" (which: u8, changes: [(u16, u8); 3]) {
+  var file = copy samples[Int(which) % samples.size].1
+  for (at, byte) in changes { file[Int(at) % file.size] = byte }
+  _ = decode(file) catch _ { return }
+}
