@@ -1,7 +1,7 @@
-// Reads JPEG files: 8-bit and Huffman-coded, in gray or color.
+// Reads JPEG files: baseline or progressive, in gray or color.
 import cursor
 import ./jpeg_pixels { Block, Channels, Plane }
-import ./jpeg_scan { Huffman, Input, damaged }
+import ./jpeg_scan { Band, Huffman, Input, damaged }
 import ./picture { Picture, Side, Unreadable }
 
 pub const signature: [u8; 2] = [0xff, 0xd8]
@@ -16,10 +16,18 @@ type Component {
   across: Size = 0,
   blocks: List<Block> = [],
   quantizers: [u16; 64]? = none,
+  low_bits: [Size?; 64] = [none; 64],  // how far down the scans so far have given each coefficient
 }
 
 // The largest component has `wide` by `tall` blocks in a unit.
-type Frame { width: Side, height: Side, wide: Int, tall: Int, components: List<Component> }
+type Frame {
+  width: Side,
+  height: Side,
+  wide: Int,
+  tall: Int,
+  is_progressive: Bool,
+  components: List<Component>,
+}
 
 // What the segments so far have defined. A restart interval of 0 means that there are no restarts.
 type Tables {
@@ -56,11 +64,10 @@ fn read_segments(file: [u8], edit tables: Tables) -> Frame {
     body = file.slice(at + 2, at + size) else fail damaged("it ends too soon")
     at += size
     match marker {
-      0xc0 | 0xc1 => {
+      0xc0..=0xc2 => {
         if frame is not none { fail damaged("it has two frames") }
-        frame = read_frame(body, file.size)
+        frame = read_frame(body, marker == 0xc2, file.size)
       }
-      0xc2 => fail unsupported("a progressive")
       0xc4 => tables.read_huffman(body)
       0xc3 | 0xc5..=0xcf => fail unsupported("a lossless or arithmetic-coded")
       0xda => {
@@ -108,7 +115,7 @@ fn Tables.read_huffman(edit self, body: [u8]) {
   }
 }
 
-fn read_frame(body: [u8], file_size: Size) -> Frame {
+fn read_frame(body: [u8], is_progressive: Bool, file_size: Size) -> Frame {
   var input = cursor.new(body)
   if input.u8() != 8 { fail unsupported("a 12-bit") }
   height = Side.of(input.be16()) else fail damaged("it has no height")
@@ -116,7 +123,7 @@ fn read_frame(body: [u8], file_size: Size) -> Frame {
   count = input.u8()
   if count is not 1 | 3 { fail unsupported("a CMYK") }
 
-  var frame = Frame { width, height, wide: 1, tall: 1, components: [] }
+  var frame = Frame { width, height, wide: 1, tall: 1, is_progressive, components: [] }
   for _ in 0..count {
     (id, sampling, table_id) = (input.u8(), Int(input.u8()), input.u8())
     (wide, tall) = (sampling >> 4, sampling & 15)
@@ -157,7 +164,8 @@ type Member {
 }
 
 fn Frame.read_scan(edit self, header: [u8], tables: Tables, file: [u8], edit at: Size) {
-  var members = @start_scan(header, tables)
+  band = @read_band(header)
+  var members = @start_scan(header, band, tables)
   var (across, down) = @units()
 
   // A component that's alone is stored block by block, without the blocks that pad a unit.
@@ -184,7 +192,11 @@ fn Frame.read_scan(edit self, header: [u8], tables: Tables, file: [u8], edit at:
       edit component = @components[member.index]
       for row in y * member.tall..(y + 1) * member.tall {
         for column in x * member.wide..(x + 1) * member.wide {
-          member.read_block(edit input, edit component.blocks[row * component.across + column])
+          member.read_block(
+            edit input,
+            band,
+            edit component.blocks[row * component.across + column],
+          )
         }
       }
     }
@@ -193,7 +205,24 @@ fn Frame.read_scan(edit self, header: [u8], tables: Tables, file: [u8], edit at:
   }
 }
 
-fn Frame.start_scan(edit self, header: [u8], tables: Tables) -> List<Member> {
+fn Frame.read_band(self, header: [u8]) -> Band {
+  if not @is_progressive {
+    return Band { first: 0, last: 63, low_bit: 0, is_refinement: false }
+  }
+
+  invalid = damaged("a scan's header isn't valid")
+  [count, _, _, ..] = header else fail invalid
+  some([first, last, bits]) = header.slice(1 + 2 * Int(count), header.size) else fail invalid
+  (high_bit, low_bit) = (bits >> 4, bits & 15)
+  is_valid_range = if first == 0 { last == 0 } else { first <= last <= 63 and count == 1 }
+  if not is_valid_range or low_bit > 13 or (high_bit != 0 and high_bit != low_bit + 1) {
+    fail invalid
+  }
+
+  Band { first, last, low_bit, is_refinement: high_bit != 0 }
+}
+
+fn Frame.start_scan(edit self, header: [u8], band: Band, tables: Tables) -> List<Member> {
   from tables
 
   var input = cursor.new(header), members = List<Member>()
@@ -202,8 +231,11 @@ fn Frame.start_scan(edit self, header: [u8], tables: Tables) -> List<Member> {
     index = @components.find_where(each => each.id == id)
       else fail damaged("a scan has an unknown component")
     edit component = @components[index]
-    if component.quantizers is not none { fail damaged("its scans overlap") }
-    component.quantizers = tables.quantizers.get(component.table_id) else fail missing_table()
+    component.record(band)
+    if component.quantizers is none {
+      component.quantizers = tables.quantizers.get(component.table_id) else fail missing_table()
+    }
+
     members.push(Member {
       index,
       wide: component.wide,
@@ -219,9 +251,29 @@ fn Frame.start_scan(edit self, header: [u8], tables: Tables) -> List<Member> {
 
 fn missing_table() -> Unreadable { damaged("a table is missing") }
 
-fn Member.read_block(edit self, edit input: Input, edit block: Block) {
-  input.read_dc(@dc else fail missing_table(), edit @previous_dc, edit block)
-  input.read_ac(@ac else fail missing_table(), edit block)
+// No bit may be given twice, which also limits how many scans a file can have.
+fn Component.record(edit self, band: Band) {
+  expected: Size? = if band.is_refinement { band.low_bit + 1 } else { none }
+  if band.first > 0 and @low_bits[0] is none { fail damaged("its scans are out of order") }
+  for k in band.first..=band.last {
+    if @low_bits[k] != expected { fail damaged("its scans are out of order") }
+    @low_bits[k] = band.low_bit
+  }
+}
+
+fn Member.read_block(edit self, edit input: Input, band: Band, edit block: Block) {
+  if band.is_refinement {
+    if band.first == 0 { return input.refine_dc(band, edit block) }
+    return input.refine_ac(@ac else fail missing_table(), band, edit block)
+  }
+
+  if band.first == 0 {
+    input.read_dc(@dc else fail missing_table(), band, edit @previous_dc, edit block)
+  }
+
+  if band.last > 0 {
+    input.read_ac(@ac else fail missing_table(), band, edit block)
+  }
 }
 
 fn channels(frame: Frame, tables: Tables) -> Channels {
@@ -235,6 +287,12 @@ fn channels(frame: Frame, tables: Tables) -> Channels {
 
 fn Frame.plane(self, component: Component) -> Plane {
   quantizers = component.quantizers else fail damaged("a component has no scan")
+
+  // Browsers smooth a picture that lacks some of its first coefficients, and this doesn't.
+  if not component.low_bits[1..10].all(bit => bit == 0) {
+    fail damaged("some of its scans are missing")
+  }
+
   Plane {
     samples: jpeg_pixels.to_samples(component.blocks, component.across, quantizers),
     stride: 8 * component.across,

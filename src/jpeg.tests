@@ -19,6 +19,22 @@ test "a file that's cut short anywhere is refused, even if it's given an end mar
   }
 }
 
+test "a progressive file that lacks its last scan is refused" {
+  file = sample("progressive-420.")
+  last_scan = file.find_last_bytes([0xff, 0xda]) else panic("it has scans")
+  expect decode(concat([file[..last_scan], [0xff, 0xd9]])) fails damaged(
+    "some of its scans are missing"
+  )
+}
+
+test "a scan that's repeated is refused" {
+  file = sample(each("progressive-420.", "420."))
+  last_scan = file.find_last_bytes([0xff, 0xda]) else panic("it has scans")
+  expect decode(concat([file[..file.size - 2], file[last_scan..]])) fails damaged(
+    "its scans are out of order"
+  )
+}
+
 test "a frame that promises more than the file holds is refused" {
   var file = sample("420.")
   frame = file.find_bytes([0xff, 0xc0]) else panic("it has a frame")

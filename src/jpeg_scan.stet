@@ -76,7 +76,8 @@ fn Huffman.long_entry(self, ahead: u64) -> u16 {
 }
 
 // Reads the data between two markers. Past its end it reads zeros, so call `check_end` often.
-pub type Input { data: List<u8>, position: Size = 0 }
+// `empty_blocks` counts the blocks, from the next one, that have no new coefficients in this scan.
+pub type Input { data: List<u8>, position: Size = 0, empty_blocks: Int = 0 }
 
 // Takes the data from `at` up to the next marker, and leaves `at` there.
 pub fn Input.take_from(file: [u8], edit at: Size) -> Input {
@@ -123,24 +124,94 @@ inline fn Input.signed(edit self, count: Int) -> Int {
 
 inline fn coefficient(value: Int) -> i16 { i16.of(value) else fail bad_data() }
 
+// What one scan holds of each block: the coefficients from `first` to `last` in zigzag order, down
+// to the bit `low_bit`. A refinement has only that bit. A baseline scan has everything.
+pub data Band { first: Size, last: Size, low_bit: Size, is_refinement: Bool }
+  where first <= last <= 63, low_bit <= 13
+
 // A block's first coefficient is stored as its difference from the previous block's.
-pub fn Input.read_dc(edit self, huffman: Huffman, edit previous: Int, edit block: Block) {
+pub fn Input.read_dc(
+  edit self,
+  huffman: Huffman,
+  band: Band,
+  edit previous: Int,
+  edit block: Block,
+) {
   size = @symbol(huffman)
   if size > 15 { fail bad_data() }
   previous += @signed(size)
-  block[0] = coefficient(previous)
+  block[0] = coefficient(previous * (1 << band.low_bit))
 }
 
-// Each symbol is a run of zeros, and the size of the coefficient after them.
-pub fn Input.read_ac(edit self, huffman: Huffman, edit block: Block) {
-  var k = 1
-  while k <= 63 {
+pub fn Input.refine_dc(edit self, band: Band, edit block: Block) {
+  block[0] |= i16(@unsigned(1) << band.low_bit)
+}
+
+// Each symbol is a run of zeros and the size of the coefficient after them, or else ends the block.
+pub fn Input.read_ac(edit self, huffman: Huffman, band: Band, edit block: Block) {
+  var k = max(band.first, 1)
+  while @empty_blocks == 0 and k <= band.last {
     symbol = @symbol(huffman)
     (zeros, size) = (symbol >> 4, symbol & 15)
-    if size == 0 and zeros < 15 { return }
+    if size == 0 and zeros < 15 {
+      @empty_blocks = (1 << zeros) + @unsigned(zeros)
+      break
+    }
+
     k += zeros
-    if k > 63 { fail bad_data() }
-    block[zigzag[k]] = coefficient(@signed(size))
+    if k > band.last { fail bad_data() }
+    block[zigzag[k]] = coefficient(@signed(size) * (1 << band.low_bit))
     k += 1
   }
+
+  if @empty_blocks > 0 { @empty_blocks -= 1 }
+}
+
+// Here a run counts only the coefficients that are still zero, and a new one is 1 or -1.
+pub fn Input.refine_ac(edit self, huffman: Huffman, band: Band, edit block: Block) {
+  var k = band.first
+  while @empty_blocks == 0 and k <= band.last {
+    symbol = @symbol(huffman)
+    (zeros, size) = (symbol >> 4, symbol & 15)
+    if size == 0 and zeros < 15 {
+      @empty_blocks = (1 << zeros) + @unsigned(zeros)
+      break
+    }
+
+    if size > 1 { fail bad_data() }
+    value = @signed(size)
+    k = @refine_past(zeros, band, k, edit block)
+    if k > band.last { fail bad_data() }
+    block[zigzag[k]] = coefficient(value * (1 << band.low_bit))
+    k += 1
+  }
+
+  if @empty_blocks > 0 {
+    _ = @refine_past(64, band, k, edit block)
+    @empty_blocks -= 1
+  }
+}
+
+// Passes this many zeros, and returns where the next is. The others on the way each get one more
+// bit.
+inline fn Input.refine_past(
+  edit self,
+  zeros: Int,
+  band: Band,
+  start: Size,
+  edit block: Block,
+) -> Size {
+  var left = zeros
+  for k in start..=band.last {
+    value = Int(block[zigzag[k]])
+    if value != 0 {
+      block[zigzag[k]] = coefficient(value + value.sign() * (@unsigned(1) << band.low_bit))
+    } else if left == 0 {
+      return k
+    } else {
+      left -= 1
+    }
+  }
+
+  band.last + 1
 }
