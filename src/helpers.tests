@@ -43,3 +43,8 @@ pub fn chunk(name: Str, body: [u8]) -> List<u8> {
   named = concat([name, body])
   concat([u32(body.size).be_bytes(), named, crc.crc32(0, named).be_bytes()])
 }
+
+// Exif data that holds only an orientation.
+pub fn exif_turn(turn: u8) -> List<u8> {
+  concat(["MM", [0, 42, 0, 0, 0, 8, 0, 1], [1, 0x12, 0, 3, 0, 0, 0, 1, 0, turn, 0, 0]])
+}

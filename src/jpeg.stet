@@ -1,5 +1,6 @@
 // Reads JPEG files: baseline or progressive, in gray or color.
 import cursor
+import ./exif
 import ./jpeg_pixels { Block, Channels, Plane }
 import ./jpeg_scan { Band, Huffman, Input, damaged }
 import ./picture { Picture, Side, Unreadable }
@@ -37,6 +38,7 @@ type Tables {
   restart_interval: Int = 0,
   is_jfif: Bool = false,
   adobe_transform: u8? = none,
+  exif: List<u8> = [],
 }
 
 fn unsupported(what: Str) -> Unreadable {
@@ -50,7 +52,8 @@ pub fn decode(file: [u8]) -> Picture {
     fail damaged("a segment is too short")
   }
 
-  jpeg_pixels.to_picture(channels(frame, tables), frame.width, frame.height)
+  stored = jpeg_pixels.to_picture(channels(frame, tables), frame.width, frame.height)
+  exif.upright(stored, tables.exif)
 }
 
 fn read_segments(file: [u8], edit tables: Tables) -> Frame {
@@ -77,6 +80,7 @@ fn read_segments(file: [u8], edit tables: Tables) -> Frame {
       0xdb => tables.read_quantizers(body)
       0xdd => tables.restart_interval = body.be16(0) else fail damaged("a segment is too short")
       0xe0 if body.starts_with("JFIF") => tables.is_jfif = true
+      0xe1 if body.starts_with("Exif") and body.size > 6 => tables.exif = copy body[6..]
       0xee if body.starts_with("Adobe") => tables.adobe_transform = body.get(11)
       0xe0..=0xef | 0xfe => {}  // Other programs' data, and comments
       else => fail damaged("it has an unknown marker")

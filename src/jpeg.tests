@@ -47,3 +47,13 @@ test "no damage makes the decoder panic" (which: u8, changes: [(u16, u8); 3]) {
   for (at, byte) in changes { file[Int(at) % file.size] = byte }
   _ = decode(file) catch _ { return }
 }
+
+// Adds a segment to a sample, just after its signature.
+fn with_segment(marker: u8, body: [u8]) -> List<u8> {
+  concat([signature, [0xff, marker], u16(body.size + 2).be_bytes(), body, sample("420.")[2..]])
+}
+
+test "a photograph is turned upright" {
+  turned = decode(with_segment(0xe1, concat(["Exif", [0, 0], helpers.exif_turn(6)])))
+  expect (turned.width, turned.height) == (21, 34)
+}

@@ -2,6 +2,7 @@
 import crc
 import cursor
 import ./color { Rgba, rgba }
+import ./exif
 import ./inflate { inflate }
 import ./picture { Picture, Side, Unreadable }
 
@@ -24,6 +25,7 @@ data Chunks {
   palette: List<u8> = [],
   transparency: List<u8> = [],
   stream: List<u8> = [],
+  exif: List<u8> = [],
 }
 
 fn damaged(what: Str) -> Unreadable { Unreadable { why: "it's a damaged PNG: {what}" } }
@@ -64,7 +66,7 @@ pub fn decode(file: [u8]) -> Picture {
     }
   }
 
-  Picture { width: header.width, height: header.height, pixels }
+  exif.upright(Picture { width: header.width, height: header.height, pixels }, chunks.exif)
 }
 
 fn read_chunks(file: [u8]) -> Chunks {
@@ -81,6 +83,7 @@ fn read_chunks(file: [u8]) -> Chunks {
       "IDAT" => chunks.stream.extend(body)
       "PLTE" => chunks.palette = copy body
       "tRNS" => chunks.transparency = copy body
+      "eXIf" => chunks.exif = copy body
       // A capital marks a chunk that can't be ignored.
       else => if name[0] is 'A'..='Z' { fail damaged("it has an unknown chunk") }
     }

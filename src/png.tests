@@ -41,3 +41,11 @@ test "no header makes the decoder panic" (sample: u8, at: u8, byte: u8) {
     with_header(samples[Int(sample) % samples.size].1, (edit header) => { header[at % 13] = byte })
   _ = decode(file) catch _ { return }
 }
+
+// Adds a chunk to a picture of two pixels, just after its header.
+fn with_chunk(name: Str, body: [u8]) -> List<u8> {
+  file = helpers.plain_png(helpers.sketch(["#."]))
+  concat([file[..33], helpers.chunk(name, body), file[33..]])
+}
+
+expect decode(with_chunk("eXIf", helpers.exif_turn(6))) == helpers.sketch(["#", "."])

@@ -1,0 +1,50 @@
+// A camera stores a photograph as its sensor lay, with a note of which way is up. Browsers follow
+// that note, so without it the words would be measured against the wrong pixels.
+import cursor
+import ./color
+import ./picture { Picture }
+
+const orientation_tag = 0x0112
+
+// Turns a picture as its Exif data says. Like a browser, it ignores data that it can't read.
+pub fn upright(take stored: Picture, exif: [u8]) -> Picture {
+  turn = orientation(exif) catch _ { 1 }
+  if turn is not 2..=8 { return stored }
+
+  is_sideways = turn >= 5
+  (flips_x, flips_y) = (turn is 2 | 3 | 7 | 8, turn is 3 | 4 | 6 | 7)
+  (width, height) = if is_sideways {
+    (stored.height, stored.width)
+  } else {
+    (stored.width, stored.height)
+  }
+
+  var pixels = List.filled(width * height, color.clear)
+  pixels.parallel_chunks(width, (start, edit row) => {
+    y = start / width
+    for x in 0..row.size {
+      (across, down) = if is_sideways { (y, x) } else { (x, y) }
+      stored_x = if flips_x { stored.width - 1 - across } else { across }
+      stored_y = if flips_y { stored.height - 1 - down } else { down }
+      row[x] = stored.pixels[stored_y * stored.width + stored_x]
+    }
+  })
+
+  Picture { width, height, pixels }
+}
+
+fn orientation(exif: [u8]) -> u16 {
+  order: cursor.ByteOrder = if exif.starts_with("II") { :little } else { :big }
+  var header = cursor.new(exif), entries = cursor.new(exif)
+  _ = header.bytes(4)
+  _ = entries.bytes(header.u32(order))
+  for _ in 0..entries.u16(order) {
+    tag = entries.u16(order)
+    _ = entries.bytes(6)  // The value's type and count
+    value = entries.u16(order)
+    if tag == orientation_tag { return value }
+    _ = entries.bytes(2)
+  }
+
+  1
+}
