@@ -5,6 +5,8 @@
 - It doesn't say whether a letter's soft edge counts. Here every pixel that a letter touches is
   measured, with the text's full color.
 - "Dark or light" is taken to mean black or white, in the 255 steps of an 8-bit opacity.
+- Should pictures in other color spaces, such as a phone's Display P3, be converted? Today they're
+  refused, since reading them as sRGB could pass a word that fails on the screen.
 
 ## Rules that must always hold
 1. A ratio is never rounded up into a pass.

@@ -1,2 +1,4 @@
 Small pictures for the decoders' tests, written by libpng and libjpeg-turbo. Each name ends with the
 CRC-32 of the picture's RGBA bytes, as that library decodes it.
+
+The color profiles were written by Little CMS.

@@ -13,10 +13,19 @@ fn damaged() -> Unreadable { Unreadable { why: "its compressed data is damaged" 
 
 // Fails unless the stream holds exactly `size` bytes.
 pub fn inflate(stream: [u8], size: Size) -> List<u8> {
+  if size > stream.size * max_growth { fail damaged() }
+  out = inflate_up_to(stream, size)
+  if out.size != size { fail damaged() }
+  out
+}
+
+// For a short stream whose size isn't known.
+pub fn inflate_all(stream: [u8]) -> List<u8> { inflate_up_to(stream, stream.size * max_growth) }
+
+fn inflate_up_to(stream: [u8], size: Size) -> List<u8> {
   header = stream.be16(0) else fail damaged()
   has_dictionary = (header & 0x20) != 0
   if (header & 0x8f00) != 0x0800 or header % 31 != 0 or has_dictionary { fail damaged() }
-  if size > stream.size * max_growth { fail damaged() }
 
   var input = low_bits.reader(stream[2..])
   var out = List.filled(size + slack, u8(0))
@@ -36,9 +45,9 @@ pub fn inflate(stream: [u8], size: Size) -> List<u8> {
     if is_last { break }
   }
 
-  out.truncate(size)
+  out.truncate(written)
   checksum = stream.be32(2 + input.position.ceil_div(8))
-  if written != size or checksum != zlib.adler32(out) { fail damaged() }
+  if checksum != zlib.adler32(out) { fail damaged() }
   out
 }
 

@@ -4,6 +4,7 @@ import ./exif
 import ./jpeg_pixels { Block, Channels, Plane }
 import ./jpeg_scan { Band, Huffman, Input, damaged }
 import ./picture { Picture, Side, Unreadable }
+import ./profile
 
 pub const signature: [u8; 2] = [0xff, 0xd8]
 
@@ -39,6 +40,7 @@ type Tables {
   is_jfif: Bool = false,
   adobe_transform: u8? = none,
   exif: List<u8> = [],
+  profile: List<u8> = [],
 }
 
 fn unsupported(what: Str) -> Unreadable {
@@ -50,6 +52,10 @@ pub fn decode(file: [u8]) -> Picture {
   var tables = Tables {}
   frame = read_segments(file, edit tables) catch cursor.Error(_) {
     fail damaged("a segment is too short")
+  }
+
+  if not tables.profile.is_empty() and not profile.is_srgb(tables.profile) {
+    fail profile.not_srgb()
   }
 
   stored = jpeg_pixels.to_picture(channels(frame, tables), frame.width, frame.height)
@@ -81,6 +87,8 @@ fn read_segments(file: [u8], edit tables: Tables) -> Frame {
       0xdd => tables.restart_interval = body.be16(0) else fail damaged("a segment is too short")
       0xe0 if body.starts_with("JFIF") => tables.is_jfif = true
       0xe1 if body.starts_with("Exif") and body.size > 6 => tables.exif = copy body[6..]
+      0xe2 if body.starts_with("ICC_PROFILE") and body.size > 14 =>
+        tables.profile.extend(body[14..])
       0xee if body.starts_with("Adobe") => tables.adobe_transform = body.get(11)
       0xe0..=0xef | 0xfe => {}  // Other programs' data, and comments
       else => fail damaged("it has an unknown marker")

@@ -57,3 +57,15 @@ test "a photograph is turned upright" {
   turned = decode(with_segment(0xe1, concat(["Exif", [0, 0], helpers.exif_turn(6)])))
   expect (turned.width, turned.height) == (21, 34)
 }
+
+const srgb: [u8] = embed "../samples/profiles/srgb.icc"
+const display_p3: [u8] = embed "../samples/profiles/display-p3.icc"
+
+test "only sRGB is accepted" {
+  expect decode(with_segment(0xe2, concat(["ICC_PROFILE", [0, 1, 1], srgb]))).width == 34
+  expect decode(with_segment(0xe2, concat([
+    "ICC_PROFILE",
+    [0, 1, 1],
+    display_p3,
+  ]))) fails profile.not_srgb()
+}

@@ -3,8 +3,9 @@ import crc
 import cursor
 import ./color { Rgba, rgba }
 import ./exif
-import ./inflate { inflate }
+import ./inflate { inflate, inflate_all }
 import ./picture { Picture, Side, Unreadable }
+import ./profile
 
 pub const signature: [u8; 8] = [0x89, 'P', 'N', 'G', '\r', '\n', 0x1a, '\n']
 
@@ -26,12 +27,14 @@ data Chunks {
   transparency: List<u8> = [],
   stream: List<u8> = [],
   exif: List<u8> = [],
+  color_notes: Map<Text, List<u8>> = Map(),  // the chunks that name a color space
 }
 
 fn damaged(what: Str) -> Unreadable { Unreadable { why: "it's a damaged PNG: {what}" } }
 
-pub fn decode(file: [u8]) -> Picture {
+pub fn decode(file: [u8], needs_srgb: Bool = true) -> Picture {
   chunks = read_chunks(file) catch cursor.Error(_) { fail damaged("it ends too soon") }
+  if needs_srgb and not is_srgb(chunks.color_notes) { fail profile.not_srgb() }
   header = chunks.header
   passes = (if header.is_interlaced { adam7[..] } else { whole[..] }).filter(
     pass => pass.x < header.width and pass.y < header.height
@@ -84,10 +87,25 @@ fn read_chunks(file: [u8]) -> Chunks {
       "PLTE" => chunks.palette = copy body
       "tRNS" => chunks.transparency = copy body
       "eXIf" => chunks.exif = copy body
+      "cICP" | "iCCP" | "sRGB" | "gAMA" => chunks.color_notes[name.utf8_lossy()] = copy body
       // A capital marks a chunk that can't be ignored.
       else => if name[0] is 'A'..='Z' { fail damaged("it has an unknown chunk") }
     }
   }
+}
+
+// The chunks are tried in the standard's order of precedence.
+fn is_srgb(notes: Map<Text, List<u8>>) -> Bool {
+  if notes.get("cICP") is some(codes) { return codes == [1, 13, 0, 1] }
+  if notes.get("iCCP") is some(named) {
+    // The profile follows its name, a zero and the method of compression.
+    stream =
+      named.slice(named.find_or_end(0) + 2, named.size) else fail damaged("its profile is missing")
+    return profile.is_srgb(inflate_all(stream))
+  }
+
+  gamma = notes.get("gAMA") else return true
+  notes.has("sRGB") or gamma.be32(0) is some(45_000..=46_000)
 }
 
 fn next_chunk(edit input: cursor.Cursor) -> ([u8], [u8]) {

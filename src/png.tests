@@ -1,3 +1,4 @@
+import ./deflate
 import ./helpers { checksum }
 
 const samples = embed "../samples/png/"
@@ -49,3 +50,29 @@ fn with_chunk(name: Str, body: [u8]) -> List<u8> {
 }
 
 expect decode(with_chunk("eXIf", helpers.exif_turn(6))) == helpers.sketch(["#", "."])
+
+const srgb: [u8] = embed "../samples/profiles/srgb.icc"
+const display_p3: [u8] = embed "../samples/profiles/display-p3.icc"
+
+fn with_profile(icc: [u8]) -> List<u8> {
+  with_chunk("iCCP", concat(["name", [0, 0], deflate.deflate(icc)]))
+}
+
+test "sRGB is accepted, however it's declared" {
+  file = each(
+    with_profile(srgb),
+    with_chunk("gAMA", u32(45_455).be_bytes()),
+    with_chunk("cICP", [1, 13, 0, 1]),
+  )
+  expect decode(file).width == 2
+}
+
+test "other color spaces are refused, unless only the shape matters" {
+  file = each(
+    with_profile(display_p3),
+    with_chunk("gAMA", u32(100_000).be_bytes()),
+    with_chunk("cICP", [9, 16, 0, 1]),
+  )
+  expect decode(file) fails profile.not_srgb()
+  expect decode(file, needs_srgb: false).width == 2
+}
