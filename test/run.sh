@@ -1,10 +1,29 @@
 #!/bin/sh
-# Checks the built program's help, and its exit code for bad input.
+# Runs the built program on the demo, and checks its help and its exit codes.
 set -eu
+project=$(dirname "$0")/..
 
-"$PROGRAM" --help | grep -q usage
+expect_exit() {
+  expected=$1
+  shift
+  code=0
+  "$PROGRAM" "$@" > out 2> err || code=$?
+  test "$code" = "$expected" || { echo "$*: exited with $code: $(cat err)"; exit 1; }
+}
 
-code=0
-"$PROGRAM" missing 2> err || code=$?
-test "$code" = 2
+expect_exit 0 --help
+grep -q usage out
+
+expect_exit 2 missing
 grep -q 'audit.json: no such file or folder' err
+
+expect_exit 1 "$project/demo" --out marked
+grep -q 'Proposed: put #0000006a' out
+test -s marked/1-sunset-marked.png
+
+# The proposal passes as a top layer, and one step fainter fails.
+cp -R "$project/demo" fixed
+sed 's/70%)"/&, "#0000006a"/' "$project/demo/audit.json" > fixed/audit.json
+expect_exit 0 fixed
+sed 's/70%)"/&, "#00000069"/' "$project/demo/audit.json" > fixed/audit.json
+expect_exit 1 fixed
