@@ -41,3 +41,9 @@ test "a ratio is WCAG's, rounded down" (a: Rgba, b: Rgba) {
   exact = 100.0 * max(x, y) / min(x, y)
   expect exact - 1.0 < F64(between(a, b)) <= exact + 1e-11
 }
+
+test "the tables add up to what 40-digit decimals give, with each entry rounded down" {
+  expect red_light.sum() == 16_927_095_589_716_305
+  expect green_light.sum() == 56_943_832_388_359_187
+  expect blue_light.sum() == 5_748_524_466_498_118
+}
