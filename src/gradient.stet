@@ -97,27 +97,64 @@ pub fn Gradient.fill(self, width: Int, height: Int, x: Int, y: Int, edit out: [R
   }
 
   length = (w * right).abs() + (h * down).abs()
-  from_row = (F64(y) + 0.5 - h / 2.0) * down
-  if right == 0.0 { return out.fill(@color_at(from_row / length + 0.5)) }
-  for i in 0..out.size {
-    out[i] = @color_at(((F64(x + i) + 0.5 - w / 2.0) * right + from_row) / length + 0.5)
+  at_left_edge = ((0.5 - w / 2.0) * right + (F64(y) + 0.5 - h / 2.0) * down) / length + 0.5
+  line = Line { start: at_left_edge, step: right / length }
+
+  // A row passes each stop only once, so it's drawn in stretches that lie between two stops.
+  var done = 0
+  while done < out.size {
+    next = @next_stop(line.at(F64(x + done)))
+    var end = out.size
+    if @next_stop(line.at(F64(x + end - 1))) != next {
+      end = done + 1
+      while @next_stop(line.at(F64(x + end))) == next { end += 1 }
+    }
+
+    if next == 0 or next == @stops.size {
+      out[done..end].fill(@stops[max(next - 1, 0)].color)
+    } else {
+      fade(@stops[next - 1], @stops[next], line, x + done, edit out[done..end])
+    }
+
+    done = end
   }
 }
 
-fn Gradient.color_at(self, at: F64) -> Rgba {
-  next = @stops.find_where(stop => stop.at > at) else return @stops[@stops.size - 1].color
-  if next == 0 { return @stops[0].color }
-  (before, after) = (@stops[next - 1], @stops[next])
-  between(before.color, after.color, (at - before.at) / (after.at - before.at))
+// How far along the gradient each pixel of a row is.
+data Line { start: F64, step: F64 }
+
+inline fn Line.at(self, x: F64) -> F64 { @start + @step * x }
+
+fn Gradient.next_stop(self, at: F64) -> Int { @stops.partition_point(stop => stop.at <= at) }
+
+const lanes = 8
+const lane_numbers: [F64; lanes] = [0.0, 1.0, 2.0, 3.0, 4.0, 5.0, 6.0, 7.0]
+
+// The last row's spare lanes may be past the stop. They're computed, and thrown away.
+simd fn fade(before: Stop, after: Stop, line: Line, x: Int, edit out: [Rgba]) {
+  (start, end, first, span) = (before.color, after.color, before.at, after.at - before.at)
+  for at in 0..out.size by lanes {
+    column = F64(x + at)
+    var progress = [0.0; lanes], row = [color.clear; lanes]
+    for k in 0..lanes {
+      progress[k] = (line.at(column + lane_numbers[k]) - first) / span
+    }
+
+    for k in 0..lanes { row[k] = between(start, end, progress[k]) }
+    if at + lanes <= out.size {
+      for k in 0..lanes { out[at + k] = row[k] }
+    } else {
+      out[at..].copy_from(row[..out.size - at])
+    }
+  }
 }
 
 // Each color counts in proportion to its alpha, so fading to `transparent` doesn't pass through
 // gray.
-fn between(start: Rgba, end: Rgba, progress: F64) -> Rgba {
+inline fn between(start: Rgba, end: Rgba, progress: F64) -> Rgba {
   end_weight = F64(color.alpha(end)) * progress
   opacity = F64(color.alpha(start)) * (1.0 - progress) + end_weight
-  if opacity == 0.0 { return color.clear }
-  share = end_weight / opacity
+  share = if opacity > 0.0 { end_weight / opacity } else { 0.0 }
   color.rgba(
     mix(color.red(start), color.red(end), share),
     mix(color.green(start), color.green(end), share),
