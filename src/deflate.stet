@@ -28,18 +28,12 @@ const span_of_length =
 inline fn each_token(bytes: [u8], token: fn(Int, Int, Int)) {
   var at = 0
   while at < bytes.size {
-    var run = 0
-    while at > 0
-        and run < max_match
-        and at + run < bytes.size
-        and bytes[at + run] == bytes[at - 1] {
-      run += 1
-    }
-
-    if run < min_match {
+    if not starts_run(bytes, at) {
       token(bytes[at], 0, 0)
       at += 1
     } else {
+      var run = min_match
+      while run < max_match and at + run < bytes.size and bytes[at + run] == bytes[at] { run += 1 }
       span = length_spans[span_of_length[run]]
 
       // The only distance is 1, and its code is a single 0 after the length's extra bits.
@@ -49,6 +43,14 @@ inline fn each_token(bytes: [u8], token: fn(Int, Int, Int)) {
   }
 
   token(end_of_block, 0, 0)
+}
+
+// One comparison covers the byte before and the next three. In noise that's nearly always false,
+// and so is easy to predict, which comparing them one by one isn't.
+inline fn starts_run(bytes: [u8], at: Size) -> Bool {
+  at > 0
+    and at + min_match <= bytes.size
+    and bytes.load_le32(at - 1) == u32(bytes[at]) * 0x0101_0101
 }
 
 fn compress_block(bytes: [u8]) -> List<u8> {
