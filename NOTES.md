@@ -17,3 +17,19 @@
 4. Every fainter overlay of that color fails. If none is proposed, no opacity of it works.
 5. What can't be measured never passes. A damaged picture, an empty mask or a letter that's off the
    picture is an error.
+
+## Other rules
+- Brightness is kept to 15 places, and doubt counts against the word. So a ratio that's within
+  about 10^-12 of its limit can fail. Black on white is exactly 21.
+- If the dark and light overlays are equally faint, the dark one is proposed.
+- An overlay's percentage is rounded up, so that it converts back to the same opacity.
+- An opaque mask with a white border all around something darker is refused as inverted.
+- A picture is turned as its Exif orientation says. One that names no color space is taken as sRGB.
+- CMYK, 12-bit, lossless and arithmetic-coded JPEGs are refused. Of an animated PNG, only the still
+  picture is measured. A 16-bit PNG is cut to its high 8 bits.
+- Gradients are interpolated in sRGB, however their colors are written.
+- `size` is at most 65,535 each way, as a JPEG's is.
+- Files are named relative to the audit's folder, and can't be outside it.
+- If an audit has several mistakes, the first is reported: masks, then layers, then backgrounds.
+- `--out` replaces pictures of the same name, but never an input. It removes nothing, so the
+  report's "Saved" lines say which pictures are from this run.
