@@ -1,5 +1,4 @@
 // Decodes a JPEG's Huffman-coded coefficients (ITU T.81, annexes F and G).
-import arrays
 import cursor/bits
 import ./jpeg_pixels { Block }
 import ./picture { Unreadable }
@@ -11,7 +10,8 @@ fn bad_data() -> Unreadable { damaged("its compressed data isn't valid") }
 pub const zigzag = zigzag_order()
 
 fn zigzag_order() -> [u8; 64] {
-  var order: [u8; 64] = arrays.filled_by(i => u8(i))
+  var order = [u8(0); 64]
+  for i in 0..64 { order[i] = u8(i) }
   order.sort_by(at => {
     (x, y) = (at % 8, at / 8)
     (x + y, if (x + y) % 2 == 0 { x } else { y })
