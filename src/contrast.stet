@@ -81,9 +81,6 @@ pub proof fn never_rounds_up(a: Light, b: Light, exact_a: Int, exact_b: Int, par
     <= 100 * (max(exact_a, exact_b) + flare * parts)
 
   if ratio(a, b) > 100 {
-    prove ratio(a, b) * (at_most(min(a, b)) + flare) <= 100 * (max(a, b) + flare)
-    prove max(a, b) * parts <= max(exact_a, exact_b)
-    prove min(exact_a, exact_b) <= at_most(min(a, b)) * parts
     scaled(
       ratio(a, b),
       at_most(min(a, b)) + flare,

@@ -41,15 +41,11 @@ pub fn faintest(samples: [Sample], shade: Shade, take hints: List<Reading>) -> F
 
   var readings = hints, opacity = 0
   while opacity <= 255 {
-    invariant every fainter in 0..opacity { not fixes(samples, shade, fainter) }
-
     for i, sample in samples {
       invariant every fainter in 0..opacity { not fixes(samples, shade, fainter) }
 
       suspect = sample.pixels[readings[i].worst_at]
       while ratio_at(suspect, with_alpha(shade.tint, u8(opacity)), sample.ink) < sample.required {
-        invariant every fainter in 0..opacity { not fixes(samples, shade, fainter) }
-
         if opacity == 255 { return none }
         opacity += 1
       }
