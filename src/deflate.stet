@@ -1,23 +1,106 @@
-// Compresses a zlib stream. A filtered photograph has few repeats apart from runs of one byte, so
-// those are the only matches that it looks for.
-import parallel
-import cursor/low_bits
+// Compresses a zlib stream, a piece at a time. A filtered photograph has few repeats, so its bytes
+// are just given Huffman codes. A piece of a flat picture also has runs of one byte.
+import ./literal_codes { LiteralCodes, Output, max_code_length }
 import ./zlib { CodeLength, end_of_block, first_length_symbol, length_spans, max_match }
 
 const min_match = 3
 const symbol_count = 286
 
-// Each block has its own codes, and is compressed on any core.
-pub fn deflate(bytes: [u8], block_size: Size = 1 << 18) -> List<u8> {
-  blocks = parallel.filled_by(
-    bytes.size.ceil_div(block_size),
-    i => compress_block(bytes[i * block_size..].first_items(block_size)),
-  )
-  var stream: List<u8> = [0x78, 0x01]
-  for block in blocks { stream.extend(block) }
-  stream.extend([1, 0, 0, 0xff, 0xff])  // The last block is an empty one.
-  stream.put_be32(zlib.adler32(bytes))
-  stream
+// A smaller piece isn't worth sampling, so its bytes are counted.
+const min_sampled_size = 4096
+
+// How many pieces in a row may share their codes.
+const pieces_per_block = 16
+
+// A block of literals that later pieces may join. `cost` is what a probe of its first piece took.
+type Block { codes: LiteralCodes, end: (u16, CodeLength), cost: Int, pieces: Int = 0 }
+
+pub type Deflater { out: Output, open_block: Block? = none, checksum: u32 = 1 }
+
+pub fn Deflater.new() -> Deflater {
+  var out = Output.new()
+  out.make_room(0)
+  out.put(0x0178, 16)
+  Deflater { out }
+}
+
+pub fn Deflater.add(edit self, piece: [u8]) {
+  @checksum = zlib.adler32(piece, @checksum)
+  @out.make_room(piece.size)
+  if piece.size < min_sampled_size or is_mostly_runs(piece) {
+    @end_block()
+    return write_with_runs(edit @out, piece)
+  }
+
+  if not (@open_block is some(current) and current.suits(piece)) {
+    @end_block()
+    @open_block = start_block(edit @out, piece)
+  }
+
+  edit block = @open_block else panic("a block was just started")
+  block.codes.write(piece, edit @out)
+  block.pieces += 1
+}
+
+pub fn Deflater.finish(edit self) {
+  @out.make_room(0)
+  @end_block()
+  @out.put(0b011, 10)  // The last block is an empty one, with the fixed codes.
+  @out.align()
+  @out.put(u64(@checksum.swap_bytes()), 32)
+}
+
+// What has been compressed since the last `clear`.
+pub fn Deflater.bytes(self) -> [u8] { @out.whole_bytes() }
+pub fn Deflater.clear(edit self) { @out.clear() }
+
+fn Deflater.end_block(edit self) {
+  if @open_block is some(block) { @out.put(u64(block.end.0), block.end.1) }
+  @open_block = none
+}
+
+const probe_words = 32
+
+// Visits eight bytes at each of `count` places. They step by the golden ratio, so that they don't
+// line up with a picture's rows.
+inline fn sample(piece: [u8], count: Int, visit: fn([u8; 8])) {
+  for i in 1..=count {
+    visit(piece.load_le64((((i * 40_503) & 0xffff) * (piece.size - 8)) >> 16).le_bytes())
+  }
+}
+
+fn is_mostly_runs(piece: [u8]) -> Bool {
+  var runs = 0
+  sample(piece, probe_words, word => {
+    runs += Int(word.load_le64(0) == 0x0101_0101_0101_0101 * u64(word[0]))
+  })
+
+  2 * runs > probe_words
+}
+
+fn probe_cost(codes: LiteralCodes, piece: [u8]) -> Int {
+  var bits = 0
+  sample(piece, probe_words, word => for byte in word { bits += codes.length(byte) })
+  bits
+}
+
+fn Block.suits(self, piece: [u8]) -> Bool {
+  cost = probe_cost(@codes, piece)
+  @pieces < pieces_per_block and 3 * cost < 4 * @cost and 3 * @cost < 4 * cost
+}
+
+// Every byte gets a code, since the sample may have missed it.
+fn start_block(edit out: Output, piece: [u8]) -> Block {
+  var counts = [0; symbol_count]
+  counts[..=end_of_block].fill(1)
+  sample(piece, 512, word => for byte in word { counts[byte] += 3 })
+  (lengths, codes) = write_header(edit out, counts)
+  literals = LiteralCodes.of(codes[..256], lengths[..256])
+  Block {
+    codes: literals,
+    end: (codes[end_of_block], lengths[end_of_block]),
+    cost: probe_cost(literals, piece),
+  }
 }
 
 // Which of `length_spans` each length of a match falls in.
@@ -33,7 +116,12 @@ inline fn each_token(bytes: [u8], token: fn(Int, Int, Int)) {
       at += 1
     } else {
       var run = min_match
-      while run < max_match and at + run < bytes.size and bytes[at + run] == bytes[at] { run += 1 }
+      longest = min(max_match, bytes.size - at)
+      while run + 8 <= longest and bytes.load_le64(at + run) == bytes.load_le64(at + run - 1) {
+        run += 8
+      }
+
+      while run < longest and bytes[at + run] == bytes[at] { run += 1 }
       span = length_spans[span_of_length[run]]
 
       // The only distance is 1, and its code is a single 0 after the length's extra bits.
@@ -53,67 +141,74 @@ inline fn starts_run(bytes: [u8], at: Size) -> Bool {
     and bytes.load_le32(at - 1) == u32(bytes[at]) * 0x0101_0101
 }
 
-fn compress_block(bytes: [u8]) -> List<u8> {
+fn write_with_runs(edit out: Output, bytes: [u8]) {
+  if bytes.is_empty() { return }
   var counts = [0; symbol_count]
   each_token(bytes, (symbol, _, _) => { counts[symbol] += 1 })
-  lengths = code_lengths(counts)
-  codes = zlib.codes(lengths) else panic("a Huffman tree has room for its own codes")
-
-  var out = low_bits.Writer.new()
-  write_header(edit out, lengths)
+  (lengths, codes) = write_header(edit out, counts)
   each_token(bytes, (symbol, extra, extra_bits) => {
-    out.put(Int(codes[symbol]) | (extra << lengths[symbol]), lengths[symbol] + extra_bits)
+    out.put(u64(codes[symbol]) | (u64(extra) << lengths[symbol]), lengths[symbol] + extra_bits)
   })
-
-  // An empty stored block ends on a whole byte, so that blocks can be joined.
-  out.put(0, 3)
-  out.align()
-  out.put(0xffff_0000, 32)
-  out.finish()
 }
 
-// Each code length takes four bits, with no shorthand for repeats.
-fn write_header(edit out: low_bits.Writer, lengths: [CodeLength]) {
+// Chooses a block's codes, and returns their lengths too. Each length is written in four bits, with
+// no shorthand for repeats.
+fn write_header(edit out: Output, counts: [Int]) -> (List<CodeLength>, List<u16>) {
+  lengths = code_lengths(counts)
   out.put(0b100, 3)  // It isn't the last block, and it has its own codes.
   out.put(symbol_count - first_length_symbol, 5)
   out.put(0, 5)  // There's one distance.
-  out.put(zlib.header_order.size - 4, 4)
+  out.put(u64(zlib.header_order.size - 4), 4)
   for symbol in zlib.header_order {
     out.put(if symbol < 16 { 4 } else { 0 }, 3)
   }
 
-  for length in lengths + [1] { out.put(u8(length).reverse_bits() >> 4, 4) }
+  for length in lengths + [1] { out.put(u64(u8(length).reverse_bits() >> 4), 4) }
+  codes = zlib.codes(lengths) else panic("a Huffman tree has room for its own codes")
+  (lengths, codes)
 }
 
 // Huffman's code lengths. If one is too long, the counts are halved, which flattens the tree.
 fn code_lengths(counts: [Int]) -> List<CodeLength> {
-  var weights = copy counts
+  var symbols = List<Int>()
+  for symbol, count in counts {
+    if count > 0 { symbols.push(symbol) }
+  }
+
+  symbols.sort_by_int(symbol => counts[symbol])
+  var weights = symbols.map(symbol => counts[symbol])
   loop {
     depths = leaf_depths(weights)
-    if depths.all(depth => depth <= 15) { return depths.map(depth => CodeLength(u8(depth))) }
+    if depths.all(depth => depth <= max_code_length) {
+      var lengths = List<CodeLength>.filled(counts.size, 0)
+      for i, symbol in symbols { lengths[symbol] = u8(depths[i]) }
+      return lengths
+    }
+
     for edit weight in weights { weight = weight.ceil_div(2) }
   }
 }
 
-fn leaf_depths(weights: [Int]) -> List<Int> {
-  // Each tree is a weight and a node, and a parent always comes after its children.
-  var trees = Heap<(Int, Int)>(), parents = List<Int?>()
-  for symbol, weight in weights {
-    if weight > 0 { trees.push((weight, symbol), (a, b) => a < b) }
-    parents.push(none)
-  }
+// The leaves are sorted, and the branches are made in sorted order, so the lightest tree is always
+// the first that's left of one kind or the other.
+fn leaf_depths(leaves: [Int]) -> List<Int> {
+  var weights = copy leaves, parents = List.filled(2 * leaves.size - 1, 0)
+  var leaf = 0, branch = leaves.size
+  for parent in leaves.size..parents.size {
+    var weight = 0
+    for _ in 0..2 {
+      is_leaf = leaf < leaves.size and (branch == parent or weights[leaf] <= weights[branch])
+      child = if is_leaf { leaf } else { branch }
+      if is_leaf { leaf += 1 } else { branch += 1 }
+      parents[child] = parent
+      weight += weights[child]
+    }
 
-  while trees.pop((a, b) => a < b) is some(first) and trees.pop((a, b) => a < b) is some(second) {
-    (parents[first.1], parents[second.1]) = (parents.size, parents.size)
-    trees.push((first.0 + second.0, parents.size), (a, b) => a < b)
-    parents.push(none)
+    weights.push(weight)
   }
 
   var depths = List.filled(parents.size, 0)
-  for node, parent in reverse parents {
-    if parent is some(above) { depths[node] = depths[above] + 1 }
-  }
-
-  depths.truncate(weights.size)
+  for node in reverse 0..parents.size - 1 { depths[node] = depths[parents[node]] + 1 }
+  depths.truncate(leaves.size)
   depths
 }

@@ -1,4 +1,5 @@
 import crc
+import ./deflate { Deflater }
 import ./picture { Picture }
 import ./png
 import ./zlib
@@ -47,4 +48,12 @@ pub fn chunk(name: Str, body: [u8]) -> List<u8> {
 // Exif data that holds only an orientation.
 pub fn exif_turn(turn: u8) -> List<u8> {
   concat(["MM", [0, 42, 0, 0, 0, 8, 0, 1], [1, 0x12, 0, 3, 0, 0, 0, 1, 0, turn, 0, 0]])
+}
+
+// Compresses bytes that arrive in pieces.
+pub fn deflate(bytes: [u8], piece_size: Size = 1 << 18) -> List<u8> {
+  var deflater = Deflater.new()
+  for piece in bytes.chunks(piece_size) { deflater.add(piece) }
+  deflater.finish()
+  copy deflater.bytes()
 }

@@ -182,12 +182,12 @@ inline fn predict(edit row: [u8], above: [u8], step: Size, guess: fn(u8, u8, u8)
   }
 }
 
-// Chooses the neighbor that's nearest to left + up - corner.
+// Chooses the neighbor that's nearest to left + up - corner, with no number wider than a byte.
 pub inline fn paeth(left: u8, up: u8, corner: u8) -> u8 {
-  (across, down) = (i16(up) - i16(corner), i16(left) - i16(corner))
-  (from_left, from_up, from_corner) = (across.abs(), down.abs(), (across + down).abs())
-  nearer = if from_left <= from_up { left } else { up }
-  if min(from_left, from_up) <= from_corner { nearer } else { corner }
+  (low, high) = (min(left, up), max(left, up))
+  (from_high, from_low) = (corner.saturating_sub(low), high.saturating_sub(corner))
+  other = if from_low <= from_high.saturating_sub(from_low) { low } else { corner }
+  if from_high <= from_low.saturating_sub(from_high) { high } else { other }
 }
 
 simd fn to_pixels(chunks: Chunks, palette: [Rgba], row: [u8], edit out: [Rgba]) {

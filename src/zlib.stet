@@ -1,4 +1,5 @@
 // What reading and writing zlib streams have in common (RFC 1950 and RFC 1951).
+import cpu/simd512
 
 pub const end_of_block = 256
 pub const first_length_symbol = 257
@@ -49,20 +50,42 @@ pub fn codes(lengths: [CodeLength]) -> List<u16>? {
   out
 }
 
-pub simd fn adler32(bytes: [u8]) -> u32 {
-  var low = 1, high = 0
+// Returns the checksum of some earlier bytes, whose own is `before`, followed by these.
+pub simd fn adler32(bytes: [u8], before: u32 = 1) -> u32 {
+  simd512.enable()
+  var low = Int(before & 0xffff), high = Int(before >> 16)
 
-  // A chunk is short enough that its sums can't wrap.
-  for chunk in bytes.chunks(4096) {
-    var sum: u32 = 0, weighted: u32 = 0
-    for i, byte in chunk {
-      sum = sum +% u32(byte)
-      weighted = weighted +% u32.wrap(chunk.size - i) *% u32(byte)
+  // Each lane adds up four bytes of every 64. A chunk is short enough that its sums can't wrap.
+  for chunk in bytes[..bytes.size / 64 * 64].chunks(8192) {
+    var sums = [i32(0); 16], earlier_sums = [i32(0); 16], weighted = [i32(0); 16]
+    for group in 0..chunk.size / 64 {
+      var row = [u8(0); 64], pairs = [i16(0); 32], weighted_pairs = [i16(0); 32]
+      for k in 0..64 { row[k] = chunk[64 * group + k] }
+      for k in 0..32 {
+        (even, odd) = (i16(row[2 * k]), i16(row[2 * k + 1]))
+        pairs[k] = even + odd
+        weighted_pairs[k] = even *% i16(64 - 2 * k) +% odd *% i16(63 - 2 * k)
+      }
+
+      for k in 0..16 {
+        earlier_sums[k] = earlier_sums[k] +% sums[k]
+        sums[k] = sums[k] +% (i32(pairs[2 * k]) + i32(pairs[2 * k + 1]))
+        weighted[k] = weighted[k] +% (i32(weighted_pairs[2 * k]) + i32(weighted_pairs[2 * k + 1]))
+      }
     }
 
-    high = (high + chunk.size * low + weighted) % 65_521
-    low = (low + sum) % 65_521
+    high += chunk.size * low
+    for k in 0..16 {
+      (low, high) = (low + sums[k], high + 64 * Int(earlier_sums[k]) + weighted[k])
+    }
+
+    (low, high) = (low % 65_521, high % 65_521)
   }
 
-  u32(high * 65_536 + low)
+  for byte in bytes[bytes.size / 64 * 64..] {
+    low += byte
+    high += low
+  }
+
+  u32(high % 65_521 * 65_536 + low % 65_521)
 }
