@@ -3,16 +3,17 @@ import colors
 import cores
 import io
 import json
+import ./background { Background }
 import ./color { Rgba }
 import ./contrast { Ratio }
 import ./gradient
 import ./job { Job }
-import ./jpeg
+import ./letters { Letters }
 import ./mask { Mask }
 import ./measure { Sample }
-import ./picture { Picture, Side }
+import ./paint { Paint }
+import ./picture { Side, Unreadable }
 import ./png
-import ./scene { Paint, Scene }
 
 // A mistake in the audit's files, as a message for the auditor.
 pub data BadInput { message: Text }
@@ -53,13 +54,14 @@ pub fn load(folder: Path) -> Audit {
 
 // Has every word on the first background, then every word on the second, and so on.
 pub fn Audit.samples(self, folder: Path) -> List<Sample> {
-  groups = load_each(@backgrounds, background => {
-    scene = @load_scene(folder, background)
-    @words.map(word => Sample {
-      pixels: scene.under(word.mask),
-      ink: word.ink,
-      required: word.required,
-    })
+  usual = @usual_size(folder).map(((width, height)) => @letters(width, height))
+  groups = load_each(@backgrounds, name => {
+    var samples = List<Sample>()
+    for i, pixels in take @pixels_under_words(folder, name, usual) {
+      samples.push(Sample { pixels, ink: @words[i].ink, required: @words[i].required })
+    }
+
+    samples
   })
 
   var samples = List<Sample>()
@@ -72,16 +74,56 @@ pub fn Audit.on<T>(self, background: Size, items: [T]) -> [T] {
   items[background * @words.size..(background + 1) * @words.size]
 }
 
-pub fn Audit.load_scene(self, folder: Path, background: Str) -> Scene {
-  scene = Scene.of(load_paint(folder, background), @layers, @size) catch scene.Problem(problem) {
-    fail bad(background, problem.message)
+// The backgrounds nearly always have one size, so what depends on it is made ready for them all.
+pub fn Audit.usual_size(self, folder: Path) -> (Side, Side)? {
+  if @backgrounds.size == 1 { return none }
+
+  // A mistake here is reported when this background's turn comes.
+  opened = @open(folder, @backgrounds[0]) catch BadInput(_) { return none }
+  (opened.width, opened.height)
+}
+
+fn Audit.letters(self, width: Side, height: Side) -> Letters {
+  var masks = List<read Mask>()
+  for word in @words { masks.push(word.mask) }
+  Letters.of(masks, @layers, width, height)
+}
+
+fn Audit.pixels_under_words(self, folder: Path, name: Str, usual: Letters?) -> List<List<Rgba>> {
+  Opened { background, width, height } = @open(folder, name)
+  reading_picture(name, () => {
+    if usual is some(letters) and letters.scene.has_size(width, height) {
+      return letters.on(background)
+    }
+
+    @letters(width, height).on(background)
+  })
+}
+
+// A background that has the right size, and room for the words.
+pub data Opened { background: Background, width: Side, height: Side }
+
+pub fn Audit.open(self, folder: Path, name: Str) -> Opened {
+  opened = Background.paint(load_paint(folder, name))
+  (width, height) = reading_picture(name, () => opened.size(@layers, @size))
+  if @words.first_where(word => not word.mask.fits(width, height)) is some(word) {
+    reading_picture(name, () => opened.check(width, height))
+    fail bad(name, "\"{word.text}\" runs off its {width} by {height} pixels")
   }
 
-  if @words.first_where(word => not word.mask.fits(scene.width, scene.height)) is some(word) {
-    fail bad(background, "\"{word.text}\" runs off its {scene.width} by {scene.height} pixels")
-  }
+  Opened { background: opened, width, height }
+}
 
-  scene
+// Names the picture, if `work` finds something wrong with it.
+pub fn reading_picture<R, E>(
+  name: Str,
+  work: fn() -> R fails background.Problem | Unreadable | E,
+) -> R {
+  (work() catch background.Problem(problem) {
+    fail bad(name, problem.message)
+  }) catch Unreadable(e) {
+    fail bad(name, e.why)
+  }
 }
 
 type Outcome<R> = loaded(R) | refused(BadInput)
@@ -127,13 +169,7 @@ fn load_paint(folder: Path, text: Str) -> Paint {
     fail bad(text, "expected a gradient like linear-gradient(to right, white, #0008 80%)")
   }
 
-  :picture(decode(read(folder, text)) catch picture.Unreadable(e) { fail bad(text, e.why) })
-}
-
-fn decode(file: [u8]) -> Picture {
-  if file.starts_with(jpeg.signature) { return jpeg.decode(file) }
-  if file.starts_with(png.signature) { return png.decode(file) }
-  fail picture.Unreadable { why: "it isn't a PNG or a JPEG" }
+  :picture(reading_picture(text, () => background.decode(read(folder, text))))
 }
 
 fn locate(folder: Path, name: Str) -> Path? { folder.inside(name.trim_prefix("./")) }

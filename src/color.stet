@@ -39,18 +39,10 @@ pub inline fn blend(under: Rgba, over: Rgba) -> Rgba {
   )
 }
 
-// Everything here fits in 16 bits, and the division by 255 is two shifts.
-inline fn mix(under: u8, over: u8, opacity: u8) -> u8 {
+// Everything here fits in 16 bits, and the division by 255 is the high half of a product.
+pub inline fn mix(under: u8, over: u8, opacity: u8) -> u8 {
   claim result == nearest_mix(under, over, opacity)
 
-  sum = u32(under) * u32(255 - opacity) + u32(over) * u32(opacity) + 128
-  u8((sum + (sum >> 8)) >> 8)
-}
-
-// Lays each pixel of `layer` over the one at the same place in `pixels`.
-pub simd fn blend_row(edit pixels: [Rgba], layer: [Rgba]) {
-  require layer.size == pixels.size
-  claim every i in 0..pixels.size { pixels[i] == blend((old pixels)[i], layer[i]) }
-
-  for i in 0..pixels.size { pixels[i] = blend(pixels[i], layer[i]) }
+  sum = u16(under) *% u16(255 - opacity) +% u16(over) *% u16(opacity) +% 128
+  u8.wrap((u32(sum) * 257) >> 16)
 }

@@ -9,9 +9,3 @@ test "a mix is the nearest whole number" (under: u8, over: u8) {
     expect F64(mix(under, over, u8(opacity))) == exact.round()
   }
 }
-
-test "a row is blended pixel by pixel" {
-  var pixels: List<Rgba> = [white, black, white]
-  blend_row(edit pixels, [0x00000080, 0xffffff01, clear])
-  expect pixels == [0x7f7f7fff, 0x010101ff, white]
-}

@@ -1,13 +1,18 @@
 // Saves the pictures that show the findings.
 import cores
 import io
-import ./audit { Audit }
+import ./area { Area }
+import ./audit { Audit, reading_picture }
+import ./background { Background }
 import ./color { Rgba }
 import ./findings { Findings }
+import ./picture { Side }
 import ./png_write
-import ./preview
+import ./preview { Lettering, Preview }
+import ./scene { Scene }
 
-data Shot { file_name: Text, overlay: Rgba }
+// `failing` says which words fail under the overlay.
+data Shot { file_name: Text, overlay: Rgba, failing: List<Bool> }
 
 // Marks each background that has a failure, and shows the proposed overlay on every background.
 // Returns the names of the files.
@@ -17,12 +22,17 @@ pub fn save(audit: Audit, findings: Findings, folder: Path, out: Path) -> List<T
     .filled_by(audit.backgrounds.size, i => {
       stem = "{i + 1}-{slug(audit.backgrounds[i])}"
       var shots = List<Shot>()
-      if audit.on(i, findings.readings).any(reading => reading.failing > 0) {
-        shots.push(Shot { file_name: "{stem}-marked.png", overlay: color.clear })
+      failing = audit.on(i, findings.readings).map(reading => reading.failing > 0)
+      if failing.has(true) {
+        shots.push(Shot { file_name: "{stem}-marked.png", overlay: color.clear, failing })
       }
 
       if proposal is some(fix) {
-        shots.push(Shot { file_name: "{stem}-fixed.png", overlay: fix.color() })
+        shots.push(Shot {
+          file_name: "{stem}-fixed.png",
+          overlay: fix.color(),
+          failing: List.filled(audit.words.size, false),
+        })
       }
 
       (i, shots)
@@ -32,18 +42,71 @@ pub fn save(audit: Audit, findings: Findings, folder: Path, out: Path) -> List<T
   names = plans.flat_map(((_, shots)) => shots.map(shot => shot.file_name))
   for name in names { audit.check_not_input(folder, "{out}/{name}") }
   io.make_folders(out)
+  if plans.is_empty() { return names }
+
+  lettering = Lettering.of(audit.words)
+  usual = audit.usual_size(folder).map(((width, height)) => whole_scene(audit, width, height))
   _ = cores.map(plans, ((i, shots)) => {
-    scene = audit.load_scene(folder, audit.backgrounds[i])
-    for shot in shots {
-      io.save(
-        "{out}/{shot.file_name}",
-        png_write.encode(preview.draw(scene, audit.words, shot.overlay)),
-        durable: false,
-      )
-    }
+    name = audit.backgrounds[i]
+    opened = audit.open(folder, name)
+    reading_picture(name, () => {
+      if usual is some(scene) and scene.has_size(opened.width, opened.height) {
+        return save_shots(opened.background, scene, lettering, shots, out)
+      }
+
+      scene = whole_scene(audit, opened.width, opened.height)
+      save_shots(opened.background, scene, lettering, shots, out)
+    })
   })
 
   names
+}
+
+fn whole_scene(audit: Audit, width: Side, height: Side) -> Scene {
+  Scene.of(audit.layers, width, height, Area.everything(width))
+}
+
+// A background's two pictures are written side by side, so that it's only decoded once.
+fn save_shots(
+  background: Background,
+  scene: Scene,
+  lettering: Lettering,
+  shots: [Shot],
+  out: Path,
+) {
+  io.save_with("{out}/{shots[0].file_name}", durable: false, add_first => {
+    if shots.size == 1 {
+      return draw_shots(background, scene, lettering, shots, (_, bytes) => add_first(bytes))
+    }
+
+    io.save_with("{out}/{shots[1].file_name}", durable: false, add_second => {
+      draw_shots(background, scene, lettering, shots, (i, bytes) => if i == 0 {
+        add_first(bytes)
+      } else {
+        add_second(bytes)
+      })
+    })
+  })
+}
+
+// Passes `write` the index of a shot, and the next bytes of its file.
+fn draw_shots(
+  background: Background,
+  scene: Scene,
+  lettering: Lettering,
+  shots: [Shot],
+  write: fn(Int, [u8]) fails io.Error,
+) {
+  (width, height) = (scene.width, scene.height)
+  previews =
+    shots.map(shot => Preview { width, height, overlay: shot.overlay, failing: shot.failing })
+  var writers = shots.map(_ => png_write.Writer.new(width, height))
+  background.draw(scene, (y, row) => {
+    for i, preview in previews {
+      preview.draw(lettering, y, row, edit writers[i].next_row())
+      writers[i].add_row(bytes => write(i, bytes))
+    }
+  })
 }
 
 const separators = ascii_set_where(c => not c.is_letter() and not c.is_digit())

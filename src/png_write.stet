@@ -1,9 +1,10 @@
 // Writes opaque pictures as PNG files, a row at a time.
 import crc
 import cpu/simd512
-import ./color { blue, green, red }
+import ./color
 import ./deflate { Deflater }
-import ./picture { Picture, Side }
+import ./lanes { Group, Lanes, group_size }
+import ./picture { Side }
 import ./png
 
 const paeth_filter = 4
@@ -12,15 +13,11 @@ const paeth_filter = 4
 const piece_size = 60_000
 const chunk_size = 200_000
 
-// A row's bytes come after a vector of zeros, which has the black pixel that a filter imagines on
-// their left. They're padded to whole vectors.
-const margin = 64
-
 pub type Writer {
   row_bytes: Size,
   rows_left: Size,
-  row: List<u8>,
-  above: List<u8>,
+  row: List<Group>,
+  above: List<Group>,
   filtered: List<u8>,
   filtered_size: Size = 0,
   deflater: Deflater,
@@ -28,32 +25,32 @@ pub type Writer {
 }
 
 pub fn Writer.new(width: Side, height: Side) -> Writer {
-  padded = margin + 3 * width.round_up(64)
+  padded = 1 + 3 * width.round_up(group_size)
   var start = copy png.signature[..]
   size = concat([u32(width).be_bytes(), u32(height).be_bytes()])
   add_chunk(edit start, "IHDR", concat([size, [8, 2, 0, 0, 0]]))  // It's 8-bit RGB, not interlaced.
   Writer {
     row_bytes: 3 * width,
     rows_left: height,
-    row: List.filled(padded, 0),
-    above: List.filled(padded, 0),
-    filtered: List.filled(padded * min(height, piece_size.ceil_div(padded) + 1), 0),
+    row: lanes.new_row(width),
+    above: lanes.new_row(width),
+    filtered: List.filled(padded * min(height, piece_size.ceil_div(padded)), 0),
     deflater: Deflater.new(),
     unwritten: start,
   }
 }
 
-// Where to draw the next row, in RGB. It has room for a multiple of 64 pixels.
-pub fn Writer.next_row(self) -> edit [u8] { @row[margin..] }
+// Where to draw the next row.
+pub fn Writer.next_row(self) -> edit [Group] { @row[..] }
 
 // Adds the row that was drawn, and passes `write` the file's next bytes, if any are ready.
 pub fn Writer.add_row<E>(edit self, write: fn([u8]) fails E) {
   @filtered[@filtered_size] = paeth_filter
-  filter(@row, @above, edit @filtered[@filtered_size + 1..][..@row.size - margin])
+  filter(@row, @above, edit @filtered[@filtered_size + 1..])
   swap(edit @row, edit @above)
   @filtered_size += 1 + @row_bytes
   @rows_left -= 1
-  if @rows_left > 0 and @filtered_size + @row.size <= @filtered.size { return }
+  if @rows_left > 0 and @filtered_size + 3 * group_size * @row.size < @filtered.size { return }
 
   @deflater.add(@filtered[..@filtered_size])
   @filtered_size = 0
@@ -75,28 +72,39 @@ pub fn Writer.add_row<E>(edit self, write: fn([u8]) fails E) {
   }
 }
 
-pub fn encode(picture: Picture) -> List<u8> {
-  var writer = Writer.new(picture.width, picture.height), file = List<u8>()
-  for y in 0..picture.height {
-    edit row = writer.next_row()
-    for x, pixel in picture.row(y) {
-      (row[3 * x], row[3 * x + 1], row[3 * x + 2]) = (red(pixel), green(pixel), blue(pixel))
-    }
-
-    writer.add_row(bytes => file.extend(bytes))
-  }
-
-  file
-}
-
-simd fn filter(row: [u8], above: [u8], edit out: [u8]) {
-  require row.size == margin + out.size, above.size == row.size
+// Writes whole groups, so it may go past the row's end.
+simd fn filter(row: [Group], above: [Group], edit out: [u8]) {
+  require above.size == row.size, out.size >= 192 * row.size
 
   simd512.enable()
-  for i in 0..out.size {
-    at = margin + i
-    out[i] = row[at] -% png.paeth(row[at - 3], above[at], above[at - 3])
+  var left = Group.filled(color.black), corner = Group.filled(color.black)
+  for i in 0..row.size {
+    (here, up) = (row[i], above[i])
+    red = residuals(here.red, left.red, up.red, corner.red)
+    green = residuals(here.green, left.green, up.green, corner.green)
+    blue = residuals(here.blue, left.blue, up.blue, corner.blue)
+    edit bytes = out.chunk(i, 192)
+    for k in 0..64 {
+      (bytes[3 * k], bytes[3 * k + 1], bytes[3 * k + 2]) = (red[k], green[k], blue[k])
+    }
+
+    (left, corner) = (here, up)
   }
+}
+
+// The arguments are one channel of a group, and of three of its neighbors.
+inline fn residuals(here: Lanes, left: Lanes, up: Lanes, corner: Lanes) -> Lanes {
+  var lefts = [u8(0); 64], corners = [u8(0); 64], out = [u8(0); 64]
+  for k in 0..64 {
+    lefts[k] = if k == 0 { left[63] } else { here[k - 1] }
+  }
+
+  for k in 0..64 {
+    corners[k] = if k == 0 { corner[63] } else { up[k - 1] }
+  }
+
+  for k in 0..64 { out[k] = here[k] -% png.paeth(lefts[k], up[k], corners[k]) }
+  out
 }
 
 fn add_chunk(edit file: List<u8>, name: Str, body: [u8]) {

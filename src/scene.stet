@@ -1,98 +1,115 @@
-// A background with translucent layers over it, which is what the words are drawn on.
+// The translucent layers that go over a background, drawn once for all the backgrounds of a size.
+import cpu/simd512
+import ./area { Area }
 import ./color { Rgba }
-import ./gradient { Gradient }
-import ./mask { Mask }
-import ./picture { Picture, Side }
+import ./lanes { Group, Lanes, group_size }
+import ./paint { Paint }
+import ./picture { Side }
 
-pub type Paint = solid(Rgba) | gradient(Gradient) | picture(Picture)
-
-// Pictures are never scaled, so each has the scene's size. The layers go from the bottom up.
+// The layers go from the bottom up. Only the area is drawn, and `row_starts` says how many of its
+// groups are above each row.
 pub type Scene {
   pub readonly width: Side,
   pub readonly height: Side,
-  background: Paint,
-  layers: [Paint],
+  pub readonly area: Area,
+  row_starts: List<Size>,
+  layers: List<Layer>,
 }
 
-pub table Problem  | message: Str {
-  no_size          | "a color or a gradient needs the audit's \"size\""
-  wrong_size       | "it isn't the audit's \"size\", and pictures aren't scaled"
-  wrong_layer_size | "a layer is a picture of another size, and pictures aren't scaled"
-  translucent      | "it isn't opaque, so list it in \"layers\", over what shows through it"
-}
+type Layer = flat(Rgba) | drawn(Drawing)
 
-pub fn Scene.of(take background: Paint, layers: [Paint], size: (Side, Side)?) -> Scene {
-  (width, height) = size else background.size() else fail Problem.no_size
-  if not background.suits(width, height) { fail Problem.wrong_size }
-  if not layers.all(layer => layer.suits(width, height)) { fail Problem.wrong_layer_size }
-  if not background.is_opaque() { fail Problem.translucent }
-  Scene { width, height, background, layers }
-}
+// Each group names its red, green, blue and opacity among the `vectors`. A gradient has the same
+// few thousand over and over, so it stays in the cache.
+type Drawing { groups: List<[u32; 4]> = [], vectors: List<Lanes> = [] }
 
-fn Paint.size(self) -> (Side, Side)? {
-  if self is :picture(picture) { (picture.width, picture.height) } else { none }
-}
-
-fn Paint.suits(self, width: Side, height: Side) -> Bool {
-  (@size() else return true) == (width, height)
-}
-
-fn Paint.is_opaque(self) -> Bool {
-  match self {
-    :solid(shade) => color.alpha(shade) == 255
-    :gradient(gradient) => gradient.is_opaque()
-    :picture(picture) => picture.is_opaque()
-  }
-}
-
-// The pixels under a word's letters, in the mask's order. No others are drawn.
-pub fn Scene.under(self, mask: Mask) -> List<Rgba> {
-  require mask.fits(@width, @height)
-
-  // A word's runs are short, so they're joined into one long row before they're blended.
-  var pixels = List.filled(mask.coverage.size, color.clear), layer_pixels = List<Rgba>()
-  @gather(@background, mask, edit pixels)
-  for layer in @layers {
-    layer_pixels.grow_to(pixels.size, color.clear)
-    @gather(layer, mask, edit layer_pixels)
-    color.blend_row(edit pixels, layer_pixels)
+// Any layer that's a picture has to have this size.
+pub fn Scene.of(layers: [Paint], width: Side, height: Side, take area: Area) -> Scene {
+  var row_starts: List<Size> = [0]
+  for y in 0..height {
+    row_starts.push(row_starts[y] + area.at(y).groups.sum(span => span.end - span.start))
   }
 
-  pixels
-}
-
-// Every pixel, with one more layer on top.
-pub fn Scene.draw(self, overlay: Rgba) -> Picture {
-  var pixels = List.filled(@width * @height, color.clear)
-  pixels.parallel_chunks(@width, (start, edit row) => {
-    y = start / @width
-    var layer_pixels = List.filled(row.size, color.clear)
-    @fill(@background, 0, y, edit row)
-    for layer in @layers {
-      @fill(layer, 0, y, edit layer_pixels)
-      color.blend_row(edit row, layer_pixels)
-    }
-
-    layer_pixels.fill(overlay)
-    color.blend_row(edit row, layer_pixels)
+  prepared = layers.map(layer => match layer {
+    :solid(shade) => Layer.flat(shade)
+    :gradient(_) | :picture(_) =>
+      Layer.drawn(Drawing.of(layer, width, height, area, row_starts[height]))
   })
 
-  Picture { width: @width, height: @height, pixels }
+  Scene { width, height, area, row_starts, layers: prepared }
 }
 
-fn Scene.gather(self, paint: Paint, mask: Mask, edit out: [Rgba]) {
-  var at = 0
-  for run in mask.runs {
-    @fill(paint, run.x, run.y, edit out[at..at + run.length])
-    at += run.length
+pub fn Scene.has_size(self, width: Side, height: Side) -> Bool {
+  @width == width and @height == height
+}
+
+simd fn Drawing.of(paint: Paint, width: Side, height: Side, area: Area, count: Size) -> Drawing {
+  simd512.enable()
+  var drawing = Drawing {}, line = List.filled(width.round_up(group_size), color.clear)
+  var recent = List.filled(1 << min(count.bit_width() + 2, 17), u32(0))
+  drawing.groups.reserve_exact(count)
+  for y in 0..height {
+    for span in area.at(y).groups {
+      paint.fill(width, height, y, span, edit line)
+      for i in span.start..span.end {
+        (shades, opacity) = lanes.split(line.chunk(i, group_size))
+        places = [
+          drawing.place(shades.red, edit recent),
+          drawing.place(shades.green, edit recent),
+          drawing.place(shades.blue, edit recent),
+          drawing.place(opacity, edit recent),
+        ]
+        drawing.groups.push(places)
+      }
+    }
+  }
+
+  drawing
+}
+
+// `recent` has the place of the last vector with each hash.
+inline fn Drawing.place(edit self, vector: Lanes, edit recent: [u32]) -> u32 {
+  var hash: u64 = 0
+  for k in 0..8 {
+    hash = (hash.rotate_left(29) ^ vector.load_le64(8 * k)) *% 0x9e37_79b9_7f4a_7c15
+  }
+
+  edit found = recent[Int(hash.mul_high(u64(recent.size)))]
+  if not (@vectors.get(found) is some(known) and known == vector) {
+    found = u32(@vectors.size)
+    @vectors.push(vector)
+  }
+
+  found
+}
+
+// Blends the layers into the area's part of a row of the background.
+pub fn Scene.cover(self, y: Int, edit row: [Group]) {
+  var at = @row_starts[y]
+  for span in @area.at(y).groups {
+    edit part = row[span.start..span.end]
+    for layer in @layers {
+      match layer {
+        :flat(shade) => tint(edit part, shade)
+        :drawn(drawing) => blend(edit part, drawing.groups[at..at + part.size], drawing.vectors)
+      }
+    }
+
+    at += part.size
   }
 }
 
-// Writes one paint's pixels from (x, y) rightward.
-fn Scene.fill(self, paint: Paint, x: Int, y: Int, edit out: [Rgba]) {
-  match paint {
-    :solid(shade) => out.fill(shade)
-    :gradient(gradient) => gradient.fill(@width, @height, x, y, edit out)
-    :picture(picture) => out.copy_from(picture.row(y)[x..x + out.size])
+simd fn tint(edit row: [Group], shade: Rgba) {
+  simd512.enable()
+  for edit group in row { group = group.tinted(shade) }
+}
+
+simd fn blend(edit row: [Group], over: [[u32; 4]], vectors: [Lanes]) {
+  require over.size == row.size
+
+  simd512.enable()
+  for i in 0..row.size {
+    [red, green, blue, opacity] = over[i]
+    shades = Group { red: vectors[red], green: vectors[green], blue: vectors[blue] }
+    row[i] = row[i].under(shades, vectors[opacity])
   }
 }
