@@ -41,7 +41,10 @@ pub fn load(folder: Path) -> Audit {
     required: job.required(word),
   })
 
-  layers = load_each(job.layers, layer => load_paint(folder, layer))
+  layers = load_each(
+    job.layers,
+    layer => reading_picture(layer, () => load_background(folder, layer).into_paint()),
+  )
   size: (Side, Side)? = if job.size is some((width, height)) { (width, height) } else { none }
   Audit {
     backgrounds: job.backgrounds,
@@ -104,7 +107,7 @@ fn Audit.pixels_under_words(self, folder: Path, name: Str, usual: Letters?) -> L
 pub data Opened { background: Background, width: Side, height: Side }
 
 pub fn Audit.open(self, folder: Path, name: Str) -> Opened {
-  opened = Background.paint(load_paint(folder, name))
+  opened = load_background(folder, name)
   (width, height) = reading_picture(name, () => opened.size(@layers, @size))
   if @words.first_where(word => not word.mask.fits(width, height)) is some(word) {
     reading_picture(name, () => opened.check(width, height))
@@ -158,18 +161,18 @@ fn load_mask(folder: Path, word: job.Word) -> Mask {
   Mask.of(picture, word.x, word.y) catch problem { fail bad(word.mask, problem.message) }
 }
 
-fn load_paint(folder: Path, text: Str) -> Paint {
-  if colors.parse(text) is some(solid) { return :solid(solid.rgba) }
+fn load_background(folder: Path, text: Str) -> Background {
+  if colors.parse(text) is some(solid) { return :paint(:solid(solid.rgba)) }
   if is_gradient(text) {
     if text.strip_prefix("linear-gradient(") is some(rest)
         and gradient.parse(rest.trim_suffix(")")) is some(linear) {
-      return :gradient(linear)
+      return :paint(:gradient(linear))
     }
 
     fail bad(text, "expected a gradient like linear-gradient(to right, white, #0008 80%)")
   }
 
-  :picture(reading_picture(text, () => background.decode(read(folder, text))))
+  reading_picture(text, () => Background.open(read(folder, text)))
 }
 
 fn locate(folder: Path, name: Str) -> Path? { folder.inside(name.trim_prefix("./")) }

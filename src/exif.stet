@@ -2,23 +2,31 @@
 // that note, so without it the words would be measured against the wrong pixels.
 import cursor
 import ./color
-import ./picture { Picture }
+import ./picture { Picture, Side }
 
 const orientation_tag = 0x0112
 
-// Turns a picture as its Exif data says. Like a browser, it ignores data that it can't read.
-pub fn upright(take stored: Picture, exif: [u8]) -> Picture {
-  turn = orientation(exif) catch _ { 1 }
-  if turn is not 2..=8 { return stored }
+pub type Turn { orientation: u16 }
 
+// Like a browser, this ignores data that it can't read.
+pub fn Turn.of(exif: [u8]) -> Turn {
+  Turn { orientation: orientation(exif) catch _ { 1 } }
+}
+
+pub fn Turn.is_upright(self) -> Bool { @orientation is not 2..=8 }
+
+// The size of a picture once it's been turned.
+pub fn Turn.size(self, stored: (Side, Side)) -> (Side, Side) {
+  if @orientation is 5..=8 { (stored.1, stored.0) } else { stored }
+}
+
+pub fn Turn.upright(self, take stored: Picture) -> Picture {
+  if @is_upright() { return stored }
+
+  turn = @orientation
   is_sideways = turn >= 5
   (flips_x, flips_y) = (turn is 2 | 3 | 7 | 8, turn is 3 | 4 | 6 | 7)
-  (width, height) = if is_sideways {
-    (stored.height, stored.width)
-  } else {
-    (stored.width, stored.height)
-  }
-
+  (width, height) = @size((stored.width, stored.height))
   var pixels = List.filled(width * height, color.clear)
   pixels.parallel_chunks(width, (start, edit row) => {
     y = start / width

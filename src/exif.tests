@@ -11,7 +11,8 @@ test "each of the eight orientations" {
     (u8(7), " ./ +/o#"),
     (u8(8), ". /+ /#o"),
   )
-  expect upright(sketch(["#+.", "o  "]), exif_turn(turn)) == sketch(expected.split('/').list())
+  expect Turn.of(exif_turn(turn)).upright(sketch(["#+.", "o  "]))
+    == sketch(expected.split('/').list())
 }
 
 test "little-endian data, with another entry first" {
@@ -21,5 +22,5 @@ test "little-endian data, with another entry first" {
 }
 
 test "data that's cut short is ignored" {
-  expect upright(sketch(["#."]), exif_turn(6)[..each(0..19)]) == sketch(["#."])
+  expect Turn.of(exif_turn(6)[..each(0..19)]).upright(sketch(["#."])) == sketch(["#."])
 }

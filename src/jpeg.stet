@@ -1,22 +1,25 @@
 // Reads JPEG files: baseline or progressive, in gray or color.
 import cursor
+import ./area { Area, Span, merged, tile_size }
 import ./exif
-import ./jpeg_pixels { Block, Channels, Plane }
-import ./jpeg_scan { Band, Huffman, Input, damaged }
+import ./jpeg_codes { Huffman, damaged }
+import ./jpeg_pixels { Plane }
+import ./jpeg_refine { Refiner }
+import ./jpeg_scan { Band, Member, Reader, Scan, Strip, missing_table }
+import ./lanes { Group }
 import ./picture { Picture, Side, Unreadable }
 import ./profile
+import ./color
 
 pub const signature: [u8; 2] = [0xff, 0xd8]
 
-// A component has `wide` by `tall` blocks in each of the frame's units, and `across` in each row.
-// Its quantizers are the ones that were defined at its first scan.
+// A component has `wide` by `tall` blocks in each of the frame's units. Its quantizers are the
+// ones that were defined at its first scan.
 type Component {
   id: u8,
   wide: Int,
   tall: Int,
   table_id: u8,
-  across: Size = 0,
-  blocks: List<Block> = [],
   quantizers: [u16; 64]? = none,
   low_bits: [Size?; 64] = [none; 64],  // how far down the scans so far have given each coefficient
 }
@@ -29,6 +32,7 @@ type Frame {
   tall: Int,
   is_progressive: Bool,
   components: List<Component>,
+  scans: List<Scan> = [],
 }
 
 // What the segments so far have defined. A restart interval of 0 means that there are no restarts.
@@ -47,26 +51,63 @@ fn unsupported(what: Str) -> Unreadable {
   Unreadable { why: "{what} JPEG can't be read, so save it as a PNG" }
 }
 
-pub fn decode(file: [u8]) -> Picture {
+// A file whose segments have been read. Its scans are only decoded, and so checked, by `each_row`.
+pub type Jpeg { frame: Frame, is_rgb: Bool, pub readonly turn: exif.Turn }
+
+pub fn Jpeg.open(file: [u8]) -> Jpeg {
   if not file.starts_with(signature) { fail Unreadable { why: "it isn't a JPEG" } }
-  var tables = Tables {}
-  frame = read_segments(file, edit tables) catch cursor.Error(_) {
+  var tables = Tables {}, found: Frame? = none
+  read_file(file, edit tables, edit found) catch problem {
+    // Damage in an earlier scan is reported first.
+    if found is some(frame) {
+      frame.each_strip(Area.nothing(), (_, _) => {})
+    }
+
+    fail problem
+  }
+
+  frame = found else fail damaged("it has no picture")
+  is_rgb = frame.is_rgb(tables)
+  Jpeg { frame, is_rgb, turn: exif.Turn.of(tables.exif) }
+}
+
+// As it's stored, before any turn.
+pub fn Jpeg.size(self) -> (Side, Side) { (@frame.width, @frame.height) }
+
+pub fn Jpeg.picture(self) -> Picture {
+  (width, height) = @size()
+  var pixels = List<color.Rgba>()
+  @each_row(Area.everything(width), (_, edit row) => lanes.append_pixels(row, width, edit pixels))
+  @turn.upright(Picture { width, height, pixels })
+}
+
+pub fn decode(file: [u8]) -> Picture { Jpeg.open(file).picture() }
+
+fn read_file(file: [u8], edit tables: Tables, edit found: Frame?) {
+  read_segments(file, edit tables, edit found) catch cursor.Error(_) {
     fail damaged("a segment is too short")
   }
 
+  frame = found else return
   if not tables.profile.is_empty() and not profile.is_srgb(tables.profile) {
     fail profile.not_srgb()
   }
 
-  stored = jpeg_pixels.to_picture(channels(frame, tables), frame.width, frame.height)
-  exif.upright(stored, tables.exif)
+  for component in frame.components {
+    if component.quantizers is none { fail damaged("a component has no scan") }
+
+    // Browsers smooth a picture that lacks some of its first coefficients, and this doesn't.
+    if not component.low_bits[1..10].all(bit => bit == 0) {
+      fail damaged("some of its scans are missing")
+    }
+  }
 }
 
-fn read_segments(file: [u8], edit tables: Tables) -> Frame {
-  var at: Size = signature.size, frame: Frame? = none
+fn read_segments(file: [u8], edit tables: Tables, edit frame: Frame?) {
+  var at: Size = signature.size
   loop {
     marker = next_marker(file, edit at)
-    if marker == 0xd9 { return frame else fail damaged("it has no picture") }
+    if marker == 0xd9 { return }
     if marker is 0xd0..=0xd7 { continue }  // Some writers end a scan with a restart marker.
 
     size = file.be16(at) else fail damaged("it ends too soon")
@@ -109,7 +150,7 @@ fn Tables.read_quantizers(edit self, body: [u8]) {
   while not input.is_at_end() {
     kind = input.u8()
     var values = [u16(0); 64]
-    for at in jpeg_scan.zigzag {
+    for at in jpeg_pixels.zigzag {
       values[at] = if kind < 16 { u16(input.u8()) } else { input.be16() }
     }
 
@@ -149,14 +190,8 @@ fn read_frame(body: [u8], is_progressive: Bool, file_size: Size) -> Frame {
     fail damaged("it's too short for its size")
   }
 
-  (across, down) = frame.units()
-  for edit component in frame.components {
-    if frame.wide % component.wide != 0 or frame.tall % component.tall != 0 {
-      fail unsupported("an unevenly sampled")
-    }
-
-    component.across = across * component.wide
-    component.blocks = List.filled(component.across * down * component.tall, [0; 64])
+  if frame.components.any(each => frame.wide % each.wide != 0 or frame.tall % each.tall != 0) {
+    fail unsupported("an unevenly sampled")
   }
 
   frame
@@ -165,55 +200,28 @@ fn read_frame(body: [u8], is_progressive: Bool, file_size: Size) -> Frame {
 // How many units there are across and down.
 fn Frame.units(self) -> (Int, Int) { (@width.ceil_div(8 * @wide), @height.ceil_div(8 * @tall)) }
 
-// A component's part in a scan, which has `wide` by `tall` of its blocks in each unit.
-type Member {
-  index: Size,
-  wide: Int,
-  tall: Int,
-  dc: read Huffman?,
-  ac: read Huffman?,
-  previous_dc: Int = 0,
-}
-
 fn Frame.read_scan(edit self, header: [u8], tables: Tables, file: [u8], edit at: Size) {
   band = @read_band(header)
   var members = @start_scan(header, band, tables)
   var (across, down) = @units()
+  var rows_in_strip = 1
 
   // A component that's alone is stored block by block, without the blocks that pad a unit.
   if edit members is [only] {
     across = (@width * only.wide).ceil_div(8 * @wide)
     down = (@height * only.tall).ceil_div(8 * @tall)
-    (only.wide, only.tall) = (1, 1)
+    (rows_in_strip, only.wide, only.tall) = (only.tall, 1, 1)
   }
 
-  var input = Input.take_from(file, edit at)
-  interval = tables.restart_interval
-  for unit in 0..across * down {
-    if interval > 0 and unit > 0 and unit % interval == 0 {
-      if next_marker(file, edit at) != 0xd0 + (unit / interval - 1) % 8 {
-        fail damaged("a restart is missing")
-      }
-
-      input = Input.take_from(file, edit at)
-      for edit member in members { member.previous_dc = 0 }
+  interval = if tables.restart_interval == 0 { across * down } else { tables.restart_interval }
+  @scans.push(Scan { band, members, across, down, rows_in_strip, interval })
+  edit scan = @scans[@scans.size - 1]
+  for stretch in 0..(across * down).ceil_div(interval) {
+    if stretch > 0 and next_marker(file, edit at) != 0xd0 + (stretch - 1) % 8 {
+      fail damaged("a restart is missing")
     }
 
-    (x, y) = (unit % across, unit / across)
-    for edit member in members {
-      edit component = @components[member.index]
-      for row in y * member.tall..(y + 1) * member.tall {
-        for column in x * member.wide..(x + 1) * member.wide {
-          member.read_block(
-            edit input,
-            band,
-            edit component.blocks[row * component.across + column],
-          )
-        }
-      }
-    }
-
-    input.check_end()
+    scan.add_stretch(file, edit at)
   }
 }
 
@@ -235,8 +243,6 @@ fn Frame.read_band(self, header: [u8]) -> Band {
 }
 
 fn Frame.start_scan(edit self, header: [u8], band: Band, tables: Tables) -> List<Member> {
-  from tables
-
   var input = cursor.new(header), members = List<Member>()
   for _ in 0..input.u8() {
     (id, table_ids) = (input.u8(), input.u8())
@@ -249,7 +255,7 @@ fn Frame.start_scan(edit self, header: [u8], band: Band, tables: Tables) -> List
     }
 
     members.push(Member {
-      index,
+      component: index,
       wide: component.wide,
       tall: component.tall,
       dc: tables.dc.get(table_ids >> 4),
@@ -261,8 +267,6 @@ fn Frame.start_scan(edit self, header: [u8], band: Band, tables: Tables) -> List
   members
 }
 
-fn missing_table() -> Unreadable { damaged("a table is missing") }
-
 // No bit may be given twice, which also limits how many scans a file can have.
 fn Component.record(edit self, band: Band) {
   expected: Size? = if band.is_refinement { band.low_bit + 1 } else { none }
@@ -273,42 +277,98 @@ fn Component.record(edit self, band: Band) {
   }
 }
 
-fn Member.read_block(edit self, edit input: Input, band: Band, edit block: Block) {
-  if band.is_refinement {
-    if band.first == 0 { return input.refine_dc(band, edit block) }
-    return input.refine_ac(@ac else fail missing_table(), band, edit block)
-  }
-
-  if band.first == 0 {
-    input.read_dc(@dc else fail missing_table(), band, edit @previous_dc, edit block)
-  }
-
-  if band.last > 0 {
-    input.read_ac(@ac else fail missing_table(), band, edit block)
-  }
-}
-
-fn channels(frame: Frame, tables: Tables) -> Channels {
-  [first, second, third] = frame.components else return :gray(frame.plane(frame.components[0]))
-  is_named_rgb = [first.id, second.id, third.id] == ['R', 'G', 'B']
-  is_rgb = not tables.is_jfif
+fn Frame.is_rgb(self, tables: Tables) -> Bool {
+  is_named_rgb = @components.map(component => component.id) == ['R', 'G', 'B']
+  not tables.is_jfif
     and if tables.adobe_transform is some(transform) { transform == 0 } else { is_named_rgb }
-  (a, b, c) = (frame.plane(first), frame.plane(second), frame.plane(third))
-  if is_rgb { :rgb(a, b, c) } else { :ycbcr(a, b, c) }
 }
 
-fn Frame.plane(self, component: Component) -> Plane {
-  quantizers = component.quantizers else fail damaged("a component has no scan")
+// Decodes all the scans side by side, and passes `visit` each row of units with its number.
+fn Frame.each_strip<E>(self, area: Area, visit: fn(Size, [Strip]) fails E) {
+  (across, down) = @units()
+  var readers = @scans.map(scan => Reader.of(scan)), refiner = Refiner.new()
+  var strips = @components.map(component => {
+    padded = (across * component.wide).round_up(2)
+    Strip { across: padded, blocks: List.filled(padded * component.tall, [0; 64]), wanted: [] }
+  })
 
-  // Browsers smooth a picture that lacks some of its first coefficients, and this doesn't.
-  if not component.low_bits[1..10].all(bit => bit == 0) {
-    fail damaged("some of its scans are missing")
+  var damage: Unreadable? = none
+  for number in 0..down {
+    for i, component in @components {
+      strips[i].blocks.fill([0; 64])
+      strips[i].wanted = List.filled_by(
+        component.tall,
+        row => @wanted(area, component, number * component.tall + row),
+      )
+    }
+
+    // Damage in one scan can derail later ones, so those before it carry on, in case they have any.
+    for i in 0..readers.size {
+      readers[i].read(number, edit strips, edit refiner) catch problem {
+        damage = problem
+        readers.truncate(i)
+        break
+      }
+    }
+
+    if damage is none { visit(number, strips) }
   }
 
-  Plane {
-    samples: jpeg_pixels.to_samples(component.blocks, component.across, quantizers),
-    stride: 8 * component.across,
-    x_step: @wide / component.wide,
-    y_step: @tall / component.tall,
+  if damage is some(problem) { fail problem }
+}
+
+// The blocks in one of a component's rows that have samples in the area.
+fn Frame.wanted(self, area: Area, component: Component, row: Size) -> List<Span> {
+  (x_step, y_step) = (@wide / component.wide, @tall / component.tall)
+  var spans = List<Span>()
+  for band in row * y_step..(row + 1) * y_step {
+    for tiles in area.at(band * tile_size).tiles {
+      spans.push(Span { start: tiles.start / x_step, end: tiles.end.ceil_div(x_step) })
+    }
+  }
+
+  merged(spans)
+}
+
+// Passes `visit` each row that's in the area, from the top. Only the area's pixels are right.
+pub fn Jpeg.each_row<E>(self, area: Area, visit: fn(Int, edit [Group]) fails E) {
+  frame = @frame
+  var row = lanes.new_row(frame.width)
+  var planes = frame.components.map(
+    component => Plane.new(
+      frame.width,
+      frame.height,
+      frame.wide / component.wide,
+      frame.tall / component.tall,
+      component.tall,
+      component.quantizers else panic("each component has had a scan"),
+    )
+  )
+
+  frame.each_strip(area, (number, strips) => {
+    for i, strip in strips { planes[i].advance(strip.blocks, strip.wanted) }
+
+    // A strip's last row of pixels waits for the next strip, which has its neighbors.
+    (top, bottom) = (8 * frame.tall * number, 8 * frame.tall * (number + 1))
+    for y in max(top - 1, 0)..(if bottom >= frame.height { frame.height } else { bottom - 1 }) {
+      spans = area.at(y).groups
+      for span in spans { @draw(edit planes, y, span, edit row) }
+      if not spans.is_empty() { visit(y, edit row) }
+    }
+  })
+}
+
+fn Jpeg.draw(self, edit planes: [Plane], y: Int, groups: Span, edit row: [Group]) {
+  for edit plane in planes { plane.stretch(y, groups) }
+  first = planes[0].row(y)
+  if planes.size == 1 {
+    return jpeg_pixels.from_rgb(first, first, first, groups, edit row)
+  }
+
+  (second, third) = (planes[1].row(y), planes[2].row(y))
+  if @is_rgb {
+    jpeg_pixels.from_rgb(first, second, third, groups, edit row)
+  } else {
+    jpeg_pixels.from_ycbcr(first, second, third, groups, edit row)
   }
 }

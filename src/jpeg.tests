@@ -1,4 +1,5 @@
 import ./helpers { checksum }
+import ./plain_jpeg
 
 const samples = embed "../samples/jpeg/"
 
@@ -42,10 +43,19 @@ test "a frame that promises more than the file holds is refused" {
   expect decode(file) fails damaged("it's too short for its size")
 }
 
-test "no damage makes the decoder panic" (which: u8, changes: [(u16, u8); 3]) {
+// The picture's checksum, or why it was refused.
+fn outcome(decoder: fn() -> Picture fails Unreadable) -> Text {
+  checksum(decoder() catch e { return e.why })
+}
+
+test "a damaged file gets the plain version's picture or message" (
+  which: u8,
+  changes: [(u16, u8); 3],
+  count: u8,
+) {
   var file = copy samples[Int(which) % samples.size].1
-  for (at, byte) in changes { file[Int(at) % file.size] = byte }
-  _ = decode(file) catch _ { return }
+  for (at, byte) in changes[..=count % 3] { file[Int(at) % file.size] = byte }
+  expect outcome(() => decode(file)) == outcome(() => plain_jpeg.decode(file))
 }
 
 // Adds a segment to a sample, just after its signature.

@@ -1,53 +1,144 @@
 // Turns a JPEG's coefficients into pixels. It rounds as libjpeg does by default, since that's what
 // browsers show, and one level can be the difference between a pass and a failure.
-import ./color { Rgba, rgba }
-import ./picture { Picture, Side }
+import cpu/simd512
+import ./area { Span }
+import ./lanes { Group, group_size }
+import ./picture { Side }
 
-// The coefficients of 8 by 8 samples, in rows.
+// The coefficients of 8 by 8 samples, in zigzag order.
 pub type Block = [i16; 64]
 
-// One channel of a picture, with a sample for every `x_step` by `y_step` pixels. Its rows are
-// `stride` apart, and may be padded to the right and below.
-pub data Plane { samples: List<u8>, stride: Size, x_step: Int, y_step: Int }
+// Where each coefficient goes in a block, in the order that they're stored.
+pub const zigzag = zigzag_order()
 
-pub type Channels = gray(Plane) | rgb(Plane, Plane, Plane) | ycbcr(Plane, Plane, Plane)
-
-// Returns the samples of rows of `across` blocks.
-pub fn to_samples(blocks: [Block], across: Size, quantizers: [u16; 64]) -> List<u8> {
-  var samples = List.filled(blocks.size * 64, u8(0))
-  samples.parallel_chunks(across * 64, (start, edit band) => {
-    transform_band(blocks[start / 64..start / 64 + across], quantizers, edit band)
+fn zigzag_order() -> [u8; 64] {
+  var order = [u8(0); 64]
+  for i in 0..64 { order[i] = u8(i) }
+  order.sort_by(at => {
+    (x, y) = (at % 8, at / 8)
+    (x + y, if (x + y) % 2 == 0 { x } else { y })
   })
 
-  samples
+  order
 }
 
-type Rows = [[i32; 8]; 8]
+// Where each place in a block is in that order.
+const unzigzag = inverse(zigzag)
 
-// The inverse cosine transform. Nothing here wraps for coefficients that came from a picture.
-simd fn transform_band(blocks: [Block], quantizers: [u16; 64], edit band: [u8]) {
-  require band.size == blocks.size * 64
+fn inverse(order: [u8; 64]) -> [u8; 64] {
+  var places = [u8(0); 64]
+  for k, at in order { places[at] = u8(k) }
+  places
+}
 
-  for i, block in blocks {
-    var rows: Rows = [[0; 8]; 8]
-    for y in 0..8 {
-      for x in 0..8 {
-        rows[y][x] = i32(block[8 * y + x]) *% i32(quantizers[8 * y + x])
-      }
-    }
+// Two blocks, side by side.
+type Rows = [[i32; 16]; 8]
 
-    levels = transposed(transform_columns(transposed(transform_columns(rows, 11)), 18))
-    for y in 0..8 {
-      edit out = band[(y * blocks.size + i) * 8..][..8]
-      for x in 0..8 { out[x] = clamped(levels[y][x] +% 128) }
+// One channel of a picture, with a sample for every `x_step` by `y_step` pixels. It has the rows of
+// one strip, `stride` apart, after the last row of the strip before. `top` is that one's number.
+pub type Plane {
+  x_step: Int,
+  y_step: Int,
+  columns: Size,
+  last_row: Size,
+  quantizers: Rows,
+  stride: Size,
+  samples: List<u8>,
+  top: Int,
+  sums: List<u16>,
+  stretched: List<u8>,
+}
+
+// A strip has `tall` rows of blocks. The quantizers are in rows.
+pub fn Plane.new(
+  width: Side,
+  height: Side,
+  x_step: Int,
+  y_step: Int,
+  tall: Int,
+  quantizers: [u16; 64],
+) -> Plane {
+  var twice: Rows = [[0; 16]; 8]
+  for y in 0..8 {
+    for x in 0..16 { twice[y][x] = quantizers[8 * y + x % 8] }
+  }
+
+  padded = width.round_up(group_size)
+  stride = padded.ceil_div(x_step).round_up(group_size)
+  Plane {
+    x_step,
+    y_step,
+    columns: width.ceil_div(x_step),
+    last_row: (height - 1) / y_step,
+    quantizers: twice,
+    stride,
+    samples: List.filled(stride * (8 * tall + 1), 0),
+    top: -1 - 8 * tall,
+    sums: List.filled(if x_step == 2 { stride + 2 } else { 0 }, 0),
+    stretched: List.filled(if x_step * y_step > 1 { padded } else { 0 }, 0),
+  }
+}
+
+// Moves on to the next strip. `blocks` has an even number in each row, and `wanted` says which of
+// each row to transform.
+pub fn Plane.advance(edit self, blocks: [Block], wanted: [List<Span>]) {
+  @samples.copy_items(@samples.size - @stride, 0, @stride)
+  @top += 8 * wanted.size
+  for y, spans in wanted {
+    for span in spans {
+      (start, end) = (span.start.round_down(2), span.end.round_up(2))
+      row = blocks.chunk(y, blocks.size / wanted.size)
+      transform(
+        row[start..end],
+        @quantizers,
+        @stride,
+        edit @samples[(8 * y + 1) * @stride + 8 * start..],
+      )
     }
   }
 }
 
+// The inverse cosine transform. Nothing here wraps for coefficients that came from a picture.
+simd fn transform(blocks: [Block], quantizers: Rows, stride: Size, edit out: [u8]) {
+  simd512.enable()
+  for pair in 0..blocks.size / 2 {
+    (left, right) = (in_rows(blocks[2 * pair]), in_rows(blocks[2 * pair + 1]))
+    var rows: Rows = [[0; 16]; 8]
+    for y in 0..8 {
+      var both = [i16(0); 16]
+      for x in 0..16 {
+        both[x] = if x < 8 { left[8 * y + x] } else { right[8 * y + x - 8] }
+      }
+
+      for x in 0..16 { rows[y][x] = i32(both[x]) *% quantizers[y][x] }
+    }
+
+    columns = transform_columns(transposed(transform_columns(rows, 11)), 18)
+    var levels = [i16(0); 128], clamped = [u8(0); 128], samples = [u8(0); 128]
+    for x in 0..8 {
+      for y in 0..16 { levels[16 * x + y] = i16.wrap(columns[x][y]) }
+    }
+
+    for i in 0..128 { clamped[i] = u8((levels[i] +% 128).clamp(0, 255)) }
+    for i in 0..128 { samples[i] = clamped[i % 8 * 16 + i % 16 / 8 * 8 + i / 16] }
+    for y in 0..8 {
+      edit line = out[y * stride + 16 * pair..][..16]
+      for x in 0..16 { line[x] = samples[16 * y + x] }
+    }
+  }
+}
+
+inline fn in_rows(block: Block) -> [i16; 64] {
+  var out = [i16(0); 64]
+  for i in 0..64 { out[i] = block[unzigzag[i]] }
+  out
+}
+
+// Transposes each of the two blocks.
 inline fn transposed(rows: Rows) -> Rows {
-  var out: Rows = [[0; 8]; 8]
+  var out: Rows = [[0; 16]; 8]
   for y in 0..8 {
-    for x in 0..8 { out[y][x] = rows[x][y] }
+    for x in 0..16 { out[y][x] = rows[x % 8][x / 8 * 8 + y] }
   }
 
   out
@@ -56,8 +147,8 @@ inline fn transposed(rows: Rows) -> Rows {
 // Loeffler, Ligtenberg and Moschytz's transform, with its cosines in 13 bits and a column in each
 // lane.
 inline fn transform_columns(rows: Rows, shift: Int) -> Rows {
-  var out: Rows = [[0; 8]; 8]
-  for x in 0..8 {
+  var out: Rows = [[0; 16]; 8]
+  for x in 0..16 {
     half = i32(1) << (shift - 1)
     sum = ((rows[0][x] +% rows[4][x]) <<% 13) +% half
     difference = ((rows[0][x] -% rows[4][x]) <<% 13) +% half
@@ -82,88 +173,124 @@ inline fn transform_columns(rows: Rows, shift: Int) -> Rows {
   out
 }
 
-inline fn clamped(level: i32) -> u8 { u8(level.clamp(0, 255)) }
+fn Plane.samples_in(self, row: Int) -> [u8] { @samples.chunk(row - @top, @stride) }
 
-pub fn to_picture(channels: Channels, width: Side, height: Side) -> Picture {
-  var pixels = List.filled(width * height, color.clear)
-  pixels.parallel_chunks(width, (start, edit out) => {
-    y = start / width
-    match channels {
-      :gray(plane) => {
-        row = plane.row(y, width, height)
-        from_rgb(row, row, row, edit out)
-      }
-      :rgb(r, g, b) => from_rgb(
-        r.row(y, width, height),
-        g.row(y, width, height),
-        b.row(y, width, height),
-        edit out,
-      )
-      :ycbcr(luma, cb, cr) => from_ycbcr(
-        luma.row(y, width, height),
-        cb.row(y, width, height),
-        cr.row(y, width, height),
-        edit out,
-      )
-    }
-  })
-
-  Picture { width, height, pixels }
-}
-
-// Returns a sample for each pixel in a row of the picture. A plane of half the size is
+// Gets some groups of a row of the picture ready for `row`. A plane of half the size is
 // interpolated, and any other is repeated.
-fn Plane.row(self, y: Int, width: Side, height: Side) -> List<u8> {
-  columns = width.ceil_div(@x_step)
-  near = @samples[y / @y_step * @stride..][..columns]
-  if @x_step == 1 and @y_step == 1 { return copy near }
-  if @x_step > 2 or @y_step > 2 or (@x_step == 2 and columns <= 2) {
-    return List.filled_by(width, x => near[x / @x_step])
+pub fn Plane.stretch(edit self, y: Int, groups: Span) {
+  if @x_step == 1 and @y_step == 1 { return }
+  near = @samples.chunk(y / @y_step - @top, @stride)
+  (start, end) = (groups.start * group_size, groups.end * group_size)
+  if @x_step > 2 or @y_step > 2 or (@x_step == 2 and @columns <= 2) {
+    for x in start..end { @stretched[x] = near[x / @x_step] }
+    return
   }
 
-  far_y = if @y_step == 1 { y } else { (y / 2 + y % 2 * 2 - 1).clamp(0, (height - 1) / 2) }
-  far = @samples[far_y * @stride..][..columns]
+  far_y = if @y_step == 1 { y } else { (y / 2 + y % 2 * 2 - 1).clamp(0, @last_row) }
+  far = @samples.chunk(far_y - @top, @stride)
   if @x_step == 1 {
-    return List.filled_by(width, x => u8((3 * Int(near[x]) + far[x] + 1 + y % 2) >> 2))
+    return between(near[start..end], far[start..end], u8(1 + y % 2), edit @stretched[start..end])
   }
 
-  var row = if @y_step == 1 { doubled(near, far, 4, 8) } else { doubled(near, far, 8, 7) }
-  row.truncate(width)
-  row
+  rounding: (u16, u16) = if @y_step == 1 { (4, 8) } else { (8, 7) }
+  doubled(near, far, @columns, rounding, groups, edit @sums, edit @stretched)
 }
 
-// Each new sample is three parts of its nearest and one of the next, both down and across.
-simd fn doubled(near: [u8], far: [u8], even_rounding: u8, odd_rounding: u8) -> List<u8> {
-  require near.size > 0, far.size == near.size, even_rounding <= 8, odd_rounding <= 8
+// A sample for each pixel in a row of the picture.
+pub fn Plane.row(self, y: Int) -> [u8] {
+  if @x_step == 1 and @y_step == 1 { @samples_in(y) } else { @stretched }
+}
 
-  var sums = List.filled(near.size + 2, u16(0)), out = List.filled(2 * near.size, u8(0))
-  for x in 0..near.size { sums[x + 1] = 3 * u16(near[x]) + u16(far[x]) }
-  (sums[0], sums[near.size + 1]) = (sums[1], sums[near.size])
-  for x in 0..near.size {
-    out[2 * x] = u8.wrap((3 *% sums[x + 1] +% sums[x] +% u16(even_rounding)) >> 4)
-    out[2 * x + 1] = u8.wrap((3 *% sums[x + 1] +% sums[x + 2] +% u16(odd_rounding)) >> 4)
+simd fn between(near: [u8], far: [u8], rounding: u8, edit out: [u8]) {
+  require near.size == out.size, far.size == out.size
+
+  for x in 0..out.size {
+    out[x] = u8.wrap((3 * u16(near[x]) + u16(far[x]) + u16(rounding)) >> 2)
+  }
+}
+
+// Each new sample is three parts of its nearest and one of the next, both down and across. The
+// `sums` down are moved along by one, to leave room for the first one's neighbor.
+simd fn doubled(
+  near: [u8],
+  far: [u8],
+  columns: Size,
+  rounding: (u16, u16),
+  groups: Span,
+  edit sums: [u16],
+  edit out: [u8],
+) {
+  simd512.enable()
+  for i in max(groups.start - 1, 0)..min(groups.end + 1, near.size / 32) {
+    (nears, fars) = (near.chunk(i, 32), far.chunk(i, 32))
+    edit part = sums[32 * i + 1..][..32]
+    for k in 0..32 { part[k] = 3 * u16(nears[k]) + u16(fars[k]) }
+  }
+
+  (sums[0], sums[columns + 1]) = (sums[1], sums[columns])
+  (even_rounding, odd_rounding) = rounding
+  for i in groups.start..groups.end {
+    part = sums[32 * i..][..34]
+    var pairs = [u16(0); 32]
+    for k in 0..32 {
+      middle = 3 *% part[k + 1]
+      (even, odd) = (middle +% part[k] +% even_rounding, middle +% part[k + 2] +% odd_rounding)
+      pairs[k] = (even >> 4) | ((odd <<% 4) & 0xff00)
+    }
+
+    edit bytes = out.chunk(i, 64)
+    for k in 0..32 { bytes.store_le16(2 * k, pairs[k]) }
+  }
+}
+
+pub simd fn from_rgb(r: [u8], g: [u8], b: [u8], groups: Span, edit out: [Group]) {
+  for i in groups.start..groups.end {
+    out[i].red.copy_from(r.chunk(i, group_size))
+    out[i].green.copy_from(g.chunk(i, group_size))
+    out[i].blue.copy_from(b.chunk(i, group_size))
+  }
+}
+
+// JFIF's factors. They're split into a whole part and a fraction that fits in 16 bits, and give
+// what libjpeg's do for every sample.
+pub simd fn from_ycbcr(luma: [u8], cb: [u8], cr: [u8], groups: Span, edit out: [Group]) {
+  simd512.enable()
+  for i in groups.start..groups.end {
+    (lumas, cbs, crs) = (luma.chunk(i, 64), cb.chunk(i, 64), cr.chunk(i, 64))
+    var reds = [[i16(0); 32]; 2], greens = [[i16(0); 32]; 2], blues = [[i16(0); 32]; 2]
+    for side in 0..2 {
+      var base = [i16(0); 32], blue = [i16(0); 32], red = [i16(0); 32]
+      for k in 0..32 {
+        base[k] = i16((lumas.load_le16(2 * k) >> (8 * side)) & 0xff)
+        blue[k] = i16((cbs.load_le16(2 * k) >> (8 * side)) & 0xff) - 128
+        red[k] = i16((crs.load_le16(2 * k) >> (8 * side)) & 0xff) - 128
+      }
+
+      for k in 0..32 {
+        reds[side][k] = base[k] +% red[k] +% scaled(red[k], 13_173)
+        blues[side][k] = base[k] +% blue[k] +% blue[k] +% scaled(blue[k], -7471)
+        greens[side][k] = base[k] -% red[k] +% green_fraction(blue[k], red[k])
+      }
+    }
+
+    out[i] = Group { red: woven(reds), green: woven(greens), blue: woven(blues) }
+  }
+}
+
+inline fn scaled(level: i16, factor: i32) -> i16 { i16.wrap((i32(level) * factor + 16_384) >> 15) }
+
+// That's (-22,554 blue + 18,734 red + 32,768) >> 16. Each factor is split into its bytes, so that
+// no sum needs more than 16 bits.
+inline fn green_fraction(blue: i16, red: i16) -> i16 {
+  (blue *% -88 +% red *% 73 +% 128 +% ((blue *% -26 +% red *% 46) >> 8)) >> 8
+}
+
+// Joins the levels of the even and the odd pixels.
+inline fn woven(sides: [[i16; 32]; 2]) -> [u8; 64] {
+  var out = [u8(0); 64]
+  for k in 0..32 {
+    (out[2 * k], out[2 * k + 1]) = (u8(sides[0][k].clamp(0, 255)), u8(sides[1][k].clamp(0, 255)))
   }
 
   out
-}
-
-simd fn from_rgb(r: [u8], g: [u8], b: [u8], edit out: [Rgba]) {
-  require r.size == out.size, g.size == out.size, b.size == out.size
-
-  for x in 0..out.size { out[x] = rgba(r[x], g[x], b[x], 255) }
-}
-
-// JFIF's factors, in 16 bits.
-simd fn from_ycbcr(luma: [u8], cb: [u8], cr: [u8], edit out: [Rgba]) {
-  require luma.size == out.size, cb.size == out.size, cr.size == out.size
-
-  for x in 0..out.size {
-    (base, blue, red) = ((i32(luma[x]) << 16) + 32_768, i32(cb[x]) - 128, i32(cr[x]) - 128)
-    out[x] = rgba(
-      clamped((base + 91_881 * red) >> 16),
-      clamped((base - 22_554 * blue - 46_802 * red) >> 16),
-      clamped((base + 116_130 * blue) >> 16),
-      255,
-    )
-  }
 }

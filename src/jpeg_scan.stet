@@ -1,217 +1,319 @@
-// Decodes a JPEG's Huffman-coded coefficients (ITU T.81, annexes F and G).
-import cursor/bits
+// Decodes a JPEG's Huffman-coded coefficients (ITU T.81, annexes F and G), a strip at a time.
+import cursor/bits { peek_at }
+import ./area { Span }
+import ./jpeg_codes {
+  Huffman, Pairs, Refinements, bad_data, damaged, ends_block, pair_bits, signed, unsigned,
+}
 import ./jpeg_pixels { Block }
+import ./jpeg_refine { Refiner }
 import ./picture { Unreadable }
-
-pub fn damaged(what: Str) -> Unreadable { Unreadable { why: "it's a damaged JPEG: {what}" } }
-fn bad_data() -> Unreadable { damaged("its compressed data isn't valid") }
-
-// Where each coefficient goes in a block, in the order that they're stored.
-pub const zigzag = zigzag_order()
-
-fn zigzag_order() -> [u8; 64] {
-  var order = [u8(0); 64]
-  for i in 0..64 { order[i] = u8(i) }
-  order.sort_by(at => {
-    (x, y) = (at % 8, at / 8)
-    (x + y, if (x + y) % 2 == 0 { x } else { y })
-  })
-
-  order
-}
-
-const quick_bits = 10
-
-// `quick` has a symbol times 32 plus its code's length, for each value of the next few bits, or 0
-// if the code is longer than those. For longer ones, `ends` has the first code past each length's,
-// and `offsets` takes a code to its place in `symbols`.
-pub type Huffman {
-  quick: [u16; 1 << quick_bits],
-  ends: [Int; 17],
-  offsets: [Int; 17],
-  symbols: List<u8>,
-}
-
-// `counts` says how many codes have each length from 1 to 16.
-pub fn Huffman.of(counts: [u8], symbols: [u8]) -> Huffman {
-  require counts.size == 16, symbols.size == counts.sum(count => Int(count))
-
-  var huffman = Huffman {
-    quick: [0; 1 << quick_bits],
-    ends: [0; 17],
-    offsets: [0; 17],
-    symbols: copy symbols,
-  }
-
-  var code = 0, index = 0
-  for length in 1..=16 {
-    code *= 2
-    huffman.offsets[length] = index - code
-    huffman.ends[length] = code + counts[length - 1]
-    if huffman.ends[length] > 1 << length { fail damaged("a Huffman table has too many codes") }
-    while code < huffman.ends[length] {
-      if length <= quick_bits {
-        spare = quick_bits - length
-        huffman.quick[code << spare..(code + 1) << spare].fill(
-          u16(Int(symbols[index]) * 32 + length)
-        )
-      }
-
-      (code, index) = (code + 1, index + 1)
-    }
-  }
-
-  huffman
-}
-
-fn Huffman.long_entry(self, ahead: u64) -> u16 {
-  for length in quick_bits + 1..=16 {
-    code = Int(ahead >> (64 - length))
-    if code < @ends[length] {
-      return u16(Int(@symbols[code + @offsets[length]]) * 32 + length)
-    }
-  }
-
-  fail bad_data()
-}
-
-// Reads the data between two markers. Past its end it reads zeros, so call `check_end` often.
-// `empty_blocks` counts the blocks, from the next one, that have no new coefficients in this scan.
-pub type Input { data: List<u8>, position: Size = 0, empty_blocks: Int = 0 }
-
-// Takes the data from `at` up to the next marker, and leaves `at` there.
-pub fn Input.take_from(file: [u8], edit at: Size) -> Input {
-  var data = List<u8>()
-  loop {
-    end = at + file[at..].find_or_end(0xff)
-    data.extend(file[at..end])
-    at = end
-
-    // A 0xff in the data is followed by 0, so that it doesn't look like a marker.
-    if file.get(end + 1) != 0 { return Input { data } }
-    data.push(0xff)
-    at += 2
-  }
-}
-
-pub fn Input.check_end(self) {
-  if @position > 8 * @data.size { fail damaged("it ends too soon") }
-}
-
-inline fn Input.symbol(edit self, huffman: Huffman) -> Int {
-  ahead = bits.peek_at(@data, @position)
-  var entry = huffman.quick[Int(ahead >> (64 - quick_bits))]
-  if entry == 0 { entry = huffman.long_entry(ahead) }
-  @position += entry & 31
-  entry >> 5
-}
-
-inline fn Input.unsigned(edit self, count: Int) -> Int {
-  require 0 <= count <= 15
-
-  value = Int(bits.peek_at(@data, @position) >> 1 >> (63 - count))
-  @position += count
-  value
-}
-
-// The lower half of the values stand for negative numbers.
-inline fn Input.signed(edit self, count: Int) -> Int {
-  require 0 <= count <= 15
-
-  value = @unsigned(count)
-  value - Int(2 * value < 1 << count) * ((1 << count) - 1)
-}
-
-inline fn coefficient(value: Int) -> i16 { i16.of(value) else fail bad_data() }
 
 // What one scan holds of each block: the coefficients from `first` to `last` in zigzag order, down
 // to the bit `low_bit`. A refinement has only that bit. A baseline scan has everything.
 pub data Band { first: Size, last: Size, low_bit: Size, is_refinement: Bool }
   where first <= last <= 63, low_bit <= 13
 
-// A block's first coefficient is stored as its difference from the previous block's.
-pub fn Input.read_dc(
-  edit self,
-  huffman: Huffman,
+// A component's part in a scan, which has `wide` by `tall` of its blocks in each unit.
+pub data Member { component: Size, wide: Int, tall: Int, dc: Huffman?, ac: Huffman? }
+
+// A scan has `across` by `down` units, and each strip has `rows_in_strip` rows of them. It restarts
+// after every `interval` units, and `ends` says where each of those stretches ends in `data`.
+pub data Scan {
   band: Band,
-  edit previous: Int,
-  edit block: Block,
+  members: List<Member>,
+  across: Size,
+  down: Size,
+  rows_in_strip: Size,
+  interval: Size,
+  data: List<u8> = [],
+  ends: List<Size> = [],
+}
+
+// Adds the data from `at` up to the next marker, and leaves `at` there.
+pub fn Scan.add_stretch(edit self, file: [u8], edit at: Size) {
+  loop {
+    end = at + file[at..].find_or_end(0xff)
+    @data.extend(file[at..end])
+    at = end
+
+    // A 0xff in the data is followed by 0, so that it doesn't look like a marker.
+    if file.get(end + 1) != 0 { return @ends.push(@data.size) }
+    @data.push(0xff)
+    at += 2
+  }
+}
+
+// A component's blocks in one row of the frame's units, `across` to a row. `wanted` has the blocks
+// that are needed in each row, and the others may be left wrong.
+pub data Strip {
+  across: Size,
+  blocks: List<Block>,
+  wanted: List<List<Span>>,
+  may_overflow: Bool = false,  // whether a refinement could take a coefficient out of range
+}
+
+// `empty_blocks` counts the blocks, from the next one, that have no new coefficients in this scan.
+pub data Cursor { position: Size = 0, empty_blocks: Size = 0 }
+
+type Codes = unused | pairs(Box<Pairs>) | refinements(Box<Refinements>)
+
+pub type Reader {
+  scan: read Scan,
+  codes: List<Codes>,  // for each member
+  previous_dcs: [Int; 3] = [0; 3],
+  cursor: Cursor = Cursor {},
+  stretches_begun: Size = 0,
+  units_left: Size = 0,
+}
+
+pub fn Reader.of(scan: Scan) -> Reader {
+  band = scan.band
+  codes = scan.members.map(member => {
+    if band.last == 0 { return Codes.unused }
+    huffman = member.ac else return Codes.unused
+    if band.is_refinement {
+      :refinements(huffman.refinements(band.low_bit))
+    } else {
+      :pairs(huffman.pairs(band.low_bit))
+    }
+  })
+
+  Reader { scan, codes }
+}
+
+pub fn missing_table() -> Unreadable { damaged("a table is missing") }
+
+// Past its end the data reads as zeros, so this is called after each unit.
+pub inline fn check_end(data: [u8], position: Size) {
+  if position > 8 * data.size { fail damaged("it ends too soon") }
+}
+
+// Adds what the scan has of the strips with this number. A scan that's been cut short at a restart
+// stops there.
+pub fn Reader.read(edit self, number: Size, edit strips: [Strip], edit refiner: Refiner) {
+  scan = @scan
+  for row in 0..min(scan.rows_in_strip, scan.down - number * scan.rows_in_strip) {
+    var done = 0
+    while done < scan.across {
+      if @units_left == 0 {
+        if @stretches_begun == scan.ends.size { return }
+        @restart()
+      }
+
+      units = Span { start: done, end: min(done + @units_left, scan.across) }
+      @read_units(
+        scan.data[..scan.ends[@stretches_begun - 1]],
+        row,
+        units,
+        edit strips,
+        edit refiner,
+      )
+      @units_left -= units.end - units.start
+      done = units.end
+    }
+  }
+}
+
+fn Reader.restart(edit self) {
+  @cursor = Cursor { position: 8 * (@scan.ends[..@stretches_begun].last() else 0) }
+  @previous_dcs = [0; 3]
+  @stretches_begun += 1
+  @units_left = @scan.interval
+}
+
+fn Reader.read_units(
+  edit self,
+  data: [u8],
+  row: Size,
+  units: Span,
+  edit strips: [Strip],
+  edit refiner: Refiner,
 ) {
-  size = @symbol(huffman)
-  if size > 15 { fail bad_data() }
-  previous += @signed(size)
-  block[0] = coefficient(previous * (1 << band.low_bit))
+  band = @scan.band
+  if band.first == 0 {
+    if band.is_refinement { return @refine_dcs(data, row, units, edit strips) }
+    return @read_blocks(data, row, units, edit strips)
+  }
+
+  // A scan of later coefficients has one member.
+  member = @scan.members[0]
+  huffman = member.ac else fail missing_table()
+  edit strip = strips[member.component]
+  edit blocks = strip.blocks.chunk(row, strip.across)[units.start..units.end]
+  match @codes[0] {
+    :pairs(pairs) =>
+      read_band(data, huffman, pairs, band, edit @cursor, edit blocks, edit strip.may_overflow)
+    :refinements(refinements) => {
+      refiner.read(data, huffman, refinements, band, edit @cursor, edit blocks)
+      if strip.may_overflow {
+        return refiner.correct(band, edit blocks, Span { start: 0, end: blocks.size })
+      }
+
+      for span in strip.wanted[row] {
+        (start, end) =
+          (span.start.clamp(units.start, units.end), span.end.clamp(units.start, units.end))
+        refiner.correct(band, edit blocks, Span {
+          start: start - units.start,
+          end: end - units.start,
+        })
+      }
+    }
+    :unused => panic("a member with a table has codes")
+  }
 }
 
-pub fn Input.refine_dc(edit self, band: Band, edit block: Block) {
-  block[0] |= i16(@unsigned(1) << band.low_bit)
+// Where one of a unit's blocks is: at `first` in its strip, plus `step` for each unit before it.
+data Slot { member: Size, component: Size, first: Size, step: Size }
+
+fn Scan.slots(self, row: Size, strips: [Strip]) -> List<Slot> {
+  var slots = List<Slot>()
+  for i, member in @members {
+    for y in 0..member.tall {
+      for x in 0..member.wide {
+        first = (row + y) * strips[member.component].across + x
+        slots.push(Slot { member: i, component: member.component, first, step: member.wide })
+      }
+    }
+  }
+
+  slots
 }
 
-// Each symbol is a run of zeros and the size of the coefficient after them, or else ends the block.
-pub fn Input.read_ac(edit self, huffman: Huffman, band: Band, edit block: Block) {
-  var k = max(band.first, 1)
-  while @empty_blocks == 0 and k <= band.last {
-    symbol = @symbol(huffman)
+// A block's first coefficient is stored as its difference from the previous block's.
+fn Reader.read_blocks(edit self, data: [u8], row: Size, units: Span, edit strips: [Strip]) {
+  band = @scan.band
+  slots = @scan.slots(row, strips)
+  var cursor = @cursor, may_overflow = false
+  for unit in units.start..units.end {
+    for slot in slots {
+      member = @scan.members[slot.member]
+      edit block = strips[slot.component].blocks[slot.first + unit * slot.step]
+      window = peek_at(data, cursor.position)
+      (size, length) = (member.dc else fail missing_table()).next(window)
+      if size > 15 { fail bad_data() }
+      @previous_dcs[slot.member] += signed(window <<% length, size)
+      block[0] = coefficient(@previous_dcs[slot.member], band.low_bit)
+      cursor.position += length + size
+      if band.last == 0 { continue }
+
+      huffman = member.ac else fail missing_table()
+      :pairs(pairs) = @codes[slot.member] else panic("a member with a table has codes")
+      read_ac(
+        data,
+        huffman,
+        pairs,
+        1,
+        63,
+        0,
+        window <<% (length + size),
+        edit cursor,
+        edit block,
+        edit may_overflow,
+      )
+    }
+
+    check_end(data, cursor.position)
+  }
+
+  @cursor = cursor
+}
+
+fn Reader.refine_dcs(edit self, data: [u8], row: Size, units: Span, edit strips: [Strip]) {
+  slots = @scan.slots(row, strips)
+  (start, count, low_bit) = (@cursor.position, units.end - units.start, @scan.band.low_bit)
+  @cursor.position += count * slots.size
+  check_end(data, @cursor.position)
+  for i, slot in slots {
+    edit blocks = strips[slot.component].blocks[..]
+    for unit in 0..count {
+      position = start + unit * slots.size + i
+      bit = (data[position >> 3] >> (7 - (position & 7))) & 1
+      blocks[slot.first + (units.start + unit) * slot.step][0] |= i16(bit) << low_bit
+    }
+  }
+}
+
+fn read_band(
+  data: [u8],
+  huffman: Huffman,
+  pairs: Pairs,
+  band: Band,
+  edit saved: Cursor,
+  edit blocks: [Block],
+  edit may_overflow: Bool,
+) {
+  var cursor = saved
+  for edit block in blocks {
+    ahead = peek_at(data, cursor.position)
+    read_ac(
+      data,
+      huffman,
+      pairs,
+      band.first,
+      band.last,
+      band.low_bit,
+      ahead,
+      edit cursor,
+      edit block,
+      edit may_overflow,
+    )
+    check_end(data, cursor.position)
+  }
+
+  saved = cursor
+}
+
+inline fn coefficient(value: Int, low_bit: Size) -> i16 {
+  i16.of(value * (1 << low_bit)) else fail bad_data()
+}
+
+// `start` has the next few bits. Each pair is looked up by shifting the window that was loaded for
+// the one before, so that it doesn't wait for a load of its own.
+inline fn read_ac(
+  data: [u8],
+  huffman: Huffman,
+  pairs: Pairs,
+  first: Size,
+  last: Size,
+  low_bit: Size,
+  start: u64,
+  edit cursor: Cursor,
+  edit block: Block,
+  edit may_overflow: Bool,
+) {
+  if cursor.empty_blocks > 0 {
+    cursor.empty_blocks -= 1
+    return
+  }
+
+  var k = first, ahead = start
+  while k <= last {
+    window = peek_at(data, cursor.position)
+    pair = pairs[Int(ahead >> (64 - pair_bits))]
+    if k + pair.reach <= last {
+      ahead = window <<% Int(pair.bits & 63)
+      cursor.position += pair.bits & 63
+      block[k + pair.first_at] = pair.first
+      block[k + pair.second_at] = pair.second
+      if pair.bits >= ends_block { return }
+      k += Int(pair.reach) + 1
+      continue
+    }
+
+    (symbol, length) = huffman.next(window)
     (zeros, size) = (symbol >> 4, symbol & 15)
     if size == 0 and zeros < 15 {
-      @empty_blocks = (1 << zeros) + @unsigned(zeros)
-      break
+      cursor.empty_blocks = (1 << zeros) + unsigned(window <<% length, zeros) - 1
+      cursor.position += length + zeros
+      return
     }
 
     k += zeros
-    if k > band.last { fail bad_data() }
-    block[zigzag[k]] = coefficient(@signed(size) * (1 << band.low_bit))
+    if k > last { fail bad_data() }
+    block[k] = coefficient(signed(window <<% length, size), low_bit)
+    if block[k] == i16.min_value() { may_overflow = true }
+    ahead = window <<% (length + size)
+    cursor.position += length + size
     k += 1
   }
-
-  if @empty_blocks > 0 { @empty_blocks -= 1 }
-}
-
-// Here a run counts only the coefficients that are still zero, and a new one is 1 or -1.
-pub fn Input.refine_ac(edit self, huffman: Huffman, band: Band, edit block: Block) {
-  var k = band.first
-  while @empty_blocks == 0 and k <= band.last {
-    symbol = @symbol(huffman)
-    (zeros, size) = (symbol >> 4, symbol & 15)
-    if size == 0 and zeros < 15 {
-      @empty_blocks = (1 << zeros) + @unsigned(zeros)
-      break
-    }
-
-    if size > 1 { fail bad_data() }
-    value = @signed(size)
-    k = @refine_past(zeros, band, k, edit block)
-    if k > band.last { fail bad_data() }
-    block[zigzag[k]] = coefficient(value * (1 << band.low_bit))
-    k += 1
-  }
-
-  if @empty_blocks > 0 {
-    _ = @refine_past(64, band, k, edit block)
-    @empty_blocks -= 1
-  }
-}
-
-// Passes this many zeros, and returns where the next is. The others on the way each get one more
-// bit.
-inline fn Input.refine_past(
-  edit self,
-  zeros: Int,
-  band: Band,
-  start: Size,
-  edit block: Block,
-) -> Size {
-  var left = zeros
-  for k in start..=band.last {
-    value = Int(block[zigzag[k]])
-    if value != 0 {
-      block[zigzag[k]] = coefficient(value + value.sign() * (@unsigned(1) << band.low_bit))
-    } else if left == 0 {
-      return k
-    } else {
-      left -= 1
-    }
-  }
-
-  band.last + 1
 }

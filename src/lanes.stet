@@ -64,3 +64,10 @@ pub inline fn Group.under(self, over: Group, opacity: Lanes) -> Group {
 pub inline fn Group.tinted(self, tint: Rgba) -> Group {
   @under(Group.filled(tint), [alpha(tint); 64])
 }
+
+// Adds the first `width` pixels of a row to a list.
+pub simd fn append_pixels(row: [Group], width: Size, edit pixels: List<Rgba>) {
+  for i, group in row {
+    pixels.extend(group.pixels().first_items(width - i * group_size))
+  }
+}

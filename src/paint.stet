@@ -12,7 +12,7 @@ pub fn Paint.size(self) -> (Side, Side)? {
   if self is :picture(picture) { (picture.width, picture.height) } else { none }
 }
 
-pub fn Paint.is_opaque(self) -> Bool {
+fn Paint.is_opaque(self) -> Bool {
   match self {
     :solid(shade) => color.alpha(shade) == 255
     :gradient(gradient) => gradient.is_opaque()
@@ -32,13 +32,14 @@ pub fn Paint.fill(self, width: Side, height: Side, y: Int, groups: Span, edit li
 }
 
 // Passes `visit` each row that's in the area, from the top. Only the area's groups are drawn.
+// Returns whether all of the paint is opaque.
 pub fn Paint.each_row<E>(
   self,
   width: Side,
   height: Side,
   area: Area,
   visit: fn(Int, edit [Group]) fails E,
-) {
+) -> Bool {
   var line = List.filled(width.round_up(group_size), color.clear), row = lanes.new_row(width)
   for y in 0..height {
     spans = area.at(y).groups
@@ -49,6 +50,8 @@ pub fn Paint.each_row<E>(
 
     if not spans.is_empty() { visit(y, edit row) }
   }
+
+  @is_opaque()
 }
 
 pub simd fn to_groups(line: [Rgba], span: Span, edit row: [Group]) {

@@ -69,7 +69,7 @@ pub fn decode(file: [u8], needs_srgb: Bool = true) -> Picture {
     }
   }
 
-  exif.upright(Picture { width: header.width, height: header.height, pixels }, chunks.exif)
+  exif.Turn.of(chunks.exif).upright(Picture { width: header.width, height: header.height, pixels })
 }
 
 fn read_chunks(file: [u8]) -> Chunks {

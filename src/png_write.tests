@@ -5,7 +5,7 @@ import ./picture { Picture }
 
 fn encode(picture: Picture) -> List<u8> {
   var writer = Writer.new(picture.width, picture.height), file = List<u8>()
-  Paint.picture(picture)
+  _ = Paint.picture(picture)
     .each_row(picture.width, picture.height, Area.everything(picture.width), (_, edit row) => {
       writer.next_row().copy_from(row)
       writer.add_row(bytes => file.extend(bytes))
