@@ -1,19 +1,111 @@
-// Decompresses the zlib stream inside a PNG.
-import cursor/low_bits
-import ./picture { Unreadable }
-import ./zlib { CodeLength, Span }
+// Decompresses the zlib stream inside a PNG, as it's read.
+import cpu/simd512
+import ./inflate_codes { Codes, Entry, code_length, damaged, extra_bits, value }
+import ./inflate_tokens { Cursor, Tokens, literal_place, max_stretch, peek, position, read_ahead }
+import ./zlib { CodeLength }
 
 // No stream grows by more than this, which takes two bits for each longest match.
-const max_growth = 4 * zlib.max_match
+pub const max_growth = 4 * zlib.max_match
 
-// A match is copied 16 bytes at a time, and may write that far past its end.
-const slack = 16
+// A match reaches this far back at most. Output is passed on whenever there's a piece more than
+// that.
+const history = 1 << 15
+const piece_size = 1 << 16
 
-fn damaged() -> Unreadable { Unreadable { why: "its compressed data is damaged" } }
+// Copies are made in whole vectors, and may write this far past their end.
+const slack = 64
+
+// `bytes` has `size` bytes of the stream, and then zeros to read ahead into. `at` counts bits.
+type Input { bytes: List<u8> = [], size: Size = 0, at: Size = 0, has_ended: Bool = false }
+
+// Gets a longest stretch ready, or else all that's left.
+fn Input.fill<E>(edit self, more: fn(edit List<u8>) -> Bool fails E) {
+  if @at > 8 * @size { fail damaged() }
+  if @has_ended or 8 * @size - @at >= 2 * max_stretch { return }
+  @bytes.truncate(@size)
+  @bytes.remove_range(0, @at / 8)
+  @at %= 8
+  while not @has_ended and 8 * @bytes.size < 8 * max_stretch { @has_ended = not more(edit @bytes) }
+  @size = @bytes.size
+  @bytes.grow_by(read_ahead, 0)
+}
+
+inline fn Input.bits(edit self, count: Int) -> Int {
+  found = Int(peek(@bytes, @at) & ((u64(1) << count) - 1))
+  @at += count
+  if @at > 8 * @size { fail damaged() }
+  found
+}
+
+fn Input.align(edit self) { @at = @at.round_up(8) }
+
+// The output up to `passed_on` is only kept for matches to copy. `room` is how much more the stream
+// may hold after that.
+type Output {
+  bytes: List<u8> = [],
+  size: Size = 0,
+  passed_on: Size = 0,
+  room: Size,
+  checksum: u32 = 1,
+}
+
+fn Output.pass_on<E>(edit self, write: fn([u8]) fails E) {
+  fresh = @bytes[@passed_on..@size]
+  @room = Size.of(@room - fresh.size) else fail damaged()
+  @checksum = zlib.adler32(fresh, @checksum)
+  write(fresh)
+  kept = min(@size, history)
+  @bytes.copy_items(@size - kept, 0, kept)
+  (@size, @passed_on) = (kept, kept)
+}
+
+fn Output.add<E>(edit self, bytes: [u8], write: fn([u8]) fails E) {
+  @bytes.grow_to(@size + bytes.size, 0)
+  @bytes[@size..@size + bytes.size].copy_from(bytes)
+  @size += bytes.size
+  if @size > history + piece_size { @pass_on(write) }
+}
+
+// `more` adds some of the stream to a list, or returns false at its end. `write` gets the output in
+// pieces, before its checksum has been seen. Returns the output's size, which can't be over
+// `limit`.
+pub fn inflate_with<E>(
+  limit: Size,
+  more: fn(edit List<u8>) -> Bool fails E,
+  write: fn([u8]) fails E,
+) -> Size {
+  var input = Input {}, output = Output { room: limit }
+  input.fill(more)
+  header = u16(input.bits(16)).swap_bytes()
+  has_dictionary = (header & 0x20) != 0
+  if (header & 0x8f00) != 0x0800 or header % 31 != 0 or has_dictionary { fail damaged() }
+
+  var codes = Box.of(Codes.new()), tokens = Tokens.new(), block_bits = 0
+  loop {
+    input.fill(more)
+    is_last = input.bits(1) == 1
+    kind = input.bits(2)
+    if kind == 3 { fail damaged() }
+    if kind == 0 {
+      copy_stored(edit input, edit output, more, write)
+    } else {
+      if kind == 2 { read_codes(edit input, edit codes) }
+      used: read Codes = if kind == 2 { codes } else { inflate_codes.fixed_codes }
+      block_bits = expand(used, block_bits, edit tokens, edit input, edit output, more, write)
+    }
+
+    if is_last { break }
+  }
+
+  input.align()
+  input.fill(more)
+  output.pass_on(write)
+  if u32(input.bits(32)).swap_bytes() != output.checksum { fail damaged() }
+  limit - output.room
+}
 
 // Fails unless the stream holds exactly `size` bytes.
 pub fn inflate(stream: [u8], size: Size) -> List<u8> {
-  if size > stream.size * max_growth { fail damaged() }
   out = inflate_up_to(stream, size)
   if out.size != size { fail damaged() }
   out
@@ -22,169 +114,148 @@ pub fn inflate(stream: [u8], size: Size) -> List<u8> {
 // For a short stream whose size isn't known.
 pub fn inflate_all(stream: [u8]) -> List<u8> { inflate_up_to(stream, stream.size * max_growth) }
 
-fn inflate_up_to(stream: [u8], size: Size) -> List<u8> {
-  header = stream.be16(0) else fail damaged()
-  has_dictionary = (header & 0x20) != 0
-  if (header & 0x8f00) != 0x0800 or header % 31 != 0 or has_dictionary { fail damaged() }
+fn inflate_up_to(stream: [u8], limit: Size) -> List<u8> {
+  var out = List<u8>(), at = 0
+  _ = inflate_with(
+    limit,
+    (edit input) => {
+      piece = stream[at..].first_items(piece_size)
+      input.extend(piece)
+      at += piece.size
+      at < stream.size
+    },
+    piece => out.extend(piece),
+  )
 
-  var input = low_bits.reader(stream[2..])
-  var out = List.filled(size + slack, u8(0))
-  var written: Size = 0
-  loop {
-    is_last = bits(edit input, 1) == 1
-    match bits(edit input, 2) {
-      0 => written = copy_stored(stream[2..], edit input, edit out[..size], written)
-      1 => written = expand(stream[2..], edit input, fixed_codes, edit out, written)
-      2 => {
-        codes = read_codes(edit input)
-        written = expand(stream[2..], edit input, codes, edit out, written)
-      }
-      else => fail damaged()
-    }
-
-    if is_last { break }
-  }
-
-  out.truncate(written)
-  checksum = stream.be32(2 + input.position.ceil_div(8))
-  if checksum != zlib.adler32(out) { fail damaged() }
   out
 }
 
-fn bits(edit input: low_bits.Reader, count: Int) -> Int {
-  input.unsigned(count) catch _ { fail damaged() }
-}
-
-fn skip(edit input: low_bits.Reader, count: Int) {
-  input.skip(count) catch _ { fail damaged() }
-}
-
-fn copy_stored(stream: [u8], edit input: low_bits.Reader, edit out: [u8], written: Size) -> Size {
-  _ = input.align()
-  size = bits(edit input, 16)
-  if bits(edit input, 16) != (size ^ 0xffff) or size > out.size - written { fail damaged() }
-  start = input.position / 8
-  skip(edit input, size * 8)
-  out[written..written + size].copy_from(stream[start..start + size])
-  written + size
-}
-
-const quick_bits = 11
-
-// An entry is a symbol times 16, plus its code's length. `quick` has one for each value of the next
-// few bits, or 0 if the code is longer than those. `long` has the longer codes, shortest first.
-type Huffman { quick: [u16; 1 << quick_bits], long: List<(u16, u16)> }
-type Codes { literals: Huffman, distances: Huffman }
-
-fn Huffman.of(lengths: [CodeLength]) -> Huffman {
-  codes = zlib.codes(lengths) else fail damaged()
-  var huffman = Huffman { quick: [0; 1 << quick_bits], long: [] }
-  for symbol, length in lengths {
-    entry = u16(symbol * 16 + length)
-    if length > quick_bits {
-      huffman.long.push((codes[symbol], entry))
-    } else if length > 0 {
-      var at = Int(codes[symbol])
-      while at < 1 << quick_bits {
-        huffman.quick[at] = entry
-        at += 1 << length
-      }
-    }
+fn copy_stored<E>(
+  edit input: Input,
+  edit output: Output,
+  more: fn(edit List<u8>) -> Bool fails E,
+  write: fn([u8]) fails E,
+) {
+  input.align()
+  var left = input.bits(16)
+  if input.bits(16) != (left ^ 0xffff) { fail damaged() }
+  while left > 0 {
+    input.fill(more)
+    piece = input.bytes[input.at / 8..input.size].first_items(left)
+    if piece.is_empty() { fail damaged() }
+    output.add(piece, write)
+    left -= piece.size
+    input.at += 8 * piece.size
   }
-
-  huffman.long.sort_by(((_, entry)) => entry & 15)
-  huffman
 }
 
-// Returns the symbol that `ahead` starts with, and how many bits it takes.
-inline fn Huffman.next(self, ahead: u64) -> (Int, Int) {
-  var entry = @quick[Int(ahead & ((1 << quick_bits) - 1))]
-  if entry == 0 { entry = @long_entry(ahead) }
-  (Int(entry >> 4), Int(entry & 15))
-}
-
-fn Huffman.long_entry(self, ahead: u64) -> u16 {
-  for (code, entry) in @long {
-    if (ahead & ((1 << (entry & 15)) - 1)) == code { return entry }
-  }
-
-  fail damaged()
-}
-
-const fixed_codes = make_fixed_codes() catch _ { panic("the fixed codes are valid") }
-
-fn make_fixed_codes() -> Codes {
-  var lengths: [CodeLength; 288] = [8; 288]
-  lengths[144..256].fill(9)
-  lengths[256..280].fill(7)
-  distances: [CodeLength; 30] = [5; 30]
-  Codes { literals: Huffman.of(lengths), distances: Huffman.of(distances) }
-}
-
-fn read_codes(edit input: low_bits.Reader) -> Codes {
-  literal_count = bits(edit input, 5) + 257
-  total = literal_count + bits(edit input, 5) + 1
+fn read_codes(edit input: Input, edit codes: Codes) {
+  first_count = input.bits(5) + 257
+  total = first_count + input.bits(5) + 1
   var header_lengths: [CodeLength; 19] = [0; 19]
-  for i in 0..bits(edit input, 4) + 4 {
-    header_lengths[zlib.header_order[i]] = u8(bits(edit input, 3))
-  }
+  for i in 0..input.bits(4) + 4 { header_lengths[zlib.header_order[i]] = u8(input.bits(3)) }
+  header = inflate_codes.header_table(header_lengths)
 
-  header = Huffman.of(header_lengths)
-
-  var lengths = List<CodeLength>()
-  while lengths.size < total {
-    (symbol, used) = header.next(input.peek())
-    skip(edit input, used)
-    match symbol {
-      16 => {
-        previous = lengths.last() else fail damaged()
-        lengths.grow_by(3 + bits(edit input, 2), previous)
-      }
-      17 => lengths.grow_by(3 + bits(edit input, 3), 0)
-      18 => lengths.grow_by(11 + bits(edit input, 7), 0)
-      else => lengths.push(u8(symbol))
-    }
-  }
-
-  if lengths.size > total { fail damaged() }
-  Codes {
-    literals: Huffman.of(lengths[..literal_count]),
-    distances: Huffman.of(lengths[literal_count..]),
-  }
-}
-
-// Decodes one compressed block, and returns how much of `out` is then written.
-fn expand(
-  stream: [u8],
-  edit input: low_bits.Reader,
-  codes: Codes,
-  edit out: [u8],
-  written: Size,
-) -> Size {
-  size = out.size - slack
-  var at = written, next = input.position / 8, ahead: u64 = 0, count = 0
-  low_bits.refill_padded(stream, edit next, edit ahead, edit count)
-  drop_bits(edit ahead, edit count, input.position % 8)
-  loop {
-    // A match takes at most 48 bits, with its distance.
-    low_bits.refill_padded(stream, edit next, edit ahead, edit count)
-    (symbol, used) = codes.literals.next(ahead)
-    drop_bits(edit ahead, edit count, used)
-    if symbol < zlib.end_of_block {
-      if at >= size { fail damaged() }
-      out[at] = u8(symbol)
-      at += 1
+  var lengths: [CodeLength; 320] = [0; 320], count = 0
+  while count < total {
+    entry = header[Int(peek(input.bytes, input.at) & 127)]
+    if entry == 0 { fail damaged() }
+    _ = input.bits(code_length(entry))
+    if value(entry) < 16 {
+      lengths[count] = u8(value(entry))
+      count += 1
       continue
     }
 
-    if symbol == zlib.end_of_block { break }
-    length = read_span(zlib.length_spans, symbol - zlib.first_length_symbol, edit ahead, edit count)
-    (distance_symbol, distance_used) = codes.distances.next(ahead)
-    drop_bits(edit ahead, edit count, distance_used)
-    distance = read_span(zlib.distance_spans, distance_symbol, edit ahead, edit count)
-    if distance > at or length > size - at { fail damaged() }
-    if distance >= slack {
-      for to in at..at + length by slack { out.copy16(to - distance, to) }
+    (length, repeats) = match value(entry) {
+      16 => (lengths.get(count - 1) else fail damaged(), 3 + input.bits(2))
+      17 => (CodeLength(0), 3 + input.bits(3))
+      else => (CodeLength(0), 11 + input.bits(7))
+    }
+
+    if count + repeats > total { fail damaged() }
+    lengths[count..count + repeats].fill(length)
+    count += repeats
+  }
+
+  codes.set(lengths[..first_count], lengths[first_count..total])
+}
+
+// Decodes one compressed block, and returns how many bits it took. Whatever is read past its end is
+// wasted, so the stretches shrink toward where it would end if it were like the last one.
+fn expand<E>(
+  codes: Codes,
+  last_block_bits: Size,
+  edit tokens: Tokens,
+  edit input: Input,
+  edit output: Output,
+  more: fn(edit List<u8>) -> Bool fails E,
+  write: fn([u8]) fails E,
+) -> Size {
+  var done = 0
+  loop {
+    input.fill(more)
+    start = input.at
+    bits = min((last_block_bits - done).abs().clamp(1000, max_stretch), 8 * input.size + 1 - start)
+    has_ended = tokens.read(codes, input.bytes, edit input.at, bits)
+    done += input.at - start
+    for part in tokens.parts {
+      var next = part.literals.start, matches = tokens.matches[part.matches.start..part.matches.end]
+      while not matches.is_empty() {
+        full = min(history + piece_size, output.passed_on + output.room)
+        output.bytes.grow_to(full + part.literals.end - next + zlib.max_match + slack, 0)
+        count = copy_matches(
+          codes,
+          input.bytes,
+          tokens.literals,
+          matches,
+          full,
+          edit next,
+          edit output.bytes[..],
+          edit output.size,
+        )
+        matches = matches[count..]
+        if output.size > full { output.pass_on(write) }
+      }
+
+      output.add(tokens.literals[next..part.literals.end], write)
+    }
+
+    if has_ended { return done }
+  }
+}
+
+// Writes each match after the literals that come before it, until `size` is past `full`. Returns
+// how many it wrote.
+simd fn copy_matches(
+  codes: Codes,
+  input: [u8],
+  literals: [u8],
+  matches: [Cursor],
+  full: Size,
+  edit next_literal: Size,
+  edit out: [u8],
+  edit size: Size,
+) -> Size {
+  simd512.enable()
+  var next: Int = next_literal, at: Int = size, count = 0
+  while count < matches.size and at <= full {
+    cursor = matches[count]
+    count += 1
+    run = literal_place(cursor) - next
+    out[at..at + slack].copy_from(literals[next..next + slack])
+    if run > slack { out[at..at + run].copy_from(literals[next..next + run]) }
+    (next, at) = (next + run, at + run)
+
+    var ahead = peek(input, position(cursor))
+    length = read_span(codes.first(ahead), edit ahead)
+    distance = read_span(codes.distance(ahead), edit ahead)
+    if distance > at { fail damaged() }
+    if distance >= 16 {
+      out.copy16(at - distance, at)
+      if length > 16 {
+        for to in at + 16..at + length by 16 { out.copy16(to - distance, to) }
+      }
     } else if distance == 1 {
       repeated = out[at - 1]
       out[at..at + length].fill(repeated)
@@ -195,19 +266,12 @@ fn expand(
     at += length
   }
 
-  // This fails if the loop ran into the zeros that stand in for a missing end.
-  skip(edit input, 8 * next - count - input.position)
-  at
+  (next_literal, size) = (next, at)
+  count
 }
 
-inline fn drop_bits(edit ahead: u64, edit count: Int, used: Int) {
-  ahead >>= used
-  count -= used
-}
-
-inline fn read_span(spans: [Span], symbol: Int, edit ahead: u64, edit count: Int) -> Int {
-  span = spans.get(symbol) else fail damaged()
-  extra = Int(ahead & ((1 << span.extra_bits) - 1))
-  drop_bits(edit ahead, edit count, span.extra_bits)
-  span.base + extra
+inline fn read_span(entry: Entry, edit ahead: u64) -> Int {
+  rest = ahead >> code_length(entry)
+  ahead = rest >> extra_bits(entry)
+  Int(value(entry)) + Int(rest & ((u64(1) << extra_bits(entry)) - 1))
 }

@@ -1,5 +1,7 @@
 // These streams were made by zlib.
 import codec
+import ./picture { Unreadable }
+import ./plain_inflate
 
 fn hex(text: Str) -> List<u8> { codec.from_hex(text) else panic("that's hex") }
 
@@ -40,4 +42,26 @@ test "a flipped bit is refused, or changes nothing" {
     stream[bit / 8] ^= 1 << (bit % 8)
     expect (inflate(stream, 566) catch _ { continue }) == whole
   }
+}
+
+// Each of these has several blocks, which are long enough for all the cursors.
+const samples = embed "../samples/zlib/"
+
+fn outcome(decompress: fn() -> List<u8> fails Unreadable) -> List<u8>? {
+  decompress() catch _ { return none }
+}
+
+test "long streams are read as in the plain version" {
+  (_, stream) = samples[each(0..samples.size)]
+  expect inflate_all(stream) == plain_inflate.inflate_all(stream)
+}
+
+test "a damaged stream is refused just when the plain version refuses it" (
+  which: u8,
+  at: u32,
+  byte: u8,
+) {
+  var stream = copy samples[Int(which) % samples.size].1
+  stream[Int(at) % stream.size] = byte
+  expect outcome(() => inflate_all(stream)) == outcome(() => plain_inflate.inflate_all(stream))
 }
