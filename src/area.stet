@@ -40,6 +40,11 @@ pub fn Area.around(masks: [read Mask], width: Side) -> Area {
   Area { bands: found.map(tiles => Band.of(tiles)), below: Band {} }
 }
 
+// How many of a picture's rows, from the top, may be in the area.
+pub fn Area.rows(self, height: Side) -> Size {
+  if @below.tiles.is_empty() { min(@bands.size * tile_size, height) } else { height }
+}
+
 pub fn Area.at(self, y: Int) -> read Band { @bands.get(y / tile_size) else @below }
 
 fn Band.of(tiles: [Span]) -> Band {

@@ -3,7 +3,7 @@ import colors
 import cores
 import io
 import json
-import ./background { Background }
+import ./background { Background, Source }
 import ./color { Rgba }
 import ./contrast { Ratio }
 import ./gradient
@@ -172,7 +172,7 @@ fn load_background(folder: Path, text: Str) -> Background {
     fail bad(text, "expected a gradient like linear-gradient(to right, white, #0008 80%)")
   }
 
-  reading_picture(text, () => Background.open(read(folder, text)))
+  reading_picture(text, () => Background.open(open_source(folder, text)))
 }
 
 fn locate(folder: Path, name: Str) -> Path? { folder.inside(name.trim_prefix("./")) }
@@ -189,6 +189,26 @@ pub fn Audit.check_not_input(self, folder: Path, path: Path) {
 }
 
 fn is_gradient(text: Str) -> Bool { text.contains("-gradient(") and text.ends_with(")") }
+
+const large_file_size = 1 << 18
+
+// Anything that goes wrong with a large PNG goes wrong again when it's read whole, and is reported
+// then.
+fn open_source(folder: Path, name: Str) -> Source {
+  if locate(folder, name) is some(path) and (open_large_png(path) catch _ { none }) is some(file) {
+    return :large_png(file)
+  }
+
+  :bytes(read(folder, name))
+}
+
+fn open_large_png(path: Path) -> io.File? {
+  stat = try io.stat(path)
+  if stat.kind != :file or stat.size < large_file_size { return none }
+  file = io.open(path)
+  start = try file.read_exact(0, png.signature.size)
+  if start == png.signature[..] { file } else { none }
+}
 
 fn read(folder: Path, name: Str) -> List<u8> {
   path =

@@ -1,13 +1,26 @@
 // Draws a background with its layers, a row at a time.
+import io
 import ./area { Area }
 import ./jpeg { Jpeg }
 import ./lanes { Group }
 import ./paint { Paint }
 import ./picture { Side, Unreadable }
-import ./png
+import ./png { Png }
 import ./scene { Scene }
 
-pub type Background = paint(Paint) | jpeg(Jpeg)
+pub type Background = paint(Paint) | jpeg(Jpeg) | png(Png, Source)
+
+// A large PNG stays on the disk, and is read in pieces.
+pub type Source = bytes(List<u8>) | large_png(io.File)
+
+fn Source.read(self, at: Size, edit into: [u8]) -> Size {
+  match self {
+    :bytes(file) => png.read_from(file, at, edit into)
+    :large_png(file) => file.read_at(at, edit into) catch e {
+      fail Unreadable { why: "{e.unquoted()}" }
+    }
+  }
+}
 
 pub table Problem  | message: Str {
   no_size          | "a color or a gradient needs the audit's \"size\""
@@ -16,10 +29,14 @@ pub table Problem  | message: Str {
   translucent      | "it isn't opaque, so list it in \"layers\", over what shows through it"
 }
 
-pub fn Background.open(take file: List<u8>) -> Background {
-  if file.starts_with(jpeg.signature) { return :jpeg(Jpeg.open(file)) }
-  if file.starts_with(png.signature) { return :paint(:picture(png.decode(file))) }
-  fail Unreadable { why: "it isn't a PNG or a JPEG" }
+pub fn Background.open(take source: Source) -> Background {
+  if source is :bytes(file) and not file.starts_with(png.signature) {
+    if file.starts_with(jpeg.signature) { return :jpeg(Jpeg.open(file)) }
+    fail Unreadable { why: "it isn't a PNG or a JPEG" }
+  }
+
+  opened = Png.open((at, edit into) => source.read(at, edit into))
+  :png(opened, source)
 }
 
 // Decodes all of it, for use as a layer.
@@ -27,6 +44,7 @@ pub fn Background.into_paint(take self) -> Paint {
   match take self {
     :paint(paint) => paint
     :jpeg(photo) => :picture(photo.picture())
+    :png(opened, source) => :picture(opened.picture((at, edit into) => source.read(at, edit into)))
   }
 }
 
@@ -35,6 +53,7 @@ pub fn Background.size(self, layers: [Paint], wanted: (Side, Side)?) -> (Side, S
   own: (Side, Side)? = match self {
     :paint(paint) => paint.size()
     :jpeg(photo) => photo.turn.size(photo.size())
+    :png(opened, _) => opened.turn.size(opened.size())
   }
 
   size = wanted else own else fail Problem.no_size
@@ -76,5 +95,11 @@ fn Background.each_row<E>(
       true
     }
     :jpeg(photo) => Paint.picture(photo.picture()).each_row(width, height, area, visit)
+    :png(opened, source) if opened.is_in_rows() =>
+      opened.each_row(area, (at, edit into) => source.read(at, edit into), visit)
+    :png(opened, source) => {
+      whole = opened.picture((at, edit into) => source.read(at, edit into))
+      Paint.picture(whole).each_row(width, height, area, visit)
+    }
   }
 }

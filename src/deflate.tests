@@ -1,6 +1,5 @@
 import random
-import ./helpers { deflate }
-import ./inflate { inflate }
+import ./helpers { deflate, inflate }
 
 test "runs of any length read back, in blocks of any size" (runs: List<(u8, u16)>, block: u16) {
   var bytes = List<u8>()

@@ -1,5 +1,7 @@
 import crc
 import ./deflate { Deflater }
+import ./inflate { inflate_up_to }
+import ./inflate_codes
 import ./picture { Picture }
 import ./png
 import ./zlib
@@ -56,4 +58,11 @@ pub fn deflate(bytes: [u8], piece_size: Size = 1 << 18) -> List<u8> {
   for piece in bytes.chunks(piece_size) { deflater.add(piece) }
   deflater.finish()
   copy deflater.bytes()
+}
+
+// Fails unless the stream holds exactly `size` bytes.
+pub fn inflate(stream: [u8], size: Size) -> List<u8> {
+  out = inflate_up_to(stream, size)
+  if out.size != size { fail inflate_codes.damaged() }
+  out
 }

@@ -104,17 +104,10 @@ pub fn inflate_with<E>(
   limit - output.room
 }
 
-// Fails unless the stream holds exactly `size` bytes.
-pub fn inflate(stream: [u8], size: Size) -> List<u8> {
-  out = inflate_up_to(stream, size)
-  if out.size != size { fail damaged() }
-  out
-}
-
 // For a short stream whose size isn't known.
 pub fn inflate_all(stream: [u8]) -> List<u8> { inflate_up_to(stream, stream.size * max_growth) }
 
-fn inflate_up_to(stream: [u8], limit: Size) -> List<u8> {
+pub fn inflate_up_to(stream: [u8], limit: Size) -> List<u8> {
   var out = List<u8>(), at = 0
   _ = inflate_with(
     limit,

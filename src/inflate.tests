@@ -1,5 +1,6 @@
 // These streams were made by zlib.
 import codec
+import ./helpers { inflate }
 import ./picture { Unreadable }
 import ./plain_inflate
 

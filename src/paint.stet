@@ -41,7 +41,7 @@ pub fn Paint.each_row<E>(
   visit: fn(Int, edit [Group]) fails E,
 ) -> Bool {
   var line = List.filled(width.round_up(group_size), color.clear), row = lanes.new_row(width)
-  for y in 0..height {
+  for y in 0..area.rows(height) {
     spans = area.at(y).groups
     for span in spans {
       @fill(width, height, y, span, edit line)

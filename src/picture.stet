@@ -17,10 +17,10 @@ pub fn Picture.row(self, y: Int) -> [Rgba] {
   @pixels[y * @width..(y + 1) * @width]
 }
 
-pub fn Picture.is_opaque(self) -> Bool { color.alpha(shared_bits(@pixels)) == 255 }
+pub fn Picture.is_opaque(self) -> Bool { are_opaque(@pixels) }
 
-simd fn shared_bits(pixels: [Rgba]) -> u32 {
+pub simd fn are_opaque(pixels: [Rgba]) -> Bool {
   var bits: u32 = 0xffff_ffff
   for pixel in pixels { bits &= pixel }
-  bits
+  color.alpha(bits) == 255
 }

@@ -1,10 +1,15 @@
 // Reads PNG files of every color type and depth. Of a 16-bit sample, it keeps the high byte.
 import crc
-import cursor
+import cpu/simd512
+import ./area { Area, Span }
 import ./color { Rgba, rgba }
 import ./exif
-import ./inflate { inflate, inflate_all }
+import ./inflate { inflate_all, inflate_with, max_growth }
+import ./inflate_codes
+import ./lanes { Group, group_size }
+import ./paint
 import ./picture { Picture, Side, Unreadable }
+import ./png_filters { Unfilterer, UnknownFilter }
 import ./profile
 
 pub const signature: [u8; 8] = [0x89, 'P', 'N', 'G', '\r', '\n', 0x1a, '\n']
@@ -20,20 +25,59 @@ table Kind   | code: u8 | channels: Int | least_depth: u8 | most_depth: u8 {
 data Header { width: Side, height: Side, depth: u8, kind: Kind, is_interlaced: Bool }
 
 // `transparency` is the tRNS chunk: an alpha for each palette entry, or else one color that's
-// clear.
+// clear. `stream` says where the compressed pixels are in the file.
 data Chunks {
   header: Header,
   palette: List<u8> = [],
   transparency: List<u8> = [],
-  stream: List<u8> = [],
+  stream: List<Span> = [],
   exif: List<u8> = [],
   color_notes: Map<Text, List<u8>> = Map(),  // the chunks that name a color space
 }
 
 fn damaged(what: Str) -> Unreadable { Unreadable { why: "it's a damaged PNG: {what}" } }
 
-pub fn decode(file: [u8], needs_srgb: Bool = true) -> Picture {
-  chunks = read_chunks(file) catch cursor.Error(_) { fail damaged("it ends too soon") }
+// A PNG is several times a JPEG's size, so it's never held whole. Each function here is given a
+// `read`, which fills a slice from some place in the file, and returns how much there was.
+const window_size = 1 << 16
+
+// `bytes` has the part of the file from `start` that was last read.
+type Window { bytes: List<u8> = [], start: Size = 0 }
+
+// Returns `count` bytes, or at least the first eight of them.
+fn Window.view(
+  edit self,
+  at: Size,
+  count: Size,
+  read: fn(Size, edit [u8]) -> Size fails Unreadable,
+) -> edit [u8] fails Unreadable {
+  size = min(count, 8)
+  if at < @start or at + size > @start + @bytes.size {
+    @bytes.grow_to(window_size, 0)
+    @bytes.truncate(read(at, edit @bytes))
+    @start = at
+    if @bytes.size < size { fail damaged("it ends too soon") }
+  }
+
+  @bytes[at - @start..].first_items(count)
+}
+
+// Reads a file that's in memory.
+pub fn read_from(file: [u8], at: Size, edit into: [u8]) -> Size {
+  found = file[min(at, file.size)..].first_items(into.size)
+  into[..found.size].copy_from(found)
+  found.size
+}
+
+// A file whose chunks have been checked. Its pixels are only checked as they're decoded. `size` is
+// how many bytes they have to decompress to.
+pub type Png { chunks: Chunks, passes: List<Pass>, size: Size, pub readonly turn: exif.Turn }
+
+pub fn Png.open(
+  read: fn(Size, edit [u8]) -> Size fails Unreadable,
+  needs_srgb: Bool = true,
+) -> Png {
+  chunks = read_chunks(read)
   if needs_srgb and not is_srgb(chunks.color_notes) { fail profile.not_srgb() }
   header = chunks.header
   passes = (if header.is_interlaced { adam7[..] } else { whole[..] }).filter(
@@ -45,49 +89,147 @@ pub fn decode(file: [u8], needs_srgb: Bool = true) -> Picture {
   }
 
   size = Size.of(total) else fail damaged("it's too short for its size")
-  var filtered = inflate(chunks.stream, size)
+  if size > chunks.stream.sum(span => span.end - span.start) * max_growth {
+    fail inflate_codes.damaged()
+  }
 
-  palette = read_palette(chunks)
-  var pixels = List.filled(header.width * header.height, color.clear), at = 0
-  for pass in passes {
-    row_bytes = pass.row_bytes(header)
-    var above = List.filled(row_bytes, u8(0)), line = List.filled(pass.columns(header), color.clear)
+  turn = exif.Turn.of(chunks.exif)
+  Png { chunks, passes, size, turn }
+}
+
+// As it's stored, before any turn.
+pub fn Png.size(self) -> (Side, Side) { (@chunks.header.width, @chunks.header.height) }
+
+// Whether `each_row` can be used.
+pub fn Png.is_in_rows(self) -> Bool { @turn.is_upright() and not @chunks.header.is_interlaced }
+
+pub fn decode(file: [u8], needs_srgb: Bool = true) -> Picture {
+  opened = Png.open((at, edit into) => read_from(file, at, edit into), needs_srgb)
+  opened.picture((at, edit into) => read_from(file, at, edit into))
+}
+
+pub fn Png.picture(self, read: fn(Size, edit [u8]) -> Size fails Unreadable) -> Picture {
+  (header, palette) = (@chunks.header, read_palette(@chunks))
+  var grids = @passes.map(_ => List<Rgba>())
+  @each_line(read, (pass, bytes) => {
+    edit grid = grids[pass]
+    start = grid.size
+    grid.grow_by(@passes[pass].columns(header), color.clear)
+    to_pixels(@chunks, palette, bytes, edit grid[start..])
+  })
+
+  pixels = if header.is_interlaced { @woven(grids) } else { grids.remove(0) }
+  @turn.upright(Picture { width: header.width, height: header.height, pixels })
+}
+
+fn Png.woven(self, grids: [List<Rgba>]) -> List<Rgba> {
+  header = @chunks.header
+  var pixels = List.filled(header.width * header.height, color.clear)
+  for i, pass in @passes {
     for y in 0..pass.rows(header) {
-      filter = filtered[at]
-      edit row = filtered[at + 1..at + 1 + row_bytes]
-      unfilter(filter, edit row, above, (header.kind.channels * header.depth).ceil_div(8))
-      above.copy_from(row)
       start = (pass.y + y * pass.y_step) * header.width + pass.x
-      if pass.x_step == 1 {
-        to_pixels(chunks, palette, above, edit pixels[start..start + header.width])
-      } else {
-        to_pixels(chunks, palette, above, edit line)
-        for x, pixel in line { pixels[start + x * pass.x_step] = pixel }
+      for x, pixel in grids[i].chunk(y, pass.columns(header)) {
+        pixels[start + x * pass.x_step] = pixel
       }
-
-      at += 1 + row_bytes
     }
   }
 
-  exif.Turn.of(chunks.exif).upright(Picture { width: header.width, height: header.height, pixels })
+  pixels
 }
 
-fn read_chunks(file: [u8]) -> Chunks {
-  var input = cursor.new(file)
-  if input.bytes(8) != signature[..] { fail Unreadable { why: "it isn't a PNG" } }
-  (first_name, first_body) = next_chunk(edit input)
-  if first_name != "IHDR".bytes { fail damaged("it has no header") }
+// Passes `visit` each row that's in the area, from the top. Returns whether every pixel is opaque.
+pub fn Png.each_row<E>(
+  self,
+  area: Area,
+  read: fn(Size, edit [u8]) -> Size fails Unreadable,
+  visit: fn(Int, edit [Group]) fails E,
+) -> Bool {
+  require @is_in_rows()
 
-  var chunks = Chunks { header: read_header(first_body) }
+  (header, palette) = (@chunks.header, read_palette(@chunks))
+  is_plain_rgb = header.kind == :rgb and header.depth == 8 and @chunks.transparency.is_empty()
+  var row = List<Group>(), line = List<Rgba>(), y = 0, is_opaque = true
+  @each_line(read, (_, bytes) => {
+    if y == 0 { row = lanes.new_row(header.width) }
+    spans = area.at(y).groups
+    if is_plain_rgb {
+      for span in spans { from_rgb(bytes, span, edit row) }
+    } else {
+      line.grow_to(row.size * group_size, color.clear)
+      to_pixels(@chunks, palette, bytes, edit line[..header.width])
+      is_opaque = is_opaque and picture.are_opaque(line[..header.width])
+      for span in spans { paint.to_groups(line, span, edit row) }
+    }
+
+    if not spans.is_empty() { visit(y, edit row) }
+    y += 1
+  })
+
+  is_opaque
+}
+
+// Passes `visit` the bytes of each row of each pass, with the pass's number.
+fn Png.each_line<E>(
+  self,
+  read: fn(Size, edit [u8]) -> Size fails Unreadable,
+  visit: fn(Size, [u8]) fails E | Unreadable,
+) {
+  var window = Window {}, unread = @chunks.stream.reversed()
+  var pass = 0, rows = @unfilterer(0), bad_row: Unreadable? = none
+  size = inflate_with(
+    @size,
+    (edit input) => {
+      edit span = unread.last() else return false
+      piece = window.view(span.start, span.end - span.start, read)
+      input.extend(piece)
+      span.start += piece.size
+      if span.start == span.end { unread.pop() }
+      true
+    },
+    bytes => {
+      var used = 0
+
+      // A bad row may only be a sign of damage to the stream, so that's reported first.
+      while used < bytes.size and bad_row is none {
+        if rows.is_done() { (pass, rows) = (pass + 1, @unfilterer(pass + 1)) }
+        {
+          used += rows.add(bytes[used..], row => visit(pass, row)) catch UnknownFilter(_) {
+            fail damaged("a row has an unknown filter")
+          }
+        } catch Unreadable(problem) {
+          bad_row = problem
+        }
+      }
+    },
+  )
+
+  if size != @size { fail inflate_codes.damaged() }
+  if bad_row is some(problem) { fail problem }
+}
+
+fn Png.unfilterer(self, pass: Size) -> Unfilterer {
+  header = @chunks.header
+  step = (header.kind.channels * header.depth).ceil_div(8)
+  Unfilterer.new(@passes[pass].row_bytes(header), step, @passes[pass].rows(header))
+}
+
+fn read_chunks(read: fn(Size, edit [u8]) -> Size fails Unreadable) -> Chunks {
+  var window = Window {}
+  if window.view(0, 8, read) != signature[..] { fail Unreadable { why: "it isn't a PNG" } }
+  first = next_chunk(edit window, 8, read)
+  if first.name[..] != "IHDR".bytes { fail damaged("it has no header") }
+
+  var chunks = Chunks { header: read_header(first.body) }, at = first.place.end + 4
   loop {
-    (name, body) = next_chunk(edit input)
-    match name {
+    Chunk { name, place, body } = next_chunk(edit window, at, read)
+    at = place.end + 4
+    match name[..] {
       "IEND" => return chunks
-      "IDAT" => chunks.stream.extend(body)
-      "PLTE" => chunks.palette = copy body
-      "tRNS" => chunks.transparency = copy body
-      "eXIf" => chunks.exif = copy body
-      "cICP" | "iCCP" | "sRGB" | "gAMA" => chunks.color_notes[name.utf8_lossy()] = copy body
+      "IDAT" => chunks.stream.push(place)
+      "PLTE" => chunks.palette = body
+      "tRNS" => chunks.transparency = body
+      "eXIf" => chunks.exif = body
+      "cICP" | "iCCP" | "sRGB" | "gAMA" => chunks.color_notes[name.utf8_lossy()] = body
       // A capital marks a chunk that can't be ignored.
       else => if name[0] is 'A'..='Z' { fail damaged("it has an unknown chunk") }
     }
@@ -108,11 +250,27 @@ fn is_srgb(notes: Map<Text, List<u8>>) -> Bool {
   notes.has("sRGB") or gamma.be32(0) is some(45_000..=46_000)
 }
 
-fn next_chunk(edit input: cursor.Cursor) -> ([u8], [u8]) {
-  size = Int(input.be32())
-  chunk = input.bytes(4 + size)
-  if input.be32() != crc.crc32(0, chunk) { fail damaged("a checksum is wrong") }
-  (chunk[..4], chunk[4..])
+// `place` is where the body is in the file. A chunk of pixels is left there.
+data Chunk { name: [u8; 4], place: Span, body: List<u8> }
+
+fn next_chunk(
+  edit window: Window,
+  start: Size,
+  read: fn(Size, edit [u8]) -> Size fails Unreadable,
+) -> Chunk {
+  head = window.view(start, 8, read).load_be64(0)
+  (name, place) =
+    (u32.wrap(head).be_bytes(), Span { start: start + 8, end: start + 8 + Int(head >> 32) })
+  var sum = crc.crc32(0, name), body = List<u8>(), at = place.start
+  while at < place.end {
+    piece = window.view(at, place.end - at, read)
+    sum = crc.crc32(sum, piece)
+    if name[..] != "IDAT".bytes { body.extend(piece) }
+    at += piece.size
+  }
+
+  if window.view(at, 4, read).load_be32(0) != sum { fail damaged("a checksum is wrong") }
+  Chunk { name, place, body }
 }
 
 fn read_header(body: [u8]) -> Header {
@@ -159,35 +317,19 @@ fn Pass.row_bytes(self, header: Header) -> Int {
   (@columns(header) * header.kind.channels * header.depth).ceil_div(8)
 }
 
-// `step` is the distance to the same byte of the pixel on the left.
-simd fn unfilter(filter: u8, edit row: [u8], above: [u8], step: Size) {
-  require above.size == row.size, 1 <= step <= row.size
+// Reads whole groups, so it may go past the row's end.
+simd fn from_rgb(bytes: [u8], groups: Span, edit row: [Group]) {
+  simd512.enable()
+  for i in groups.start..groups.end {
+    part = bytes.chunk(i, 3 * group_size)
+    var group = Group.filled(color.clear)
+    for k in 0..64 {
+      (group.red[k], group.green[k], group.blue[k]) =
+        (part[3 * k], part[3 * k + 1], part[3 * k + 2])
+    }
 
-  match filter {
-    0 => {}
-    1 => predict(edit row, above, step, (left, _, _) => left)
-    2 => for i in 0..row.size { row[i] = row[i] +% above[i] }
-    3 => predict(edit row, above, step, (left, up, _) => u8((Int(left) + up) >> 1))
-    4 => predict(edit row, above, step, paeth)
-    else => fail damaged("a row has an unknown filter")
+    row[i] = group
   }
-}
-
-inline fn predict(edit row: [u8], above: [u8], step: Size, guess: fn(u8, u8, u8) -> u8) {
-  require above.size == row.size, 1 <= step <= row.size
-
-  for i in 0..step { row[i] = row[i] +% guess(0, above[i], 0) }
-  for i in step..row.size {
-    row[i] = row[i] +% guess(row[i - step], above[i], above[i - step])
-  }
-}
-
-// Chooses the neighbor that's nearest to left + up - corner, with no number wider than a byte.
-pub inline fn paeth(left: u8, up: u8, corner: u8) -> u8 {
-  (low, high) = (min(left, up), max(left, up))
-  (from_high, from_low) = (corner.saturating_sub(low), high.saturating_sub(corner))
-  other = if from_low <= from_high.saturating_sub(from_low) { low } else { corner }
-  if from_high <= from_low.saturating_sub(from_high) { high } else { other }
 }
 
 simd fn to_pixels(chunks: Chunks, palette: [Rgba], row: [u8], edit out: [Rgba]) {

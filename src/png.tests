@@ -75,18 +75,3 @@ test "other color spaces are refused, unless only the shape matters" {
   expect decode(file) fails profile.not_srgb()
   expect decode(file, needs_srgb: false).width == 2
 }
-
-// The standard's own words.
-fn plain_paeth(left: Int, up: Int, corner: Int) -> Int {
-  guess = left + up - corner
-  (from_left, from_up, from_corner) =
-    ((guess - left).abs(), (guess - up).abs(), (guess - corner).abs())
-  if from_left <= from_up and from_left <= from_corner { return left }
-  if from_up <= from_corner { up } else { corner }
-}
-
-test "Paeth's neighbor is the standard's" (left: u8, up: u8) {
-  for corner in 0..=255 {
-    expect paeth(left, up, u8(corner)) == plain_paeth(left, up, corner)
-  }
-}

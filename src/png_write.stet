@@ -6,6 +6,7 @@ import ./deflate { Deflater }
 import ./lanes { Group, Lanes, group_size }
 import ./picture { Side }
 import ./png
+import ./png_filters { paeth }
 
 const paeth_filter = 4
 
@@ -103,7 +104,7 @@ inline fn residuals(here: Lanes, left: Lanes, up: Lanes, corner: Lanes) -> Lanes
     corners[k] = if k == 0 { corner[63] } else { up[k - 1] }
   }
 
-  for k in 0..64 { out[k] = here[k] -% png.paeth(lefts[k], up[k], corners[k]) }
+  for k in 0..64 { out[k] = here[k] -% paeth(lefts[k], up[k], corners[k]) }
   out
 }
 

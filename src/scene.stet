@@ -25,14 +25,14 @@ type Drawing { groups: List<[u32; 4]> = [], vectors: List<Lanes> = [] }
 // Any layer that's a picture has to have this size.
 pub fn Scene.of(layers: [Paint], width: Side, height: Side, take area: Area) -> Scene {
   var row_starts: List<Size> = [0]
-  for y in 0..height {
+  for y in 0..area.rows(height) {
     row_starts.push(row_starts[y] + area.at(y).groups.sum(span => span.end - span.start))
   }
 
   prepared = layers.map(layer => match layer {
     :solid(shade) => Layer.flat(shade)
     :gradient(_) | :picture(_) =>
-      Layer.drawn(Drawing.of(layer, width, height, area, row_starts[height]))
+      Layer.drawn(Drawing.of(layer, width, height, area, row_starts[row_starts.size - 1]))
   })
 
   Scene { width, height, area, row_starts, layers: prepared }
@@ -47,7 +47,7 @@ simd fn Drawing.of(paint: Paint, width: Side, height: Side, area: Area, count: S
   var drawing = Drawing {}, line = List.filled(width.round_up(group_size), color.clear)
   var recent = List.filled(1 << min(count.bit_width() + 2, 17), u32(0))
   drawing.groups.reserve_exact(count)
-  for y in 0..height {
+  for y in 0..area.rows(height) {
     for span in area.at(y).groups {
       paint.fill(width, height, y, span, edit line)
       for i in span.start..span.end {
