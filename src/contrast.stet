@@ -62,7 +62,7 @@ pub fn ratio(a: Light, b: Light) -> Ratio {
   max(100, 100 * (max(a, b) + flare) / (at_most(min(a, b)) + flare))
 }
 
-// Whether the contrast is under `limit`, with no division, so that it can run in vector lanes.
+// Whether the contrast is under `limit`, with no division.
 pub inline fn is_below(a: Light, b: Light, limit: Ratio) -> Bool {
   claim result == (ratio(a, b) < limit)
 

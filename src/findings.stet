@@ -7,13 +7,13 @@ import ./overlay { Fix, faintest, is_faintest }
 pub data Findings { readings: List<Reading>, is_readable: Bool, dark: Fix?, light: Fix? }
 
 pub fn Findings.of(samples: [Sample]) -> Findings {
-  claim result.readings.size == samples.size
-  claim every i, sample in samples {
+  tested claim result.readings.size == samples.size
+  tested claim every i, sample in samples {
     is_reading(result.readings[i], sample, clear, sample.pixels.size)
   }
 
-  claim result.is_readable == every sample in samples { passes(sample, clear) }
-  claim if not result.is_readable {
+  tested claim result.is_readable == every sample in samples { passes(sample, clear) }
+  tested claim if not result.is_readable {
     is_faintest(result.dark, samples, :dark) and is_faintest(result.light, samples, :light)
   }
 

@@ -71,3 +71,30 @@ pub simd fn append_pixels(row: [Group], width: Size, edit pixels: List<Rgba>) {
     pixels.extend(group.pixels().first_items(width - i * group_size))
   }
 }
+
+// A byte for each byte, in the halves that one shuffle can read.
+pub type Table { below: [u8; 128], above: [u8; 128] }
+
+pub fn Table.of(entry: fn(Int) -> u8) -> Table {
+  var built = Table { below: [0; 128], above: [0; 128] }
+  for i in 0..128 {
+    (built.below[i], built.above[i]) = (entry(i), entry(128 + i))
+  }
+
+  built
+}
+
+pub inline fn Table.get(self, byte: u8) -> u8 {
+  if byte < 128 { @below[byte] } else { @above[byte - 128] }
+}
+
+pub inline fn Table.look_up(self, row: Lanes) -> Lanes {
+  var below = [u8(0); 64], above = [u8(0); 64], found = [u8(0); 64]
+  for k in 0..64 { below[k] = @below[Int(row[k] & 127)] }
+  for k in 0..64 { above[k] = @above[Int(row[k] & 127)] }
+  for k in 0..64 {
+    found[k] = if row[k] < 128 { below[k] } else { above[k] }
+  }
+
+  found
+}

@@ -1,6 +1,7 @@
 // Writes the Huffman codes of bytes, 64 at a time.
 import cpu/simd512
 import cursor/low_bits
+import ./lanes { Table }
 import ./zlib { CodeLength }
 
 // Four codes fit in a word, after the bits that are waiting there.
@@ -22,33 +23,6 @@ pub inline fn Output.put(edit self, value: u64, bits: Int) {
 pub fn Output.align(edit self) { @put(0, (8 - @count) % 8) }
 pub fn Output.whole_bytes(self) -> [u8] { @bytes[..@size] }
 pub fn Output.clear(edit self) { @size = 0 }
-
-// A byte for each literal, in the halves that one shuffle can read.
-type Table { below: [u8; 128], above: [u8; 128] }
-
-fn Table.of(entry: fn(Int) -> u8) -> Table {
-  var built = Table { below: [0; 128], above: [0; 128] }
-  for i in 0..128 {
-    (built.below[i], built.above[i]) = (entry(i), entry(128 + i))
-  }
-
-  built
-}
-
-inline fn Table.get(self, byte: u8) -> u8 {
-  if byte < 128 { @below[byte] } else { @above[byte - 128] }
-}
-
-inline fn Table.look_up(self, row: [u8; 64]) -> [u8; 64] {
-  var below = [u8(0); 64], above = [u8(0); 64], found = [u8(0); 64]
-  for k in 0..64 { below[k] = @below[Int(row[k] & 127)] }
-  for k in 0..64 { above[k] = @above[Int(row[k] & 127)] }
-  for k in 0..64 {
-    found[k] = if row[k] < 128 { below[k] } else { above[k] }
-  }
-
-  found
-}
 
 // Each code's low byte, its high byte and its length.
 pub type LiteralCodes { low: Table, high: Table, lengths: Table }

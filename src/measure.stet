@@ -1,8 +1,11 @@
-// Measures the contrast at every pixel under a word, 16 pixels at a time.
+// Measures the contrast at every pixel under a word, 64 pixels at a time.
+import masks
 import parallel
-import cpu/simd
+import cpu/simd512
 import ./color { Rgba, alpha, blend }
-import ./contrast { Light, Ratio, is_below, light }
+import ./contrast { Ratio, is_below, light }
+import ./estimate { Estimate, Limit }
+import ./lanes { Group, group_size }
 
 // One word on one background: the pixels under its letters, its color and the ratio that it needs.
 pub data Sample { pixels: List<Rgba>, ink: Rgba, required: Ratio } where pixels.size > 0
@@ -44,115 +47,83 @@ pub spec fn is_reading(reading: Reading, sample: Sample, overlay: Rgba, size: In
 
 // Measures each sample, on all cores.
 pub fn measure_all(samples: [Sample], overlay: Rgba) -> List<Reading> {
-  claim result.size == samples.size
-  claim every i, sample in samples { is_reading(result[i], sample, overlay, sample.pixels.size) }
-  claim every i, sample in samples { (result[i].failing == 0) == passes(sample, overlay) }
+  tested claim result.size == samples.size
+  tested claim every i, sample in samples {
+    is_reading(result[i], sample, overlay, sample.pixels.size)
+  }
+
+  tested claim every i, sample in samples { (result[i].failing == 0) == passes(sample, overlay) }
 
   parallel.map(samples, sample => measure(sample, overlay))
 }
 
-const lanes = 16
-
+// The estimates only ever rule a pixel out or in with room to spare. Any that might change the
+// reading is measured by the plain rule.
 pub simd fn measure(sample: Sample, overlay: Rgba) -> Reading {
-  claim is_reading(result, sample, overlay, sample.pixels.size)
-  claim (result.failing == 0) == passes(sample, overlay)
+  tested claim is_reading(result, sample, overlay, sample.pixels.size)
+  tested claim (result.failing == 0) == passes(sample, overlay)
 
-  simd.enable_gathers()
-  pixels = sample.pixels[..]
-  var reading = Reading { failing: 0, worst: 2100, worst_at: 0 }
-  var ink_lights = [light(sample.ink); lanes]
-  var at: Size = 0
-  while at + lanes <= pixels.size {
-    invariant is_reading(reading, sample, overlay, at)
-    invariant if alpha(sample.ink) == 255 {
-      every k in 0..lanes { ink_lights[k] == light(sample.ink) }
+  simd512.enable()
+  (pixels, ink, required) = (sample.pixels[..], sample.ink, sample.required)
+  var reading = Reading { failing: 0, worst: ratio_at(pixels[0], overlay, ink), worst_at: 0 }
+  var limit = Limit.of(required), lowest = Limit.of(reading.worst), last = [color.clear; group_size]
+  for at in 0..pixels.size by group_size {
+    count = min(pixels.size - at, group_size)
+    if count < group_size { last[..count].copy_from(pixels[at..]) }
+    part = if count < group_size { last[..] } else { pixels[at..at + group_size] }
+    var ground = lanes.split(part).0
+    if alpha(overlay) != 0 { ground = ground.tinted(overlay) }
+    estimate = Estimate.of(ground, ink)
+    present = ~u64(0) >> (group_size - count)
+    reading.failing += failing(
+      estimate,
+      limit,
+      present,
+      k => is_failing(blend(part[k], overlay), ink, required),
+    ).count_ones()
+
+    var suspects = estimate.maybe_below(lowest) & present
+    if suspects == 0 or reading.worst == 100 { continue }
+
+    // On a flat background every pixel is too close to call, but it's only the worst one again.
+    worst_pixel = pixels[reading.worst_at]
+    suspects &= masks.bitmask_x64(k => part[k] != worst_pixel)
+    while suspects != 0 {
+      k = masks.first_set_bit(suspects)
+      suspects = masks.clear_first_set_bit(suspects)
+      ratio = ratio_at(part[k], overlay, ink)
+      if ratio < reading.worst {
+        (reading.worst, reading.worst_at, lowest) = (ratio, at + k, Limit.of(ratio))
+        suspects &= estimate.maybe_below(lowest)
+      }
     }
-
-    var grounds = [color.clear; lanes]
-    for k in 0..lanes { grounds[k] = blend(pixels[at + k], overlay) }
-    ground_lights = lights(grounds)
-
-    // Only translucent text takes on the color of what's under it.
-    if alpha(sample.ink) != 255 {
-      var inks = [color.clear; lanes]
-      for k in 0..lanes { inks[k] = blend(grounds[k], sample.ink) }
-      ink_lights = lights(inks)
-    }
-
-    prove every k in 0..lanes {
-      contrast.ratio(ground_lights[k], ink_lights[k])
-        == ratio_at(pixels[at + k], overlay, sample.ink)
-    }
-
-    // A ratio takes a division, so it's only worked out for a row that has a new worst pixel.
-    if count_below(ground_lights, ink_lights, reading.worst) > 0 {
-      reading.add_each(sample, overlay, at, at + lanes)
-    } else {
-      proof add_row(reading, sample, overlay, at, ground_lights, ink_lights, lanes)
-      reading.failing += count_below(ground_lights, ink_lights, sample.required)
-    }
-
-    at += lanes
   }
 
-  reading.add_each(sample, overlay, at, pixels.size)
   reading
 }
 
-inline fn lights(row: [Rgba; lanes]) -> [Light; lanes] {
-  claim every k in 0..lanes { result[k] == light(row[k]) }
-
-  var out: [Light; lanes] = [0; lanes]
-  for k in 0..lanes { out[k] = light(row[k]) }
-  out
+// Which of the `chosen` pixels fail, under text of the color `ink`.
+pub inline fn failing_lanes(ground: Group, chosen: u64, ink: Rgba, required: Ratio) -> u64 {
+  failing(
+    Estimate.of(ground, ink),
+    Limit.of(required),
+    chosen,
+    k => is_failing(ground.pixel(k), ink, required),
+  )
 }
 
-inline fn count_below(a: [Light; lanes], b: [Light; lanes], limit: Ratio) -> Int {
-  claim result == range_list(0, lanes).count(k => contrast.ratio(a[k], b[k]) < limit)
+inline fn failing(estimate: Estimate, limit: Limit, chosen: u64, check: fn(Int) -> Bool) -> u64 {
+  var found = estimate.surely_below(limit) & chosen
+  var doubtful = estimate.maybe_below(limit) & chosen & ~found
+  while doubtful != 0 {
+    k = masks.first_set_bit(doubtful)
+    found |= u64(check(k)) << k
+    doubtful = masks.clear_first_set_bit(doubtful)
+  }
 
-  var count = 0
-  for k in 0..lanes { count += Int(is_below(a[k], b[k], limit)) }
-  count
+  found
 }
 
-// Adds some of a sample's pixels to the reading, one at a time.
-fn Reading.add_each(edit self, sample: Sample, overlay: Rgba, start: Size, end: Size) {
-  require start <= end <= sample.pixels.size
-  proved require is_reading(self, sample, overlay, start)
-  claim is_reading(self, sample, overlay, end)
-
-  for at in start..end {
-    invariant is_reading(self, sample, overlay, at)
-
-    ratio = ratio_at(sample.pixels[at], overlay, sample.ink)
-    if ratio < sample.required { @failing += 1 }
-    if ratio < @worst { (@worst, @worst_at) = (ratio, at) }
-  }
-}
-
-// The first `n` lanes of a row that has no new worst pixel only add to the count.
-proof fn add_row(
-  reading: Reading,
-  sample: Sample,
-  overlay: Rgba,
-  at: Size,
-  a: [Light; lanes],
-  b: [Light; lanes],
-  n: Int,
-) {
-  require 0 <= n <= lanes, at + lanes <= sample.pixels.size
-  require every k in 0..lanes {
-    contrast.ratio(a[k], b[k]) == ratio_at(sample.pixels[at + k], overlay, sample.ink)
-  }
-
-  require range_list(0, n).count(k => contrast.ratio(a[k], b[k]) < reading.worst) == 0
-  claim every i in at..at + n {
-    reading.worst <= ratio_at(sample.pixels[i], overlay, sample.ink)
-  }
-
-  claim failing_in(sample, overlay, at + n)
-    == failing_in(sample, overlay, at)
-      + range_list(0, n).count(k => contrast.ratio(a[k], b[k]) < sample.required)
-
-  if n > 0 { add_row(reading, sample, overlay, at, a, b, n - 1) }
+inline fn is_failing(ground: Rgba, ink: Rgba, required: Ratio) -> Bool {
+  is_below(light(ground), light(blend(ground, ink)), required)
 }

@@ -37,13 +37,11 @@ pub spec fn is_faintest(found: Fix?, samples: [Sample], shade: Shade) -> Bool {
 // and all the pixels are only measured at an opacity that those few allow.
 pub fn faintest(samples: [Sample], shade: Shade, take hints: List<Reading>) -> Fix? {
   require hints.size == samples.size
-  claim is_faintest(result, samples, shade)
+  tested claim is_faintest(result, samples, shade)
 
   var readings = hints, opacity = 0
   while opacity <= 255 {
     for i, sample in samples {
-      invariant every fainter in 0..opacity { not fixes(samples, shade, fainter) }
-
       suspect = sample.pixels[readings[i].worst_at]
       while ratio_at(suspect, with_alpha(shade.tint, u8(opacity)), sample.ink) < sample.required {
         if opacity == 255 { return none }

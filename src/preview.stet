@@ -1,11 +1,10 @@
 // Draws the words on the rows of a scene, and marks whatever fails.
-import masks
 import cpu/simd512
 import ./audit { Word }
 import ./color { Rgba }
 import ./lanes { Group, Lanes, group_size }
 import ./mask { Bounds }
-import ./measure { ratio_at }
+import ./measure { failing_lanes }
 import ./picture { Side }
 
 const marker: Rgba = 0xff00c8ff
@@ -61,8 +60,9 @@ pub simd fn Preview.draw(self, lettering: Lettering, y: Int, row: [Group], edit 
   var failures = List<(u32, u64)>()
   for stroke in strokes {
     if not @failing[stroke.word] { continue }
+    word = lettering.words[stroke.word]
     failures.push(
-      (stroke.group, failing_lanes(out[stroke.group], stroke.touched, lettering.words[stroke.word]))
+      (stroke.group, failing_lanes(out[stroke.group], stroke.touched, word.ink, word.required))
     )
   }
 
@@ -76,17 +76,6 @@ pub simd fn Preview.draw(self, lettering: Lettering, y: Int, row: [Group], edit 
   }
 
   for (group, chosen) in failures { paint(edit out[group], chosen, marker) }
-}
-
-fn failing_lanes(group: Group, touched: u64, word: Word) -> u64 {
-  var left = touched, found: u64 = 0
-  while left != 0 {
-    k = masks.first_set_bit(left)
-    if ratio_at(group.pixel(k), color.clear, word.ink) < word.required { found |= u64(1) << k }
-    left = masks.clear_first_set_bit(left)
-  }
-
-  found
 }
 
 inline fn paint(edit group: Group, chosen: u64, shade: Rgba) {

@@ -3,6 +3,7 @@ import ./area { Area }
 import ./background { Background }
 import ./helpers { sketch }
 import ./mask { Mask }
+import ./measure { ratio_at }
 import ./paint { Paint }
 import ./plain_drawing { any_mask, any_paint, plain_preview, plain_scene }
 import ./scene { Scene }
