@@ -6,6 +6,7 @@ import json
 import ./background { Background, Source }
 import ./color { Rgba }
 import ./contrast { Ratio }
+import ./findings { Measured, Survey }
 import ./gradient
 import ./job { Job }
 import ./letters { Letters }
@@ -55,26 +56,32 @@ pub fn load(folder: Path) -> Audit {
   }
 }
 
-// Has every word on the first background, then every word on the second, and so on.
-pub fn Audit.samples(self, folder: Path) -> List<Sample> {
+// Measures the backgrounds on all cores. As in `load_each`, the first mistake in the list is the
+// one that's reported.
+pub fn Audit.survey(self, folder: Path) -> Survey {
   usual = @usual_size(folder).map(((width, height)) => @letters(width, height))
-  groups = load_each(@backgrounds, name => {
-    var samples = List<Sample>()
-    for i, pixels in take @pixels_under_words(folder, name, usual) {
-      samples.push(Sample { pixels, ink: @words[i].ink, required: @words[i].required })
-    }
+  (survey, mistakes) = cores.fold(
+    List.filled_by(@backgrounds.size, i => i),
+    :any_order,
+    (Survey.new(@backgrounds.size), List<(Int, BadInput)>()),
+    i => (i, attempt(() => @measure(folder, @backgrounds[i], usual))),
+    (edit found, take item) => match item.1 {
+      :loaded(measured) => found.0.add(item.0, measured)
+      :refused(mistake) => found.1.push((item.0, mistake))
+    },
+  )
 
-    samples
-  })
-
-  var samples = List<Sample>()
-  for group in take groups { samples.append(group) }
-  samples
+  if mistakes.min_by(((i, _)) => i) is some((_, first)) { fail first }
+  survey
 }
 
-// Picks out one background's items, from a list that's in the order of the samples.
-pub fn Audit.on<T>(self, background: Size, items: [T]) -> [T] {
-  items[background * @words.size..(background + 1) * @words.size]
+fn Audit.measure(self, folder: Path, name: Str, usual: Letters?) -> Measured {
+  var samples = List<Sample>()
+  for i, pixels in take @pixels_under_words(folder, name, usual) {
+    samples.push(Sample { pixels, ink: @words[i].ink, required: @words[i].required })
+  }
+
+  Measured.of(samples)
 }
 
 // The backgrounds nearly always have one size, so what depends on it is made ready for them all.
@@ -131,16 +138,17 @@ pub fn reading_picture<R, E>(
 
 type Outcome<R> = loaded(R) | refused(BadInput)
 
+fn attempt<R>(work: fn() -> R fails BadInput) -> Outcome<R> {
+  :loaded(work() catch mistake { return :refused(mistake) })
+}
+
 // Loads the items on all cores. A failure doesn't cancel the others, so that the mistake that's
 // reported is the first in the list, and not whichever was found soonest.
 fn load_each<T, R: Copy + Owned>(
   items: [T],
   load_one: concurrent fn(T) -> R fails BadInput,
 ) -> List<R> {
-  outcomes = cores.map(items, item => Outcome<R>.loaded(load_one(item) catch e {
-    return Outcome<R>.refused(e)
-  }))
-
+  outcomes = cores.map(items, item => attempt(() => load_one(item)))
   var results = List<R>()
   for outcome in take outcomes {
     match take outcome {

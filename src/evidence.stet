@@ -22,7 +22,7 @@ pub fn save(audit: Audit, findings: Findings, folder: Path, out: Path) -> List<T
     .filled_by(audit.backgrounds.size, i => {
       stem = "{i + 1}-{slug(audit.backgrounds[i])}"
       var shots = List<Shot>()
-      failing = audit.on(i, findings.readings).map(reading => reading.failing > 0)
+      failing = findings.readings[i].map(reading => reading.failing > 0)
       if failing.has(true) {
         shots.push(Shot { file_name: "{stem}-marked.png", overlay: color.clear, failing })
       }

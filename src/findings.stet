@@ -1,29 +1,76 @@
 // Decides which words fail, and what would fix them.
-import ./color { clear }
-import ./measure { Reading, Sample, is_reading, measure_all, passes }
-import ./overlay { Fix, faintest, is_faintest }
+import ./color { Rgba, clear }
+import ./contrast { Ratio }
+import ./measure { Reading, Sample, is_reading, measure_all }
+import ./overlay { Fix, Suspect, faintest, is_faintest }
+import ./palette { Palette, pages }
 
-// `readings` has one for each sample, with no overlay. An overlay is only sought if one fails.
-pub data Findings { readings: List<Reading>, is_readable: Bool, dark: Fix?, light: Fix? }
+// One background's words, each with the pixels under it and its reading with no overlay.
+pub type Measured { samples: List<Sample>, readings: List<Reading> }
 
-pub fn Findings.of(samples: [Sample]) -> Findings {
-  tested claim result.readings.size == samples.size
+pub fn Measured.of(take samples: List<Sample>) -> Measured {
+  tested claim result.samples == samples and result.readings.size == samples.size
   tested claim every i, sample in samples {
     is_reading(result.readings[i], sample, clear, sample.pixels.size)
   }
 
-  tested claim result.is_readable == every sample in samples { passes(sample, clear) }
-  tested claim if not result.is_readable {
-    is_faintest(result.dark, samples, :dark) and is_faintest(result.light, samples, :light)
+  readings = measure_all(samples, clear)
+  Measured { samples, readings }
+}
+
+// What's kept of the backgrounds so far: their readings, and for each color of text and ratio, the
+// colors that were under it and the worst of those.
+pub type Survey {
+  readings: List<List<Reading>>,
+  palettes: List<Palette> = [],
+  worst: List<(Ratio, Suspect)> = [],
+  kinds: Map<(Rgba, Ratio), Size> = Map(),
+}
+
+pub fn Survey.new(background_count: Size) -> Survey {
+  Survey { readings: List.filled(background_count, []) }
+}
+
+// The backgrounds may come in any order.
+pub fn Survey.add(edit self, background: Size, measured: Measured) {
+  for i, sample in measured.samples {
+    (reading, ink, required) = (measured.readings[i], sample.ink, sample.required)
+    worst = (reading.worst, Suspect { pixel: sample.pixels[reading.worst_at], ink, required })
+    kind = @kinds.get_or_insert((ink, required), @palettes.size)
+    if kind == @palettes.size {
+      @palettes.push(Palette.new(ink, required))
+      @worst.push(worst)
+    }
+
+    @palettes[kind].add(sample.pixels)
+    if reading.worst < @worst[kind].0 { @worst[kind] = worst }
   }
 
-  readings = measure_all(samples, clear)
-  if readings.all(reading => reading.failing == 0) {
+  @readings[background] = measured.readings
+}
+
+// `readings` has one for each word on each background. An overlay is only sought if one fails.
+pub data Findings { readings: List<List<Reading>>, is_readable: Bool, dark: Fix?, light: Fix? }
+
+pub fn Findings.of(survey: Survey) -> Findings {
+  claim result.readings == survey.readings
+  claim result.is_readable == every words in survey.readings {
+    every reading in words { reading.failing == 0 }
+  }
+
+  tested claim if not result.is_readable {
+    is_faintest(result.dark, pages(survey.palettes), :dark)
+      and is_faintest(result.light, pages(survey.palettes), :light)
+  }
+
+  readings = survey.readings
+  if readings.all(words => words.all(reading => reading.failing == 0)) {
     return Findings { readings, is_readable: true, dark: none, light: none }
   }
 
-  dark = faintest(samples, :dark, readings)
-  light = faintest(samples, :light, readings)
+  (colors, hints) = (pages(survey.palettes), survey.worst.map(worst => worst.1))
+  dark = faintest(colors, :dark, hints)
+  light = faintest(colors, :light, hints)
   Findings { readings, is_readable: false, dark, light }
 }
 

@@ -19,7 +19,7 @@ Options is cli.Cli { folder as "FOLDER", out as "-o --out DIR" }
 // Returns whether every word passes.
 fn run(folder: Path, out: Path?) -> Bool {
   loaded = audit.load(folder)
-  findings = Findings.of(loaded.samples(folder))
+  findings = Findings.of(loaded.survey(folder))
   saved = if out is some(dir) { evidence.save(loaded, findings, folder, dir) } else { [] }
   io.write_stdout(report(loaded, findings, saved))
   findings.is_readable

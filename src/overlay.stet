@@ -1,63 +1,93 @@
 // Finds the faintest overlay that makes every word pass on every background.
+import parallel
 import ./color { Rgba, with_alpha }
-import ./measure { Reading, Sample, is_reading, measure_all, passes, ratio_at }
+import ./contrast { Ratio }
+import ./measure { measure, passes, ratio_at }
+import ./palette { Page }
 
 pub table Shade | tint: Rgba {
   dark          | color.black
   light         | color.white
 }
 
-// `readings` has each sample as it was measured again, under the overlay.
-pub data Fix { shade: Shade, opacity: u8, readings: List<Reading> }
+// `lowest` is the worst ratio that was found when every color was measured again, under the
+// overlay.
+pub data Fix { shade: Shade, opacity: u8, lowest: Ratio }
 
 pub fn Fix.color(self) -> Rgba { with_alpha(@shade.tint, @opacity) }
 
-spec fn fixes(samples: [Sample], shade: Shade, opacity: Int) -> Bool {
+spec fn fixes(pages: [Page], shade: Shade, opacity: Int) -> Bool {
   0 <= opacity <= 255
-    and every sample in samples { passes(sample, with_alpha(shade.tint, u8(opacity))) }
+    and every page in pages { passes(page.sample(), with_alpha(shade.tint, u8(opacity))) }
 }
 
-// A fix passes, every fainter one fails, and its readings are true. With no fix, no opacity passes.
-pub spec fn is_faintest(found: Fix?, samples: [Sample], shade: Shade) -> Bool {
-  fix = found else return every opacity in 0..256 { not fixes(samples, shade, opacity) }
+spec fn reaches(pages: [Page], overlay: Rgba, ratio: Int) -> Bool {
+  every page in pages {
+    every pixel in page.sample().pixels { ratio_at(pixel, overlay, page.ink()) >= ratio }
+  }
+}
+
+// A fix passes, every fainter one fails, and its lowest ratio is true. With no fix, no opacity
+// passes.
+pub spec fn is_faintest(found: Fix?, pages: [Page], shade: Shade) -> Bool {
+  fix = found else return every opacity in 0..256 { not fixes(pages, shade, opacity) }
   fix.shade == shade
-    and fixes(samples, shade, fix.opacity)
-    and (every fainter in 0..fix.opacity { not fixes(samples, shade, fainter) })
-    and fix.readings.size == samples.size
-    and every i, sample in samples {
-      is_reading(fix.readings[i], sample, fix.color(), sample.pixels.size)
-    }
+    and fixes(pages, shade, fix.opacity)
+    and (every fainter in 0..fix.opacity { not fixes(pages, shade, fainter) })
+    and reaches(pages, fix.color(), fix.lowest)
+    and not reaches(pages, fix.color(), fix.lowest + 1)
 }
 
-// Returns none if no opacity works. `hints` has a reading of each sample, under any overlay.
+// A color that's likely to fail, under text that has this color and needs this ratio.
+pub data Suspect { pixel: Rgba, ink: Rgba, required: Ratio }
+
+fn Suspect.ratio(self, overlay: Rgba) -> Ratio { ratio_at(@pixel, overlay, @ink) }
+
+// Returns none if no opacity works. The `hints` have to be among the pages' colors.
 //
 // A binary search would be wrong, since a stronger overlay can break a word that passed: darkening
 // a white picture under gray text makes it worse before it makes it better. So every opacity is
-// ruled out in turn, by a pixel that fails. Each sample's worst pixel rules out a long run of them,
-// and all the pixels are only measured at an opacity that those few allow.
-pub fn faintest(samples: [Sample], shade: Shade, take hints: List<Reading>) -> Fix? {
-  require hints.size == samples.size
-  tested claim is_faintest(result, samples, shade)
+// ruled out in turn, by a color that fails. Each page's worst color rules out a long run of them,
+// and all the colors are only measured at an opacity that those few allow.
+pub fn faintest(pages: [Page], shade: Shade, take hints: List<Suspect>) -> Fix? {
+  require pages.size > 0
+  tested claim if every hint in hints { is_listed(hint, pages) } {
+    is_faintest(result, pages, shade)
+  }
 
-  var readings = hints, opacity = 0
-  while opacity <= 255 {
-    for i, sample in samples {
-      suspect = sample.pixels[readings[i].worst_at]
-      while ratio_at(suspect, with_alpha(shade.tint, u8(opacity)), sample.ink) < sample.required {
-        if opacity == 255 { return none }
-        opacity += 1
-      }
+  var suspects = hints
+  for opacity in 0..=255 {
+    overlay = with_alpha(shade.tint, u8(opacity))
+    if suspects.find_where(suspect => suspect.ratio(overlay) < suspect.required) is some(i) {
+      suspects.swap(0, i)  // It will probably rule out the next opacity too.
+      continue
     }
 
-    readings = measure_all(samples, with_alpha(shade.tint, u8(opacity)))
-    if readings.all(reading => reading.failing == 0) {
-      return Fix { shade, opacity: u8(opacity), readings }
+    suspects = parallel.map(pages, page => worst_color(page, overlay))
+    if suspects.all(suspect => suspect.ratio(overlay) >= suspect.required) {
+      lowest = suspects.map(suspect => suspect.ratio(overlay)).min() else panic("there are pages")
+      return Fix { shade, opacity: u8(opacity), lowest }
     }
-
-    opacity += 1
   }
 
   none
+}
+
+spec fn is_listed(hint: Suspect, pages: [Page]) -> Bool {
+  pages.any(
+    page => page.ink() == hint.ink
+      and page.required() == hint.required
+      and page.sample().pixels.has(hint.pixel)
+  )
+}
+
+fn worst_color(page: Page, overlay: Rgba) -> Suspect {
+  sample = page.sample()
+  Suspect {
+    pixel: sample.pixels[measure(sample, overlay).worst_at],
+    ink: sample.ink,
+    required: sample.required,
+  }
 }
 
 // Chooses the fainter of two overlays, or the first if they tie.

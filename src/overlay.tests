@@ -1,9 +1,16 @@
 import random
-import ./color { black, clear, white }
-import ./contrast { Ratio }
+import ./color { black, white }
+import ./measure { Sample }
+import ./palette { Palette }
 
 fn opacity_for(samples: [Sample], shade: Shade) -> u8? {
-  faintest(samples, shade, measure_all(samples, clear))?.opacity
+  palettes = samples.map(sample => {
+    var colors = Palette.new(sample.ink, sample.required)
+    colors.add(sample.pixels)
+    colors
+  })
+
+  faintest(palette.pages(palettes), shade, [])?.opacity
 }
 
 // The plain version tries every opacity on every pixel.
@@ -54,8 +61,8 @@ test "generated words get the plain version's overlay" (seed: u32, shade: Shade,
 }
 
 test "the fainter overlay is chosen, and the first wins a tie" {
-  dark = Fix { shade: :dark, opacity: 9, readings: [] }
-  expect fainter(dark, Fix { shade: :light, opacity: 9, readings: [] })?.shade == :dark
-  expect fainter(dark, Fix { shade: :light, opacity: 8, readings: [] })?.shade == :light
+  dark = Fix { shade: :dark, opacity: 9, lowest: 450 }
+  expect fainter(dark, Fix { shade: :light, opacity: 9, lowest: 450 })?.shade == :dark
+  expect fainter(dark, Fix { shade: :light, opacity: 8, lowest: 450 })?.shade == :light
   expect fainter(none, dark) == dark
 }

@@ -10,7 +10,7 @@ import ./overlay { Fix }
 pub fn report(audit: Audit, findings: Findings, saved: [Text]) -> Text {
   var text = ""
   for i, background in audit.backgrounds {
-    text.add(background_lines(background, audit.words, audit.on(i, findings.readings)))
+    text.add(background_lines(background, audit.words, findings.readings[i]))
   }
 
   text.add("\n{verdict(findings)}")
@@ -27,7 +27,7 @@ fn verdict(findings: Findings) -> Text {
     else return text + "No one overlay fixes every word. Change a text color, or move a word.\n"
 
   text
-    + "Proposed: put {hex(fix)} under the text. Measured again, every word passes (lowest {lowest(fix.readings)}).\n"
+    + "Proposed: put {hex(fix)} under the text. Measured again, every word passes (lowest {ratio_text(fix.lowest)}:1).\n"
 }
 
 fn background_lines(background: Str, words: [audit.Word], readings: [Reading]) -> Text {
