@@ -5,7 +5,7 @@ import ./exif
 import ./jpeg_codes { Huffman, damaged }
 import ./jpeg_pixels { Plane }
 import ./jpeg_refine { Refiner }
-import ./jpeg_scan { Band, Member, Reader, Scan, Strip, missing_table }
+import ./jpeg_scan { Band, Member, Reader, Rows, Scan, Strip, missing_table }
 import ./lanes { Group }
 import ./picture { Picture, Side, Unreadable }
 import ./profile
@@ -284,19 +284,21 @@ fn Frame.is_rgb(self, tables: Tables) -> Bool {
 }
 
 // Decodes all the scans side by side, and passes `visit` each row of units with its number.
-fn Frame.each_strip<E>(self, area: Area, visit: fn(Size, [Strip]) fails E) {
+fn Frame.each_strip<E>(self, area: Area, visit: fn(Size, Strip) fails E) {
   (across, down) = @units()
-  var readers = @scans.map(scan => Reader.of(scan)), refiner = Refiner.new()
-  var strips = @components.map(component => {
+  var strip = Strip { blocks: [], components: [] }
+  for component in @components {
     padded = (across * component.wide).round_up(2)
-    Strip { across: padded, blocks: List.filled(padded * component.tall, [0; 64]), wanted: [] }
-  })
+    strip.components.push(Rows { start: strip.blocks.size, across: padded, wanted: [] })
+    strip.blocks.grow_by(padded * component.tall, [0; 64])
+  }
 
+  var readers = @scans.map(scan => Reader.of(scan, strip)), refiner = Refiner.new()
   var damage: Unreadable? = none
   for number in 0..down {
+    strip.clear()
     for i, component in @components {
-      strips[i].blocks.fill([0; 64])
-      strips[i].wanted = List.filled_by(
+      strip.components[i].wanted = List.filled_by(
         component.tall,
         row => @wanted(area, component, number * component.tall + row),
       )
@@ -304,14 +306,14 @@ fn Frame.each_strip<E>(self, area: Area, visit: fn(Size, [Strip]) fails E) {
 
     // Damage in one scan can derail later ones, so those before it carry on, in case they have any.
     for i in 0..readers.size {
-      readers[i].read(number, edit strips, edit refiner) catch problem {
+      readers[i].read(number, edit strip, edit refiner) catch problem {
         damage = problem
         readers.truncate(i)
         break
       }
     }
 
-    if damage is none { visit(number, strips) }
+    if damage is none { visit(number, strip) }
   }
 
   if damage is some(problem) { fail problem }
@@ -345,8 +347,10 @@ pub fn Jpeg.each_row<E>(self, area: Area, visit: fn(Int, edit [Group]) fails E) 
     )
   )
 
-  frame.each_strip(area, (number, strips) => {
-    for i, strip in strips { planes[i].advance(strip.blocks, strip.wanted) }
+  frame.each_strip(area, (number, strip) => {
+    for i, rows in strip.components {
+      planes[i].advance(strip.blocks[rows.start..][..rows.across * rows.wanted.size], rows.wanted)
+    }
 
     // A strip's last row of pixels waits for the next strip, which has its neighbors.
     (top, bottom) = (8 * frame.tall * number, 8 * frame.tall * (number + 1))

@@ -1,4 +1,5 @@
 // A JPEG's Huffman codes, and tables that decode more than a code at a time.
+import hint
 import ./picture { Unreadable }
 
 pub fn damaged(what: Str) -> Unreadable { Unreadable { why: "it's a damaged JPEG: {what}" } }
@@ -49,6 +50,7 @@ pub fn Huffman.of(counts: [u8], symbols: [u8]) -> Huffman {
 }
 
 fn Huffman.long_entry(self, ahead: u64) -> u16 {
+  hint.no_inline()
   for length in quick_bits + 1..=16 {
     code = Int(ahead >> (64 - length))
     if code < @ends[length] {
@@ -90,50 +92,94 @@ pub inline fn signed(ahead: u64, count: Int) -> Int {
 pub const end_of_block = 0x00
 pub const sixteen_zeros = 0xf0
 
-pub const pair_bits = 11
+pub const step_bits = 11
+pub const step_count = 1 << step_bits
 
-// What the next few bits hold: up to two coefficients, and maybe the block's end. The places count
-// from the next coefficient, and a pair only applies if the band goes on for `reach` more.
-pub data Pair { bits: u8, reach: u8, first_at: u8, second_at: u8, first: i16, second: i16 }
-
-// It's added to `bits` if the block ends.
+// The most bits that a step takes, and what's added to them if it ends the block.
+const max_step_bits = 22
 pub const ends_block = 0x80
 
-pub type Pairs = [Pair; 1 << pair_bits]
+// What the next few bits hold: up to three coefficients, and maybe the block's end. It passes
+// `advance` places, and the last of those has the number in all of its bits, plus `bias`. So the
+// last coefficient's low bits needn't be among those that were looked up.
+pub data Step {
+  bits: u8,
+  advance: u8,
+  first_at: u8,
+  second_at: u8,
+  first: i8,
+  second: i8,
+  bias: i16,
+} where first_at < advance, second_at < advance
 
-// The coefficients are shifted up to `low_bit`. What doesn't fit gets a pair that never applies.
-pub fn Huffman.pairs(self, low_bit: Size) -> Box<Pairs> {
-  var pairs = Box.of(
-    [Pair { bits: 0, reach: 64, first_at: 0, second_at: 0, first: 0, second: 0 }; 1 << pair_bits]
-  )
-  var index = 0
-  while index < 1 << pair_bits {
-    var pair = Pair { bits: 0, reach: 0, first_at: 0, second_at: 0, first: 0, second: 0 }
-    var used = 0, found = 0, place = 0, spare = 0
-    loop {
-      ahead = u64(index) << (64 - pair_bits) <<% used
-      (symbol, length) = @next_short(ahead)
-      (zeros, size) = (symbol >> 4, symbol & 15)
-      if length == 0 or used + length + size > pair_bits { break }
-      if symbol == end_of_block {
-        (pair.reach, pair.bits) = (u8(place), u8(used + length) | ends_block)
-        spare = pair_bits - used - length
-        break
-      }
+// No block has room for this one, which stands for any bits that don't fit a step.
+pub const no_step = Step {
+  bits: 0,
+  advance: 65,
+  first_at: 0,
+  second_at: 0,
+  first: 0,
+  second: 0,
+  bias: 0,
+}
 
-      if found == 2 or (size == 0 and symbol != sixteen_zeros) or size + low_bit > 15 { break }
-      (pair.second_at, pair.second) =
-        (u8(place + zeros), i16(signed(ahead <<% length, size) * (1 << low_bit)))
-      if found == 0 { (pair.first_at, pair.first) = (pair.second_at, pair.second) }
-      (used, found, place) = (used + length + size, found + 1, place + zeros + 1)
-      (pair.reach, pair.bits) = (pair.second_at, u8(used))
-    }
+pub inline fn Step.last(self, ahead: u64) -> i16 {
+  i16.wrap(ahead >> Int((0 -% @bits) & 63)) +% @bias
+}
 
-    if pair.bits != 0 { pairs[index..index + (1 << spare)].fill(pair) }
-    index += 1 << spare
+// Returns the steps that start with a symbol of `dc`, or else of `ac`, and go on with those of
+// `ac`. A block that has no `ac` ends after its first symbol.
+pub fn steps(dc: Huffman?, ac: Huffman?, max_size: Int = 15) -> List<Step> {
+  var found = List.filled(step_count, no_step), index = 0
+  while index < step_count {
+    (step, looked_at) = step_from(u64(index) << (64 - step_bits), dc, ac, max_size)
+    alike = 1 << (step_bits - looked_at)
+    found[index..index + alike].fill(step)
+    index += alike
   }
 
-  pairs
+  found
+}
+
+// Also returns how many of the bits decided it.
+inline fn step_from(start: u64, dc: Huffman?, ac: Huffman?, max_size: Int) -> (Step, Int) {
+  var values = [0; 3], places = [0; 3], count = 0, advance = 0, used = 0, ends = false
+  while used < step_bits and not ends {
+    is_dc = count == 0 and dc is not none
+    huffman: read Huffman = (if is_dc { dc } else { ac }) else break
+    (symbol, length) = huffman.next_short(start <<% used)
+    (zeros, size) = if is_dc { (0, symbol) } else { (symbol >> 4, symbol & 15) }
+
+    // A coefficient's sign is its first bit.
+    if length == 0 or used + length + min(size, 1) > step_bits { break }
+    if not is_dc and symbol == end_of_block {
+      (used, ends) = (used + length, true)
+      break
+    }
+
+    is_run_of_blocks = not is_dc and size == 0 and symbol != sixteen_zeros
+    if is_run_of_blocks or size > max_size or used + length + size > max_step_bits { break }
+    if count == 3 or (count > 0 and values[count - 1].abs() > 127) { break }
+    (values[count], places[count]) = (signed(start <<% (used + length), size), advance + zeros)
+    (count, advance, used, ends) =
+      (count + 1, advance + zeros + 1, used + length + size, ac is none)
+  }
+
+  if used == 0 { return (no_step, step_bits) }
+
+  // The last value is written last, so a step with fewer has the others write to its place.
+  last = max(count, 1) - 1
+  step = Step {
+    bits: u8(used) | (if ends { ends_block } else { 0 }),
+    advance: u8(max(advance, 1)),
+    first_at: u8(places[0]),
+    second_at: u8(places[min(1, last)]),
+    first: i8.wrap(values[0]),
+    second: i8.wrap(values[1]),
+    bias: i16.wrap(values[last] - unsigned(start, used)),
+  }
+
+  (step, if ends { min(used, step_bits) } else { step_bits })
 }
 
 pub const refinement_bits = 10

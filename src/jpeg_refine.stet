@@ -62,7 +62,7 @@ simd fn lay_out(blocks: [Block], band: Band, edit layouts: [Layout]) {
 }
 
 // Stores the new coefficients, and leaves the corrections for `correct`.
-pub fn Refiner.read(
+pub simd fn Refiner.read(
   edit self,
   data: [u8],
   huffman: Huffman,

@@ -1,8 +1,12 @@
 // Decodes a JPEG's Huffman-coded coefficients (ITU T.81, annexes F and G), a strip at a time.
+import hint
+import cpu/simd512
 import cursor/bits { peek_at }
 import ./area { Span }
+import ./jpeg_blocks { BlockReader }
 import ./jpeg_codes {
-  Huffman, Pairs, Refinements, bad_data, damaged, ends_block, pair_bits, signed, unsigned,
+  Huffman, Refinements, Step, bad_data, damaged, ends_block, signed, step_bits, step_count,
+  unsigned,
 }
 import ./jpeg_pixels { Block }
 import ./jpeg_refine { Refiner }
@@ -43,42 +47,57 @@ pub fn Scan.add_stretch(edit self, file: [u8], edit at: Size) {
   }
 }
 
-// A component's blocks in one row of the frame's units, `across` to a row. `wanted` has the blocks
-// that are needed in each row, and the others may be left wrong.
-pub data Strip {
+// The blocks in one row of the frame's units.
+pub data Strip { blocks: List<Block>, components: List<Rows> }
+
+// A component's blocks are from `start` in a strip, `across` to a row. `wanted` has the blocks that
+// are needed in each row, and the others may be left wrong.
+pub data Rows {
+  start: Size,
   across: Size,
-  blocks: List<Block>,
   wanted: List<List<Span>>,
   may_overflow: Bool = false,  // whether a refinement could take a coefficient out of range
+}
+
+pub fn Rows.row(self, y: Size) -> Span {
+  Span { start: @start + y * @across, end: @start + (y + 1) * @across }
+}
+
+pub simd fn Strip.clear(edit self) {
+  simd512.enable()
+  for edit block in @blocks {
+    for k in 0..64 { block[k] = 0 }
+  }
 }
 
 // `empty_blocks` counts the blocks, from the next one, that have no new coefficients in this scan.
 pub data Cursor { position: Size = 0, empty_blocks: Size = 0 }
 
-type Codes = unused | pairs(Box<Pairs>) | refinements(Box<Refinements>)
+// A scan of later coefficients has one member.
+type Kind = blocks(BlockReader) | band(List<Step>) | refinement(Box<Refinements>) | no_table
 
 pub type Reader {
   scan: read Scan,
-  codes: List<Codes>,  // for each member
-  previous_dcs: [Int; 3] = [0; 3],
+  kind: Kind,
   cursor: Cursor = Cursor {},
   stretches_begun: Size = 0,
   units_left: Size = 0,
 }
 
-pub fn Reader.of(scan: Scan) -> Reader {
-  band = scan.band
-  codes = scan.members.map(member => {
-    if band.last == 0 { return Codes.unused }
-    huffman = member.ac else return Codes.unused
-    if band.is_refinement {
-      :refinements(huffman.refinements(band.low_bit))
-    } else {
-      :pairs(huffman.pairs(band.low_bit))
-    }
-  })
+pub fn Reader.of(scan: Scan, strip: Strip) -> Reader {
+  from scan
 
-  Reader { scan, codes }
+  band = scan.band
+  if band.first == 0 {
+    return Reader { scan, kind: :blocks(BlockReader.of(scan, strip)) }
+  }
+
+  huffman = scan.members[0].ac else return Reader { scan, kind: :no_table }
+  if band.is_refinement {
+    return Reader { scan, kind: :refinement(huffman.refinements(band.low_bit)) }
+  }
+
+  Reader { scan, kind: :band(jpeg_codes.steps(none, huffman, max_size: 15 - band.low_bit)) }
 }
 
 pub fn missing_table() -> Unreadable { damaged("a table is missing") }
@@ -88,9 +107,9 @@ pub inline fn check_end(data: [u8], position: Size) {
   if position > 8 * data.size { fail damaged("it ends too soon") }
 }
 
-// Adds what the scan has of the strips with this number. A scan that's been cut short at a restart
+// Adds what the scan has of the strip with this number. A scan that's been cut short at a restart
 // stops there.
-pub fn Reader.read(edit self, number: Size, edit strips: [Strip], edit refiner: Refiner) {
+pub fn Reader.read(edit self, number: Size, edit strip: Strip, edit refiner: Refiner) {
   scan = @scan
   for row in 0..min(scan.rows_in_strip, scan.down - number * scan.rows_in_strip) {
     var done = 0
@@ -105,7 +124,7 @@ pub fn Reader.read(edit self, number: Size, edit strips: [Strip], edit refiner: 
         scan.data[..scan.ends[@stretches_begun - 1]],
         row,
         units,
-        edit strips,
+        edit strip,
         edit refiner,
       )
       @units_left -= units.end - units.start
@@ -116,7 +135,7 @@ pub fn Reader.read(edit self, number: Size, edit strips: [Strip], edit refiner: 
 
 fn Reader.restart(edit self) {
   @cursor = Cursor { position: 8 * (@scan.ends[..@stretches_begun].last() else 0) }
-  @previous_dcs = [0; 3]
+  if edit @kind is :blocks(reader) { reader.restart() }
   @stretches_begun += 1
   @units_left = @scan.interval
 }
@@ -126,194 +145,118 @@ fn Reader.read_units(
   data: [u8],
   row: Size,
   units: Span,
-  edit strips: [Strip],
+  edit strip: Strip,
   edit refiner: Refiner,
 ) {
-  band = @scan.band
-  if band.first == 0 {
-    if band.is_refinement { return @refine_dcs(data, row, units, edit strips) }
-    return @read_blocks(data, row, units, edit strips)
+  if edit @kind is :blocks(reader) {
+    before = row * @scan.across
+    return reader.read(
+      data,
+      Span { start: before + units.start, end: before + units.end },
+      edit @cursor,
+      edit strip.blocks,
+    )
   }
 
-  // A scan of later coefficients has one member.
-  member = @scan.members[0]
+  (band, member) = (@scan.band, @scan.members[0])
   huffman = member.ac else fail missing_table()
-  edit strip = strips[member.component]
-  edit blocks = strip.blocks.chunk(row, strip.across)[units.start..units.end]
-  match @codes[0] {
-    :pairs(pairs) =>
-      read_band(data, huffman, pairs, band, edit @cursor, edit blocks, edit strip.may_overflow)
-    :refinements(refinements) => {
-      refiner.read(data, huffman, refinements, band, edit @cursor, edit blocks)
-      if strip.may_overflow {
-        return refiner.correct(band, edit blocks, Span { start: 0, end: blocks.size })
-      }
-
-      for span in strip.wanted[row] {
-        (start, end) =
-          (span.start.clamp(units.start, units.end), span.end.clamp(units.start, units.end))
-        refiner.correct(band, edit blocks, Span {
-          start: start - units.start,
-          end: end - units.start,
-        })
-      }
-    }
-    :unused => panic("a member with a table has codes")
-  }
-}
-
-// Where one of a unit's blocks is: at `first` in its strip, plus `step` for each unit before it.
-data Slot { member: Size, component: Size, first: Size, step: Size }
-
-fn Scan.slots(self, row: Size, strips: [Strip]) -> List<Slot> {
-  var slots = List<Slot>()
-  for i, member in @members {
-    for y in 0..member.tall {
-      for x in 0..member.wide {
-        first = (row + y) * strips[member.component].across + x
-        slots.push(Slot { member: i, component: member.component, first, step: member.wide })
-      }
-    }
+  edit rows = strip.components[member.component]
+  edit blocks = strip.blocks[rows.row(row).start..][units.start..units.end]
+  if @kind is :band(steps) {
+    if read_band(data, huffman, steps, band, edit @cursor, edit blocks) { rows.may_overflow = true }
   }
 
-  slots
-}
-
-// A block's first coefficient is stored as its difference from the previous block's.
-fn Reader.read_blocks(edit self, data: [u8], row: Size, units: Span, edit strips: [Strip]) {
-  band = @scan.band
-  slots = @scan.slots(row, strips)
-  var cursor = @cursor, may_overflow = false
-  for unit in units.start..units.end {
-    for slot in slots {
-      member = @scan.members[slot.member]
-      edit block = strips[slot.component].blocks[slot.first + unit * slot.step]
-      window = peek_at(data, cursor.position)
-      (size, length) = (member.dc else fail missing_table()).next(window)
-      if size > 15 { fail bad_data() }
-      @previous_dcs[slot.member] += signed(window <<% length, size)
-      block[0] = coefficient(@previous_dcs[slot.member], band.low_bit)
-      cursor.position += length + size
-      if band.last == 0 { continue }
-
-      huffman = member.ac else fail missing_table()
-      :pairs(pairs) = @codes[slot.member] else panic("a member with a table has codes")
-      read_ac(
-        data,
-        huffman,
-        pairs,
-        1,
-        63,
-        0,
-        window <<% (length + size),
-        edit cursor,
-        edit block,
-        edit may_overflow,
-      )
-    }
-
-    check_end(data, cursor.position)
-  }
-
-  @cursor = cursor
-}
-
-fn Reader.refine_dcs(edit self, data: [u8], row: Size, units: Span, edit strips: [Strip]) {
-  slots = @scan.slots(row, strips)
-  (start, count, low_bit) = (@cursor.position, units.end - units.start, @scan.band.low_bit)
-  @cursor.position += count * slots.size
-  check_end(data, @cursor.position)
-  for i, slot in slots {
-    edit blocks = strips[slot.component].blocks[..]
-    for unit in 0..count {
-      position = start + unit * slots.size + i
-      bit = (data[position >> 3] >> (7 - (position & 7))) & 1
-      blocks[slot.first + (units.start + unit) * slot.step][0] |= i16(bit) << low_bit
+  if @kind is :refinement(refinements) {
+    refiner.read(data, huffman, refinements, band, edit @cursor, edit blocks)
+    wanted: [Span] = if rows.may_overflow { [units] } else { rows.wanted[row] }
+    for span in wanted {
+      (start, end) =
+        (span.start.clamp(units.start, units.end), span.end.clamp(units.start, units.end))
+      refiner.correct(band, edit blocks, Span {
+        start: start - units.start,
+        end: end - units.start,
+      })
     }
   }
 }
 
-fn read_band(
+// Returns whether any coefficient is the lowest that there can be. Each step is looked up by
+// shifting the window that was loaded for the one before, so that it doesn't wait for a load of its
+// own.
+simd fn read_band(
   data: [u8],
   huffman: Huffman,
-  pairs: Pairs,
+  all_steps: [Step],
   band: Band,
   edit saved: Cursor,
   edit blocks: [Block],
-  edit may_overflow: Bool,
-) {
-  var cursor = saved
-  for edit block in blocks {
-    ahead = peek_at(data, cursor.position)
-    read_ac(
-      data,
-      huffman,
-      pairs,
-      band.first,
-      band.last,
-      band.low_bit,
-      ahead,
-      edit cursor,
-      edit block,
-      edit may_overflow,
-    )
-    check_end(data, cursor.position)
-  }
-
-  saved = cursor
-}
-
-inline fn coefficient(value: Int, low_bit: Size) -> i16 {
-  i16.of(value * (1 << low_bit)) else fail bad_data()
-}
-
-// `start` has the next few bits. Each pair is looked up by shifting the window that was loaded for
-// the one before, so that it doesn't wait for a load of its own.
-inline fn read_ac(
-  data: [u8],
-  huffman: Huffman,
-  pairs: Pairs,
-  first: Size,
-  last: Size,
-  low_bit: Size,
-  start: u64,
-  edit cursor: Cursor,
-  edit block: Block,
-  edit may_overflow: Bool,
-) {
-  if cursor.empty_blocks > 0 {
-    cursor.empty_blocks -= 1
-    return
-  }
-
-  var k = first, ahead = start
-  while k <= last {
-    window = peek_at(data, cursor.position)
-    pair = pairs[Int(ahead >> (64 - pair_bits))]
-    if k + pair.reach <= last {
-      ahead = window <<% Int(pair.bits & 63)
-      cursor.position += pair.bits & 63
-      block[k + pair.first_at] = pair.first
-      block[k + pair.second_at] = pair.second
-      if pair.bits >= ends_block { return }
-      k += Int(pair.reach) + 1
+) -> Bool {
+  hint.no_inline()
+  (steps, first, end, scale) =
+    (all_steps[..step_count], band.first, band.last + 1, i16(1 << band.low_bit))
+  var cursor = saved, has_lowest = false, i = 0, ahead = peek_at(data, cursor.position)
+  while i < blocks.size {
+    if cursor.empty_blocks > 0 {
+      skipped = min(cursor.empty_blocks, blocks.size - i)
+      (i, cursor.empty_blocks) = (i + skipped, cursor.empty_blocks - skipped)
       continue
     }
 
-    (symbol, length) = huffman.next(window)
-    (zeros, size) = (symbol >> 4, symbol & 15)
-    if size == 0 and zeros < 15 {
-      cursor.empty_blocks = (1 << zeros) + unsigned(window <<% length, zeros) - 1
-      cursor.position += length + zeros
-      return
+    edit block = blocks[i]
+    var k = first
+    while k < end {
+      window = peek_at(data, cursor.position)
+      step = steps[Int(ahead >> (64 - step_bits))]
+      if k + step.advance + Int(step.bits >= ends_block) > end {
+        start = cursor.position
+        k = read_ac_symbol(window, huffman, band, k, edit cursor, edit block)
+        has_lowest = has_lowest or block[min(k, end) - 1] == i16.min_value()
+        ahead = window <<% (cursor.position - start)
+        continue
+      }
+
+      block[k + step.first_at] = i16(step.first) *% scale
+      block[k + step.second_at] = i16(step.second) *% scale
+      k += step.advance
+      block[k - 1] = step.last(window) *% scale
+      ahead = window <<% Int(step.bits & 63)
+      cursor.position += step.bits & 63
+      if step.bits >= ends_block { break }
     }
 
-    k += zeros
-    if k > last { fail bad_data() }
-    block[k] = coefficient(signed(window <<% length, size), low_bit)
-    if block[k] == i16.min_value() { may_overflow = true }
-    ahead = window <<% (length + size)
-    cursor.position += length + size
-    k += 1
+    check_end(data, cursor.position)
+    i += 1
   }
+
+  saved = cursor
+  has_lowest
+}
+
+// Reads a run of zeros and the coefficient after them, or the block's end. Returns the next place.
+pub inline fn read_ac_symbol(
+  window: u64,
+  huffman: Huffman,
+  band: Band,
+  k: Size,
+  edit cursor: Cursor,
+  edit block: Block,
+) -> Size {
+  if cursor.empty_blocks > 0 {
+    cursor.empty_blocks -= 1
+    return 64
+  }
+
+  (symbol, length) = huffman.next(window)
+  (zeros, size) = (symbol >> 4, symbol & 15)
+  if size == 0 and zeros < 15 {
+    cursor.empty_blocks = (1 << zeros) + unsigned(window <<% length, zeros) - 1
+    cursor.position += length + zeros
+    return 64
+  }
+
+  if k + zeros > band.last { fail bad_data() }
+  block[k + zeros] =
+    i16.of(signed(window <<% length, size) * (1 << band.low_bit)) else fail bad_data()
+  cursor.position += length + size
+  k + zeros + 1
 }
