@@ -39,10 +39,17 @@ pub inline fn blend(under: Rgba, over: Rgba) -> Rgba {
   )
 }
 
-// Everything here fits in 16 bits, and the division by 255 is the high half of a product.
 pub inline fn mix(under: u8, over: u8, opacity: u8) -> u8 {
   claim result == nearest_mix(under, over, opacity)
 
-  sum = u16(under) *% u16(255 - opacity) +% u16(over) *% u16(opacity) +% 128
-  u8.wrap((u32(sum) * 257) >> 16)
+  u8(mix_wide(under, over, opacity))
+}
+
+// Everything here fits in 16 bits, and the division by 255 is the high half of a product.
+pub inline fn mix_wide(under: u16, over: u16, opacity: u16) -> u16 {
+  require under <= 255, over <= 255, opacity <= 255
+  claim result == nearest_mix(under, over, opacity)
+
+  sum = under *% (255 -% opacity) +% over *% opacity +% 128
+  u16.wrap((u32(sum) * 257) >> 16)
 }

@@ -10,7 +10,7 @@ const symbol_count = 286
 const min_sampled_size = 4096
 
 // How many pieces in a row may share their codes.
-const pieces_per_block = 16
+const pieces_per_block = 32
 
 // A block of literals that later pieces may join. `cost` is what a probe of its first piece took.
 type Block { codes: LiteralCodes, end: (u16, CodeLength), cost: Int, pieces: Int = 0 }
@@ -75,7 +75,7 @@ fn is_mostly_runs(piece: [u8]) -> Bool {
     runs += Int(word.load_le64(0) == 0x0101_0101_0101_0101 * u64(word[0]))
   })
 
-  2 * runs > probe_words
+  4 * runs > 3 * probe_words
 }
 
 fn probe_cost(codes: LiteralCodes, piece: [u8]) -> Int {
@@ -86,7 +86,7 @@ fn probe_cost(codes: LiteralCodes, piece: [u8]) -> Int {
 
 fn Block.suits(self, piece: [u8]) -> Bool {
   cost = probe_cost(@codes, piece)
-  @pieces < pieces_per_block and 3 * cost < 4 * @cost and 3 * @cost < 4 * cost
+  @pieces < pieces_per_block and 2 * cost < 3 * @cost and 2 * @cost < 3 * cost
 }
 
 // Every byte gets a code, since the sample may have missed it.

@@ -1,5 +1,5 @@
 // Opaque pixels in groups of 64, with a vector for each channel. A row is a list of groups.
-import ./color { Rgba, alpha, blue, green, mix, red, rgba }
+import ./color { Rgba, alpha, blue, green, mix_wide, red, rgba }
 
 pub const group_size = 64
 
@@ -46,10 +46,18 @@ pub inline fn Group.pixels(self) -> [Rgba; group_size] {
   pixels
 }
 
-// Mixes each lane as `color.blend` mixes a channel.
+// Mixes each lane as `color.blend` mixes a channel. Taking the even and the odd ones apart needs no
+// shuffles.
 pub inline fn mixed(under: Lanes, over: Lanes, opacity: Lanes) -> Lanes {
-  var out = [u8(0); 64]
-  for k in 0..64 { out[k] = mix(under[k], over[k], opacity[k]) }
+  var pairs = [u16(0); 32], out = [u8(0); 64]
+  for k in 0..32 {
+    (unders, overs, opacities) =
+      (under.load_le16(2 * k), over.load_le16(2 * k), opacity.load_le16(2 * k))
+    pairs[k] = mix_wide(unders & 0xff, overs & 0xff, opacities & 0xff)
+      | (mix_wide(unders >> 8, overs >> 8, opacities >> 8) <<% 8)
+  }
+
+  for k in 0..32 { out.store_le16(2 * k, pairs[k]) }
   out
 }
 
@@ -73,28 +81,28 @@ pub simd fn append_pixels(row: [Group], width: Size, edit pixels: List<Rgba>) {
 }
 
 // A byte for each byte, in the halves that one shuffle can read.
-pub type Table { below: [u8; 128], above: [u8; 128] }
+pub type Table { halves: [[u8; 128]; 2] }
 
 pub fn Table.of(entry: fn(Int) -> u8) -> Table {
-  var built = Table { below: [0; 128], above: [0; 128] }
-  for i in 0..128 {
-    (built.below[i], built.above[i]) = (entry(i), entry(128 + i))
-  }
-
+  var built = Table { halves: [[0; 128]; 2] }
+  for i in 0..256 { built.halves[i / 128][i % 128] = entry(i) }
   built
 }
 
-pub inline fn Table.get(self, byte: u8) -> u8 {
-  if byte < 128 { @below[byte] } else { @above[byte - 128] }
-}
+pub inline fn Table.get(self, byte: u8) -> u8 { @halves[byte >> 7][byte & 127] }
 
 pub inline fn Table.look_up(self, row: Lanes) -> Lanes {
-  var below = [u8(0); 64], above = [u8(0); 64], found = [u8(0); 64]
-  for k in 0..64 { below[k] = @below[Int(row[k] & 127)] }
-  for k in 0..64 { above[k] = @above[Int(row[k] & 127)] }
+  (below, above) = (look_up_low_bits(@halves[0], row), look_up_low_bits(@halves[1], row))
+  var found = [u8(0); 64]
   for k in 0..64 {
     found[k] = if row[k] < 128 { below[k] } else { above[k] }
   }
 
+  found
+}
+
+inline fn look_up_low_bits(entries: [u8; 128], row: Lanes) -> Lanes {
+  var found = [u8(0); 64]
+  for k in 0..64 { found[k] = entries[Int(row[k] & 127)] }
   found
 }

@@ -90,7 +90,7 @@ pub fn Scene.cover(self, y: Int, edit row: [Group]) {
     for layer in @layers {
       match layer {
         :flat(shade) => tint(edit part, shade)
-        :drawn(drawing) => blend(edit part, drawing.groups[at..at + part.size], drawing.vectors)
+        :drawn(drawing) => blend(edit part, drawing.groups[at..], drawing.vectors)
       }
     }
 
@@ -103,11 +103,17 @@ simd fn tint(edit row: [Group], shade: Rgba) {
   for edit group in row { group = group.tinted(shade) }
 }
 
+const prefetch_distance = 24
+
 simd fn blend(edit row: [Group], over: [[u32; 4]], vectors: [Lanes]) {
-  require over.size == row.size
+  require over.size >= row.size
 
   simd512.enable()
   for i in 0..row.size {
+    if over.get(i + prefetch_distance) is some(later) {
+      for place in later { vectors.prefetch(place) }
+    }
+
     [red, green, blue, opacity] = over[i]
     shades = Group { red: vectors[red], green: vectors[green], blue: vectors[blue] }
     row[i] = row[i].under(shades, vectors[opacity])

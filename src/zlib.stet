@@ -53,24 +53,20 @@ pub fn codes(lengths: [CodeLength]) -> List<u16>? {
 // Returns the checksum of some earlier bytes, whose own is `before`, followed by these.
 pub simd fn adler32(bytes: [u8], before: u32 = 1) -> u32 {
   simd512.enable()
+  var ones = [i8(1); 64], weights = [i8(0); 64]
+  for k in 0..64 { weights[k] = i8(64 - k) }
   var low = Int(before & 0xffff), high = Int(before >> 16)
 
   // Each lane adds up four bytes of every 64. A chunk is short enough that its sums can't wrap.
   for chunk in bytes[..bytes.size / 64 * 64].chunks(8192) {
     var sums = [i32(0); 16], earlier_sums = [i32(0); 16], weighted = [i32(0); 16]
     for group in 0..chunk.size / 64 {
-      var row = [u8(0); 64], pairs = [i16(0); 32], weighted_pairs = [i16(0); 32]
+      var row = [u8(0); 64]
       for k in 0..64 { row[k] = chunk[64 * group + k] }
-      for k in 0..32 {
-        (even, odd) = (i16(row[2 * k]), i16(row[2 * k + 1]))
-        pairs[k] = even + odd
-        weighted_pairs[k] = even *% i16(64 - 2 * k) +% odd *% i16(63 - 2 * k)
-      }
-
       for k in 0..16 {
         earlier_sums[k] = earlier_sums[k] +% sums[k]
-        sums[k] = sums[k] +% (i32(pairs[2 * k]) + i32(pairs[2 * k + 1]))
-        weighted[k] = weighted[k] +% (i32(weighted_pairs[2 * k]) + i32(weighted_pairs[2 * k + 1]))
+        sums[k] = sums[k] +% four_products(row, ones, k)
+        weighted[k] = weighted[k] +% four_products(row, weights, k)
       }
     }
 
@@ -88,4 +84,11 @@ pub simd fn adler32(bytes: [u8], before: u32 = 1) -> u32 {
   }
 
   u32(high % 65_521 * 65_536 + low % 65_521)
+}
+
+inline fn four_products(bytes: [u8; 64], factors: [i8; 64], k: Int) -> i32 {
+  i32(bytes[4 * k]) * i32(factors[4 * k])
+    + i32(bytes[4 * k + 1]) * i32(factors[4 * k + 1])
+    + i32(bytes[4 * k + 2]) * i32(factors[4 * k + 2])
+    + i32(bytes[4 * k + 3]) * i32(factors[4 * k + 3])
 }
