@@ -6,6 +6,7 @@ import ./jpeg_codes { Huffman, damaged }
 import ./jpeg_pixels { Plane }
 import ./jpeg_refine { Refiner }
 import ./jpeg_scan { Band, Member, Reader, Rows, Scan, Strip, missing_table }
+import ./jpeg_transform
 import ./lanes { Group }
 import ./picture { Picture, Side, Unreadable }
 import ./profile
@@ -150,7 +151,7 @@ fn Tables.read_quantizers(edit self, body: [u8]) {
   while not input.is_at_end() {
     kind = input.u8()
     var values = [u16(0); 64]
-    for at in jpeg_pixels.zigzag {
+    for at in jpeg_transform.zigzag {
       values[at] = if kind < 16 { u16(input.u8()) } else { input.be16() }
     }
 

@@ -6,7 +6,7 @@ import hint
 import cursor/bits { peek_at }
 import ./area { Span }
 import ./jpeg_codes { Step, bad_data, ends_block, signed, step_bits, step_count, steps, unsigned }
-import ./jpeg_pixels { Block }
+import ./jpeg_transform { Block }
 import ./jpeg_scan { Cursor, Scan, Strip, check_end, missing_table }
 
 // What follows a step in some block: the table of its later steps, or else the next block and the

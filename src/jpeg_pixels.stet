@@ -2,37 +2,9 @@
 // browsers show, and one level can be the difference between a pass and a failure.
 import cpu/simd512
 import ./area { Span }
+import ./jpeg_transform { Block, Quantizers, transform }
 import ./lanes { Group, group_size }
 import ./picture { Side }
-
-// The coefficients of 8 by 8 samples, in zigzag order.
-pub type Block = [i16; 64]
-
-// Where each coefficient goes in a block, in the order that they're stored.
-pub const zigzag = zigzag_order()
-
-fn zigzag_order() -> [u8; 64] {
-  var order = [u8(0); 64]
-  for i in 0..64 { order[i] = u8(i) }
-  order.sort_by(at => {
-    (x, y) = (at % 8, at / 8)
-    (x + y, if (x + y) % 2 == 0 { x } else { y })
-  })
-
-  order
-}
-
-// Where each place in a block is in that order.
-const unzigzag = inverse(zigzag)
-
-fn inverse(order: [u8; 64]) -> [u8; 64] {
-  var places = [u8(0); 64]
-  for k, at in order { places[at] = u8(k) }
-  places
-}
-
-// Two blocks, side by side.
-type Rows = [[i32; 16]; 8]
 
 // One channel of a picture, with a sample for every `x_step` by `y_step` pixels. It has the rows of
 // one strip, `stride` apart, after the last row of the strip before. `top` is that one's number.
@@ -41,7 +13,7 @@ pub type Plane {
   y_step: Int,
   columns: Size,
   last_row: Size,
-  quantizers: Rows,
+  quantizers: Quantizers,
   stride: Size,
   samples: List<u8>,
   top: Int,
@@ -58,11 +30,6 @@ pub fn Plane.new(
   tall: Int,
   quantizers: [u16; 64],
 ) -> Plane {
-  var twice: Rows = [[0; 16]; 8]
-  for y in 0..8 {
-    for x in 0..16 { twice[y][x] = quantizers[8 * y + x % 8] }
-  }
-
   padded = width.round_up(group_size)
   stride = padded.ceil_div(x_step).round_up(group_size)
   Plane {
@@ -70,7 +37,7 @@ pub fn Plane.new(
     y_step,
     columns: width.ceil_div(x_step),
     last_row: (height - 1) / y_step,
-    quantizers: twice,
+    quantizers: Quantizers.of(quantizers),
     stride,
     samples: List.filled(stride * (8 * tall + 1), 0),
     top: -1 - 8 * tall,
@@ -96,81 +63,6 @@ pub fn Plane.advance(edit self, blocks: [Block], wanted: [List<Span>]) {
       )
     }
   }
-}
-
-// The inverse cosine transform. Nothing here wraps for coefficients that came from a picture.
-simd fn transform(blocks: [Block], quantizers: Rows, stride: Size, edit out: [u8]) {
-  simd512.enable()
-  for pair in 0..blocks.size / 2 {
-    (left, right) = (in_rows(blocks[2 * pair]), in_rows(blocks[2 * pair + 1]))
-    var rows: Rows = [[0; 16]; 8]
-    for y in 0..8 {
-      var both = [i16(0); 16]
-      for x in 0..16 {
-        both[x] = if x < 8 { left[8 * y + x] } else { right[8 * y + x - 8] }
-      }
-
-      for x in 0..16 { rows[y][x] = i32(both[x]) *% quantizers[y][x] }
-    }
-
-    columns = transform_columns(transposed(transform_columns(rows, 11)), 18)
-    var levels = [i16(0); 128], clamped = [u8(0); 128], samples = [u8(0); 128]
-    for x in 0..8 {
-      for y in 0..16 { levels[16 * x + y] = i16.wrap(columns[x][y]) }
-    }
-
-    for i in 0..128 { clamped[i] = u8((levels[i] +% 128).clamp(0, 255)) }
-    for i in 0..128 { samples[i] = clamped[i % 8 * 16 + i % 16 / 8 * 8 + i / 16] }
-    for y in 0..8 {
-      edit line = out[y * stride + 16 * pair..][..16]
-      for x in 0..16 { line[x] = samples[16 * y + x] }
-    }
-  }
-}
-
-inline fn in_rows(block: Block) -> [i16; 64] {
-  var out = [i16(0); 64]
-  for i in 0..64 { out[i] = block[unzigzag[i]] }
-  out
-}
-
-// Transposes each of the two blocks.
-inline fn transposed(rows: Rows) -> Rows {
-  var out: Rows = [[0; 16]; 8]
-  for y in 0..8 {
-    for x in 0..16 { out[y][x] = rows[x % 8][x / 8 * 8 + y] }
-  }
-
-  out
-}
-
-// Loeffler, Ligtenberg and Moschytz's transform, with its cosines in 13 bits and a column in each
-// lane.
-inline fn transform_columns(rows: Rows, shift: Int) -> Rows {
-  var out: Rows = [[0; 16]; 8]
-  for x in 0..16 {
-    half = i32(1) << (shift - 1)
-    sum = ((rows[0][x] +% rows[4][x]) <<% 13) +% half
-    difference = ((rows[0][x] -% rows[4][x]) <<% 13) +% half
-    turn = (rows[2][x] +% rows[6][x]) *% 4433
-    (outer, inner) = (turn +% rows[2][x] *% 6270, turn -% rows[6][x] *% 15_137)
-    (even0, even1, even2, even3) =
-      (sum +% outer, difference +% inner, difference -% inner, sum -% outer)
-
-    (c1, c3, c5, c7) = (rows[1][x], rows[3][x], rows[5][x], rows[7][x])
-    common = (c1 +% c3 +% c5 +% c7) *% 9633
-    (p17, p35) = ((c1 +% c7) *% 7373, (c3 +% c5) *% 20_995)
-    (p37, p15) = (common -% (c3 +% c7) *% 16_069, common -% (c1 +% c5) *% 3196)
-    (odd0, odd1) = (c1 *% 12_299 -% p17 +% p15, c3 *% 25_172 -% p35 +% p37)
-    (odd2, odd3) = (c5 *% 16_819 -% p35 +% p15, c7 *% 2446 -% p17 +% p37)
-
-    (out[0][x], out[7][x]) = ((even0 +% odd0) >> shift, (even0 -% odd0) >> shift)
-    (out[1][x], out[6][x]) = ((even1 +% odd1) >> shift, (even1 -% odd1) >> shift)
-    (out[2][x], out[5][x]) = ((even2 +% odd2) >> shift, (even2 -% odd2) >> shift)
-    (out[3][x], out[4][x]) = ((even3 +% odd3) >> shift, (even3 -% odd3) >> shift)
-  }
-
-  out
 }
 
 fn Plane.samples_in(self, row: Int) -> [u8] { @samples.chunk(row - @top, @stride) }

@@ -1,25 +1,3 @@
-import math { pi }
-
-fn wave(frequency: Int, at: Int) -> F64 {
-  if frequency == 0 { F64(0.5).sqrt() } else { (F64((2 * at + 1) * frequency) * pi / 16.0).cos() }
-}
-
-test "the transform is within a level of the standard's formula" (coefficients: [i8; 64]) {
-  var block: Block = [0; 64]
-  for k in 0..64 { block[k] = coefficients[k] / 4 }
-  var plane = Plane.new(8, 8, 1, 1, 1, [2; 64])
-  plane.advance([block, [0; 64]], [[Span { start: 0, end: 1 }]])
-  for at in 0..64 {
-    sample = plane.row(at / 8)[at % 8]
-    var exact = 128.0
-    for i in 0..64 {
-      exact += 2.0 * F64(block[unzigzag[i]]) * wave(i % 8, at % 8) * wave(i / 8, at / 8) / 4.0
-    }
-
-    expect (F64(sample) - exact.clamp(0.0, 255.0)).abs() < 1.0
-  }
-}
-
 test "a half-size plane is interpolated, without its padding" {
   var plane = Plane.new(6, 2, 2, 2, 1, [1; 64])
   plane.top = -1

@@ -6,7 +6,7 @@ import cpu/simd512
 import cursor/bits { peek_at }
 import ./area { Span }
 import ./jpeg_codes { Huffman, Refinements, bad_data, refinement_bits, signed, unsigned }
-import ./jpeg_pixels { Block }
+import ./jpeg_transform { Block }
 import ./jpeg_scan { Band, Cursor, check_end }
 
 // `known` has a bit for each coefficient of the band that wasn't zero before this scan, and

@@ -8,7 +8,7 @@ import ./jpeg_codes {
   Huffman, Refinements, Step, bad_data, damaged, ends_block, signed, step_bits, step_count,
   unsigned,
 }
-import ./jpeg_pixels { Block }
+import ./jpeg_transform { Block }
 import ./jpeg_refine { Refiner }
 import ./picture { Unreadable }
 
