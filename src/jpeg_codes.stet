@@ -181,28 +181,3 @@ inline fn step_from(start: u64, dc: Huffman?, ac: Huffman?, max_size: Int) -> (S
 
   (step, if ends { min(used, step_bits) } else { step_bits })
 }
-
-pub const refinement_bits = 10
-
-// A refining scan's next symbol with its sign: the zeros to pass, and the coefficient after them.
-pub data Refinement { bits: u8, zeros: u8, value: i16 }
-
-// It stands for `zeros` if the bits hold anything else. No band has that many.
-pub const other_symbol = 64
-
-pub type Refinements = [Refinement; 1 << refinement_bits]
-
-pub fn Huffman.refinements(self, low_bit: Size) -> Box<Refinements> {
-  var found = Box.of([Refinement { bits: 0, zeros: other_symbol, value: 0 }; 1 << refinement_bits])
-  for index in 0..1 << refinement_bits {
-    ahead = u64(index) << (64 - refinement_bits)
-    (symbol, length) = @next_short(ahead)
-    size = symbol & 15
-    if length > 0 and length + size <= refinement_bits and (size == 1 or symbol == sixteen_zeros) {
-      value = i16(signed(ahead <<% length, size) * (1 << low_bit))
-      found[index] = Refinement { bits: u8(length + size), zeros: u8(symbol >> 4), value }
-    }
-  }
-
-  found
-}

@@ -5,11 +5,10 @@ import cursor/bits { peek_at }
 import ./area { Span }
 import ./jpeg_blocks { BlockReader }
 import ./jpeg_codes {
-  Huffman, Refinements, Step, bad_data, damaged, ends_block, signed, step_bits, step_count,
-  unsigned,
+  Huffman, Step, bad_data, damaged, ends_block, signed, step_bits, step_count, unsigned,
 }
 import ./jpeg_transform { Block }
-import ./jpeg_refine { Refiner }
+import ./jpeg_refine { Refiner, Symbols }
 import ./picture { Unreadable }
 
 // What one scan holds of each block: the coefficients from `first` to `last` in zigzag order, down
@@ -74,7 +73,7 @@ pub simd fn Strip.clear(edit self) {
 pub data Cursor { position: Size = 0, empty_blocks: Size = 0 }
 
 // A scan of later coefficients has one member.
-type Kind = blocks(BlockReader) | band(List<Step>) | refinement(Box<Refinements>) | no_table
+type Kind = blocks(BlockReader) | band(List<Step>) | refinement(Box<Symbols>) | no_table
 
 pub type Reader {
   scan: read Scan,
@@ -94,7 +93,7 @@ pub fn Reader.of(scan: Scan, strip: Strip) -> Reader {
 
   huffman = scan.members[0].ac else return Reader { scan, kind: :no_table }
   if band.is_refinement {
-    return Reader { scan, kind: :refinement(huffman.refinements(band.low_bit)) }
+    return Reader { scan, kind: :refinement(jpeg_refine.symbols(huffman)) }
   }
 
   Reader { scan, kind: :band(jpeg_codes.steps(none, huffman, max_size: 15 - band.low_bit)) }
@@ -166,8 +165,8 @@ fn Reader.read_units(
     if read_band(data, huffman, steps, band, edit @cursor, edit blocks) { rows.may_overflow = true }
   }
 
-  if @kind is :refinement(refinements) {
-    refiner.read(data, huffman, refinements, band, edit @cursor, edit blocks)
+  if @kind is :refinement(symbols) {
+    refiner.read(data, huffman, symbols, band, edit @cursor, edit blocks)
     wanted: [Span] = if rows.may_overflow { [units] } else { rows.wanted[row] }
     for span in wanted {
       (start, end) =

@@ -46,29 +46,36 @@ pub fn Quantizers.of(in_rows: [u16; 64]) -> Quantizers {
   built
 }
 
+const batch_size = 16
+
 // Writes the samples of an even number of blocks, side by side in rows that are `stride` apart.
 pub simd fn transform(blocks: [Block], quantizers: Quantizers, stride: Size, edit out: [u8]) {
   simd512.enable()
   var factors = copy quantizers.factors, largest = [u16(0); 64]
-  for pair in 0..blocks.size / 2 {
-    (left, right) = (blocks[2 * pair], blocks[2 * pair + 1])
-    for k in 0..64 {
-      largest[k] = max(largest[k], max(left[k].abs(), right[k].abs()))
+  var halfway = [[i16(0); 64]; batch_size]
+  for start in 0..blocks.size by batch_size {
+    // The passes are in separate loops, since the processor can't see far enough to overlap them.
+    batch = blocks[start..].first_items(batch_size)
+    for i, block in batch {
+      for k in 0..64 { largest[k] = max(largest[k], block[k].abs()) }
+      halfway[i] = first_pass(block, factors)
     }
 
-    (lefts, rights) = (narrow_samples(left, factors), narrow_samples(right, factors))
-    var samples = [u8(0); 128]
-    for i in 0..128 {
-      samples[i] = if i % 16 < 8 {
-        lefts[place(i / 16, i % 8)]
-      } else {
-        rights[place(i / 16, i % 8)]
+    for pair in 0..batch.size / 2 {
+      (lefts, rights) = (second_pass(halfway[2 * pair]), second_pass(halfway[2 * pair + 1]))
+      var samples = [u8(0); 128]
+      for i in 0..128 {
+        samples[i] = if i % 16 < 8 {
+          lefts[place(i / 16, i % 8)]
+        } else {
+          rights[place(i / 16, i % 8)]
+        }
       }
-    }
 
-    for y in 0..8 {
-      edit line = out[y * stride + 16 * pair..][..16]
-      for x in 0..16 { line[x] = samples[16 * y + x] }
+      for y in 0..8 {
+        edit line = out[y * stride + 8 * start + 16 * pair..][..16]
+        for x in 0..16 { line[x] = samples[16 * y + x] }
+      }
     }
   }
 
@@ -77,7 +84,7 @@ pub simd fn transform(blocks: [Block], quantizers: Quantizers, stride: Size, edi
   }
 }
 
-// Where `narrow_samples` has the sample in this row and column.
+// Where `second_pass` has the sample in this row and column.
 inline fn place(y: Int, x: Int) -> Int { 8 * pass_row(x) + y }
 
 // A pass gives the first four of its rows in order, and then the others backward.
@@ -85,10 +92,14 @@ inline fn pass_row(row: Int) -> Int {
   if row < 4 { row } else { 11 - row }
 }
 
-inline fn narrow_samples(block: Block, factors: [i16; 64]) -> [u8; 64] {
-  var scaled = [i16(0); 64], samples = [u8(0); 64]
+inline fn first_pass(block: Block, factors: [i16; 64]) -> [i16; 64] {
+  var scaled = [i16(0); 64]
   for k in 0..64 { scaled[k] = block[k] *% factors[k] }
-  columns = narrow_pass((row, column) => scaled[unzigzag[8 * row + column]], 1 << 10, 11)
+  narrow_pass((row, column) => scaled[unzigzag[8 * row + column]], 1 << 10, 11)
+}
+
+inline fn second_pass(columns: [i16; 64]) -> [u8; 64] {
+  var samples = [u8(0); 64]
   levels =
     narrow_pass((column, row) => columns[8 * pass_row(row) + column], (1 << 17) + (128 << 18), 18)
   for k in 0..64 { samples[k] = u8(levels[k].clamp(0, 255)) }
