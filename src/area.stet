@@ -45,6 +45,15 @@ pub fn Area.rows(self, height: Side) -> Size {
   if @below.tiles.is_empty() { min(@bands.size * tile_size, height) } else { height }
 }
 
+pub fn Area.tile_count(self, height: Side) -> Int {
+  var count = 0
+  for y in 0..@rows(height) by tile_size {
+    count += @at(y).tiles.sum(span => span.end - span.start)
+  }
+
+  count
+}
+
 pub fn Area.at(self, y: Int) -> read Band { @bands.get(y / tile_size) else @below }
 
 fn Band.of(tiles: [Span]) -> Band {

@@ -294,10 +294,12 @@ fn Frame.each_strip<E>(self, area: Area, visit: fn(Size, Strip) fails E) {
     strip.blocks.grow_by(padded * component.tall, [0; 64])
   }
 
-  var readers = @scans.map(scan => Reader.of(scan, strip)), refiner = Refiner.new()
+  is_sparse =
+    2 * area.tile_count(@height) < @width.ceil_div(tile_size) * @height.ceil_div(tile_size)
+  var readers = @scans.map(scan => Reader.of(scan, strip, is_sparse)), refiner = Refiner.new()
   var damage: Unreadable? = none
   for number in 0..down {
-    strip.clear()
+    if @is_progressive { strip.clear() }
     for i, component in @components {
       strip.components[i].wanted = List.filled_by(
         component.tall,

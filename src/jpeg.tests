@@ -1,4 +1,10 @@
+import random
+import ./background
 import ./helpers { checksum }
+import ./jpeg_index
+import ./letters { Letters }
+import ./mask { Mask }
+import ./plain_drawing { any_mask }
 import ./plain_jpeg
 
 const samples = embed "../samples/jpeg/"
@@ -78,4 +84,39 @@ test "only sRGB is accepted" {
     [0, 1, 1],
     display_p3,
   ]))) fails profile.not_srgb()
+}
+
+fn pixels_under(mask: Mask, file: [u8]) -> List<color.Rgba> {
+  photo = Jpeg.open(file)
+  var masks = List<read Mask>()
+  masks.push(mask)
+  letters = Letters.of(masks, [], photo.size().0, photo.size().1)
+  (letters.on(:jpeg(photo)) catch background.Problem(_) { panic("a JPEG is opaque") }).flatten()
+}
+
+test "the pixels under a word are the plain version's, and damage anywhere is found" (
+  which: u8,
+  seed: u32,
+  damage: (u16, u8)?,
+) {
+  var rng = random.new(seed), file = copy samples[Int(which) % samples.size].1
+  (width, height) = Jpeg.open(file).size()
+  mask = any_mask(edit rng, width, height)
+  if damage is some((at, byte)) {
+    first_scan = file.find_bytes([0xff, 0xda]) else panic("it has a scan")
+    file[first_scan + Int(at) % (file.size - first_scan)] = byte
+  }
+
+  whole = plain_jpeg.decode(file) catch problem {
+    expect pixels_under(mask, file) fails problem
+    return
+  }
+
+  expect pixels_under(mask, file)
+    == mask.runs.flat_map(run => copy whole.row(run.y)[run.x..run.x + run.length])
+}
+
+test "ordinary baseline files are indexed, and not read in full" {
+  scan = Jpeg.open(sample(each("420.", "gray.", "large-420.", "large-noisy"))).frame.scans[0]
+  expect jpeg_index.index(scan)?.size == scan.across * scan.down
 }

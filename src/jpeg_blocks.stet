@@ -3,6 +3,7 @@
 // Where a block ends can't be predicted, so the main loop has no branch for it. It takes steps, and
 // each one chooses the block and the table for the next.
 import hint
+import cpu/simd512
 import cursor/bits { peek_at }
 import ./area { Span }
 import ./jpeg_codes { Step, bad_data, ends_block, signed, step_bits, step_count, steps, unsigned }
@@ -22,7 +23,7 @@ pub type BlockReader {
   first_tables: List<u16> = [],  // for each member
   links: List<Link> = [],        // these two are for each of the strip's blocks
   turns: List<u8> = [],
-  previous_dcs: [Int; 3] = [0; 3],
+  previous_dcs: [i16; 3] = [0; 3],
 }
 
 pub fn BlockReader.of(scan: Scan, strip: Strip) -> BlockReader {
@@ -77,24 +78,29 @@ fn BlockReader.link(edit self, block_count: Size) {
   }
 }
 
-pub fn BlockReader.restart(edit self) { @previous_dcs = [0; 3] }
+pub fn BlockReader.restart(edit self, previous_dcs: [i16; 3]) { @previous_dcs = previous_dcs }
 
 // The next coefficient is at `k` in `block`.
 data Place { block: Size, k: Size }
 
-// Reads some of a strip's units.
+// Reads some of the units in one of a strip's rows.
 pub fn BlockReader.read(
   edit self,
   data: [u8],
+  row: Size,
   units: Span,
   edit cursor: Cursor,
   edit blocks: [Block],
 ) {
-  (start, end) = (units.start * @members.size, units.end * @members.size)
+  (start, end) = (
+    (row * @scan.across + units.start) * @members.size,
+    (row * @scan.across + units.end) * @members.size,
+  )
   if @scan.band.is_refinement {
     return refine(data, @order[start..end], @scan.band.low_bit, edit cursor, edit blocks)
   }
 
+  if @scan.band.last > 0 { clear(@order[start..end], edit blocks) }
   stop = Int(@links[@order[end - 1]].next_block)
   var place = Place { block: @order[start], k: 0 }
   {
@@ -115,6 +121,13 @@ pub fn BlockReader.read(
   }
 
   @add_up_dcs(start, end, edit blocks)
+}
+
+simd fn clear(order: [u32], edit blocks: [Block]) {
+  simd512.enable()
+  for block in order {
+    for k in 0..64 { blocks[block][k] = 0 }
+  }
 }
 
 // Stops at the block `stop`, near the end of the data, or where no step fits.
@@ -236,7 +249,7 @@ fn BlockReader.add_up_dcs(edit self, start: Size, end: Size, edit blocks: [Block
   (order, unit_size, scale) = (@order[start..end], @members.size, 1 << @scan.band.low_bit)
   var first = 0
   for i, member in @scan.members {
-    var dc = @previous_dcs[i]
+    var dc = Int(@previous_dcs[i])
     for unit in first..order.size by unit_size {
       for block in order[unit..unit + member.wide * member.tall] {
         dc += blocks[block][0]
@@ -244,7 +257,7 @@ fn BlockReader.add_up_dcs(edit self, start: Size, end: Size, edit blocks: [Block
       }
     }
 
-    @previous_dcs[i] = dc
+    @previous_dcs[i] = i16(dc)
     first += member.wide * member.tall
   }
 }

@@ -58,20 +58,21 @@ fn Huffman.long_entry(self, ahead: u64) -> u16 {
     }
   }
 
-  fail bad_data()
+  0
 }
 
 // Returns the symbol that `ahead` starts with, and the length of its code.
 pub inline fn Huffman.next(self, ahead: u64) -> (Int, Int) {
-  var entry = @quick[Int(ahead >> (64 - quick_bits))]
-  if entry == 0 { entry = @long_entry(ahead) }
-  (Int(entry >> 5), Int(entry & 31))
+  (symbol, length) = @next_within(ahead, 16)
+  if length == 0 { fail bad_data() }
+  (symbol, length)
 }
 
-// The same, but the length is 0 unless the code is a short one.
-pub inline fn Huffman.next_short(self, ahead: u64) -> (Int, Int) {
-  entry = @quick[Int(ahead >> (64 - quick_bits))]
-  (Int(entry >> 5), Int(entry & 31))
+// The same, but the length is 0 unless there's a code of at most `bits`.
+pub inline fn Huffman.next_within(self, ahead: u64, bits: Int) -> (Int, Int) {
+  var entry = @quick[Int(ahead >> (64 - quick_bits))]
+  if entry == 0 and bits > quick_bits { entry = @long_entry(ahead) }
+  (Int(entry >> 5), if (entry & 31) <= bits { Int(entry & 31) } else { 0 })
 }
 
 // The number in the first `count` bits of `ahead`.
@@ -147,7 +148,7 @@ inline fn step_from(start: u64, dc: Huffman?, ac: Huffman?, max_size: Int) -> (S
   while used < step_bits and not ends {
     is_dc = count == 0 and dc is not none
     huffman: read Huffman = (if is_dc { dc } else { ac }) else break
-    (symbol, length) = huffman.next_short(start <<% used)
+    (symbol, length) = huffman.next_within(start <<% used, step_bits - used)
     (zeros, size) = if is_dc { (0, symbol) } else { (symbol >> 4, symbol & 15) }
 
     // A coefficient's sign is its first bit.

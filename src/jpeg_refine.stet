@@ -26,7 +26,7 @@ pub fn symbols(huffman: Huffman) -> Box<Symbols> {
   var found = Box.of([unknown; 1 << symbol_bits])
   for index in 0..1 << symbol_bits {
     ahead = u64(index) << (64 - symbol_bits)
-    (code, length) = huffman.next_short(ahead)
+    (code, length) = huffman.next_within(ahead, symbol_bits)
     if length > 0 and length + (code & 15) <= symbol_bits {
       found[index] = Symbol.of(code, length, ahead)
     }

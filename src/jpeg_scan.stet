@@ -2,12 +2,13 @@
 import hint
 import cpu/simd512
 import cursor/bits { peek_at }
-import ./area { Span }
+import ./area { Span, merged }
 import ./jpeg_blocks { BlockReader }
 import ./jpeg_codes {
   Huffman, Step, bad_data, damaged, ends_block, signed, step_bits, step_count, unsigned,
 }
 import ./jpeg_transform { Block }
+import ./jpeg_index { Unit }
 import ./jpeg_refine { Refiner, Symbols }
 import ./picture { Unreadable }
 
@@ -78,17 +79,20 @@ type Kind = blocks(BlockReader) | band(List<Step>) | refinement(Box<Symbols>) | 
 pub type Reader {
   scan: read Scan,
   kind: Kind,
+  index: List<Unit>? = none,
   cursor: Cursor = Cursor {},
   stretches_begun: Size = 0,
   units_left: Size = 0,
 }
 
-pub fn Reader.of(scan: Scan, strip: Strip) -> Reader {
+// `is_sparse` says whether so few blocks will be wanted that it pays to pass over the others.
+pub fn Reader.of(scan: Scan, strip: Strip, is_sparse: Bool) -> Reader {
   from scan
 
   band = scan.band
   if band.first == 0 {
-    return Reader { scan, kind: :blocks(BlockReader.of(scan, strip)) }
+    index = if is_sparse and band.last > 0 { jpeg_index.index(scan) } else { none }
+    return Reader { scan, kind: :blocks(BlockReader.of(scan, strip)), index }
   }
 
   huffman = scan.members[0].ac else return Reader { scan, kind: :no_table }
@@ -111,6 +115,17 @@ pub inline fn check_end(data: [u8], position: Size) {
 pub fn Reader.read(edit self, number: Size, edit strip: Strip, edit refiner: Refiner) {
   scan = @scan
   for row in 0..min(scan.rows_in_strip, scan.down - number * scan.rows_in_strip) {
+    if @index is some(units) and edit @kind is :blocks(reader) {
+      for span in scan.wanted_units(row, strip) {
+        unit = units[(number * scan.rows_in_strip + row) * scan.across + span.start]
+        var cursor = Cursor { position: unit.position }
+        reader.restart(unit.previous_dcs)
+        reader.read(scan.data, row, span, edit cursor, edit strip.blocks)
+      }
+
+      continue
+    }
+
     var done = 0
     while done < scan.across {
       if @units_left == 0 {
@@ -132,9 +147,25 @@ pub fn Reader.read(edit self, number: Size, edit strip: Strip, edit refiner: Ref
   }
 }
 
+fn Scan.wanted_units(self, row: Size, strip: Strip) -> List<Span> {
+  var spans = List<Span>()
+  for member in @members {
+    for wanted in strip.components[member.component].wanted[row..row + member.tall] {
+      for blocks in wanted {
+        spans.push(Span {
+          start: blocks.start / member.wide,
+          end: blocks.end.ceil_div(member.wide),
+        })
+      }
+    }
+  }
+
+  merged(spans)
+}
+
 fn Reader.restart(edit self) {
   @cursor = Cursor { position: 8 * (@scan.ends[..@stretches_begun].last() else 0) }
-  if edit @kind is :blocks(reader) { reader.restart() }
+  if edit @kind is :blocks(reader) { reader.restart([0; 3]) }
   @stretches_begun += 1
   @units_left = @scan.interval
 }
@@ -148,13 +179,7 @@ fn Reader.read_units(
   edit refiner: Refiner,
 ) {
   if edit @kind is :blocks(reader) {
-    before = row * @scan.across
-    return reader.read(
-      data,
-      Span { start: before + units.start, end: before + units.end },
-      edit @cursor,
-      edit strip.blocks,
-    )
+    return reader.read(data, row, units, edit @cursor, edit strip.blocks)
   }
 
   (band, member) = (@scan.band, @scan.members[0])
