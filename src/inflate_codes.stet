@@ -1,5 +1,4 @@
 // A compressed block's Huffman codes, and tables that decode several of them at once.
-import hint
 import cpu/simd
 import cpu/simd512
 import ./picture { Unreadable }
@@ -70,7 +69,6 @@ fn Canonical.set(edit self, lengths: [CodeLength], entries: [Entry], edit quick:
 }
 
 fn Canonical.long_entry(self, ahead: u64) -> Entry {
-  hint.no_inline()
   bits = Int(u16.wrap(ahead).reverse_bits())
   var length = quick_bits + 1
   for shorter in quick_bits + 1..15 { length += Int((bits >> (16 - shorter)) >= @ends[shorter]) }

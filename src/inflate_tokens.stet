@@ -4,7 +4,6 @@
 // So four cursors read a quarter of the stretch each, side by side. The later ones start at a
 // guess, but a Huffman code falls into step after a few symbols. A cursor's tokens are only used
 // from the bit where the cursor before it has been seen to meet it.
-import hint
 import ./area { Span }
 import ./inflate_codes {
   Codes, code_length, damaged, end_of_block, extra_bits, literal, one_literal, one_match,
@@ -161,7 +160,6 @@ fn take_steps<n>(
   edit literals: [u8],
   edit matches: [Cursor],
 ) -> Int {
-  hint.no_inline()
   var cursors = copy saved
   loop {
     for i in 0..n {

@@ -2,7 +2,6 @@
 //
 // Where a block ends can't be predicted, so the main loop has no branch for it. It takes steps, and
 // each one chooses the block and the table for the next.
-import hint
 import cpu/simd512
 import cursor/bits { peek_at }
 import ./area { Span }
@@ -143,7 +142,6 @@ fn take_steps(
 ) {
   require links.size == blocks.size
 
-  hint.no_inline()
   var next = position >> 3
   if next + 16 > data.size { return }
   var ahead = data.load_be64(next) <<% (position & 7), count = u64(56 - (position & 7))

@@ -1,5 +1,4 @@
 // A JPEG's Huffman codes, and tables that decode more than a code at a time.
-import hint
 import ./picture { Unreadable }
 
 pub fn damaged(what: Str) -> Unreadable { Unreadable { why: "it's a damaged JPEG: {what}" } }
@@ -50,7 +49,6 @@ pub fn Huffman.of(counts: [u8], symbols: [u8]) -> Huffman {
 }
 
 fn Huffman.long_entry(self, ahead: u64) -> u16 {
-  hint.no_inline()
   for length in quick_bits + 1..=16 {
     code = Int(ahead >> (64 - length))
     if code < @ends[length] {

@@ -3,7 +3,6 @@
 // That means passing over every code, which also checks them. Four cursors pass over a quarter
 // each, side by side. The later ones start at a guess, and soon fall into step. What a cursor found
 // is only used from a unit where the one before it has been seen to start too.
-import hint
 import cursor/bits { peek_at }
 import ./jpeg_codes { Huffman, end_of_block, signed, sixteen_zeros }
 import ./jpeg_scan { Scan }
@@ -201,7 +200,6 @@ simd fn take_skips<n>(
   edit states: [State; n],
   edit marks: [u32; cursor_count * mark_room],
 ) -> Int {
-  hint.no_inline()
   for _ in 0..rounds {
     for i in 0..n {
       var place = places[i], state = states[i]

@@ -1,7 +1,6 @@
 // Reads a scan that adds one bit to a band of coefficients. Its runs count only the coefficients
 // that are still zero, and a new one is 1 or -1. Each of the others on the way has a bit that
 // corrects it. Those bits are only collected at first, and are applied to a whole block at once.
-import hint
 import masks
 import cpu/simd512
 import cursor/bits { peek_at }
@@ -152,7 +151,6 @@ simd fn read_quickly(
 ) {
   require layouts.size == blocks.size
 
-  hint.no_inline()
   (first, last, step) = (band.first, band.last, i16(1 << band.low_bit))
   var position = u64(cursor.position)
   var empty_blocks: Int = cursor.empty_blocks

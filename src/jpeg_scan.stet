@@ -1,5 +1,4 @@
 // Decodes a JPEG's Huffman-coded coefficients (ITU T.81, annexes F and G), a strip at a time.
-import hint
 import cpu/simd512
 import cursor/bits { peek_at }
 import ./area { Span, merged }
@@ -215,7 +214,6 @@ simd fn read_band(
   edit saved: Cursor,
   edit blocks: [Block],
 ) -> Bool {
-  hint.no_inline()
   (steps, first, end, scale) =
     (all_steps[..step_count], band.first, band.last + 1, i16(1 << band.low_bit))
   var cursor = saved, has_lowest = false, i = 0, ahead = peek_at(data, cursor.position)
