@@ -30,13 +30,16 @@ pub table Problem  | message: Str {
 }
 
 pub fn Background.open(take source: Source) -> Background {
-  if source is :bytes(file) and not file.starts_with(png.signature) {
-    if file.starts_with(jpeg.signature) { return :jpeg(Jpeg.open(file)) }
-    fail Unreadable { why: "it isn't a PNG or a JPEG" }
+  match take source {
+    :bytes(file) if file.starts_with(jpeg.signature) => :jpeg(Jpeg.open(file))
+    :bytes(file) if not file.starts_with(png.signature) => fail Unreadable {
+      why: "it isn't a PNG or a JPEG",
+    }
+    other => {
+      opened = Png.open((at, edit into) => other.read(at, edit into))
+      :png(opened, other)
+    }
   }
-
-  opened = Png.open((at, edit into) => source.read(at, edit into))
-  :png(opened, source)
 }
 
 // Decodes all of it, for use as a layer.

@@ -53,15 +53,15 @@ fn unsupported(what: Str) -> Unreadable {
 }
 
 // A file whose segments have been read. Its scans are only decoded, and so checked, by `each_row`.
-pub type Jpeg { frame: Frame, is_rgb: Bool, pub readonly turn: exif.Turn }
+pub type Jpeg { file: List<u8>, frame: Frame, is_rgb: Bool, pub readonly turn: exif.Turn }
 
-pub fn Jpeg.open(file: [u8]) -> Jpeg {
-  if not file.starts_with(signature) { fail Unreadable { why: "it isn't a JPEG" } }
-  var tables = Tables {}, found: Frame? = none
-  read_file(file, edit tables, edit found) catch problem {
+pub fn Jpeg.open(take bytes: List<u8>) -> Jpeg {
+  if not bytes.starts_with(signature) { fail Unreadable { why: "it isn't a JPEG" } }
+  var file = bytes, tables = Tables {}, found: Frame? = none
+  read_file(edit file, edit tables, edit found) catch problem {
     // Damage in an earlier scan is reported first.
     if found is some(frame) {
-      frame.each_strip(Area.nothing(), (_, _) => {})
+      frame.each_strip(file, Area.nothing(), (_, _) => {})
     }
 
     fail problem
@@ -69,7 +69,7 @@ pub fn Jpeg.open(file: [u8]) -> Jpeg {
 
   frame = found else fail damaged("it has no picture")
   is_rgb = frame.is_rgb(tables)
-  Jpeg { frame, is_rgb, turn: exif.Turn.of(tables.exif) }
+  Jpeg { file, frame, is_rgb, turn: exif.Turn.of(tables.exif) }
 }
 
 // As it's stored, before any turn.
@@ -82,10 +82,10 @@ pub fn Jpeg.picture(self) -> Picture {
   @turn.upright(Picture { width, height, pixels })
 }
 
-pub fn decode(file: [u8]) -> Picture { Jpeg.open(file).picture() }
+pub fn decode(file: [u8]) -> Picture { Jpeg.open(copy file).picture() }
 
-fn read_file(file: [u8], edit tables: Tables, edit found: Frame?) {
-  read_segments(file, edit tables, edit found) catch cursor.Error(_) {
+fn read_file(edit file: [u8], edit tables: Tables, edit found: Frame?) {
+  read_segments(edit file, edit tables, edit found) catch cursor.Error(_) {
     fail damaged("a segment is too short")
   }
 
@@ -104,7 +104,7 @@ fn read_file(file: [u8], edit tables: Tables, edit found: Frame?) {
   }
 }
 
-fn read_segments(file: [u8], edit tables: Tables, edit frame: Frame?) {
+fn read_segments(edit file: [u8], edit tables: Tables, edit frame: Frame?) {
   var at: Size = signature.size
   loop {
     marker = next_marker(file, edit at)
@@ -123,7 +123,8 @@ fn read_segments(file: [u8], edit tables: Tables, edit frame: Frame?) {
       0xc3 | 0xc5..=0xcf => fail unsupported("a lossless or arithmetic-coded")
       0xda => {
         edit started = frame else fail damaged("a scan comes before its frame")
-        started.read_scan(body, tables, file, edit at)
+        header: List<u8> = copy body
+        started.read_scan(header, tables, edit file, edit at)
       }
       0xdb => tables.read_quantizers(body)
       0xdd => tables.restart_interval = body.be16(0) else fail damaged("a segment is too short")
@@ -201,7 +202,7 @@ fn read_frame(body: [u8], is_progressive: Bool, file_size: Size) -> Frame {
 // How many units there are across and down.
 fn Frame.units(self) -> (Int, Int) { (@width.ceil_div(8 * @wide), @height.ceil_div(8 * @tall)) }
 
-fn Frame.read_scan(edit self, header: [u8], tables: Tables, file: [u8], edit at: Size) {
+fn Frame.read_scan(edit self, header: [u8], tables: Tables, edit file: [u8], edit at: Size) {
   band = @read_band(header)
   var members = @start_scan(header, band, tables)
   var (across, down) = @units()
@@ -215,14 +216,14 @@ fn Frame.read_scan(edit self, header: [u8], tables: Tables, file: [u8], edit at:
   }
 
   interval = if tables.restart_interval == 0 { across * down } else { tables.restart_interval }
-  @scans.push(Scan { band, members, across, down, rows_in_strip, interval })
+  @scans.push(Scan { band, members, across, down, rows_in_strip, interval, start: at })
   edit scan = @scans[@scans.size - 1]
   for stretch in 0..(across * down).ceil_div(interval) {
     if stretch > 0 and next_marker(file, edit at) != 0xd0 + (stretch - 1) % 8 {
       fail damaged("a restart is missing")
     }
 
-    scan.add_stretch(file, edit at)
+    scan.add_stretch(edit file, edit at)
   }
 }
 
@@ -285,7 +286,7 @@ fn Frame.is_rgb(self, tables: Tables) -> Bool {
 }
 
 // Decodes all the scans side by side, and passes `visit` each row of units with its number.
-fn Frame.each_strip<E>(self, area: Area, visit: fn(Size, Strip) fails E) {
+fn Frame.each_strip<E>(self, file: [u8], area: Area, visit: fn(Size, Strip) fails E) {
   (across, down) = @units()
   var strip = Strip { blocks: [], components: [] }
   for component in @components {
@@ -296,7 +297,7 @@ fn Frame.each_strip<E>(self, area: Area, visit: fn(Size, Strip) fails E) {
 
   is_sparse =
     2 * area.tile_count(@height) < @width.ceil_div(tile_size) * @height.ceil_div(tile_size)
-  var readers = @scans.map(scan => Reader.of(scan, strip, is_sparse)), refiner = Refiner.new()
+  var readers = @scans.map(scan => Reader.of(scan, file, strip, is_sparse)), refiner = Refiner.new()
   var damage: Unreadable? = none
   for number in 0..down {
     if @is_progressive { strip.clear() }
@@ -350,7 +351,7 @@ pub fn Jpeg.each_row<E>(self, area: Area, visit: fn(Int, edit [Group]) fails E) 
     )
   )
 
-  frame.each_strip(area, (number, strip) => {
+  frame.each_strip(@file, area, (number, strip) => {
     for i, rows in strip.components {
       planes[i].advance(strip.blocks[rows.start..][..rows.across * rows.wanted.size], rows.wanted)
     }

@@ -87,7 +87,7 @@ test "only sRGB is accepted" {
 }
 
 fn pixels_under(mask: Mask, file: [u8]) -> List<color.Rgba> {
-  photo = Jpeg.open(file)
+  photo = Jpeg.open(copy file)
   var masks = List<read Mask>()
   masks.push(mask)
   letters = Letters.of(masks, [], photo.size().0, photo.size().1)
@@ -100,7 +100,7 @@ test "the pixels under a word are the plain version's, and damage anywhere is fo
   damage: (u16, u8)?,
 ) {
   var rng = random.new(seed), file = copy samples[Int(which) % samples.size].1
-  (width, height) = Jpeg.open(file).size()
+  (width, height) = Jpeg.open(copy file).size()
   mask = any_mask(edit rng, width, height)
   if damage is some((at, byte)) {
     first_scan = file.find_bytes([0xff, 0xda]) else panic("it has a scan")
@@ -117,6 +117,7 @@ test "the pixels under a word are the plain version's, and damage anywhere is fo
 }
 
 test "ordinary baseline files are indexed, and not read in full" {
-  scan = Jpeg.open(sample(each("420.", "gray.", "large-420.", "large-noisy"))).frame.scans[0]
-  expect jpeg_index.index(scan)?.size == scan.across * scan.down
+  photo = Jpeg.open(sample(each("420.", "gray.", "large-420.", "large-noisy")))
+  scan = photo.frame.scans[0]
+  expect jpeg_index.index(scan, scan.data(photo.file))?.size == scan.across * scan.down
 }

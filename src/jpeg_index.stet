@@ -228,8 +228,7 @@ simd fn take_skips<n>(
 
 // Returns none if the scan has restarts, or anything that's unusual or wrong. It then has to be
 // read in full.
-pub fn index(scan: Scan) -> List<Unit>? {
-  data = scan.data[..]
+pub fn index(scan: Scan, data: [u8]) -> List<Unit>? {
   if scan.interval < scan.across * scan.down or 8 * data.size >= 1 << 31 { return none }
   tables = try Tables.of(scan)
   (unit_size, count) = (tables.members.size, scan.across * scan.down)

@@ -20,7 +20,8 @@ pub data Band { first: Size, last: Size, low_bit: Size, is_refinement: Bool }
 pub data Member { component: Size, wide: Int, tall: Int, dc: Huffman?, ac: Huffman? }
 
 // A scan has `across` by `down` units, and each strip has `rows_in_strip` rows of them. It restarts
-// after every `interval` units, and `ends` says where each of those stretches ends in `data`.
+// after every `interval` units. Its data is from `start` in the file, and `ends` says where each of
+// those stretches ends in that.
 pub data Scan {
   band: Band,
   members: List<Member>,
@@ -28,21 +29,29 @@ pub data Scan {
   down: Size,
   rows_in_strip: Size,
   interval: Size,
-  data: List<u8> = [],
+  start: Size,
   ends: List<Size> = [],
 }
 
-// Adds the data from `at` up to the next marker, and leaves `at` there.
-pub fn Scan.add_stretch(edit self, file: [u8], edit at: Size) {
+pub fn Scan.data(self, file: [u8]) -> [u8] {
+  from file
+
+  file[@start..][..@ends.last() else 0]
+}
+
+// Moves the data from `at` up to the next marker to the end of the scan's, and leaves `at` there.
+pub fn Scan.add_stretch(edit self, edit file: [u8], edit at: Size) {
+  var to = @start + (@ends.last() else 0)
   loop {
     end = at + file[at..].find_or_end(0xff)
-    @data.extend(file[at..end])
-    at = end
 
     // A 0xff in the data is followed by 0, so that it doesn't look like a marker.
-    if file.get(end + 1) != 0 { return @ends.push(@data.size) }
-    @data.push(0xff)
-    at += 2
+    is_stuffed = file.get(end + 1) == 0
+    count = end - at + Int(is_stuffed)
+    file.copy_items(at, to, count)
+    to += count
+    at = if is_stuffed { end + 2 } else { end }
+    if not is_stuffed { return @ends.push(to - @start) }
   }
 }
 
@@ -77,6 +86,7 @@ type Kind = blocks(BlockReader) | band(List<Step>) | refinement(Box<Symbols>) | 
 
 pub type Reader {
   scan: read Scan,
+  data: [u8],
   kind: Kind,
   index: List<Unit>? = none,
   cursor: Cursor = Cursor {},
@@ -85,21 +95,21 @@ pub type Reader {
 }
 
 // `is_sparse` says whether so few blocks will be wanted that it pays to pass over the others.
-pub fn Reader.of(scan: Scan, strip: Strip, is_sparse: Bool) -> Reader {
-  from scan
+pub fn Reader.of(scan: Scan, file: [u8], strip: Strip, is_sparse: Bool) -> Reader {
+  from scan, file
 
-  band = scan.band
+  (band, data) = (scan.band, scan.data(file))
   if band.first == 0 {
-    index = if is_sparse and band.last > 0 { jpeg_index.index(scan) } else { none }
-    return Reader { scan, kind: :blocks(BlockReader.of(scan, strip)), index }
+    index = if is_sparse and band.last > 0 { jpeg_index.index(scan, data) } else { none }
+    return Reader { scan, data, kind: :blocks(BlockReader.of(scan, strip)), index }
   }
 
-  huffman = scan.members[0].ac else return Reader { scan, kind: :no_table }
+  huffman = scan.members[0].ac else return Reader { scan, data, kind: :no_table }
   if band.is_refinement {
-    return Reader { scan, kind: :refinement(jpeg_refine.symbols(huffman)) }
+    return Reader { scan, data, kind: :refinement(jpeg_refine.symbols(huffman)) }
   }
 
-  Reader { scan, kind: :band(jpeg_codes.steps(none, huffman, max_size: 15 - band.low_bit)) }
+  Reader { scan, data, kind: :band(jpeg_codes.steps(none, huffman, max_size: 15 - band.low_bit)) }
 }
 
 pub fn missing_table() -> Unreadable { damaged("a table is missing") }
@@ -112,14 +122,14 @@ pub inline fn check_end(data: [u8], position: Size) {
 // Adds what the scan has of the strip with this number. A scan that's been cut short at a restart
 // stops there.
 pub fn Reader.read(edit self, number: Size, edit strip: Strip, edit refiner: Refiner) {
-  scan = @scan
+  (scan, data) = (@scan, @data)
   for row in 0..min(scan.rows_in_strip, scan.down - number * scan.rows_in_strip) {
     if @index is some(units) and edit @kind is :blocks(reader) {
       for span in scan.wanted_units(row, strip) {
         unit = units[(number * scan.rows_in_strip + row) * scan.across + span.start]
         var cursor = Cursor { position: unit.position }
         reader.restart(unit.previous_dcs)
-        reader.read(scan.data, row, span, edit cursor, edit strip.blocks)
+        reader.read(data, row, span, edit cursor, edit strip.blocks)
       }
 
       continue
@@ -133,13 +143,7 @@ pub fn Reader.read(edit self, number: Size, edit strip: Strip, edit refiner: Ref
       }
 
       units = Span { start: done, end: min(done + @units_left, scan.across) }
-      @read_units(
-        scan.data[..scan.ends[@stretches_begun - 1]],
-        row,
-        units,
-        edit strip,
-        edit refiner,
-      )
+      @read_units(data[..scan.ends[@stretches_begun - 1]], row, units, edit strip, edit refiner)
       @units_left -= units.end - units.start
       done = units.end
     }
