@@ -12,7 +12,7 @@ const paeth_filter = 4
 
 // Rows are compressed once there are this many bytes of them, and written once those make a chunk.
 const piece_size = 60_000
-const chunk_size = 200_000
+const chunk_size = 30_000
 
 pub type Writer {
   row_bytes: Size,
