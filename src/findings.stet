@@ -2,7 +2,7 @@
 import ./color { Rgba, clear }
 import ./contrast { Ratio }
 import ./measure { Reading, Sample, is_reading, measure_all }
-import ./overlay { Fix, Suspect, faintest, is_faintest }
+import ./overlay { Fix, faintest, is_faintest }
 import ./palette { Palette, pages }
 
 // One background's words, each with the pixels under it and its reading with no overlay.
@@ -19,11 +19,10 @@ pub fn Measured.of(take samples: List<Sample>) -> Measured {
 }
 
 // What's kept of the backgrounds so far: their readings, and for each color of text and ratio, the
-// colors that were under it and the worst of those.
+// colors that were under it.
 pub type Survey {
   readings: List<List<Reading>>,
   palettes: List<Palette> = [],
-  worst: List<(Ratio, Suspect)> = [],
   kinds: Map<(Rgba, Ratio), Size> = Map(),
 }
 
@@ -33,17 +32,10 @@ pub fn Survey.new(background_count: Size) -> Survey {
 
 // The backgrounds may come in any order.
 pub fn Survey.add(edit self, background: Size, measured: Measured) {
-  for i, sample in measured.samples {
-    (reading, ink, required) = (measured.readings[i], sample.ink, sample.required)
-    worst = (reading.worst, Suspect { pixel: sample.pixels[reading.worst_at], ink, required })
-    kind = @kinds.get_or_insert((ink, required), @palettes.size)
-    if kind == @palettes.size {
-      @palettes.push(Palette.new(ink, required))
-      @worst.push(worst)
-    }
-
+  for sample in measured.samples {
+    kind = @kinds.get_or_insert((sample.ink, sample.required), @palettes.size)
+    if kind == @palettes.size { @palettes.push(Palette.new(sample.ink, sample.required)) }
     @palettes[kind].add(sample.pixels)
-    if reading.worst < @worst[kind].0 { @worst[kind] = worst }
   }
 
   @readings[background] = measured.readings
@@ -68,9 +60,8 @@ pub fn Findings.of(survey: Survey) -> Findings {
     return Findings { readings, is_readable: true, dark: none, light: none }
   }
 
-  (colors, hints) = (pages(survey.palettes), survey.worst.map(worst => worst.1))
-  dark = faintest(colors, :dark, hints)
-  light = faintest(colors, :light, hints)
+  colors = pages(survey.palettes)
+  (dark, light) = (faintest(colors, :dark), faintest(colors, :light))
   Findings { readings, is_readable: false, dark, light }
 }
 

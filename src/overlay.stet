@@ -39,23 +39,21 @@ pub spec fn is_faintest(found: Fix?, pages: [Page], shade: Shade) -> Bool {
 }
 
 // A color that's likely to fail, under text that has this color and needs this ratio.
-pub data Suspect { pixel: Rgba, ink: Rgba, required: Ratio }
+data Suspect { pixel: Rgba, ink: Rgba, required: Ratio }
 
 fn Suspect.ratio(self, overlay: Rgba) -> Ratio { ratio_at(@pixel, overlay, @ink) }
 
-// Returns none if no opacity works. The `hints` have to be among the pages' colors.
+// Returns none if no opacity works.
 //
 // A binary search would be wrong, since a stronger overlay can break a word that passed: darkening
 // a white picture under gray text makes it worse before it makes it better. So every opacity is
 // ruled out in turn, by a color that fails. Each page's worst color rules out a long run of them,
 // and all the colors are only measured at an opacity that those few allow.
-pub fn faintest(pages: [Page], shade: Shade, take hints: List<Suspect>) -> Fix? {
+pub fn faintest(pages: [Page], shade: Shade) -> Fix? {
   require pages.size > 0
-  tested claim if every hint in hints { is_listed(hint, pages) } {
-    is_faintest(result, pages, shade)
-  }
+  tested claim is_faintest(result, pages, shade)
 
-  var suspects = hints
+  var suspects = List<Suspect>()
   for opacity in 0..=255 {
     overlay = with_alpha(shade.tint, u8(opacity))
     if suspects.find_where(suspect => suspect.ratio(overlay) < suspect.required) is some(i) {
@@ -71,14 +69,6 @@ pub fn faintest(pages: [Page], shade: Shade, take hints: List<Suspect>) -> Fix? 
   }
 
   none
-}
-
-spec fn is_listed(hint: Suspect, pages: [Page]) -> Bool {
-  pages.any(
-    page => page.ink() == hint.ink
-      and page.required() == hint.required
-      and page.sample().pixels.has(hint.pixel)
-  )
 }
 
 fn worst_color(page: Page, overlay: Rgba) -> Suspect {

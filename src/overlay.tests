@@ -10,7 +10,7 @@ fn opacity_for(samples: [Sample], shade: Shade) -> u8? {
     colors
   })
 
-  faintest(palette.pages(palettes), shade, [])?.opacity
+  faintest(palette.pages(palettes), shade)?.opacity
 }
 
 // The plain version tries every opacity on every pixel.

@@ -1,0 +1,42 @@
+import random
+import ./color { with_alpha }
+import ./measure { ratio_at }
+import ./overlay { Shade }
+
+// The plain version tries every opacity on every pixel of every background.
+fn plain_fix(samples: [Sample], shade: Shade) -> Fix? {
+  for opacity in 0..=255 {
+    overlay = with_alpha(shade.tint, u8(opacity))
+    worsts =
+      samples.map(s => s.pixels.map(pixel => ratio_at(pixel, overlay, s.ink)).min() else 2100)
+    if every i, sample in samples { worsts[i] >= sample.required } {
+      return Fix { shade, opacity: u8(opacity), lowest: try worsts.min() }
+    }
+  }
+
+  none
+}
+
+test "a survey's overlays are those that every background's own pixels need" (seed: u32) {
+  var rng = random.new(seed), survey = Survey.new(3), all = List<Sample>()
+  inks: [Rgba; 3] = [color.white, 0xffffffcc, u32(rng.below(1 << 32))]
+  ratios: [Ratio; 2] = [150, 300]
+  words = List.filled_by(rng.below(3) + 1, _ => (inks[rng.below(3)], ratios[rng.below(2)]))
+  for background in [2, 0, 1] {
+    samples = words.map(((ink, required)) => {
+      varying = u32(rng.below(1 << 32))
+      pixels = List.filled_by(rng.below(70) + 1, _ => (u32(rng.below(1 << 32)) & varying) | 0xff)
+      Sample { pixels, ink, required }
+    })
+
+    all.extend(samples)
+    survey.add(background, Measured.of(samples))
+  }
+
+  findings = Findings.of(survey)
+  dark = plain_fix(all, :dark)
+  expect findings.is_readable == (dark?.opacity == 0)
+  if not findings.is_readable {
+    expect (findings.dark, findings.light) == (dark, plain_fix(all, :light))
+  }
+}
