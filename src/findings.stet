@@ -9,7 +9,7 @@ import ./palette { Palette, pages }
 pub type Measured { samples: List<Sample>, readings: List<Reading> }
 
 pub fn Measured.of(take samples: List<Sample>) -> Measured {
-  tested claim result.samples == samples and result.readings.size == samples.size
+  claim result.samples == samples and result.readings.size == samples.size
   tested claim every i, sample in samples {
     is_reading(result.readings[i], sample, clear, sample.pixels.size)
   }

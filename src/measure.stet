@@ -47,7 +47,7 @@ pub spec fn is_reading(reading: Reading, sample: Sample, overlay: Rgba, size: In
 
 // Measures each sample, on all cores.
 pub fn measure_all(samples: [Sample], overlay: Rgba) -> List<Reading> {
-  tested claim result.size == samples.size
+  claim result.size == samples.size
   tested claim every i, sample in samples {
     is_reading(result[i], sample, overlay, sample.pixels.size)
   }
