@@ -31,5 +31,6 @@
 - `size` is at most 65,535 each way, as a JPEG's is.
 - Files are named relative to the audit's folder, and can't be outside it.
 - If an audit has several mistakes, the first is reported: masks, then layers, then backgrounds.
+- Saved pictures are compressed for speed, and not for size.
 - `--out` replaces pictures of the same name, but never an input. It removes nothing, so the
   report's "Saved" lines say which pictures are from this run.

@@ -59,19 +59,27 @@ The folder holds the pictures and an `audit.json` like this one. demo/ has a lon
 
 ## What's proved, and what's tested
 
-Proved, for any pixels under the words:
-- Blending gives the nearest whole number in each channel.
-- The vector code finds the same number of failing pixels, and the same lowest ratio, as measuring
-  them one at a time. An audit passes exactly when every pixel does.
-- The dark or light overlay that's found makes every word pass on every background, on the final
-  whole-number pixels, and every fainter one of that color fails. If none is found, none works.
-- A ratio is never rounded up, given that the brightness tables are WCAG's values rounded down.
+Proved:
+- Blending one pixel gives the nearest whole number in each channel. The vector code uses the same
+  arithmetic, but its loops are only tested.
+- The plain rule never rounds a ratio up, given that the brightness tables are WCAG's values rounded
+  down.
+- An audit passes exactly when no word was found to have a failing pixel. Finding those is only
+  tested.
+- Of the dark and light overlays that were found, the fainter is proposed.
 
 Only tested:
-- Those tables, against 40-digit decimals. The built program also counts the failures among all
-  16,777,216 colors exactly, for five words.
+- The vector code finds the same number of failing pixels, and the same lowest ratio, as measuring
+  them one at a time by the plain rule.
+- The dark or light overlay that's found makes every word pass on every background, on the final
+  whole-number pixels, and every fainter one of that color fails. If none is found, none works. The
+  search is compared with trying every opacity on every pixel.
+- The brightness tables, against 40-digit decimals. The built program also counts the failures among
+  all 16,777,216 colors exactly, for five words.
 - Getting the pixels: reading PNG and JPEG, which matches libpng and libjpeg-turbo bit for bit on
-  the samples, and masks, gradients and the order of layers.
+  the samples, and masks, gradients and the order of layers. The tests keep plain versions of the
+  JPEG decoder, decompression, PNG's filters and the drawing, and compare the fast ones with them on
+  generated and damaged input.
 - The report and the pictures. The failures, overlays and marks of 120 random audits are compared
   with a separate model in Python.
 
@@ -80,6 +88,16 @@ margin if that matters to you.
 
 ## Speed
 
-On a 4-core Xeon, measuring takes about 2 ns a pixel on one core with AVX-512, and 4 ns with AVX2,
-against 28 ns for the plain rule. A whole audit of a 24-megapixel JPEG with 4.5 million letter
-pixels takes 0.3 s, or 1 s with `--out`. A hundred of them take 7 s and 2.5 GB.
+These are for 500 photographs of 2560 by 1440 pixels (two thirds baseline JPEG, a quarter
+progressive and the rest PNG), under a gradient and a tint, with 30 words of 176,000 letter pixels,
+on four cores of an AMD EPYC.
+
+|                                     | With AVX-512 | With AVX2 | Memory |
+|-------------------------------------|--------------|-----------|--------|
+| The report                          | 0.85 s       | 1.1 s     | 30 MB  |
+| With `--out`, which saves 4 GB here | 3.1 s        | 5.7 s     | 35 MB  |
+
+Most of that is reading compressed data. All of each file is checked, but the report only draws the
+parts under the words. Pictures are handled a few rows at a time, and only the distinct colors under
+the words are kept for the overlay search. A layer, an interlaced PNG or a picture that Exif turns
+is decoded whole, which takes more memory.
