@@ -13,13 +13,15 @@ pub inline fn blue(color: Rgba) -> u8 { u8((color >> 8) & 0xff) }
 pub inline fn alpha(color: Rgba) -> u8 { u8(color & 0xff) }
 
 pub inline fn rgba(r: u8, g: u8, b: u8, a: u8) -> Rgba {
+  claim red(result) == r and green(result) == g and blue(result) == b and alpha(result) == a
+
   (u32(r) << 24) | (u32(g) << 16) | (u32(b) << 8) | u32(a)
 }
 
 pub inline fn with_alpha(color: Rgba, opacity: u8) -> Rgba { (color & 0xffffff00) | u32(opacity) }
 
 // The whole number that's nearest to the weighted mean. There are no ties, since 255 is odd.
-spec fn nearest_mix(under: Int, over: Int, opacity: Int) -> Int {
+pub spec fn nearest_mix(under: Int, over: Int, opacity: Int) -> Int {
   (under * (255 - opacity) + over * opacity + 127) / 255
 }
 

@@ -1,5 +1,5 @@
 // Opaque pixels in groups of 64, with a vector for each channel. A row is a list of groups.
-import ./color { Rgba, alpha, blue, green, mix_wide, red, rgba }
+import ./color { Rgba, alpha, blend, blue, green, mix_wide, nearest_mix, red, rgba }
 
 pub const group_size = 64
 
@@ -18,6 +18,9 @@ pub fn new_row(width: Size) -> List<Group> {
 // Returns the colors of the pixels, and their opacities.
 pub inline fn split(pixels: [Rgba]) -> (Group, Lanes) {
   require pixels.size == group_size
+  claim every k in 0..group_size {
+    result.0.pixel(k) == color.with_alpha(pixels[k], 255) and result.1[k] == alpha(pixels[k])
+  }
 
   var group = Group.filled(color.clear), opacity = [u8(0); 64]
   for k in 0..64 {
@@ -29,13 +32,20 @@ pub inline fn split(pixels: [Rgba]) -> (Group, Lanes) {
   (group, opacity)
 }
 
-pub inline fn Group.pixel(self, k: Int) -> Rgba { rgba(@red[k], @green[k], @blue[k], 255) }
+pub inline fn Group.pixel(self, k: Int) -> Rgba {
+  require 0 <= k < group_size
+  claim never panics
+
+  rgba(@red[k], @green[k], @blue[k], 255)
+}
 
 pub inline fn Group.set(edit self, k: Int, shade: Rgba) {
   (@red[k], @green[k], @blue[k]) = (red(shade), green(shade), blue(shade))
 }
 
 pub inline fn Group.pixels(self) -> [Rgba; group_size] {
+  claim every k in 0..group_size { result[k] == @pixel(k) }
+
   var bytes = [u8(0); 256], pixels = [color.clear; 64]
   for k in 0..64 {
     (bytes[4 * k], bytes[4 * k + 1]) = (255, @blue[k])
@@ -49,6 +59,8 @@ pub inline fn Group.pixels(self) -> [Rgba; group_size] {
 // Mixes each lane as `color.blend` mixes a channel. Taking the even and the odd ones apart needs no
 // shuffles.
 pub inline fn mixed(under: Lanes, over: Lanes, opacity: Lanes) -> Lanes {
+  claim every k in 0..group_size { result[k] == nearest_mix(under[k], over[k], opacity[k]) }
+
   var pairs = [u16(0); 32], out = [u8(0); 64]
   for k in 0..32 {
     (unders, overs, opacities) =
@@ -62,6 +74,10 @@ pub inline fn mixed(under: Lanes, over: Lanes, opacity: Lanes) -> Lanes {
 }
 
 pub inline fn Group.under(self, over: Group, opacity: Lanes) -> Group {
+  claim every k in 0..group_size {
+    result.pixel(k) == blend(@pixel(k), color.with_alpha(over.pixel(k), opacity[k]))
+  }
+
   Group {
     red: mixed(@red, over.red, opacity),
     green: mixed(@green, over.green, opacity),
@@ -70,6 +86,8 @@ pub inline fn Group.under(self, over: Group, opacity: Lanes) -> Group {
 }
 
 pub inline fn Group.tinted(self, tint: Rgba) -> Group {
+  claim every k in 0..group_size { result.pixel(k) == blend(@pixel(k), tint) }
+
   @under(Group.filled(tint), [alpha(tint); 64])
 }
 
@@ -92,6 +110,8 @@ pub fn Table.of(entry: fn(Int) -> u8) -> Table {
 pub inline fn Table.get(self, byte: u8) -> u8 { @halves[byte >> 7][byte & 127] }
 
 pub inline fn Table.look_up(self, row: Lanes) -> Lanes {
+  claim every k in 0..group_size { result[k] == @get(row[k]) }
+
   (below, above) = (look_up_low_bits(@halves[0], row), look_up_low_bits(@halves[1], row))
   var found = [u8(0); 64]
   for k in 0..64 {

@@ -68,6 +68,9 @@ simd fn Drawing.of(paint: Paint, width: Side, height: Side, area: Area, count: S
 
 // `recent` has the place of the last vector with each hash.
 inline fn Drawing.place(edit self, vector: Lanes, edit recent: [u32]) -> u32 {
+  // Two vectors that have the same hash are never mistaken for each other.
+  claim @vectors.get(result) == vector and (old @vectors).is_prefix_of(@vectors)
+
   var hash: u64 = 0
   for k in 0..8 {
     hash = (hash.rotate_left(29) ^ vector.load_le64(8 * k)) *% 0x9e37_79b9_7f4a_7c15
@@ -99,23 +102,53 @@ pub fn Scene.cover(self, y: Int, edit row: [Group]) {
 }
 
 simd fn tint(edit row: [Group], shade: Rgba) {
+  claim every i in 0..row.size {
+    every k in 0..group_size { row[i].pixel(k) == color.blend((old row)[i].pixel(k), shade) }
+  }
+
   simd512.enable()
   for edit group in row { group = group.tinted(shade) }
+}
+
+// One pixel of a drawing's group.
+spec fn stored_pixel(places: [u32; 4], vectors: [Lanes], k: Int) -> Rgba {
+  require 0 <= k < group_size
+
+  if any place in places { place >= vectors.size } { return color.clear }
+  [red, green, blue, opacity] = places
+  color.rgba(vectors[red][k], vectors[green][k], vectors[blue][k], vectors[opacity][k])
 }
 
 const prefetch_distance = 24
 
 simd fn blend(edit row: [Group], over: [[u32; 4]], vectors: [Lanes]) {
   require over.size >= row.size
+  claim every i in 0..row.size {
+    every k in 0..group_size {
+      row[i].pixel(k) == color.blend((old row)[i].pixel(k), stored_pixel(over[i], vectors, k))
+    }
+  }
 
   simd512.enable()
   for i in 0..row.size {
+    invariant row[i..] == (old row)[i..]
+    invariant every j in 0..i {
+      every k in 0..group_size {
+        row[j].pixel(k) == color.blend((old row)[j].pixel(k), stored_pixel(over[j], vectors, k))
+      }
+    }
+
     if over.get(i + prefetch_distance) is some(later) {
       for place in later { vectors.prefetch(place) }
     }
 
     [red, green, blue, opacity] = over[i]
     shades = Group { red: vectors[red], green: vectors[green], blue: vectors[blue] }
-    row[i] = row[i].under(shades, vectors[opacity])
+    opacities = vectors[opacity]
+    prove every k in 0..group_size {
+      color.with_alpha(shades.pixel(k), opacities[k]) == stored_pixel(over[i], vectors, k)
+    }
+
+    row[i] = row[i].under(shades, opacities)
   }
 }
