@@ -1,8 +1,8 @@
 // Brightness in 16 bits, for 64 pixels at once. That settles whether nearly every pixel is under a
 // ratio, and says which few are too close to call.
-import masks
-import ./color { Rgba }
-import ./contrast { Ratio, flare, full_light, light }
+import masks { Lane64 }
+import ./color { Rgba, blend }
+import ./contrast { Light, Ratio, flare, full_light, light }
 import ./lanes { Group, Lanes, Table }
 
 // White's brightness, which leaves room for the flare.
@@ -24,17 +24,58 @@ const red = Channel.of(24)
 const green = Channel.of(16)
 const blue = Channel.of(8)
 
+inline fn Channel.get(self, level: u8) -> u16 {
+  u16(@low.get(level)) | (u16(@high.get(level)) << 8)
+}
+
+// The build tries every entry of the tables.
+const are_tables_right: Bool = every level in 0..256 {
+  is_entry(red.get(u8(level)), light(color.rgba(u8(level), 0, 0, 255)))
+    and is_entry(green.get(u8(level)), light(color.rgba(0, u8(level), 0, 255)))
+    and is_entry(blue.get(u8(level)), light(color.rgba(0, 0, u8(level), 255)))
+}
+
+fn is_entry(entry: u16, exact: Light) -> Bool {
+  i128(entry) * full_light <= i128(exact) * scale < (i128(entry) + 1) * full_light
+}
+
+// Whether this is a brightness with the flare added, and short of the truth by less than 3.
+spec fn is_near(estimate: Int, exact: Int) -> Bool {
+  estimate * full_light <= (exact + flare) * scale < (estimate + 3) * full_light
+}
+
+proof fn entries_add_up(r: u8, g: u8, b: u8) {
+  claim is_near(
+    red.get(r) + green.get(g) + blue.get(b) + scaled_flare,
+    light(color.rgba(r, g, b, 255)),
+  )
+
+  prove are_tables_right
+  prove is_entry(red.get(r), light(color.rgba(r, 0, 0, 255)))
+  prove is_entry(green.get(g), light(color.rgba(0, g, 0, 255)))
+  prove is_entry(blue.get(b), light(color.rgba(0, 0, b, 255)))
+  prove light(color.rgba(r, g, b, 255))
+    == light(color.rgba(r, 0, 0, 255))
+      + light(color.rgba(0, g, 0, 255))
+      + light(color.rgba(0, 0, b, 255))
+}
+
 type Lights = [u16; 64]
 
 inline fn Channel.lights(self, levels: Lanes) -> Lights {
+  claim every k in 0..64 { result[k] == @get(levels[k]) }
+
   (low, high) = (@low.look_up(levels), @high.look_up(levels))
   var out = [u16(0); 64]
   for k in 0..64 { out[k] = u16(low[k]) | (u16(high[k]) << 8) }
   out
 }
 
-// Each has the flare added, and is short of the truth by less than 3.
 inline fn lights(group: Group) -> Lights {
+  claim every k in 0..64 { is_near(result[k], light(group.pixel(k))) } by {
+    entries_add_up(group.red[k], group.green[k], group.blue[k])
+  }
+
   (reds, greens, blues) =
     (red.lights(group.red), green.lights(group.green), blue.lights(group.blue))
   var out = [u16(0); 64]
@@ -42,10 +83,26 @@ inline fn lights(group: Group) -> Lights {
   out
 }
 
-// The two sides of each pixel's ratio.
-pub type Estimate { lighter: Lights, darker: Lights }
+// The two sides of each pixel's ratio, for text of the color `ink` on `ground`.
+pub type Estimate {
+  lighter: Lights,
+  darker: Lights,
+  pub readonly ground: ProofOnly<Group>,
+  pub readonly ink: ProofOnly<Rgba>,
+}
+  claim every k in 0..64 {
+    (a, b) = (light(@ground.pixel(k)), light(blend(@ground.pixel(k), @ink)))
+    is_near(@lighter[k], max(a, b)) and is_near(@darker[k], min(a, b))
+  }
+
+// The exact ratio at one of the pixels.
+pub spec fn Estimate.ratio(self, k: Lane64) -> Ratio {
+  contrast.ratio(light(@ground.pixel(k)), light(blend(@ground.pixel(k), @ink)))
+}
 
 pub inline fn Estimate.of(ground: Group, ink: Rgba) -> Estimate {
+  claim result.ground == ground and result.ink == ink
+
   grounds = lights(ground)
 
   // Only translucent text takes on the color of what's under it.
@@ -55,31 +112,103 @@ pub inline fn Estimate.of(ground: Group, ink: Rgba) -> Estimate {
     lights(ground.tinted(ink))
   }
 
-  var out = Estimate { lighter: [0; 64], darker: [0; 64] }
+  prove every k in 0..64 { is_near(inks[k], light(blend(ground.pixel(k), ink))) }
+  var lighter = [u16(0); 64], darker = [u16(0); 64]
   for k in 0..64 {
-    (out.lighter[k], out.darker[k]) = (max(grounds[k], inks[k]), min(grounds[k], inks[k]))
+    (lighter[k], darker[k]) = (max(grounds[k], inks[k]), min(grounds[k], inks[k]))
   }
 
-  out
+  Estimate { lighter, darker, ground: proof_only(ground), ink: proof_only(ink) }
 }
 
 // One over a ratio, in 16 bits.
-pub type Limit { inverse: u16 }
+pub type Limit { inverse: u16, pub readonly ratio: ProofOnly<Ratio> }
+  claim @inverse * @ratio <= 100 * 65_536 <= (@inverse + 1) * @ratio
 
 pub inline fn Limit.of(ratio: Ratio) -> Limit {
-  Limit { inverse: u16(min(100 * 65_536 / u32(ratio), 65_535)) }
+  claim result.ratio == ratio
+
+  Limit { inverse: u16(min(100 * 65_536 / u32(ratio), 65_535)), ratio: proof_only(ratio) }
 }
 
-// How bright the darker side may be. It's short of the truth by less than 5.
-inline fn Estimate.allowed(self, limit: Limit, k: Int) -> u16 {
-  u16.wrap((u32(@lighter[k]) * u32(limit.inverse)) >> 16)
+// How bright the darker side may be. It's short of the truth by less than 2.
+inline fn Limit.allowed(self, lighter: u16) -> u16 {
+  claim result <= lighter
+  claim result * @ratio <= 100 * lighter < (result + 2) * @ratio by {
+    inverse_is_close(lighter, @inverse, @ratio, result)
+  }
+
+  u16.wrap((u32(lighter) * u32(@inverse)) >> 16)
+}
+
+proof fn inverse_is_close(lighter: u16, inverse: u16, ratio: Ratio, allowed: Int) {
+  require inverse * ratio <= 100 * 65_536 <= (inverse + 1) * ratio
+  require allowed * 65_536 <= lighter * inverse < (allowed + 1) * 65_536
+  claim allowed * ratio <= 100 * lighter < (allowed + 2) * ratio
+
+  prove allowed * 65_536 * ratio <= lighter * inverse * ratio
+  prove lighter * inverse * ratio <= lighter * 100 * 65_536
+  prove lighter * 100 * 65_536 <= lighter * (inverse + 1) * ratio
+  prove lighter * (inverse + 1) < (allowed + 2) * 65_536
+  prove lighter * (inverse + 1) * ratio < (allowed + 2) * 65_536 * ratio
+}
+
+proof fn margins_are_enough(
+  lighter: u16,
+  darker: u16,
+  allowed: u16,
+  a: Light,
+  b: Light,
+  limit: Ratio,
+) {
+  require is_near(lighter, max(a, b)), is_near(darker, min(a, b))
+  require allowed * limit <= 100 * lighter < (allowed + 2) * limit
+  claim if contrast.is_below(a, b, limit) { allowed < darker + 4 }
+  claim if allowed + 5 < darker { contrast.is_below(a, b, limit) }
+
+  if allowed >= darker + 4 {
+    prove (darker + 4) * limit <= 100 * lighter
+    prove limit * (min(a, b) + 3 + flare) * scale <= limit * (darker + 4) * full_light
+  }
+
+  if allowed + 5 < darker {
+    prove 100 * (lighter + 3) < darker * limit
+    prove limit * darker * full_light <= limit * (min(a, b) + flare) * scale
+    prove 100 * (max(a, b) + flare) < limit * (min(a, b) + flare)
+  }
 }
 
 // A bit for each pixel that isn't certain to meet the limit.
 pub inline fn Estimate.maybe_below(self, limit: Limit) -> u64 {
-  masks.bitmask_x64(k => @allowed(limit, k) < @darker[k] +% 4)
+  claim every k in 0..64 {
+    if @ratio(k) < limit.ratio { has_bit(result, k) }
+  } by {
+    @margins_hold(limit, k)
+  }
+
+  masks.bitmask_x64(k => limit.allowed(@lighter[k]) < @darker[k] +% 4)
 }
 
 pub inline fn Estimate.surely_below(self, limit: Limit) -> u64 {
-  masks.bitmask_x64(k => @allowed(limit, k) +% 5 < @darker[k])
+  claim every k in 0..64 {
+    if has_bit(result, k) { @ratio(k) < limit.ratio }
+  } by {
+    @margins_hold(limit, k)
+  }
+
+  masks.bitmask_x64(k => limit.allowed(@lighter[k]) +% 5 < @darker[k])
+}
+
+proof fn Estimate.margins_hold(self, limit: Limit, k: Lane64) {
+  claim if @ratio(k) < limit.ratio { limit.allowed(@lighter[k]) < @darker[k] +% 4 }
+  claim if limit.allowed(@lighter[k]) +% 5 < @darker[k] { @ratio(k) < limit.ratio }
+
+  margins_are_enough(
+    @lighter[k],
+    @darker[k],
+    limit.allowed(@lighter[k]),
+    light(@ground.pixel(k)),
+    light(blend(@ground.pixel(k), @ink)),
+    limit.ratio,
+  )
 }
