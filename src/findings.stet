@@ -10,9 +10,7 @@ pub type Measured { samples: List<Sample>, readings: List<Reading> }
 
 pub fn Measured.of(take samples: List<Sample>) -> Measured {
   claim result.samples == samples and result.readings.size == samples.size
-  tested claim every i, sample in samples {
-    is_reading(result.readings[i], sample, clear, sample.pixels.size)
-  }
+  claim every i, sample in samples { is_reading(result.readings[i], sample, clear) }
 
   readings = measure_all(samples, clear)
   Measured { samples, readings }

@@ -30,29 +30,31 @@ spec fn failing_in(sample: Sample, overlay: Rgba, size: Int) -> Int {
   sample.pixels[..size].count(pixel => ratio_at(pixel, overlay, sample.ink) < sample.required)
 }
 
-// What measuring the first `size` pixels one by one would find.
-pub spec fn is_reading(reading: Reading, sample: Sample, overlay: Rgba, size: Int) -> Bool {
-  0 <= size <= sample.pixels.size
-    and reading.failing == failing_in(sample, overlay, size)
+// Whether the reading names the first pixel that has the worst ratio among the first `size`.
+spec fn is_worst_of(reading: Reading, sample: Sample, overlay: Rgba, size: Int) -> Bool {
+  size <= sample.pixels.size
+    and reading.worst_at < sample.pixels.size
+    and reading.worst == ratio_at(sample.pixels[reading.worst_at], overlay, sample.ink)
     and (every i in 0..size {
       reading.worst <= ratio_at(sample.pixels[i], overlay, sample.ink)
     })
-    and reading.worst_at < sample.pixels.size
-    and if size == 0 {
-      reading.worst == 2100 and reading.worst_at == 0
-    } else {
-      reading.worst == ratio_at(sample.pixels[reading.worst_at], overlay, sample.ink)
+    and every i in 0..reading.worst_at {
+      reading.worst < ratio_at(sample.pixels[i], overlay, sample.ink)
     }
+}
+
+// What measuring the pixels one by one would find.
+pub spec fn is_reading(reading: Reading, sample: Sample, overlay: Rgba) -> Bool {
+  reading.failing == failing_in(sample, overlay, sample.pixels.size)
+    and is_worst_of(reading, sample, overlay, sample.pixels.size)
 }
 
 // Measures each sample, on all cores.
 pub fn measure_all(samples: [Sample], overlay: Rgba) -> List<Reading> {
   claim result.size == samples.size
-  tested claim every i, sample in samples {
-    is_reading(result[i], sample, overlay, sample.pixels.size)
-  }
+  claim every i, sample in samples { is_reading(result[i], sample, overlay) }
 
-  tested claim every i, sample in samples { (result[i].failing == 0) == passes(sample, overlay) }
+  claim every i, sample in samples { (result[i].failing == 0) == passes(sample, overlay) }
 
   parallel.map(samples, sample => measure(sample, overlay))
 }
@@ -60,14 +62,18 @@ pub fn measure_all(samples: [Sample], overlay: Rgba) -> List<Reading> {
 // The estimates only ever rule a pixel out or in with room to spare. Any that might change the
 // reading is measured by the plain rule.
 pub simd fn measure(sample: Sample, overlay: Rgba) -> Reading {
-  tested claim is_reading(result, sample, overlay, sample.pixels.size)
-  tested claim (result.failing == 0) == passes(sample, overlay)
+  claim is_reading(result, sample, overlay)
+  claim (result.failing == 0) == passes(sample, overlay) by { passes_if_none_fail(sample, overlay) }
 
   simd512.enable()
   (pixels, ink, required) = (sample.pixels[..], sample.ink, sample.required)
   var reading = Reading { failing: 0, worst: ratio_at(pixels[0], overlay, ink), worst_at: 0 }
   var limit = Limit.of(required), lowest = Limit.of(reading.worst), last = [color.clear; group_size]
   for at in 0..pixels.size by group_size {
+    invariant reading.failing == failing_in(sample, overlay, at)
+    invariant is_worst_of(reading, sample, overlay, at) and reading.worst_at <= at
+    invariant lowest.ratio == reading.worst
+
     count = min(pixels.size - at, group_size)
     if count < group_size { last[..count].copy_from(pixels[at..]) }
     part = if count < group_size { last[..] } else { pixels[at..at + group_size] }
@@ -75,12 +81,14 @@ pub simd fn measure(sample: Sample, overlay: Rgba) -> Reading {
     if alpha(overlay) != 0 { ground = ground.tinted(overlay) }
     estimate = Estimate.of(ground, ink)
     present = ~u64(0) >> (group_size - count)
-    reading.failing += failing(
-      estimate,
-      limit,
-      present,
-      k => is_failing(blend(part[k], overlay), ink, required),
-    ).count_ones()
+    prove every k in 0..group_size { has_bit(present, k) == (k < count) }
+    prove every k in 0..count { part[k] == pixels[at + k] }
+    prove every k in 0..group_size { ground.pixel(k) == blend(part[k], overlay) }
+    prove every k in 0..count { estimate.ratio(k) == ratio_at(pixels[at + k], overlay, ink) }
+    found =
+      failing(estimate, limit, present, k => is_failing(blend(part[k], overlay), ink, required))
+    proof count_group(sample, overlay, at, count, found)
+    reading.failing += found.count_ones()
 
     var suspects = estimate.maybe_below(lowest) & present
     if suspects == 0 or reading.worst == 100 { continue }
@@ -88,7 +96,20 @@ pub simd fn measure(sample: Sample, overlay: Rgba) -> Reading {
     // On a flat background every pixel is too close to call, but it's only the worst one again.
     worst_pixel = pixels[reading.worst_at]
     suspects &= masks.bitmask_x64(k => part[k] != worst_pixel)
+    spec var done = 0
     while suspects != 0 {
+      invariant 0 <= done <= count and reading.worst_at <= at + done
+      invariant reading.failing == failing_in(sample, overlay, at + count)
+      invariant is_worst_of(reading, sample, overlay, at + done)
+      invariant lowest.ratio == reading.worst
+      invariant every j in 0..group_size {
+        if has_bit(suspects, j) { done <= j < count }
+      }
+
+      invariant every j in done..count {
+        if estimate.ratio(j) < reading.worst { has_bit(suspects, j) }
+      }
+
       k = masks.first_set_bit(suspects)
       suspects = masks.clear_first_set_bit(suspects)
       ratio = ratio_at(part[k], overlay, ink)
@@ -96,6 +117,8 @@ pub simd fn measure(sample: Sample, overlay: Rgba) -> Reading {
         (reading.worst, reading.worst_at, lowest) = (ratio, at + k, Limit.of(ratio))
         suspects &= estimate.maybe_below(lowest)
       }
+
+      spec done = k + 1
     }
   }
 
@@ -104,6 +127,11 @@ pub simd fn measure(sample: Sample, overlay: Rgba) -> Reading {
 
 // Which of the `chosen` pixels fail, under text of the color `ink`.
 pub inline fn failing_lanes(ground: Group, chosen: u64, ink: Rgba, required: Ratio) -> u64 {
+  claim every k in 0..group_size {
+    has_bit(result, k)
+      == (has_bit(chosen, k) and ratio_at(ground.pixel(k), color.clear, ink) < required)
+  }
+
   failing(
     Estimate.of(ground, ink),
     Limit.of(required),
@@ -113,9 +141,22 @@ pub inline fn failing_lanes(ground: Group, chosen: u64, ink: Rgba, required: Rat
 }
 
 inline fn failing(estimate: Estimate, limit: Limit, chosen: u64, check: fn(Int) -> Bool) -> u64 {
+  proved require every k in 0..group_size { check(k) == (estimate.ratio(k) < limit.ratio) }
+  claim every k in 0..group_size {
+    has_bit(result, k) == (has_bit(chosen, k) and estimate.ratio(k) < limit.ratio)
+  }
+
   var found = estimate.surely_below(limit) & chosen
   var doubtful = estimate.maybe_below(limit) & chosen & ~found
   while doubtful != 0 {
+    invariant every j in 0..group_size {
+      if has_bit(doubtful, j) {
+        has_bit(chosen, j) and not has_bit(found, j)
+      } else {
+        has_bit(found, j) == (has_bit(chosen, j) and estimate.ratio(j) < limit.ratio)
+      }
+    }
+
     k = masks.first_set_bit(doubtful)
     found |= u64(check(k)) << k
     doubtful = masks.clear_first_set_bit(doubtful)
@@ -127,3 +168,31 @@ inline fn failing(estimate: Estimate, limit: Limit, chosen: u64, check: fn(Int) 
 inline fn is_failing(ground: Rgba, ink: Rgba, required: Ratio) -> Bool {
   is_below(light(ground), light(blend(ground, ink)), required)
 }
+
+proof fn passes_if_none_fail(sample: Sample, overlay: Rgba) {
+  claim (failing_in(sample, overlay, sample.pixels.size) == 0) == passes(sample, overlay)
+}
+
+// A group adds one to the count for each bit in its mask of failures.
+proof fn count_group(sample: Sample, overlay: Rgba, at: Size, count: Size, found: u64) {
+  require count <= group_size, at + count <= sample.pixels.size
+  require every k in 0..group_size {
+    has_bit(found, k)
+      == (k < count and ratio_at(sample.pixels[at + k], overlay, sample.ink) < sample.required)
+  }
+
+  claim failing_in(sample, overlay, at + count)
+    == failing_in(sample, overlay, at) + found.count_ones()
+
+  prove every n in 0..=count {
+    failing_in(sample, overlay, at + n) == failing_in(sample, overlay, at) + bits_below(found, n)
+  }
+
+  prove every n in count..=group_size { bits_below(found, n) == bits_below(found, count) }
+
+  ones_are_bits(found)
+}
+
+spec fn bits_below(mask: u64, end: Int) -> Int { range_list(0, end).count(k => has_bit(mask, k)) }
+
+proof fn ones_are_bits(mask: u64) { claim mask.count_ones() == bits_below(mask, 64) }
