@@ -10,6 +10,18 @@ import ./lanes { Group, group_size }
 // One word on one background: the pixels under its letters, its color and the ratio that it needs.
 pub data Sample { pixels: List<Rgba>, ink: Rgba, required: Ratio } where pixels.size > 0
 
+// A color that's under text of the color `ink`, which needs this ratio.
+pub data Spot { pixel: Rgba, ink: Rgba, required: Ratio }
+
+// A pixel's alpha is ignored, as it is in measuring.
+pub spec fn has_color(pixels: [Rgba], shade: Rgba) -> Bool {
+  any pixel in pixels { pixel >> 8 == shade >> 8 }
+}
+
+pub spec fn Sample.has(self, spot: Spot) -> Bool {
+  @ink == spot.ink and @required == spot.required and has_color(@pixels, spot.pixel)
+}
+
 // `failing` counts pixels, and `worst_at` is the index of one that has the `worst` contrast.
 pub data Reading { failing: Size, worst: Ratio, worst_at: Size }
 
