@@ -18,7 +18,11 @@ pub inline fn rgba(r: u8, g: u8, b: u8, a: u8) -> Rgba {
   (u32(r) << 24) | (u32(g) << 16) | (u32(b) << 8) | u32(a)
 }
 
-pub inline fn with_alpha(color: Rgba, opacity: u8) -> Rgba { (color & 0xffffff00) | u32(opacity) }
+pub inline fn with_alpha(color: Rgba, opacity: u8) -> Rgba {
+  claim result == rgba(red(color), green(color), blue(color), opacity)
+
+  (color & 0xffffff00) | u32(opacity)
+}
 
 // The whole number that's nearest to the weighted mean. There are no ties, since 255 is odd.
 pub spec fn nearest_mix(under: Int, over: Int, opacity: Int) -> Int {

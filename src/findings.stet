@@ -1,56 +1,102 @@
 // Decides which words fail, and what would fix them.
 import ./color { Rgba, clear }
 import ./contrast { Ratio }
-import ./measure { Reading, Sample, is_reading, measure_all }
-import ./overlay { Fix, faintest, is_faintest }
-import ./palette { Palette, pages }
+import ./measure { Reading, Sample, Spot, is_reading, measure_all, passes }
+import ./overlay { Fix, all_pass, faintest, is_faintest, was_seen }
+import ./palette { Palette, in_palettes, pages }
+
+// Whether there's a reading for each word, in order, with no overlay.
+pub spec fn are_readings(readings: [Reading], samples: [Sample]) -> Bool {
+  readings.size == samples.size and every i, sample in samples {
+    is_reading(readings[i], sample, clear) and (readings[i].failing == 0) == passes(sample, clear)
+  }
+}
 
 // One background's words, each with the pixels under it and its reading with no overlay.
-pub type Measured { samples: List<Sample>, readings: List<Reading> }
+pub type Measured { pub readonly samples: List<Sample>, readings: List<Reading> }
+  claim are_readings(@readings, @samples)
 
 pub fn Measured.of(take samples: List<Sample>) -> Measured {
-  claim result.samples == samples and result.readings.size == samples.size
-  claim every i, sample in samples { is_reading(result.readings[i], sample, clear) }
+  claim result.samples == samples
 
   readings = measure_all(samples, clear)
   Measured { samples, readings }
 }
 
 // What's kept of the backgrounds so far: their readings, and for each color of text and ratio, the
-// colors that were under it.
+// colors that were under it. `backgrounds` has the pixels that those stand for.
 pub type Survey {
   readings: List<List<Reading>>,
   palettes: List<Palette> = [],
   kinds: Map<(Rgba, Ratio), Size> = Map(),
+  pub readonly backgrounds: ProofOnly<List<List<Sample>>>,
+}
+  claim @readings.size == @backgrounds.size
+    and every i, samples in @backgrounds { are_readings(@readings[i], samples) }
+  claim every spot: Spot { in_palettes(@palettes, spot) == was_seen(@backgrounds, spot) }
+  claim are_kinds(@kinds, @palettes)
+
+spec fn are_kinds(kinds: Map<(Rgba, Ratio), Size>, palettes: [Palette]) -> Bool {
+  every kind, i in kinds {
+    i < palettes.size and kind == (palettes[i].ink, palettes[i].required)
+  }
 }
 
 pub fn Survey.new(background_count: Size) -> Survey {
-  Survey { readings: List.filled(background_count, []) }
+  claim result.backgrounds.size == background_count
+  claim every samples in result.backgrounds { samples.is_empty() }
+
+  Survey {
+    readings: List.filled(background_count, []),
+    backgrounds: proof_only(range_list(0, background_count).map(_ => List<Sample>())),
+  }
 }
 
-// The backgrounds may come in any order.
+// The backgrounds may come in any order, but each only once.
 pub fn Survey.add(edit self, background: Size, measured: Measured) {
-  for sample in measured.samples {
-    kind = @kinds.get_or_insert((sample.ink, sample.required), @palettes.size)
-    if kind == @palettes.size { @palettes.push(Palette.new(sample.ink, sample.required)) }
-    @palettes[kind].add(sample.pixels)
+  require background < @readings.size, @readings[background].is_empty()
+  claim @backgrounds == (old @backgrounds).with_item_at(background, measured.samples)
+
+  for i, sample in measured.samples {
+    invariant are_kinds(@kinds, @palettes)
+    invariant every spot: Spot {
+      in_palettes(@palettes, spot)
+        == (was_seen(@backgrounds, spot) or any done in measured.samples[..i] { done.has(spot) })
+    }
+
+    add_colors(edit @palettes, edit @kinds, sample)
   }
 
   @readings[background] = measured.readings
+  @backgrounds = proof_only(@backgrounds.with_item_at(background, measured.samples))
+}
+
+fn add_colors(edit palettes: List<Palette>, edit kinds: Map<(Rgba, Ratio), Size>, sample: Sample) {
+  proved require are_kinds(kinds, palettes)
+  claim are_kinds(kinds, palettes)
+  claim every spot: Spot {
+    in_palettes(palettes, spot) == (in_palettes(old palettes, spot) or sample.has(spot))
+  }
+
+  kind = kinds.get_or_insert((sample.ink, sample.required), palettes.size)
+  if kind == palettes.size { palettes.push(Palette.new(sample.ink, sample.required)) }
+  palettes[kind].add(sample.pixels)
 }
 
 // `readings` has one for each word on each background. An overlay is only sought if one fails.
 pub data Findings { readings: List<List<Reading>>, is_readable: Bool, dark: Fix?, light: Fix? }
 
 pub fn Findings.of(survey: Survey) -> Findings {
-  claim result.readings == survey.readings
-  claim result.is_readable == every words in survey.readings {
-    every reading in words { reading.failing == 0 }
-  }
-
-  tested claim if not result.is_readable {
-    is_faintest(result.dark, pages(survey.palettes), :dark)
-      and is_faintest(result.light, pages(survey.palettes), :light)
+  // A background that was never added would have no failures, and so would pass.
+  require survey.readings.all(words => not words.is_empty())
+  claim result.readings.size == survey.backgrounds.size
+  claim every i, samples in survey.backgrounds { are_readings(result.readings[i], samples) }
+  claim result.is_readable == all_pass(survey.backgrounds, clear)
+  claim if result.is_readable {
+    result.dark is none and result.light is none
+  } else {
+    is_faintest(result.dark, survey.backgrounds, :dark)
+      and is_faintest(result.light, survey.backgrounds, :light)
   }
 
   readings = survey.readings
@@ -59,7 +105,8 @@ pub fn Findings.of(survey: Survey) -> Findings {
   }
 
   colors = pages(survey.palettes)
-  (dark, light) = (faintest(colors, :dark), faintest(colors, :light))
+  dark = faintest(colors, :dark, survey.backgrounds)
+  light = faintest(colors, :light, survey.backgrounds)
   Findings { readings, is_readable: false, dark, light }
 }
 

@@ -1,4 +1,6 @@
 import random
+import sim
+import tasks
 import ./color { with_alpha }
 import ./measure { ratio_at }
 import ./overlay { Shade }
@@ -39,4 +41,23 @@ test "a survey's overlays are those that every background's own pixels need" (se
   if not findings.is_readable {
     expect (findings.dark, findings.light) == (dark, plain_fix(all, :light))
   }
+}
+
+fn survey_of(background_count: Size, added: [Size]) -> Survey {
+  var survey = Survey.new(background_count)
+  for background in added {
+    survey.add(background, Measured.of([
+      Sample { pixels: [color.black], ink: color.white, required: 450 },
+    ]))
+  }
+
+  survey
+}
+
+expect Findings.of(survey_of(2, [1, 0])).is_readable
+
+test "there's no verdict if a background was left out, or was added twice" {
+  sim.allow_panics(1)
+  added = each(List<Size>(), [0], [1], [0, 0], [0, 1, 1])
+  expect tasks.isolated(() => Findings.of(survey_of(2, added))) fails tasks.StopReport { .. }
 }

@@ -32,6 +32,8 @@ pub fn ratio_at(pixel: Rgba, overlay: Rgba, ink: Rgba) -> Ratio {
   contrast.ratio(light(ground), light(blend(ground, ink)))
 }
 
+pub fn Spot.ratio(self, overlay: Rgba) -> Ratio { ratio_at(@pixel, overlay, @ink) }
+
 pub spec fn passes(sample: Sample, overlay: Rgba) -> Bool {
   every pixel in sample.pixels { ratio_at(pixel, overlay, sample.ink) >= sample.required }
 }

@@ -2,8 +2,8 @@
 import parallel
 import ./color { Rgba, with_alpha }
 import ./contrast { Ratio }
-import ./measure { measure, passes, ratio_at }
-import ./palette { Page }
+import ./measure { Sample, Spot, has_color, measure, passes, ratio_at }
+import ./palette { Page, on_pages }
 
 pub table Shade | tint: Rgba {
   dark          | color.black
@@ -16,67 +16,150 @@ pub data Fix { shade: Shade, opacity: u8, lowest: Ratio }
 
 pub fn Fix.color(self) -> Rgba { with_alpha(@shade.tint, @opacity) }
 
-spec fn fixes(pages: [Page], shade: Shade, opacity: Int) -> Bool {
-  0 <= opacity <= 255
-    and every page in pages { passes(page.sample(), with_alpha(shade.tint, u8(opacity))) }
+// Whether this is a pixel under one of the words, on one of the backgrounds.
+pub spec fn was_seen(backgrounds: [List<Sample>], spot: Spot) -> Bool {
+  any samples in backgrounds {
+    any sample in samples { sample.has(spot) }
+  }
 }
 
-spec fn reaches(pages: [Page], overlay: Rgba, ratio: Int) -> Bool {
-  every page in pages {
-    every pixel in page.sample().pixels { ratio_at(pixel, overlay, page.ink()) >= ratio }
+pub spec fn all_pass(backgrounds: [List<Sample>], overlay: Rgba) -> Bool {
+  every samples in backgrounds {
+    every sample in samples { passes(sample, overlay) }
+  }
+}
+
+spec fn fixes(backgrounds: [List<Sample>], shade: Shade, opacity: Int) -> Bool {
+  0 <= opacity <= 255 and all_pass(backgrounds, with_alpha(shade.tint, u8(opacity)))
+}
+
+spec fn reaches(backgrounds: [List<Sample>], overlay: Rgba, ratio: Int) -> Bool {
+  every samples in backgrounds {
+    every sample in samples {
+      every pixel in sample.pixels { ratio_at(pixel, overlay, sample.ink) >= ratio }
+    }
   }
 }
 
 // A fix passes, every fainter one fails, and its lowest ratio is true. With no fix, no opacity
 // passes.
-pub spec fn is_faintest(found: Fix?, pages: [Page], shade: Shade) -> Bool {
-  fix = found else return every opacity in 0..256 { not fixes(pages, shade, opacity) }
+pub spec fn is_faintest(found: Fix?, backgrounds: [List<Sample>], shade: Shade) -> Bool {
+  fix = found else return every opacity in 0..256 { not fixes(backgrounds, shade, opacity) }
   fix.shade == shade
-    and fixes(pages, shade, fix.opacity)
-    and (every fainter in 0..fix.opacity { not fixes(pages, shade, fainter) })
-    and reaches(pages, fix.color(), fix.lowest)
-    and not reaches(pages, fix.color(), fix.lowest + 1)
+    and fixes(backgrounds, shade, fix.opacity)
+    and (every fainter in 0..fix.opacity { not fixes(backgrounds, shade, fainter) })
+    and reaches(backgrounds, fix.color(), fix.lowest)
+    and not reaches(backgrounds, fix.color(), fix.lowest + 1)
 }
 
-// A color that's likely to fail, under text that has this color and needs this ratio.
-data Suspect { pixel: Rgba, ink: Rgba, required: Ratio }
-
-fn Suspect.ratio(self, overlay: Rgba) -> Ratio { ratio_at(@pixel, overlay, @ink) }
-
-// Returns none if no opacity works.
+// Returns none if no opacity works. The pages have the colors under the words on the `backgrounds`.
 //
 // A binary search would be wrong, since a stronger overlay can break a word that passed: darkening
 // a white picture under gray text makes it worse before it makes it better. So every opacity is
 // ruled out in turn, by a color that fails. Each page's worst color rules out a long run of them,
 // and all the colors are only measured at an opacity that those few allow.
-pub fn faintest(pages: [Page], shade: Shade) -> Fix? {
+pub fn faintest(pages: [Page], shade: Shade, backgrounds: ProofOnly<List<List<Sample>>>) -> Fix? {
   require pages.size > 0
-  tested claim is_faintest(result, pages, shade)
+  proved require every spot: Spot { on_pages(pages, spot) == was_seen(backgrounds, spot) }
+  claim is_faintest(result, backgrounds, shade)
 
-  var suspects = List<Suspect>()
-  for opacity in 0..=255 {
+  var suspects = List<Spot>()
+  for opacity in 0..256 {
+    invariant every suspect in suspects { was_seen(backgrounds, suspect) }
+    invariant every fainter in 0..opacity { not fixes(backgrounds, shade, fainter) }
+
     overlay = with_alpha(shade.tint, u8(opacity))
     if suspects.find_where(suspect => suspect.ratio(overlay) < suspect.required) is some(i) {
+      proof one_spot_decides(backgrounds, suspects[i], overlay)
       suspects.swap(0, i)  // It will probably rule out the next opacity too.
       continue
     }
 
     suspects = parallel.map(pages, page => worst_color(page, overlay))
+    prove every i, page in pages { is_worst_on(page, suspects[i], overlay) }
+    prove every i, suspect in suspects { was_seen(backgrounds, suspect) } by {
+      prove pages[i].has(suspect) and on_pages(pages, suspect)
+    }
+
     if suspects.all(suspect => suspect.ratio(overlay) >= suspect.required) {
       lowest = suspects.map(suspect => suspect.ratio(overlay)).min() else panic("there are pages")
+      proof worst_spots_decide(backgrounds, pages, suspects, overlay, lowest)
+      prove every suspect in suspects {
+        not reaches(backgrounds, overlay, suspect.ratio(overlay) + 1)
+      } by {
+        one_spot_decides(backgrounds, suspect, overlay)
+      }
+
       return Fix { shade, opacity: u8(opacity), lowest }
+    }
+
+    prove every suspect in suspects {
+      if suspect.ratio(overlay) < suspect.required { not all_pass(backgrounds, overlay) }
+    } by {
+      one_spot_decides(backgrounds, suspect, overlay)
     }
   }
 
   none
 }
 
-fn worst_color(page: Page, overlay: Rgba) -> Suspect {
+spec fn is_worst_on(page: Page, worst: Spot, overlay: Rgba) -> Bool {
+  page.has(worst) and every spot: Spot {
+    if page.has(spot) { worst.ratio(overlay) <= spot.ratio(overlay) }
+  }
+}
+
+fn worst_color(page: Page, overlay: Rgba) -> Spot {
+  claim is_worst_on(page, result, overlay)
+
   sample = page.sample()
-  Suspect {
-    pixel: sample.pixels[measure(sample, overlay).worst_at],
-    ink: sample.ink,
-    required: sample.required,
+  pixel = sample.pixels[measure(sample, overlay).worst_at]
+  prove every shade: Rgba {
+    if has_color(sample.pixels, shade) {
+      ratio_at(pixel, overlay, sample.ink) <= ratio_at(shade, overlay, sample.ink)
+    }
+  } by {
+    some_pixel_matches(sample.pixels, shade, overlay, sample.ink)
+  }
+
+  Spot { pixel, ink: sample.ink, required: sample.required }
+}
+
+proof fn some_pixel_matches(pixels: [Rgba], shade: Rgba, overlay: Rgba, ink: Rgba) {
+  require has_color(pixels, shade)
+  claim any pixel in pixels {
+    ratio_at(pixel, overlay, ink) == ratio_at(shade, overlay, ink)
+  }
+}
+
+proof fn one_spot_decides(backgrounds: [List<Sample>], spot: Spot, overlay: Rgba) {
+  require was_seen(backgrounds, spot)
+  claim if spot.ratio(overlay) < spot.required { not all_pass(backgrounds, overlay) }
+  claim not reaches(backgrounds, overlay, spot.ratio(overlay) + 1)
+}
+
+proof fn worst_spots_decide(
+  backgrounds: [List<Sample>],
+  pages: [Page],
+  worsts: [Spot],
+  overlay: Rgba,
+  lowest: Int,
+) {
+  require every spot: Spot { on_pages(pages, spot) == was_seen(backgrounds, spot) }
+  require worsts.size == pages.size,
+    every i, page in pages { is_worst_on(page, worsts[i], overlay) }
+  require every worst in worsts { worst.ratio(overlay) >= max(worst.required, lowest) }
+  claim all_pass(backgrounds, overlay) and reaches(backgrounds, overlay, lowest)
+
+  prove every samples in backgrounds {
+    every sample in samples {
+      every pixel in sample.pixels {
+        ratio_at(pixel, overlay, sample.ink) >= max(sample.required, lowest)
+      }
+    }
+  } by {
+    spot = Spot { pixel, ink: sample.ink, required: sample.required }
+    prove sample.has(spot) and was_seen(backgrounds, spot) and on_pages(pages, spot)
   }
 }
 

@@ -1,6 +1,5 @@
 import random
 import ./color { black, white }
-import ./measure { Sample }
 import ./palette { Palette }
 
 fn opacity_for(samples: [Sample], shade: Shade) -> u8? {
@@ -10,7 +9,7 @@ fn opacity_for(samples: [Sample], shade: Shade) -> u8? {
     colors
   })
 
-  faintest(palette.pages(palettes), shade)?.opacity
+  faintest(palette.pages(palettes), shade, proof_only([samples]))?.opacity
 }
 
 // The plain version tries every opacity on every pixel.
