@@ -8,11 +8,46 @@ pub data Run { x: Int, y: Int, length: Size }
 // `right` and `bottom` are just outside the box.
 pub data Bounds { left: Int, top: Int, right: Int, bottom: Int }
 
+// Where a letter pixel is on the background.
+pub spec data Place { x: Int, y: Int }
+
+pub spec fn Run.places(self) -> [Place] {
+  claim result.size == @length
+  claim every i, place in result { place == Place { x: @x + i, y: @y } }
+
+  range_list(0, @length).map(i => Place { x: @x + i, y: @y })
+}
+
+pub spec fn places_of(runs: [Run]) -> [Place] { runs.flat_map(run => run.places()) }
+
 // `coverage` says how much of each letter pixel is inked, in the order of the runs.
 pub type Mask {
   pub readonly runs: List<Run>,
   pub readonly coverage: List<u8>,
   pub readonly bounds: Bounds,
+}
+  claim @coverage.size == places_of(@runs).size and @coverage.size > 0
+  claim go_down(@runs)
+  claim is_box_of(@bounds, @runs)
+
+// The letter pixels, in the order in which they're measured.
+pub spec fn Mask.places(self) -> [Place] { places_of(@runs) }
+
+spec fn go_down(runs: [Run]) -> Bool {
+  every j, run in runs {
+    run.length > 0 and every i in 0..j { runs[i].y <= run.y }
+  }
+}
+
+// Whether this is the smallest box that holds the runs.
+spec fn is_box_of(box: Bounds, runs: [Run]) -> Bool {
+  (every run in runs {
+    box.left <= run.x and run.x + run.length <= box.right and box.top <= run.y < box.bottom
+  })
+    and (any run in runs { run.x == box.left })
+    and (any run in runs { run.x + run.length == box.right })
+    and (any run in runs { run.y == box.top })
+    and any run in runs { run.y + 1 == box.bottom }
 }
 
 pub table Problem | message: Str {
@@ -20,42 +55,142 @@ pub table Problem | message: Str {
   inverted        | "it looks dark on white, but a mask is white on black, or any color on transparent"
 }
 
-// Places a picture of a word with its top left corner at (left, top). If the picture has any
-// transparency, the letters are whatever isn't fully clear. Otherwise they're whatever isn't black.
+// If the picture has any transparency, the letters are whatever isn't fully clear. Otherwise
+// they're whatever isn't black.
+spec fn is_letter(pixel: Rgba, is_opaque: Bool) -> Bool {
+  if is_opaque { pixel != color.black } else { alpha(pixel) != 0 }
+}
+
+// The letter pixels in the first `end` of a row that starts at (left, y).
+spec fn letters_in_row(row: [Rgba], end: Int, is_opaque: Bool, left: Int, y: Int) -> [Place] {
+  if not 0 < end <= row.size { return [] }
+  before = letters_in_row(row, end - 1, is_opaque, left, y)
+  if is_letter(row[end - 1], is_opaque) {
+    before + [Place { x: left + end - 1, y }]
+  } else {
+    before
+  }
+}
+
+// Each letter pixel in the first `rows` of the picture, once, in reading order.
+spec fn letters_in(picture: Picture, rows: Int, left: Int, top: Int) -> [Place] {
+  if not 0 < rows <= picture.height { return [] }
+  letters_in(picture, rows - 1, left, top) + letters_in_row(
+    picture.row(rows - 1),
+    picture.width,
+    picture.is_opaque(),
+    left,
+    top + rows - 1,
+  )
+}
+
+// Places a picture of a word with its top left corner at (left, top).
 pub fn Mask.of(picture: Picture, left: i32, top: i32) -> Mask {
+  spec letters = letters_in(picture, picture.height, left, top)
+  claim if succeeds { result.places() == letters }
+  claim fails == (letters.is_empty() or (picture.is_opaque() and is_dark_on_white(picture)))
+
   is_opaque = picture.is_opaque()
   if is_opaque and is_dark_on_white(picture) { fail Problem.inverted }
 
   var runs = List<Run>(), coverage = List<u8>(), levels = List.filled(picture.width, u8(0))
   for y in 0..picture.height {
-    if not read_levels(picture.row(y), is_opaque, edit levels) { continue }
+    invariant places_of(runs) == letters_in(picture, y, left, top)
+    invariant coverage.size == places_of(runs).size
+    invariant go_down(runs) and every run in runs { run.y < y + top }
+
+    row = picture.row(y)
+    prove if is_opaque {
+      every pixel in row { alpha(pixel) == 255 }
+    }
+
+    if not read_levels(row, is_opaque, edit levels) {
+      proof gap_adds_nothing(row, 0, row.size, is_opaque, left, y + top)
+      continue
+    }
+
     var x = 0
     while levels[x..].find_where(level => level != 0) is some(gap) {
+      invariant 0 <= x <= row.size
+      invariant places_of(runs)
+        == letters_in(picture, y, left, top) + letters_in_row(row, x, is_opaque, left, y + top)
+      invariant coverage.size == places_of(runs).size
+      invariant go_down(runs) and every run in runs { run.y <= y + top }
+
+      proof gap_adds_nothing(row, x, x + gap, is_opaque, left, y + top)
       x += gap
       length = levels[x..].find_or_end(0)
+      proof run_adds_its_places(row, x, Run { x: x + left, y: y + top, length }, is_opaque, left)
       runs.push(Run { x: x + left, y: y + top, length })
       coverage.extend(levels[x..x + length])
       x += length
     }
+
+    proof gap_adds_nothing(row, x, row.size, is_opaque, left, y + top)
   }
 
-  first = runs.first() else fail Problem.empty
-  var bounds = Bounds { left: first.x, top: first.y, right: first.x, bottom: first.y }
-  for run in runs {
+  if runs.is_empty() { fail Problem.empty }
+  bounds = box_of(runs)
+  Mask { runs, coverage, bounds }
+}
+
+fn box_of(runs: [Run]) -> Bounds {
+  require runs.size > 0
+  proved require go_down(runs)
+  claim is_box_of(result, runs)
+
+  first = runs[0]
+  var bounds = Bounds {
+    left: first.x,
+    top: first.y,
+    right: first.x + first.length,
+    bottom: first.y + 1,
+  }
+
+  for i, run in runs {
+    invariant is_box_of(bounds, runs[..max(i, 1)])
+
     bounds.left = min(bounds.left, run.x)
     bounds.right = max(bounds.right, run.x + run.length)
     bounds.bottom = run.y + 1
   }
 
-  Mask { runs, coverage, bounds }
+  bounds
+}
+
+proof fn gap_adds_nothing(row: [Rgba], start: Int, end: Int, is_opaque: Bool, left: Int, y: Int) {
+  require 0 <= start <= end <= row.size, every x in start..end { not is_letter(row[x], is_opaque) }
+  claim letters_in_row(row, end, is_opaque, left, y)
+    == letters_in_row(row, start, is_opaque, left, y)
+}
+
+proof fn run_adds_its_places(row: [Rgba], start: Int, run: Run, is_opaque: Bool, left: Int) {
+  require 0 <= start, start + run.length <= row.size, run.x == start + left
+  require every x in start..start + run.length { is_letter(row[x], is_opaque) }
+  claim letters_in_row(row, start + run.length, is_opaque, left, run.y)
+    == letters_in_row(row, start, is_opaque, left, run.y) + run.places()
+
+  prove every n in 0..=run.length {
+    letters_in_row(row, start + n, is_opaque, left, run.y)
+      == letters_in_row(row, start, is_opaque, left, run.y) + run.places()[..n]
+  }
 }
 
 // Returns whether the row has any letter pixels.
 simd fn read_levels(row: [Rgba], is_opaque: Bool, edit levels: [u8]) -> Bool {
   require levels.size == row.size
+  proved require if is_opaque {
+    every pixel in row { alpha(pixel) == 255 }
+  }
+
+  claim every x, pixel in row { (levels[x] != 0) == is_letter(pixel, is_opaque) }
+  claim result == any pixel in row { is_letter(pixel, is_opaque) }
 
   var most: u8 = 0
   for x, pixel in row {
+    invariant every i in 0..x { (levels[i] != 0) == is_letter(row[i], is_opaque) }
+    invariant (most > 0) == any i in 0..x { is_letter(row[i], is_opaque) }
+
     level = if is_opaque { max(red(pixel), max(green(pixel), blue(pixel))) } else { alpha(pixel) }
     levels[x] = level
     most = max(most, level)
@@ -75,18 +210,48 @@ fn is_dark_on_white(picture: Picture) -> Bool {
 fn is_white(pixels: [Rgba]) -> Bool { pixels.all(pixel => pixel == color.white) }
 
 pub fn Mask.fits(self, width: Int, height: Int) -> Bool {
+  claim result == every place in @places() { 0 <= place.x < width and 0 <= place.y < height } by {
+    runs_fit(@runs, width, height)
+  }
+
   @bounds.left >= 0 and @bounds.top >= 0 and @bounds.right <= width and @bounds.bottom <= height
 }
 
 // Where the letter pixel with this index is, as (x, y).
 pub fn Mask.position(self, index: Size) -> (Int, Int) {
   require index < @coverage.size
+  claim Place { x: result.0, y: result.1 } == @places()[index]
+  claim never panics
 
   var left = index
-  for run in @runs {
+  for i, run in @runs {
+    invariant left >= 0 and left + places_of(@runs[..i]).size == index
+
+    proof run_is_among_places(@runs, i)
     if left < run.length { return (run.x + left, run.y) }
     left -= run.length
   }
 
   panic("the runs hold every letter pixel")
+}
+
+pub proof fn run_is_among_places(runs: [Run], i: Int) {
+  require 0 <= i < runs.size
+  claim places_of(runs[..i + 1]) == places_of(runs[..i]) + runs[i].places()
+  claim places_of(runs) == places_of(runs[..i]) + runs[i].places() + places_of(runs[i + 1..])
+}
+
+pub proof fn runs_fit(runs: [Run], width: Int, height: Int) {
+  require every run in runs { run.length > 0 }
+  claim (every place in places_of(runs) { 0 <= place.x < width and 0 <= place.y < height })
+    == every run in runs {
+      0 <= run.x and run.x + run.length <= width and 0 <= run.y < height
+    }
+
+  if runs.last() is some(run) {
+    runs_fit(runs[..runs.size - 1], width, height)
+    run_is_among_places(runs, runs.size - 1)
+    prove places_of(runs)[places_of(runs).size - 1] == run.places()[run.length - 1]
+    prove places_of(runs)[places_of(runs).size - run.length] == run.places()[0]
+  }
 }

@@ -20,7 +20,14 @@ pub fn Picture.row(self, y: Int) -> [Rgba] {
 pub fn Picture.is_opaque(self) -> Bool { are_opaque(@pixels) }
 
 pub simd fn are_opaque(pixels: [Rgba]) -> Bool {
+  claim result == every pixel in pixels { color.alpha(pixel) == 255 }
+
   var bits: u32 = 0xffff_ffff
-  for pixel in pixels { bits &= pixel }
+  for at, pixel in pixels {
+    invariant (color.alpha(bits) == 255) == every seen in pixels[..at] { color.alpha(seen) == 255 }
+
+    bits &= pixel
+  }
+
   color.alpha(bits) == 255
 }
