@@ -39,10 +39,8 @@ pub fn Area.nothing() -> Area { Area { bands: [], below: Band {} } }
 
 // Whether a pixel is among those that get drawn.
 pub spec fn Area.has(self, x: Int, y: Int) -> Bool {
-  x >= 0
-    and y >= 0
-    and covers(@at(y).tiles, x / tile_size)
-    and covers(@at(y).groups, x / group_size)
+  band = @bands.get(y / tile_size) else @below
+  x >= 0 and y >= 0 and covers(band.tiles, x / tile_size) and covers(band.groups, x / group_size)
 }
 
 // Whether it has each pixel of a picture that's in the run, or within the margin of it.

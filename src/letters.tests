@@ -1,4 +1,6 @@
 import random
+import sim
+import tasks
 import ./gradient
 import ./helpers { sketch }
 import ./plain_drawing { any_mask, any_paint, plain_scene }
@@ -52,4 +54,24 @@ test "generated words get the plain version's pixels" (seed: u32) {
   picture = plain_scene(paint, layers, width, height, color.clear)
   expect under(mask, paint, layers, (width, height))
     == mask.runs.flat_map(run => copy picture.row(run.y)[run.x..run.x + run.length])
+}
+
+// Gathers a word that has a letter pixel in rows 1 and 3, from white rows with these numbers.
+fn gathered_from(row_numbers: [Int]) -> List<Rgba> {
+  colon = Mask.of(sketch([".", "#", ".", "#"]), 0, 0)
+  var masks = List<read Mask>()
+  masks.push(colon)
+  letters = Letters.of(masks, [], 1, 5)
+  var gatherer = Gatherer.new(letters)
+  for y in row_numbers { gatherer.add(y, [Group.filled(color.white)]) }
+  gatherer.finish().flatten()
+}
+
+expect gathered_from([1, 3]) == [color.white, color.white]
+expect gathered_from([0, 1, 2, 3, 4]) == [color.white, color.white]
+
+test "nothing is measured if a row of letters is skipped, repeated or out of order" {
+  sim.allow_panics(1)
+  row_numbers = each(List<Int>(), [1], [3], [0, 2, 3], [1, 2, 4], [1, 1, 3], [3, 1])
+  expect tasks.isolated(() => gathered_from(row_numbers)) fails tasks.StopReport { .. }
 }

@@ -33,7 +33,7 @@ pub type Mask {
 // The letter pixels, in the order in which they're measured.
 pub spec fn Mask.places(self) -> [Place] { places_of(@runs) }
 
-spec fn go_down(runs: [Run]) -> Bool {
+pub spec fn go_down(runs: [Run]) -> Bool {
   every j, run in runs {
     run.length > 0 and every i in 0..j { runs[i].y <= run.y }
   }

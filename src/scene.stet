@@ -24,6 +24,8 @@ type Drawing { groups: List<[u32; 4]> = [], vectors: List<Lanes> = [] }
 
 // Any layer that's a picture has to have this size.
 pub fn Scene.of(layers: [Paint], width: Side, height: Side, take area: Area) -> Scene {
+  claim result.width == width and result.height == height and result.area == area
+
   var row_starts: List<Size> = [0]
   for y in 0..area.rows(height) {
     row_starts.push(row_starts[y] + area.at(y).groups.sum(span => span.end - span.start))
