@@ -21,6 +21,10 @@ pub data BadInput { message: Text }
 
 pub data Word { text: Text, mask: Mask, ink: Rgba, required: Ratio }
 
+spec fn Word.is_sampled_by(self, sample: Sample) -> Bool {
+  sample.ink == @ink and sample.required == @required and sample.pixels.size == @mask.places().size
+}
+
 // The backgrounds are only named here, since all of them together may not fit in memory.
 pub data Audit {
   backgrounds: List<Text>,
@@ -60,11 +64,12 @@ pub fn load(folder: Path) -> Audit {
 // one that's reported.
 pub fn Audit.survey(self, folder: Path) -> Survey {
   usual = @usual_size(folder).map(((width, height)) => @letters(width, height))
+  sampler = Sampler { audit: self, usual }
   (survey, mistakes) = cores.fold(
     List.filled_by(@backgrounds.size, i => i),
     :any_order,
     (Survey.new(@backgrounds.size), List<(Int, BadInput)>()),
-    i => (i, attempt(() => @measure(folder, @backgrounds[i], usual))),
+    i => (i, attempt(() => sampler.measure(folder, @backgrounds[i]))),
     (edit found, take item) => match item.1 {
       :loaded(measured) => found.0.add(item.0, measured)
       :refused(mistake) => found.1.push((item.0, mistake))
@@ -75,10 +80,21 @@ pub fn Audit.survey(self, folder: Path) -> Survey {
   survey
 }
 
-fn Audit.measure(self, folder: Path, name: Str, usual: Letters?) -> Measured {
+// An audit, with its letters made ready for backgrounds of the usual size.
+type Sampler { audit: read Audit, usual: Letters? }
+  claim if @usual is some(letters) { @audit.has_letters(letters) }
+
+fn Sampler.measure(self, folder: Path, name: Str) -> Measured {
+  // The report finds a reading's word, and the place of its worst pixel, by their indexes.
+  claim if succeeds {
+    result.samples.size == @audit.words.size
+      and every i, word in @audit.words { word.is_sampled_by(result.samples[i]) }
+  }
+
   var samples = List<Sample>()
-  for i, pixels in take @pixels_under_words(folder, name, usual) {
-    samples.push(Sample { pixels, ink: @words[i].ink, required: @words[i].required })
+  for i, pixels in take @pixels_under_words(folder, name) {
+    word = @audit.words[i]
+    samples.push(Sample { pixels, ink: word.ink, required: word.required })
   }
 
   Measured.of(samples)
@@ -93,20 +109,32 @@ pub fn Audit.usual_size(self, folder: Path) -> (Side, Side)? {
   (opened.width, opened.height)
 }
 
+spec fn Audit.has_letters(self, letters: Letters) -> Bool {
+  letters.places.size == @words.size
+    and every i, word in @words { letters.places[i] == word.mask.places() }
+}
+
 fn Audit.letters(self, width: Side, height: Side) -> Letters {
+  claim @has_letters(result)
+
   var masks = List<read Mask>()
   for word in @words { masks.push(word.mask) }
   Letters.of(masks, @layers, width, height)
 }
 
-fn Audit.pixels_under_words(self, folder: Path, name: Str, usual: Letters?) -> List<List<Rgba>> {
-  Opened { background, width, height } = @open(folder, name)
+fn Sampler.pixels_under_words(self, folder: Path, name: Str) -> List<List<Rgba>> {
+  claim if succeeds {
+    result.size == @audit.words.size
+      and every i, word in @audit.words { result[i].size == word.mask.places().size }
+  }
+
+  Opened { background, width, height } = @audit.open(folder, name)
   reading_picture(name, () => {
-    if usual is some(letters) and letters.scene.has_size(width, height) {
+    if @usual is some(letters) and letters.scene.has_size(width, height) {
       return letters.on(background)
     }
 
-    @letters(width, height).on(background)
+    @audit.letters(width, height).on(background)
   })
 }
 
@@ -114,6 +142,15 @@ fn Audit.pixels_under_words(self, folder: Path, name: Str, usual: Letters?) -> L
 pub data Opened { background: Background, width: Side, height: Side }
 
 pub fn Audit.open(self, folder: Path, name: Str) -> Opened {
+  // A letter that's off the picture is an error, and is never left out.
+  claim if succeeds {
+    every word in @words {
+      every place in word.mask.places() {
+        0 <= place.x < result.width and 0 <= place.y < result.height
+      }
+    }
+  }
+
   opened = load_background(folder, name)
   (width, height) = reading_picture(name, () => opened.size(@layers, @size))
   if @words.first_where(word => not word.mask.fits(width, height)) is some(word) {

@@ -2,7 +2,7 @@
 import ./color { Rgba, clear }
 import ./contrast { Ratio }
 import ./measure { Reading, Sample, Spot, is_reading, measure_all, passes }
-import ./overlay { Fix, all_pass, faintest, is_faintest, was_seen }
+import ./overlay { Fix, Shade, all_pass, faintest, is_faintest, was_seen }
 import ./palette { Palette, in_palettes, pages }
 
 // Whether there's a reading for each word, in order, with no overlay.
@@ -97,6 +97,16 @@ pub fn Findings.of(survey: Survey) -> Findings {
   } else {
     is_faintest(result.dark, survey.backgrounds, :dark)
       and is_faintest(result.light, survey.backgrounds, :light)
+  }
+
+  // Whoever takes the proposal gets readable text, and nobody is told in vain that none would do.
+  claim if result.proposal() is some(fix) { all_pass(survey.backgrounds, fix.color()) }
+  claim every shade: Shade {
+    every opacity: u8 {
+      if all_pass(survey.backgrounds, color.with_alpha(shade.tint, opacity)) {
+        result.is_readable or (result.proposal() is some(fix) and fix.opacity <= opacity)
+      }
+    }
   }
 
   readings = survey.readings

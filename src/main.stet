@@ -18,6 +18,10 @@ Options is cli.Cli { folder as "FOLDER", out as "-o --out DIR" }
 
 // Returns whether every word passes.
 fn run(folder: Path, out: Path?) -> Bool {
+  claim if succeeds {
+    any Findings.of(_) returned findings { result == findings.is_readable }
+  }
+
   loaded = audit.load(folder)
   findings = Findings.of(loaded.survey(folder))
   saved = if out is some(dir) { evidence.save(loaded, findings, folder, dir) } else { [] }
@@ -26,6 +30,11 @@ fn run(folder: Path, out: Path?) -> Bool {
 }
 
 fn main() -> u8 {
+  // Whatever goes wrong, the exit code never says that an audit passed.
+  claim if run called {
+    (result == 0) == (run returned true) and (result == 1) == (run returned false)
+  }
+
   options = cli.read<Options>("legible") catch e { return cli.report(e) }
   is_readable = run(options.folder.path(), options.out?.path()) catch failure {
     return match failure {

@@ -166,6 +166,7 @@ proof fn worst_spots_decide(
 // Chooses the fainter of two overlays, or the first if they tie.
 pub fn fainter(first: Fix?, second: Fix?) -> Fix? {
   claim result == first or result == second
+  claim if first is some(a) and second is some(b) and a.opacity == b.opacity { result == first }
   claim if first is some(fix) { result is some(chosen) and chosen.opacity <= fix.opacity }
   claim if second is some(fix) { result is some(chosen) and chosen.opacity <= fix.opacity }
 
