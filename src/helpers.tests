@@ -28,17 +28,24 @@ pub fn sketch(rows: [Str]) -> Picture {
 }
 
 // Writes a picture as a PNG in the simplest way, with no filters and no compression.
-pub fn plain_png(picture: Picture) -> List<u8> {
+pub fn plain_png(picture: Picture, has_alpha: Bool = true) -> List<u8> {
   var rows = List<u8>()
   for y in 0..picture.height {
     rows.push(0)
-    for pixel in picture.row(y) { rows.put_be32(pixel) }
+    for pixel in picture.row(y) { rows.extend(pixel.be_bytes()[..3 + Int(has_alpha)]) }
   }
 
-  size = u16(rows.size)
-  stream =
-    concat([[0x78, 1, 1], size.le_bytes(), (~size).le_bytes(), rows, zlib.adler32(rows).be_bytes()])
-  header = concat([u32(picture.width).be_bytes(), u32(picture.height).be_bytes(), [8, 6, 0, 0, 0]])
+  var stream: List<u8> = [0x78, 1], left = rows.size
+  for block in rows.chunks(65_535) {
+    left -= block.size
+    size = u16(block.size)
+    stream.append(concat([[u8(left == 0)], size.le_bytes(), (~size).le_bytes(), block]))
+  }
+
+  stream.put_be32(zlib.adler32(rows))
+  kind: u8 = if has_alpha { 6 } else { 2 }
+  header =
+    concat([u32(picture.width).be_bytes(), u32(picture.height).be_bytes(), [8, kind, 0, 0, 0]])
   concat([png.signature, chunk("IHDR", header), chunk("IDAT", stream), chunk("IEND", [])])
 }
 

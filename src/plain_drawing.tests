@@ -25,6 +25,14 @@ pub fn any_paint(edit rng: Rng, width: Side, height: Side, is_opaque: Bool) -> P
   }
 }
 
+pub fn noise(edit rng: Rng, width: Side, height: Side) -> Picture {
+  Picture {
+    width,
+    height,
+    pixels: List.filled_by(width * height, _ => u32(rng.below(1 << 32)) | 0xff),
+  }
+}
+
 // It fits on a picture of this size.
 pub fn any_mask(edit rng: Rng, width: Side, height: Side) -> Mask {
   (left, top) = (rng.below(width), rng.below(height))

@@ -1,0 +1,110 @@
+// Only the parts under the words are drawn. These tests compare those with the whole picture.
+import random
+import ./color { Rgba }
+import ./helpers { chunk, exif_turn, plain_png, sketch }
+import ./letters { Letters }
+import ./mask { Mask }
+import ./picture { Picture }
+import ./plain_drawing { any_paint, noise, plain_scene }
+import ./plain_jpeg
+
+const jpegs = embed "../samples/jpeg/"
+const pngs = embed "../samples/png/"
+
+// A word that's one row of letter pixels.
+fn dash(x: Int, y: Int, length: Int) -> Mask {
+  Mask.of(sketch(["#".repeat(length)]), i32(x), i32(y)) catch _ { panic("it has a letter pixel") }
+}
+
+fn drawn_under(words: [Mask], file: [u8], layers: [Paint] = []) -> List<List<Rgba>> {
+  opened = Background.open(:bytes(copy file))
+  (width, height) = opened.size(layers, none)
+  var masks = List<read Mask>()
+  for word in words { masks.push(word) }
+  Letters.of(masks, layers, width, height).on(opened)
+}
+
+fn plain_under(words: [Mask], whole: Picture) -> List<List<Rgba>> {
+  words.map(word => word.runs.flat_map(run => copy whole.row(run.y)[run.x..run.x + run.length]))
+}
+
+// The words are short, so that there are gaps between the parts of a row that are drawn.
+fn check_scattered_words(edit rng: random.Rng, file: [u8], whole: Picture) {
+  (width, height) = (whole.width, whole.height)
+  layers = List.filled_by(rng.below(3), _ => any_paint(edit rng, width, height, is_opaque: false))
+  words = List.filled_by(rng.below(6) + 1, _ => {
+    x = rng.below(width)
+    dash(x, rng.below(height), rng.below(min(width - x, 20)) + 1)
+  })
+
+  scene = plain_scene(:picture(whole), layers, width, height, color.clear)
+  expect drawn_under(words, file, layers) == plain_under(words, scene)
+}
+
+test "scattered words get a PNG's own pixels, under its layers" (
+  seed: u32,
+  has_alpha: Bool,
+  is_turned: Bool,
+) {
+  var rng = random.new(seed)
+  (width, height) = (rng.below(400) + 1, rng.below(20) + 1)
+  var file = plain_png(noise(edit rng, width, height), has_alpha)
+  if is_turned {
+    file = concat([file[..33], chunk("eXIf", exif_turn(u8(rng.below(7) + 2))), file[33..]])
+  }
+
+  check_scattered_words(edit rng, file, png.decode(file))
+}
+
+test "scattered words get a JPEG's own pixels, under its layers" (seed: u32, is_turned: Bool) {
+  var rng = random.new(seed)
+  var file = copy jpegs[rng.below(jpegs.size)].1
+  if is_turned {
+    note = concat(["Exif", [0, 0], exif_turn(u8(rng.below(7) + 2))])
+    file = concat([file[..2], [0xff, 0xe1], u16(note.size + 2).be_bytes(), note, file[2..]])
+  }
+
+  check_scattered_words(edit rng, file, plain_jpeg.decode(file))
+}
+
+// At a block's edge, a pixel takes some of its color from a block that no letter touches.
+test "a lone pixel of a JPEG is right in every row and every column" {
+  file = jpegs[each(0..jpegs.size)].1
+  whole = plain_jpeg.decode(file)
+  for i in 0..max(whole.width, whole.height) {
+    words = [dash(i % whole.width, i % whole.height, 1)]
+    expect drawn_under(words, file) == plain_under(words, whole)
+  }
+}
+
+test "every kind of PNG is measured if it's opaque, and refused if it isn't" {
+  file = pngs[each(0..pngs.size)].1
+  whole = png.decode(file)
+  words = List.filled_by(whole.height, y => dash(0, y, whole.width))
+  if whole.pixels.all(pixel => color.alpha(pixel) == 255) {
+    expect drawn_under(words, file) == plain_under(words, whole)
+  } else {
+    expect drawn_under(words, file) fails Problem.translucent
+  }
+}
+
+test "a PNG is refused for a translucent pixel that's far from the words" {
+  var rng = random.new(1)
+  var whole = noise(edit rng, 200, 30)
+  whole.pixels[each(199, 200 * 15 + 100, 200 * 30 - 1)] = 0xfffffffe
+  expect drawn_under([dash(0, 0, 1)], plain_png(whole)) fails Problem.translucent
+}
+
+// The chunk's own checksum is made right again, so that only decoding can find the damage.
+test "a PNG is refused for damage that's far from the words" (
+  at: u16,
+  change: u8,
+  has_alpha: Bool,
+) {
+  var rng = random.new(1)
+  file = plain_png(noise(edit rng, 100, 30), has_alpha)
+  var stream = copy file[41..file.size - 16]
+  stream[stream.size - 1 - at % 5000] ^= max(change, 1)
+  damaged = concat([file[..33], chunk("IDAT", stream), chunk("IEND", [])])
+  expect drawn_under([dash(0, 0, 1)], damaged) fails Unreadable { .. }
+}
