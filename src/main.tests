@@ -1,7 +1,10 @@
 // These tests run the real main on a simulated machine.
+import random
 import server/scenarios { CommandResult, read_file_bytes, run_command, write_file }
+import ./color
 import ./png
 import ./helpers { plain_png, sketch }
+import ./plain_drawing { noise }
 
 const job = """
   \{"ratio": 4.5, "size": [4, 2], "backgrounds": ["photo.png", "#111"], "words": [
@@ -111,5 +114,84 @@ test "pictures that can't be saved are lost output" with scenarios {
   with_audit(job, () => {
     write_file("o", "a file")
     expect run_command("a --out o").exit_code == 3
+  })
+}
+
+// One white word, on backgrounds that each bring their own size.
+fn job_on(backgrounds: [Str]) -> Text {
+  names = backgrounds.map(name => "\"{name}\"").join(", ")
+  `{"ratio": 4.5, "words": [{"text": "Hi", "mask": "word.png", "color": "white"}], "backgrounds": [`
+    + names
+    + "]}"
+}
+
+test "each background gets its own readings, in whatever order they finish" with scenarios {
+  stdout = """
+    0.png: every word passes (lowest 21.00:1)
+    1.png: 1 of 1 word fails
+      "Hi" is under 4.50:1 at 1 of 2 pixels, down to 3.94:1 at (0, 0)
+    2.png: 1 of 1 word fails
+      "Hi" is under 4.50:1 at 1 of 2 pixels, down to 1.00:1 at (1, 0)
+    3.png: 1 of 1 word fails
+      "Hi" is under 4.50:1 at 2 of 2 pixels, down to 3.94:1 at (0, 0)
+
+    Faintest dark overlay:  #00000089, opacity 137/255 (53.8%)
+    Faintest light overlay: none works
+    Proposed: put #00000089 under the text. Measured again, every word passes (lowest 4.54:1).
+
+    """
+  with_audit(job_on(["0.png", "1.png", "2.png", "3.png"]), () => {
+    for i, row in ["..#", "+.#", ".#.", "++"] { write_file("a/{i}.png", plain_png(sketch([row]))) }
+    simulate(only: [], () => {
+      expect run_command("a") == CommandResult { exit_code: 1, stdout }
+    })
+  })
+}
+
+test "the first bad background is reported, in whatever order they finish" with scenarios {
+  with_audit(job_on(["photo.png", "clear.png", "gone.png", "audit.json"]), () => {
+    write_file("a/clear.png", plain_png(sketch(["..o"])))
+    simulate(only: [], () => {
+      result = run_command("a")
+      expect result.exit_code == 2 and result.stdout == ""
+      expect result.stderr.starts_with("legible: clear.png: it isn't opaque")
+    })
+  })
+}
+
+test "backgrounds of different sizes are each measured and saved at their own" with scenarios {
+  with_audit(job_on(["photo.png", "wide.png"]), () => {
+    write_file("a/wide.png", plain_png(sketch(["#".repeat(70)])))
+    expect run_command("a --out o").stdout.contains("wide.png: 1 of 1 word fails")
+    fixed = png.decode(read_file_bytes("o/2-wide-fixed.png") else panic("it was saved"))
+    expect fixed.pixels == List.filled(2, color.white) + List.filled(68, u32(0x767676ff))
+  })
+}
+
+test "a word has to fit on every background, and not just the first" with scenarios {
+  with_audit(job_on(["photo.png", "dot.png"]), () => {
+    write_file("a/dot.png", plain_png(sketch(["."])))
+    expect run_command("a") == CommandResult {
+      exit_code: 2,
+      stderr: "legible: dot.png: \"Hi\" runs off its 1 by 1 pixels\n",
+    }
+  })
+}
+
+test "a PNG that's read from the disk in pieces is measured, and checked to its end"
+    with scenarios {
+  var rng = random.new(1)
+  var photo = noise(edit rng, 300, 300)
+  photo.pixels[299 * 300..][..2].copy_from([color.black, 0x777777ff])
+  file = plain_png(photo, has_alpha: false)
+  expect file.size > 1 << 18
+  with_audit(job_on(["photo.png"]).replace(`"color"`, `"y": 299, "color"`), () => {
+    write_file("a/photo.png", file)
+    expect run_command("a").stdout.contains("at 1 of 2 pixels, down to 4.47:1 at (1, 299)")
+    write_file("a/photo.png", file[..file.size - 1])
+    expect run_command("a") == CommandResult {
+      exit_code: 2,
+      stderr: "legible: photo.png: it's a damaged PNG: it ends too soon\n",
+    }
   })
 }
