@@ -1,36 +1,36 @@
 #!/usr/bin/env python3
 """Compares the built program, with its real vector instructions, against a slow model of the spec."""
 import json
+import math
 import os
 import random
-import re
 import subprocess
 from decimal import Decimal
 
 from wcag import blend, contrast, read_png, write_png
 
-WIDTH, HEIGHT, MARKER = 24, 6, (255, 0, 200)
+MARKER = (255, 0, 200)
 
 
-def noise(rng, channels):
+def noise(rng, channels, width, height):
     centers, spread = [rng.randrange(256) for _ in range(channels)], rng.choice([0, 10, 60])
     def pixel():
         return tuple(min(255, max(0, c + rng.randint(-spread, spread))) for c in centers)
-    return [[pixel() for _ in range(WIDTH)] for _ in range(HEIGHT)]
+    return [[pixel() for _ in range(width)] for _ in range(height)]
 
 
 def save(path, rows):
     write_png(path, len(rows[0]), len(rows[0][0]), [sum(row, ()) for row in rows])
 
 
-def make_audit(rng, folder):
+def make_audit(rng, folder, width, height):
     """Returns each background with its layers blended in, and each word's places, color and ratio."""
     os.mkdir(folder)
-    layers = [noise(rng, 4) for _ in range(rng.randrange(3))]
+    layers = [noise(rng, 4, width, height) for _ in range(rng.randrange(3))]
     for i, layer in enumerate(layers):
         save(f"{folder}/layer{i}.png", layer)
 
-    scenes = [noise(rng, 3) for _ in range(rng.randint(1, 3))]
+    scenes = [noise(rng, 3, width, height) for _ in range(rng.randint(1, 3))]
     for i, scene in enumerate(scenes):
         save(f"{folder}/{i}.png", scene)
         for layer in layers:
@@ -38,7 +38,7 @@ def make_audit(rng, folder):
 
     words, entries, tone = [], [], rng.choice([0, 100, 205])
     for i in range(rng.randint(1, 3)):
-        left, top = rng.randrange(5), rng.randrange(3)
+        left, top = rng.randrange(width - 19), rng.randrange(height - 3)
         mask = [[(rng.choice([0, 1, 255]),) for _ in range(20)] for _ in range(4)]
         save(f"{folder}/word{i}.png", mask)
         places = [(left + x, top + y) for y in range(4) for x in range(20) if mask[y][x][0]]
@@ -67,38 +67,76 @@ def faintest(scenes, words, level):
             return overlay
 
 
-def check(seed):
-    scenes, words = make_audit(random.Random(seed), f"in{seed}")
+def lowest(scenes, words, overlay=(0, 0, 0, 0)):
+    return f"{int(100 * min(min(ratios(scene, word, overlay)) for scene in scenes for word in words)) / 100:.2f}:1"
+
+
+def failures(scene, words):
+    """Returns the report's line for each word that fails, and the places that fail."""
+    lines, marks = [], set()
+    for j, word in enumerate(words):
+        found = [int(ratio * 100) for ratio in ratios(scene, word)]
+        failing = [place for place, ratio in zip(word[0], ratios(scene, word)) if ratio < word[2]]
+        marks.update(failing)
+        if failing:
+            lines.append(
+                f'  "w{j}" is under {word[2]:.2f}:1 at {len(failing)} of {len(found)} pixels, '
+                f"down to {min(found) / 100:.2f}:1 at {word[0][found.index(min(found))]}")
+    return lines, marks
+
+
+def described(fix):
+    if not fix:
+        return "none works"
+    return f"#{bytes(fix).hex()}, opacity {fix[3]}/255 ({math.ceil(Decimal(fix[3]) * 1000 / 255) / 10:.1f}%)"
+
+
+def check(seed, width, height):
+    scenes, words = make_audit(random.Random(seed), f"in{seed}", width, height)
     run = subprocess.run([os.environ["PROGRAM"], f"in{seed}", "--out", f"out{seed}"], capture_output=True, text=True)
 
-    expected = []
+    report, all_marks = [], []
     for i, scene in enumerate(scenes):
-        marks = set()
-        for j, word in enumerate(words):
-            found = [int(ratio * 100) for ratio in ratios(scene, word)]
-            failing = [place for place, ratio in zip(word[0], ratios(scene, word)) if ratio < word[2]]
-            marks.update(failing)
-            if failing:
-                expected.append(
-                    f'  "w{j}" is under {word[2]:.2f}:1 at {len(failing)} of {len(found)} pixels, '
-                    f"down to {min(found) / 100:.2f}:1 at {word[0][found.index(min(found))]}")
+        lines, marks = failures(scene, words)
+        all_marks.append(marks)
+        summary = f"{len(lines)} of {len(words)} word{'s' * (len(words) > 1)} fail{'s' * (len(lines) == 1)}"
+        report += [f"{i}.png: " + (summary if lines else f"every word passes (lowest {lowest([scene], words)})")] + lines
 
-        assert os.path.exists(f"out{seed}/{i + 1}-{i}-marked.png") == bool(marks), seed
+    best = None
+    if any(all_marks):
+        dark, light = faintest(scenes, words, 0), faintest(scenes, words, 255)
+        best = min(filter(None, [dark, light]), key=lambda fix: fix[3], default=None)
+        report += ["", f"Faintest dark overlay:  {described(dark)}", f"Faintest light overlay: {described(light)}"]
+        report += [
+            f"Proposed: put #{bytes(best).hex()} under the text. "
+            f"Measured again, every word passes (lowest {lowest(scenes, words, best)})."
+            if best else "No one overlay fixes every word. Change a text color, or move a word.", ""]
+    else:
+        report += ["", "Every word passes on every background."]
+
+    saved, letters = [], {place for word in words for place in word[0]}
+    for i, (scene, marks) in enumerate(zip(scenes, all_marks)):
         if marks:
-            picture = read_png(f"out{seed}/{i + 1}-{i}-marked.png")
+            saved.append(f"{i + 1}-{i}-marked.png")
+            picture = read_png(f"out{seed}/{saved[-1]}")
             assert all(picture[y][x] == MARKER for x, y in marks), seed
+        if best:
+            saved.append(f"{i + 1}-{i}-fixed.png")
+            picture = read_png(f"out{seed}/{saved[-1]}")
+            assert all(
+                picture[y][x] == blend(scene[y][x], best) or (x, y) in letters
+                for y in range(height) for x in range(width)), seed
 
-    assert [line for line in run.stdout.splitlines() if line.startswith("  ")] == expected, (seed, run)
-    assert run.returncode == (1 if expected else 0), (seed, run)
-    if not expected:
+    assert sorted(os.listdir(f"out{seed}")) == sorted(saved), seed
+    assert run.stdout.splitlines() == report + [f"Saved {name}" for name in saved], (seed, run, report)
+    assert run.returncode == (1 if any(all_marks) else 0), (seed, run)
+    if not any(all_marks):
         return "passes"
-
-    fixes = [fix for fix in (faintest(scenes, words, 0), faintest(scenes, words, 255)) if fix]
-    names = [bytes(fix).hex() for fix in fixes]
-    assert re.findall(r"overlay: +#(\w+)", run.stdout) == names, (seed, run)
-    best = min(fixes, key=lambda fix: fix[3], default=None)
-    assert re.findall(r"put #(\w+)", run.stdout) == ([bytes(best).hex()] if best else []), (seed, run)
     return best[0] if best else "no fix"
 
 
-assert {check(seed) for seed in range(120)} == {"passes", "no fix", 0, 255}
+OUTCOMES = {"passes", "no fix", 0, 255}
+assert {check(seed, 24, 6) for seed in range(120)} == OUTCOMES
+
+# These span several groups of 64 pixels and rows of tiles, of which only some are drawn.
+assert {check(seed, 270, 18) for seed in range(120, 160)} == OUTCOMES
