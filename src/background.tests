@@ -67,6 +67,23 @@ test "scattered words get a JPEG's own pixels, under its layers" (seed: u32, is_
   check_scattered_words(edit rng, file, plain_jpeg.decode(file))
 }
 
+const photograph: [u8] = embed "../demo/sunset.jpg"
+
+test "words at both ends of a row, and in its middle, each get their own pixels" {
+  var rng = random.new(1)
+  stripe = noise(edit rng, 800, 3)
+  file = each(copy photograph, plain_png(stripe), plain_png(stripe, has_alpha: false))
+  whole = if file.starts_with(png.signature) { stripe } else { plain_jpeg.decode(file) }
+  words = [dash(790, 1, 10), dash(0, 1, 10), dash(380, 1, 10)]
+  expect drawn_under(words, file) == plain_under(words, whole)
+}
+
+test "a picture that's used as a layer has the plain version's pixels" {
+  file = each(jpegs[0].1, pngs[0].1)
+  whole = if file.starts_with(png.signature) { png.decode(file) } else { plain_jpeg.decode(file) }
+  expect Background.open(:bytes(copy file)).into_paint() is :picture(layer) and layer == whole
+}
+
 // At a block's edge, a pixel takes some of its color from a block that no letter touches.
 test "a lone pixel of a JPEG is right in every row and every column" {
   file = jpegs[each(0..jpegs.size)].1

@@ -120,4 +120,11 @@ pub fn Findings.of(survey: Survey) -> Findings {
   Findings { readings, is_readable: false, dark, light }
 }
 
-pub fn Findings.proposal(self) -> Fix? { overlay.fainter(@dark, @light) }
+pub fn Findings.proposal(self) -> Fix? {
+  // The dark overlay wins a tie.
+  claim if @dark is some(dark) and @light is some(light) and dark.opacity == light.opacity {
+    result == @dark
+  }
+
+  overlay.fainter(@dark, @light)
+}

@@ -59,20 +59,21 @@ test "words that need opposite overlays get none" with scenarios {
   })
 }
 
-table Mistake    | right: Str            | wrong: Str                   | message: Str {
-  missing_file   | "photo.png"           | "gone.png"                   | "a/gone.png: no such file or folder"
-  outside        | "photo.png"           | "../x.png"                   | "../x.png: it isn't inside the audit's folder"
-  not_a_picture  | "photo.png"           | "audit.json"                 | "audit.json: it isn't a PNG or a JPEG"
-  not_a_mask     | "word.png"            | "audit.json"                 | "audit.json: it isn't a PNG"
-  empty_mask     | "word.png"            | "blank.png"                  | "blank.png: it has no letter pixels"
-  off_the_edge   | `"x": 2`              | `"x": 3`                     | `photo.png: "small" runs off its 4 by 2 pixels`
-  no_size        | `"size": [4, 2],`     | ""                           | `#111: a color or a gradient needs the audit's "size"`
-  gradient       | "#111"                | "radial-gradient(red, blue)" | "expected a gradient like"
-  no_backgrounds | `"photo.png", "#111"` | ""                           | "there are no backgrounds"
-  ratio_too_high | "4.5"                 | "21.01"                      | "must be from 1 to 21"
-  ratio_too_fine | "4.5"                 | "4.504"                      | "ratio"
-  misspelled     | `"ratio": 3`          | `"ration": 3`                | "ration"
-  color          | "white"               | "whiteish"                   | "words[0].color"
+table Mistake    | right: Str            | wrong: Str                          | message: Str {
+  missing_file   | "photo.png"           | "gone.png"                          | "a/gone.png: no such file or folder"
+  outside        | "photo.png"           | "../x.png"                          | "../x.png: it isn't inside the audit's folder"
+  not_a_picture  | "photo.png"           | "audit.json"                        | "audit.json: it isn't a PNG or a JPEG"
+  not_a_mask     | "word.png"            | "audit.json"                        | "audit.json: it isn't a PNG"
+  empty_mask     | "word.png"            | "blank.png"                         | "blank.png: it has no letter pixels"
+  off_the_edge   | `"x": 2`              | `"x": 3`                            | `photo.png: "small" runs off its 4 by 2 pixels`
+  no_size        | `"size": [4, 2],`     | ""                                  | `#111: a color or a gradient needs the audit's "size"`
+  gradient       | "#111"                | "radial-gradient(red, blue)"        | "expected a gradient like"
+  translucent    | "#111"                | "linear-gradient(red, #00f8, blue)" | "it isn't opaque"
+  no_backgrounds | `"photo.png", "#111"` | ""                                  | "there are no backgrounds"
+  ratio_too_high | "4.5"                 | "21.01"                             | "must be from 1 to 21"
+  ratio_too_fine | "4.5"                 | "4.504"                             | "ratio"
+  misspelled     | `"ratio": 3`          | `"ration": 3`                       | "ration"
+  color          | "white"               | "whiteish"                          | "words[0].color"
 }
 
 test "what can't be measured is an error" with scenarios {
@@ -165,6 +166,38 @@ test "backgrounds of different sizes are each measured and saved at their own" w
     expect run_command("a --out o").stdout.contains("wide.png: 1 of 1 word fails")
     fixed = png.decode(read_file_bytes("o/2-wide-fixed.png") else panic("it was saved"))
     expect fixed.pixels == List.filled(2, color.white) + List.filled(68, u32(0x767676ff))
+  })
+}
+
+test "a gradient layer spans each background's own height" with scenarios {
+  layered = job_on(["photo.png", "short.png"])
+    .replace(`"words"`, `"layers": ["linear-gradient(black, white)"], "words"`)
+  with_audit(layered, () => {
+    write_file("a/short.png", plain_png(sketch(["...."])))
+    expect run_command("a").stdout
+      .starts_with("photo.png: every word passes (lowest 10.36:1)\nshort.png: 1 of 1 word fails")
+  })
+}
+
+test "a word's own ratio counts when it's the higher one" with scenarios {
+  with_audit(job.replace(`"ratio": 3`, `"ratio": 19`), () => {
+    expect run_command("a").stdout.contains("#111: 1 of 2 words fails\n  \"Big\" is under 19.00:1")
+  })
+}
+
+test "a word's color keeps its opacity" with scenarios {
+  with_audit(job.replace("white", "#ffffff10"), () => {
+    expect run_command("a").stdout.contains("#111: 1 of 2 words fails\n  \"Big\"")
+  })
+}
+
+test "only a mask may be in another color space" with scenarios {
+  plain = plain_png(sketch(["##"]))
+  linear = concat([plain[..33], helpers.chunk("gAMA", u32(100_000).be_bytes()), plain[33..]])
+  (name, exit_code) = each(("word.png", u8(1)), ("photo.png", u8(2)))
+  with_audit(job_on(["photo.png"]), () => {
+    write_file("a/{name}", linear)
+    expect run_command("a").exit_code == exit_code
   })
 }
 

@@ -18,6 +18,13 @@ expect Mask.of(sketch([".."]), 0, 0) fails Problem.empty
 expect Mask.of(sketch(["  "]), 0, 0) fails Problem.empty
 expect Mask.of(sketch(["###", "#.#", "###"]), 0, 0) fails Problem.inverted
 
+test "a mask is only inverted if its white border goes all the way around" {
+  (x, y) = each((1, 0), (0, 1), (2, 1), (1, 2))
+  var ring = sketch(["###", "#.#", "###"])
+  ring.pixels[3 * y + x] = color.black
+  expect Mask.of(ring, 0, 0).coverage.size == 7
+}
+
 test "only the letters have to be on the background" {
   dot = sketch(["...", ".#.", "..."])
   expect Mask.of(dot, -1, -1).fits(1, 1)
