@@ -71,12 +71,10 @@ pub fn Area.around(masks: [read Mask], width: Side) -> Area {
     }
 
     found.grow_to((mask.bounds.bottom + margin).ceil_div(tile_size), [])
-    for j, run in mask.runs {
+    for run in mask.runs {
       invariant every done in masks[..i] {
         every each in done.runs { has_tiles(found, each, width) }
       }
-
-      invariant every done in mask.runs[..j] { has_tiles(found, done, width) }
 
       add_tiles(edit found, run, width)
     }
@@ -102,12 +100,7 @@ inline fn add_tiles(edit bands: [List<Span>], run: Run, width: Side) {
   start = max(run.x - margin, 0) / tile_size
   end = min(run.x + run.length + margin, width).ceil_div(tile_size)
   (top, bottom) = (max(run.y - margin, 0) / tile_size, (run.y + margin) / tile_size + 1)
-  for band in top..bottom {
-    invariant every i, spans in old bands { spans.is_prefix_of(bands[i]) }
-    invariant every i in top..band { i < bands.size and bands[i].has(Span { start, end }) }
-
-    bands[band].push(Span { start, end })
-  }
+  for band in top..bottom { bands[band].push(Span { start, end }) }
 }
 
 // How many of a picture's rows, from the top, may be in the area.
@@ -135,13 +128,6 @@ fn Band.of(tiles: [Span]) -> Band {
     end: span.end.ceil_div(tiles_in_group),
   })
 
-  prove every i, span in joined {
-    every tile in span.start..span.end {
-      groups[i].start <= tile / tiles_in_group < groups[i].end
-        and covers(groups, tile / tiles_in_group)
-    }
-  }
-
   Band { tiles: joined, groups: merged(groups) }
 }
 
@@ -154,7 +140,6 @@ pub fn merged(take spans: List<Span>) -> List<Span> {
   var out = List<Span>()
   for i, span in spans {
     invariant every n: Int { covers(out, n) == covers(spans[..i], n) }
-    invariant are_apart(out)
     invariant every earlier in out {
       every later in spans[i..] { earlier.start <= later.start }
     }

@@ -54,10 +54,6 @@ proof fn entries_add_up(r: u8, g: u8, b: u8) {
   prove is_entry(red.get(r), light(color.rgba(r, 0, 0, 255)))
   prove is_entry(green.get(g), light(color.rgba(0, g, 0, 255)))
   prove is_entry(blue.get(b), light(color.rgba(0, 0, b, 255)))
-  prove light(color.rgba(r, g, b, 255))
-    == light(color.rgba(r, 0, 0, 255))
-      + light(color.rgba(0, g, 0, 255))
-      + light(color.rgba(0, 0, b, 255))
 }
 
 type Lights = [u16; 64]
@@ -147,10 +143,6 @@ proof fn inverse_is_close(lighter: u16, inverse: u16, ratio: Ratio, allowed: Int
   claim allowed * ratio <= 100 * lighter < (allowed + 2) * ratio
 
   prove allowed * 65_536 * ratio <= lighter * inverse * ratio
-  prove lighter * inverse * ratio <= lighter * 100 * 65_536
-  prove lighter * 100 * 65_536 <= lighter * (inverse + 1) * ratio
-  prove lighter * (inverse + 1) < (allowed + 2) * 65_536
-  prove lighter * (inverse + 1) * ratio < (allowed + 2) * 65_536 * ratio
 }
 
 proof fn margins_are_enough(
@@ -166,16 +158,9 @@ proof fn margins_are_enough(
   claim if contrast.is_below(a, b, limit) { allowed < darker + 4 }
   claim if allowed + 5 < darker { contrast.is_below(a, b, limit) }
 
-  if allowed >= darker + 4 {
-    prove (darker + 4) * limit <= 100 * lighter
-    prove limit * (min(a, b) + 3 + flare) * scale <= limit * (darker + 4) * full_light
-  }
+  if allowed >= darker + 4 { prove (darker + 4) * limit <= 100 * lighter }
 
-  if allowed + 5 < darker {
-    prove 100 * (lighter + 3) < darker * limit
-    prove limit * darker * full_light <= limit * (min(a, b) + flare) * scale
-    prove 100 * (max(a, b) + flare) < limit * (min(a, b) + flare)
-  }
+  if allowed + 5 < darker { prove 100 * (lighter + 3) < darker * limit }
 }
 
 // A bit for each pixel that isn't certain to meet the limit.

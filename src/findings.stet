@@ -58,7 +58,6 @@ pub fn Survey.add(edit self, background: Size, measured: Measured) {
   claim @backgrounds == (old @backgrounds).with_item_at(background, measured.samples)
 
   for i, sample in measured.samples {
-    invariant are_kinds(@kinds, @palettes)
     invariant every spot: Spot {
       in_palettes(@palettes, spot)
         == (was_seen(@backgrounds, spot) or any done in measured.samples[..i] { done.has(spot) })

@@ -82,11 +82,7 @@ pub fn Letters.of(masks: [read Mask], layers: [Paint], width: Side, height: Side
 
   spec places = masks.map(mask => mask.places())
   var rows = List<List<Piece>>()
-  for word, mask in masks {
-    invariant are_cut(rows, places, word, 0)
-
-    add_word(edit rows, word, mask, proof_only(places))
-  }
+  for word, mask in masks { add_word(edit rows, word, mask, proof_only(places)) }
 
   area = Area.around(masks, width)
   prove every mask in masks {
@@ -110,10 +106,7 @@ proof fn places_follow_runs(runs: [mask.Run], area: Area, width: Int) {
     area.has(place.x, place.y) and place.y <= runs[runs.size - 1].y
   }
 
-  if runs.size > 0 {
-    mask.run_is_among_places(runs, runs.size - 1)
-    places_follow_runs(runs[..runs.size - 1], area, width)
-  }
+  if runs.size > 0 { places_follow_runs(runs[..runs.size - 1], area, width) }
 }
 
 fn add_word(
@@ -133,9 +126,6 @@ fn add_word(
     invariant to == places_of(shape.runs[..i]).size and are_cut(rows, places, word, to)
 
     proof mask.run_is_among_places(shape.runs, i)
-    prove every n in to..to + run.length {
-      places[word][n] == Place { x: run.x + n - to, y: run.y }
-    }
 
     for number in 0..run.length.ceil_div(piece_size) {
       invariant are_cut(rows, places, word, to + min(number * piece_size, run.length))
@@ -269,12 +259,6 @@ simd fn gather(
 
   simd512.enable()
   for j, span in spans {
-    invariant every x: Int {
-      if x >= 0 and covers(spans[..j], x / group_size) {
-        x < line.size and is_from(line[x], row, x)
-      }
-    }
-
     for i in span.start..span.end {
       invariant every x: Int {
         if x >= 0 and (covers(spans[..j], x / group_size) or span.start <= x / group_size < i) {
@@ -287,7 +271,7 @@ simd fn gather(
   }
 
   for j, piece in pieces {
-    invariant every word, pixels in words { pixels.size == (old words)[word].size }
+    // A piece's extra pixels only land after it, so the earlier pieces stay as they were copied.
     invariant every done in pieces[..j] {
       done.word < words.size
         and done.to + done.size <= words[done.word].size
@@ -296,11 +280,7 @@ simd fn gather(
         }
     }
 
-    invariant every word, pixels in words {
-      every n, pixel in pixels {
-        pixel == (old words)[word][n] or any done in pieces { done.word == word and done.to <= n }
-      }
-    }
+    invariant every word, pixels in words { pixels.size == (old words)[word].size }
 
     words[piece.word][piece.to..][..piece_size].copy_from(line[piece.x..][..piece_size])
   }

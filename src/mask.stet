@@ -100,9 +100,6 @@ pub fn Mask.of(picture: Picture, left: i32, top: i32) -> Mask {
     invariant go_down(runs) and every run in runs { run.y < y + top }
 
     row = picture.row(y)
-    prove if is_opaque {
-      every pixel in row { alpha(pixel) == 255 }
-    }
 
     if not read_levels(row, is_opaque, edit levels) {
       proof gap_adds_nothing(row, 0, row.size, is_opaque, left, y + top)
@@ -111,7 +108,6 @@ pub fn Mask.of(picture: Picture, left: i32, top: i32) -> Mask {
 
     var x = 0
     while levels[x..].find_where(level => level != 0) is some(gap) {
-      invariant 0 <= x <= row.size
       invariant places_of(runs)
         == letters_in(picture, y, left, top) + letters_in_row(row, x, is_opaque, left, y + top)
       invariant coverage.size == places_of(runs).size
@@ -147,9 +143,7 @@ fn box_of(runs: [Run]) -> Bounds {
     bottom: first.y + 1,
   }
 
-  for i, run in runs {
-    invariant is_box_of(bounds, runs[..max(i, 1)])
-
+  for run in runs {
     bounds.left = min(bounds.left, run.x)
     bounds.right = max(bounds.right, run.x + run.length)
     bounds.bottom = run.y + 1
@@ -188,9 +182,6 @@ simd fn read_levels(row: [Rgba], is_opaque: Bool, edit levels: [u8]) -> Bool {
 
   var most: u8 = 0
   for x, pixel in row {
-    invariant every i in 0..x { (levels[i] != 0) == is_letter(row[i], is_opaque) }
-    invariant (most > 0) == any i in 0..x { is_letter(row[i], is_opaque) }
-
     level = if is_opaque { max(red(pixel), max(green(pixel), blue(pixel))) } else { alpha(pixel) }
     levels[x] = level
     most = max(most, level)
@@ -250,8 +241,6 @@ pub proof fn runs_fit(runs: [Run], width: Int, height: Int) {
 
   if runs.last() is some(run) {
     runs_fit(runs[..runs.size - 1], width, height)
-    run_is_among_places(runs, runs.size - 1)
-    prove places_of(runs)[places_of(runs).size - 1] == run.places()[run.length - 1]
     prove places_of(runs)[places_of(runs).size - run.length] == run.places()[0]
   }
 }

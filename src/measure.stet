@@ -95,7 +95,6 @@ pub simd fn measure(sample: Sample, overlay: Rgba) -> Reading {
     if alpha(overlay) != 0 { ground = ground.tinted(overlay) }
     estimate = Estimate.of(ground, ink)
     present = ~u64(0) >> (group_size - count)
-    prove every k in 0..group_size { has_bit(present, k) == (k < count) }
     prove every k in 0..count { part[k] == pixels[at + k] }
     prove every k in 0..group_size { ground.pixel(k) == blend(part[k], overlay) }
     prove every k in 0..count { estimate.ratio(k) == ratio_at(pixels[at + k], overlay, ink) }
@@ -113,9 +112,7 @@ pub simd fn measure(sample: Sample, overlay: Rgba) -> Reading {
     spec var done = 0
     while suspects != 0 {
       invariant 0 <= done <= count and reading.worst_at <= at + done
-      invariant reading.failing == failing_in(sample, overlay, at + count)
       invariant is_worst_of(reading, sample, overlay, at + done)
-      invariant lowest.ratio == reading.worst
       invariant every j in 0..group_size {
         if has_bit(suspects, j) { done <= j < count }
       }

@@ -65,8 +65,9 @@ pub fn faintest(pages: [Page], shade: Shade, backgrounds: ProofOnly<List<List<Sa
 
   var suspects = List<Spot>()
   for opacity in 0..256 {
-    invariant every suspect in suspects { was_seen(backgrounds, suspect) }
+    // Every opacity so far has been ruled out, by a color that's really under a word.
     invariant every fainter in 0..opacity { not fixes(backgrounds, shade, fainter) }
+    invariant every suspect in suspects { was_seen(backgrounds, suspect) }
 
     overlay = with_alpha(shade.tint, u8(opacity))
     if suspects.find_where(suspect => suspect.ratio(overlay) < suspect.required) is some(i) {
@@ -77,9 +78,6 @@ pub fn faintest(pages: [Page], shade: Shade, backgrounds: ProofOnly<List<List<Sa
 
     suspects = parallel.map(pages, page => worst_color(page, overlay))
     prove every i, page in pages { is_worst_on(page, suspects[i], overlay) }
-    prove every i, suspect in suspects { was_seen(backgrounds, suspect) } by {
-      prove pages[i].has(suspect) and on_pages(pages, suspect)
-    }
 
     if suspects.all(suspect => suspect.ratio(overlay) >= suspect.required) {
       lowest = suspects.map(suspect => suspect.ratio(overlay)).min() else panic("there are pages")

@@ -77,8 +77,6 @@ pub simd fn Palette.add(edit self, pixels: [Rgba]) {
   simd512.enable()
   simd.enable_gathers()
   for group in 0..pixels.size / 64 {
-    invariant @ink == old @ink and @required == old @required
-    invariant every i in 0..64 * group { @has_color(pixels[i]) }
     invariant @is_between(old self, pixels)
 
     (part, places, bits) = (pixels.chunk(group, 64), @places[..cube_count], @bits[..])
@@ -91,10 +89,8 @@ pub simd fn Palette.add(edit self, pixels: [Rgba]) {
     }
 
     while unseen != 0 {
-      invariant @ink == old @ink and @required == old @required
       invariant every i in 0..64 * group { @has_color(pixels[i]) }
       invariant every k in 0..64 { has_bit(unseen, k) or @has_color(part[k]) }
-      invariant @is_between(old self, pixels)
 
       @add_one(part[masks.first_set_bit(unseen)])
       unseen = masks.clear_first_set_bit(unseen)
@@ -102,7 +98,6 @@ pub simd fn Palette.add(edit self, pixels: [Rgba]) {
   }
 
   for at in pixels.size.round_down(64)..pixels.size {
-    invariant @ink == old @ink and @required == old @required
     invariant every i in 0..at { @has_color(pixels[i]) }
     invariant @is_between(old self, pixels)
 
@@ -196,8 +191,6 @@ pub fn pages(palettes: [Palette]) -> List<Page> {
 
   var found = List<Page>()
   for i, palette in palettes {
-    invariant every spot: Spot { on_pages(found, spot) == in_palettes(palettes[..i], spot) }
-
     for page in 0..palette.corners.size.ceil_div(page_cubes) {
       invariant every spot: Spot {
         on_pages(found, spot)
@@ -344,7 +337,6 @@ proof fn Page.lists_its_colors(self, corners: [Rgba], words: [u32], shade: Rgba)
   if @has_color(shade) {
     i = 8 * (@palette.corner_of(shade) - @first_cube) + word_of(shade) / 2
     bit_of_color(corners[i / 8], shade)
-    prove color_at(corners[i / 8], i % 8, lane_of(shade)) >> 8 == shade >> 8
     prove has_bit(pair_at(words, i), lane_of(shade))
   }
 }

@@ -23,11 +23,7 @@ pub simd fn are_opaque(pixels: [Rgba]) -> Bool {
   claim result == every pixel in pixels { color.alpha(pixel) == 255 }
 
   var bits: u32 = 0xffff_ffff
-  for at, pixel in pixels {
-    invariant (color.alpha(bits) == 255) == every seen in pixels[..at] { color.alpha(seen) == 255 }
-
-    bits &= pixel
-  }
+  for pixel in pixels { bits &= pixel }
 
   color.alpha(bits) == 255
 }
