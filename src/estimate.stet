@@ -5,6 +5,8 @@ import ./color { Rgba, blend }
 import ./contrast { Light, Ratio, flare, full_light, light }
 import ./lanes { Group, Lanes, Table }
 
+part proofs/estimate
+
 // White's brightness, which leaves room for the flare.
 const scale = 60_000
 const scaled_flare = scale / (full_light / flare)
@@ -42,18 +44,6 @@ fn is_entry(entry: u16, exact: Light) -> Bool {
 // Whether this is a brightness with the flare added, and short of the truth by less than 3.
 spec fn is_near(estimate: Int, exact: Int) -> Bool {
   estimate * full_light <= (exact + flare) * scale < (estimate + 3) * full_light
-}
-
-proof fn entries_add_up(r: u8, g: u8, b: u8) {
-  claim is_near(
-    red.get(r) + green.get(g) + blue.get(b) + scaled_flare,
-    light(color.rgba(r, g, b, 255)),
-  )
-
-  prove are_tables_right
-  prove is_entry(red.get(r), light(color.rgba(r, 0, 0, 255)))
-  prove is_entry(green.get(g), light(color.rgba(0, g, 0, 255)))
-  prove is_entry(blue.get(b), light(color.rgba(0, 0, b, 255)))
 }
 
 type Lights = [u16; 64]
@@ -137,32 +127,6 @@ inline fn Limit.allowed(self, lighter: u16) -> u16 {
   u16.wrap((u32(lighter) * u32(@inverse)) >> 16)
 }
 
-proof fn inverse_is_close(lighter: u16, inverse: u16, ratio: Ratio, allowed: Int) {
-  require inverse * ratio <= 100 * 65_536 <= (inverse + 1) * ratio
-  require allowed * 65_536 <= lighter * inverse < (allowed + 1) * 65_536
-  claim allowed * ratio <= 100 * lighter < (allowed + 2) * ratio
-
-  prove allowed * 65_536 * ratio <= lighter * inverse * ratio
-}
-
-proof fn margins_are_enough(
-  lighter: u16,
-  darker: u16,
-  allowed: u16,
-  a: Light,
-  b: Light,
-  limit: Ratio,
-) {
-  require is_near(lighter, max(a, b)), is_near(darker, min(a, b))
-  require allowed * limit <= 100 * lighter < (allowed + 2) * limit
-  claim if contrast.is_below(a, b, limit) { allowed < darker + 4 }
-  claim if allowed + 5 < darker { contrast.is_below(a, b, limit) }
-
-  if allowed >= darker + 4 { prove (darker + 4) * limit <= 100 * lighter }
-
-  if allowed + 5 < darker { prove 100 * (lighter + 3) < darker * limit }
-}
-
 // A bit for each pixel that isn't certain to meet the limit.
 pub inline fn Estimate.maybe_below(self, limit: Limit) -> u64 {
   claim every k in 0..64 {
@@ -182,18 +146,4 @@ pub inline fn Estimate.surely_below(self, limit: Limit) -> u64 {
   }
 
   masks.bitmask_x64(k => limit.allowed(@lighter[k]) +% 5 < @darker[k])
-}
-
-proof fn Estimate.margins_hold(self, limit: Limit, k: Lane64) {
-  claim if @ratio(k) < limit.ratio { limit.allowed(@lighter[k]) < @darker[k] +% 4 }
-  claim if limit.allowed(@lighter[k]) +% 5 < @darker[k] { @ratio(k) < limit.ratio }
-
-  margins_are_enough(
-    @lighter[k],
-    @darker[k],
-    limit.allowed(@lighter[k]),
-    light(@ground.pixel(k)),
-    light(blend(@ground.pixel(k), @ink)),
-    limit.ratio,
-  )
 }

@@ -9,6 +9,8 @@ import ./paint { Paint }
 import ./picture { Side }
 import ./scene { Scene }
 
+part proofs/letters
+
 // Runs are copied a whole vector at a time. A word's next piece overwrites any pixels too many.
 const piece_size = 16
 
@@ -97,16 +99,6 @@ pub fn Letters.of(masks: [read Mask], layers: [Paint], width: Side, height: Side
     sizes: masks.map(mask => mask.coverage.size),
     places: proof_only(places),
   }
-}
-
-proof fn places_follow_runs(runs: [mask.Run], area: Area, width: Int) {
-  require mask.go_down(runs), every run in runs { area.surrounds(run, width) }
-  require every place in places_of(runs) { 0 <= place.x < width and 0 <= place.y }
-  claim go_down(places_of(runs)) and every place in places_of(runs) {
-    area.has(place.x, place.y) and place.y <= runs[runs.size - 1].y
-  }
-
-  if runs.size > 0 { places_follow_runs(runs[..runs.size - 1], area, width) }
 }
 
 fn add_word(
