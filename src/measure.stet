@@ -24,7 +24,7 @@ pub spec fn Sample.has(self, spot: Spot) -> Bool {
   @ink == spot.ink and @required == spot.required and has_color(@pixels, spot.pixel)
 }
 
-// `failing` counts pixels, and `worst_at` is the index of one that has the `worst` contrast.
+// `failing` counts pixels, and `worst_at` is the index of the first that has the `worst` contrast.
 pub data Reading { failing: Size, worst: Ratio, worst_at: Size }
 
 // The contrast where text of the color `ink` is drawn on `pixel`, with `overlay` between them. This
@@ -69,7 +69,6 @@ pub spec fn is_reading(reading: Reading, sample: Sample, overlay: Rgba) -> Bool 
 pub fn measure_all(samples: [Sample], overlay: Rgba) -> List<Reading> {
   claim result.size == samples.size
   claim every i, sample in samples { is_reading(result[i], sample, overlay) }
-
   claim every i, sample in samples { (result[i].failing == 0) == passes(sample, overlay) }
 
   parallel.map(samples, sample => measure(sample, overlay))

@@ -13,6 +13,7 @@ pub data Unreadable { why: Text }
 
 pub fn Picture.row(self, y: Int) -> [Rgba] {
   require 0 <= y < @height
+  claim result.size == @width and every x, pixel in result { pixel == @pixels[y * @width + x] }
 
   @pixels[y * @width..(y + 1) * @width]
 }
