@@ -85,6 +85,7 @@ fn add_colors(edit palettes: List<Palette>, edit kinds: Map<(Rgba, Ratio), Size>
 // `readings` has one for each word on each background. An overlay is only sought if one fails.
 pub data Findings { readings: List<List<Reading>>, is_readable: Bool, dark: Fix?, light: Fix? }
 
+// allow(slow-guard): it goes through the readings anyway.
 pub fn Findings.of(survey: Survey) -> Findings {
   // A background that was never added would have no failures, and so would pass.
   require survey.readings.all(words => not words.is_empty())

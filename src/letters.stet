@@ -77,6 +77,7 @@ spec fn are_cut(rows: [List<Piece>], places: [List<Place>], next: Int, count: In
 }
 
 // The masks have to fit on a picture of this size.
+// allow(slow-guard): it goes through the masks anyway.
 pub fn Letters.of(masks: [read Mask], layers: [Paint], width: Side, height: Side) -> Letters {
   require masks.all(mask => mask.fits(width, height))
   claim result.places.size == masks.size
@@ -195,6 +196,7 @@ fn Gatherer.new(letters: Letters) -> Gatherer {
 
 // The rows have to come from the top, and none that has letters may be skipped. Its pixels would be
 // measured as black, and white text would pass on them.
+// allow(slow-guard): each row is looked at once for each background.
 fn Gatherer.add(edit self, y: Int, row: [Group]) {
   require y >= @next_row,
     every skipped in @next_row..min(y, @letters.rows.size) { @letters.rows[skipped].is_empty() }
