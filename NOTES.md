@@ -21,6 +21,8 @@
 ## Other rules
 - Brightness is kept to 15 places, and doubt counts against the word. So a ratio that's within
   about 10^-12 of its limit can fail. Black on white is exactly 21.
+- If several of a word's pixels share its lowest ratio, in hundredths, the report names the first in
+  reading order.
 - If the dark and light overlays are equally faint, the dark one is proposed.
 - An overlay's percentage is rounded up, so that it converts back to the same opacity.
 - An opaque mask with a white border all around something darker is refused as inverted.

@@ -59,29 +59,43 @@ The folder holds the pictures and an `audit.json` like this one. demo/ has a lon
 
 ## What's proved, and what's tested
 
+The proofs run from the decoded masks, and the rows that are drawn, to the verdict and the overlay.
+They're about runs that finish, and don't rule out a crash.
+
 Proved:
-- Blending one pixel gives the nearest whole number in each channel. The vector code uses the same
-  arithmetic, but its loops are only tested.
-- The plain rule never rounds a ratio up, given that the brightness tables are WCAG's values rounded
-  down.
-- An audit passes exactly when no word was found to have a failing pixel. Finding those is only
-  tested.
-- Of the dark and light overlays that were found, the fainter is proposed.
+- **Ratios.** A ratio is never rounded up, given that the brightness tables are WCAG's values
+  rounded down.
+- **Measuring.** The vector code, with its 16-bit estimate, finds just what measuring one pixel at a
+  time would: the number that fail, the lowest ratio, and the first pixel that has it.
+- **The verdict.** An audit passes exactly when every pixel that was gathered, under every word on
+  every background, meets that word's ratio. Once an audit is begun, the exit code is 0 only if it
+  passes, and 1 only if it fails.
+- **Overlays.** The dark or light overlay that's found makes all of those pixels pass, as whole
+  numbers, and every fainter one of that color fails. If none is found, no opacity works. Its lowest
+  ratio is the true one. The fainter of the two is proposed, or the dark one in a tie.
+- **Blending.** Each channel of a blend is the nearest whole number, in the vector code too.
+- **Masks.** A mask has each pixel that its letters touch, once, and no other. It's refused if it
+  has none, or if one is off a background.
+- **Gathering.** The area that's to be drawn has every letter pixel. Each is copied from its own
+  place in the row that was drawn, in its mask's order, and is measured with its own word's color
+  and ratio.
+
+Checked on every run, which stops with no verdict if one is false:
+- Every row that has letters is drawn, once, from the top.
+- Every background's readings are recorded, once.
 
 Only tested:
-- The vector code finds the same number of failing pixels, and the same lowest ratio, as measuring
-  them one at a time by the plain rule.
-- The dark or light overlay that's found makes every word pass on every background, on the final
-  whole-number pixels, and every fainter one of that color fails. If none is found, none works. The
-  search is compared with trying every opacity on every pixel.
 - The brightness tables, against 40-digit decimals. The built program also counts the failures among
   all 16,777,216 colors exactly, for five words.
-- Getting the pixels: reading PNG and JPEG, which matches libpng and libjpeg-turbo bit for bit on
-  the samples, and masks, gradients and the order of layers. The tests keep plain versions of the
-  JPEG decoder, decompression, PNG's filters and the drawing, and compare the fast ones with them on
-  generated and damaged input.
-- The report and the pictures. The failures, overlays and marks of 120 random audits are compared
-  with a separate model in Python.
+- What's in a drawn row: reading PNG and JPEG, which matches libpng and libjpeg-turbo bit for bit on
+  the samples, gradients, which part of each layer goes where and in what order, and that all of the
+  area is drawn. The tests keep plain versions of the JPEG decoder, decompression, PNG's filters and
+  the drawing, and compare the fast ones with them on generated and damaged input.
+- Reading audit.json, and refusing damaged, translucent or non-sRGB pictures and inverted masks.
+- The few lines that hand each proved step's result to the next. That includes filing a background's
+  readings under its own name, in whatever order the backgrounds finish.
+- The report's words and numbers, and the pictures. The whole reports, the marks and the fixed
+  pictures of 160 random audits are compared with a separate model in Python.
 
 A browser may round a blend or dither a gradient a level differently, so leave a step or two of
 margin if that matters to you.
