@@ -1,0 +1,29 @@
+import system { FakeDisk }
+import ./helpers { plain_png, sketch }
+
+with Fs, Disk, FileInfo, FileControl = FakeDisk.new()
+
+// Writes an audit in which every word fails on every background.
+fn write_audit(background_count: Size, word_count: Size) {
+  io.make_folders("a")
+  backgrounds = List.filled_by(background_count, i => "photo{i}.png")
+  masks = List.filled_by(word_count, i => "word{i}.png")
+  for name in backgrounds + masks { Fs.files["a/{name}"] = plain_png(sketch(["#"])) }
+  names = backgrounds.map(name => "\"{name}\"").join(", ")
+  words = masks.map(name => `{"text": "Hi", "color": "white", "mask": "` + name + `"}`).join(", ")
+  io.save("a/audit.json", "\{\"ratio\": 3, \"backgrounds\": [{names}], \"words\": [{words}]}")
+}
+
+// Runs that audit with --out, and returns how many times it asked the disk about a file.
+fn lookups_in_run() -> Int {
+  before = FileInfo.stat.calls.size
+  loaded = audit.load("a")
+  _ = save(loaded, Findings.of(loaded.survey("a")), "a", "o")
+  FileInfo.stat.calls.size - before
+}
+
+test "saving over the last run's pictures costs about what the first run did" {
+  write_audit(30, 1)
+  first = lookups_in_run()
+  expect lookups_in_run() <= 2 * first
+}
