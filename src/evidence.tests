@@ -27,3 +27,11 @@ test "saving over the last run's pictures costs about what the first run did" {
   first = lookups_in_run()
   expect lookups_in_run() <= 2 * first
 }
+
+test "a run asks the disk about each file a few times, whatever the audit's shape" {
+  (background_count, word_count, earlier_runs) = (each(1, 7, 20), each(1, 20), each(0..2))
+  write_audit(background_count, word_count)
+  for _ in 0..earlier_runs { _ = lookups_in_run() }
+  file_count = 1 + word_count + 3 * background_count  // Each background gets two pictures.
+  expect lookups_in_run() <= 4 * file_count
+}
