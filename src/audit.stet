@@ -222,16 +222,19 @@ fn load_background(folder: Path, text: Str) -> Background {
 
 fn locate(folder: Path, name: Str) -> Path? { folder.inside(name.trim_prefix("./")) }
 
-// Fails if writing to `path` would replace one of the audit's own pictures.
-pub fn Audit.check_not_input(self, folder: Path, path: Path) {
-  if not io.exists(path) { return }
+// Fails if writing these files in `out` would replace one of the audit's own pictures.
+pub fn Audit.check_not_inputs(self, folder: Path, out: Path, names: [Text]) {
+  replaced = Set.of(names.filter_map(name => identity("{out}/{name}")))
   for name in @named {
     if colors.parse(name) is not none or is_gradient(name) { continue }
-    if io.is_same_file(locate(folder, name) else continue, path) {
+    if identity(locate(folder, name) else continue) is some(file) and replaced.has(file) {
       fail bad(name, "--out would overwrite it")
     }
   }
 }
+
+// Which file a path leads to, under any name. It's none if there's no such file.
+fn identity(path: Path) -> (Int, Int)? { io.stat(path).map(stat => (stat.device, stat.inode)) }
 
 fn is_gradient(text: Str) -> Bool { text.contains("-gradient(") and text.ends_with(")") }
 

@@ -40,7 +40,7 @@ pub fn save(audit: Audit, findings: Findings, folder: Path, out: Path) -> List<T
     .filter(((_, shots)) => not shots.is_empty())
 
   names = plans.flat_map(((_, shots)) => shots.map(shot => shot.file_name))
-  for name in names { audit.check_not_input(folder, "{out}/{name}") }
+  audit.check_not_inputs(folder, out, names)
   io.make_folders(out)
   if plans.is_empty() { return names }
 
