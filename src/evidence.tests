@@ -1,3 +1,4 @@
+import file_details
 import system { FakeDisk }
 import ./helpers { plain_png, sketch }
 
@@ -34,4 +35,29 @@ test "a run asks the disk about each file a few times, whatever the audit's shap
   for _ in 0..earlier_runs { _ = lookups_in_run() }
   file_count = 1 + word_count + 3 * background_count  // Each background gets two pictures.
   expect lookups_in_run() <= 4 * file_count
+}
+
+// A mask is a file whatever it's called, even if that's also a color or a gradient.
+test "--out replaces no file that the audit reads, under any name" {
+  mask = each("word.png", "red", "a-gradient()")
+  linked = each("audit.json", "photo.png", "layer.png", mask)
+  io.make_folders("a")
+  for name in ["photo.png", "layer.png", mask] { io.save("a/{name}", plain_png(sketch(["#"]))) }
+  io.save(
+    "a/audit.json",
+    """
+      \{"ratio": 3, "backgrounds": ["photo.png"], "layers": ["layer.png"],
+        "words": [\{"text": "Hi", "color": "white", "mask": "{mask}"}]}
+      """,
+  )
+
+  io.rename("a/{linked}", "a/1-photo-fixed.png")
+  file_details.make_symlink("1-photo-fixed.png", "a/{linked}")
+  before = io.read("a/{linked}")
+  loaded = audit.load("a")
+  expect save(loaded, Findings.of(loaded.survey("a")), "a", "a") fails audit.BadInput {
+    message: "{linked}: --out would overwrite it",
+  }
+
+  expect io.read("a/{linked}") == before
 }
