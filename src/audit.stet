@@ -31,7 +31,7 @@ pub data Audit {
   size: (Side, Side)?,
   layers: List<Paint>,
   words: List<Word>,
-  named: List<Text>,  // everything in the job that may be a file
+  files: List<Text>,  // all that the audit reads
 }
 
 pub fn load(folder: Path) -> Audit {
@@ -51,12 +51,13 @@ pub fn load(folder: Path) -> Audit {
     layer => reading_picture(layer, () => load_background(folder, layer).into_paint()),
   )
   size: (Side, Side)? = if job.size is some((width, height)) { (width, height) } else { none }
+  pictures = (job.backgrounds + job.layers).filter(text => is_file_name(text))
   Audit {
     backgrounds: job.backgrounds,
     size,
     layers,
     words,
-    named: job.backgrounds + job.layers + job.words.map(word => word.mask),
+    files: ["audit.json"] + pictures + job.words.map(word => word.mask),
   }
 }
 
@@ -220,14 +221,17 @@ fn load_background(folder: Path, text: Str) -> Background {
   reading_picture(text, () => Background.open(open_source(folder, text)))
 }
 
-fn locate(folder: Path, name: Str) -> Path? { folder.inside(name.trim_prefix("./")) }
+fn is_file_name(text: Str) -> Bool { colors.parse(text) is none and not is_gradient(text) }
 
-// Fails if writing these files in `out` would replace one of the audit's own pictures.
+fn locate(folder: Path, name: Str) -> Path {
+  folder.inside(name.trim_prefix("./")) else fail bad(name, "it isn't inside the audit's folder")
+}
+
+// Fails if writing these files in `out` would replace one of the audit's own files.
 pub fn Audit.check_not_inputs(self, folder: Path, out: Path, names: [Text]) {
   replaced = Set.of(names.filter_map(name => identity("{out}/{name}")))
-  for name in @named {
-    if colors.parse(name) is not none or is_gradient(name) { continue }
-    if identity(locate(folder, name) else continue) is some(file) and replaced.has(file) {
+  for name in @files {
+    if identity(locate(folder, name)) is some(file) and replaced.has(file) {
       fail bad(name, "--out would overwrite it")
     }
   }
@@ -243,10 +247,8 @@ const large_file_size = 1 << 18
 // Anything that goes wrong with a large PNG goes wrong again when it's read whole, and is reported
 // then.
 fn open_source(folder: Path, name: Str) -> Source {
-  if locate(folder, name) is some(path) and (open_large_png(path) catch _ { none }) is some(file) {
-    return :large_png(file)
-  }
-
+  path = locate(folder, name)
+  if (open_large_png(path) catch _ { none }) is some(file) { return :large_png(file) }
   :bytes(read(folder, name))
 }
 
@@ -259,8 +261,7 @@ fn open_large_png(path: Path) -> io.File? {
 }
 
 fn read(folder: Path, name: Str) -> List<u8> {
-  path =
-    folder.inside(name.trim_prefix("./")) else fail bad(name, "it isn't inside the audit's folder")
+  path = locate(folder, name)
   io.read(path) catch e { fail BadInput { message: "{e.unquoted()}" } }
 }
 
