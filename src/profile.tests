@@ -1,3 +1,5 @@
+import colors
+
 const samples = embed "../samples/profiles/"
 
 test "sRGB is told from other color spaces" {
@@ -57,3 +59,31 @@ expect not is_srgb(with_tag(display_p3, "kTRC", find_tag(srgb, "gTRC") else []))
 // A browser follows a lookup table, or these codes for HDR, and not the primaries and curves.
 expect not is_srgb(with_tag(srgb, each("A2B0", "A2B1"), "mAB "))
 expect not is_srgb(with_tag(srgb, "cicp", concat(["cicp", [0, 0, 0, 0, 9, 16, 0, 1]])))
+
+const srgb_gray: [u8] = embed "../samples/profiles/srgb-gray.icc"
+
+// Whether a profile is taken for sRGB when one of its curves is this one.
+fn accepts(curve: [u8], channel: u8) -> Bool {
+  name = ["rTRC", "gTRC", "bTRC", "kTRC"][channel % 4]
+  is_srgb(with_tag(if name == "kTRC" { srgb_gray } else { srgb }, name, curve))
+}
+
+test "a table is accepted if it's sRGB's, and not if it shows any level as another" (
+  channel: u8,
+  level: u8,
+  shown: u8,
+) {
+  var lights = List.filled_by(256, i => colors.srgb_to_linear(F64(i) / 255.0))
+  expect accepts(tabulated(lights), channel)
+  if (Int(shown) - level).abs() < 2 { return }
+  lights[level] = colors.srgb_to_linear(F64(shown) / 255.0)
+  expect not accepts(tabulated(lights), channel)
+}
+
+test "a formula is accepted if it's sRGB's, and not if any of its numbers is far off" {
+  (count, channel) = (each(5, 7), u8(each(0..4)))
+  var numbers = copy [2.4, 1.0 / 1.055, 0.055 / 1.055, 1.0 / 12.92, 0.04045, 0.0, 0.0][..count]
+  expect accepts(formula(numbers), channel)
+  numbers[each(0..count)] += 0.1
+  expect not accepts(formula(numbers), channel)
+}
