@@ -27,6 +27,8 @@
 - An overlay's percentage is rounded up, so that it converts back to the same opacity.
 - An opaque mask with a white border all around something darker is refused as inverted.
 - A picture is turned as its Exif orientation says. One that names no color space is taken as sRGB.
+- A color profile counts as sRGB if it has sRGB's primaries, shows each level within one level of
+  where sRGB does, and has no lookup table.
 - CMYK, 12-bit, lossless and arithmetic-coded JPEGs are refused. Of an animated PNG, only the still
   picture is measured. A 16-bit PNG is cut to its high 8 bits.
 - Gradients are interpolated in sRGB, however their colors are written.

@@ -238,7 +238,7 @@ fn read_chunks(read: fn(Size, edit [u8]) -> Size fails Unreadable) -> Chunks {
 
 // The chunks are tried in the standard's order of precedence.
 fn is_srgb(notes: Map<Text, List<u8>>) -> Bool {
-  if notes.get("cICP") is some(codes) { return codes == [1, 13, 0, 1] }
+  if notes.get("cICP") is some(codes) { return codes == profile.srgb_codes[..] }
   if notes.get("iCCP") is some(named) {
     // The profile follows its name, a zero and the method of compression.
     stream =
