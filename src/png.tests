@@ -75,3 +75,11 @@ test "other color spaces are refused, unless only the shape matters" {
   expect decode(file) fails profile.not_srgb()
   expect decode(file, needs_srgb: false).width == 2
 }
+
+// The white point and the primaries, as x and y in hundred-thousandths.
+const srgb_points: [u32; 8] = [31_270, 32_900, 64_000, 33_000, 30_000, 60_000, 15_000, 6000]
+const p3_points: [u32; 8] = [31_270, 32_900, 68_000, 32_000, 26_500, 69_000, 15_000, 6000]
+
+fn chromaticities(points: [u32]) -> List<u8> { points.flat_map(point => copy point.be_bytes()[..]) }
+
+expect decode(with_chunk("cHRM", chromaticities(p3_points))) fails profile.not_srgb()
