@@ -83,3 +83,48 @@ const p3_points: [u32; 8] = [31_270, 32_900, 68_000, 32_000, 26_500, 69_000, 15_
 fn chromaticities(points: [u32]) -> List<u8> { points.flat_map(point => copy point.be_bytes()[..]) }
 
 expect decode(with_chunk("cHRM", chromaticities(p3_points))) fails profile.not_srgb()
+
+test "a PNG is refused if any one of its chromaticities isn't sRGB's" {
+  var points = copy srgb_points
+  expect decode(with_chunk("cHRM", chromaticities(points))).width == 2
+  edit point = points[each(0..8)]
+  point = each(point - 1000, point + 1000)
+  expect decode(with_chunk("cHRM", chromaticities(points))) fails profile.not_srgb()
+}
+
+// Each chunk is left out, or says that the picture is sRGB, or says that it isn't.
+test "of all the chunks that name a color space, the standard's first choice decides" {
+  (codes, icc, is_marked, gamma, points) = (
+    each(none, some(true), some(false)),
+    each(none, some(true), some(false)),
+    each(false, true),
+    each(none, some(true), some(false)),
+    each(none, some(true), some(false)),
+  )
+  plain = helpers.plain_png(helpers.sketch(["#."]))
+  var file = copy plain[..33]
+  if points is some(says) {
+    file += helpers.chunk("cHRM", chromaticities(if says { srgb_points } else { p3_points }))
+  }
+
+  if gamma is some(says) {
+    file += helpers.chunk("gAMA", u32(if says { 45_455 } else { 100_000 }).be_bytes())
+  }
+
+  if is_marked { file += helpers.chunk("sRGB", [0]) }
+  if icc is some(says) {
+    stream = helpers.deflate(if says { srgb } else { display_p3 })
+    file += helpers.chunk("iCCP", concat(["name", [0, 0], stream]))
+  }
+
+  if codes is some(says) {
+    file += helpers.chunk("cICP", [if says { 1 } else { 12 }, 13, 0, 1])
+  }
+
+  file.extend(plain[33..])
+  if codes else icc else (is_marked or (gamma != false and points != false)) {
+    expect decode(file).width == 2
+  } else {
+    expect decode(file) fails profile.not_srgb()
+  }
+}
