@@ -229,7 +229,7 @@ fn read_chunks(read: fn(Size, edit [u8]) -> Size fails Unreadable) -> Chunks {
       "PLTE" => chunks.palette = body
       "tRNS" => chunks.transparency = body
       "eXIf" => chunks.exif = body
-      "cICP" | "iCCP" | "sRGB" | "gAMA" => chunks.color_notes[name.utf8_lossy()] = body
+      "cICP" | "iCCP" | "sRGB" | "gAMA" | "cHRM" => chunks.color_notes[name.utf8_lossy()] = body
       // A capital marks a chunk that can't be ignored.
       else => if name[0] is 'A'..='Z' { fail damaged("it has an unknown chunk") }
     }
@@ -246,9 +246,23 @@ fn is_srgb(notes: Map<Text, List<u8>>) -> Bool {
     return profile.is_srgb(inflate_all(stream))
   }
 
-  gamma = notes.get("gAMA") else return true
-  notes.has("sRGB") or gamma.be32(0) is some(45_000..=46_000)
+  if notes.has("sRGB") { return true }
+  if notes.get("gAMA") is some(gamma) and gamma.be32(0) is not some(45_000..=46_000) {
+    return false
+  }
+
+  points = notes.get("cHRM") else return true
+  for i, expected in srgb_chromaticities {
+    if not (points.be32(4 * i) is some(found) and (Int(found) - expected).abs() <= 200) {
+      return false
+    }
+  }
+
+  true
 }
+
+// The x and y of white, red, green and blue, in hundred-thousandths.
+const srgb_chromaticities = [31_270, 32_900, 64_000, 33_000, 30_000, 60_000, 15_000, 6000]
 
 // `place` is where the body is in the file. A chunk of pixels is left there.
 data Chunk { name: [u8; 4], place: Span, body: List<u8> }
