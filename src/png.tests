@@ -128,3 +128,66 @@ test "of all the chunks that name a color space, the standard's first choice dec
     expect decode(file) fails profile.not_srgb()
   }
 }
+
+fn chunks_of(file: [u8]) -> List<List<u8>> {
+  var found = List<List<u8>>(), at = signature.size
+  while at < file.size {
+    size = 12 + Int(file.load_be32(at))
+    found.push(copy file[at..at + size])
+    at += size
+  }
+
+  found
+}
+
+fn joined(chunks: [List<u8>]) -> List<u8> { concat([signature, chunks.flatten()]) }
+
+// Two pixels, white and black, in a palette.
+fn indexed_with(before: [List<u8>], after: [List<u8>]) -> List<u8> {
+  header = helpers.chunk("IHDR", [0, 0, 0, 2, 0, 0, 0, 1, 8, 3, 0, 0, 0])
+  pixels = helpers.chunk("IDAT", helpers.deflate([0, 0, 1]))
+  concat([signature, header, before.flatten(), pixels, after.flatten(), helpers.chunk("IEND", [])])
+}
+
+test "chunks that are repeated or out of place are refused" {
+  (palette, dark) =
+    (helpers.chunk("PLTE", [255, 255, 255, 0, 0, 0]), helpers.chunk("PLTE", [u8(0); 6]))
+  linear = helpers.chunk("gAMA", u32(100_000).be_bytes())
+  expect decode(indexed_with([palette], [])) == helpers.sketch(["#."])
+  file = each(
+    indexed_with([palette, dark], []),
+    indexed_with([], [palette]),
+    indexed_with([palette], [helpers.chunk("tRNS", [0])]),
+    indexed_with([linear, palette], [helpers.chunk("sRGB", [0])]),
+    indexed_with([linear, palette, helpers.chunk("sRGB", [0])], []),
+    indexed_with([palette], [helpers.chunk("eXIf", helpers.exif_turn(2))]),
+    indexed_with([palette], [helpers.chunk("tEXt", "a"), helpers.chunk("IDAT", [])]),
+  )
+  expect decode(file) fails damaged("its chunks are out of order")
+}
+
+// Some programs write it there.
+test "Exif data may follow the pixels if it doesn't turn them" {
+  palette = helpers.chunk("PLTE", [255, 255, 255, 0, 0, 0])
+  file = indexed_with([palette], [helpers.chunk("eXIf", helpers.exif_turn(1))])
+  expect decode(file) == helpers.sketch(["#."])
+}
+
+test "a palette or a transparency of the wrong size is refused" {
+  palette = helpers.chunk("PLTE", [255, 255, 255, 0, 0, 0])
+  rgb = chunks_of(helpers.plain_png(helpers.sketch(["#."]), has_alpha: false))
+  file = each(
+    indexed_with([helpers.chunk("PLTE", List.filled(each(7, 771), u8(0)))], []),
+    indexed_with([palette, helpers.chunk("tRNS", [0, 0, 0])], []),
+    joined([rgb[0], helpers.chunk("tRNS", List.filled(each(2, 8), u8(0))), rgb[1], rgb[2]]),
+  )
+  expect decode(file) fails damaged("its palette or its transparency is the wrong size")
+}
+
+test "only a picture's own bits count in its clear color" {
+  rgb = chunks_of(helpers.plain_png(helpers.sketch(["#."]), has_alpha: false))
+  file = joined([rgb[0], helpers.chunk("tRNS", [u8(255); 6]), rgb[1], rgb[2]])
+  expect decode(file).pixels == [0xffffff00, color.black]
+}
+
+expect decode(with_chunk("1abc", [])) fails damaged("it has an unknown chunk")
