@@ -1,3 +1,4 @@
+import random
 import ./helpers { checksum }
 
 const samples = embed "../samples/png/"
@@ -166,11 +167,13 @@ test "chunks that are repeated or out of place are refused" {
   expect decode(file) fails damaged("its chunks are out of order")
 }
 
-// Some programs write it there.
-test "Exif data may follow the pixels if it doesn't turn them" {
+// Some programs write it there, or in both places.
+test "Exif data may follow the pixels if it doesn't change their turn" {
   palette = helpers.chunk("PLTE", [255, 255, 255, 0, 0, 0])
-  file = indexed_with([palette], [helpers.chunk("eXIf", helpers.exif_turn(1))])
-  expect decode(file) == helpers.sketch(["#."])
+  (upright, flipped) =
+    (helpers.chunk("eXIf", helpers.exif_turn(1)), helpers.chunk("eXIf", helpers.exif_turn(2)))
+  expect decode(indexed_with([palette], [upright])) == helpers.sketch(["#."])
+  expect decode(indexed_with([palette, flipped], [flipped])) == helpers.sketch([".#"])
 }
 
 test "a palette or a transparency of the wrong size is refused" {
@@ -191,3 +194,44 @@ test "only a picture's own bits count in its clear color" {
 }
 
 expect decode(with_chunk("1abc", [])) fails damaged("it has an unknown chunk")
+
+// A browser draws the pixels as they arrive, by the first chunk of each name.
+test "a chunk that's late or repeated never changes a picture" (seed: u32) {
+  var rng = random.new(seed)
+  var chunks = chunks_of(samples[rng.below(samples.size)].1)
+  chunks.insert(1, helpers.chunk("eXIf", helpers.exif_turn(u8(rng.below(8) + 1))))
+  if rng.below(2) == 0 { chunks.remove(1) }
+  plain = decode(joined(chunks))
+
+  name = ["PLTE", "tRNS", "eXIf"][rng.below(3)]
+  size = match name {
+    "PLTE" => 768
+    else => [1, 2, 6][rng.below(3)]
+  }
+
+  body = if name == "eXIf" {
+    helpers.exif_turn(u8(rng.below(8) + 1))
+  } else {
+    List.filled_by(size, _ => u8(rng.below(2)))
+  }
+
+  first = chunks.find_where(each => each[4..8] == name.bytes or each[4..8] == "IDAT".bytes)
+    else panic("it has pixels")
+  chunks.insert(first + 1 + rng.below(chunks.size - first - 1), helpers.chunk(name, body))
+  expect (decode(joined(chunks)) catch Unreadable(_) { return }) == plain
+}
+
+test "a chunk that's late or repeated never makes a picture sRGB" {
+  declarations = [
+    helpers.chunk("cICP", [1, 13, 0, 1]),
+    helpers.chunk("iCCP", concat(["name", [0, 0], helpers.deflate(srgb)])),
+    helpers.chunk("sRGB", [0]),
+    helpers.chunk("gAMA", u32(45_455).be_bytes()),
+  ]
+  var chunks = chunks_of(samples[each(0..samples.size)].1)
+  chunks.insert(1, helpers.chunk("gAMA", u32(100_000).be_bytes()))
+  last_chance = chunks.find_where(each => each[4..8] == "PLTE".bytes or each[4..8] == "IDAT".bytes)
+    else panic("it has pixels")
+  chunks.insert(each(last_chance + 1..chunks.size), declarations[each(0..declarations.size)])
+  expect decode(joined(chunks)) fails Unreadable { .. }
+}
