@@ -29,6 +29,8 @@
 - A picture is turned as its Exif orientation says. One that names no color space is taken as sRGB.
 - A color profile counts as sRGB if it has sRGB's primaries, shows each level within one level of
   where sRGB does, and has no lookup table.
+- A PNG is damaged if a chunk that bears on its pixels is repeated or out of place. Exif data is let
+  off if it wouldn't change the picture's turn.
 - CMYK, 12-bit, lossless and arithmetic-coded JPEGs are refused. Of an animated PNG, only the still
   picture is measured. A 16-bit PNG is cut to its high 8 bits.
 - Gradients are interpolated in sRGB, however their colors are written.

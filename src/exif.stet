@@ -10,10 +10,11 @@ pub type Turn { orientation: u16 }
 
 // Like a browser, this ignores data that it can't read.
 pub fn Turn.of(exif: [u8]) -> Turn {
-  Turn { orientation: orientation(exif) catch _ { 1 } }
+  found = orientation(exif) catch _ { 1 }
+  Turn { orientation: if found is 2..=8 { found } else { 1 } }
 }
 
-pub fn Turn.is_upright(self) -> Bool { @orientation is not 2..=8 }
+pub fn Turn.is_upright(self) -> Bool { @orientation == 1 }
 
 // The size of a picture once it's been turned.
 pub fn Turn.size(self, stored: (Side, Side)) -> (Side, Side) {

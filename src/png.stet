@@ -31,7 +31,7 @@ data Chunks {
   palette: List<u8> = [],
   transparency: List<u8> = [],
   stream: List<Span> = [],
-  exif: List<u8> = [],
+  turn: exif.Turn = exif.Turn.of([]),
   color_notes: Map<Text, List<u8>> = Map(),  // the chunks that name a color space
 }
 
@@ -93,7 +93,7 @@ pub fn Png.open(
     fail inflate_codes.damaged()
   }
 
-  turn = exif.Turn.of(chunks.exif)
+  turn = chunks.turn
   Png { chunks, passes, size, turn }
 }
 
@@ -217,22 +217,61 @@ fn read_chunks(read: fn(Size, edit [u8]) -> Size fails Unreadable) -> Chunks {
   var window = Window {}
   if window.view(0, 8, read) != signature[..] { fail Unreadable { why: "it isn't a PNG" } }
   first = next_chunk(edit window, 8, read)
-  if first.name[..] != "IHDR".bytes { fail damaged("it has no header") }
+  if first.name != "IHDR" { fail damaged("it has no header") }
 
   var chunks = Chunks { header: read_header(first.body) }, at = first.place.end + 4
+  var seen = Set<Text>(), previous = "IHDR"
   loop {
     Chunk { name, place, body } = next_chunk(edit window, at, read)
     at = place.end + 4
-    match name[..] {
-      "IEND" => return chunks
+    if is_misplaced(name, previous, seen) { fail out_of_order() }
+    match name {
+      "IEND" => break
       "IDAT" => chunks.stream.push(place)
       "PLTE" => chunks.palette = body
       "tRNS" => chunks.transparency = body
-      "eXIf" => chunks.exif = body
-      "cICP" | "iCCP" | "sRGB" | "gAMA" | "cHRM" => chunks.color_notes[name.utf8_lossy()] = body
-      // A capital marks a chunk that can't be ignored.
-      else => if name[0] is 'A'..='Z' { fail damaged("it has an unknown chunk") }
+      "eXIf" if not seen.has("eXIf") and not seen.has("IDAT") => chunks.turn = exif.Turn.of(body)
+      // Some programs write it after the pixels, where only some browsers look.
+      "eXIf" => if exif.Turn.of(body) != chunks.turn { fail out_of_order() }
+      "cICP" | "iCCP" | "sRGB" | "gAMA" | "cHRM" => chunks.color_notes[name] = body
+      // Only a small first letter marks a chunk that can be ignored.
+      else => if name[0] is not 'a'..='z' or not name.bytes.all(c => c.is_letter()) {
+        fail damaged("it has an unknown chunk")
+      }
     }
+
+    seen.add(name)
+    previous = name
+  }
+
+  if not chunks.has_valid_sizes() {
+    fail damaged("its palette or its transparency is the wrong size")
+  }
+
+  chunks
+}
+
+fn out_of_order() -> Unreadable { damaged("its chunks are out of order") }
+
+// Browsers ignore such a chunk or give up, so nobody would see the picture that it describes.
+fn is_misplaced(name: Str, previous: Str, seen: Set<Text>) -> Bool {
+  is_late = seen.has(name) or seen.has("IDAT")
+  match name {
+    "IDAT" => is_late and previous != "IDAT"
+    "PLTE" => is_late or seen.has("tRNS")
+    "tRNS" => is_late
+    "cICP" | "iCCP" | "sRGB" | "gAMA" | "cHRM" => is_late or seen.has("PLTE")
+    else => false
+  }
+}
+
+fn Chunks.has_valid_sizes(self) -> Bool {
+  match @header.kind {
+    :indexed => @palette.size % 3 == 0
+      and @palette.size <= 3 * 256
+      and @transparency.size <= min(@palette.size / 3, 1 << @header.depth)
+    :gray | :rgb => @transparency.is_empty() or @transparency.size == 2 * @header.kind.channels
+    :gray_alpha | :rgb_alpha => true  // These use neither.
   }
 }
 
@@ -265,7 +304,7 @@ fn is_srgb(notes: Map<Text, List<u8>>) -> Bool {
 const srgb_chromaticities = [31_270, 32_900, 64_000, 33_000, 30_000, 60_000, 15_000, 6000]
 
 // `place` is where the body is in the file. A chunk of pixels is left there.
-data Chunk { name: [u8; 4], place: Span, body: List<u8> }
+data Chunk { name: Text, place: Span, body: List<u8> }
 
 fn next_chunk(
   edit window: Window,
@@ -284,7 +323,7 @@ fn next_chunk(
   }
 
   if window.view(at, 4, read).load_be32(0) != sum { fail damaged("a checksum is wrong") }
-  Chunk { name, place, body }
+  Chunk { name: name.utf8_lossy(), place, body }
 }
 
 fn read_header(body: [u8]) -> Header {
@@ -366,7 +405,8 @@ fn any_pixel(chunks: Chunks, palette: [Rgba], row: [u8], x: Int) -> Rgba {
       return palette.get(value) else fail damaged("a color isn't in its palette")
     }
 
-    is_keyed = is_keyed and chunks.transparency.be16(2 * channel) == u16(value)
+    key = chunks.transparency.be16(2 * channel).map(bits => Int(bits) % (1 << depth))
+    is_keyed = is_keyed and key == value
     levels[channel] = u8(if depth == 16 { value >> 8 } else { value * 255 / ((1 << depth) - 1) })
   }
 
