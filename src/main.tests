@@ -228,3 +228,25 @@ test "a PNG that's read from the disk in pieces is measured, and checked to its 
     }
   })
 }
+
+test "an animated PNG is refused, whatever it's used for" with scenarios {
+  (still, white) = (plain_png(sketch(["..+"])), helpers.deflate([0, 255, 255, 255, 255]))
+  frame_control = concat([[0, 0, 0, 0], [0, 0, 0, 1, 0, 0, 0, 1], [u8(0); 14]])
+  animated = concat([
+    still[..33],
+    helpers.chunk("acTL", [0, 0, 0, 1, 0, 0, 0, 0]),
+    still[33..still.size - 12],
+    helpers.chunk("fcTL", frame_control),
+    helpers.chunk("fdAT", concat([[0, 0, 0, 1], white])),
+    helpers.chunk("IEND", []),
+  ])
+  name = each("photo.png", "layer.png", "word.png")
+  with_audit(job_on(["photo.png"]).replace(`"words"`, `"layers": ["layer.png"], "words"`), () => {
+    for each_name in ["photo.png", "layer.png"] { write_file("a/{each_name}", still) }
+    write_file("a/{name}", animated)
+    expect run_command("a") == CommandResult {
+      exit_code: 2,
+      stderr: "legible: {name}: it's animated, so save each frame as a picture of its own\n",
+    }
+  })
+}
