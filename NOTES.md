@@ -31,8 +31,8 @@
   where sRGB does, and has no lookup table.
 - A PNG is damaged if a chunk that bears on its pixels is repeated or out of place. Exif data is let
   off if it wouldn't change the picture's turn.
-- CMYK, 12-bit, lossless and arithmetic-coded JPEGs are refused. Of an animated PNG, only the still
-  picture is measured. A 16-bit PNG is cut to its high 8 bits.
+- CMYK, 12-bit, lossless and arithmetic-coded JPEGs are refused, and so are animated PNGs.
+- A 16-bit PNG is cut to its high 8 bits.
 - Gradients are interpolated in sRGB, however their colors are written.
 - `size` is at most 65,535 each way, as a JPEG's is.
 - Files are named relative to the audit's folder, and can't be outside it.

@@ -234,6 +234,7 @@ fn read_chunks(read: fn(Size, edit [u8]) -> Size fails Unreadable) -> Chunks {
       // Some programs write it after the pixels, where only some browsers look.
       "eXIf" => if exif.Turn.of(body) != chunks.turn { fail out_of_order() }
       "cICP" | "iCCP" | "sRGB" | "gAMA" | "cHRM" => chunks.color_notes[name] = body
+      "fdAT" => fail Unreadable { why: "it's animated, so save each frame as a picture of its own" }
       // Only a small first letter marks a chunk that can be ignored.
       else => if name[0] is not 'a'..='z' or not name.bytes.all(c => c.is_letter()) {
         fail damaged("it has an unknown chunk")
