@@ -250,3 +250,23 @@ test "an animated PNG is refused, whatever it's used for" with scenarios {
     }
   })
 }
+
+// One row of 16-bit samples, for a picture of this kind.
+fn deep_png(kind: u8, width: u8, samples: [u16]) -> List<u8> {
+  var row: List<u8> = [0]
+  for sample in samples { row.put_be16(sample) }
+  concat([
+    png.signature,
+    helpers.chunk("IHDR", [0, 0, 0, width, 0, 0, 0, 1, 16, kind, 0, 0, 0]),
+    helpers.chunk("IDAT", helpers.deflate(row)),
+    helpers.chunk("IEND", []),
+  ])
+}
+
+test "a 16-bit mask's faintest pixels are measured" with scenarios {
+  with_audit(job_on(["photo.png"]), () => {
+    write_file("a/photo.png", plain_png(sketch([".#"])))
+    write_file("a/word.png", deep_png(0, 2, [0xffff, 200]))
+    expect run_command("a").stdout.contains("at 1 of 2 pixels, down to 1.00:1 at (1, 0)")
+  })
+}
