@@ -270,3 +270,16 @@ test "a 16-bit mask's faintest pixels are measured" with scenarios {
     expect run_command("a").stdout.contains("at 1 of 2 pixels, down to 1.00:1 at (1, 0)")
   })
 }
+
+test "a 16-bit mask touches a pixel just if its sample isn't 0, in any channel" with scenarios {
+  (kind, channels, channel) =
+    each((u8(0), 1, 0), (u8(2), 3, each(0..3)), (u8(4), 2, 1), (u8(6), 4, 3))
+  levels: [u16; 7] = [0, 1, 128, 255, 0, 256, 0xffff]
+  var samples = List.filled(levels.size * channels, u16(0))
+  for x, level in levels { samples[x * channels + channel] = level }
+  with_audit(job_on(["photo.png"]), () => {
+    write_file("a/photo.png", plain_png(sketch([".###.##"])))
+    write_file("a/word.png", deep_png(kind, 7, samples))
+    expect run_command("a").stdout.contains("at 5 of 5 pixels")
+  })
+}
