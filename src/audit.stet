@@ -200,7 +200,7 @@ fn load_each<T, R: Copy + Owned>(
 
 // A mask can't be a JPEG, whose noise would count as letters.
 fn load_mask(folder: Path, word: job.Word) -> Mask {
-  picture = png.decode(read(folder, word.mask), needs_srgb: false) catch picture.Unreadable(e) {
+  picture = png.decode(read(folder, word.mask), is_mask: true) catch picture.Unreadable(e) {
     fail bad(word.mask, e.why)
   }
 

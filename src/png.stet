@@ -71,14 +71,19 @@ pub fn read_from(file: [u8], at: Size, edit into: [u8]) -> Size {
 
 // A file whose chunks have been checked. Its pixels are only checked as they're decoded. `size` is
 // how many bytes they have to decompress to.
-pub type Png { chunks: Chunks, passes: List<Pass>, size: Size, pub readonly turn: exif.Turn }
+pub type Png {
+  chunks: Chunks,
+  passes: List<Pass>,
+  size: Size,
+  is_mask: Bool,
+  pub readonly turn: exif.Turn,
+}
 
-pub fn Png.open(
-  read: fn(Size, edit [u8]) -> Size fails Unreadable,
-  needs_srgb: Bool = true,
-) -> Png {
+// Only a mask's shape matters. So it may be in any color space, and none of its samples is cut
+// to 0.
+pub fn Png.open(read: fn(Size, edit [u8]) -> Size fails Unreadable, is_mask: Bool = false) -> Png {
   chunks = read_chunks(read)
-  if needs_srgb and not is_srgb(chunks.color_notes) { fail profile.not_srgb() }
+  if not is_mask and not is_srgb(chunks.color_notes) { fail profile.not_srgb() }
   header = chunks.header
   passes = (if header.is_interlaced { adam7[..] } else { whole[..] }).filter(
     pass => pass.x < header.width and pass.y < header.height
@@ -94,7 +99,7 @@ pub fn Png.open(
   }
 
   turn = chunks.turn
-  Png { chunks, passes, size, turn }
+  Png { chunks, passes, size, is_mask, turn }
 }
 
 // As it's stored, before any turn.
@@ -103,8 +108,8 @@ pub fn Png.size(self) -> (Side, Side) { (@chunks.header.width, @chunks.header.he
 // Whether `each_row` can be used.
 pub fn Png.is_in_rows(self) -> Bool { @turn.is_upright() and not @chunks.header.is_interlaced }
 
-pub fn decode(file: [u8], needs_srgb: Bool = true) -> Picture {
-  opened = Png.open((at, edit into) => read_from(file, at, edit into), needs_srgb)
+pub fn decode(file: [u8], is_mask: Bool = false) -> Picture {
+  opened = Png.open((at, edit into) => read_from(file, at, edit into), is_mask)
   opened.picture((at, edit into) => read_from(file, at, edit into))
 }
 
@@ -115,7 +120,7 @@ pub fn Png.picture(self, read: fn(Size, edit [u8]) -> Size fails Unreadable) -> 
     edit grid = grids[pass]
     start = grid.size
     grid.grow_by(@passes[pass].columns(header), color.clear)
-    to_pixels(@chunks, palette, bytes, edit grid[start..])
+    to_pixels(@chunks, palette, @is_mask, bytes, edit grid[start..])
   })
 
   pixels = if header.is_interlaced { @woven(grids) } else { grids.remove(0) }
@@ -156,7 +161,7 @@ pub fn Png.each_row<E>(
       for span in spans { from_rgb(bytes, span, edit row) }
     } else {
       line.grow_to(row.size * group_size, color.clear)
-      to_pixels(@chunks, palette, bytes, edit line[..header.width])
+      to_pixels(@chunks, palette, @is_mask, bytes, edit line[..header.width])
       is_opaque = is_opaque and picture.are_opaque(line[..header.width])
       for span in spans { paint.to_groups(line, span, edit row) }
     }
@@ -386,18 +391,18 @@ simd fn from_rgb(bytes: [u8], groups: Span, edit row: [Group]) {
   }
 }
 
-simd fn to_pixels(chunks: Chunks, palette: [Rgba], row: [u8], edit out: [Rgba]) {
+simd fn to_pixels(chunks: Chunks, palette: [Rgba], is_mask: Bool, row: [u8], edit out: [Rgba]) {
   match (chunks.header.kind, chunks.header.depth, chunks.transparency.is_empty()) {
     (:rgb_alpha, 8, _) => for x in 0..out.size { out[x] = row.load_be32(4 * x) }
     (:rgb, 8, true) => for x in 0..out.size {
       out[x] = rgba(row[3 * x], row[3 * x + 1], row[3 * x + 2], 255)
     }
     (:gray, 8, true) => for x in 0..out.size { out[x] = rgba(row[x], row[x], row[x], 255) }
-    else => for x in 0..out.size { out[x] = any_pixel(chunks, palette, row, x) }
+    else => for x in 0..out.size { out[x] = any_pixel(chunks, palette, is_mask, row, x) }
   }
 }
 
-fn any_pixel(chunks: Chunks, palette: [Rgba], row: [u8], x: Int) -> Rgba {
+fn any_pixel(chunks: Chunks, palette: [Rgba], is_mask: Bool, row: [u8], x: Int) -> Rgba {
   Header { kind, depth, .. } = chunks.header
   var levels = [u8(0); 4], is_keyed = true
   for channel in 0..kind.channels {
@@ -409,6 +414,7 @@ fn any_pixel(chunks: Chunks, palette: [Rgba], row: [u8], x: Int) -> Rgba {
     key = chunks.transparency.be16(2 * channel).map(bits => Int(bits) % (1 << depth))
     is_keyed = is_keyed and key == value
     levels[channel] = u8(if depth == 16 { value >> 8 } else { value * 255 / ((1 << depth) - 1) })
+    if is_mask and value > 0 { levels[channel] = max(levels[channel], 1) }
   }
 
   keyed_alpha: u8 = if is_keyed { 0 } else { 255 }

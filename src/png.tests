@@ -74,7 +74,7 @@ test "other color spaces are refused, unless only the shape matters" {
     with_chunk("cICP", [9, 16, 0, 1]),
   )
   expect decode(file) fails profile.not_srgb()
-  expect decode(file, needs_srgb: false).width == 2
+  expect decode(file, is_mask: true).width == 2
 }
 
 // The white point and the primaries, as x and y in hundred-thousandths.
