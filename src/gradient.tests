@@ -48,3 +48,6 @@ test "a part of a row is drawn as it is in the whole row" (angle: i16, start: u8
   (parse(arguments) else panic("it should parse")).fill(256, 2, start, 1, edit part)
   expect part == drawn(arguments, 256, 2)[256 + Int(start)..]
 }
+
+// CSS mixes these in Oklab, where the middle is #636363 and not #808080.
+expect parse("oklch(0 0 0), oklch(1 0 0)") is none
