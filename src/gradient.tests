@@ -51,3 +51,16 @@ test "a part of a row is drawn as it is in the whole row" (angle: i16, start: u8
 
 // CSS mixes these in Oklab, where the middle is #636363 and not #808080.
 expect parse("oklch(0 0 0), oklch(1 0 0)") is none
+
+test "a gradient is read just if CSS mixes its colors in sRGB, as they're written" {
+  (shade, is_plain) = each(
+    (each("Red", "transparent", "#f008", "rgb(9 0 0)", "RGBA(9, 0, 0, 0.5)"), true),
+    (each("hsl(9 50% 50%)", "hsla(9, 50%, 50%, 0.5)", "hwb(9 0% 0%)"), true),
+    (each("lab(50 9 9)", "lch(50 9 9)", "oklab(0.5 0 0)", "OKLCH(0.5 0 0)"), false),
+    (each("color(srgb 1 0 0)", "color(display-p3 1 0 0)"), false),
+    (each("rgb(none 0 0)", "hsl(9 50% 50% / NONE)"), false),
+  )
+  expect colors.parse(shade) is not none
+  arguments = each("{shade}, red", "to top, red, {shade} 10% 20%, blue", "red, {shade}")
+  expect (parse(arguments) is not none) == is_plain
+}
