@@ -33,7 +33,6 @@
   off if it wouldn't change the picture's turn.
 - CMYK, 12-bit, lossless and arithmetic-coded JPEGs are refused, and so are animated PNGs.
 - A 16-bit PNG is cut to its high 8 bits, but a mask keeps every pixel that it touches.
-- Gradients are interpolated in sRGB, however their colors are written.
 - `size` is at most 65,535 each way, as a JPEG's is.
 - Files are named relative to the audit's folder, and can't be outside it.
 - If an audit has several mistakes, the first is reported: masks, then layers, then backgrounds.

@@ -48,7 +48,8 @@ The folder holds the pictures and an `audit.json` like this one. demo/ has a lon
 - `ratio` is the WCAG 2 contrast to require, from 1 to 21 with up to two places. A word can have
   its own.
 - Each of the `backgrounds` is a PNG or JPEG in sRGB, a CSS color, or a CSS `linear-gradient` with
-  an angle in `deg` or a side or corner, and stops in percent. It has to be opaque.
+  an angle in `deg` or a side or corner, and stops in percent. It has to be opaque. A gradient's
+  colors are names, hex, `rgb`, `hsl` or `hwb`, since CSS doesn't mix the others in sRGB.
 - `layers` are optional, are written in the same ways, and may be translucent. They go over every
   background, from the bottom up. A proposed overlay goes over them, and under the text.
 - `size` is only needed if a background is a color or a gradient. Pictures are never scaled, so

@@ -215,7 +215,8 @@ fn load_background(folder: Path, text: Str) -> Background {
       return :paint(:gradient(linear))
     }
 
-    fail bad(text, "expected a gradient like linear-gradient(to right, white, #0008 80%)")
+    example = "linear-gradient(to right, white, #0008 80%)"
+    fail bad(text, "expected a gradient like {example}, with named, hex, rgb, hsl or hwb colors")
   }
 
   reading_picture(text, () => Background.open(open_source(folder, text)))

@@ -17,7 +17,7 @@ pub fn parse(arguments: Str) -> Gradient? {
   var shades = List<Rgba>(), places = List<F64?>()
   for part in parts[Int(direction is not none)..] {
     words = split_outside_parentheses(part.trim(), ' ').filter(word => not word.is_empty())
-    if not 1 <= words.size <= 3 { return none }
+    if not 1 <= words.size <= 3 or not is_legacy(words[0]) { return none }
     shade = (try colors.parse(words[0])).rgba
     if words.size == 1 { places.push(none) }
     for word in words[1..] { places.push((try number_before(word, "%")) / 100.0) }
@@ -26,6 +26,14 @@ pub fn parse(arguments: Str) -> Gradient? {
 
   if shades.size < 2 { return none }
   Gradient { direction: direction else :toward(0, 1), stops: placed(shades, places) }
+}
+
+// CSS only mixes a gradient in sRGB if its colors are all written in these older ways. Otherwise it
+// uses Oklab, and it fills in a `none` from the next stop.
+fn is_legacy(shade: Str) -> Bool {
+  written = shade.lower_ascii()
+  (name, some(arguments)) = written.cut('(') else return true
+  name is "rgb" | "rgba" | "hsl" | "hsla" | "hwb" and not arguments.contains("none")
 }
 
 fn split_outside_parentheses(text: Str, separator: u8) -> List<Str> {
