@@ -64,9 +64,13 @@ test "a damaged file gets the plain version's picture or message" (
   expect outcome(() => decode(file)) == outcome(() => plain_jpeg.decode(file))
 }
 
+fn segment(marker: u8, body: [u8]) -> List<u8> {
+  concat([[0xff, marker], u16(body.size + 2).be_bytes(), body])
+}
+
 // Adds a segment to a sample, just after its signature.
 fn with_segment(marker: u8, body: [u8]) -> List<u8> {
-  concat([signature, [0xff, marker], u16(body.size + 2).be_bytes(), body, sample("420.")[2..]])
+  concat([signature, segment(marker, body), sample("420.")[2..]])
 }
 
 test "a photograph is turned upright" {
@@ -120,4 +124,21 @@ test "ordinary baseline files are indexed, and not read in full" {
   photo = Jpeg.open(sample(each("420.", "gray.", "large-420.", "large-noisy")))
   scan = photo.frame.scans[0]
   expect jpeg_index.index(scan, scan.data(photo.file))?.size == scan.across * scan.down
+}
+
+fn exif_segment(turn: u8) -> List<u8> {
+  segment(0xe1, concat(["Exif", [0, 0], helpers.exif_turn(turn)]))
+}
+
+// Exif data that's too long for one segment goes on in another, which has no header of its own.
+test "a second Exif segment doesn't undo the first one's turn" {
+  more = segment(0xe1, concat(["Exif", [u8(0); 20]]))
+  expect decode(concat([signature, exif_segment(6), more, sample("420.")[2..]])).width == 21
+}
+
+test "a note after the scans doesn't change what the channels mean" {
+  file = sample("rgb.")
+  jfif = segment(0xe0, concat(["JFIF", [0, 1, 1, 0, 0, 1, 0, 1, 0, 0]]))
+  expect checksum(decode(concat([file[..file.size - 2], jfif, [0xff, 0xd9]])))
+    == checksum(decode(file))
 }
