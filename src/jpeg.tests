@@ -142,3 +142,33 @@ test "a note after the scans doesn't change what the channels mean" {
   expect checksum(decode(concat([file[..file.size - 2], jfif, [0xff, 0xd9]])))
     == checksum(decode(file))
 }
+
+// A browser has chosen how to show a picture by the time that its first scan begins.
+test "a note that's late or repeated never changes a picture" {
+  plain = sample(each("420-separate", "progressive-420.", "rgb.", "gray."))
+  first_turn = each(none, some(u8(1)), some(u8(6)))
+  file = concat([signature, first_turn.map(turn => exif_segment(turn)) else [], plain[2..]])
+  first_scan = file.find_bytes([0xff, 0xda]) else panic("it has a scan")
+  var places: List<Int> = [file.size - 2]
+  for at in first_scan + 2..file.size {
+    if file[at..].starts_with([0xff, 0xda]) { places.push(at) }
+  }
+
+  var notes = [exif_segment(1), exif_segment(3)].list()
+  if first_turn is not none and each(false, true) {
+    places = [first_scan]
+  } else {
+    notes.push(segment(0xe0, concat(["JFIF", [0, 1, 1, 0, 0, 1, 0, 1, 0, 0]])))
+    for transform in 0..2 {
+      notes.push(segment(0xee, concat(["Adobe", [0, 100, 0, 0, 0, 0, u8(transform)]])))
+    }
+  }
+
+  for at in places {
+    for note in notes {
+      noted = concat([file[..at], note, file[at..]])
+      expect checksum(decode(noted)) == checksum(decode(file))
+      expect checksum(plain_jpeg.decode(noted)) == checksum(decode(file))
+    }
+  }
+}
