@@ -26,7 +26,8 @@
 - If the dark and light overlays are equally faint, the dark one is proposed.
 - An overlay's percentage is rounded up, so that it converts back to the same opacity.
 - An opaque mask with a white border all around something darker is refused as inverted.
-- A picture is turned as its Exif orientation says. One that names no color space is taken as sRGB.
+- A picture is turned as its first Exif data says, if that comes before its pixels. One that names
+  no color space is taken as sRGB.
 - A color profile counts as sRGB if it has sRGB's primaries, shows each level within one level of
   where sRGB does, and has no lookup table.
 - A PNG is damaged if a chunk that bears on its pixels is repeated or out of place. Exif data is let

@@ -128,8 +128,11 @@ fn read_segments(edit file: [u8], edit tables: Tables, edit frame: Frame?) {
       }
       0xdb => tables.read_quantizers(body)
       0xdd => tables.restart_interval = body.be16(0) else fail damaged("a segment is too short")
+      // A browser has decided how to show the picture by its first scan.
+      0xe0 | 0xe1 | 0xee if frame is some(begun) and not begun.scans.is_empty() => {}
       0xe0 if body.starts_with("JFIF") => tables.is_jfif = true
-      0xe1 if body.starts_with("Exif") and body.size > 6 => tables.exif = copy body[6..]
+      0xe1 if body.starts_with("Exif") and body.size > 6 and tables.exif.is_empty() =>
+        tables.exif = copy body[6..]
       0xe2 if body.starts_with("ICC_PROFILE") and body.size > 14 =>
         tables.profile.extend(body[14..])
       0xee if body.starts_with("Adobe") => tables.adobe_transform = body.get(11)

@@ -64,7 +64,7 @@ pub fn decode(file: [u8]) -> Picture {
 }
 
 fn read_segments(file: [u8], edit tables: Tables) -> Frame {
-  var at: Size = signature.size, frame: Frame? = none
+  var at: Size = signature.size, frame: Frame? = none, has_scan = false
   loop {
     marker = next_marker(file, edit at)
     if marker == 0xd9 { return frame else fail damaged("it has no picture") }
@@ -83,11 +83,14 @@ fn read_segments(file: [u8], edit tables: Tables) -> Frame {
       0xda => {
         edit started = frame else fail damaged("a scan comes before its frame")
         started.read_scan(body, tables, file, edit at)
+        has_scan = true
       }
       0xdb => tables.read_quantizers(body)
       0xdd => tables.restart_interval = body.be16(0) else fail damaged("a segment is too short")
+      0xe0 | 0xe1 | 0xee if has_scan => {}
       0xe0 if body.starts_with("JFIF") => tables.is_jfif = true
-      0xe1 if body.starts_with("Exif") and body.size > 6 => tables.exif = copy body[6..]
+      0xe1 if body.starts_with("Exif") and body.size > 6 and tables.exif.is_empty() =>
+        tables.exif = copy body[6..]
       0xe2 if body.starts_with("ICC_PROFILE") and body.size > 14 =>
         tables.profile.extend(body[14..])
       0xee if body.starts_with("Adobe") => tables.adobe_transform = body.get(11)
