@@ -172,3 +172,41 @@ test "a note that's late or repeated never changes a picture" {
     }
   }
 }
+
+// Two gray blocks, each of which has a first coefficient of 0, and then this symbol.
+fn blocks_ending_with(symbol: u8) -> List<u8> {
+  one_code = concat([[1], [u8(0); 15]])
+  concat([
+    signature,
+    segment(0xdb, concat([[0], [u8(1); 64]])),
+    segment(0xc0, [8, 0, 8, 0, 16, 1, 1, 0x11, 0]),
+    segment(0xc4, concat([[0x00], one_code, [0], [0x10], one_code, [symbol]])),
+    segment(0xda, [1, 1, 0, 0, 63, 0]),
+    [0, 0, 0, 0, 0xff, 0xd9],
+  ])
+}
+
+expect decode(blocks_ending_with(0x00)).pixels == List.filled(128, u32(0x808080ff))
+expect decode(blocks_ending_with(0x10)) fails jpeg_codes.bad_data()
+
+// Changes the body of a file's first segment that has this marker.
+fn with_changed(file: [u8], marker: u8, change: fn(edit List<u8>)) -> List<u8> {
+  at = file.find_bytes([0xff, marker]) else panic("it has that segment")
+  end = at + 2 + file.load_be16(at + 2)
+  var body = copy file[at + 4..end]
+  change(edit body)
+  concat([file[..at], segment(marker, body), file[end..]])
+}
+
+test "headers that libjpeg refuses are refused" {
+  file = blocks_ending_with(0x00)
+  changed = each(
+    with_changed(file, 0xc4, (edit body) => { body[18] = 0x30 }),  // a third class of table
+    with_changed(file, 0xc4, (edit body) => {
+      body[19] = 2  // a code that's all ones
+      body.push(1)
+    }),
+    with_changed(file, 0xc0, (edit body) => body.push(0)),
+  )
+  expect decode(changed) fails Unreadable { .. }
+}
