@@ -210,3 +210,60 @@ test "headers that libjpeg refuses are refused" {
   )
   expect decode(changed) fails Unreadable { .. }
 }
+
+// Checks that both decoders, and the path that only draws a part, read a file or all refuse it.
+fn check_is_read(file: [u8], is_valid: Bool) {
+  dot = Mask.of(helpers.sketch(["#"]), 0, 0) catch _ { panic("it has a letter pixel") }
+  expect ((decode(file).width > 0) catch _ { false }) == is_valid
+  expect ((plain_jpeg.decode(file).width > 0) catch _ { false }) == is_valid
+  expect ((pixels_under(dot, file).size > 0) catch _ { false }) == is_valid
+}
+
+// The limits in these tests are ITU T.81's, from annex B and sections F.1.2 and C.2.
+test "only a progressive scan can end a run of blocks" {
+  run = u8(each(0..15))
+  check_is_read(blocks_ending_with(run << 4), run == 0)
+}
+
+test "a table is read just if the standard has its class, its number and its symbols" {
+  (byte, file) = (u8(each(0..256)), blocks_ending_with(0x00))
+  one_code = concat([[1], [u8(0); 15]])
+  (added, is_valid) = each(
+    (segment(0xc4, concat([[byte], one_code, [0]])), byte is 0..=3 | 16..=19),
+    (segment(0xc4, concat([[0x01], one_code, [byte]])), byte <= 15),
+    (
+      segment(0xc4, concat([[0x11], [u8(0); 6], [byte], [u8(0); 9], List.filled(byte, u8(0))])),
+      byte < 128,
+    ),
+    (
+      segment(0xc4, concat([[0x11], [u8(0); 14], [byte, 9], List.filled(Int(byte) + 9, u8(0))])),
+      byte <= 247,
+    ),
+    (
+      segment(0xdb, concat([[byte], List.filled(if byte < 16 { 64 } else { 128 }, u8(1))])),
+      byte is 0..=3 | 16..=19,
+    ),
+  )
+  check_is_read(concat([signature, added, file[2..]]), is_valid)
+}
+
+test "a header is read just if it's the right length" {
+  file = concat([signature, segment(0xdd, [0, 0]), blocks_ending_with(0x00)[2..]])
+  extra = each(-3..4)
+  changed = with_changed(file, each(0xc0, 0xda, 0xdd), (edit body) => {
+    body.grow_by(max(extra, 0), 0)
+    body.truncate(max(body.size + min(extra, 0), 0))
+  })
+
+  check_is_read(changed, extra == 0)
+}
+
+test "a scan is read just if its units have at most ten blocks" {
+  (wide, tall) = (u8(each(1..5)), u8(each(1..5)))
+  colored = with_changed(blocks_ending_with(0x00), 0xc0, (edit body) => {
+    body = [8, 0, 8, 0, 8, 3, 1, 16 * wide + tall, 0, 2, 0x11, 0, 3, 0x11, 0]
+  })
+
+  file = with_changed(colored, 0xda, (edit body) => { body = [3, 1, 0, 2, 0, 3, 0, 0, 63, 0] })
+  check_is_read(concat([file[..file.size - 2], [0, 0xff, 0xd9]]), wide * tall + 2 <= 10)
+}
