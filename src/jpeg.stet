@@ -127,7 +127,10 @@ fn read_segments(edit file: [u8], edit tables: Tables, edit frame: Frame?) {
         started.read_scan(header, tables, edit file, edit at)
       }
       0xdb => tables.read_quantizers(body)
-      0xdd => tables.restart_interval = body.be16(0) else fail damaged("a segment is too short")
+      0xdd => {
+        tables.restart_interval = body.be16(0) else fail damaged("a segment is too short")
+        if body.size > 2 { fail too_long() }
+      }
       // A browser has decided how to show the picture by its first scan.
       0xe0 | 0xe1 | 0xee if frame is some(begun) and not begun.scans.is_empty() => {}
       0xe0 if body.starts_with("JFIF") => tables.is_jfif = true
@@ -150,10 +153,18 @@ fn next_marker(file: [u8], edit at: Size) -> u8 {
   file[at - 1]
 }
 
+fn too_long() -> Unreadable { damaged("a segment is too long") }
+fn invalid_table() -> Unreadable { damaged("a table isn't valid") }
+
+// A table has a class of 0 or 1, and a number up to 3.
+fn table_kind(byte: u8) -> u8 {
+  if byte is 0x00..=0x03 | 0x10..=0x13 { byte } else { fail invalid_table() }
+}
+
 fn Tables.read_quantizers(edit self, body: [u8]) {
   var input = cursor.new(body)
   while not input.is_at_end() {
-    kind = input.u8()
+    kind = table_kind(input.u8())
     var values = [u16(0); 64]
     for at in jpeg_transform.zigzag {
       values[at] = if kind < 16 { u16(input.u8()) } else { input.be16() }
@@ -166,9 +177,11 @@ fn Tables.read_quantizers(edit self, body: [u8]) {
 fn Tables.read_huffman(edit self, body: [u8]) {
   var input = cursor.new(body)
   while not input.is_at_end() {
-    kind = input.u8()
+    kind = table_kind(input.u8())
     counts = input.bytes(16)
-    huffman = Huffman.of(counts, input.bytes(counts.sum(count => Int(count))))
+    symbols = input.bytes(counts.sum(count => Int(count)))
+    if kind < 16 and symbols.any(size => size > 15) { fail invalid_table() }
+    huffman = Huffman.of(counts, symbols)
     if kind < 16 { @dc[kind] = huffman } else { @ac[kind & 15] = huffman }
   }
 }
@@ -189,6 +202,8 @@ fn read_frame(body: [u8], is_progressive: Bool, file_size: Size) -> Frame {
     frame.components.push(Component { id, wide, tall, table_id })
     (frame.wide, frame.tall) = (max(frame.wide, wide), max(frame.tall, tall))
   }
+
+  if not input.is_at_end() { fail too_long() }
 
   // Each block takes at least a bit, so a short file can't make this allocate a lot.
   if width.ceil_div(8) * height.ceil_div(8) > 8 * file_size * frame.wide * frame.tall {
@@ -269,6 +284,12 @@ fn Frame.start_scan(edit self, header: [u8], band: Band, tables: Tables) -> List
   }
 
   if members.is_empty() { fail damaged("a scan is empty") }
+  _ = input.bytes(3)  // The band
+  if not input.is_at_end() { fail too_long() }
+  if members.size > 1 and members.sum(member => member.wide * member.tall) > 10 {
+    fail damaged("its sampling isn't valid")
+  }
+
   members
 }
 

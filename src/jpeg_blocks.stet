@@ -104,12 +104,9 @@ pub fn BlockReader.read(
   var place = Place { block: @order[start], k: 0 }
   {
     while place.block != stop {
-      if cursor.empty_blocks == 0 {
-        first_table = @first_tables[@members[@turns[place.block]]]
-        table = if place.k == 0 { first_table } else { first_table + step_count }
-        take_steps(data, @steps, @links, table, stop, edit place, edit cursor.position, edit blocks)
-      }
-
+      first_table = @first_tables[@members[@turns[place.block]]]
+      table = if place.k == 0 { first_table } else { first_table + step_count }
+      take_steps(data, @steps, @links, table, stop, edit place, edit cursor.position, edit blocks)
       if place.block != stop {
         @take_symbol(data, edit place, edit cursor, edit blocks[place.block])
       }
@@ -227,7 +224,6 @@ fn BlockReader.take_symbol(
   window = peek_at(data, cursor.position)
   if place.k == 0 {
     (size, length) = (member.dc else fail missing_table()).next(window)
-    if size > 15 { fail bad_data() }
     block[0] = i16(signed(window <<% length, size))
     cursor.position += length + size
     place.k = 1

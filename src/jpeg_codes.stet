@@ -32,7 +32,12 @@ pub fn Huffman.of(counts: [u8], symbols: [u8]) -> Huffman {
     code *= 2
     huffman.offsets[length] = index - code
     huffman.ends[length] = code + counts[length - 1]
-    if huffman.ends[length] > 1 << length { fail damaged("a Huffman table has too many codes") }
+
+    // No code may be all ones, since those pad the data.
+    if huffman.ends[length] >= 1 << length or symbols.size > 256 {
+      fail damaged("a Huffman table has too many codes")
+    }
+
     while code < huffman.ends[length] {
       if length <= quick_bits {
         spare = quick_bits - length

@@ -267,14 +267,11 @@ pub inline fn read_ac_symbol(
   edit cursor: Cursor,
   edit block: Block,
 ) -> Size {
-  if cursor.empty_blocks > 0 {
-    cursor.empty_blocks -= 1
-    return 64
-  }
-
   (symbol, length) = huffman.next(window)
   (zeros, size) = (symbol >> 4, symbol & 15)
   if size == 0 and zeros < 15 {
+    // Only a progressive scan can end more than one block.
+    if band.first == 0 and zeros > 0 { fail bad_data() }
     cursor.empty_blocks = (1 << zeros) + unsigned(window <<% length, zeros) - 1
     cursor.position += length + zeros
     return 64

@@ -86,7 +86,10 @@ fn read_segments(file: [u8], edit tables: Tables) -> Frame {
         has_scan = true
       }
       0xdb => tables.read_quantizers(body)
-      0xdd => tables.restart_interval = body.be16(0) else fail damaged("a segment is too short")
+      0xdd => {
+        tables.restart_interval = body.be16(0) else fail damaged("a segment is too short")
+        if body.size > 2 { fail too_long() }
+      }
       0xe0 | 0xe1 | 0xee if has_scan => {}
       0xe0 if body.starts_with("JFIF") => tables.is_jfif = true
       0xe1 if body.starts_with("Exif") and body.size > 6 and tables.exif.is_empty() =>
@@ -108,10 +111,18 @@ fn next_marker(file: [u8], edit at: Size) -> u8 {
   file[at - 1]
 }
 
+fn too_long() -> Unreadable { damaged("a segment is too long") }
+fn invalid_table() -> Unreadable { damaged("a table isn't valid") }
+
+// A table has a class of 0 or 1, and a number up to 3.
+fn table_kind(byte: u8) -> u8 {
+  if byte is 0x00..=0x03 | 0x10..=0x13 { byte } else { fail invalid_table() }
+}
+
 fn Tables.read_quantizers(edit self, body: [u8]) {
   var input = cursor.new(body)
   while not input.is_at_end() {
-    kind = input.u8()
+    kind = table_kind(input.u8())
     var values = [u16(0); 64]
     for at in zigzag {
       values[at] = if kind < 16 { u16(input.u8()) } else { input.be16() }
@@ -124,9 +135,11 @@ fn Tables.read_quantizers(edit self, body: [u8]) {
 fn Tables.read_huffman(edit self, body: [u8]) {
   var input = cursor.new(body)
   while not input.is_at_end() {
-    kind = input.u8()
+    kind = table_kind(input.u8())
     counts = input.bytes(16)
-    huffman = Huffman.of(counts, input.bytes(counts.sum(count => Int(count))))
+    symbols = input.bytes(counts.sum(count => Int(count)))
+    if kind < 16 and symbols.any(size => size > 15) { fail invalid_table() }
+    huffman = Huffman.of(counts, symbols)
     if kind < 16 { @dc[kind] = huffman } else { @ac[kind & 15] = huffman }
   }
 }
@@ -147,6 +160,8 @@ fn read_frame(body: [u8], is_progressive: Bool, file_size: Size) -> Frame {
     frame.components.push(Component { id, wide, tall, table_id })
     (frame.wide, frame.tall) = (max(frame.wide, wide), max(frame.tall, tall))
   }
+
+  if not input.is_at_end() { fail too_long() }
 
   // Each block takes at least a bit, so a short file can't make this allocate a lot.
   if width.ceil_div(8) * height.ceil_div(8) > 8 * file_size * frame.wide * frame.tall {
@@ -262,6 +277,12 @@ fn Frame.start_scan(edit self, header: [u8], band: Band, tables: Tables) -> List
   }
 
   if members.is_empty() { fail damaged("a scan is empty") }
+  _ = input.bytes(3)  // The band
+  if not input.is_at_end() { fail too_long() }
+  if members.size > 1 and members.sum(member => member.wide * member.tall) > 10 {
+    fail damaged("its sampling isn't valid")
+  }
+
   members
 }
 
@@ -362,7 +383,12 @@ fn Huffman.of(counts: [u8], symbols: [u8]) -> Huffman {
     code *= 2
     huffman.offsets[length] = index - code
     huffman.ends[length] = code + counts[length - 1]
-    if huffman.ends[length] > 1 << length { fail damaged("a Huffman table has too many codes") }
+
+    // No code may be all ones, since those pad the data.
+    if huffman.ends[length] >= 1 << length or symbols.size > 256 {
+      fail damaged("a Huffman table has too many codes")
+    }
+
     while code < huffman.ends[length] {
       if length <= quick_bits {
         spare = quick_bits - length
@@ -446,7 +472,6 @@ data Band { first: Size, last: Size, low_bit: Size, is_refinement: Bool }
 // A block's first coefficient is stored as its difference from the previous block's.
 fn Input.read_dc(edit self, huffman: Huffman, band: Band, edit previous: Int, edit block: Block) {
   size = @symbol(huffman)
-  if size > 15 { fail bad_data() }
   previous += @signed(size)
   block[0] = coefficient(previous * (1 << band.low_bit))
 }
@@ -462,6 +487,7 @@ fn Input.read_ac(edit self, huffman: Huffman, band: Band, edit block: Block) {
     symbol = @symbol(huffman)
     (zeros, size) = (symbol >> 4, symbol & 15)
     if size == 0 and zeros < 15 {
+      if band.first == 0 and zeros > 0 { fail bad_data() }
       @empty_blocks = (1 << zeros) + @unsigned(zeros)
       break
     }
