@@ -17,6 +17,9 @@ data Shot { file_name: Text, overlay: Rgba, failing: List<Bool> }
 // Marks each background that has a failure, and shows the proposed overlay on every background.
 // Returns the names of the files.
 pub fn save(audit: Audit, findings: Findings, folder: Path, out: Path) -> List<Text> {
+  // Nothing is written until the names have been checked against the audit's own files.
+  claim before io.save_with(_, _) { Audit.check_not_inputs returned _ }
+
   proposal = findings.proposal()
   plans = List
     .filled_by(audit.backgrounds.size, i => {

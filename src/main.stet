@@ -31,6 +31,7 @@ fn run(folder: Path, out: Path?) -> Bool {
 
 fn main() -> u8 {
   // Whatever goes wrong, the exit code never says that an audit passed.
+  claim after cli.read(_, _, _, _, _) returned _ { run called }
   claim if run called {
     (result == 0) == (run returned true) and (result == 1) == (run returned false)
   }
