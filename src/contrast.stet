@@ -77,8 +77,10 @@ spec fn rounds_to(exact: Int, parts: Int, rounded: Int) -> Bool {
 // Whatever the true brightnesses were, their ratio is at least the one that's reported.
 pub proof fn never_rounds_up(a: Light, b: Light, exact_a: Int, exact_b: Int, parts: Int) {
   require parts > 0, rounds_to(exact_a, parts, a), rounds_to(exact_b, parts, b)
-  claim ratio(a, b) * (min(exact_a, exact_b) + flare * parts)
-    <= 100 * (max(exact_a, exact_b) + flare * parts)
+
+  // WCAG's 0.05 is written out as a twentieth of white, so that a wrong `flare` can't meet this.
+  claim ratio(a, b) * (20 * min(exact_a, exact_b) + full_light * parts)
+    <= 100 * (20 * max(exact_a, exact_b) + full_light * parts)
 
   if ratio(a, b) > 100 {
     scaled(
