@@ -267,3 +267,20 @@ test "a scan is read just if its units have at most ten blocks" {
   file = with_changed(colored, 0xda, (edit body) => { body = [3, 1, 0, 2, 0, 3, 0, 0, 63, 0] })
   check_is_read(concat([file[..file.size - 2], [0, 0xff, 0xd9]]), wide * tall + 2 <= 10)
 }
+
+// Each of eight blocks gets the lowest coefficient that there can be, and then a bit to correct it.
+test "a refinement that goes out of range is refused, even far from the words" {
+  (one_code, correction) = (concat([[1], [u8(0); 15]]), u8(each(0, 1)))
+  file = concat([
+    signature,
+    segment(0xdb, concat([[0], [u8(1); 64]])),
+    segment(0xc2, [8, 0, 8, 0, 64, 1, 1, 0x11, 0]),
+    segment(0xc4, concat([[0x00], one_code, [0], [0x10], one_code, [0], [0x11], one_code, [3]])),
+    concat([segment(0xda, [1, 1, 0, 0, 0, 0]), [0]]),
+    concat([segment(0xda, [1, 1, 0, 1, 9, 0]), [0]]),
+    concat([segment(0xda, [1, 1, 1, 10, 10, 0x0d]), [u8(0x33); 4]]),
+    concat([segment(0xda, [1, 1, 0, 10, 10, 0xdc]), [0, correction]]),
+    [0xff, 0xd9],
+  ])
+  check_is_read(file, correction == 0)
+}
