@@ -6,7 +6,18 @@
   measured, with the text's full color.
 - "Dark or light" is taken to mean black or white, in the 255 steps of an 8-bit opacity.
 - Should pictures in other color spaces, such as a phone's Display P3, be converted? Today they're
-  refused, since reading them as sRGB could pass a word that fails on the screen.
+  refused, since reading them as sRGB could pass a word that fails on the screen. So are gradients
+  that CSS mixes in Oklab.
+- Three things that may not be sRGB are still measured as if they were. Should they be refused too?
+  They're a CSS color outside sRGB, which is clamped, a PNG that gives only a gamma of 2.2, whose
+  darkest levels differ, and a JPEG that names Adobe RGB only in its Exif data.
+- Should an audit say which way round its masks are? A black word on white is only refused if it
+  has a pure white border all around. If it's cropped to its letters, or the white is a little off,
+  the space around the letters is measured, and the word can pass where it vanishes.
+- How hard should a JPEG's damage be looked for? It has no checksum, so only what breaks its rules
+  is found. Bytes left over after a scan are allowed, as in libjpeg. So are coefficients too large
+  for any picture, which each decoder shows differently. Refusing those would find more damage, but
+  would turn away some sound photographs, and slow the report.
 
 ## Rules that must always hold
 1. A ratio is never rounded up into a pass.
@@ -34,6 +45,7 @@
   off if it wouldn't change the picture's turn.
 - CMYK, 12-bit, lossless and arithmetic-coded JPEGs are refused, and so are animated PNGs.
 - A 16-bit PNG is cut to its high 8 bits, but a mask keeps every pixel that it touches.
+- Words that overlap are each measured against the background, and not against each other.
 - `size` is at most 65,535 each way, as a JPEG's is.
 - Files are named relative to the audit's folder, and can't be outside it.
 - If an audit has several mistakes, the first is reported: masks, then layers, then backgrounds.

@@ -69,8 +69,8 @@ Proved:
 - **Measuring.** The vector code, with its 16-bit estimate, finds just what measuring one pixel at a
   time would: the number that fail, the lowest ratio, and the first pixel that has it.
 - **The verdict.** An audit passes exactly when every pixel that was gathered, under every word on
-  every background, meets that word's ratio. Once an audit is begun, the exit code is 0 only if it
-  passes, and 1 only if it fails.
+  every background, meets that word's ratio. A valid command line always runs the audit, and then
+  the exit code is 0 only if it passes, and 1 only if it fails.
 - **Overlays.** The dark or light overlay that's found makes all of those pixels pass, as whole
   numbers, and every fainter one of that color fails. If none is found, no opacity works. Its lowest
   ratio is the true one. The fainter of the two is proposed, or the dark one in a tie.
@@ -92,7 +92,9 @@ Only tested:
   the samples, gradients, which part of each layer goes where and in what order, and that all of the
   area is drawn. The tests keep plain versions of the JPEG decoder, decompression, PNG's filters and
   the drawing, and compare the fast ones with them on generated and damaged input.
-- Reading audit.json, and refusing damaged, translucent or non-sRGB pictures and inverted masks.
+- Reading audit.json, and refusing damaged, translucent, animated or non-sRGB pictures and inverted
+  masks. NOTES.md says which of those can get through.
+- That `--out` replaces no input. It's proved only that the check comes before any picture is saved.
 - The few lines that hand each proved step's result to the next. That includes filing a background's
   readings under its own name, in whatever order the backgrounds finish.
 - The report's words and numbers, and the pictures. The whole reports, the marks and the fixed
@@ -114,5 +116,6 @@ on four cores of an AMD EPYC.
 
 Most of that is reading compressed data. All of each file is checked, but the report only draws the
 parts under the words. Pictures are handled a few rows at a time, and only the distinct colors under
-the words are kept for the overlay search. A layer, an interlaced PNG or a picture that Exif turns
-is decoded whole, which takes more memory.
+the words are kept for the overlay search. That takes at least 128 KB for each different pair of a
+text color and a ratio. A layer, an interlaced PNG or a picture that Exif turns is decoded whole,
+which takes more memory.
