@@ -1,4 +1,5 @@
 // These tests run the real main on a simulated machine.
+import codec
 import random
 import server/scenarios { CommandResult, read_file_bytes, run_command, write_file }
 import ./color
@@ -281,5 +282,28 @@ test "a 16-bit mask touches a pixel just if its sample isn't 0, in any channel" 
     write_file("a/photo.png", plain_png(sketch([".###.##"])))
     write_file("a/word.png", deep_png(kind, 7, samples))
     expect run_command("a").stdout.contains("at 5 of 5 pixels")
+  })
+}
+
+// These words, on a background that's white for its first quarter, and then black.
+fn job_on_stripe(width: Int, height: Int, words: Str) -> Text {
+  """
+    \{"ratio": 4.5, "size": [{width}, {height}], "words": [{words}],
+      "backgrounds": ["linear-gradient(to right, white 25%, black 25%)"]}
+    """
+}
+
+// A black "L", cropped tight on white, and with a margin on off-white.
+const tight_l = "iVBORw0KGgoAAAANSUhEUgAAAAQAAAAFCAAAAABHxhIHAAAAEUlEQVR4nGNg+P//PwM6AQQArWsL9QH3TjgAAAAASUVORK5CYII="
+const paper_l = "iVBORw0KGgoAAAANSUhEUgAAAAYAAAAHCAAAAAAO+2MxAAAAFUlEQVR4nGP4BQYMQIiHAgII+9cvAFEAITXhqcX5AAAAAElFTkSuQmCC"
+
+test "a black-on-white mask gets no verdict if nothing says which way round it is" with scenarios {
+  (width, height, mask) = each((4, 5, tight_l), (8, 7, paper_l))
+  word = `{"text": "L", "mask": "l.png", "color": "white"}`
+  with_audit(job_on_stripe(width, height, word), () => {
+    write_file("a/l.png", codec.from_base64(mask) else panic("it's base64"))
+    result = run_command("a")
+    expect result.exit_code == 2 and result.stdout == ""
+    expect result.stderr.starts_with("legible: l.png: ") and result.stderr.contains(`set "letters"`)
   })
 }
