@@ -86,11 +86,34 @@ spec fn letters_in(picture: Picture, rows: Int, left: Int, top: Int) -> [Place] 
   )
 }
 
+// Whether the picture's whole outer edge has this color.
+spec fn is_edged_with(picture: Picture, shade: Rgba) -> Bool {
+  every y in 0..picture.height {
+    every x, pixel in picture.row(y) {
+      if x == 0 or x == picture.width - 1 or y == 0 or y == picture.height - 1 { pixel == shade }
+    }
+  }
+}
+
+// Whether this is known to be the color of the paper, and so no part of a letter.
+spec fn is_paper(pixel: Rgba, picture: Picture) -> Bool {
+  if picture.is_opaque() { is_edged_with(picture, pixel) } else { alpha(pixel) == 0 }
+}
+
 // Places a picture of a word with its top left corner at (left, top).
 pub fn Mask.of(picture: Picture, left: i32, top: i32) -> Mask {
   spec letters = letters_in(picture, picture.height, left, top)
   claim if succeeds { result.places() == letters }
   claim fails == (letters.is_empty() or (picture.is_opaque() and is_dark_on_white(picture)))
+
+  // No pixel that might be a letter's goes unmeasured.
+  claim if succeeds {
+    every y in 0..picture.height {
+      every x, pixel in picture.row(y) {
+        result.places().has(Place { x: left + x, y: top + y }) or is_paper(pixel, picture)
+      }
+    }
+  }
 
   is_opaque = picture.is_opaque()
   if is_opaque and is_dark_on_white(picture) { fail Problem.inverted }

@@ -1,3 +1,4 @@
+import random
 import ./helpers { sketch }
 
 test "white on black, with its soft edges" {
@@ -45,5 +46,46 @@ test "every pixel that's touched is in the mask once, in order" (
 
   if expected.is_empty() { return }
   mask = Mask.of(Picture { width: 6, height: 4, pixels }, left, top)
-  expect List.filled_by(mask.coverage.size, i => mask.position(i)) == expected
+  expect positions(mask) == expected
+}
+
+const shades: [Rgba; 7] = [
+  color.black,
+  0x000001ff,
+  0x202020ff,
+  0xff0000ff,
+  0xfafafaff,
+  0xfffeffff,
+  color.white,
+]
+
+// Scatters ink of any shades on paper, and returns the picture and where the ink is. Some paper
+// always shows at the edge, since a word that fills all of it looks like paper itself.
+fn any_lettering(edit rng: random.Rng, paper: Rgba) -> (Picture, List<(Int, Int)>) {
+  (width, height, margin) = (rng.below(5) + 1, rng.below(5) + 1, rng.below(2))
+  var pixels = List<Rgba>(), inked = List<(Int, Int)>()
+  bare = rng.below(width)
+  for y in 0..height {
+    for x in 0..width {
+      is_inside = margin <= x < width - margin and margin <= y < height - margin
+      has_ink = is_inside and (x, y) != (bare, 0) and rng.below(2) == 0
+      pixel = if has_ink { shades[rng.below(shades.size)] } else { paper }
+      pixels.push(pixel)
+      if pixel != paper { inked.push((x, y)) }
+    }
+  }
+
+  (Picture { width, height, pixels }, inked)
+}
+
+fn positions(mask: Mask) -> List<(Int, Int)> {
+  List.filled_by(mask.coverage.size, i => mask.position(i))
+}
+
+test "whatever the ink and the paper, a mask is refused or has just the inked pixels" (seed: u32) {
+  var rng = random.new(seed)
+  paper = shades[rng.below(shades.size)]
+  (picture, inked) = any_lettering(edit rng, paper)
+  mask = Mask.of(picture, 0, 0) catch _ { return }
+  expect positions(mask) == inked
 }
