@@ -11,9 +11,6 @@
 - Three things that may not be sRGB are still measured as if they were. Should they be refused too?
   They're a CSS color outside sRGB, which is clamped, a PNG that gives only a gamma of 2.2, whose
   darkest levels differ, and a JPEG that names Adobe RGB only in its Exif data.
-- Should an audit say which way round its masks are? A black word on white is only refused if it
-  has a pure white border all around. If it's cropped to its letters, or the white is a little off,
-  the space around the letters is measured, and the word can pass where it vanishes.
 - How hard should a JPEG's damage be looked for? It has no checksum, so only what breaks its rules
   is found. Bytes left over after a scan are allowed, as in libjpeg. So are coefficients too large
   for any picture, which each decoder shows differently. Refusing those would find more damage, but
@@ -28,6 +25,9 @@
 4. Every fainter overlay of that color fails. If none is proposed, no opacity of it works.
 5. What can't be measured never passes. A damaged picture, an empty mask or a letter that's off the
    picture is an error.
+6. Every pixel of a word's letters is measured, whichever way round the audit says its mask is.
+7. An opaque mask whose edge isn't all black gets no verdict unless the audit says which way round
+   it is.
 
 ## Other rules
 - Brightness is kept to 15 places, and doubt counts against the word. So a ratio that's within
@@ -36,7 +36,8 @@
   reading order.
 - If the dark and light overlays are equally faint, the dark one is proposed.
 - An overlay's percentage is rounded up, so that it converts back to the same opacity.
-- An opaque mask with a white border all around something darker is refused as inverted.
+- A dark mask gives the same report and pictures as its negative does as a light one.
+- Any `letters` but "light" or "dark" is bad input, even null.
 - A picture is turned as its first Exif data says, if that comes before its pixels. One that names
   no color space is taken as sRGB.
 - A color profile counts as sRGB if it has sRGB's primaries, shows each level within one level of

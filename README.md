@@ -54,9 +54,23 @@ The folder holds the pictures and an `audit.json` like this one. demo/ has a lon
   background, from the bottom up. A proposed overlay goes over them, and under the text.
 - `size` is only needed if a background is a color or a gradient. Pictures are never scaled, so
   supply them at the size they're shown.
-- A word's `mask` is a PNG of it, white on black or any color on transparent, with its top left
-  corner at `x` and `y` (0 if left out). Every pixel that it touches, however faintly, is measured
-  with the word's full `color`, which may be translucent.
+- A word's `mask` is a PNG of it, white on black, black on white or any color on transparent, with
+  its top left corner at `x` and `y` (0 if left out). Every pixel that it touches, however faintly,
+  is measured with the word's full `color`, which may be translucent.
+- `letters` says which way round the opaque masks are. A word can have its own.
+  - With `"light"`, the letters are every pixel that isn't pure black.
+  - With `"dark"`, they're every pixel that isn't pure white, so off-white paper is measured too.
+  - If it's left out, a mask whose whole outer edge is pure black is light, and any other is refused.
+  - It makes no difference to a mask with any transparency.
+
+## Limits
+
+- An audit is taken at its word about `letters`. Only the plainest mistakes are refused: a light
+  mask with a pure white edge all around something darker, and a dark one with a pure black edge all
+  around something lighter. With any other mistake the space around the letters is measured, and a
+  word can pass where it vanishes.
+- A black shape on white that fills its mask's whole edge, such as a tightly cropped box, looks just
+  like a light mask. Give it a white margin, and say that it's dark.
 
 ## What's proved, and what's tested
 
@@ -75,8 +89,9 @@ Proved:
   numbers, and every fainter one of that color fails. If none is found, no opacity works. Its lowest
   ratio is the true one. The fainter of the two is proposed, or the dark one in a tie.
 - **Blending.** Each channel of a blend is the nearest whole number, in the vector code too.
-- **Masks.** A mask has each pixel that its letters touch, once, and no other. It's refused if it
-  has none, or if one is off a background.
+- **Masks.** A mask has each pixel that its letters touch, once, and no other, whichever way round
+  it's said to be. It's refused just if it has none, if it's opaque and its edge isn't all black when
+  nothing is said, if it's one of the plain mistakes above, or if a letter is off a background.
 - **Gathering.** The area that's to be drawn has every letter pixel. Each is copied from its own
   place in the row that was drawn, in its mask's order, and is measured with its own word's color
   and ratio.
@@ -92,8 +107,9 @@ Only tested:
   the samples, gradients, which part of each layer goes where and in what order, and that all of the
   area is drawn. The tests keep plain versions of the JPEG decoder, decompression, PNG's filters and
   the drawing, and compare the fast ones with them on generated and damaged input.
-- Reading audit.json, and refusing damaged, translucent, animated or non-sRGB pictures and inverted
-  masks. NOTES.md says which of those can get through.
+- Reading audit.json, including which `letters` each word gets, and refusing damaged, translucent,
+  animated or non-sRGB pictures. NOTES.md says which of those can get through.
+- That a dark mask is drawn as its negative would be as a light one.
 - That `--out` replaces no input. It's proved only that the check comes before any picture is saved.
 - The few lines that hand each proved step's result to the next. That includes filing a background's
   readings under its own name, in whatever order the backgrounds finish.

@@ -10,7 +10,7 @@ import ./findings { Measured, Survey }
 import ./gradient
 import ./job { Job }
 import ./letters { Letters }
-import ./mask { Mask }
+import ./mask { Mask, Tone }
 import ./measure { Sample }
 import ./paint { Paint }
 import ./picture { Side, Unreadable }
@@ -41,7 +41,7 @@ pub fn load(folder: Path) -> Audit {
 
   words = load_each(job.words, word => Word {
     text: word.text,
-    mask: load_mask(folder, word),
+    mask: load_mask(folder, word, job.tone(word)),
     ink: word.color.rgba,
     required: job.required(word),
   })
@@ -199,12 +199,12 @@ fn load_each<T, R: Copy + Owned>(
 }
 
 // A mask can't be a JPEG, whose noise would count as letters.
-fn load_mask(folder: Path, word: job.Word) -> Mask {
+fn load_mask(folder: Path, word: job.Word, tone: Tone?) -> Mask {
   picture = png.decode(read(folder, word.mask), is_mask: true) catch picture.Unreadable(e) {
     fail bad(word.mask, e.why)
   }
 
-  Mask.of(picture, word.x, word.y) catch problem { fail bad(word.mask, problem.message) }
+  Mask.of(picture, word.x, word.y, tone) catch problem { fail bad(word.mask, problem.message) }
 }
 
 fn load_background(folder: Path, text: Str) -> Background {

@@ -13,7 +13,9 @@ const pngs = embed "../samples/png/"
 
 // A word that's one row of letter pixels.
 fn dash(x: Int, y: Int, length: Int) -> Mask {
-  Mask.of(sketch(["#".repeat(length)]), i32(x), i32(y)) catch _ { panic("it has a letter pixel") }
+  Mask.of(sketch(["#".repeat(length)]), i32(x), i32(y), :light) catch _ {
+    panic("it has a letter pixel")
+  }
 }
 
 fn drawn_under(words: [Mask], file: [u8], layers: [Paint] = []) -> List<List<Rgba>> {

@@ -12,7 +12,10 @@ fn write_audit(background_count: Size, word_count: Size) {
   for name in backgrounds + masks { Fs.files["a/{name}"] = plain_png(sketch(["#"])) }
   names = backgrounds.map(name => "\"{name}\"").join(", ")
   words = masks.map(name => `{"text": "Hi", "color": "white", "mask": "` + name + `"}`).join(", ")
-  io.save("a/audit.json", "\{\"ratio\": 3, \"backgrounds\": [{names}], \"words\": [{words}]}")
+  io.save(
+    "a/audit.json",
+    "\{\"ratio\": 3, \"letters\": \"light\", \"backgrounds\": [{names}], \"words\": [{words}]}",
+  )
 }
 
 // Runs that audit with --out, and returns how many times it asked the disk about a file.
@@ -46,7 +49,7 @@ test "--out replaces no file that the audit reads, under any name" {
   io.save(
     "a/audit.json",
     """
-      \{"ratio": 3, "backgrounds": ["photo.png"], "layers": ["layer.png"],
+      \{"ratio": 3, "backgrounds": ["photo.png"], "layers": ["layer.png"], "letters": "light",
         "words": [\{"text": "Hi", "color": "white", "mask": "{mask}"}]}
       """,
   )

@@ -213,7 +213,7 @@ test "headers that libjpeg refuses are refused" {
 
 // Checks that both decoders, and the path that only draws a part, read a file or all refuse it.
 fn check_is_read(file: [u8], is_valid: Bool) {
-  dot = Mask.of(helpers.sketch(["#"]), 0, 0) catch _ { panic("it has a letter pixel") }
+  dot = Mask.of(helpers.sketch(["#"]), 0, 0, :light) catch _ { panic("it has a letter pixel") }
   expect ((decode(file).width > 0) catch _ { false }) == is_valid
   expect ((plain_jpeg.decode(file).width > 0) catch _ { false }) == is_valid
   expect ((pixels_under(dot, file).size > 0) catch _ { false }) == is_valid

@@ -16,23 +16,27 @@ fn under(mask: Mask, paint: Paint, layers: [Paint], size: (Side, Side)?) -> List
 }
 
 test "the pixels under a word come from where it's placed" {
-  expect under(Mask.of(sketch(["##.", ".##"]), 1, 1), drawing(["....", ".#+.", "..#."]), [], none)
-    == [0xffffffff, 0x808080ff, 0xffffffff, 0x000000ff]
+  expect under(
+    Mask.of(sketch(["##.", ".##"]), 1, 1, :light),
+    drawing(["....", ".#+.", "..#."]),
+    [],
+    none,
+  ) == [0xffffffff, 0x808080ff, 0xffffffff, 0x000000ff]
 }
 
 test "layers are blended from the bottom up, and each is rounded" {
   layers: List<Paint> = [drawing(["o "]), :solid(0xff000080)]
-  expect under(Mask.of(sketch(["##"]), 0, 0), :solid(color.white), layers, (2, 1))
+  expect under(Mask.of(sketch(["##"]), 0, 0, :light), :solid(color.white), layers, (2, 1))
     == [0xbf3f3fff, 0xff7f7fff]
 }
 
 test "a gradient spans the scene, and not the word" {
   fade = gradient.parse("to right, black, white") else panic("it should parse")
-  expect under(Mask.of(sketch(["#"]), 2, 0), :gradient(fade), [], (4, 1)) == [0x9f9f9fff]
+  expect under(Mask.of(sketch(["#"]), 2, 0, :light), :gradient(fade), [], (4, 1)) == [0x9f9f9fff]
 }
 
 test "a scene that can't be measured is refused" {
-  dot = Mask.of(sketch(["#"]), 0, 0)
+  dot = Mask.of(sketch(["#"]), 0, 0, :light)
   expect under(dot, :solid(color.white), [], none) fails background.Problem.no_size
   expect under(dot, drawing(["##"]), [], (1, 2)) fails background.Problem.wrong_size
   expect under(
@@ -58,7 +62,7 @@ test "generated words get the plain version's pixels" (seed: u32) {
 
 // Gathers a word that has a letter pixel in rows 1 and 3, from white rows with these numbers.
 fn gathered_from(row_numbers: [Int]) -> List<Rgba> {
-  colon = Mask.of(sketch([".", "#", ".", "#"]), 0, 0)
+  colon = Mask.of(sketch([".", "#", ".", "#"]), 0, 0, :light)
   var masks = List<read Mask>()
   masks.push(colon)
   letters = Letters.of(masks, [], 1, 5)

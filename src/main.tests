@@ -8,7 +8,7 @@ import ./helpers { plain_png, sketch }
 import ./plain_drawing { noise }
 
 const job = """
-  \{"ratio": 4.5, "size": [4, 2], "backgrounds": ["photo.png", "#111"], "words": [
+  \{"ratio": 4.5, "size": [4, 2], "backgrounds": ["photo.png", "#111"], "letters": "light", "words": [
     \{"text": "Big", "mask": "word.png", "color": "white", "ratio": 3},
     \{"text": "small", "mask": "word.png", "x": 2, "y": 1, "color": "#fff"}]}
   """
@@ -75,6 +75,8 @@ table Mistake    | right: Str            | wrong: Str                          |
   ratio_too_fine | "4.5"                 | "4.504"                             | "ratio"
   misspelled     | `"ratio": 3`          | `"ration": 3`                       | "ration"
   color          | "white"               | "whiteish"                          | "words[0].color"
+  unsaid         | `"letters": "light",` | ""                                  | `word.png: its edge isn't all black, so set "letters"`
+  all_paper      | `"light"`             | `"dark"`                            | "word.png: it has no letter pixels"
 }
 
 test "what can't be measured is an error" with scenarios {
@@ -122,9 +124,8 @@ test "pictures that can't be saved are lost output" with scenarios {
 // One white word, on backgrounds that each bring their own size.
 fn job_on(backgrounds: [Str]) -> Text {
   names = backgrounds.map(name => "\"{name}\"").join(", ")
-  `{"ratio": 4.5, "words": [{"text": "Hi", "mask": "word.png", "color": "white"}], "backgrounds": [`
-    + names
-    + "]}"
+  word = `{"text": "Hi", "mask": "word.png", "color": "white"}`
+  "\{\"ratio\": 4.5, \"letters\": \"light\", \"words\": [{word}], \"backgrounds\": [{names}]}"
 }
 
 test "each background gets its own readings, in whatever order they finish" with scenarios {
@@ -305,5 +306,122 @@ test "a black-on-white mask gets no verdict if nothing says which way round it i
     result = run_command("a")
     expect result.exit_code == 2 and result.stdout == ""
     expect result.stderr.starts_with("legible: l.png: ") and result.stderr.contains(`set "letters"`)
+  })
+}
+
+// The same letter, white on black with a margin.
+const margin_l = "iVBORw0KGgoAAAANSUhEUgAAAAYAAAAHCAAAAAAO+2MxAAAAEklEQVR4nGNggIL/+CgggKkDAJ+RB/l0i3PdAAAAAElFTkSuQmCC"
+
+// Runs an audit in which each word's mask is given in base64, and saved as a file.
+fn check_on_stripe(job_text: Str, masks: [Str], check: fn(CommandResult)) {
+  with_audit(job_text, () => {
+    for i, mask in masks {
+      write_file("a/{i}.png", codec.from_base64(mask) else panic("it's base64"))
+    }
+
+    check(run_command("a"))
+  })
+}
+
+fn all_dark(job_text: Str) -> Text { job_text.replace(`"words"`, `"letters": "dark", "words"`) }
+
+fn failing_on_stripe(lines: [Str]) -> CommandResult {
+  stdout = """
+    linear-gradient(to right, white 25%, black 25%): {lines.join("\n  ")}
+
+    Faintest dark overlay:  #00000089, opacity 137/255 (53.8%)
+    Faintest light overlay: none works
+    Proposed: put #00000089 under the text. Measured again, every word passes (lowest 4.54:1).
+
+    """
+  CommandResult { exit_code: 1, stdout }
+}
+
+test "a dark mask has its letters measured" with scenarios {
+  word = `{"text": "L", "mask": "0.png", "color": "white"}`
+  check_on_stripe(all_dark(job_on_stripe(4, 5, word)), [tight_l], result => {
+    expect result == failing_on_stripe([
+      "1 of 1 word fails",
+      `"L" is under 4.50:1 at 5 of 8 pixels, down to 1.00:1 at (0, 0)`,
+    ])
+  })
+}
+
+test "off-white paper is measured too, and one word's setting isn't another's" with scenarios {
+  words = """
+    \{"text": "paper", "mask": "0.png", "color": "white", "letters": "dark"},
+    \{"text": "margin", "mask": "1.png", "color": "white"}
+    """
+  check_on_stripe(job_on_stripe(8, 7, words), [paper_l, margin_l], result => {
+    expect result == failing_on_stripe([
+      "2 of 2 words fail",
+      `"paper" is under 4.50:1 at 14 of 42 pixels, down to 1.00:1 at (0, 0)`,
+      `"margin" is under 4.50:1 at 5 of 8 pixels, down to 1.00:1 at (1, 1)`,
+    ])
+  })
+}
+
+test "a word's own setting wins, and a mask with transparency heeds none" with scenarios {
+  words = """
+    \{"text": "soft", "mask": "0.png", "color": "white"},
+    \{"text": "own", "mask": "1.png", "color": "white", "letters": "light", "y": 5},
+    \{"text": "clear", "mask": "2.png", "color": "white", "y": 10}
+    """
+  masks = [
+    "iVBORw0KGgoAAAANSUhEUgAAAAQAAAAFCAAAAABHxhIHAAAAE0lEQVR4nGNg+Pf/PwPDf1QCCACtVAv0rFfY6AAAAABJRU5ErkJggg==",
+    "iVBORw0KGgoAAAANSUhEUgAAAAQAAAAFCAAAAABHxhIHAAAAEElEQVR4nGP4zwAE6AQQAABLzQf5TpawpAAAAABJRU5ErkJggg==",
+    "iVBORw0KGgoAAAANSUhEUgAAAAQAAAAFCAYAAABirU3bAAAAE0lEQVR4nGNgYGD4z4AGyBSAYwD5Wwf5RUn7YAAAAABJRU5ErkJggg==",
+  ]
+  check_on_stripe(all_dark(job_on_stripe(4, 15, words)), masks, result => {
+    expect result == failing_on_stripe([
+      "3 of 3 words fail",
+      `"soft" is under 4.50:1 at 5 of 9 pixels, down to 1.00:1 at (0, 0)`,
+      `"own" is under 4.50:1 at 5 of 8 pixels, down to 1.00:1 at (0, 5)`,
+      `"clear" is under 4.50:1 at 5 of 8 pixels, down to 1.00:1 at (0, 10)`,
+    ])
+  })
+}
+
+test "a mask that's plainly the other way round is refused" with scenarios {
+  word = `{"text": "Backwards", "mask": "0.png", "color": "white"}`
+  check_on_stripe(all_dark(job_on_stripe(8, 7, word)), [margin_l], result => {
+    expect result == CommandResult {
+      exit_code: 2,
+      stderr: "legible: 0.png: it looks light on black, but \"letters\" is \"dark\"\n",
+    }
+  })
+}
+
+test "a mask with a black edge needs no setting" with scenarios {
+  word = `{"text": "L", "mask": "0.png", "color": "white", "x": 1}`
+  stdout = """
+    linear-gradient(to right, white 25%, black 25%): every word passes (lowest 21.00:1)
+
+    Every word passes on every background.
+
+    """
+  check_on_stripe(job_on_stripe(8, 7, word), [margin_l], result => {
+    expect result == CommandResult { exit_code: 0, stdout }
+  })
+}
+
+test "letters are light or dark, and nothing else" with scenarios {
+  value = each(
+    `"Dark"`,
+    `"black"`,
+    `""`,
+    "null",
+    "true",
+    "1",
+    `["dark"]`,
+    `{"dark": null}`,
+    `{"dark": []}`,
+  )
+  before = each(`"words"`, `"color"`)
+  word = `{"text": "L", "mask": "0.png", "color": "white"}`
+  job_text = job_on_stripe(8, 7, word).replace(before, "\"letters\": {value}, {before}")
+  check_on_stripe(job_text, [margin_l], result => {
+    expect result.exit_code == 2 and result.stdout == ""
+    expect result.stderr.starts_with("legible: audit.json: ") and result.stderr.contains("letters")
   })
 }

@@ -54,36 +54,41 @@ spec fn is_box_of(box: Bounds, runs: [Run]) -> Bool {
 
 pub table Problem | message: Str {
   empty           | "it has no letter pixels"
-  inverted        | "it looks dark on white, but a mask is white on black, or any color on transparent"
+  unsure          | `its edge isn't all black, so set "letters" to "dark" or "light" to say which way round it is`
+  looks_dark      | `it looks dark on white, but "letters" is "light"`
+  looks_light     | `it looks light on black, but "letters" is "dark"`
 }
 
-// If the picture has any transparency, the letters are whatever isn't fully clear. Otherwise
-// they're whatever isn't black.
-spec fn is_letter(pixel: Rgba, is_opaque: Bool) -> Bool {
-  if is_opaque { pixel != color.black } else { alpha(pixel) != 0 }
+// What an audit says of a mask's letters. The picture can't always show it.
+pub type Tone = light | dark
+
+// What the letters are drawn on.
+type Paper = clear | black | white
+
+spec fn paper_of(picture: Picture, tone: Tone?) -> Paper {
+  if not picture.is_opaque() { :clear } else if tone is some(:dark) { :white } else { :black }
 }
 
-// The letter pixels in the first `end` of a row that starts at (left, y).
-spec fn letters_in_row(row: [Rgba], end: Int, is_opaque: Bool, left: Int, y: Int) -> [Place] {
-  if not 0 < end <= row.size { return [] }
-  before = letters_in_row(row, end - 1, is_opaque, left, y)
-  if is_letter(row[end - 1], is_opaque) {
-    before + [Place { x: left + end - 1, y }]
-  } else {
-    before
+spec fn is_letter(pixel: Rgba, paper: Paper) -> Bool {
+  match paper {
+    :clear => alpha(pixel) != 0
+    :black => pixel != color.black
+    :white => pixel != color.white
   }
 }
 
+// The letter pixels in the first `end` of a row that starts at (left, y).
+spec fn letters_in_row(row: [Rgba], end: Int, paper: Paper, left: Int, y: Int) -> [Place] {
+  if not 0 < end <= row.size { return [] }
+  before = letters_in_row(row, end - 1, paper, left, y)
+  if is_letter(row[end - 1], paper) { before + [Place { x: left + end - 1, y }] } else { before }
+}
+
 // Each letter pixel in the first `rows` of the picture, once, in reading order.
-spec fn letters_in(picture: Picture, rows: Int, left: Int, top: Int) -> [Place] {
+spec fn letters_in(picture: Picture, rows: Int, paper: Paper, left: Int, top: Int) -> [Place] {
   if not 0 < rows <= picture.height { return [] }
-  letters_in(picture, rows - 1, left, top) + letters_in_row(
-    picture.row(rows - 1),
-    picture.width,
-    picture.is_opaque(),
-    left,
-    top + rows - 1,
-  )
+  letters_in(picture, rows - 1, paper, left, top)
+    + letters_in_row(picture.row(rows - 1), picture.width, paper, left, top + rows - 1)
 }
 
 // Whether the picture's whole outer edge has this color.
@@ -95,62 +100,80 @@ spec fn is_edged_with(picture: Picture, shade: Rgba) -> Bool {
   }
 }
 
+// Whether the edge has this color, and something inside it has another.
+spec fn is_framed_by(picture: Picture, shade: Rgba) -> Bool {
+  is_edged_with(picture, shade) and any pixel in picture.pixels { pixel != shade }
+}
+
+// Whether the space around an opaque picture's letters might be measured in their place.
+spec fn is_in_doubt(picture: Picture, tone: Tone?) -> Bool {
+  match tone {
+    none => not is_edged_with(picture, color.black)
+    some(:light) => is_framed_by(picture, color.white)
+    some(:dark) => is_framed_by(picture, color.black)
+  }
+}
+
 // Whether this is known to be the color of the paper, and so no part of a letter.
-spec fn is_paper(pixel: Rgba, picture: Picture) -> Bool {
-  if picture.is_opaque() { is_edged_with(picture, pixel) } else { alpha(pixel) == 0 }
+spec fn is_paper(pixel: Rgba, picture: Picture, tone: Tone?) -> Bool {
+  if not picture.is_opaque() { return alpha(pixel) == 0 }
+  match tone {
+    none => is_edged_with(picture, pixel)
+    some(:light) => pixel == color.black
+    some(:dark) => pixel == color.white
+  }
 }
 
 // Places a picture of a word with its top left corner at (left, top).
-pub fn Mask.of(picture: Picture, left: i32, top: i32) -> Mask {
-  spec letters = letters_in(picture, picture.height, left, top)
+pub fn Mask.of(picture: Picture, left: i32, top: i32, tone: Tone? = none) -> Mask {
+  spec letters = letters_in(picture, picture.height, paper_of(picture, tone), left, top)
   claim if succeeds { result.places() == letters }
-  claim fails == (letters.is_empty() or (picture.is_opaque() and is_dark_on_white(picture)))
+  claim fails == (letters.is_empty() or (picture.is_opaque() and is_in_doubt(picture, tone)))
 
   // No pixel that might be a letter's goes unmeasured.
   claim if succeeds {
     every y in 0..picture.height {
       every x, pixel in picture.row(y) {
-        result.places().has(Place { x: left + x, y: top + y }) or is_paper(pixel, picture)
+        result.places().has(Place { x: left + x, y: top + y }) or is_paper(pixel, picture, tone)
       }
     }
   }
 
-  is_opaque = picture.is_opaque()
-  if is_opaque and is_dark_on_white(picture) { fail Problem.inverted }
-
+  paper = find_paper(picture, tone)
   var runs = List<Run>(), coverage = List<u8>(), levels = List.filled(picture.width, u8(0))
   for y in 0..picture.height {
-    invariant places_of(runs) == letters_in(picture, y, left, top)
+    invariant places_of(runs) == letters_in(picture, y, paper, left, top)
     invariant coverage.size == places_of(runs).size
     invariant go_down(runs) and every run in runs { run.y < y + top }
 
     row = picture.row(y)
 
-    if not read_levels(row, is_opaque, edit levels) {
-      proof gap_adds_nothing(row, 0, row.size, is_opaque, left, y + top)
+    if not read_levels(row, paper, edit levels) {
+      proof gap_adds_nothing(row, 0, row.size, paper, left, y + top)
       continue
     }
 
     var x = 0
     while levels[x..].find_where(level => level != 0) is some(gap) {
       invariant places_of(runs)
-        == letters_in(picture, y, left, top) + letters_in_row(row, x, is_opaque, left, y + top)
+        == letters_in(picture, y, paper, left, top) + letters_in_row(row, x, paper, left, y + top)
       invariant coverage.size == places_of(runs).size
       invariant go_down(runs) and every run in runs { run.y <= y + top }
 
-      proof gap_adds_nothing(row, x, x + gap, is_opaque, left, y + top)
+      proof gap_adds_nothing(row, x, x + gap, paper, left, y + top)
       x += gap
       length = levels[x..].find_or_end(0)
-      proof run_adds_its_places(row, x, Run { x: x + left, y: y + top, length }, is_opaque, left)
+      proof run_adds_its_places(row, x, Run { x: x + left, y: y + top, length }, paper, left)
       runs.push(Run { x: x + left, y: y + top, length })
       coverage.extend(levels[x..x + length])
       x += length
     }
 
-    proof gap_adds_nothing(row, x, row.size, is_opaque, left, y + top)
+    proof gap_adds_nothing(row, x, row.size, paper, left, y + top)
   }
 
   if runs.is_empty() { fail Problem.empty }
+  proof has_every_letter(picture, picture.height, paper, left, top)
   bounds = box_of(runs)
   Mask { runs, coverage, bounds }
 }
@@ -178,18 +201,23 @@ fn box_of(runs: [Run]) -> Bounds {
 }
 
 // Returns whether the row has any letter pixels.
-simd fn read_levels(row: [Rgba], is_opaque: Bool, edit levels: [u8]) -> Bool {
+simd fn read_levels(row: [Rgba], paper: Paper, edit levels: [u8]) -> Bool {
   require levels.size == row.size
-  proved require if is_opaque {
+  proved require if paper != :clear {
     every pixel in row { alpha(pixel) == 255 }
   }
 
-  claim every x, pixel in row { (levels[x] != 0) == is_letter(pixel, is_opaque) }
-  claim result == any pixel in row { is_letter(pixel, is_opaque) }
+  claim every x, pixel in row { (levels[x] != 0) == is_letter(pixel, paper) }
+  claim result == any pixel in row { is_letter(pixel, paper) }
 
   var most: u8 = 0
   for x, pixel in row {
-    level = if is_opaque { max(red(pixel), max(green(pixel), blue(pixel))) } else { alpha(pixel) }
+    level = match paper {
+      :clear => alpha(pixel)
+      :black => max(red(pixel), max(green(pixel), blue(pixel)))
+      :white => 255 - min(red(pixel), min(green(pixel), blue(pixel)))
+    }
+
     levels[x] = level
     most = max(most, level)
   }
@@ -197,15 +225,34 @@ simd fn read_levels(row: [Rgba], is_opaque: Bool, edit levels: [u8]) -> Bool {
   most > 0
 }
 
-// Such a mask would have the space around its letters measured, and not the letters.
-fn is_dark_on_white(picture: Picture) -> Bool {
-  is_white(picture.row(0))
-    and is_white(picture.row(picture.height - 1))
-    and picture.pixels.chunks(picture.width).all(row => is_white([row[0], row[row.size - 1]]))
-    and not is_white(picture.pixels)
+fn find_paper(picture: Picture, tone: Tone?) -> Paper {
+  claim if succeeds { result == paper_of(picture, tone) }
+  claim fails == (picture.is_opaque() and is_in_doubt(picture, tone))
+
+  if not picture.is_opaque() { return :clear }
+  match tone {
+    none => if has_edge(picture, color.black) { :black } else { fail Problem.unsure }
+    some(:light) => if has_frame(picture, color.white) { fail Problem.looks_dark } else { :black }
+    some(:dark) => if has_frame(picture, color.black) { fail Problem.looks_light } else { :white }
+  }
 }
 
-fn is_white(pixels: [Rgba]) -> Bool { pixels.all(pixel => pixel == color.white) }
+fn has_frame(picture: Picture, shade: Rgba) -> Bool {
+  has_edge(picture, shade) and not are_all(picture.pixels, shade)
+}
+
+fn has_edge(picture: Picture, shade: Rgba) -> Bool {
+  claim result == is_edged_with(picture, shade)
+
+  for y in 0..picture.height {
+    row = picture.row(y)
+    if row[0] != shade or row[row.size - 1] != shade { return false }
+  }
+
+  are_all(picture.row(0), shade) and are_all(picture.row(picture.height - 1), shade)
+}
+
+fn are_all(pixels: [Rgba], shade: Rgba) -> Bool { pixels.all(pixel => pixel == shade) }
 
 pub fn Mask.fits(self, width: Int, height: Int) -> Bool {
   claim result == every place in @places() { 0 <= place.x < width and 0 <= place.y < height } by {

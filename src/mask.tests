@@ -2,7 +2,7 @@ import random
 import ./helpers { sketch }
 
 test "white on black, with its soft edges" {
-  mask = Mask.of(sketch(["....", "#+.#", ".#.."]), 10, 20)
+  mask = Mask.of(sketch(["....", "#+.#", ".#.."]), 10, 20, :light)
   expect mask.runs == [
     Run { x: 10, y: 21, length: 2 },
     Run { x: 13, y: 21, length: 1 },
@@ -13,17 +13,34 @@ test "white on black, with its soft edges" {
 }
 
 expect Mask.of(sketch([" .o#"]), 0, 0).coverage == [255, 128, 255]
-expect Mask.of(sketch(["##", "##"]), 0, 0).coverage.size == 4
-expect Mask.of(sketch(["#.#", "###", "#.#"]), 0, 0).coverage.size == 7
+expect Mask.of(sketch(["##", "##"]), 0, 0, :light).coverage.size == 4
+expect Mask.of(sketch(["..", ".."]), 0, 0, :dark).coverage.size == 4
+expect Mask.of(sketch(["#.#", "###", "#.#"]), 0, 0, :light).coverage.size == 7
+expect Mask.of(sketch([".+#"]), 0, 0, :dark).coverage == [255, 127]
 expect Mask.of(sketch([".."]), 0, 0) fails Problem.empty
 expect Mask.of(sketch(["  "]), 0, 0) fails Problem.empty
-expect Mask.of(sketch(["###", "#.#", "###"]), 0, 0) fails Problem.inverted
+expect Mask.of(sketch([".."]), 0, 0, :light) fails Problem.empty
+expect Mask.of(sketch(["##"]), 0, 0, :dark) fails Problem.empty
+expect Mask.of(sketch(["###", "#.#", "###"]), 0, 0) fails Problem.unsure
+expect Mask.of(sketch(["###", "#.#", "###"]), 0, 0, :light) fails Problem.looks_dark
+expect Mask.of(sketch(["...", ".+.", "..."]), 0, 0, :dark) fails Problem.looks_light
 
 test "a mask is only inverted if its white border goes all the way around" {
   (x, y) = each((1, 0), (0, 1), (2, 1), (1, 2))
   var ring = sketch(["###", "#.#", "###"])
   ring.pixels[3 * y + x] = color.black
-  expect Mask.of(ring, 0, 0).coverage.size == 7
+  expect Mask.of(ring, 0, 0, :light).coverage.size == 7
+}
+
+test "if nothing is said, one pixel of the edge that isn't quite black gets a mask refused" {
+  var dot = sketch(["...", ".#.", "..."])
+  dot.pixels[each(0, 1, 2, 3, 5, 6, 7, 8)] = 0x000001ff
+  expect Mask.of(dot, 0, 0) fails Problem.unsure
+}
+
+test "what's said makes no difference to a mask with any transparency" {
+  picture = sketch(each(["###", "#o#", "###"], ["...", ". .", "..."]))
+  expect Mask.of(picture, 0, 0, each(Tone.all)) == Mask.of(picture, 0, 0)
 }
 
 test "only the letters have to be on the background" {
@@ -88,4 +105,27 @@ test "whatever the ink and the paper, a mask is refused or has just the inked pi
   (picture, inked) = any_lettering(edit rng, paper)
   mask = Mask.of(picture, 0, 0) catch _ { return }
   expect positions(mask) == inked
+}
+
+test "a mask has just the inked pixels, whichever way round it's said to be" (
+  seed: u32,
+  tone: Tone,
+) {
+  var rng = random.new(seed)
+  (picture, inked) = any_lettering(edit rng, if tone == :dark { color.white } else { color.black })
+  if inked.is_empty() {
+    expect Mask.of(picture, 0, 0, tone) fails Problem.empty
+  } else {
+    expect positions(Mask.of(picture, 0, 0, tone)) == inked
+  }
+}
+
+test "a dark mask is the same as its negative is as a light one" (seed: u32) {
+  var rng = random.new(seed)
+  paper = shades[rng.below(shades.size)]
+  (picture, _) = any_lettering(edit rng, paper)
+  negative = Picture { ..picture, pixels: picture.pixels.map(pixel => pixel ^ 0xffffff00) }
+  dark: Mask? = Mask.of(picture, 0, 0, :dark) catch _ { none }
+  light: Mask? = Mask.of(negative, 0, 0, :light) catch _ { none }
+  expect dark == light
 }

@@ -9,7 +9,7 @@ import ./plain_drawing { any_mask, any_paint, plain_preview, plain_scene }
 import ./scene { Scene }
 
 fn white_word(rows: [Str], x: i32, y: i32) -> Word {
-  Word { text: "word", mask: Mask.of(sketch(rows), x, y), ink: color.white, required: 450 }
+  Word { text: "word", mask: Mask.of(sketch(rows), x, y, :light), ink: color.white, required: 450 }
 }
 
 fn draw(

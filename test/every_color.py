@@ -31,7 +31,7 @@ write_png("colors.png", SIDE, 3, [row(y) for y in range(SIDE)])
 write_png("all.png", SIDE, 1, [b"\xff" * SIDE] * SIDE)
 with open("audit.json", "w") as file:
     words = [dict(text=ink, mask="all.png", color="#" + ink, ratio=float(ratio)) for ink, ratio in WORDS]
-    json.dump(dict(ratio=1, backgrounds=["colors.png"], words=words), file)
+    json.dump(dict(ratio=1, letters="light", backgrounds=["colors.png"], words=words), file)
 
 run = subprocess.run([os.environ["PROGRAM"], "."], capture_output=True, text=True)
 assert run.returncode == 1, run

@@ -49,7 +49,7 @@ def make_audit(rng, folder, width, height):
 
     with open(f"{folder}/audit.json", "w") as file:
         backgrounds = [f"{i}.png" for i in range(len(scenes))]
-        json.dump(dict(ratio=21, backgrounds=backgrounds, layers=[f"layer{i}.png" for i in range(len(layers))], words=entries), file)
+        json.dump(dict(ratio=21, letters="light", backgrounds=backgrounds, layers=[f"layer{i}.png" for i in range(len(layers))], words=entries), file)
     return scenes, words
 
 

@@ -1,21 +1,47 @@
 // How a mask's runs make up its letter pixels.
 part of mask
 
-proof fn gap_adds_nothing(row: [Rgba], start: Int, end: Int, is_opaque: Bool, left: Int, y: Int) {
-  require 0 <= start <= end <= row.size, every x in start..end { not is_letter(row[x], is_opaque) }
-  claim letters_in_row(row, end, is_opaque, left, y)
-    == letters_in_row(row, start, is_opaque, left, y)
+proof fn gap_adds_nothing(row: [Rgba], start: Int, end: Int, paper: Paper, left: Int, y: Int) {
+  require 0 <= start <= end <= row.size, every x in start..end { not is_letter(row[x], paper) }
+  claim letters_in_row(row, end, paper, left, y) == letters_in_row(row, start, paper, left, y)
 }
 
-proof fn run_adds_its_places(row: [Rgba], start: Int, run: Run, is_opaque: Bool, left: Int) {
+proof fn run_adds_its_places(row: [Rgba], start: Int, run: Run, paper: Paper, left: Int) {
   require 0 <= start, start + run.length <= row.size, run.x == start + left
-  require every x in start..start + run.length { is_letter(row[x], is_opaque) }
-  claim letters_in_row(row, start + run.length, is_opaque, left, run.y)
-    == letters_in_row(row, start, is_opaque, left, run.y) + run.places()
+  require every x in start..start + run.length { is_letter(row[x], paper) }
+  claim letters_in_row(row, start + run.length, paper, left, run.y)
+    == letters_in_row(row, start, paper, left, run.y) + run.places()
 
   prove every n in 0..=run.length {
-    letters_in_row(row, start + n, is_opaque, left, run.y)
-      == letters_in_row(row, start, is_opaque, left, run.y) + run.places()[..n]
+    letters_in_row(row, start + n, paper, left, run.y)
+      == letters_in_row(row, start, paper, left, run.y) + run.places()[..n]
+  }
+}
+
+proof fn row_has_every_letter(row: [Rgba], end: Int, paper: Paper, left: Int, y: Int) {
+  require 0 <= end <= row.size
+  claim every x in 0..end {
+    if is_letter(row[x], paper) {
+      letters_in_row(row, end, paper, left, y).has(Place { x: left + x, y })
+    }
+  }
+
+  if end > 0 { row_has_every_letter(row, end - 1, paper, left, y) }
+}
+
+proof fn has_every_letter(picture: Picture, rows: Int, paper: Paper, left: Int, top: Int) {
+  require 0 <= rows <= picture.height
+  claim every y in 0..rows {
+    every x, pixel in picture.row(y) {
+      if is_letter(pixel, paper) {
+        letters_in(picture, rows, paper, left, top).has(Place { x: left + x, y: top + y })
+      }
+    }
+  }
+
+  if rows > 0 {
+    has_every_letter(picture, rows - 1, paper, left, top)
+    row_has_every_letter(picture.row(rows - 1), picture.width, paper, left, top + rows - 1)
   }
 }
 
