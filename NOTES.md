@@ -45,7 +45,8 @@
 - A PNG is damaged if a chunk that bears on its pixels is repeated or out of place. Exif data is let
   off if it wouldn't change the picture's turn.
 - CMYK, 12-bit, lossless and arithmetic-coded JPEGs are refused, and so are animated PNGs.
-- A 16-bit PNG is cut to its high 8 bits, but a mask keeps every pixel that it touches.
+- A 16-bit PNG is cut to its high 8 bits, but a mask's pixel is only clear, pure black or pure
+  white if all 16 say so. An opacity whose high 8 bits are all set counts as opaque.
 - Words that overlap are each measured against the background, and not against each other.
 - `size` is at most 65,535 each way, as a JPEG's is.
 - Files are named relative to the audit's folder, and can't be outside it.

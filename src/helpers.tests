@@ -49,6 +49,22 @@ pub fn plain_png(picture: Picture, has_alpha: Bool = true) -> List<u8> {
   concat([png.signature, chunk("IHDR", header), chunk("IDAT", stream), chunk("IEND", [])])
 }
 
+// Writes 16-bit samples, in reading order, as a PNG of this kind.
+pub fn deep_png(kind: u8, width: u8, height: u8, samples: [u16]) -> List<u8> {
+  var rows = List<u8>()
+  for row in samples.chunks(samples.size / height) {
+    rows.push(0)
+    for sample in row { rows.put_be16(sample) }
+  }
+
+  concat([
+    png.signature,
+    chunk("IHDR", [0, 0, 0, width, 0, 0, 0, height, 16, kind, 0, 0, 0]),
+    chunk("IDAT", deflate(rows)),
+    chunk("IEND", []),
+  ])
+}
+
 pub fn chunk(name: Str, body: [u8]) -> List<u8> {
   named = concat([name, body])
   concat([u32(body.size).be_bytes(), named, crc.crc32(0, named).be_bytes()])

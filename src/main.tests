@@ -4,7 +4,7 @@ import random
 import server/scenarios { CommandResult, read_file_bytes, run_command, write_file }
 import ./color
 import ./png
-import ./helpers { plain_png, sketch }
+import ./helpers { deep_png, plain_png, sketch }
 import ./plain_drawing { noise }
 
 const job = """
@@ -253,22 +253,10 @@ test "an animated PNG is refused, whatever it's used for" with scenarios {
   })
 }
 
-// One row of 16-bit samples, for a picture of this kind.
-fn deep_png(kind: u8, width: u8, samples: [u16]) -> List<u8> {
-  var row: List<u8> = [0]
-  for sample in samples { row.put_be16(sample) }
-  concat([
-    png.signature,
-    helpers.chunk("IHDR", [0, 0, 0, width, 0, 0, 0, 1, 16, kind, 0, 0, 0]),
-    helpers.chunk("IDAT", helpers.deflate(row)),
-    helpers.chunk("IEND", []),
-  ])
-}
-
 test "a 16-bit mask's faintest pixels are measured" with scenarios {
   with_audit(job_on(["photo.png"]), () => {
     write_file("a/photo.png", plain_png(sketch([".#"])))
-    write_file("a/word.png", deep_png(0, 2, [0xffff, 200]))
+    write_file("a/word.png", deep_png(0, 2, 1, [0xffff, 200]))
     expect run_command("a").stdout.contains("at 1 of 2 pixels, down to 1.00:1 at (1, 0)")
   })
 }
@@ -281,8 +269,16 @@ test "a 16-bit mask touches a pixel just if its sample isn't 0, in any channel" 
   for x, level in levels { samples[x * channels + channel] = level }
   with_audit(job_on(["photo.png"]), () => {
     write_file("a/photo.png", plain_png(sketch([".###.##"])))
-    write_file("a/word.png", deep_png(kind, 7, samples))
+    write_file("a/word.png", deep_png(kind, 7, 1, samples))
     expect run_command("a").stdout.contains("at 5 of 5 pixels")
+  })
+}
+
+test "a dark 16-bit mask's faintest pixels are measured" with scenarios {
+  with_audit(job_on(["photo.png"]).replace("light", "dark"), () => {
+    write_file("a/photo.png", plain_png(sketch([".##"])))
+    write_file("a/word.png", deep_png(0, 3, 1, [0, 0xfffe, 0xffff]))
+    expect run_command("a").stdout.contains("at 1 of 2 pixels, down to 1.00:1 at (1, 0)")
   })
 }
 

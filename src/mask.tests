@@ -1,5 +1,6 @@
 import random
-import ./helpers { sketch }
+import ./helpers { deep_png, sketch }
+import ./png
 
 test "white on black, with its soft edges" {
   mask = Mask.of(sketch(["....", "#+.#", ".#.."]), 10, 20, :light)
@@ -128,4 +129,33 @@ test "a dark mask is the same as its negative is as a light one" (seed: u32) {
   dark: Mask? = Mask.of(picture, 0, 0, :dark) catch _ { none }
   light: Mask? = Mask.of(negative, 0, 0, :light) catch _ { none }
   expect dark == light
+}
+
+const deep_levels: [u16; 9] = [0, 1, 0xff, 0x100, 0x8000, 0xfeff, 0xff00, 0xfffe, 0xffff]
+
+// The mask is 3 by 3, and plain paper but for one sample, in its middle or on its edge.
+test "a 16-bit mask is only pure black or white where all of its bits are" {
+  (kind, colors, channels) = each((u8(0), 1, 1), (u8(2), 3, 3), (u8(4), 1, 2), (u8(6), 3, 4))
+  (tone, paper, pixel) =
+    (each(none, some(Tone.light), some(Tone.dark)), each(u16(0), 0xffff), each(1, 4))
+  var samples =
+    List.filled_by(9 * channels, i => if i % channels < colors { paper } else { 0xffff })
+  level = deep_levels[each(0..deep_levels.size)]
+  samples[pixel * channels + each(0..colors)] = level
+  picture = png.decode(deep_png(kind, 3, 3, samples), is_mask: true)
+
+  said_paper: u16 = if tone == some(:dark) { 0xffff } else { 0 }
+  inks = samples.chunks(channels)
+    .map(all => all[..colors].map(sample => Int(sample ^ said_paper)).max() else 0)
+  coverage = inks.filter(ink => ink > 0).map(ink => u8(max(ink >> 8, 1)))
+  if tone is none and (paper != 0 or (pixel == 1 and level != 0)) {
+    expect Mask.of(picture, 0, 0, tone) fails Problem.unsure
+  } else if paper != said_paper and pixel == 4 and level != paper {
+    problem: Problem = if paper == 0 { :looks_light } else { :looks_dark }
+    expect Mask.of(picture, 0, 0, tone) fails problem
+  } else if coverage.is_empty() {
+    expect Mask.of(picture, 0, 0, tone) fails Problem.empty
+  } else {
+    expect Mask.of(picture, 0, 0, tone).coverage == coverage
+  }
 }

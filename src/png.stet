@@ -79,8 +79,8 @@ pub type Png {
   pub readonly turn: exif.Turn,
 }
 
-// Only a mask's shape matters. So it may be in any color space, and none of its samples is cut
-// to 0.
+// Only a mask's shape matters. So it may be in any color space, and none of its pixels is cut to
+// clear, black or white.
 pub fn Png.open(read: fn(Size, edit [u8]) -> Size fails Unreadable, is_mask: Bool = false) -> Png {
   chunks = read_chunks(read)
   if not is_mask and not is_srgb(chunks.color_notes) { fail profile.not_srgb() }
@@ -398,11 +398,26 @@ simd fn to_pixels(chunks: Chunks, palette: [Rgba], is_mask: Bool, row: [u8], edi
       out[x] = rgba(row[3 * x], row[3 * x + 1], row[3 * x + 2], 255)
     }
     (:gray, 8, true) => for x in 0..out.size { out[x] = rgba(row[x], row[x], row[x], 255) }
-    else => for x in 0..out.size { out[x] = any_pixel(chunks, palette, is_mask, row, x) }
+    (kind, 16, _) if is_mask => for x in 0..out.size {
+      out[x] = kept_faint(any_pixel(chunks, palette, row, x), kind, row.chunk(x, 2 * kind.channels))
+    }
+    else => for x in 0..out.size { out[x] = any_pixel(chunks, palette, row, x) }
   }
 }
 
-fn any_pixel(chunks: Chunks, palette: [Rgba], is_mask: Bool, row: [u8], x: Int) -> Rgba {
+// `cut` has the high bytes of these 16-bit samples. If that alone made it clear, black or white,
+// it's moved one step away. Only blue moves, so a faint letter on either paper gets a coverage of
+// 1, and a strong one on the other paper keeps its 255.
+fn kept_faint(cut: Rgba, kind: Kind, samples: [u8]) -> Rgba {
+  split = if kind is :gray | :gray_alpha { 2 } else { 6 }
+  (shade, opacity) = (samples[..split], samples[split..])
+  if color.alpha(cut) == 0 and opacity.any(byte => byte != 0) { return color.with_alpha(cut, 1) }
+  if cut == color.black and shade.any(byte => byte != 0) { return rgba(0, 0, 1, 255) }
+  if cut == color.white and shade.any(byte => byte != 255) { return rgba(255, 255, 254, 255) }
+  cut
+}
+
+fn any_pixel(chunks: Chunks, palette: [Rgba], row: [u8], x: Int) -> Rgba {
   Header { kind, depth, .. } = chunks.header
   var levels = [u8(0); 4], is_keyed = true
   for channel in 0..kind.channels {
@@ -414,7 +429,6 @@ fn any_pixel(chunks: Chunks, palette: [Rgba], is_mask: Bool, row: [u8], x: Int) 
     key = chunks.transparency.be16(2 * channel).map(bits => Int(bits) % (1 << depth))
     is_keyed = is_keyed and key == value
     levels[channel] = u8(if depth == 16 { value >> 8 } else { value * 255 / ((1 << depth) - 1) })
-    if is_mask and value > 0 { levels[channel] = max(levels[channel], 1) }
   }
 
   keyed_alpha: u8 = if is_keyed { 0 } else { 255 }
