@@ -50,6 +50,8 @@
 - Words that overlap are each measured against the background, and not against each other.
 - `size` is at most 65,535 each way, as a JPEG's is.
 - Files are named relative to the audit's folder, and can't be outside it.
+- A mask that begins `data:` is never a file's name. Its base64 has its padding, and no spaces, line
+  breaks or URL-safe letters.
 - If an audit has several mistakes, the first is reported: masks, then layers, then backgrounds.
 - Saved pictures are compressed for speed, and not for size.
 - `--out` replaces pictures of the same name, but never an input. It removes nothing, so the

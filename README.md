@@ -57,6 +57,8 @@ The folder holds the pictures and an `audit.json` like this one. demo/ has a lon
 - A word's `mask` is a PNG of it, white on black, black on white or any color on transparent, with
   its top left corner at `x` and `y` (0 if left out). Every pixel that it touches, however faintly,
   is measured with the word's full `color`, which may be translucent.
+- A `mask` is a file's name, or `data:image/png;base64,` and then the PNG in standard base64, as a
+  browser's canvas gives it. Messages call that `the mask of "Chase"`, and never print its data.
 - `letters` says which way round the opaque masks are. A word can have its own.
   - With `"light"`, the letters are every pixel that isn't pure black.
   - With `"dark"`, they're every pixel that isn't pure white, so off-white paper is measured too.
@@ -107,8 +109,8 @@ Only tested:
   the samples, gradients, which part of each layer goes where and in what order, and that all of the
   area is drawn. The tests keep plain versions of the JPEG decoder, decompression, PNG's filters and
   the drawing, and compare the fast ones with them on generated and damaged input.
-- Reading audit.json, including which `letters` each word gets, and refusing damaged, translucent,
-  animated or non-sRGB pictures. NOTES.md says which of those can get through.
+- Reading audit.json, including its base64 and which `letters` each word gets, and refusing damaged,
+  translucent, animated or non-sRGB pictures. NOTES.md says which of those can get through.
 - That a dark mask is drawn as its negative would be as a light one.
 - That `--out` replaces no input. It's proved only that the check comes before any picture is saved.
 - The few lines that hand each proved step's result to the next. That includes filing a background's

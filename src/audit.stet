@@ -1,4 +1,5 @@
 // Reads what a job names, and collects the pixels under each word on each background.
+import codec
 import colors
 import cores
 import io
@@ -52,12 +53,13 @@ pub fn load(folder: Path) -> Audit {
   )
   size: (Side, Side)? = if job.size is some((width, height)) { (width, height) } else { none }
   pictures = (job.backgrounds + job.layers).filter(text => is_file_name(text))
+  masks = job.words.filter(word => not is_inline(word.mask)).map(word => word.mask)
   Audit {
     backgrounds: job.backgrounds,
     size,
     layers,
     words,
-    files: ["audit.json"] + pictures + job.words.map(word => word.mask),
+    files: ["audit.json"] + pictures + masks,
   }
 }
 
@@ -200,11 +202,27 @@ fn load_each<T, R: Copy + Owned>(
 
 // A mask can't be a JPEG, whose noise would count as letters.
 fn load_mask(folder: Path, word: job.Word, tone: Tone?) -> Mask {
-  picture = png.decode(read(folder, word.mask), is_mask: true) catch picture.Unreadable(e) {
-    fail bad(word.mask, e.why)
+  (name, file) = if is_inline(word.mask) {
+    title = "the mask of \"{word.text}\""
+    (title, read_inline(title, word.mask))
+  } else {
+    (word.mask, read(folder, word.mask))
   }
 
-  Mask.of(picture, word.x, word.y, tone) catch problem { fail bad(word.mask, problem.message) }
+  picture = png.decode(file, is_mask: true) catch picture.Unreadable(e) { fail bad(name, e.why) }
+  Mask.of(picture, word.x, word.y, tone) catch problem { fail bad(name, problem.message) }
+}
+
+// Whether the mask is written out in audit.json, and isn't a file's name.
+fn is_inline(mask: Str) -> Bool { mask.starts_with("data:") }
+
+const inline_prefix = "data:image/png;base64,"
+
+fn read_inline(name: Str, mask: Str) -> List<u8> {
+  encoded = mask.strip_prefix(inline_prefix)
+    else fail bad(name, "expected it to begin with {inline_prefix}")
+  codec.from_base64_exact(encoded, codec.base64_standard)
+    else fail bad(name, "it isn't valid base64")
 }
 
 fn load_background(folder: Path, text: Str) -> Background {

@@ -23,7 +23,8 @@ pub data Job {
     words.size > 0, "there are no words",
     letters != some(none), "letters can't be null"
 
-// (x, y) is where the top left corner of the mask goes.
+// `mask` names a PNG, or holds one as a data URL. (x, y) is where the top left corner of the mask
+// goes.
 pub data Word {
   text: Text,
   mask: Text,

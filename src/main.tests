@@ -296,26 +296,31 @@ const paper_l = "iVBORw0KGgoAAAANSUhEUgAAAAYAAAAHCAAAAAAO+2MxAAAAFUlEQVR4nGP4BQY
 
 test "a black-on-white mask gets no verdict if nothing says which way round it is" with scenarios {
   (width, height, mask) = each((4, 5, tight_l), (8, 7, paper_l))
-  word = `{"text": "L", "mask": "l.png", "color": "white"}`
-  with_audit(job_on_stripe(width, height, word), () => {
-    write_file("a/l.png", codec.from_base64(mask) else panic("it's base64"))
-    result = run_command("a")
+  word = `{"text": "L", "mask": "0.png", "color": "white"}`
+  check_on_stripe(job_on_stripe(width, height, word), [mask], result => {
     expect result.exit_code == 2 and result.stdout == ""
-    expect result.stderr.starts_with("legible: l.png: ") and result.stderr.contains(`set "letters"`)
+    expect result.stderr.starts_with("legible: 0.png: ") and result.stderr.contains(`set "letters"`)
   })
 }
 
 // The same letter, white on black with a margin.
 const margin_l = "iVBORw0KGgoAAAANSUhEUgAAAAYAAAAHCAAAAAAO+2MxAAAAEklEQVR4nGNggIL/+CgggKkDAJ+RB/l0i3PdAAAAAElFTkSuQmCC"
 
-// Runs an audit in which each word's mask is given in base64, and saved as a file.
+// Runs an audit whose masks are 0.png, 1.png and so on, given here in base64. It's run again with
+// them inside audit.json, which may only change what a message calls them.
 fn check_on_stripe(job_text: Str, masks: [Str], check: fn(CommandResult)) {
   with_audit(job_text, () => {
+    var inline_text = copy job_text
     for i, mask in masks {
       write_file("a/{i}.png", codec.from_base64(mask) else panic("it's base64"))
+      inline_text = inline_text.replace("{i}.png", "data:image/png;base64,{mask}")
     }
 
-    check(run_command("a"))
+    result = run_command("a")
+    check(result)
+    write_file("b/audit.json", inline_text)
+    expect run_command("b")
+      == CommandResult { ..result, stderr: result.stderr.replace("0.png", `the mask of "L"`) }
   })
 }
 
@@ -379,7 +384,7 @@ test "a word's own setting wins, and a mask with transparency heeds none" with s
 }
 
 test "a mask that's plainly the other way round is refused" with scenarios {
-  word = `{"text": "Backwards", "mask": "0.png", "color": "white"}`
+  word = `{"text": "L", "mask": "0.png", "color": "white"}`
   check_on_stripe(all_dark(job_on_stripe(8, 7, word)), [margin_l], result => {
     expect result == CommandResult {
       exit_code: 2,
@@ -419,5 +424,43 @@ test "letters are light or dark, and nothing else" with scenarios {
   check_on_stripe(job_text, [margin_l], result => {
     expect result.exit_code == 2 and result.stdout == ""
     expect result.stderr.starts_with("legible: audit.json: ") and result.stderr.contains("letters")
+  })
+}
+
+test "a mask inside audit.json saves the pictures that its file does" with scenarios {
+  url = "data:image/png;base64,{codec.base64(plain_png(sketch(["##"])))}"
+  with_audit(job, () => {
+    result = run_command("a --out from-file")
+    write_file("a/audit.json", job.replace("word.png", url))
+    expect run_command("a --out inline") == result
+    for name in ["1-photo-marked.png", "1-photo-fixed.png", "2-111-fixed.png"] {
+      expect read_file_bytes("inline/{name}") is some(saved)
+        and read_file_bytes("from-file/{name}") == saved
+    }
+  })
+}
+
+test "a bad mask inside audit.json is called by its word, and isn't printed" with scenarios {
+  prefix = "data:image/png;base64,"
+  (not_png, not_base64) = ("expected it to begin with {prefix}", "it isn't valid base64")
+  (mask, why) = each(
+    ("{prefix}iVBOR*w0KGgo", not_base64),
+    (prefix + margin_l.replace("/", "_").replace("+", "-"), not_base64),
+    (prefix + tight_l.trim_suffix("="), not_base64),
+    ("{prefix}{margin_l[..76]}\\n{margin_l[76..]}", not_base64),
+    ("{prefix} {margin_l}", not_base64),
+    ("data:", not_png),
+    ("data:image/jpeg;base64,{margin_l}", not_png),
+    ("data:image/png,{margin_l}", not_png),
+    ("data:word.png", not_png),
+    (prefix + codec.base64("some other file"), "it isn't a PNG"),
+    (prefix + margin_l[..40], "it's a damaged PNG: it ends too soon"),
+    (copy prefix, "it's a damaged PNG: it ends too soon"),
+  )
+  word = "\{\"text\": \"Broken\", \"mask\": \"{mask}\", \"color\": \"white\"}"
+  with_audit(job_on_stripe(8, 7, word), () => {
+    write_file("a/data:word.png", plain_png(sketch(["...", ".#.", "..."])))
+    expect run_command("a")
+      == CommandResult { exit_code: 2, stderr: "legible: the mask of \"Broken\": {why}\n" }
   })
 }
