@@ -116,7 +116,8 @@ Only tested:
 - The few lines that hand each proved step's result to the next. That includes filing a background's
   readings under its own name, in whatever order the backgrounds finish.
 - The report's words and numbers, and the pictures. The whole reports, the marks and the fixed
-  pictures of 160 random audits are compared with a separate model in Python.
+  pictures of 160 random audits, with light and dark masks, are compared with a separate model in
+  Python.
 
 A browser may round a blend or dither a gradient a level differently, so leave a step or two of
 margin if that matters to you.

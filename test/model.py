@@ -1,5 +1,6 @@
 #!/usr/bin/env python3
 """Compares the built program, with its real vector instructions, against a slow model of the spec."""
+import base64
 import json
 import math
 import os
@@ -23,7 +24,19 @@ def save(path, rows):
     write_png(path, len(rows[0]), len(rows[0][0]), [sum(row, ()) for row in rows])
 
 
-def make_audit(rng, folder, width, height):
+def save_mask(style, folder, name, mask, usual):
+    """Writes how much of each pixel is inked, either way round, and returns the word's fields for it."""
+    letters = style.choice(["light", "dark"])
+    save(f"{folder}/{name}", [[(ink if letters == "light" else 255 - ink,) for ink, in row] for row in mask])
+    fields = dict(mask=name) if letters == usual else dict(mask=name, letters=letters)
+    if style.randrange(2):
+        with open(f"{folder}/{name}", "rb") as file:
+            fields["mask"] = "data:image/png;base64," + base64.b64encode(file.read()).decode()
+        os.remove(f"{folder}/{name}")
+    return fields
+
+
+def make_audit(rng, style, folder, width, height):
     """Returns each background with its layers blended in, and each word's places, color and ratio."""
     os.mkdir(folder)
     layers = [noise(rng, 4, width, height) for _ in range(rng.randrange(3))]
@@ -37,19 +50,21 @@ def make_audit(rng, folder, width, height):
             scene[:] = [list(map(blend, row, over)) for row, over in zip(scene, layer)]
 
     words, entries, tone = [], [], rng.choice([0, 100, 205])
+    usual = style.choice(["light", "dark", None])
     for i in range(rng.randint(1, 3)):
         left, top = rng.randrange(width - 19), rng.randrange(height - 3)
         mask = [[(rng.choice([0, 1, 255]),) for _ in range(20)] for _ in range(4)]
-        save(f"{folder}/word{i}.png", mask)
+        fields = save_mask(style, folder, f"word{i}.png", mask, usual)
         places = [(left + x, top + y) for y in range(4) for x in range(20) if mask[y][x][0]]
         ink = tuple(tone + rng.randint(0, 50) for _ in range(3)) + (rng.choice([255, 255, 200]),)
         ratio = rng.choice([1.2, 3, 4.5, 7])
         words.append((places, ink, Decimal(str(ratio))))
-        entries.append(dict(text=f"w{i}", mask=f"word{i}.png", x=left, y=top, color="#" + bytes(ink).hex(), ratio=ratio))
+        entries.append(dict(text=f"w{i}", **fields, x=left, y=top, color="#" + bytes(ink).hex(), ratio=ratio))
 
     with open(f"{folder}/audit.json", "w") as file:
         backgrounds = [f"{i}.png" for i in range(len(scenes))]
-        json.dump(dict(ratio=21, letters="light", backgrounds=backgrounds, layers=[f"layer{i}.png" for i in range(len(layers))], words=entries), file)
+        said = dict(letters=usual) if usual else {}
+        json.dump(dict(ratio=21, **said, backgrounds=backgrounds, layers=[f"layer{i}.png" for i in range(len(layers))], words=entries), file)
     return scenes, words
 
 
@@ -92,7 +107,7 @@ def described(fix):
 
 
 def check(seed, width, height):
-    scenes, words = make_audit(random.Random(seed), f"in{seed}", width, height)
+    scenes, words = make_audit(random.Random(seed), random.Random(f"style {seed}"), f"in{seed}", width, height)
     run = subprocess.run([os.environ["PROGRAM"], f"in{seed}", "--out", f"out{seed}"], capture_output=True, text=True)
 
     report, all_marks = [], []
