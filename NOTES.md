@@ -1,20 +1,7 @@
 # Notes
 
 ## Open questions
-- The brief doesn't say how contrast is defined. This uses WCAG 2's formula, on sRGB.
-- It doesn't say whether a letter's soft edge counts. Here every pixel that a letter touches is
-  measured, with the text's full color.
-- "Dark or light" is taken to mean black or white, in the 255 steps of an 8-bit opacity.
-- Should pictures in other color spaces, such as a phone's Display P3, be converted? Today they're
-  refused, since reading them as sRGB could pass a word that fails on the screen. So are gradients
-  that CSS mixes in Oklab.
-- Three things that may not be sRGB are still measured as if they were. Should they be refused too?
-  They're a CSS color outside sRGB, which is clamped, a PNG that gives only a gamma of 2.2, whose
-  darkest levels differ, and a JPEG that names Adobe RGB only in its Exif data.
-- How hard should a JPEG's damage be looked for? It has no checksum, so only what breaks its rules
-  is found. Bytes left over after a scan are allowed, as in libjpeg. So are coefficients too large
-  for any picture, which each decoder shows differently. Refusing those would find more damage, but
-  would turn away some sound photographs, and slow the report.
+None.
 
 ## Rules that must always hold
 1. A ratio is never rounded up into a pass.
@@ -30,6 +17,13 @@
    it is.
 
 ## Other rules
+- Contrast is WCAG 2's, on sRGB, at every pixel that a letter touches, with the text's full color.
+- A dark or light overlay is black or white, in the 255 steps of an 8-bit opacity.
+- Pictures in other color spaces, such as a phone's Display P3, are refused and never converted. So
+  are gradients that CSS mixes in Oklab.
+- A CSS color outside sRGB is clamped. A PNG that gives only a gamma of 2.2, and a JPEG that names
+  Adobe RGB only in its Exif data, are measured as sRGB.
+- A JPEG with leftover bytes or impossible coefficients is still read.
 - Brightness is kept to 15 places, and doubt counts against the word. So a ratio that's within
   about 10^-12 of its limit can fail. Black on white is exactly 21.
 - If several of a word's pixels share its lowest ratio, in hundredths, the report names the first in

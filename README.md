@@ -73,6 +73,10 @@ The folder holds the pictures and an `audit.json` like this one. demo/ has a lon
   word can pass where it vanishes.
 - A black shape on white that fills its mask's whole edge, such as a tightly cropped box, looks just
   like a light mask. Give it a white margin, and say that it's dark.
+- A CSS color outside sRGB is clamped. A PNG that gives only a gamma of 2.2, and a JPEG that names
+  Adobe RGB only in its Exif data, are measured as sRGB. A screen may show any of them differently.
+- A JPEG has no checksum, so only damage that breaks its rules is found. One with leftover bytes or
+  impossible coefficients is still read, and another decoder may show it differently.
 
 ## What's proved, and what's tested
 
@@ -110,7 +114,7 @@ Only tested:
   area is drawn. The tests keep plain versions of the JPEG decoder, decompression, PNG's filters and
   the drawing, and compare the fast ones with them on generated and damaged input.
 - Reading audit.json, including its base64 and which `letters` each word gets, and refusing damaged,
-  translucent, animated or non-sRGB pictures. NOTES.md says which of those can get through.
+  translucent, animated or non-sRGB pictures. The limits above say which can get through.
 - That a dark mask is drawn as its negative would be as a light one.
 - That `--out` replaces no input. It's proved only that the check comes before any picture is saved.
 - The few lines that hand each proved step's result to the next. That includes filing a background's
