@@ -18,17 +18,6 @@ proof fn run_adds_its_places(row: [Rgba], start: Int, run: Run, paper: Paper, le
   }
 }
 
-proof fn row_has_every_letter(row: [Rgba], end: Int, paper: Paper, left: Int, y: Int) {
-  require 0 <= end <= row.size
-  claim every x in 0..end {
-    if is_letter(row[x], paper) {
-      letters_in_row(row, end, paper, left, y).has(Place { x: left + x, y })
-    }
-  }
-
-  if end > 0 { row_has_every_letter(row, end - 1, paper, left, y) }
-}
-
 proof fn has_every_letter(picture: Picture, rows: Int, paper: Paper, left: Int, top: Int) {
   require 0 <= rows <= picture.height
   claim every y in 0..rows {
@@ -39,10 +28,7 @@ proof fn has_every_letter(picture: Picture, rows: Int, paper: Paper, left: Int, 
     }
   }
 
-  if rows > 0 {
-    has_every_letter(picture, rows - 1, paper, left, top)
-    row_has_every_letter(picture.row(rows - 1), picture.width, paper, left, top + rows - 1)
-  }
+  if rows > 0 { has_every_letter(picture, rows - 1, paper, left, top) }
 }
 
 pub proof fn run_is_among_places(runs: [Run], i: Int) {
