@@ -62,7 +62,8 @@ The folder holds the pictures and an `audit.json` like this one. demo/ has a lon
 - `letters` says which way round the opaque masks are. A word can have its own.
   - With `"light"`, the letters are every pixel that isn't pure black.
   - With `"dark"`, they're every pixel that isn't pure white, so off-white paper is measured too.
-  - If it's left out, a mask whose whole outer edge is pure black is light, and any other is refused.
+  - If it's left out, a mask whose whole outer edge is pure black is light, and any other is
+    refused.
   - It makes no difference to a mask with any transparency.
 
 ## Limits
@@ -96,8 +97,8 @@ Proved:
   ratio is the true one. The fainter of the two is proposed, or the dark one in a tie.
 - **Blending.** Each channel of a blend is the nearest whole number, in the vector code too.
 - **Masks.** A mask has each pixel that its letters touch, once, and no other, whichever way round
-  it's said to be. It's refused just if it has none, if it's opaque and its edge isn't all black when
-  nothing is said, if it's one of the plain mistakes above, or if a letter is off a background.
+  it's said to be. It's refused if it has none, or if one is off a background. An opaque one is also
+  refused if nothing is said and its edge isn't all black, or for the two plain mistakes above.
 - **Gathering.** The area that's to be drawn has every letter pixel. Each is copied from its own
   place in the row that was drawn, in its mask's order, and is measured with its own word's color
   and ratio.
@@ -115,7 +116,8 @@ Only tested:
   the drawing, and compare the fast ones with them on generated and damaged input.
 - Reading audit.json, including its base64 and which `letters` each word gets, and refusing damaged,
   translucent, animated or non-sRGB pictures. The limits above say which can get through.
-- That a dark mask is drawn as its negative would be as a light one.
+- Decoding a mask, including that a 16-bit one keeps its faintest pixels either way round, and that
+  a dark mask is drawn as its negative would be as a light one.
 - That `--out` replaces no input. It's proved only that the check comes before any picture is saved.
 - The few lines that hand each proved step's result to the next. That includes filing a background's
   readings under its own name, in whatever order the backgrounds finish.
