@@ -1,7 +1,13 @@
 # Notes
 
 ## Open questions
-None.
+- Whose position does `{"picture": "sunset.jpg"}` get, with none of its own? It gets the screen's,
+  as the plain name would, and not [50, 50].
+- Should a background or layer whose file name begins `data:` still be read? It was until data URLs
+  came, but the rules for masks say that it's never a file. They're followed, so it's refused, and
+  has to be written `./data:…`.
+- Should a background's data URL be allowed to hold a JPEG? The rules for masks only allow a PNG, so
+  it's refused.
 
 ## Rules that must always hold
 1. A ratio is never rounded up into a pass.
@@ -15,6 +21,10 @@ None.
 6. Every pixel of a word's letters is measured, whichever way round the audit says its mask is.
 7. An opaque mask whose edge isn't all black gets no verdict unless the audit says which way round
    it is.
+8. A screen's pixels are exactly the picture's averages by area, rounded once. So its numbers and
+   verdict are those of an ordinary audit of pictures that were cut by hand by that rule.
+9. Rules 3 and 4 hold for the overlay that's given for one screen, and for the one for all of them.
+10. Damage or transparency in a background is an error even where it's cropped away.
 
 ## Other rules
 - Contrast is WCAG 2's, on sRGB, at every pixel that a letter touches, with the text's full color.
@@ -44,9 +54,18 @@ None.
 - Words that overlap are each measured against the background, and not against each other.
 - `size` is at most 65,535 each way, as a JPEG's is.
 - Files are named relative to the audit's folder, and can't be outside it.
-- A mask that begins `data:` is never a file's name. Its base64 has its padding, and no spaces, line
-  breaks or URL-safe letters.
-- If an audit has several mistakes, the first is reported: masks, then layers, then backgrounds.
+- A mask, background or layer that begins `data:` is never a file's name. Its base64 has its padding,
+  and no spaces, line breaks or URL-safe letters.
+- If an audit has several mistakes, the first is reported: masks, then layers, then backgrounds. With
+  screens, every screen's masks come first, then the audit's layers, then each screen's own layers
+  and whether they and its words fit it.
+- The audit's `layers` have to be readable even if every screen replaces them. Only the screens that
+  use a picture layer have to have its size.
+- A background's `picture` can't be a color or a gradient.
+- `screens`, a `position` or a screen's `layers` can't be null. Nor can there be a null `size` or
+  `words` beside `screens`.
+- Finding what sets a screen's overlay reads the backgrounds again. If they've changed so that
+  nothing does, that's bad input.
 - Saved pictures are compressed for speed, and not for size.
 - `--out` replaces pictures of the same name, but never an input. It removes nothing, so the
   report's "Saved" lines say which pictures are from this run.
