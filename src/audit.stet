@@ -26,9 +26,17 @@ spec fn Word.is_sampled_by(self, sample: Sample) -> Bool {
   sample.ink == @ink and sample.required == @required and sample.pixels.size == @mask.places().size
 }
 
-// The backgrounds are only named here, since all of them together may not fit in memory.
+// A background or a layer, as it's written in audit.json. Messages and the report use its `name`.
+pub data Entry { text: Text, name: Text }
+
+// `kind` and `index` say where it's listed.
+fn Entry.of(text: Str, kind: Str, index: Size) -> Entry {
+  Entry { text, name: if is_inline(text) { "{kind} {index + 1}" } else { text } }
+}
+
+// The backgrounds are only listed here, since all of them together may not fit in memory.
 pub data Audit {
-  backgrounds: List<Text>,
+  backgrounds: List<Entry>,
   size: (Side, Side)?,
   layers: List<Paint>,
   words: List<Word>,
@@ -47,15 +55,15 @@ pub fn load(folder: Path) -> Audit {
     required: job.required(word),
   })
 
-  layers = load_each(
-    job.layers,
-    layer => reading_picture(layer, () => load_background(folder, layer).into_paint()),
-  )
+  layers = load_layers(folder, job.layers)
   size: (Side, Side)? = if job.size is some((width, height)) { (width, height) } else { none }
   pictures = (job.backgrounds + job.layers).filter(text => is_file_name(text))
   masks = job.words.filter(word => not is_inline(word.mask)).map(word => word.mask)
   Audit {
-    backgrounds: job.backgrounds,
+    backgrounds: List.filled_by(
+      job.backgrounds.size,
+      i => Entry.of(job.backgrounds[i], "background", i),
+    ),
     size,
     layers,
     words,
@@ -87,7 +95,7 @@ pub fn Audit.survey(self, folder: Path) -> Survey {
 type Sampler { audit: read Audit, usual: Letters? }
   claim if @usual is some(letters) { @audit.has_letters(letters) }
 
-fn Sampler.measure(self, folder: Path, name: Str) -> Measured {
+fn Sampler.measure(self, folder: Path, entry: Entry) -> Measured {
   // The report finds a reading's word, and the place of its worst pixel, by their indexes.
   claim if succeeds {
     result.samples.size == @audit.words.size
@@ -95,7 +103,7 @@ fn Sampler.measure(self, folder: Path, name: Str) -> Measured {
   }
 
   var samples = List<Sample>()
-  for i, pixels in take @pixels_under_words(folder, name) {
+  for i, pixels in take @pixels_under_words(folder, entry) {
     word = @audit.words[i]
     samples.push(Sample { pixels, ink: word.ink, required: word.required })
   }
@@ -125,14 +133,14 @@ fn Audit.letters(self, width: Side, height: Side) -> Letters {
   Letters.of(masks, @layers, width, height)
 }
 
-fn Sampler.pixels_under_words(self, folder: Path, name: Str) -> List<List<Rgba>> {
+fn Sampler.pixels_under_words(self, folder: Path, entry: Entry) -> List<List<Rgba>> {
   claim if succeeds {
     result.size == @audit.words.size
       and every i, word in @audit.words { result[i].size == word.mask.places().size }
   }
 
-  Opened { background, width, height } = @audit.open(folder, name)
-  reading_picture(name, () => {
+  Opened { background, width, height } = @audit.open(folder, entry)
+  reading_picture(entry.name, () => {
     if @usual is some(letters) and letters.scene.has_size(width, height) {
       return letters.on(background)
     }
@@ -144,7 +152,7 @@ fn Sampler.pixels_under_words(self, folder: Path, name: Str) -> List<List<Rgba>>
 // A background that has the right size, and room for the words.
 pub data Opened { background: Background, width: Side, height: Side }
 
-pub fn Audit.open(self, folder: Path, name: Str) -> Opened {
+pub fn Audit.open(self, folder: Path, entry: Entry) -> Opened {
   // A letter that's off the picture is an error, and is never left out.
   claim if succeeds {
     every word in @words {
@@ -154,7 +162,7 @@ pub fn Audit.open(self, folder: Path, name: Str) -> Opened {
     }
   }
 
-  opened = load_background(folder, name)
+  (opened, name) = (load_background(folder, entry), entry.name[..])
   (width, height) = reading_picture(name, () => opened.size(@layers, @size))
   if @words.first_where(word => not word.mask.fits(width, height)) is some(word) {
     reading_picture(name, () => opened.check(width, height))
@@ -213,19 +221,31 @@ fn load_mask(folder: Path, word: job.Word, tone: Tone?) -> Mask {
   Mask.of(picture, word.x, word.y, tone) catch problem { fail bad(name, problem.message) }
 }
 
-// Whether the mask is written out in audit.json, and isn't a file's name.
-fn is_inline(mask: Str) -> Bool { mask.starts_with("data:") }
+// Whether a picture is written out in audit.json, and isn't a file's name.
+fn is_inline(text: Str) -> Bool { text.starts_with("data:") }
 
 const inline_prefix = "data:image/png;base64,"
 
-fn read_inline(name: Str, mask: Str) -> List<u8> {
-  encoded = mask.strip_prefix(inline_prefix)
-    else fail bad(name, "expected it to begin with {inline_prefix}")
+fn read_inline(name: Str, url: Str) -> List<u8> {
+  encoded =
+    url.strip_prefix(inline_prefix) else fail bad(name, "expected it to begin with {inline_prefix}")
   codec.from_base64_exact(encoded, codec.base64_standard)
     else fail bad(name, "it isn't valid base64")
 }
 
-fn load_background(folder: Path, text: Str) -> Background {
+fn load_layers(folder: Path, texts: [Text]) -> List<Paint> {
+  load_each(
+    List.filled_by(texts.size, i => Entry.of(texts[i], "layer", i)),
+    layer => reading_picture(layer.name, () => load_background(folder, layer).into_paint()),
+  )
+}
+
+fn load_background(folder: Path, entry: Entry) -> Background {
+  Entry { text, name } = entry
+  if is_inline(text) {
+    return reading_picture(name, () => Background.open_png(:bytes(read_inline(name, text))))
+  }
+
   if colors.parse(text) is some(solid) { return :paint(:solid(solid.rgba)) }
   if is_gradient(text) {
     if text.strip_prefix("linear-gradient(") is some(rest)
@@ -234,13 +254,15 @@ fn load_background(folder: Path, text: Str) -> Background {
     }
 
     example = "linear-gradient(to right, white, #0008 80%)"
-    fail bad(text, "expected a gradient like {example}, with named, hex, rgb, hsl or hwb colors")
+    fail bad(name, "expected a gradient like {example}, with named, hex, rgb, hsl or hwb colors")
   }
 
-  reading_picture(text, () => Background.open(open_source(folder, text)))
+  reading_picture(name, () => Background.open(open_source(folder, text)))
 }
 
-fn is_file_name(text: Str) -> Bool { colors.parse(text) is none and not is_gradient(text) }
+fn is_file_name(text: Str) -> Bool {
+  not is_inline(text) and colors.parse(text) is none and not is_gradient(text)
+}
 
 fn locate(folder: Path, name: Str) -> Path {
   folder.inside(name.trim_prefix("./")) else fail bad(name, "it isn't inside the audit's folder")

@@ -35,11 +35,13 @@ pub fn Background.open(take source: Source) -> Background {
     :bytes(file) if not file.starts_with(png.signature) => fail Unreadable {
       why: "it isn't a PNG or a JPEG",
     }
-    other => {
-      opened = Png.open((at, edit into) => other.read(at, edit into))
-      :png(opened, other)
-    }
+    other => Background.open_png(other)
   }
+}
+
+pub fn Background.open_png(take source: Source) -> Background {
+  opened = Png.open((at, edit into) => source.read(at, edit into))
+  :png(opened, source)
 }
 
 // Decodes all of it, for use as a layer.

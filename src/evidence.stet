@@ -23,7 +23,7 @@ pub fn save(audit: Audit, findings: Findings, folder: Path, out: Path) -> List<T
   proposal = findings.proposal()
   plans = List
     .filled_by(audit.backgrounds.size, i => {
-      stem = "{i + 1}-{slug(audit.backgrounds[i])}"
+      stem = "{i + 1}-{slug(audit.backgrounds[i].name)}"
       var shots = List<Shot>()
       failing = findings.readings[i].map(reading => reading.failing > 0)
       if failing.has(true) {
@@ -50,9 +50,9 @@ pub fn save(audit: Audit, findings: Findings, folder: Path, out: Path) -> List<T
   lettering = Lettering.of(audit.words)
   usual = audit.usual_size(folder).map(((width, height)) => whole_scene(audit, width, height))
   _ = cores.map(plans, ((i, shots)) => {
-    name = audit.backgrounds[i]
-    opened = audit.open(folder, name)
-    reading_picture(name, () => {
+    entry = audit.backgrounds[i]
+    opened = audit.open(folder, entry)
+    reading_picture(entry.name, () => {
       if usual is some(scene) and scene.has_size(opened.width, opened.height) {
         return save_shots(opened.background, scene, lettering, shots, out)
       }

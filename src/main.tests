@@ -4,6 +4,7 @@ import random
 import server/scenarios { CommandResult, read_file_bytes, run_command, write_file }
 import ./color
 import ./png
+import ./profile
 import ./helpers { deep_png, plain_png, sketch }
 import ./plain_drawing { noise }
 
@@ -462,5 +463,59 @@ test "a bad mask inside audit.json is called by its word, and isn't printed" wit
     write_file("a/data:word.png", plain_png(sketch(["...", ".#.", "..."])))
     expect run_command("a")
       == CommandResult { exit_code: 2, stderr: "legible: the mask of \"Broken\": {why}\n" }
+  })
+}
+
+fn data_url(file: [u8]) -> Text { "data:image/png;base64,{codec.base64(file)}" }
+
+fn with_layers(job_text: Str, layers: [Str]) -> Text {
+  list = layers.map(layer => "\"{layer}\"").join(", ")
+  job_text.replace(`"words"`, "\"layers\": [{list}], \"words\"")
+}
+
+test "a background or layer inside audit.json only changes what it's called" with scenarios {
+  (photo, layer) = (plain_png(sketch(["++##", "##+#"])), plain_png(sketch(["o  o", "  o "])))
+  with_audit(with_layers(job, ["layer.png"]), () => {
+    write_file("a/layer.png", layer)
+    result = run_command("a --out from-file")
+    write_file("a/audit.json", with_layers(job.replace("photo.png", data_url(photo)), [
+      data_url(layer),
+    ]))
+    stdout = result.stdout.replace("photo.png", "background 1").replace("-photo-", "-background-1-")
+    expect run_command("a --out inline") == CommandResult { exit_code: 1, stdout }
+    for kind in ["marked", "fixed"] {
+      expect read_file_bytes("inline/1-background-1-{kind}.png") is some(saved)
+        and read_file_bytes("from-file/1-photo-{kind}.png") == saved
+    }
+  })
+}
+
+const small_jpeg: [u8] = embed "../samples/jpeg/gray.2b0ec0ef.jpg"
+
+test "a bad picture inside audit.json is called by its place, and isn't printed" with scenarios {
+  plain = plain_png(sketch(["++##", "##+#"]))
+  linear = concat([plain[..33], helpers.chunk("gAMA", u32(100_000).be_bytes()), plain[33..]])
+  not_png = "expected it to begin with data:image/png;base64,"
+  (url, why) = each(
+    ("data:image/png;base64,iVBOR*w0KGgo", "it isn't valid base64"),
+    ("data:image/jpeg;base64,{codec.base64(small_jpeg)}", not_png),
+    ("data:photo.png", not_png),
+    ("data:linear-gradient(red, blue)", not_png),
+    (data_url(small_jpeg), "it isn't a PNG"),
+    (data_url(plain[..50]), "it's a damaged PNG: it ends too soon"),
+    (data_url(linear), profile.not_srgb().why),
+  )
+  (job_text, name) =
+    each((job.replace("#111", url), "background 2"), (with_layers(job, ["#0001", url]), "layer 2"))
+  with_audit(job_text, () => {
+    write_file("a/data:photo.png", plain)
+    expect run_command("a") == CommandResult { exit_code: 2, stderr: "legible: {name}: {why}\n" }
+  })
+}
+
+test "a file whose name begins like a data URL can be named by its folder" with scenarios {
+  with_audit(job_on(["./data:photo.png"]), () => {
+    write_file("a/data:photo.png", plain_png(sketch([".."])))
+    expect run_command("a").exit_code == 0
   })
 }

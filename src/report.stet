@@ -10,7 +10,7 @@ import ./overlay { Fix }
 pub fn report(audit: Audit, findings: Findings, saved: [Text]) -> Text {
   var text = ""
   for i, background in audit.backgrounds {
-    text.add(background_lines(background, audit.words, findings.readings[i]))
+    text.add(background_lines(background.name, audit.words, findings.readings[i]))
   }
 
   text.add("\n{verdict(findings)}")
