@@ -2,14 +2,19 @@
 import cpu/simd512
 import ./area { Area, Span }
 import ./color { Rgba }
+import ./crop { Crop }
 import ./gradient { Gradient }
 import ./lanes { Group, group_size }
 import ./picture { Picture, Side }
 
-pub type Paint = solid(Rgba) | gradient(Gradient) | picture(Picture)
+pub type Paint = solid(Rgba) | gradient(Gradient) | picture(Picture) | crop(Crop)
 
 pub fn Paint.size(self) -> (Side, Side)? {
-  if self is :picture(picture) { (picture.width, picture.height) } else { none }
+  match self {
+    :solid(_) | :gradient(_) => none
+    :picture(picture) => (picture.width, picture.height)
+    :crop(crop) => crop.size()
+  }
 }
 
 fn Paint.is_opaque(self) -> Bool {
@@ -17,6 +22,7 @@ fn Paint.is_opaque(self) -> Bool {
     :solid(shade) => color.alpha(shade) == 255
     :gradient(gradient) => gradient.is_opaque()
     :picture(picture) => picture.is_opaque()
+    :crop(_) => true
   }
 }
 
@@ -28,6 +34,7 @@ pub fn Paint.fill(self, width: Side, height: Side, y: Int, groups: Span, edit li
     :solid(shade) => out.fill(shade)
     :gradient(gradient) => gradient.fill(width, height, x, y, edit out)
     :picture(picture) => out.copy_from(picture.row(y)[x..x + out.size])
+    :crop(crop) => crop.fill(x, y, edit out)
   }
 }
 

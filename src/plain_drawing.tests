@@ -1,4 +1,5 @@
 // The plain version of a scene and its preview, which draws a whole picture a pixel at a time.
+import arrays
 import random { Rng }
 import ./area { Span }
 import ./audit { Word }
@@ -66,6 +67,39 @@ pub fn plain_scene(
   }
 
   Picture { width, height, pixels }
+}
+
+// What a screen shows of a picture. Each of its pixels asks each of the picture's how much they
+// overlap.
+pub fn plain_crop(picture: Picture, width: Side, height: Side, position: (Int, Int)) -> Picture {
+  (wide, tall) = if picture.width * height > width * picture.height {
+    ((picture.width * height).ceil_div(picture.height), Int(height))
+  } else {
+    (Int(width), (picture.height * width).ceil_div(picture.width))
+  }
+
+  (left, top) = ((wide - width) * position.0 / 100, (tall - height) * position.1 / 100)
+  pixels = List.filled_by(width * height, at => {
+    var totals = [0; 3], weight = 0
+    for y in 0..picture.height {
+      down = overlap(top + at / width, picture.height, y, tall)
+      if down == 0 { continue }
+      for x, pixel in picture.row(y) {
+        area = down * overlap(left + at % width, picture.width, x, wide)
+        for k in 0..3 { totals[k] += area * Int(pixel.be_bytes()[k]) }
+        weight += area
+      }
+    }
+
+    [red, green, blue] = arrays.map(totals, total => u8((2 * total + weight) / (2 * weight)))
+    color.rgba(red, green, blue, 255)
+  })
+
+  Picture { width, height, pixels }
+}
+
+fn overlap(a: Int, a_size: Int, b: Int, b_size: Int) -> Int {
+  max(min((a + 1) * a_size, (b + 1) * b_size) - max(a * a_size, b * b_size), 0)
 }
 
 const marker: Rgba = 0xff00c8ff

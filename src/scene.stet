@@ -33,7 +33,7 @@ pub fn Scene.of(layers: [Paint], width: Side, height: Side, take area: Area) -> 
 
   prepared = layers.map(layer => match layer {
     :solid(shade) => Layer.flat(shade)
-    :gradient(_) | :picture(_) =>
+    :gradient(_) | :picture(_) | :crop(_) =>
       Layer.drawn(Drawing.of(layer, width, height, area, row_starts[row_starts.size - 1]))
   })
 
