@@ -34,12 +34,13 @@ fn Entry.of(text: Str, kind: Str, index: Size) -> Entry {
   Entry { text, name: if is_inline(text) { "{kind} {index + 1}" } else { text } }
 }
 
+// One layout of the words and layers, which is measured on every background.
+pub data Screen { size: (Side, Side)?, layers: List<Paint>, words: List<Word> }
+
 // The backgrounds are only listed here, since all of them together may not fit in memory.
 pub data Audit {
   backgrounds: List<Entry>,
-  size: (Side, Side)?,
-  layers: List<Paint>,
-  words: List<Word>,
+  screens: List<Screen>,
   files: List<Text>,  // all that the audit reads
 }
 
@@ -64,68 +65,89 @@ pub fn load(folder: Path) -> Audit {
       job.backgrounds.size,
       i => Entry.of(job.backgrounds[i], "background", i),
     ),
-    size,
-    layers,
-    words,
+    screens: [Screen { size, layers, words }],
     files: ["audit.json"] + pictures + masks,
   }
 }
 
-// Measures the backgrounds on all cores. As in `load_each`, the first mistake in the list is the
-// one that's reported.
-pub fn Audit.survey(self, folder: Path) -> Survey {
-  usual = @usual_size(folder).map(((width, height)) => @letters(width, height))
-  sampler = Sampler { audit: self, usual }
-  (survey, mistakes) = cores.fold(
+// Returns a survey for each screen. The backgrounds are measured on all cores, and as in
+// `load_each`, the first mistake in the list is the one that's reported.
+pub fn Audit.survey(self, folder: Path) -> List<Survey> {
+  samplers = @samplers(folder)
+  (surveys, mistakes) = cores.fold(
     List.filled_by(@backgrounds.size, i => i),
     :any_order,
-    (Survey.new(@backgrounds.size), List<(Int, BadInput)>()),
-    i => (i, attempt(() => sampler.measure(folder, @backgrounds[i]))),
+    (@screens.map(_ => Survey.new(@backgrounds.size)), List<(Int, BadInput)>()),
+    i => (i, attempt(() => @measure(folder, @backgrounds[i], samplers))),
     (edit found, take item) => match item.1 {
-      :loaded(measured) => found.0.add(item.0, measured)
+      :loaded(screens) => for s, measured in screens { found.0[s].add(item.0, measured) }
       :refused(mistake) => found.1.push((item.0, mistake))
     },
   )
 
   if mistakes.min_by(((i, _)) => i) is some((_, first)) { fail first }
-  survey
+  surveys
 }
 
-// An audit, with its letters made ready for backgrounds of the usual size.
-type Sampler { audit: read Audit, usual: Letters? }
-  claim if @usual is some(letters) { @audit.has_letters(letters) }
-
-fn Sampler.measure(self, folder: Path, entry: Entry) -> Measured {
-  // The report finds a reading's word, and the place of its worst pixel, by their indexes.
-  claim if succeeds {
-    result.samples.size == @audit.words.size
-      and every i, word in @audit.words { word.is_sampled_by(result.samples[i]) }
+fn Audit.measure(self, folder: Path, entry: Entry, samplers: [Sampler]) -> List<Measured> {
+  var screens = List<Measured>()
+  for s, background in @open(folder, entry) {
+    screens.push(Measured.of(samplers[s].samples(background, entry.name)))
   }
 
-  var samples = List<Sample>()
-  for i, pixels in take @pixels_under_words(folder, entry) {
-    word = @audit.words[i]
-    samples.push(Sample { pixels, ink: word.ink, required: word.required })
-  }
+  screens
+}
 
-  Measured.of(samples)
+// Returns what each screen shows of a background.
+pub fn Audit.open(self, folder: Path, entry: Entry) -> List<Background> {
+  @screens.map(_ => load_background(folder, entry))
 }
 
 // The backgrounds nearly always have one size, so what depends on it is made ready for them all.
-pub fn Audit.usual_size(self, folder: Path) -> (Side, Side)? {
+pub fn Audit.usual_size(self, folder: Path, screen: Screen) -> (Side, Side)? {
   if @backgrounds.size == 1 { return none }
 
   // A mistake here is reported when this background's turn comes.
-  opened = @open(folder, @backgrounds[0]) catch BadInput(_) { return none }
-  (opened.width, opened.height)
+  first = @backgrounds[0]
+  screen.size_of(load_background(folder, first), first.name) catch BadInput(_) { return none }
 }
 
-spec fn Audit.has_letters(self, letters: Letters) -> Bool {
+// A screen, with its letters made ready for backgrounds of the usual size.
+type Sampler { screen: read Screen, usual: Letters? }
+  claim if @usual is some(letters) { @screen.has_letters(letters) }
+
+fn Audit.samplers(self, folder: Path) -> List<Sampler> {
+  var samplers = List<Sampler>()
+  for screen in @screens {
+    usual = @usual_size(folder, screen).map(((width, height)) => screen.letters(width, height))
+    samplers.push(Sampler { screen, usual })
+  }
+
+  samplers
+}
+
+fn Sampler.samples(self, background: Background, name: Str) -> List<Sample> {
+  // The report finds a reading's word, and the place of its worst pixel, by their indexes.
+  claim if succeeds {
+    result.size == @screen.words.size
+      and every i, word in @screen.words { word.is_sampled_by(result[i]) }
+  }
+
+  var samples = List<Sample>()
+  for i, pixels in take @pixels_under_words(background, name) {
+    word = @screen.words[i]
+    samples.push(Sample { pixels, ink: word.ink, required: word.required })
+  }
+
+  samples
+}
+
+spec fn Screen.has_letters(self, letters: Letters) -> Bool {
   letters.places.size == @words.size
     and every i, word in @words { letters.places[i] == word.mask.places() }
 }
 
-fn Audit.letters(self, width: Side, height: Side) -> Letters {
+fn Screen.letters(self, width: Side, height: Side) -> Letters {
   claim @has_letters(result)
 
   var masks = List<read Mask>()
@@ -133,43 +155,38 @@ fn Audit.letters(self, width: Side, height: Side) -> Letters {
   Letters.of(masks, @layers, width, height)
 }
 
-fn Sampler.pixels_under_words(self, folder: Path, entry: Entry) -> List<List<Rgba>> {
+fn Sampler.pixels_under_words(self, background: Background, name: Str) -> List<List<Rgba>> {
   claim if succeeds {
-    result.size == @audit.words.size
-      and every i, word in @audit.words { result[i].size == word.mask.places().size }
+    result.size == @screen.words.size
+      and every i, word in @screen.words { result[i].size == word.mask.places().size }
   }
 
-  Opened { background, width, height } = @audit.open(folder, entry)
-  reading_picture(entry.name, () => {
+  (width, height) = @screen.size_of(background, name)
+  reading_picture(name, () => {
     if @usual is some(letters) and letters.scene.has_size(width, height) {
       return letters.on(background)
     }
 
-    @audit.letters(width, height).on(background)
+    @screen.letters(width, height).on(background)
   })
 }
 
-// A background that has the right size, and room for the words.
-pub data Opened { background: Background, width: Side, height: Side }
-
-pub fn Audit.open(self, folder: Path, entry: Entry) -> Opened {
+// Fails unless the background has the right size, and room for the words.
+pub fn Screen.size_of(self, shown: Background, name: Str) -> (Side, Side) {
   // A letter that's off the picture is an error, and is never left out.
   claim if succeeds {
     every word in @words {
-      every place in word.mask.places() {
-        0 <= place.x < result.width and 0 <= place.y < result.height
-      }
+      every place in word.mask.places() { 0 <= place.x < result.0 and 0 <= place.y < result.1 }
     }
   }
 
-  (opened, name) = (load_background(folder, entry), entry.name[..])
-  (width, height) = reading_picture(name, () => opened.size(@layers, @size))
+  (width, height) = reading_picture(name, () => shown.size(@layers, @size))
   if @words.first_where(word => not word.mask.fits(width, height)) is some(word) {
-    reading_picture(name, () => opened.check(width, height))
+    reading_picture(name, () => shown.check(width, height))
     fail bad(name, "\"{word.text}\" runs off its {width} by {height} pixels")
   }
 
-  Opened { background: opened, width, height }
+  (width, height)
 }
 
 // Names the picture, if `work` finds something wrong with it.

@@ -2,10 +2,12 @@
 import cores
 import io
 import ./area { Area }
-import ./audit { Audit, reading_picture }
+import ./audit { Audit, Screen, reading_picture }
 import ./background { Background }
 import ./color { Rgba }
 import ./findings { Findings }
+import ./measure { Reading }
+import ./overlay { Fix }
 import ./picture { Side }
 import ./png_write
 import ./preview { Lettering, Preview }
@@ -20,53 +22,64 @@ pub fn save(audit: Audit, findings: Findings, folder: Path, out: Path) -> List<T
   // Nothing is written until the names have been checked against the audit's own files.
   claim before io.save_with(_, _) { Audit.check_not_inputs returned _ }
 
-  proposal = findings.proposal()
-  plans = List
-    .filled_by(audit.backgrounds.size, i => {
-      stem = "{i + 1}-{slug(audit.backgrounds[i].name)}"
-      var shots = List<Shot>()
-      failing = findings.readings[i].map(reading => reading.failing > 0)
-      if failing.has(true) {
-        shots.push(Shot { file_name: "{stem}-marked.png", overlay: color.clear, failing })
-      }
+  // Each screen has a list of shots for each background.
+  (count, proposal) = (audit.backgrounds.size, findings.proposal())
+  plans = List.filled_by(audit.screens.size, s => List.filled_by(count, i => {
+    stem = "{i + 1}-{slug(audit.backgrounds[i].name)}"
+    plan(stem, findings.readings.chunk(s, count)[i], proposal)
+  }))
 
-      if proposal is some(fix) {
-        shots.push(Shot {
-          file_name: "{stem}-fixed.png",
-          overlay: fix.color(),
-          failing: List.filled(audit.words.size, false),
-        })
-      }
-
-      (i, shots)
-    })
-    .filter(((_, shots)) => not shots.is_empty())
-
-  names = plans.flat_map(((_, shots)) => shots.map(shot => shot.file_name))
+  names = plans.flatten().flatten().map(shot => shot.file_name)
   audit.check_not_inputs(folder, out, names)
   io.make_folders(out)
-  if plans.is_empty() { return names }
+  if names.is_empty() { return names }
 
-  lettering = Lettering.of(audit.words)
-  usual = audit.usual_size(folder).map(((width, height)) => whole_scene(audit, width, height))
-  _ = cores.map(plans, ((i, shots)) => {
+  letterings = audit.screens.map(screen => Lettering.of(screen.words))
+  usual = audit.screens.map(
+    screen => audit.usual_size(folder, screen)
+      .map(((width, height)) => whole_scene(screen, width, height))
+  )
+  pictured = List.filled_by(count, i => i).filter(i => plans.any(shots => not shots[i].is_empty()))
+  _ = cores.map(pictured, i => {
     entry = audit.backgrounds[i]
-    opened = audit.open(folder, entry)
-    reading_picture(entry.name, () => {
-      if usual is some(scene) and scene.has_size(opened.width, opened.height) {
-        return save_shots(opened.background, scene, lettering, shots, out)
-      }
+    for s, background in audit.open(folder, entry) {
+      (screen, shots) = (audit.screens[s], plans[s][i])
+      if shots.is_empty() { continue }
+      (width, height) = screen.size_of(background, entry.name)
+      reading_picture(entry.name, () => {
+        if usual[s] is some(scene) and scene.has_size(width, height) {
+          return save_shots(background, scene, letterings[s], shots, out)
+        }
 
-      scene = whole_scene(audit, opened.width, opened.height)
-      save_shots(opened.background, scene, lettering, shots, out)
-    })
+        save_shots(background, whole_scene(screen, width, height), letterings[s], shots, out)
+      })
+    }
   })
 
   names
 }
 
-fn whole_scene(audit: Audit, width: Side, height: Side) -> Scene {
-  Scene.of(audit.layers, width, height, Area.everything(width))
+// The pictures to save of one background on one screen.
+fn plan(stem: Str, readings: [Reading], proposal: Fix?) -> List<Shot> {
+  var shots = List<Shot>()
+  failing = readings.map(reading => reading.failing > 0)
+  if failing.has(true) {
+    shots.push(Shot { file_name: "{stem}-marked.png", overlay: color.clear, failing })
+  }
+
+  if proposal is some(fix) {
+    shots.push(Shot {
+      file_name: "{stem}-fixed.png",
+      overlay: fix.color(),
+      failing: List.filled(readings.size, false),
+    })
+  }
+
+  shots
+}
+
+fn whole_scene(screen: Screen, width: Side, height: Side) -> Scene {
+  Scene.of(screen.layers, width, height, Area.everything(width))
 }
 
 // A background's two pictures are written side by side, so that it's only decoded once.

@@ -1,5 +1,6 @@
 import file_details
 import system { FakeDisk }
+import ./findings { Survey }
 import ./helpers { plain_png, sketch }
 
 with Fs, Disk, FileInfo, FileControl = FakeDisk.new()
@@ -22,7 +23,7 @@ fn write_audit(background_count: Size, word_count: Size) {
 fn lookups_in_run() -> Int {
   before = FileInfo.stat.calls.size
   loaded = audit.load("a")
-  _ = save(loaded, Findings.of(loaded.survey("a")), "a", "o")
+  _ = save(loaded, Findings.of(Survey.joined(loaded.survey("a"))), "a", "o")
   FileInfo.stat.calls.size - before
 }
 
@@ -58,9 +59,12 @@ test "--out replaces no file that the audit reads, under any name" {
   file_details.make_symlink("1-photo-fixed.png", "a/{linked}")
   before = io.read("a/{linked}")
   loaded = audit.load("a")
-  expect save(loaded, Findings.of(loaded.survey("a")), "a", "a") fails audit.BadInput {
-    message: "{linked}: --out would overwrite it",
-  }
+  expect save(
+    loaded,
+    Findings.of(Survey.joined(loaded.survey("a"))),
+    "a",
+    "a",
+  ) fails audit.BadInput { message: "{linked}: --out would overwrite it" }
 
   expect io.read("a/{linked}") == before
 }

@@ -70,6 +70,23 @@ pub fn Survey.add(edit self, background: Size, measured: Measured) {
   @backgrounds = proof_only(@backgrounds.with_item_at(background, measured.samples))
 }
 
+// One survey of all of their backgrounds, in order.
+pub fn Survey.joined(take surveys: List<Survey>) -> Survey {
+  claim result.backgrounds == (old surveys).flat_map(survey => survey.backgrounds)
+
+  var all = Survey.new(0)
+  for survey in take surveys { all.append(survey) }
+  all
+}
+
+fn Survey.append(edit self, take other: Survey) {
+  claim @backgrounds == old @backgrounds + old other.backgrounds
+
+  @backgrounds = proof_only(@backgrounds + other.backgrounds)
+  @readings.append(take other.readings)
+  @palettes.append(take other.palettes)
+}
+
 fn add_colors(edit palettes: List<Palette>, edit kinds: Map<(Rgba, Ratio), Size>, sample: Sample) {
   proved require are_kinds(kinds, palettes)
   claim are_kinds(kinds, palettes)
@@ -82,7 +99,8 @@ fn add_colors(edit palettes: List<Palette>, edit kinds: Map<(Rgba, Ratio), Size>
   palettes[kind].add(sample.pixels)
 }
 
-// `readings` has one for each word on each background. An overlay is only sought if one fails.
+// `readings` has one for each word on each background, screen after screen. An overlay is only
+// sought if one fails.
 pub data Findings { readings: List<List<Reading>>, is_readable: Bool, dark: Fix?, light: Fix? }
 
 // allow(slow-guard): it goes through the readings anyway.

@@ -43,6 +43,22 @@ test "a survey's overlays are those that every background's own pixels need" (se
   }
 }
 
+test "surveys that are joined find what one survey of all their backgrounds does" (seed: u32) {
+  var rng = random.new(seed), whole = Survey.new(4), halves = List.filled_by(2, _ => Survey.new(2))
+  for background in 0..4 {
+    measured = Measured.of(List.filled_by(rng.below(2) + 1, _ => Sample {
+      pixels: List.filled_by(rng.below(5) + 1, _ => u32(rng.below(1 << 32)) | 0xff),
+      ink: if rng.below(4) == 0 { 0x999999ff } else { color.white },
+      required: 300,
+    }))
+
+    whole.add(background, measured)
+    halves[background / 2].add(background % 2, measured)
+  }
+
+  expect Findings.of(Survey.joined(halves)) == Findings.of(whole)
+}
+
 fn survey_of(background_count: Size, added: [Size]) -> Survey {
   var survey = Survey.new(background_count)
   for background in added {

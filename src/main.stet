@@ -3,7 +3,7 @@ import io
 import system
 import ./audit
 import ./evidence
-import ./findings { Findings }
+import ./findings { Findings, Survey }
 import ./report { report }
 
 // Measures the contrast of text at every letter pixel, and finds the faintest overlay that makes it
@@ -23,7 +23,7 @@ fn run(folder: Path, out: Path?) -> Bool {
   }
 
   loaded = audit.load(folder)
-  findings = Findings.of(loaded.survey(folder))
+  findings = Findings.of(Survey.joined(loaded.survey(folder)))
   saved = if out is some(dir) { evidence.save(loaded, findings, folder, dir) } else { [] }
   io.write_stdout(report(loaded, findings, saved))
   findings.is_readable

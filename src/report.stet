@@ -9,8 +9,11 @@ import ./overlay { Fix }
 // `saved` has the names of the pictures that were written.
 pub fn report(audit: Audit, findings: Findings, saved: [Text]) -> Text {
   var text = ""
-  for i, background in audit.backgrounds {
-    text.add(background_lines(background.name, audit.words, findings.readings[i]))
+  for s, screen in audit.screens {
+    readings = findings.readings.chunk(s, audit.backgrounds.size)
+    for i, background in audit.backgrounds {
+      text.add(background_lines(background.name, screen.words, readings[i]))
+    }
   }
 
   text.add("\n{verdict(findings)}")
