@@ -7,6 +7,7 @@ import json
 import ./background { Background, Source }
 import ./color { Rgba }
 import ./contrast { Ratio }
+import ./crop { Crop, Photo, Position }
 import ./findings { Measured, Survey }
 import ./gradient
 import ./job { Job }
@@ -27,15 +28,24 @@ spec fn Word.is_sampled_by(self, sample: Sample) -> Bool {
 }
 
 // A background or a layer, as it's written in audit.json. Messages and the report use its `name`.
-pub data Entry { text: Text, name: Text }
+pub data Entry { text: Text, name: Text, position: Position? = none }
 
 // `kind` and `index` say where it's listed.
 fn Entry.of(text: Str, kind: Str, index: Size) -> Entry {
   Entry { text, name: if is_inline(text) { "{kind} {index + 1}" } else { text } }
 }
 
-// One layout of the words and layers, which is measured on every background.
-pub data Screen { size: (Side, Side)?, layers: List<Paint>, words: List<Word> }
+// One layout of the words and layers, which is measured on every background. An audit that lists no
+// screens has one with no `device`, which scales nothing.
+pub data Screen { device: Device?, size: (Side, Side)?, layers: List<Paint>, words: List<Word> }
+  where device is none or size is not none
+
+pub data Device { name: Text, position: Position }
+
+// What the report calls a background on this screen.
+pub fn Screen.title(self, entry: Entry) -> Text {
+  if @device is some(device) { "{entry.name} on {device.name}" } else { entry.name }
+}
 
 // The backgrounds are only listed here, since all of them together may not fit in memory.
 pub data Audit {
@@ -44,31 +54,100 @@ pub data Audit {
   files: List<Text>,  // all that the audit reads
 }
 
+fn Audit.scales(self) -> Bool { @screens.any(screen => screen.device is not none) }
+
 pub fn load(folder: Path) -> Audit {
-  job = json.decode_strict<Job>(read(folder, "audit.json")) catch json.Error(e) {
-    fail bad("audit.json", "{e}")
+  asked = read_job(folder)
+  var files: List<Text> = ["audit.json"]
+  backgrounds =
+    List.filled_by(asked.backgrounds.size, i => list_background(asked.backgrounds[i], i))
+  files.extend(backgrounds.filter(entry => is_file_name(entry.text)).map(entry => entry.text))
+  files.extend(asked.all_layers().filter(text => is_file_name(text)))
+  files.extend(asked.all_masks().filter(text => not is_inline(text)))
+  if asked.screens is some(listed) {
+    return Audit { backgrounds, screens: load_screens(folder, asked, listed), files }
   }
 
-  words = load_each(job.words, word => Word {
-    text: word.text,
-    mask: load_mask(folder, word, job.tone(word)),
-    ink: word.color.rgba,
-    required: job.required(word),
-  })
+  words = load_words(folder, asked, asked.words else panic("a job has words or screens"))
+  layers = load_layers(folder, asked.layers)
+  size: (Side, Side)? = if asked.size is some(some((width, height))) {
+    (width, height)
+  } else {
+    none
+  }
 
-  layers = load_layers(folder, job.layers)
-  size: (Side, Side)? = if job.size is some((width, height)) { (width, height) } else { none }
-  pictures = (job.backgrounds + job.layers).filter(text => is_file_name(text))
-  masks = job.words.filter(word => not is_inline(word.mask)).map(word => word.mask)
-  Audit {
-    backgrounds: List.filled_by(
-      job.backgrounds.size,
-      i => Entry.of(job.backgrounds[i], "background", i),
-    ),
-    screens: [Screen { size, layers, words }],
-    files: ["audit.json"] + pictures + masks,
+  Audit { backgrounds, screens: [Screen { device: none, size, layers, words }], files }
+}
+
+fn read_job(folder: Path) -> Job {
+  source = read(folder, "audit.json")
+  json.decode_strict<Job>(source) catch json.Error(e) {
+    mistake = bad("audit.json", "{e}")
+    fail if job.screen_at(source, e) is some(name) { mistake.on_screen(name) } else { mistake }
   }
 }
+
+fn list_background(written: job.Background, index: Size) -> Entry {
+  match written {
+    :plain(text) => Entry.of(text, "background", index)
+    :placed(job.Placed { picture, position }) => {
+      if not is_inline(picture) and not is_file_name(picture) {
+        fail bad(picture, "\"picture\" can't be a color or a gradient")
+      }
+
+      Entry { ..Entry.of(picture, "background", index), position }
+    }
+  }
+}
+
+fn load_screens(folder: Path, asked: Job, listed: [job.Screen]) -> List<Screen> {
+  var screens = List<Screen>(), names = Set<Text>()
+  for written in listed {
+    if not names.add(written.name) {
+      fail bad("audit.json", "two screens are called {written.name}")
+    }
+
+    screens.push(Screen {
+      device: Device { name: written.name, position: written.position },
+      size: (written.size.0, written.size.1),
+      layers: [],
+      words: load_words(folder, asked, written.words) catch e { fail e.on_screen(written.name) },
+    })
+  }
+
+  shared_layers = load_layers(folder, asked.layers)
+  for s, written in listed {
+    {
+      screens[s].layers = if written.layers is some(own) {
+        load_layers(folder, own)
+      } else {
+        shared_layers
+      }
+
+      screens[s].check_fit(written.layers else asked.layers, written.size.0, written.size.1)
+    } catch e {
+      fail e.on_screen(written.name)
+    }
+  }
+
+  screens
+}
+
+// With screens, this doesn't depend on any background. `layers` has them as they're written.
+fn Screen.check_fit(self, layers: [Text], width: Side, height: Side) {
+  pixels = "{width} by {height} pixels"
+  for i, layer in @layers {
+    if layer.size() is some(size) and size != (width, height) {
+      fail bad(Entry.of(layers[i], "layer", i).name, "it isn't {pixels}, and layers aren't scaled")
+    }
+  }
+
+  if @words.first_where(word => not word.mask.fits(width, height)) is some(word) {
+    fail BadInput { message: "\"{word.text}\" runs off its {pixels}" }
+  }
+}
+
+fn BadInput.on_screen(self, name: Str) -> BadInput { bad("screen \"{name}\"", @message) }
 
 // Returns a survey for each screen. The backgrounds are measured on all cores, and as in
 // `load_each`, the first mistake in the list is the one that's reported.
@@ -98,14 +177,30 @@ fn Audit.measure(self, folder: Path, entry: Entry, samplers: [Sampler]) -> List<
   screens
 }
 
-// Returns what each screen shows of a background.
+// Returns what each screen shows of a background. A picture that's scaled is decoded whole, once
+// for them all.
 pub fn Audit.open(self, folder: Path, entry: Entry) -> List<Background> {
-  @screens.map(_ => load_background(folder, entry))
+  if not @scales() { return [load_background(folder, entry)] }
+
+  match take load_paint(folder, entry) {
+    :picture(picture) => {
+      photo = Photo.of(picture) else fail bad(entry.name, background.Problem.translucent.message)
+      @screens.map(screen => Background.paint(:crop(screen.crop(photo, entry.position))))
+    }
+    other => @screens.map(_ => Background.paint(other))
+  }
+}
+
+// A background's own position wins.
+fn Screen.crop(self, photo: Photo, position: Position?) -> Crop {
+  (some(device), some((width, height))) = (@device, @size) else panic("only a device scales")
+  Crop.of(photo, width, height, position else device.position)
 }
 
 // The backgrounds nearly always have one size, so what depends on it is made ready for them all.
 pub fn Audit.usual_size(self, folder: Path, screen: Screen) -> (Side, Side)? {
   if @backgrounds.size == 1 { return none }
+  if screen.device is not none { return screen.size }
 
   // A mistake here is reported when this background's turn comes.
   first = @backgrounds[0]
@@ -225,6 +320,15 @@ fn load_each<T, R: Copy + Owned>(
   results
 }
 
+fn load_words(folder: Path, asked: Job, words: [job.Word]) -> List<Word> {
+  load_each(words, word => Word {
+    text: word.text,
+    mask: load_mask(folder, word, asked.tone(word)),
+    ink: word.color.rgba,
+    required: asked.required(word),
+  })
+}
+
 // A mask can't be a JPEG, whose noise would count as letters.
 fn load_mask(folder: Path, word: job.Word, tone: Tone?) -> Mask {
   (name, file) = if is_inline(word.mask) {
@@ -253,12 +357,16 @@ fn read_inline(name: Str, url: Str) -> List<u8> {
 fn load_layers(folder: Path, texts: [Text]) -> List<Paint> {
   load_each(
     List.filled_by(texts.size, i => Entry.of(texts[i], "layer", i)),
-    layer => reading_picture(layer.name, () => load_background(folder, layer).into_paint()),
+    layer => load_paint(folder, layer),
   )
 }
 
+fn load_paint(folder: Path, entry: Entry) -> Paint {
+  reading_picture(entry.name, () => load_background(folder, entry).into_paint())
+}
+
 fn load_background(folder: Path, entry: Entry) -> Background {
-  Entry { text, name } = entry
+  Entry { text, name, .. } = entry
   if is_inline(text) {
     return reading_picture(name, () => Background.open_png(:bytes(read_inline(name, text))))
   }

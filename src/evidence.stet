@@ -25,7 +25,8 @@ pub fn save(audit: Audit, findings: Findings, folder: Path, out: Path) -> List<T
   // Each screen has a list of shots for each background.
   (count, proposal) = (audit.backgrounds.size, findings.proposal())
   plans = List.filled_by(audit.screens.size, s => List.filled_by(count, i => {
-    stem = "{i + 1}-{slug(audit.backgrounds[i].name)}"
+    prefix = if audit.screens[s].device is some(device) { "{device.name}-" } else { "" }
+    stem = "{prefix}{i + 1}-{slug(audit.backgrounds[i].name)}"
     plan(stem, findings.readings.chunk(s, count)[i], proposal)
   }))
 

@@ -3,10 +3,11 @@ import codec
 import random
 import server/scenarios { CommandResult, read_file_bytes, run_command, write_file }
 import ./color
+import ./jpeg
 import ./png
 import ./profile
-import ./helpers { deep_png, plain_png, sketch }
-import ./plain_drawing { noise }
+import ./helpers { deep_png, exif_turn, plain_png, sketch }
+import ./plain_drawing { noise, plain_crop }
 
 const job = """
   \{"ratio": 4.5, "size": [4, 2], "backgrounds": ["photo.png", "#111"], "letters": "light", "words": [
@@ -517,5 +518,202 @@ test "a file whose name begins like a data URL can be named by its folder" with 
   with_audit(job_on(["./data:photo.png"]), () => {
     write_file("a/data:photo.png", plain_png(sketch([".."])))
     expect run_command("a").exit_code == 0
+  })
+}
+
+const screens_job = """
+  \{"ratio": 4.5, "letters": "light", "backgrounds": ["photo.png", "#111"], "screens": [
+    \{"name": "desktop", "size": [8, 4], "words": [
+      \{"text": "Big", "mask": "word.png", "color": "white", "ratio": 3}]},
+    \{"name": "phone", "size": [2, 2], "position": [70, 50], "layers": [], "words": [
+      \{"text": "small", "mask": "./word.png", "y": 1, "color": "#fff"}]}]}
+  """
+
+test "the report and the pictures go screen by screen" with scenarios {
+  with_audit(screens_job, () => {
+    result = run_command("a --out o")
+    expect result.exit_code == 1
+    expect result.stdout.lines().first_items(6) == [
+      "photo.png on desktop: every word passes (lowest 3.94:1)",
+      "#111 on desktop: every word passes (lowest 18.88:1)",
+      "photo.png on phone: 1 of 1 word fails",
+      `  "small" is under 4.50:1 at 2 of 2 pixels, down to 1.00:1 at (0, 1)`,
+      "#111 on phone: every word passes (lowest 18.88:1)",
+      "",
+    ]
+    expect result.stdout.lines().last_items(5) == [
+      "Saved desktop-1-photo-fixed.png",
+      "Saved desktop-2-111-fixed.png",
+      "Saved phone-1-photo-marked.png",
+      "Saved phone-1-photo-fixed.png",
+      "Saved phone-2-111-fixed.png",
+    ]
+
+    // The desktop needs no overlay, but shows the one that's proposed for all.
+    fixed = png.decode(read_file_bytes("o/desktop-1-photo-fixed.png") else panic("it was saved"))
+    expect fixed.height == 4
+    expect fixed.row(1) == List.filled(4, u32(0x3b3b3bff)) + List.filled(4, u32(0x767676ff))
+  })
+}
+
+test "a screen gets the report and the pictures of an audit that's cut by hand" (seed: u32)
+    with scenarios {
+  var rng = random.new(seed)
+  plain = plain_png(noise(edit rng, rng.below(150) + 1, rng.below(12) + 1), rng.below(2) == 0)
+  turn = helpers.chunk("eXIf", exif_turn(u8(rng.below(8) + 1)))
+  file = if rng.below(4) == 0 { copy small_jpeg } else { concat([plain[..33], turn, plain[33..]]) }
+  whole = if file.starts_with(png.signature) { png.decode(file) } else { jpeg.decode(file) }
+  (width, height) = (rng.below(150) + 2, rng.below(12) + 1)
+  (across, down) = (rng.below(101), rng.below(101))
+  (x, y) = (rng.below(width - 1), rng.below(height))
+  start = `{"ratio": 3, "letters": "light", "layers": ["linear-gradient(#0008, #0000)"],`
+  layout = """
+    "size": [{width}, {height}],
+    "words": [\{"text": "Hi", "mask": "word.png", "x": {x}, "y": {y}, "color": "white"}]
+    """
+  on_screen = """
+    {start} "backgrounds": [\{"picture": "photo.png", "position": [{across}, {down}]}],
+    "screens": [\{"name": "s", "position": [0, 100], {layout}}]}
+    """
+  with_audit("{start} \"backgrounds\": [\"photo.png\"], {layout}}", () => {
+    write_file("a/photo.png", plain_png(plain_crop(whole, width, height, (across, down))))
+    by_hand = run_command("a --out by-hand")
+    write_file("a/photo.png", file)
+    write_file("a/audit.json", on_screen)
+    stdout = by_hand.stdout.replace("photo.png", "photo.png on s").replace("Saved ", "Saved s-")
+    expect run_command("a --out o") == CommandResult { exit_code: by_hand.exit_code, stdout }
+    for name in ["1-photo-marked.png", "1-photo-fixed.png"] {
+      expect read_file_bytes("o/s-{name}") == read_file_bytes("by-hand/{name}")
+    }
+  })
+}
+
+test "a background with no position of its own gets the screen's" with scenarios {
+  leftmost = screens_job.replace("[70, 50]", "[0, 0]").replace(`"y": 1`, `"y": 0`)
+  with_audit(leftmost.replace(`"photo.png"`, `{"picture": "photo.png"}`), () => {
+    expect run_command("a").stdout.contains("at 2 of 2 pixels, down to 3.94:1 at (0, 0)")
+  })
+}
+
+// Makes one change to the audit with screens, and passes `check` the message that refuses it.
+fn check_refused(right: Str, wrong: Str, check: fn(Str)) {
+  expect screens_job.contains(right)
+  with_audit(screens_job.replace(right, wrong), () => {
+    write_file("a/clear.png", plain_png(sketch(["....o"])))
+    result = run_command("a")
+    expect result.exit_code == 2 and result.stdout == ""
+    check(result.stderr)
+  })
+}
+
+test "a mistake in one screen names it, and no other" with scenarios {
+  (right, wrong, why) = each(
+    ("[70, 50]", "[101, 50]", "position"),
+    ("[70, 50]", "[70, -1]", "position"),
+    ("[70, 50]", "[70.5, 50]", "position"),
+    ("[70, 50]", "[70]", "position"),
+    ("[70, 50]", "[70, 50, 0]", "position"),
+    ("[70, 50]", "null", "position"),
+    ("[2, 2]", "[2, 0]", "can't be 0"),
+    ("[2, 2]", "[65536, 2]", "size"),
+    ("[2, 2]", "[1, 2]", `"small" runs off its 1 by 2 pixels`),
+    (`"size": [2, 2],`, "", "size"),
+    (`"size": [2, 2],`, `"size": [2, 2], "size": [2, 2],`, "size"),
+    (`"layers": []`, `"ratio": 3`, "isn't allowed here"),
+    ("[]", "null", "layers"),
+    ("[]", `["gone.png"]`, "a/gone.png: no such file or folder"),
+    ("[]", `["#0001", "data:"]`, "layer 2: expected it to begin with"),
+    ("[]", `["photo.png"]`, "photo.png: it isn't 2 by 2 pixels, and layers aren't scaled"),
+    ("#fff", "#ffg", "color"),
+    ("./word.png", "blank.png", "blank.png: it has no letter pixels"),
+    (`{"text": "small", "mask": "./word.png", "y": 1, "color": "#fff"}`, "", "there are no words"),
+  )
+  check_refused(right, wrong, message => {
+    expect message.starts_with(`legible: screen "phone": `) and message.contains(why)
+    expect not message.contains("desktop")
+  })
+}
+
+test "a screen's name is 1 to 20 small letters and digits" with scenarios {
+  name = each("", "Phone", "my-phone", "../x", "téléphone", "a".repeat(21))
+  check_refused("phone", name, message => {
+    expect message.starts_with("legible: screen \"{name}\": ") and message.contains("a-z and 0-9")
+  })
+}
+
+test "the longest name and the furthest positions are allowed" with scenarios {
+  with_audit(screens_job.replace("phone", "az09".repeat(5)).replace("[70, 50]", "[100, 0]"), () => {
+    expect run_command("a").exit_code == 1
+  })
+}
+
+test "anything else that's wrong in an audit with screens is bad input" with scenarios {
+  (screens, photo) = (`"screens"`, `"photo.png"`)
+  (right, wrong, why) = each(
+    ("phone", "desktop", "two screens are called desktop"),
+    (`"name": "phone",`, "", "screens[1].name"),
+    (screens, `"size": [4, 2], "screens"`, "size and words go inside each screen"),
+    (screens, `"size": null, "screens"`, "size and words go inside each screen"),
+    (screens, `"words": [], "screens"`, "size and words go inside each screen"),
+    (screens, `"words": null, "screens"`, "words"),
+    (screens, `"position": [0, 0], "screens"`, "isn't allowed here"),
+    (screens, `"layers": ["photo.png"], "screens"`, `screen "desktop": photo.png: it isn't 8 by 4`),
+    (screens, `"layers": [{"picture": "photo.png"}], "screens"`, "layers[0]"),
+    (screens_job[screens_job.find_bytes(screens) else 0..], `"screens": []}`, "no screens"),
+    (photo, `{"picture": "photo.png", "position": [0, 101]}`, "backgrounds[0].position"),
+    (photo, `{"picture": "photo.png", "position": null}`, "backgrounds[0].position"),
+    (photo, `{"picture": "photo.png", "size": [4, 2]}`, "backgrounds[0]"),
+    (photo, `{"position": [0, 0]}`, "backgrounds[0].picture"),
+    (photo, `{"picture": "red", "position": [0, 0]}`, "can't be a color or a gradient"),
+    (photo, `"clear.png"`, "clear.png: it isn't opaque"),
+    ("#111", "#1118", "#1118: it isn't opaque"),
+  )
+  check_refused(right, wrong, message => { expect message.contains(why) })
+}
+
+test "without screens, what belongs to them is bad input" with scenarios {
+  (right, wrong) = each(
+    (`"photo.png"`, `{"picture": "photo.png", "position": [0, 0]}`),
+    (`"words"`, `"screens": null, "words"`),
+  )
+  with_audit(job.replace(right, wrong), () => {
+    result = run_command("a")
+    expect result.exit_code == 2 and result.stderr.contains("screens")
+  })
+}
+
+test "without screens, a null size or ratio is still one that's left out" with scenarios {
+  nulls = job_on(["photo.png"])
+    .replace(`"words"`, `"size": null, "words"`)
+    .replace(`"color"`, `"ratio": null, "color"`)
+  with_audit(nulls, () => { expect run_command("a").exit_code == 1 })
+}
+
+test "damage is an error even where it's cropped away" with scenarios {
+  tall = plain_png(sketch(List.filled(40, "..")))
+  var stream = copy tall[41..tall.size - 16]
+  stream[stream.size - 6] ^= 1
+  with_audit(screens_job, () => {
+    write_file("a/photo.png", concat([
+      tall[..33],
+      helpers.chunk("IDAT", stream),
+      helpers.chunk("IEND", []),
+    ]))
+    result = run_command("a")
+    expect result.exit_code == 2 and result.stderr.starts_with("legible: photo.png: ")
+  })
+}
+
+test "--out never overwrites a screen's own mask or layer, or a placed picture" with scenarios {
+  name = "phone-2-111-fixed.png"
+  (right, wrong) = each(
+    ("./word.png", copy name),
+    ("[]", "[\"{name}\"]"),
+    (`"photo.png"`, "\{\"picture\": \"{name}\"}"),
+  )
+  with_audit(screens_job.replace(right, wrong).replace(`"y": 1,`, ""), () => {
+    write_file("a/{name}", plain_png(sketch(["##", "##"])))
+    expect run_command("a --out a")
+      == CommandResult { exit_code: 2, stderr: "legible: {name}: --out would overwrite it\n" }
   })
 }

@@ -12,7 +12,7 @@ pub fn report(audit: Audit, findings: Findings, saved: [Text]) -> Text {
   for s, screen in audit.screens {
     readings = findings.readings.chunk(s, audit.backgrounds.size)
     for i, background in audit.backgrounds {
-      text.add(background_lines(background.name, screen.words, readings[i]))
+      text.add(background_lines(screen.title(background), screen.words, readings[i]))
     }
   }
 
