@@ -54,7 +54,7 @@ pub data Audit {
   files: List<Text>,  // all that the audit reads
 }
 
-fn Audit.scales(self) -> Bool { @screens.any(screen => screen.device is not none) }
+pub fn Audit.scales(self) -> Bool { @screens.any(screen => screen.device is not none) }
 
 pub fn load(folder: Path) -> Audit {
   asked = read_job(folder)
@@ -208,10 +208,10 @@ pub fn Audit.usual_size(self, folder: Path, screen: Screen) -> (Side, Side)? {
 }
 
 // A screen, with its letters made ready for backgrounds of the usual size.
-type Sampler { screen: read Screen, usual: Letters? }
+pub type Sampler { screen: read Screen, usual: Letters? }
   claim if @usual is some(letters) { @screen.has_letters(letters) }
 
-fn Audit.samplers(self, folder: Path) -> List<Sampler> {
+pub fn Audit.samplers(self, folder: Path) -> List<Sampler> {
   var samplers = List<Sampler>()
   for screen in @screens {
     usual = @usual_size(folder, screen).map(((width, height)) => screen.letters(width, height))
@@ -221,7 +221,7 @@ fn Audit.samplers(self, folder: Path) -> List<Sampler> {
   samplers
 }
 
-fn Sampler.samples(self, background: Background, name: Str) -> List<Sample> {
+pub fn Sampler.samples(self, background: Background, name: Str) -> List<Sample> {
   // The report finds a reading's word, and the place of its worst pixel, by their indexes.
   claim if succeeds {
     result.size == @screen.words.size

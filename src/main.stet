@@ -4,6 +4,7 @@ import system
 import ./audit
 import ./evidence
 import ./findings { Findings, Survey }
+import ./need
 import ./report { report }
 
 // Measures the contrast of text at every letter pixel, and finds the faintest overlay that makes it
@@ -23,9 +24,11 @@ fn run(folder: Path, out: Path?) -> Bool {
   }
 
   loaded = audit.load(folder)
-  findings = Findings.of(Survey.joined(loaded.survey(folder)))
+  surveys = loaded.survey(folder)
+  needs = if loaded.scales() { need.of_screens(loaded, folder, surveys) } else { [] }
+  findings = Findings.of(Survey.joined(surveys))
   saved = if out is some(dir) { evidence.save(loaded, findings, folder, dir) } else { [] }
-  io.write_stdout(report(loaded, findings, saved))
+  io.write_stdout(report(loaded, findings, needs, saved))
   findings.is_readable
 }
 

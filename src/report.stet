@@ -1,13 +1,15 @@
 // Words the findings for the auditor.
 import printf
-import ./audit { Audit }
+import ./audit { Audit, Screen }
 import ./contrast { ratio_text }
 import ./findings { Findings }
 import ./measure { Reading }
+import ./need { Need }
 import ./overlay { Fix }
 
-// `saved` has the names of the pictures that were written.
-pub fn report(audit: Audit, findings: Findings, saved: [Text]) -> Text {
+// `needs` has one for each screen that the audit lists, and `saved` has the names of the pictures
+// that were written.
+pub fn report(audit: Audit, findings: Findings, needs: [Need], saved: [Text]) -> Text {
   var text = ""
   for s, screen in audit.screens {
     readings = findings.readings.chunk(s, audit.backgrounds.size)
@@ -16,10 +18,28 @@ pub fn report(audit: Audit, findings: Findings, saved: [Text]) -> Text {
     }
   }
 
+  if not findings.is_readable and not needs.is_empty() {
+    text.add("\n")
+    for s, need in needs { text.add(need_line(audit, audit.screens[s], need)) }
+  }
+
   text.add("\n{verdict(findings)}")
   if not saved.is_empty() { text.add("\n") }
   for name in saved { text.add("Saved {name}\n") }
   text
+}
+
+fn need_line(audit: Audit, screen: Screen, need: Need) -> Text {
+  name = screen.device?.name else panic("a screen that's listed has a name")
+  match need {
+    :nothing => "{name} alone needs no overlay.\n"
+    :impossible => "{name} alone has no overlay that works.\n"
+    :overlay(fix, culprit) => {
+      word = printf.replace_control_chars(screen.words[culprit.word].text)
+      background = printf.replace_control_chars(audit.backgrounds[culprit.background].name)
+      "{name} alone needs {hex(fix)} ({percent(fix.opacity)}), set by \"{word}\" on {background}.\n"
+    }
+  }
 }
 
 fn verdict(findings: Findings) -> Text {
