@@ -64,8 +64,6 @@
 - A background's `picture` can't be a color or a gradient.
 - `screens`, a `position` or a screen's `layers` can't be null. Nor can there be a null `size` or
   `words` beside `screens`.
-- Finding what sets a screen's overlay reads the backgrounds again. If they've changed so that
-  nothing does, that's bad input.
 - Saved pictures are compressed for speed, and not for size.
 - `--out` replaces pictures of the same name, but never an input. It removes nothing, so the
   report's "Saved" lines say which pictures are from this run.

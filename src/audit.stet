@@ -17,6 +17,7 @@ import ./measure { Sample }
 import ./paint { Paint }
 import ./picture { Side, Unreadable }
 import ./png
+import ./trail { Trail }
 
 // A mistake in the audit's files, as a message for the auditor.
 pub data BadInput { message: Text }
@@ -54,7 +55,7 @@ pub data Audit {
   files: List<Text>,  // all that the audit reads
 }
 
-pub fn Audit.scales(self) -> Bool { @screens.any(screen => screen.device is not none) }
+fn Audit.scales(self) -> Bool { @screens.any(screen => screen.device is not none) }
 
 pub fn load(folder: Path) -> Audit {
   asked = read_job(folder)
@@ -149,23 +150,35 @@ fn Screen.check_fit(self, layers: [Text], width: Side, height: Side) {
 
 fn BadInput.on_screen(self, name: Str) -> BadInput { bad("screen \"{name}\"", @message) }
 
-// Returns a survey for each screen. The backgrounds are measured on all cores, and as in
-// `load_each`, the first mistake in the list is the one that's reported.
-pub fn Audit.survey(self, folder: Path) -> List<Survey> {
+// What's kept of the backgrounds for each screen. Only screens that the audit lists have trails.
+pub data Surveyed { surveys: List<Survey>, trails: List<Trail> }
+
+// Measures the backgrounds on all cores. As in `load_each`, the first mistake in the list is the
+// one that's reported.
+pub fn Audit.survey(self, folder: Path) -> Surveyed {
   samplers = @samplers(folder)
-  (surveys, mistakes) = cores.fold(
+  surveys = @screens.map(_ => Survey.new(@backgrounds.size))
+  trails = if @scales() { @screens.map(_ => Trail.new()) } else { [] }
+  (surveyed, mistakes) = cores.fold(
     List.filled_by(@backgrounds.size, i => i),
-    :any_order,
-    (@screens.map(_ => Survey.new(@backgrounds.size)), List<(Int, BadInput)>()),
+    if trails.is_empty() { :any_order } else { :in_order },
+    (Surveyed { surveys, trails }, List<(Int, BadInput)>()),
     i => (i, attempt(() => @measure(folder, @backgrounds[i], samplers))),
     (edit found, take item) => match item.1 {
-      :loaded(screens) => for s, measured in screens { found.0[s].add(item.0, measured) }
+      :loaded(screens) => found.0.add(item.0, screens)
       :refused(mistake) => found.1.push((item.0, mistake))
     },
   )
 
   if mistakes.min_by(((i, _)) => i) is some((_, first)) { fail first }
-  surveys
+  surveyed
+}
+
+fn Surveyed.add(edit self, background: Size, screens: [Measured]) {
+  for s, measured in screens { @surveys[s].add(background, measured) }
+  for s, edit words in @trails {
+    for sample in screens[s].samples { words.add(sample) }
+  }
 }
 
 fn Audit.measure(self, folder: Path, entry: Entry, samplers: [Sampler]) -> List<Measured> {
@@ -208,10 +221,10 @@ pub fn Audit.usual_size(self, folder: Path, screen: Screen) -> (Side, Side)? {
 }
 
 // A screen, with its letters made ready for backgrounds of the usual size.
-pub type Sampler { screen: read Screen, usual: Letters? }
+type Sampler { screen: read Screen, usual: Letters? }
   claim if @usual is some(letters) { @screen.has_letters(letters) }
 
-pub fn Audit.samplers(self, folder: Path) -> List<Sampler> {
+fn Audit.samplers(self, folder: Path) -> List<Sampler> {
   var samplers = List<Sampler>()
   for screen in @screens {
     usual = @usual_size(folder, screen).map(((width, height)) => screen.letters(width, height))
@@ -221,7 +234,7 @@ pub fn Audit.samplers(self, folder: Path) -> List<Sampler> {
   samplers
 }
 
-pub fn Sampler.samples(self, background: Background, name: Str) -> List<Sample> {
+fn Sampler.samples(self, background: Background, name: Str) -> List<Sample> {
   // The report finds a reading's word, and the place of its worst pixel, by their indexes.
   claim if succeeds {
     result.size == @screen.words.size

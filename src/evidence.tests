@@ -23,7 +23,7 @@ fn write_audit(background_count: Size, word_count: Size) {
 fn lookups_in_run() -> Int {
   before = FileInfo.stat.calls.size
   loaded = audit.load("a")
-  _ = save(loaded, Findings.of(Survey.joined(loaded.survey("a"))), "a", "o")
+  _ = save(loaded, Findings.of(Survey.joined(loaded.survey("a").surveys)), "a", "o")
   FileInfo.stat.calls.size - before
 }
 
@@ -61,7 +61,7 @@ test "--out replaces no file that the audit reads, under any name" {
   loaded = audit.load("a")
   expect save(
     loaded,
-    Findings.of(Survey.joined(loaded.survey("a"))),
+    Findings.of(Survey.joined(loaded.survey("a").surveys)),
     "a",
     "a",
   ) fails audit.BadInput { message: "{linked}: --out would overwrite it" }

@@ -4,7 +4,7 @@ import system
 import ./audit
 import ./evidence
 import ./findings { Findings, Survey }
-import ./need
+import ./need { Need }
 import ./report { report }
 
 // Measures the contrast of text at every letter pixel, and finds the faintest overlay that makes it
@@ -24,8 +24,8 @@ fn run(folder: Path, out: Path?) -> Bool {
   }
 
   loaded = audit.load(folder)
-  surveys = loaded.survey(folder)
-  needs = if loaded.scales() { need.of_screens(loaded, folder, surveys) } else { [] }
+  audit.Surveyed { surveys, trails } = take loaded.survey(folder)
+  needs = List.filled_by(trails.size, s => Need.of(surveys[s], trails[s]))
   findings = Findings.of(Survey.joined(surveys))
   saved = if out is some(dir) { evidence.save(loaded, findings, folder, dir) } else { [] }
   io.write_stdout(report(loaded, findings, needs, saved))

@@ -117,6 +117,19 @@ pub simd fn Palette.add(edit self, pixels: [Rgba]) {
   }
 }
 
+// Like `add`, but slower, and returns one pixel of each color that it didn't have.
+pub fn Palette.add_new(edit self, pixels: [Rgba]) -> List<Rgba> {
+  var fresh = List<Rgba>()
+  for pixel in pixels {
+    if @bits[@places[cube_of(pixel)] + word_of(pixel)] & bit_of(pixel) == 0 {
+      @add_one(pixel)
+      fresh.push(pixel)
+    }
+  }
+
+  fresh
+}
+
 // Whether it has all that `before` had, and nothing more that isn't among the pixels.
 spec fn Palette.is_between(self, before: Palette, pixels: [Rgba]) -> Bool {
   every shade: Rgba {

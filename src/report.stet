@@ -34,9 +34,9 @@ fn need_line(audit: Audit, screen: Screen, need: Need) -> Text {
   match need {
     :nothing => "{name} alone needs no overlay.\n"
     :impossible => "{name} alone has no overlay that works.\n"
-    :overlay(fix, culprit) => {
-      word = printf.replace_control_chars(screen.words[culprit.word].text)
-      background = printf.replace_control_chars(audit.backgrounds[culprit.background].name)
+    :overlay(fix, set_by) => {
+      word = printf.replace_control_chars(screen.words[set_by % screen.words.size].text)
+      background = printf.replace_control_chars(audit.backgrounds[set_by / screen.words.size].name)
       "{name} alone needs {hex(fix)} ({percent(fix.opacity)}), set by \"{word}\" on {background}.\n"
     }
   }
