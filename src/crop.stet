@@ -73,7 +73,6 @@ pub fn Crop.fill(self, left: Size, y: Int, edit out: [Rgba]) {
 simd fn add_row(pixels: [Rgba], share: u32, edit sums: [[u64; 4]]) {
   require sums.size == pixels.size
 
-  simd512.enable()
   for i, pixel in pixels {
     for k in 0..4 { sums[i][k] +%= u64(share) * u64((pixel >> (8 * k)) & 0xff) }
   }
@@ -83,13 +82,22 @@ simd fn average(columns: [Reach], start: Size, sums: [[u64; 4]], area: u64, edit
   require out.size == columns.size
 
   simd512.enable()
+  reciprocal = (u64(1) << 56) / area
   for x, column in columns {
-    var totals = [area / 2; 4]
+    var totals = [area / 2; 4], levels = [u8(0); 4]
     part = sums[column.first - start..][..column.shares.size]
     for i, share in column.shares {
       for k in 0..4 { totals[k] +%= u64(share) *% part[i][k] }
     }
 
-    out[x] = color.rgba(u8(totals[3] / area), u8(totals[2] / area), u8(totals[1] / area), 255)
+    for k in 0..4 { totals[k] = quotient(totals[k], area, reciprocal) }
+    for k in 0..4 { levels[k] = u8.wrap(totals[k]) }
+    out[x] = levels.load_le32(0)
   }
+}
+
+// Vectors can't divide. The guess is the quotient, or one less.
+inline fn quotient(total: u64, area: u64, reciprocal: u64) -> u64 {
+  guess = (total *% reciprocal) >> 56
+  guess +% u64(total -% guess *% area >= area)
 }

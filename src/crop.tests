@@ -67,6 +67,15 @@ test "any part of a row has the plain version's pixels" (seed: u32, position: Po
   expect part == expected.row(y)[left..left + part.size]
 }
 
+test "the guess at a quotient is put right, on each side of a multiple" {
+  area = each(u64(1), 2, 3, 2560 * 1440, 65_535 * 65_535, (1 << 48) - 1)
+  reciprocal = (u64(1) << 56) / area
+  for level in u64(1)..=255 {
+    expect quotient(level * area, area, reciprocal) == level
+    expect quotient(level * area - 1, area, reciprocal) == level - 1
+  }
+}
+
 test "the longest and thinnest picture reaches the end of the largest screen" {
   axis = Axis.of(0x7fff_ffff, 65_535, 1, 65_535, 100)
   expect axis.reach(0) == Reach { first: 0x7fff_fffe, shares: [0x7fff_ffff] }
