@@ -7,6 +7,7 @@ import os
 import random
 import subprocess
 from decimal import Decimal
+from fractions import Fraction
 
 from wcag import blend, contrast, read_png, write_png
 
@@ -24,48 +25,119 @@ def save(path, rows):
     write_png(path, len(rows[0]), len(rows[0][0]), [sum(row, ()) for row in rows])
 
 
+def named(style, folder, name):
+    """Half of the time, moves a file into a data URL."""
+    if not style.randrange(2):
+        return name
+    with open(f"{folder}/{name}", "rb") as file:
+        url = "data:image/png;base64," + base64.b64encode(file.read()).decode()
+    os.remove(f"{folder}/{name}")
+    return url
+
+
 def save_mask(style, folder, name, mask, usual):
     """Writes how much of each pixel is inked, either way round, and returns the word's fields for it."""
     letters = style.choice(["light", "dark"])
     save(f"{folder}/{name}", [[(ink if letters == "light" else 255 - ink,) for ink, in row] for row in mask])
-    fields = dict(mask=name) if letters == usual else dict(mask=name, letters=letters)
-    if style.randrange(2):
-        with open(f"{folder}/{name}", "rb") as file:
-            fields["mask"] = "data:image/png;base64," + base64.b64encode(file.read()).decode()
-        os.remove(f"{folder}/{name}")
-    return fields
+    mask = named(style, folder, name)
+    return dict(mask=mask) if letters == usual else dict(mask=mask, letters=letters)
 
 
-def make_audit(rng, style, folder, width, height):
-    """Returns each background with its layers blended in, and each word's places, color and ratio."""
-    os.mkdir(folder)
+def make_layers(rng, style, folder, prefix, width, height):
+    """Returns the layers, and what audit.json calls them."""
     layers = [noise(rng, 4, width, height) for _ in range(rng.randrange(3))]
     for i, layer in enumerate(layers):
-        save(f"{folder}/layer{i}.png", layer)
+        save(f"{folder}/{prefix}layer{i}.png", layer)
+    return layers, [named(style, folder, f"{prefix}layer{i}.png") for i in range(len(layers))]
 
-    scenes = [noise(rng, 3, width, height) for _ in range(rng.randint(1, 3))]
-    for i, scene in enumerate(scenes):
-        save(f"{folder}/{i}.png", scene)
-        for layer in layers:
-            scene[:] = [list(map(blend, row, over)) for row, over in zip(scene, layer)]
 
+def covered(scene, layers):
+    for layer in layers:
+        scene = [list(map(blend, row, over)) for row, over in zip(scene, layer)]
+    return scene
+
+
+def make_words(rng, style, folder, prefix, width, height, usual):
+    """Returns each word's places, color and ratio, and its entry in audit.json."""
     words, entries, tone = [], [], rng.choice([0, 100, 205])
-    usual = style.choice(["light", "dark", None])
     for i in range(rng.randint(1, 3)):
         left, top = rng.randrange(width - 19), rng.randrange(height - 3)
         mask = [[(rng.choice([0, 1, 255]),) for _ in range(20)] for _ in range(4)]
-        fields = save_mask(style, folder, f"word{i}.png", mask, usual)
+        fields = save_mask(style, folder, f"{prefix}word{i}.png", mask, usual)
         places = [(left + x, top + y) for y in range(4) for x in range(20) if mask[y][x][0]]
         ink = tuple(tone + rng.randint(0, 50) for _ in range(3)) + (rng.choice([255, 255, 200]),)
         ratio = rng.choice([1.2, 3, 4.5, 7])
         words.append((places, ink, Decimal(str(ratio))))
         entries.append(dict(text=f"w{i}", **fields, x=left, y=top, color="#" + bytes(ink).hex(), ratio=ratio))
+    return words, entries
+
+
+def save_audit(style, folder, pictures, positions, usual, **fields):
+    """Returns what the report calls each background."""
+    names, backgrounds = [], []
+    for i, (picture, position) in enumerate(zip(pictures, positions)):
+        save(f"{folder}/{i}.png", picture)
+        text = named(style, folder, f"{i}.png")
+        names.append(f"background {i + 1}" if text.startswith("data:") else text)
+        backgrounds.append(dict(picture=text, position=position) if position else text)
 
     with open(f"{folder}/audit.json", "w") as file:
-        backgrounds = [f"{i}.png" for i in range(len(scenes))]
         said = dict(letters=usual) if usual else {}
-        json.dump(dict(ratio=21, **said, backgrounds=backgrounds, layers=[f"layer{i}.png" for i in range(len(layers))], words=entries), file)
-    return scenes, words
+        json.dump(dict(ratio=21, **said, backgrounds=backgrounds, **fields), file)
+    return names
+
+
+def make_audit(rng, style, folder, width, height):
+    """Returns the backgrounds' names, and one nameless screen with its scenes and words."""
+    layers, layer_names = make_layers(rng, style, folder, "", width, height)
+    pictures = [noise(rng, 3, width, height) for _ in range(rng.randint(1, 3))]
+    usual = style.choice(["light", "dark", None])
+    words, entries = make_words(rng, style, folder, "", width, height, usual)
+    names = save_audit(style, folder, pictures, [None] * len(pictures), usual, layers=layer_names, words=entries)
+    return names, [(None, [covered(picture, layers) for picture in pictures], words)]
+
+
+def spans(length, scale, shown, percent):
+    """For each of the screen's pixels in one direction, how much of it each of the picture's makes up."""
+    scaled = math.ceil(length * scale)
+    cut, step = (scaled - shown) * percent // 100, Fraction(length, scaled)
+    for n in range(cut, cut + shown):
+        start, end = n * step, (n + 1) * step
+        yield [(i, (min(end, i + 1) - max(start, i)) / step) for i in range(math.floor(start), math.ceil(end))]
+
+
+def cropped(picture, width, height, position):
+    scale = max(Fraction(width, len(picture[0])), Fraction(height, len(picture)))
+    columns = list(spans(len(picture[0]), scale, width, position[0]))
+    def pixel(across, down):
+        parts = [(a * b, picture[y][x]) for x, a in across for y, b in down]
+        return tuple(math.floor(sum(area * color[k] for area, color in parts) + Fraction(1, 2)) for k in range(3))
+    return [[pixel(across, down) for across in columns] for down in spans(len(picture), scale, height, position[1])]
+
+
+def make_screens_audit(rng, style, folder, width, height):
+    """Like make_audit, with screens of up to this size. Only those of just this size share its layers."""
+    def position():
+        return rng.choice([None, [rng.choice([0, 100, rng.randrange(101)]) for _ in range(2)]])
+
+    shared, shared_names = make_layers(rng, style, folder, "", width, height)
+    pictures = [noise(rng, 3, rng.randint(1, 2 * width), rng.randint(1, 3 * height)) for _ in range(rng.randint(1, 3))]
+    positions = [position() for _ in pictures]
+    usual = style.choice(["light", "dark", None])
+    screens, entries = [], []
+    for name in ["phone", "4k", "tablet"][:rng.randint(1, 3)]:
+        entry, layers = dict(name=name, size=[width, height]), shared
+        if rng.randrange(3):
+            entry["size"] = [rng.randint(20, width), rng.randint(4, height)]
+            layers, entry["layers"] = make_layers(rng, style, folder, name, *entry["size"])
+        if own := position():
+            entry["position"] = own
+        words, entry["words"] = make_words(rng, style, folder, name, *entry["size"], usual)
+        shown = [cropped(picture, *entry["size"], at or own or [50, 50]) for picture, at in zip(pictures, positions)]
+        screens.append((name, [covered(scene, layers) for scene in shown], words))
+        entries.append(entry)
+
+    return save_audit(style, folder, pictures, positions, usual, layers=shared_names, screens=entries), screens
 
 
 def ratios(scene, word, overlay=(0, 0, 0, 0)):
@@ -75,15 +147,24 @@ def ratios(scene, word, overlay=(0, 0, 0, 0)):
         yield contrast(ground, blend(ground, ink))
 
 
-def faintest(scenes, words, level):
+def fails(scene, word, overlay=(0, 0, 0, 0)):
+    return any(ratio < word[2] for ratio in ratios(scene, word, overlay))
+
+
+def faintest(pairs, level):
+    """Each pair is a scene and a word that's on it."""
     for opacity in range(256):
         overlay = (level, level, level, opacity)
-        if all(r >= word[2] for scene in scenes for word in words for r in ratios(scene, word, overlay)):
+        if not any(fails(scene, word, overlay) for scene, word in pairs):
             return overlay
 
 
-def lowest(scenes, words, overlay=(0, 0, 0, 0)):
-    return f"{int(100 * min(min(ratios(scene, word, overlay)) for scene in scenes for word in words)) / 100:.2f}:1"
+def proposal(dark, light):
+    return min(filter(None, [dark, light]), key=lambda fix: fix[3], default=None)
+
+
+def lowest(pairs, overlay=(0, 0, 0, 0)):
+    return f"{int(100 * min(min(ratios(scene, word, overlay)) for scene, word in pairs)) / 100:.2f}:1"
 
 
 def failures(scene, words):
@@ -100,58 +181,84 @@ def failures(scene, words):
     return lines, marks
 
 
+def percentage(fix):
+    return f"{math.ceil(Decimal(fix[3]) * 1000 / 255) / 10:.1f}%"
+
+
 def described(fix):
+    return f"#{bytes(fix).hex()}, opacity {fix[3]}/255 ({percentage(fix)})" if fix else "none works"
+
+
+def alone(names, scenes, words):
+    pairs = [(scene, word) for scene in scenes for word in words]
+    if not any(fails(*pair) for pair in pairs):
+        return "needs no overlay."
+    fix = proposal(faintest(pairs, 0), faintest(pairs, 255))
     if not fix:
-        return "none works"
-    return f"#{bytes(fix).hex()}, opacity {fix[3]}/255 ({math.ceil(Decimal(fix[3]) * 1000 / 255) / 10:.1f}%)"
+        return "has no overlay that works."
+    for name, scene in zip(names, scenes):
+        for j, word in enumerate(words):
+            if fails(scene, word, fix[:3] + (fix[3] - 1,)):
+                return f'needs #{bytes(fix).hex()} ({percentage(fix)}), set by "w{j}" on {name}.'
 
 
-def check(seed, width, height):
-    scenes, words = make_audit(random.Random(seed), random.Random(f"style {seed}"), f"in{seed}", width, height)
+def check(make, seed, width, height):
+    os.mkdir(f"in{seed}")
+    names, screens = make(random.Random(seed), random.Random(f"style {seed}"), f"in{seed}", width, height)
     run = subprocess.run([os.environ["PROGRAM"], f"in{seed}", "--out", f"out{seed}"], capture_output=True, text=True)
 
-    report, all_marks = [], []
-    for i, scene in enumerate(scenes):
-        lines, marks = failures(scene, words)
-        all_marks.append(marks)
-        summary = f"{len(lines)} of {len(words)} word{'s' * (len(words) > 1)} fail{'s' * (len(lines) == 1)}"
-        report += [f"{i}.png: " + (summary if lines else f"every word passes (lowest {lowest([scene], words)})")] + lines
+    report, views = [], []
+    for screen, scenes, words in screens:
+        for i, (name, scene) in enumerate(zip(names, scenes)):
+            lines, marks = failures(scene, words)
+            stem = f"{i + 1}-{name.removesuffix('.png').replace(' ', '-')}"
+            views.append((f"{screen}-{stem}" if screen else stem, scene, words, marks))
+            summary = f"{len(lines)} of {len(words)} word{'s' * (len(words) > 1)} fail{'s' * (len(lines) == 1)}"
+            passed = f"every word passes (lowest {lowest((scene, word) for word in words)})"
+            report += [(f"{name} on {screen}: " if screen else f"{name}: ") + (summary if lines else passed)] + lines
 
-    best = None
-    if any(all_marks):
-        dark, light = faintest(scenes, words, 0), faintest(scenes, words, 255)
-        best = min(filter(None, [dark, light]), key=lambda fix: fix[3], default=None)
+    best, any_fails = None, any(marks for *_, marks in views)
+    if any_fails:
+        if screens[0][0]:
+            report += [""] + [f"{screen} alone {alone(names, scenes, words)}" for screen, scenes, words in screens]
+        pairs = [(scene, word) for _, scene, words, _ in views for word in words]
+        dark, light = faintest(pairs, 0), faintest(pairs, 255)
+        best = proposal(dark, light)
         report += ["", f"Faintest dark overlay:  {described(dark)}", f"Faintest light overlay: {described(light)}"]
         report += [
             f"Proposed: put #{bytes(best).hex()} under the text. "
-            f"Measured again, every word passes (lowest {lowest(scenes, words, best)})."
+            f"Measured again, every word passes (lowest {lowest(pairs, best)})."
             if best else "No one overlay fixes every word. Change a text color, or move a word.", ""]
     else:
         report += ["", "Every word passes on every background."]
 
-    saved, letters = [], {place for word in words for place in word[0]}
-    for i, (scene, marks) in enumerate(zip(scenes, all_marks)):
+    saved = []
+    for stem, scene, words, marks in views:
+        letters = {place for word in words for place in word[0]}
         if marks:
-            saved.append(f"{i + 1}-{i}-marked.png")
+            saved.append(f"{stem}-marked.png")
             picture = read_png(f"out{seed}/{saved[-1]}")
             assert all(picture[y][x] == MARKER for x, y in marks), seed
         if best:
-            saved.append(f"{i + 1}-{i}-fixed.png")
+            saved.append(f"{stem}-fixed.png")
             picture = read_png(f"out{seed}/{saved[-1]}")
+            assert (len(picture), len(picture[0])) == (len(scene), len(scene[0])), seed
             assert all(
-                picture[y][x] == blend(scene[y][x], best) or (x, y) in letters
-                for y in range(height) for x in range(width)), seed
+                picture[y][x] == blend(pixel, best) or (x, y) in letters
+                for y, row in enumerate(scene) for x, pixel in enumerate(row)), seed
 
     assert sorted(os.listdir(f"out{seed}")) == sorted(saved), seed
     assert run.stdout.splitlines() == report + [f"Saved {name}" for name in saved], (seed, run, report)
-    assert run.returncode == (1 if any(all_marks) else 0), (seed, run)
-    if not any(all_marks):
+    assert run.returncode == (1 if any_fails else 0), (seed, run)
+    if not any_fails:
         return "passes"
     return best[0] if best else "no fix"
 
 
 OUTCOMES = {"passes", "no fix", 0, 255}
-assert {check(seed, 24, 6) for seed in range(120)} == OUTCOMES
+assert {check(make_audit, seed, 24, 6) for seed in range(120)} == OUTCOMES
+assert {check(make_screens_audit, seed, 30, 8) for seed in range(200, 280)} == OUTCOMES
 
 # These span several groups of 64 pixels and rows of tiles, of which only some are drawn.
-assert {check(seed, 270, 18) for seed in range(120, 160)} == OUTCOMES
+assert {check(make_audit, seed, 270, 18) for seed in range(120, 160)} == OUTCOMES
+assert {check(make_screens_audit, seed, 200, 18) for seed in range(280, 292)} >= {0, 255}
