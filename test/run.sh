@@ -27,3 +27,12 @@ sed 's/70%)"/&, "#0000006a"/' "$project/demo/audit.json" > fixed/audit.json
 expect_exit 0 fixed
 sed 's/70%)"/&, "#00000069"/' "$project/demo/audit.json" > fixed/audit.json
 expect_exit 1 fixed
+
+# The demo's desktop screen is the plain demo, so it gets the same lines.
+expect_exit 1 "$project/demo"
+sed '/^$/,$d' out > plain
+expect_exit 1 "$project/demo/screens" --out screens
+sed -n '/ on desktop:/,/^$/p' out | sed '/^$/d; s/ on desktop:/:/' | diff plain -
+grep -q '^desktop alone needs #0000006a (41.6%), set by "light" on sunset.jpg.$' out
+grep -q '^phone alone needs #00000065 ' out
+test -s screens/phone-1-sunset-marked.png
