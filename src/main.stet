@@ -2,9 +2,11 @@ import cli
 import io
 import system
 import ./audit
+import ./color
 import ./evidence
 import ./findings { Findings, Survey }
 import ./need { Need }
+import ./overlay
 import ./report { report }
 
 // Measures the contrast of text at every letter pixel, and finds the faintest overlay that makes it
@@ -20,7 +22,7 @@ Options is cli.Cli { folder as "FOLDER", out as "-o --out DIR" }
 // Returns whether every word passes.
 fn run(folder: Path, out: Path?) -> Bool {
   claim if succeeds {
-    any Findings.of(_) returned findings { result == findings.is_readable }
+    any Survey.joined(_) returned all { result == overlay.all_pass(all.backgrounds, color.clear) }
   }
 
   loaded = audit.load(folder)

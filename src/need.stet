@@ -1,7 +1,8 @@
 // Says which overlay one screen would need by itself, and what sets it.
 import ./color { clear, with_alpha }
 import ./findings { Findings, Survey }
-import ./overlay { Fix, all_pass }
+import ./measure { passes }
+import ./overlay { Fix, Shade, all_pass }
 import ./trail { Trail }
 
 // `set_by` is the first word that fails when the overlay is one step fainter. It counts each word
@@ -9,6 +10,24 @@ import ./trail { Trail }
 pub type Need = nothing | overlay(fix: Fix, set_by: Size) | impossible
 
 pub fn Need.of(survey: Survey, trail: Trail) -> Need {
+  claim (result is :nothing) == all_pass(survey.backgrounds, clear)
+
+  // The overlay makes every word pass, and no fainter one of either color does.
+  claim if result is :overlay(fix, _) { all_pass(survey.backgrounds, fix.color()) }
+  claim every shade: Shade {
+    every opacity: u8 {
+      if all_pass(survey.backgrounds, with_alpha(shade.tint, opacity)) {
+        result is :nothing or (result is :overlay(fix, _) and fix.opacity <= opacity)
+      }
+    }
+  }
+
+  claim if result is :overlay(fix, set_by) {
+    fix.opacity > 0 and set_by < trail.words.size and every i in 0..=set_by {
+      passes(trail.words[i], with_alpha(fix.shade.tint, fix.opacity - 1)) == (i < set_by)
+    }
+  }
+
   alone = Findings.of(survey)
   if alone.is_readable { return :nothing }
   fix = alone.proposal() else return :impossible

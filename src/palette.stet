@@ -119,8 +119,26 @@ pub simd fn Palette.add(edit self, pixels: [Rgba]) {
 
 // Like `add`, but slower, and returns one pixel of each color that it didn't have.
 pub fn Palette.add_new(edit self, pixels: [Rgba]) -> List<Rgba> {
+  claim @ink == old @ink and @required == old @required
+  claim every shade: Rgba {
+    @has_color(shade) == ((old self).has_color(shade) or has_color(pixels, shade))
+      and has_color(result, shade) == (has_color(pixels, shade) and not (old self).has_color(shade))
+  }
+
   var fresh = List<Rgba>()
-  for pixel in pixels {
+  for i, pixel in pixels {
+    invariant every shade: Rgba {
+      @has_color(shade) == ((old self).has_color(shade) or has_color(pixels[..i], shade))
+        and has_color(fresh, shade)
+          == (has_color(pixels[..i], shade) and not (old self).has_color(shade))
+    }
+
+    prove every shade: Rgba {
+      if shade >> 8 == pixel >> 8 { @has_color(shade) == @has_color(pixel) }
+    } by {
+      bits_name_one_color(pixel, shade)
+    }
+
     if @bits[@places[cube_of(pixel)] + word_of(pixel)] & bit_of(pixel) == 0 {
       @add_one(pixel)
       fresh.push(pixel)
