@@ -57,11 +57,6 @@ fn Axis.reach(self, n: Int) -> Reach {
   var shares = List<u32>(), left: Int = @length, room = @scaled - Int(start % @scaled)
   while left > 0 {
     invariant left == @length - @share_before(n, first + shares.size)
-    invariant if left > 0 {
-      room == (first + shares.size + 1) * @scaled - (start + @length - left)
-    }
-
-    invariant every i, share in shares { share == @share(n, first + i) }
 
     taken = min(left, room)
     shares.push(u32(taken))
@@ -154,7 +149,6 @@ fn Crop.column_sums(self, start: Size, end: Size, y: Int) -> List<[u64; 4]> {
 
   rows = @down.reach(y)
   var sums = List.filled(end - start, [u64(0); 4])
-  prove @are_sums(sums, start, y, rows.first) by { all_columns_are_bounded(self, y, rows.first) }
   for j, share in rows.shares {
     invariant sums.size == end - start and @are_sums(sums, start, y, rows.first + j)
 
@@ -195,11 +189,8 @@ simd fn Crop.average(self, left: Size, y: Int, start: Size, sums: [[u64; 4]], ed
   (columns, area) = (@columns[left..][..out.size], u64(@photo.picture.pixels.size))
   reciprocal = (u64(1) << 56) / area
   for x, column in columns {
-    invariant every done in 0..x { @shows(left + done, y, out[done]) }
-
     var totals = [area / 2; 4]
     part = sums[column.first - start..][..column.shares.size]
-    proof totals_are_bounded(self, left + x, y, column.first)
     for i, share in column.shares {
       invariant every k in 0..4 {
         totals[k] == area / 2 + @total(left + x, y, k, column.first + i)

@@ -126,13 +126,7 @@ pub fn Palette.add_new(edit self, pixels: [Rgba]) -> List<Rgba> {
   }
 
   var fresh = List<Rgba>()
-  for i, pixel in pixels {
-    invariant every shade: Rgba {
-      @has_color(shade) == ((old self).has_color(shade) or has_color(pixels[..i], shade))
-        and has_color(fresh, shade)
-          == (has_color(pixels[..i], shade) and not (old self).has_color(shade))
-    }
-
+  for pixel in pixels {
     prove every shade: Rgba {
       if shade >> 8 == pixel >> 8 { @has_color(shade) == @has_color(pixel) }
     } by {

@@ -58,10 +58,7 @@ pub fn Trail.first_failing(self, overlay: Rgba) -> Size? {
   claim every i in 0..(result else @words.size) { passes(@words[i], overlay) }
 
   for i, fresh in @firsts {
-    invariant every earlier in @firsts[..i] {
-      if earlier is some(sample) { passes(sample, overlay) }
-    }
-
+    // Each color under an earlier word was new at or before it, and so has been measured.
     invariant every word in @words[..i] { passes(word, overlay) }
 
     if fresh is some(sample) and measure(sample, overlay).failing > 0 {

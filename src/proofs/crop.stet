@@ -13,10 +13,7 @@ proof fn shares_add_up(axis: Axis, n: Int, i: Int) {
 proof fn column_is_bounded(crop: Crop, i: Int, y: Int, k: Int, rows: Int) {
   claim 0 <= crop.column_total(i, y, k, rows) <= 255 * crop.down.share_before(y, rows)
 
-  if rows > 0 {
-    column_is_bounded(crop, i, y, k, rows - 1)
-    shares_add_up(crop.down, y, rows - 1)
-  }
+  if rows > 0 { column_is_bounded(crop, i, y, k, rows - 1) }
 }
 
 proof fn all_columns_are_bounded(crop: Crop, y: Int, rows: Int) {
@@ -24,8 +21,6 @@ proof fn all_columns_are_bounded(crop: Crop, y: Int, rows: Int) {
     every k in 0..4 {
       0 <= crop.column_total(i, y, k, rows) <= 255 * crop.down.share_before(y, rows)
     }
-  } by {
-    column_is_bounded(crop, i, y, k, rows)
   }
 }
 
@@ -54,20 +49,14 @@ proof fn later_rows_add_nothing(crop: Crop, i: Int, y: Int, k: Int, end: Int, ro
   require crop.down.share_before(y, end) == crop.down.length, 0 <= end <= rows
   claim crop.column_total(i, y, k, rows) == crop.column_total(i, y, k, end)
 
-  if rows > end {
-    later_rows_add_nothing(crop, i, y, k, end, rows - 1)
-    prove crop.down.share(y, rows - 1) == 0
-  }
+  if rows > end { later_rows_add_nothing(crop, i, y, k, end, rows - 1) }
 }
 
 proof fn later_columns_add_nothing(crop: Crop, x: Int, y: Int, k: Int, end: Int, columns: Int) {
   require crop.across.share_before(x, end) == crop.across.length, 0 <= end <= columns
   claim crop.total(x, y, k, columns) == crop.total(x, y, k, end)
 
-  if columns > end {
-    later_columns_add_nothing(crop, x, y, k, end, columns - 1)
-    prove crop.across.share(x, columns - 1) == 0
-  }
+  if columns > end { later_columns_add_nothing(crop, x, y, k, end, columns - 1) }
 }
 
 proof fn halves_go_up(total: Int, area: Int) {

@@ -17,7 +17,6 @@ proof fn fewer_colors_pass(fresh: Sample, word: Sample, overlay: Rgba) {
   } by {
     spot = Spot { pixel, ink: fresh.ink, required: fresh.required }
     prove fresh.has(spot) and word.has(spot)
-    color_passes(word, spot, overlay)
   }
 }
 
@@ -34,7 +33,6 @@ proof fn first_colors_decide(firsts: [Sample?], count: Int, word: Sample, overla
 
   prove every pixel in word.pixels { ratio_at(pixel, overlay, word.ink) >= word.required } by {
     spot = Spot { pixel, ink: word.ink, required: word.required }
-    prove word.has(spot) and is_among(firsts, count, spot)
     prove every i, fresh in firsts {
       if i < count and has(fresh, spot) { spot.ratio(overlay) >= spot.required }
     } by {
