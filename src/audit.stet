@@ -59,12 +59,9 @@ fn Audit.scales(self) -> Bool { @screens.any(screen => screen.device is not none
 
 pub fn load(folder: Path) -> Audit {
   asked = read_job(folder)
-  var files: List<Text> = ["audit.json"]
   backgrounds =
     List.filled_by(asked.backgrounds.size, i => list_background(asked.backgrounds[i], i))
-  files.extend(backgrounds.filter(entry => is_file_name(entry.text)).map(entry => entry.text))
-  files.extend(asked.all_layers().filter(text => is_file_name(text)))
-  files.extend(asked.all_masks().filter(text => not is_inline(text)))
+  files = files_of(asked, backgrounds)
   if asked.screens is some(listed) {
     return Audit { backgrounds, screens: load_screens(folder, asked, listed), files }
   }
@@ -78,6 +75,24 @@ pub fn load(folder: Path) -> Audit {
   }
 
   Audit { backgrounds, screens: [Screen { device: none, size, layers, words }], files }
+}
+
+fn files_of(asked: Job, backgrounds: [Entry]) -> List<Text> {
+  var files: List<Text> = ["audit.json"]
+  for entry in backgrounds {
+    if is_file_name(entry.text) { files.push(entry.text) }
+  }
+
+  add_files(edit files, asked.layers, asked.words else [])
+  for screen in asked.screens else [] { add_files(edit files, screen.layers else [], screen.words) }
+  files
+}
+
+fn add_files(edit files: List<Text>, layers: [Text], words: [job.Word]) {
+  files.extend(layers.filter(text => is_file_name(text)))
+  for word in words {
+    if not is_inline(word.mask) { files.push(word.mask) }
+  }
 }
 
 fn read_job(folder: Path) -> Job {

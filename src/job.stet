@@ -74,13 +74,3 @@ pub fn screen_at(source: [u8], mistake: json.Error) -> Text? {
 pub fn Job.required(self, word: Word) -> Ratio { (word.ratio else @ratio).units }
 
 pub fn Job.tone(self, word: Word) -> Tone? { word.letters else try @letters }
-
-// These go through the audit's own, and then every screen's.
-pub fn Job.all_layers(self) -> List<Text> {
-  @layers + (@screens else []).flat_map(screen => screen.layers else [])
-}
-
-pub fn Job.all_masks(self) -> List<Text> {
-  masks = (@words else []).map(word => word.mask)
-  masks + (@screens else []).flat_map(screen => screen.words.map(word => word.mask))
-}
