@@ -6,8 +6,10 @@ import math
 import os
 import random
 import subprocess
+from concurrent.futures import ProcessPoolExecutor
 from decimal import Decimal
 from fractions import Fraction
+from functools import partial
 
 from wcag import blend, contrast, read_png, write_png
 
@@ -255,10 +257,16 @@ def check(make, seed, width, height):
     return best[0] if best else "no fix"
 
 
-OUTCOMES = {"passes", "no fix", 0, 255}
-assert {check(make_audit, seed, 24, 6) for seed in range(120)} == OUTCOMES
-assert {check(make_screens_audit, seed, 30, 8) for seed in range(200, 280)} == OUTCOMES
+def outcomes(make, seeds, width, height):
+    with ProcessPoolExecutor() as pool:
+        return set(pool.map(partial(check, make, width=width, height=height), seeds))
 
-# These span several groups of 64 pixels and rows of tiles, of which only some are drawn.
-assert {check(make_audit, seed, 270, 18) for seed in range(120, 160)} == OUTCOMES
-assert {check(make_screens_audit, seed, 200, 18) for seed in range(280, 292)} >= {0, 255}
+
+OUTCOMES = {"passes", "no fix", 0, 255}
+if __name__ == "__main__":
+    assert outcomes(make_audit, range(120), 24, 6) == OUTCOMES
+    assert outcomes(make_screens_audit, range(200, 280), 30, 8) == OUTCOMES
+
+    # These span several groups of 64 pixels and rows of tiles, of which only some are drawn.
+    assert outcomes(make_audit, range(120, 160), 270, 18) == OUTCOMES
+    assert outcomes(make_screens_audit, range(280, 292), 200, 18) >= {0, 255}
