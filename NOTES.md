@@ -54,11 +54,11 @@
 - Words that overlap are each measured against the background, and not against each other.
 - `size` is at most 65,535 each way, as a JPEG's is.
 - Files are named relative to the audit's folder, and can't be outside it.
-- A mask, background or layer that begins `data:` is never a file's name. Its base64 has its padding,
-  and no spaces, line breaks or URL-safe letters.
-- If an audit has several mistakes, the first is reported: masks, then layers, then backgrounds. With
-  screens, every screen's masks come first, then the audit's layers, then each screen's own layers
-  and whether they and its words fit it.
+- A mask, background or layer that begins `data:` is never a file's name. Its base64 has its
+  padding, and no spaces, line breaks or URL-safe letters.
+- If an audit has several mistakes, the first is reported: masks, then layers, then backgrounds.
+  With screens, every screen's masks come first, then the audit's layers, then each screen's own
+  layers and whether they and its words fit it.
 - The audit's `layers` have to be readable even if every screen replaces them. Only the screens that
   use a picture layer have to have its size.
 - A background's `picture` can't be a color or a gradient.

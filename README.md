@@ -52,13 +52,15 @@ The folder holds the pictures and an `audit.json` like this one. demo/ has a lon
   colors are names, hex, `rgb`, `hsl` or `hwb`, since CSS doesn't mix the others in sRGB.
 - `layers` are optional, are written in the same ways, and may be translucent. They go over every
   background, from the bottom up. A proposed overlay goes over them, and under the text.
-- `size` is only needed if a background is a color or a gradient. Pictures are never scaled, so
-  supply them at the size they're shown.
+- `size` is only needed if a background is a color or a gradient. Without screens, pictures are
+  never scaled, so supply them at the size they're shown.
 - A word's `mask` is a PNG of it, white on black, black on white or any color on transparent, with
   its top left corner at `x` and `y` (0 if left out). Every pixel that it touches, however faintly,
   is measured with the word's full `color`, which may be translucent.
 - A `mask` is a file's name, or `data:image/png;base64,` and then the PNG in standard base64, as a
   browser's canvas gives it. Messages call that `the mask of "Chase"`, and never print its data.
+- A background or a layer can be such a PNG too. It's called `background 2` or `layer 1`, by its
+  place in its list, wherever a file's name would be used.
 - `letters` says which way round the opaque masks are. A word can have its own.
   - With `"light"`, the letters are every pixel that isn't pure black.
   - With `"dark"`, they're every pixel that isn't pure white, so off-white paper is measured too.
@@ -66,8 +68,53 @@ The folder holds the pictures and an `audit.json` like this one. demo/ has a lon
     refused.
   - It makes no difference to a mask with any transparency.
 
+## Screens
+
+To audit a banner on several screens from the original photographs, give `screens` in place of
+`size` and `words`. demo/screens has the demo's banner on three.
+
+```json
+{
+  "ratio": 4.5,
+  "backgrounds": [{"picture": "sunset.jpg", "position": [80, 30]}, "snow.jpg"],
+  "screens": [
+    {"name": "phone", "size": [390, 640], "position": [70, 50], "layers": [], "words": [...]},
+    {"name": "desktop", "size": [800, 400], "words": [...]}
+  ]
+}
+```
+
+- Each screen has its own `name`, of 1 to 20 characters from a-z and 0-9, and a `size` and `words`
+  as above. If it has `layers`, they replace the audit's.
+- Every background is measured on every screen. Colors and gradients are drawn at the screen's size.
+  Layers and masks are never scaled.
+- After any Exif turn, a background picture is scaled up or down, keeping its shape, until it just
+  covers the screen. The side that overhangs is rounded up to whole pixels, and the whole picture is
+  stretched to that size.
+- A `position` is two whole percentages, across and down, and is [50, 50] if it's left out. That
+  much of the overhang, rounded down, is cut from the left or top, and the rest from the other end.
+  A background's own position wins over the screen's.
+- Each scaled pixel is the average of the picture's pixels that it covers, weighted by area, in each
+  8-bit channel. It's rounded once, to the nearest, with halves up.
+
+The report goes screen by screen, and calls each background `sunset.jpg on phone`. Its places are
+the screen's pixels. If any word fails, each screen gets a line with the overlay that would be
+proposed for it alone:
+
+    $ tmp/legible demo/screens
+    ...
+    phone alone needs #00000065 (39.7%), set by "Chase" on sunset.jpg.
+    tablet alone needs #0000005d (36.5%), set by "mountain" on snow.jpg.
+    desktop alone needs #0000006a (41.6%), set by "light" on sunset.jpg.
+
+"Set by" names the first background and word that fail when that overlay is one step fainter. The
+closing lines and the exit code are for all the screens together, and so is the overlay in the fixed
+pictures. Pictures have their screen's size, and names like `phone-1-sunset-marked.png`.
+
 ## Limits
 
+- Browsers smooth a scaled picture a little differently, so a screen's pixels won't be exactly
+  theirs, above all at sharp edges. Leave some margin.
 - An audit is taken at its word about `letters`. Only the plainest mistakes are refused: a light
   mask with a pure white edge all around something darker, and a dark one with a pure black edge all
   around something lighter. With any other mistake the space around the letters is measured, and a
@@ -82,7 +129,8 @@ The folder holds the pictures and an `audit.json` like this one. demo/ has a lon
 ## What's proved, and what's tested
 
 The proofs run from the decoded masks, and the rows that are drawn, to the verdict and the overlay.
-They're about runs that finish, and don't rule out a crash.
+They also cover scaling a decoded picture. They're about runs that finish, and don't rule out a
+crash.
 
 Proved:
 - **Ratios.** A ratio is never rounded up, given that the brightness tables are WCAG's values
@@ -90,11 +138,18 @@ Proved:
 - **Measuring.** The vector code, with its 16-bit estimate, finds just what measuring one pixel at a
   time would: the number that fail, the lowest ratio, and the first pixel that has it.
 - **The verdict.** An audit passes exactly when every pixel that was gathered, under every word on
-  every background, meets that word's ratio. A valid command line always runs the audit, and then
-  the exit code is 0 only if it passes, and 1 only if it fails.
+  every background and screen, meets that word's ratio. A valid command line always runs the audit,
+  and then the exit code is 0 only if it passes, and 1 only if it fails.
 - **Overlays.** The dark or light overlay that's found makes all of those pixels pass, as whole
   numbers, and every fainter one of that color fails. If none is found, no opacity works. Its lowest
   ratio is the true one. The fainter of the two is proposed, or the dark one in a tie.
+- **One screen alone.** It needs no overlay exactly when all of its pixels pass. Otherwise its
+  overlay makes them all pass, and no fainter one of either color does. If it gets none, none works.
+  Of its words, in the order that they were recorded, the one that's said to set it is the first to
+  fail one step fainter.
+- **Scaling.** A picture's scaled size and what's cut off are as described above, and each scaled
+  pixel is exactly that average, in the vector code too. Only a picture that's opaque all over is
+  scaled.
 - **Blending.** Each channel of a blend is the nearest whole number, in the vector code too.
 - **Masks.** A mask has each pixel that its letters touch, once, and no other, whichever way round
   it's said to be. It's refused if it has none, or if one is off a background. An opaque one is also
@@ -116,14 +171,17 @@ Only tested:
   the drawing, and compare the fast ones with them on generated and damaged input.
 - Reading audit.json, including its base64 and which `letters` each word gets, and refusing damaged,
   translucent, animated or non-sRGB pictures. The limits above say which can get through.
+- Which size, position and layers each screen gets, and that its words are recorded in the report's
+  order. A screen's report and pictures are compared with those of an ordinary audit of a picture
+  that was cut by a plain version of the rule.
 - Decoding a mask, including that a 16-bit one keeps its faintest pixels either way round, and that
   a dark mask is drawn as its negative would be as a light one.
 - That `--out` replaces no input. It's proved only that the check comes before any picture is saved.
 - The few lines that hand each proved step's result to the next. That includes filing a background's
-  readings under its own name, in whatever order the backgrounds finish.
+  readings under its own name and screen, in whatever order the backgrounds finish.
 - The report's words and numbers, and the pictures. The whole reports, the marks and the fixed
-  pictures of 160 random audits, with light and dark masks, are compared with a separate model in
-  Python.
+  pictures of 252 random audits, with light and dark masks and 92 of them with screens, are compared
+  with a separate model in Python.
 
 A browser may round a blend or dither a gradient a level differently, so leave a step or two of
 margin if that matters to you.
@@ -144,3 +202,12 @@ parts under the words. Pictures are handled a few rows at a time, and only the d
 the words are kept for the overlay search. That takes at least 128 KB for each different pair of a
 text color and a ratio. A layer, an interlaced PNG or a picture that Exif turns is decoded whole,
 which takes more memory.
+
+With screens, each core decodes one whole picture at a time, at 4 bytes a pixel, and scales it for
+all of them. These are for 200 photographs of 2560 by 1440 on screens of 390 by 640, 1024 by 768 and
+1920 by 1080, under a gradient, with 67 words in all, on four cores of an Intel Xeon with AVX-512.
+
+|                       | The report | With `--out` | Memory |
+|-----------------------|------------|--------------|--------|
+| JPEGs of 1 MB         | 1.0 s      | 3.5 s        | 100 MB |
+| PNGs of 7 MB          | 1.6 s      | 4.5 s        | 100 MB |
