@@ -1,5 +1,4 @@
 // The plain version of a scene and its preview, which draws a whole picture a pixel at a time.
-import arrays
 import random { Rng }
 import ./area { Span }
 import ./audit { Word }
@@ -91,8 +90,8 @@ pub fn plain_crop(picture: Picture, width: Side, height: Side, position: (Int, I
       }
     }
 
-    [red, green, blue] = arrays.map(totals, total => u8((2 * total + weight) / (2 * weight)))
-    color.rgba(red, green, blue, 255)
+    levels = totals.map(total => u8((2 * total + weight) / (2 * weight)))
+    color.rgba(levels[0], levels[1], levels[2], 255)
   })
 
   Picture { width, height, pixels }
