@@ -1,13 +1,11 @@
 # Notes
 
 ## Open questions
-- Whose position does `{"picture": "sunset.jpg"}` get, with none of its own? It gets the screen's,
-  as the plain name would, and not [50, 50].
-- Should a background or layer whose file name begins `data:` still be read? It was until data URLs
-  came, but the rules for masks say that it's never a file. They're followed, so it's refused, and
-  has to be written `./data:…`.
-- Should a background's data URL be allowed to hold a JPEG? The rules for masks only allow a PNG, so
-  it's refused.
+- What should be given in steps when the proposal, rounded up, makes a word fail? A stronger overlay
+  can break a word that passed, such as black text beside white. Rule 3 outranks the rounding, so
+  the report gives the faintest step of either color that does work, or says that none works.
+- Should `--out` save fixed pictures when there's a proposal, but no step works? It saves none,
+  since there's nothing to ship.
 
 ## Rules that must always hold
 1. A ratio is never rounded up into a pass.
@@ -25,6 +23,9 @@
    verdict are those of an ordinary audit of pictures that were cut by hand by that rule.
 9. Rules 3 and 4 hold for the overlay that's given for one screen, and for the one for all of them.
 10. Damage or transparency in a background is an error even where it's cropped away.
+11. An overlay that's given in steps is a whole number of them, and at most 100%. Rules 3, 4 and 9
+    hold for it, among the steps. It's the proposal rounded up, whenever that works.
+12. A step changes no measurement, "Faintest" line, "Proposed" line or exit code.
 
 ## Other rules
 - Contrast is WCAG 2's, on sRGB, at every pixel that a letter touches, with the text's full color.
@@ -38,7 +39,12 @@
   about 10^-12 of its limit can fail. Black on white is exactly 21.
 - If several of a word's pixels share its lowest ratio, in hundredths, the report names the first in
   reading order.
-- If the dark and light overlays are equally faint, the dark one is proposed.
+- If the dark and light overlays are equally faint, the dark one is proposed. In steps, the
+  proposal's color wins a tie.
+- `step` is a whole percentage that divides 100, and is for the whole audit. Anything else is bad
+  input, even null.
+- A percentage becomes an opacity out of 255 as it does in a layer: to the nearest, with halves up.
+- With a step, fixed pictures show the overlay in steps for all screens.
 - An overlay's percentage is rounded up, so that it converts back to the same opacity.
 - A dark mask gives the same report and pictures as its negative does as a light one.
 - Any `letters` but "light" or "dark" is bad input, even null.
@@ -54,14 +60,15 @@
 - Words that overlap are each measured against the background, and not against each other.
 - `size` is at most 65,535 each way, as a JPEG's is.
 - Files are named relative to the audit's folder, and can't be outside it.
-- A mask, background or layer that begins `data:` is never a file's name. Its base64 has its
-  padding, and no spaces, line breaks or URL-safe letters.
+- A mask, background or layer that begins `data:` is never a file's name, so such a file is written
+  `./data:…`. A data URL holds only a PNG. Its base64 has its padding, and no spaces, line breaks or
+  URL-safe letters.
 - If an audit has several mistakes, the first is reported: masks, then layers, then backgrounds.
   With screens, every screen's masks come first, then the audit's layers, then each screen's own
   layers and whether they and its words fit it.
 - The audit's `layers` have to be readable even if every screen replaces them. Only the screens that
   use a picture layer have to have its size.
-- A background's `picture` can't be a color or a gradient.
+- A background's `picture` can't be a color or a gradient. With no position, it gets the screen's.
 - `screens`, a `position` or a screen's `layers` can't be null. Nor can there be a null `size` or
   `words` beside `screens`.
 - Saved pictures are compressed for speed, and not for size.
