@@ -113,8 +113,8 @@ pub fn Findings.of(survey: Survey) -> Findings {
   claim if result.is_readable {
     result.dark is none and result.light is none
   } else {
-    is_faintest(result.dark, survey.backgrounds, :dark)
-      and is_faintest(result.light, survey.backgrounds, :light)
+    is_faintest(result.dark, survey.backgrounds, :dark, none)
+      and is_faintest(result.light, survey.backgrounds, :light, none)
   }
 
   // Whoever takes the proposal gets readable text, and nobody is told in vain that none would do.
@@ -133,8 +133,8 @@ pub fn Findings.of(survey: Survey) -> Findings {
   }
 
   colors = pages(survey.palettes)
-  dark = faintest(colors, :dark, survey.backgrounds)
-  light = faintest(colors, :light, survey.backgrounds)
+  dark = faintest(colors, :dark, none, survey.backgrounds)
+  light = faintest(colors, :light, none, survey.backgrounds)
   Findings { readings, is_readable: false, dark, light }
 }
 

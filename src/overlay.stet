@@ -4,6 +4,7 @@ import ./color { Rgba, with_alpha }
 import ./contrast { Ratio }
 import ./measure { Sample, Spot, has_color, measure, passes, ratio_at }
 import ./palette { Page, on_pages }
+import ./steps { Step, allows }
 
 part proofs/overlay
 
@@ -31,8 +32,10 @@ pub spec fn all_pass(backgrounds: [List<Sample>], overlay: Rgba) -> Bool {
   }
 }
 
-spec fn fixes(backgrounds: [List<Sample>], shade: Shade, opacity: Int) -> Bool {
-  0 <= opacity <= 255 and all_pass(backgrounds, with_alpha(shade.tint, u8(opacity)))
+spec fn fixes(backgrounds: [List<Sample>], shade: Shade, step: Step?, opacity: Int) -> Bool {
+  0 <= opacity <= 255
+    and allows(step, u8(opacity))
+    and all_pass(backgrounds, with_alpha(shade.tint, u8(opacity)))
 }
 
 spec fn reaches(backgrounds: [List<Sample>], overlay: Rgba, ratio: Int) -> Bool {
@@ -44,12 +47,17 @@ spec fn reaches(backgrounds: [List<Sample>], overlay: Rgba, ratio: Int) -> Bool 
 }
 
 // A fix passes, every fainter one fails, and its lowest ratio is true. With no fix, no opacity
-// passes.
-pub spec fn is_faintest(found: Fix?, backgrounds: [List<Sample>], shade: Shade) -> Bool {
-  fix = found else return every opacity in 0..256 { not fixes(backgrounds, shade, opacity) }
+// passes. With a step, only the opacities that it allows count.
+pub spec fn is_faintest(
+  found: Fix?,
+  backgrounds: [List<Sample>],
+  shade: Shade,
+  step: Step?,
+) -> Bool {
+  fix = found else return every opacity in 0..256 { not fixes(backgrounds, shade, step, opacity) }
   fix.shade == shade
-    and fixes(backgrounds, shade, fix.opacity)
-    and (every fainter in 0..fix.opacity { not fixes(backgrounds, shade, fainter) })
+    and fixes(backgrounds, shade, step, fix.opacity)
+    and (every fainter in 0..fix.opacity { not fixes(backgrounds, shade, step, fainter) })
     and reaches(backgrounds, fix.color(), fix.lowest)
     and not reaches(backgrounds, fix.color(), fix.lowest + 1)
 }
@@ -60,17 +68,24 @@ pub spec fn is_faintest(found: Fix?, backgrounds: [List<Sample>], shade: Shade) 
 // a white picture under gray text makes it worse before it makes it better. So every opacity is
 // ruled out in turn, by a color that fails. Each page's worst color rules out a long run of them,
 // and all the colors are only measured at an opacity that those few allow.
-pub fn faintest(pages: [Page], shade: Shade, backgrounds: ProofOnly<List<List<Sample>>>) -> Fix? {
+pub fn faintest(
+  pages: [Page],
+  shade: Shade,
+  step: Step?,
+  backgrounds: ProofOnly<List<List<Sample>>>,
+) -> Fix? {
   require pages.size > 0
   proved require every spot: Spot { on_pages(pages, spot) == was_seen(backgrounds, spot) }
-  claim is_faintest(result, backgrounds, shade)
+  claim is_faintest(result, backgrounds, shade, step)
 
   var suspects = List<Spot>()
   for opacity in 0..256 {
-    // Every opacity so far has been ruled out, by a color that's really under a word.
-    invariant every fainter in 0..opacity { not fixes(backgrounds, shade, fainter) }
+    // Every opacity so far is between steps, or was ruled out by a color that's really under a
+    // word.
+    invariant every fainter in 0..opacity { not fixes(backgrounds, shade, step, fainter) }
     invariant every suspect in suspects { was_seen(backgrounds, suspect) }
 
+    if not allows(step, u8(opacity)) { continue }
     overlay = with_alpha(shade.tint, u8(opacity))
     if suspects.find_where(suspect => suspect.ratio(overlay) < suspect.required) is some(i) {
       proof one_spot_decides(backgrounds, suspects[i], overlay)

@@ -2,14 +2,14 @@ import random
 import ./color { black, white }
 import ./palette { Palette }
 
-fn opacity_for(samples: [Sample], shade: Shade) -> u8? {
+fn opacity_for(samples: [Sample], shade: Shade, step: Step? = none) -> u8? {
   palettes = samples.map(sample => {
     var colors = Palette.new(sample.ink, sample.required)
     colors.add(sample.pixels)
     colors
   })
 
-  faintest(palette.pages(palettes), shade, proof_only([samples]))?.opacity
+  faintest(palette.pages(palettes), shade, step, proof_only([samples]))?.opacity
 }
 
 // The plain version tries every opacity on every pixel.
@@ -45,6 +45,17 @@ test "an overlay that fixes one background has to keep the others passing" {
   expect opacity_for([on(white, gray, 300)], :dark) == 0
   expect opacity_for([on(0x404040ff, gray, 300)], :dark) == 34
   expect opacity_for([on(white, gray, 300), on(0x404040ff, gray, 300)], :dark) == 200
+}
+
+test "the next step up is passed over if it breaks a word" {
+  narrow = [on(white, white, 454), on(white, black, 462)]
+  expect opacity_for(narrow, :dark, 1) is none
+
+  // Darkening fixes the white word at 107, and breaks the gray one from 129 to 222.
+  samples = [on(white, white, 300), on(white, 0x505050ff, 200)]
+  expect opacity_for(samples, :dark) == 107
+  expect opacity_for(samples, :dark, 5) == 115
+  expect opacity_for(samples, :dark, 20) == 255
 }
 
 type Modest = Int where 100 <= it <= 500
