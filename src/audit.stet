@@ -17,6 +17,7 @@ import ./measure { Sample }
 import ./paint { Paint }
 import ./picture { Side, Unreadable }
 import ./png
+import ./steps { Step }
 import ./trail { Trail }
 
 // A mistake in the audit's files, as a message for the auditor.
@@ -52,6 +53,7 @@ pub fn Screen.title(self, entry: Entry) -> Text {
 pub data Audit {
   backgrounds: List<Entry>,
   screens: List<Screen>,
+  step: Step?,
   files: List<Text>,  // all that the audit reads
 }
 
@@ -61,9 +63,10 @@ pub fn load(folder: Path) -> Audit {
   asked = read_job(folder)
   backgrounds =
     List.filled_by(asked.backgrounds.size, i => list_background(asked.backgrounds[i], i))
+  step = asked.step else none
   files = files_of(asked, backgrounds)
   if asked.screens is some(listed) {
-    return Audit { backgrounds, screens: load_screens(folder, asked, listed), files }
+    return Audit { backgrounds, screens: load_screens(folder, asked, listed), step, files }
   }
 
   words = load_words(folder, asked, asked.words else panic("a job has words or screens"))
@@ -74,7 +77,7 @@ pub fn load(folder: Path) -> Audit {
     none
   }
 
-  Audit { backgrounds, screens: [Screen { device: none, size, layers, words }], files }
+  Audit { backgrounds, screens: [Screen { device: none, size, layers, words }], step, files }
 }
 
 fn files_of(asked: Job, backgrounds: [Entry]) -> List<Text> {

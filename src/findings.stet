@@ -4,6 +4,8 @@ import ./contrast { Ratio }
 import ./measure { Reading, Sample, Spot, is_reading, measure_all, passes }
 import ./overlay { Fix, Shade, all_pass, faintest, is_faintest, was_seen }
 import ./palette { Palette, in_palettes, pages }
+import ./stepped { InSteps }
+import ./steps { Step }
 
 // Whether there's a reading for each word, in order, with no overlay.
 pub spec fn are_readings(readings: [Reading], samples: [Sample]) -> Bool {
@@ -100,11 +102,17 @@ fn add_colors(edit palettes: List<Palette>, edit kinds: Map<(Rgba, Ratio), Size>
 }
 
 // `readings` has one for each word on each background, screen after screen. An overlay is only
-// sought if one fails.
-pub data Findings { readings: List<List<Reading>>, is_readable: Bool, dark: Fix?, light: Fix? }
+// sought if one fails, and `in_steps` only if there's a step too.
+pub data Findings {
+  readings: List<List<Reading>>,
+  is_readable: Bool,
+  dark: Fix?,
+  light: Fix?,
+  in_steps: InSteps? = none,
+}
 
 // allow(slow-guard): it goes through the readings anyway.
-pub fn Findings.of(survey: Survey) -> Findings {
+pub fn Findings.of(survey: Survey, step: Step? = none) -> Findings {
   // A background that was never added would have no failures, and so would pass.
   require survey.readings.all(words => not words.is_empty())
   claim result.readings.size == survey.backgrounds.size
@@ -135,7 +143,12 @@ pub fn Findings.of(survey: Survey) -> Findings {
   colors = pages(survey.palettes)
   dark = faintest(colors, :dark, none, survey.backgrounds)
   light = faintest(colors, :light, none, survey.backgrounds)
-  Findings { readings, is_readable: false, dark, light }
+  var found = Findings { readings, is_readable: false, dark, light }
+  if step is some(size) {
+    found.in_steps = InSteps.of(size, found.proposal(), colors, survey.backgrounds)
+  }
+
+  found
 }
 
 pub fn Findings.proposal(self) -> Fix? {

@@ -4,6 +4,7 @@ import json { Json }
 import ./contrast { Ratio }
 import ./crop { Position }
 import ./mask { Tone }
+import ./steps { Step }
 
 // A ratio with more places is refused, so that it can't be rounded to one that's easier to meet.
 pub type Required = Decimal(2) where 1 <= it <= 21, "must be from 1 to 21"
@@ -14,6 +15,7 @@ type Length = u16 where it > 0, "can't be 0"
 // A `T??` tells a null from a field that's left out.
 pub data Job {
   ratio: Required,
+  step: Step?? = none,
   size: (Length, Length)?? = none,
   backgrounds: List<Background>,
   layers: List<Text> = [],
@@ -24,6 +26,7 @@ pub data Job {
   where backgrounds.size > 0, "there are no backgrounds",
     screens is not none or (words is some(given) and given.size > 0), "there are no words",
     letters != some(none), "letters can't be null",
+    step != some(none), "step can't be null",
     screens?.size != 0, "there are no screens",
     screens is none or (size is none and words is none), "size and words go inside each screen",
     screens is not none or backgrounds.all(each => each is :plain(_)),

@@ -1051,3 +1051,134 @@ test "each screen names its first culprit, however late, in whatever order they 
     })
   })
 }
+
+// One word, "Sale", on plain colors. `step` is as it's written in audit.json.
+fn job_in_steps(step: Str, ratio: Str, backgrounds: [Str], ink: Str) -> Text {
+  names = backgrounds.map(name => "\"{name}\"").join(", ")
+  with_full_masks("""
+    \{"ratio": {ratio}, "step": {step}, "size": [1, 1], "backgrounds": [{names}],
+      "words": [\{"text": "Sale", "mask": "1x1", "color": "{ink}"}]}
+    """)
+}
+
+test "a step whose opacity is just the proposal's is enough" with scenarios {
+  stdout = """
+    #d7d7d7: 1 of 1 word fails
+      "Sale" is under 4.50:1 at 1 of 1 pixels, down to 1.43:1 at (0, 0)
+
+    Faintest dark overlay:  #00000073, opacity 115/255 (45.1%)
+    Faintest light overlay: none works
+    Proposed: put #00000073 under the text. Measured again, every word passes (lowest 4.54:1).
+    In steps of 5%: rgb(0 0 0 / 45%).
+
+    """
+  with_audit(job_in_steps("5", "4.5", ["#d7d7d7"], "white"), () => {
+    expect run_command("a") == CommandResult { exit_code: 1, stdout }
+  })
+}
+
+test "a light overlay is given in steps too" with scenarios {
+  stdout = """
+    #203050: 1 of 1 word fails
+      "Sale" is under 7.00:1 at 1 of 1 pixels, down to 1.60:1 at (0, 0)
+
+    Faintest dark overlay:  none works
+    Faintest light overlay: #ffffff7e, opacity 126/255 (49.5%)
+    Proposed: put #ffffff7e under the text. Measured again, every word passes (lowest 7.06:1).
+    In steps of 25%: rgb(255 255 255 / 50%).
+
+    """
+  with_audit(job_in_steps("25", "7", ["#203050"], "black"), () => {
+    expect run_command("a") == CommandResult { exit_code: 1, stdout }
+  })
+}
+
+test "a step adds nothing if every word passes" with scenarios {
+  stdout = """
+    #123: every word passes (lowest 16.14:1)
+
+    Every word passes on every background.
+
+    """
+  with_audit(job_in_steps("5", "4.5", ["#123"], "white"), () => {
+    expect run_command("a") == CommandResult { exit_code: 0, stdout }
+  })
+}
+
+test "no step works if no overlay does" with scenarios {
+  job_text = """
+    \{"ratio": 7, "step": 20, "size": [2, 1], "backgrounds": ["#777"], "words": [
+      \{"text": "Day", "mask": "1x1", "color": "white"},
+      \{"text": "Night", "mask": "1x1", "color": "black", "x": 1}]}
+    """
+  stdout = """
+    #777: 2 of 2 words fail
+      "Day" is under 7.00:1 at 1 of 1 pixels, down to 4.47:1 at (0, 0)
+      "Night" is under 7.00:1 at 1 of 1 pixels, down to 4.68:1 at (1, 0)
+
+    Faintest dark overlay:  none works
+    Faintest light overlay: none works
+    No one overlay fixes every word. Change a text color, or move a word.
+    In steps of 20%: none works.
+
+    """
+  with_audit(with_full_masks(job_text), () => {
+    expect run_command("a") == CommandResult { exit_code: 1, stdout }
+  })
+}
+
+test "a step is a whole percentage that divides 100" with scenarios {
+  step = each("15", "null", "0", "-5", "200", "2.5", `"5"`, `"5%"`, "true", "[5]", "1e30")
+  with_audit(job_in_steps(step, "4.5", ["#123"], "white"), () => {
+    result = run_command("a")
+    expect result.exit_code == 2 and result.stdout == "" and result.stderr.contains("step")
+  })
+}
+
+test "every step adds one line, and changes nothing else" with scenarios {
+  (step, percent) =
+    each((1, 54), (2, 54), (4, 56), (5, 55), (10, 60), (20, 60), (25, 75), (50, 100), (100, 100))
+  with_audit(job, () => {
+    plain = run_command("a")
+    write_file("a/audit.json", job.replace(`"size"`, "\"step\": {step}, \"size\""))
+    stdout = "{plain.stdout}In steps of {step}%: rgb(0 0 0 / {percent}%).\n"
+    expect run_command("a") == CommandResult { ..plain, stdout }
+  })
+}
+
+// Two words on one color. White and black words on white both pass only at 137 and 138.
+table Clash | ground: Str | first: (Str, Str) | second: (Str, Str) | step: Int | proposed: Str
+    | given: Str {
+  broken      | "white" | ("white", "4.5") | ("black", "4.5") | 5  | "#00000089" | "none works"
+  just_fits   | "white" | ("white", "4.5") | ("black", "4.5") | 2  | "#00000089" | "rgb(0 0 0 / 54%)"
+  later_step  | "white" | ("white", "3")   | ("#505050", "2") | 20 | "#0000006b" | "rgb(0 0 0 / 100%)"
+  other_color | "gray"  | ("white", "2.3") | ("#707070", "2") | 25 | "#ffffff4a" | "rgb(0 0 0 / 50%)"
+  tie         | "gray"  | ("#787878", "2") | ("#787878", "2") | 25 | "#ffffff5e" | "rgb(255 255 255 / 50%)"
+}
+
+fn Clash.words(self) -> Text {
+  words = [@first, @second].map(
+    ((ink, ratio)) => with_full_masks(
+      "\{\"text\": \"Hi\", \"mask\": \"1x1\", \"color\": \"{ink}\", \"ratio\": {ratio}}"
+    )
+  )
+  "\"size\": [1, 1], \"words\": [{words.join(", ")}]"
+}
+
+// `layout` has the rest of the audit's fields.
+fn Clash.job(self, layout: Str) -> Text {
+  "\{\"ratio\": 21, \"step\": {@step}, \"backgrounds\": [\"{@ground}\"], {layout}}"
+}
+
+test "a step that would break a word is never given" with scenarios {
+  clash = each(Clash.all)
+  with_audit(clash.job(clash.words()), () => {
+    result = run_command("a")
+    expect result.exit_code == 1 and result.stdout.contains("Proposed: put {clash.proposed} ")
+    expect result.stdout.ends_with("\nIn steps of {clash.step}%: {clash.given}.\n")
+    if clash.given == "none works" { return }
+
+    write_file("a/audit.json", clash.job("\"layers\": [\"{clash.given}\"], {clash.words()}"))
+    expect run_command("a").exit_code == 0
+  })
+}

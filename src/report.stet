@@ -1,11 +1,13 @@
 // Words the findings for the auditor.
 import printf
 import ./audit { Audit, Screen }
+import ./color { blue, green, red }
 import ./contrast { ratio_text }
 import ./findings { Findings }
 import ./measure { Reading }
 import ./need { Need }
 import ./overlay { Fix }
+import ./stepped { InSteps }
 
 // `needs` has one for each screen that the audit lists, and `saved` has the names of the pictures
 // that were written.
@@ -24,6 +26,7 @@ pub fn report(audit: Audit, findings: Findings, needs: [Need], saved: [Text]) ->
   }
 
   text.add("\n{verdict(findings)}")
+  if findings.in_steps is some(in_steps) { text.add("{steps_sentence(in_steps)}\n") }
   if not saved.is_empty() { text.add("\n") }
   for name in saved { text.add("Saved {name}\n") }
   text
@@ -51,6 +54,13 @@ fn verdict(findings: Findings) -> Text {
 
   text
     + "Proposed: put {hex(fix)} under the text. Measured again, every word passes (lowest {ratio_text(fix.lowest)}:1).\n"
+}
+
+fn steps_sentence(in_steps: InSteps) -> Text {
+  start = "In steps of {in_steps.step}%"
+  overlay = in_steps.overlay else return "{start}: none works."
+  tint = overlay.shade.tint
+  "{start}: rgb({red(tint)} {green(tint)} {blue(tint)} / {overlay.percent}%)."
 }
 
 fn background_lines(background: Str, words: [audit.Word], readings: [Reading]) -> Text {
