@@ -27,7 +27,7 @@ fn run(folder: Path, out: Path?) -> Bool {
 
   loaded = audit.load(folder)
   audit.Surveyed { surveys, trails } = take loaded.survey(folder)
-  needs = List.filled_by(trails.size, s => Need.of(surveys[s], trails[s]))
+  needs = List.filled_by(trails.size, s => Need.of(surveys[s], trails[s], loaded.step))
   findings = Findings.of(Survey.joined(surveys), loaded.step)
   saved = if out is some(dir) { evidence.save(loaded, findings, folder, dir) } else { [] }
   io.write_stdout(report(loaded, findings, needs, saved))

@@ -1182,3 +1182,57 @@ test "a step that would break a word is never given" with scenarios {
     expect run_command("a").exit_code == 0
   })
 }
+
+test "each screen that needs an overlay gets its own in steps" with scenarios {
+  words = `"words": [{"text": "Chase", "mask": "1x1", "color": "white"}]`
+  job_text = """
+    \{"ratio": 4.5, "step": 10, "backgrounds": [
+      "data:image/png;base64,iVBORw0KGgoAAAANSUhEUgAAAAMAAAABCAIAAACUgoPjAAAAEklEQVR4nGNYuXKliIjIhw8fABauBQh1I+PpAAAAAElFTkSuQmCC"
+    ], "screens": [
+      \{"name": "phone", "size": [1, 1], "position": [0, 50], {words}},
+      \{"name": "tablet", "size": [1, 1], "position": [50, 50], {words}},
+      \{"name": "desktop", "size": [1, 1], "position": [100, 50], {words}}]}
+    """
+  stdout = """
+    background 1 on phone: 1 of 1 word fails
+      "Chase" is under 4.50:1 at 1 of 1 pixels, down to 2.35:1 at (0, 0)
+    background 1 on tablet: every word passes (lowest 18.42:1)
+    background 1 on desktop: 1 of 1 word fails
+      "Chase" is under 4.50:1 at 1 of 1 pixels, down to 1.13:1 at (0, 0)
+
+    phone alone needs #0000004d (30.2%), set by "Chase" on background 1. In steps of 10%: rgb(0 0 0 / 30%).
+    tablet alone needs no overlay.
+    desktop alone needs #00000082 (51.0%), set by "Chase" on background 1. In steps of 10%: rgb(0 0 0 / 60%).
+
+    Faintest dark overlay:  #00000082, opacity 130/255 (51.0%)
+    Faintest light overlay: none works
+    Proposed: put #00000082 under the text. Measured again, every word passes (lowest 4.54:1).
+    In steps of 10%: rgb(0 0 0 / 60%).
+
+    """
+  with_audit(with_full_masks(job_text), () => {
+    expect run_command("a") == CommandResult { exit_code: 1, stdout }
+  })
+}
+
+test "a screen is never given a step that would break one of its words" with scenarios {
+  clash = each(Clash.all)
+  hopeless = with_full_masks(`"words": [{"text": "Fog", "mask": "1x1", "color": "gray"}]`)
+  screens = """
+    "screens": [\{"name": "a", {clash.words()}}, \{"name": "b", "size": [1, 1], {hopeless}}]
+    """
+  with_audit(clash.job(screens), () => {
+    stdout = run_command("a").stdout
+    expect stdout.contains(
+      " on {clash.ground}. In steps of {clash.step}%: {clash.given}.\nb alone has no overlay that works.\n"
+    )
+    expect stdout.ends_with("or move a word.\nIn steps of {clash.step}%: none works.\n")
+  })
+}
+
+test "a screen can't have a step of its own" with scenarios {
+  check_refused(`"layers": []`, `"step": 5`, message => {
+    expect message.starts_with(`legible: screen "phone": `)
+      and message.contains("isn't allowed here")
+  })
+}

@@ -3,35 +3,37 @@ import ./color { clear, with_alpha }
 import ./findings { Findings, Survey }
 import ./measure { passes }
 import ./overlay { Fix, Shade, all_pass }
+import ./stepped { InSteps }
+import ./steps { Step }
 import ./trail { Trail }
 
-// `set_by` is the first word that fails when the overlay is one step fainter. It counts each word
+// `set_by` is the first word that fails when the overlay is 1/255 fainter. It counts each word
 // on each background, in the report's order.
-pub type Need = nothing | overlay(fix: Fix, set_by: Size) | impossible
+pub type Need = nothing | overlay(fix: Fix, set_by: Size, in_steps: InSteps?) | impossible
 
-pub fn Need.of(survey: Survey, trail: Trail) -> Need {
+pub fn Need.of(survey: Survey, trail: Trail, step: Step?) -> Need {
   claim (result is :nothing) == all_pass(survey.backgrounds, clear)
 
   // The overlay makes every word pass, and no fainter one of either color does.
-  claim if result is :overlay(fix, _) { all_pass(survey.backgrounds, fix.color()) }
+  claim if result is :overlay(fix, _, _) { all_pass(survey.backgrounds, fix.color()) }
   claim every shade: Shade {
     every opacity: u8 {
       if all_pass(survey.backgrounds, with_alpha(shade.tint, opacity)) {
-        result is :nothing or (result is :overlay(fix, _) and fix.opacity <= opacity)
+        result is :nothing or (result is :overlay(fix, _, _) and fix.opacity <= opacity)
       }
     }
   }
 
-  claim if result is :overlay(fix, set_by) {
+  claim if result is :overlay(fix, set_by, _) {
     fix.opacity > 0 and set_by < trail.words.size and every i in 0..=set_by {
       passes(trail.words[i], with_alpha(fix.shade.tint, fix.opacity - 1)) == (i < set_by)
     }
   }
 
-  alone = Findings.of(survey)
+  alone = Findings.of(survey, step)
   if alone.is_readable { return :nothing }
   fix = alone.proposal() else return :impossible
   set_by = trail.first_failing(with_alpha(fix.shade.tint, fix.opacity - 1))
     else panic("every fainter overlay fails")
-  :overlay(fix, set_by)
+  :overlay(fix, set_by, alone.in_steps)
 }

@@ -37,10 +37,11 @@ fn need_line(audit: Audit, screen: Screen, need: Need) -> Text {
   match need {
     :nothing => "{name} alone needs no overlay.\n"
     :impossible => "{name} alone has no overlay that works.\n"
-    :overlay(fix, set_by) => {
+    :overlay(fix, set_by, in_steps) => {
       word = printf.replace_control_chars(screen.words[set_by % screen.words.size].text)
       background = printf.replace_control_chars(audit.backgrounds[set_by / screen.words.size].name)
-      "{name} alone needs {hex(fix)} ({percent(fix.opacity)}), set by \"{word}\" on {background}.\n"
+      ending = if in_steps is some(given) { " {steps_sentence(given)}" } else { "" }
+      "{name} alone needs {hex(fix)} ({percent(fix.opacity)}), set by \"{word}\" on {background}.{ending}\n"
     }
   }
 }
