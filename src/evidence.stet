@@ -7,7 +7,6 @@ import ./background { Background }
 import ./color { Rgba }
 import ./findings { Findings }
 import ./measure { Reading }
-import ./overlay { Fix }
 import ./picture { Side }
 import ./png_write
 import ./preview { Lettering, Preview }
@@ -16,18 +15,18 @@ import ./scene { Scene }
 // `failing` says which words fail under the overlay.
 data Shot { file_name: Text, overlay: Rgba, failing: List<Bool> }
 
-// Marks each background that has a failure, and shows the proposed overlay on every background.
+// Marks each background that has a failure, and shows the overlay to ship on every background.
 // Returns the names of the files.
 pub fn save(audit: Audit, findings: Findings, folder: Path, out: Path) -> List<Text> {
   // Nothing is written until the names have been checked against the audit's own files.
   claim before io.save_with(_, _) { Audit.check_not_inputs returned _ }
 
   // Each screen has a list of shots for each background.
-  (count, proposal) = (audit.backgrounds.size, findings.proposal())
+  (count, to_ship) = (audit.backgrounds.size, findings.to_ship())
   plans = List.filled_by(audit.screens.size, s => List.filled_by(count, i => {
     prefix = if audit.screens[s].device is some(device) { "{device.name}-" } else { "" }
     stem = "{prefix}{i + 1}-{slug(audit.backgrounds[i].name)}"
-    plan(stem, findings.readings.chunk(s, count)[i], proposal)
+    plan(stem, findings.readings.chunk(s, count)[i], to_ship)
   }))
 
   names = plans.flatten().flatten().map(shot => shot.file_name)
@@ -61,17 +60,17 @@ pub fn save(audit: Audit, findings: Findings, folder: Path, out: Path) -> List<T
 }
 
 // The pictures to save of one background on one screen.
-fn plan(stem: Str, readings: [Reading], proposal: Fix?) -> List<Shot> {
+fn plan(stem: Str, readings: [Reading], to_ship: Rgba?) -> List<Shot> {
   var shots = List<Shot>()
   failing = readings.map(reading => reading.failing > 0)
   if failing.has(true) {
     shots.push(Shot { file_name: "{stem}-marked.png", overlay: color.clear, failing })
   }
 
-  if proposal is some(fix) {
+  if to_ship is some(overlay) {
     shots.push(Shot {
       file_name: "{stem}-fixed.png",
-      overlay: fix.color(),
+      overlay,
       failing: List.filled(readings.size, false),
     })
   }

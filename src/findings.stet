@@ -159,3 +159,9 @@ pub fn Findings.proposal(self) -> Fix? {
 
   overlay.fainter(@dark, @light)
 }
+
+// The overlay that will be shipped. With a step, that's never one between steps.
+pub fn Findings.to_ship(self) -> Rgba? {
+  if @in_steps is some(in_steps) { return in_steps.overlay?.color() }
+  @proposal()?.color()
+}

@@ -1236,3 +1236,43 @@ test "a screen can't have a step of its own" with scenarios {
       and message.contains("isn't allowed here")
   })
 }
+
+test "--out with a step names the same pictures" with scenarios {
+  stdout = """
+    #333: every word passes (lowest 12.63:1)
+    #d8d8d8: 1 of 1 word fails
+      "Sale" is under 4.50:1 at 1 of 1 pixels, down to 1.42:1 at (0, 0)
+
+    Faintest dark overlay:  #00000074, opacity 116/255 (45.5%)
+    Faintest light overlay: none works
+    Proposed: put #00000074 under the text. Measured again, every word passes (lowest 4.54:1).
+    In steps of 5%: rgb(0 0 0 / 50%).
+
+    Saved 1-333-fixed.png
+    Saved 2-d8d8d8-marked.png
+    Saved 2-d8d8d8-fixed.png
+
+    """
+  with_audit(job_in_steps("5", "4.5", ["#333", "#d8d8d8"], "white"), () => {
+    expect run_command("a --out o") == CommandResult { exit_code: 1, stdout }
+  })
+}
+
+test "fixed pictures show the overlay in steps for all screens" with scenarios {
+  with_audit(screens_job, () => {
+    _ = run_command("a --out plain")
+    write_file("a/audit.json", screens_job.replace(`"screens"`, `"step": 20, "screens"`))
+    expect run_command("a --out o").stdout.contains("\nIn steps of 20%: rgb(0 0 0 / 60%).\n")
+    fixed = png.decode(read_file_bytes("o/desktop-1-photo-fixed.png") else panic("it was saved"))
+    expect fixed.row(1) == List.filled(4, u32(0x333333ff)) + List.filled(4, u32(0x666666ff))
+    marked = read_file_bytes("o/phone-1-photo-marked.png") else panic("it was saved")
+    expect read_file_bytes("plain/phone-1-photo-marked.png") == marked
+  })
+}
+
+test "there's no fixed picture if no step works" with scenarios {
+  with_audit(Clash.broken.job(Clash.broken.words()), () => {
+    expect run_command("a --out o").stdout.ends_with("none works.\n\nSaved 1-white-marked.png\n")
+    expect read_file_bytes("o/1-white-fixed.png") is none
+  })
+}
