@@ -7,9 +7,9 @@ import subprocess
 from wcag import write_png
 
 
-def audit(backgrounds, screens):
+def audit(backgrounds, screens, **fields):
     with open("audit.json", "w") as file:
-        json.dump(dict(ratio=4.5, letters="light", backgrounds=backgrounds, screens=screens), file)
+        json.dump(dict(ratio=4.5, letters="light", backgrounds=backgrounds, screens=screens, **fields), file)
     run = subprocess.run([os.environ["PROGRAM"], "."], capture_output=True, text=True, timeout=30)
     assert run.returncode == 1, run
     return run.stdout.splitlines()
@@ -30,6 +30,10 @@ lines = audit(["dim.png"] * 190 + ["white.png"] + ["dim.png"] * 9, [screen(*size
 assert sum("every word passes" in line for line in lines if line.startswith("dim.png on ")) == 3 * 199
 for name, *_ in sizes:
     assert f'{name} alone needs #00000089 (53.8%), set by "Hi" on white.png.' in lines, lines[-8:]
+
+backgrounds = ["dim.png"] * 199 + ["white.png"]
+lines = audit(backgrounds, [screen(*size, "block.png") for size in sizes], step=1)
+assert sum(line.endswith("In steps of 1%: rgb(0 0 0 / 54%).") for line in lines) == 4, lines[-8:]
 
 # The far end of a long, thin picture fills the largest screen. Scaled, it's over 10^12 pixels long.
 LENGTH = 20_000_000

@@ -99,6 +99,19 @@ def make_audit(rng, style, folder, width, height):
     return names, [(None, [covered(picture, layers) for picture in pictures], words)]
 
 
+def make_clashing_audit(rng, style, folder, width, height):
+    """Like make_audit, with two gray words that only just pass under some overlay, so few others work."""
+    scene, level = noise(rng, 3, width, height), rng.choice([0, 255])
+    overlay, words, entries = (level, level, level, rng.randrange(256)), [], []
+    for i in range(2):
+        places, ink = [(i, 0)], (rng.randrange(256),) * 3 + (255,)
+        ratio = max(1, math.floor(min(ratios(scene, (places, ink, None), overlay)) * 10) / 10)
+        fields = save_mask(style, folder, f"word{i}.png", [[(255,)]], None)
+        words.append((places, ink, Decimal(str(ratio))))
+        entries.append(dict(text=f"w{i}", **fields, x=i, color="#" + bytes(ink).hex(), ratio=ratio))
+    return save_audit(style, folder, [scene], [None], None, words=entries), [(None, [scene], words)]
+
+
 def spans(length, scale, shown, percent):
     """For each of the screen's pixels in one direction, how much of it each of the picture's makes up."""
     scaled = math.ceil(length * scale)
@@ -165,6 +178,25 @@ def proposal(dark, light):
     return min(filter(None, [dark, light]), key=lambda fix: fix[3], default=None)
 
 
+def stepped(level, percent):
+    return (level, level, level, math.floor(Fraction(percent * 255, 100) + Fraction(1, 2)))
+
+
+def in_steps(pairs, fix, step):
+    """Returns the overlay to ship, the sentence that gives it, and how it was found."""
+    if not fix:
+        return None, f"In steps of {step}%: none works.", "no fix"
+    percents = range(0, 101, step)
+    rounded_up = next(percent for percent in percents if stepped(fix[0], percent)[3] >= fix[3])
+    choices = [(fix[0], rounded_up, "rounded up")] + [
+        (level, percent, how)
+        for percent in percents for level, how in [(fix[0], "later step"), (255 - fix[0], "other color")]]
+    for level, percent, how in choices:
+        if not any(fails(scene, word, stepped(level, percent)) for scene, word in pairs):
+            return stepped(level, percent), f"In steps of {step}%: rgb({level} {level} {level} / {percent}%).", how
+    return None, f"In steps of {step}%: none works.", "no step"
+
+
 def lowest(pairs, overlay=(0, 0, 0, 0)):
     return f"{int(100 * min(min(ratios(scene, word, overlay)) for scene, word in pairs)) / 100:.2f}:1"
 
@@ -191,22 +223,32 @@ def described(fix):
     return f"#{bytes(fix).hex()}, opacity {fix[3]}/255 ({percentage(fix)})" if fix else "none works"
 
 
-def alone(names, scenes, words):
+def alone(names, scenes, words, step):
     pairs = [(scene, word) for scene in scenes for word in words]
     if not any(fails(*pair) for pair in pairs):
         return "needs no overlay."
     fix = proposal(faintest(pairs, 0), faintest(pairs, 255))
     if not fix:
         return "has no overlay that works."
+    ending = f" {in_steps(pairs, fix, step)[1]}" if step else ""
     for name, scene in zip(names, scenes):
         for j, word in enumerate(words):
             if fails(scene, word, fix[:3] + (fix[3] - 1,)):
-                return f'needs #{bytes(fix).hex()} ({percentage(fix)}), set by "w{j}" on {name}.'
+                return f'needs #{bytes(fix).hex()} ({percentage(fix)}), set by "w{j}" on {name}.{ending}'
 
 
-def check(make, seed, width, height):
+def add_step(folder, step):
+    with open(f"{folder}/audit.json") as file:
+        audit = json.load(file)
+    with open(f"{folder}/audit.json", "w") as file:
+        json.dump(dict(audit, step=step), file)
+
+
+def check(make, seed, width, height, steps):
     os.mkdir(f"in{seed}")
     names, screens = make(random.Random(seed), random.Random(f"style {seed}"), f"in{seed}", width, height)
+    if step := steps[seed % len(steps)]:
+        add_step(f"in{seed}", step)
     run = subprocess.run([os.environ["PROGRAM"], f"in{seed}", "--out", f"out{seed}"], capture_output=True, text=True)
 
     report, views = [], []
@@ -222,7 +264,7 @@ def check(make, seed, width, height):
     best, any_fails = None, any(marks for *_, marks in views)
     if any_fails:
         if screens[0][0]:
-            report += [""] + [f"{screen} alone {alone(names, scenes, words)}" for screen, scenes, words in screens]
+            report += [""] + [f"{screen} alone {alone(names, scenes, words, step)}" for screen, scenes, words in screens]
         pairs = [(scene, word) for _, scene, words, _ in views for word in words]
         dark, light = faintest(pairs, 0), faintest(pairs, 255)
         best = proposal(dark, light)
@@ -230,7 +272,12 @@ def check(make, seed, width, height):
         report += [
             f"Proposed: put #{bytes(best).hex()} under the text. "
             f"Measured again, every word passes (lowest {lowest(pairs, best)})."
-            if best else "No one overlay fixes every word. Change a text color, or move a word.", ""]
+            if best else "No one overlay fixes every word. Change a text color, or move a word."]
+        outcome = best[0] if best else "no fix"
+        if step:
+            best, sentence, outcome = in_steps(pairs, best, step)
+            report.append(sentence)
+        report.append("")
     else:
         report += ["", "Every word passes on every background."]
 
@@ -252,16 +299,15 @@ def check(make, seed, width, height):
     assert sorted(os.listdir(f"out{seed}")) == sorted(saved), seed
     assert run.stdout.splitlines() == report + [f"Saved {name}" for name in saved], (seed, run, report)
     assert run.returncode == (1 if any_fails else 0), (seed, run)
-    if not any_fails:
-        return "passes"
-    return best[0] if best else "no fix"
+    return outcome if any_fails else "passes"
 
 
-def outcomes(make, seeds, width, height):
+def outcomes(make, seeds, width, height, steps=(None,)):
     with ProcessPoolExecutor() as pool:
-        return set(pool.map(partial(check, make, width=width, height=height), seeds))
+        return set(pool.map(partial(check, make, width=width, height=height, steps=steps), seeds))
 
 
+STEPS = [1, 2, 4, 5, 10, 20, 25, 50, 100]
 OUTCOMES = {"passes", "no fix", 0, 255}
 if __name__ == "__main__":
     assert outcomes(make_audit, range(120), 24, 6) == OUTCOMES
@@ -270,3 +316,8 @@ if __name__ == "__main__":
     # These span several groups of 64 pixels and rows of tiles, of which only some are drawn.
     assert outcomes(make_audit, range(120, 160), 270, 18) == OUTCOMES
     assert outcomes(make_screens_audit, range(280, 292), 200, 18) >= {0, 255}
+
+    assert outcomes(make_audit, range(300, 336), 24, 6, STEPS) >= {"passes", "no fix", "rounded up"}
+    assert outcomes(make_screens_audit, range(340, 376), 30, 8, STEPS) >= {"no fix", "rounded up"}
+    assert outcomes(make_clashing_audit, range(400, 700), 2, 1, STEPS) == {
+        "passes", "rounded up", "later step", "other color", "no step"}

@@ -28,6 +28,15 @@ expect_exit 0 fixed
 sed 's/70%)"/&, "#00000069"/' "$project/demo/audit.json" > fixed/audit.json
 expect_exit 1 fixed
 
+# In steps, it passes as it's pasted, and the step below fails.
+sed 's/"size"/"step": 5, &/' "$project/demo/audit.json" > fixed/audit.json
+expect_exit 1 fixed
+grep -qx 'In steps of 5%: rgb(0 0 0 / 45%).' out
+sed 's|70%)"|&, "rgb(0 0 0 / 45%)"|' "$project/demo/audit.json" > fixed/audit.json
+expect_exit 0 fixed
+sed 's|70%)"|&, "rgb(0 0 0 / 40%)"|' "$project/demo/audit.json" > fixed/audit.json
+expect_exit 1 fixed
+
 # The demo's desktop screen is the plain demo, so it gets the same lines.
 expect_exit 1 "$project/demo"
 sed '/^$/,$d' out > plain
