@@ -135,6 +135,16 @@ pub fn Findings.of(survey: Survey, step: Step? = none) -> Findings {
     }
   }
 
+  // A step only adds to the findings, since the claims above fix the rest whatever it is.
+  claim result.in_steps?.step == if result.is_readable { none } else { step }
+  claim if result.in_steps is some(in_steps) {
+    in_steps.is_faintest(survey.backgrounds)
+      and if result.proposal() is some(fix) { in_steps.follows(fix, survey.backgrounds) }
+  }
+
+  // Whatever is shipped is readable.
+  claim if result.to_ship() is some(shipped) { all_pass(survey.backgrounds, shipped) }
+
   readings = survey.readings
   if readings.all(words => words.all(reading => reading.failing == 0)) {
     return Findings { readings, is_readable: true, dark: none, light: none }

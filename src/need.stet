@@ -30,6 +30,13 @@ pub fn Need.of(survey: Survey, trail: Trail, step: Step?) -> Need {
     }
   }
 
+  claim if result is :overlay(fix, _, in_steps) {
+    in_steps?.step == step
+      and if in_steps is some(given) {
+        given.is_faintest(survey.backgrounds) and given.follows(fix, survey.backgrounds)
+      }
+  }
+
   alone = Findings.of(survey, step)
   if alone.is_readable { return :nothing }
   fix = alone.proposal() else return :impossible

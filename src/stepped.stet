@@ -2,7 +2,7 @@
 import ./color { Rgba, with_alpha }
 import ./crop { Percent }
 import ./measure { Sample, Spot }
-import ./overlay { Fix, Shade, fainter, faintest, was_seen }
+import ./overlay { Fix, Shade, all_pass, fainter, faintest, was_seen }
 import ./palette { Page, on_pages }
 import ./steps { Step, opacity_of, percent_of }
 
@@ -13,6 +13,36 @@ pub fn Stepped.color(self) -> Rgba { with_alpha(@shade.tint, opacity_of(@percent
 
 // `overlay` is none if no step of either color works.
 pub data InSteps { step: Step, overlay: Stepped? }
+
+spec fn Stepped.works(self, backgrounds: [List<Sample>], step: Step) -> Bool {
+  @percent % step == 0 and all_pass(backgrounds, @color())
+}
+
+// The overlay is a whole number of steps and makes every word pass, and no fainter step of either
+// color does. With no overlay, no step works.
+pub spec fn InSteps.is_faintest(self, backgrounds: [List<Sample>]) -> Bool {
+  (if @overlay is some(given) { given.works(backgrounds, @step) }) and every other: Stepped {
+    if other.works(backgrounds, @step) {
+      @overlay is some(given) and given.percent <= other.percent
+    }
+  }
+}
+
+// Whether this is the first step that's at least as strong as the fix, in its color.
+spec fn Stepped.rounds_up(self, fix: Fix, step: Step) -> Bool {
+  @shade == fix.shade and opacity_of(@percent) >= fix.opacity and every lower: Percent {
+    if lower < @percent and lower % step == 0 { opacity_of(lower) < fix.opacity }
+  }
+}
+
+// The overlay is the proposal rounded up, unless a word would fail under that.
+pub spec fn InSteps.follows(self, proposal: Fix, backgrounds: [List<Sample>]) -> Bool {
+  every rounded: Stepped {
+    if rounded.rounds_up(proposal, @step) and rounded.works(backgrounds, @step) {
+      @overlay == rounded
+    }
+  }
+}
 
 // This is nearly always the proposal rounded up. But a stronger overlay can break a word that
 // passed, so the steps are measured too, and the faintest that works is chosen. The proposal's
@@ -25,6 +55,16 @@ pub fn InSteps.of(
 ) -> InSteps {
   require pages.size > 0
   proved require every spot: Spot { on_pages(pages, spot) == was_seen(backgrounds, spot) }
+  proved require every shade: Shade {
+    every opacity: u8 {
+      if all_pass(backgrounds, with_alpha(shade.tint, opacity)) {
+        proposal is some(fix) and fix.opacity <= opacity
+      }
+    }
+  }
+
+  claim result.step == step and result.is_faintest(backgrounds)
+  claim if proposal is some(fix) { result.follows(fix, backgrounds) }
 
   proposed = proposal else return InSteps { step, overlay: none }
   dark = faintest(pages, :dark, step, backgrounds)

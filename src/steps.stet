@@ -22,6 +22,12 @@ pub fn percent_of(opacity: u8) -> Percent {
 
 // Whether some whole number of steps has this opacity. With no step, every opacity is allowed.
 pub fn allows(step: Step?, opacity: u8) -> Bool {
+  claim if step is some(size) {
+    result == any percent in 0..=100 { percent % size == 0 and opacity_of(percent) == opacity }
+  } else {
+    result
+  }
+
   size = step else return true
   percent = percent_of(opacity)
   percent % size == 0 and opacity_of(percent) == opacity
