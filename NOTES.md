@@ -42,7 +42,7 @@
 - If the dark and light overlays are equally faint, the dark one is proposed. In steps, the
   proposal's color wins a tie.
 - `step` is a whole percentage that divides 100, and is for the whole audit. Anything else is bad
-  input, even null.
+  input, even null or `5.0`.
 - A percentage becomes an opacity out of 255 as it does in a layer: to the nearest, with halves up.
 - With a step, fixed pictures show the overlay in steps for all screens.
 - An overlay's percentage is rounded up, so that it converts back to the same opacity.

@@ -25,8 +25,9 @@ makes every word pass on every background.
     Saved 3-linear-gradient-120deg-123-fixed.png
 
 `--out` is optional. A marked picture has each failing word boxed, and its failing pixels in
-magenta. A fixed picture shows the proposal. The exit code is 0 if every word passes, 1 if any
-fails, 2 for bad input, and 3 if output couldn't be written.
+magenta. A fixed picture shows the proposal, or the overlay in steps if the audit has a `step`. The
+exit code is 0 if every word passes, 1 if any fails, 2 for bad input, and 3 if output couldn't be
+written.
 
 ## Describing an audit
 
@@ -107,9 +108,26 @@ proposed for it alone:
     tablet alone needs #0000005d (36.5%), set by "mountain" on snow.jpg.
     desktop alone needs #0000006a (41.6%), set by "light" on sunset.jpg.
 
-"Set by" names the first background and word that fail when that overlay is one step fainter. The
+"Set by" names the first background and word that fail when that overlay is 1/255 fainter. The
 closing lines and the exit code are for all the screens together, and so is the overlay in the fixed
 pictures. Pictures have their screen's size, and names like `phone-1-sunset-marked.png`.
+
+## Steps
+
+If your design system only has overlays in steps, put `"step": 5` beside the audit's `ratio`, with
+or without screens. It's a whole percentage that divides 100. If any word fails, the report then has
+one more closing line, to paste into a style sheet:
+
+    Proposed: put #0000006a under the text. Measured again, every word passes (lowest 3.01:1).
+    In steps of 5%: rgb(0 0 0 / 45%).
+
+- It's the proposal rounded up to a step. A percentage becomes an opacity as it does in a layer, to
+  the nearest with halves up, so 45% is 115/255.
+- A stronger overlay can break a word that passed, so the step is measured too. If a word would
+  fail, you get the faintest step that works, which may be much stronger or of the other color.
+- If no step works, the line is `In steps of 5%: none works.`, even if there's a proposal, and no
+  fixed pictures are saved.
+- A screen's line that names an overlay ends with the same sentence, for that screen alone.
 
 ## Limits
 
@@ -146,7 +164,11 @@ Proved:
 - **One screen alone.** It needs no overlay exactly when all of its pixels pass. Otherwise its
   overlay makes them all pass, and no fainter one of either color does. If it gets none, none works.
   Of its words, in the order that they were recorded, the one that's said to set it is the first to
-  fail one step fainter.
+  fail 1/255 fainter.
+- **Steps.** An overlay in steps, for one screen or for all, is a whole number of them and at most
+  100%. It makes all of those pixels pass, and no fainter step of either color does. It's the
+  proposal rounded up whenever that works. If none is given, no step works. The measurements, the
+  verdict and the other overlays are as described above, whatever the step.
 - **Scaling.** A picture's scaled size and what's cut off are as described above, and each scaled
   pixel is exactly that average, in the vector code too. Only a picture that's opaque all over is
   scaled.
@@ -174,16 +196,18 @@ Only tested:
 - Which size, position and layers each screen gets, and that its words are recorded in the report's
   order. A screen's report and pictures are compared with those of an ordinary audit of a picture
   that was cut by a plain version of the rule.
+- That a percentage has the same opacity in steps as in a layer, which color wins a tie in steps
+  when the rounded proposal fails, and that fixed pictures show the overlay in steps.
 - Decoding a mask, including that a 16-bit one keeps its faintest pixels either way round, and that
   a dark mask is drawn as its negative would be as a light one.
 - That `--out` replaces no input. It's proved only that the check comes before any picture is saved.
 - The few lines that hand each proved step's result to the next. That includes filing a background's
   readings under its own name and screen, in whatever order the backgrounds finish.
 - The report's words and numbers, and the pictures. The whole reports, the marks and the fixed
-  pictures of 252 random audits, with light and dark masks and 92 of them with screens, are compared
-  with a separate model in Python.
+  pictures of 624 random audits, with light and dark masks, 128 of them with screens and 372 with a
+  step, are compared with a separate model in Python.
 
-A browser may round a blend or dither a gradient a level differently, so leave a step or two of
+A browser may round a blend or dither a gradient a level differently, so leave a level or two of
 margin if that matters to you.
 
 ## Speed
