@@ -146,63 +146,70 @@ one more closing line, to paste into a style sheet:
 
 ## What's proved, and what's tested
 
-The proofs run from the decoded masks, and the rows that are drawn, to the verdict and the overlay.
-They also cover scaling a decoded picture. They're about runs that finish, and don't rule out a
-crash.
+The program decodes the pictures, draws each background with its layers, gathers the pixels under
+the letters, and measures them. The rules below are proved of one stage at a time. Decoding, most of
+the drawing, and handing each stage's result to the next are only tested. So it isn't proved that
+the pixels that are measured are the ones in your files. Nor do the proofs rule out a crash.
 
 Proved:
-- **Ratios.** A ratio is never rounded up, given that the brightness tables are WCAG's values
-  rounded down.
-- **Measuring.** The vector code, with its 16-bit estimate, finds just what measuring one pixel at a
-  time would: the number that fail, the lowest ratio, and the first pixel that has it.
-- **The verdict.** An audit passes exactly when every pixel that was gathered, under every word on
-  every background and screen, meets that word's ratio. A valid command line always runs the audit,
-  and then the exit code is 0 only if it passes, and 1 only if it fails.
-- **Overlays.** The dark or light overlay that's found makes all of those pixels pass, as whole
-  numbers, and every fainter one of that color fails. If none is found, no opacity works. Its lowest
-  ratio is the true one. The fainter of the two is proposed, or the dark one in a tie.
-- **One screen alone.** It needs no overlay exactly when all of its pixels pass. Otherwise its
-  overlay makes them all pass, and no fainter one of either color does. If it gets none, none works.
-  Of its words, in the order that they were recorded, the one that's said to set it is the first to
-  fail 1/255 fainter.
+- **Ratios.** A ratio is never rounded up, as long as the tables of each color's brightness are
+  right.
+- **Measuring.** The fast vector code finds just what measuring one pixel at a time would: the
+  number that fail, the lowest ratio, and the first pixel that has it.
+- **The verdict.** An audit passes exactly when every measured pixel meets its word's ratio. A valid
+  command line always runs the audit, and then the exit code is 0 only if it passes, and 1 only if
+  it fails.
+- **Overlays.** The dark or light overlay that's found makes every measured pixel pass, and every
+  fainter one of that color fails. If none is found, no opacity works. The lowest ratio that's given
+  for it is the true one. The fainter of the two is proposed, or the dark one in a tie.
+- **One screen alone.** It needs no overlay exactly when all of its measured pixels pass. Otherwise
+  its overlay makes them all pass, and no fainter one of either color does. If it gets none, none
+  works. The word that sets the overlay is the first to fail when that's 1/255 fainter.
 - **Steps.** An overlay in steps, for one screen or for all, is a whole number of them and at most
-  100%. It makes all of those pixels pass, and no fainter step of either color does. It's the
-  proposal rounded up whenever that works. If none is given, no step works. The measurements, the
-  verdict and the other overlays are as described above, whatever the step.
+  100%. It makes every measured pixel pass, and no fainter step of either color does. It's the
+  proposal rounded up whenever that works. If none is given, no step works. The rules above hold
+  whatever the step.
 - **Scaling.** A picture's scaled size and what's cut off are as described above, and each scaled
   pixel is exactly that average, in the vector code too. Only a picture that's opaque all over is
   scaled.
-- **Blending.** Each channel of a blend is the nearest whole number, in the vector code too.
-- **Masks.** A mask has each pixel that its letters touch, once, and no other, whichever way round
-  it's said to be. It's refused if it has none, or if one is off a background. An opaque one is also
-  refused if nothing is said and its edge isn't all black, or for the two plain mistakes above.
-- **Gathering.** The area that's to be drawn has every letter pixel. Each is copied from its own
-  place in the row that was drawn, in its mask's order, and is measured with its own word's color
-  and ratio.
+- **Blending.** When one color is laid over another, each channel is rounded to the nearest whole
+  number, in the vector code too.
+- **Masks.** Every pixel of a mask counts as a letter, once, unless it's the paper. The paper is
+  whatever is fully clear, if the mask has any transparency. Otherwise it's pure black, or pure
+  white if `letters` is "dark". Nothing proves that your mask is that way round.
+- **Bad masks.** A mask is refused if it has no letter pixels, or if one is off a background. An
+  opaque one is also refused if `letters` is left out and its edge isn't all black, or for the two
+  plain mistakes under "Limits".
+- **Gathering.** Every letter pixel is in the part of the background that's to be drawn, and is
+  copied from its own place there. Each word is measured with its own color and ratio, at as many
+  pixels as its letters have.
 
 Checked on every run, which stops with no verdict if one is false:
 - Every row that has letters is drawn, once, from the top.
 - Every background's readings are recorded, once.
 
 Only tested:
+- Handing each stage's result to the next: that a word is measured on the pixels that were gathered
+  for it, that every screen counts toward the verdict and the overlay, and that a background's
+  readings are filed under its own name and screen, in whatever order the backgrounds finish.
 - The brightness tables, against 40-digit decimals. The built program also counts the failures among
   all 16,777,216 colors exactly, for five words.
 - What's in a drawn row: reading PNG and JPEG, which matches libpng and libjpeg-turbo bit for bit on
-  the samples, gradients, which part of each layer goes where and in what order, and that all of the
-  area is drawn. The tests keep plain versions of the JPEG decoder, decompression, PNG's filters and
-  the drawing, and compare the fast ones with them on generated and damaged input.
-- Reading audit.json, including its base64 and which `letters` each word gets, and refusing damaged,
-  translucent, animated or non-sRGB pictures. The limits above say which can get through.
-- Which size, position and layers each screen gets, and that its words are recorded in the report's
-  order. A screen's report and pictures are compared with those of an ordinary audit of a picture
-  that was cut by a plain version of the rule.
+  the samples, Exif turns, gradients, which part of each layer goes where and in what order, and
+  that all that's under the letters is drawn. The tests keep plain versions of the JPEG decoder,
+  decompression, PNG's filters and the drawing, and compare the fast ones with them on generated and
+  damaged input.
+- Reading audit.json, including its base64 and which ratio, color, place and `letters` each word
+  gets, and refusing damaged, translucent, animated or non-sRGB pictures. The limits above say which
+  can get through.
+- Which size, position and layers each screen gets, and that "set by" goes through its backgrounds
+  and words in the report's order. A screen's report and pictures are compared with those of an
+  ordinary audit of a picture that was cut by a plain version of the rule.
 - That a percentage has the same opacity in steps as in a layer, which color wins a tie in steps
   when the rounded proposal fails, and that fixed pictures show the overlay in steps.
 - Decoding a mask, including that a 16-bit one keeps its faintest pixels either way round, and that
   a dark mask is drawn as its negative would be as a light one.
 - That `--out` replaces no input. It's proved only that the check comes before any picture is saved.
-- The few lines that hand each proved step's result to the next. That includes filing a background's
-  readings under its own name and screen, in whatever order the backgrounds finish.
 - The report's words and numbers, and the pictures. The whole reports, the marks and the fixed
   pictures of 624 random audits, with light and dark masks, 128 of them with screens and 372 with a
   step, are compared with a separate model in Python.
