@@ -66,3 +66,72 @@ All of this was on the built program, with AVX-512. There was no browser to comp
 - **Size.** 2,000 screens and 50,000 backgrounds each took 4 s, and 20 gray words on 12 megapixels
   of noise took 5 s. Four turned JPEGs of 200 megapixels took 11 s and 6 GB, with screens and
   `--out`. 40,000 words on a page of 1,440 by 65,535 took 36 s with `--out`.
+
+## 2027-01-09, again, at 688cc3c
+
+This looked where the review above didn't. It found one small new bug, and more cases of the one
+above. There was no crash, lost data or wrong overlay.
+
+### Bug: an Exif turn that's stored in 32 bits is obeyed in one byte order, and ignored in the other
+
+Audit the demo with only sunset.jpg and only the word "light". After the file's first two bytes,
+insert `ffe10022 457869660000` and then one of these. Both say orientation 3, or upside down.
+
+    49492a00 08000000 0100 1201 0400 01000000 03000000 00000000    (little-endian)
+    4d4d002a 00000008 0001 0112 0004 00000001 00000003 00000000    (big-endian)
+
+- **The right answer** is the same for both files, since they have the same pixels and say the same
+  thing. NOTES.md says that a picture is turned as its Exif data says. But Exif asks for 16 bits
+  here, so turning neither, or refusing both, would be fair too. I had no browser to see which it
+  does.
+- **The program** turns the first, says `every word passes (lowest 4.41:1)`, and exits with 0. It
+  doesn't turn the second, where "light" fails at 1.00:1, and exits with 1. Neither gets a warning.
+
+I made these files by hand. With the usual 16 bits, both byte orders are turned.
+
+### The bug at a hard stop also affects diagonal gradients
+
+Use the audit above, with a mask of one pixel, `"size": [401, 401]` and the background
+`linear-gradient(to bottom right, black 50%, white 50%)`.
+
+- **The right answer** is the same at every pixel from (0, 400) to (400, 0), since the middle of
+  each is exactly at the stop.
+- **The program** fails the word at 365 of those places, such as (200, 200), at 1.00:1. It passes at
+  the other 36, such as (202, 198). With `45deg` at 400 by 400, it fails at (200, 200) and passes at
+  (217, 217).
+
+### For the owner to decide
+
+The first two are named in README.md or NOTES.md, and the others aren't.
+
+1. **Memory for text colors is taken twice over for each screen.** README.md gives "at least 128 KB"
+   for each pair of a color and a ratio. 500 tiny words, each of its own color, took 135 MB on one
+   screen, 1.3 GB on 10 and 5.2 GB on 40. A shared picture layer costs its size for each screen too:
+   one of 1920 by 1080 took 2.5 GB on 300.
+2. **Two rules can turn a narrow failure into a pass.** White on the 16-bit gray 0x59ff passes a
+   ratio of 7 at 7.00:1, and is 6.93:1 by all 16 bits. White on gray 118, with a profile that's 0.9
+   of a level lighter than sRGB, passes 4.5 at 4.54:1, and is 4.48:1 by that profile.
+3. **A picture whose whole name is a CSS color is never read.** With a black PNG called `snow`, black
+   text on `"snow"` passes at 20.30:1. On `"./snow"` it fails. Should that be refused as unclear?
+4. **One picture that's listed at two positions has one name in the report.** So "set by … on
+   sunset.jpg" doesn't say which position it means.
+5. **Some kinds of mask are 7 to 10 times slower to read.** 100 page-sized masks of 1,440 by 8,000
+   took 1.2 s as 8-bit RGBA, 8 s as 1-bit gray, 10 s as gray with alpha, and 13 s as 16-bit RGBA.
+
+### What else I tried
+
+- **AVX2.** A build with `--no-avx512` passes test/model.py and test/every_color.py, and was used
+  for about half of the runs on pictures and gradients below.
+- **Large pictures with few words.** 2,000 JPEGs of up to 2,600 by 1,500, with flat, striped and
+  noisy parts and random progressive scans, gave the same reports as libjpeg's pixels. Those pixels
+  were read from PNGs with every zlib strategy, frequent flushes and empty chunks. 12,000 damaged
+  JPEGs got the same answer whether they were decoded whole or only under the words.
+- **CSS.** 4,000 colors from `rgb` to `oklch`, and 1,257 opacities, matched my own arithmetic. Every
+  percentage that the report can print converts back to its opacity. 400 translucent gradients, with
+  unsorted, missing and double stops, were within 1.3 levels of the exact blend.
+- **Running it.** Four runs at once into one `--out` folder gave the same files as one run, and so
+  did a single core. A run that's interrupted or killed leaves the old pictures whole, and nothing
+  else. I also tried odd names of files and folders, options in any order, a closed standard output,
+  and audit.json with a byte order mark, in UTF-16 and deeply nested.
+- **Speed.** Faint or gray text at ratios near 1, over 3 megapixels of noise on three screens with
+  `"step": 1`, took under 3 s. So did a gradient of 40,000 stops at 3840 by 2160, with `--out`.
