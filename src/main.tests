@@ -1276,3 +1276,22 @@ test "there's no fixed picture if no step works" with scenarios {
     expect read_file_bytes("o/1-white-fixed.png") is none
   })
 }
+
+const sunset: [u8] = embed "../demo/sunset.jpg"
+
+test "a photograph that has lost a disk sector gets no verdict" with scenarios {
+  var damaged = copy sunset
+  damaged[2048..2560].fill(0)
+  job_text = each(
+    job_on(["sunset.jpg"]),
+    with_layers(job_on(["photo.png"]), ["sunset.jpg"]),
+    job_on_colors(["sunset.jpg"], "white"),
+  )
+  with_audit(job_text, () => {
+    write_file("a/sunset.jpg", damaged)
+    expect run_command("a") == CommandResult {
+      exit_code: 2,
+      stderr: "legible: sunset.jpg: it's a damaged JPEG: it has leftover compressed data\n",
+    }
+  })
+}
