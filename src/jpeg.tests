@@ -182,7 +182,7 @@ fn blocks_ending_with(symbol: u8) -> List<u8> {
     segment(0xc0, [8, 0, 8, 0, 16, 1, 1, 0x11, 0]),
     segment(0xc4, concat([[0x00], one_code, [0], [0x10], one_code, [symbol]])),
     segment(0xda, [1, 1, 0, 0, 63, 0]),
-    [0, 0, 0, 0, 0xff, 0xd9],
+    [0, 0xff, 0xd9],
   ])
 }
 
@@ -222,7 +222,9 @@ fn check_is_read(file: [u8], is_valid: Bool) {
 // The limits in these tests are ITU T.81's, from annex B and sections F.1.2 and C.2.
 test "only a progressive scan can end a run of blocks" {
   run = u8(each(0..15))
-  check_is_read(blocks_ending_with(run << 4), run == 0)
+  file = blocks_ending_with(run << 4)
+  check_is_read(file, run == 0)
+  if run > 0 { expect decode(file) fails jpeg_codes.bad_data() }
 }
 
 test "a table is read just if the standard has its class, its number and its symbols" {
@@ -265,7 +267,9 @@ test "a scan is read just if its units have at most ten blocks" {
   })
 
   file = with_changed(colored, 0xda, (edit body) => { body = [3, 1, 0, 2, 0, 3, 0, 0, 63, 0] })
-  check_is_read(concat([file[..file.size - 2], [0, 0xff, 0xd9]]), wide * tall + 2 <= 10)
+  blocks = Int(wide * tall + 2)
+  data = List.filled((2 * blocks).ceil_div(8), u8(0))
+  check_is_read(concat([file[..file.size - 3], data, [0xff, 0xd9]]), blocks <= 10)
 }
 
 // Each of eight blocks gets the lowest coefficient that there can be, and then a bit to correct it.
@@ -283,4 +287,54 @@ test "a refinement that goes out of range is refused, even far from the words" {
     [0xff, 0xd9],
   ])
   check_is_read(file, correction == 0)
+}
+
+// Where the marker is that ends each of a file's scans and restart intervals.
+fn data_ends(file: [u8]) -> List<Int> {
+  var ends = List<Int>(), at = signature.size
+  while file[at + 1] != 0xd9 {
+    marker = file[at + 1]
+    at += if marker is 0xd0..=0xd7 { 2 } else { 2 + Int(file.load_be16(at + 2)) }
+    if marker is 0xd0..=0xd7 | 0xda {
+      while file[at] != 0xff or file[at + 1] == 0 { at += 1 }
+      ends.push(at)
+    }
+  }
+
+  ends
+}
+
+test "a byte more after any scan or restart interval is damage, unless it's a fill byte" {
+  file = samples[each(0..samples.size)].1
+  for at in data_ends(file) {
+    check_is_read(concat([file[..at], [0], file[at..]]), false)
+    check_is_read(concat([file[..at], [0xff], file[at..]]), true)
+  }
+}
+
+test "any data is damage after the last block, and none is after the end marker" (
+  seed: u32,
+  first: u8,
+  others: List<u8>,
+) {
+  var rng = random.new(seed)
+  file = samples[rng.below(samples.size)].1
+  at = rng.choice(data_ends(file)) else panic("it has a scan")
+  extra = concat([[first], others])
+  fill = List.filled(rng.below(3), u8(0xff))
+  check_is_read(concat([file[..at], extra.replace([0xff], [0xff, 0]), fill, file[at..]]), false)
+
+  padded = concat([file[..at], fill, file[at..], extra])
+  check_is_read(padded, true)
+  expect decode(padded) == decode(file)
+}
+
+// Each block takes two bits, so some of these end just at the end of a byte.
+test "a scan is read just if its last block ends in its last byte" {
+  (blocks, size) = (each(1..14), each(0..6))
+  file = with_changed(blocks_ending_with(0x00), 0xc0, (edit body) => { body[4] = u8(8 * blocks) })
+  check_is_read(
+    concat([file[..file.size - 3], List.filled(size, u8(0)), [0xff, 0xd9]]),
+    size == (2 * blocks).ceil_div(8),
+  )
 }

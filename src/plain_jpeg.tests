@@ -210,6 +210,7 @@ fn Frame.read_scan(edit self, header: [u8], tables: Tables, file: [u8], edit at:
   interval = tables.restart_interval
   for unit in 0..across * down {
     if interval > 0 and unit > 0 and unit % interval == 0 {
+      input.check_used_up()
       if next_marker(file, edit at) != 0xd0 + (unit / interval - 1) % 8 {
         fail damaged("a restart is missing")
       }
@@ -234,6 +235,8 @@ fn Frame.read_scan(edit self, header: [u8], tables: Tables, file: [u8], edit at:
 
     input.check_end()
   }
+
+  input.check_used_up()
 }
 
 fn Frame.read_band(self, header: [u8]) -> Band {
@@ -436,6 +439,10 @@ fn Input.take_from(file: [u8], edit at: Size) -> Input {
 
 fn Input.check_end(self) {
   if @position > 8 * @data.size { fail damaged("it ends too soon") }
+}
+
+fn Input.check_used_up(self) {
+  if @position.ceil_div(8) < @data.size { fail damaged("it has leftover compressed data") }
 }
 
 fn Input.symbol(edit self, huffman: Huffman) -> Int {
