@@ -26,6 +26,8 @@
 11. An overlay that's given in steps is a whole number of them, and at most 100%. Rules 3, 4 and 9
     hold for it, among the steps. It's the proposal rounded up, whenever that works.
 12. A step changes no measurement, "Faintest" line, "Proposed" line or exit code.
+13. A JPEG with a whole byte of compressed data left over, after any scan or restart interval, never
+    gets a verdict, wherever the words are.
 
 ## Other rules
 - Contrast is WCAG 2's, on sRGB, at every pixel that a letter touches, with the text's full color.
@@ -34,7 +36,6 @@
   are gradients that CSS mixes in Oklab.
 - A CSS color outside sRGB is clamped. A PNG that gives only a gamma of 2.2, and a JPEG that names
   Adobe RGB only in its Exif data, are measured as sRGB.
-- A JPEG with leftover bytes or impossible coefficients is still read.
 - Brightness is kept to 15 places, and doubt counts against the word. So a ratio that's within
   about 10^-12 of its limit can fail. Black on white is exactly 21.
 - If several of a word's pixels share its lowest ratio, in hundredths, the report names the first in

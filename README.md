@@ -141,8 +141,11 @@ one more closing line, to paste into a style sheet:
   like a light mask. Give it a white margin, and say that it's dark.
 - A CSS color outside sRGB is clamped. A PNG that gives only a gamma of 2.2, and a JPEG that names
   Adobe RGB only in its Exif data, are measured as sRGB. A screen may show any of them differently.
-- A JPEG has no checksum, so only damage that breaks its rules is found. One with leftover bytes or
-  impossible coefficients is still read, and another decoder may show it differently.
+- A JPEG is damaged if a whole byte of compressed data is left over after the last block of a scan
+  or a restart interval. Fill bytes of 0xff before a marker are allowed, and so is anything after the
+  picture's end marker. A JPEG that's padded with other bytes must be saved again.
+- A JPEG has no checksum, so some damage still can't be found. One whose blocks still end in the
+  right place is read, even with impossible coefficients, and a word can pass on the wrong pixels.
 
 ## What's proved, and what's tested
 

@@ -5,7 +5,7 @@
 // is only used from a unit where the one before it has been seen to start too.
 import cursor/bits { peek_at }
 import ./jpeg_codes { Huffman, end_of_block, signed, sixteen_zeros }
-import ./jpeg_scan { Scan }
+import ./jpeg_scan { Scan, has_leftovers }
 
 // A unit's place in the data, in bits, and each member's first coefficient in the unit before.
 pub data Unit { position: u32, previous_dcs: [i16; 3] }
@@ -260,7 +260,7 @@ pub fn index(scan: Scan, data: [u8]) -> List<Unit>? {
   }
 
   try units.add(tables, data, last.starts[used..])
-  if units.left == 0 { units.found } else { none }
+  if units.left == 0 and not has_leftovers(data, units.end) { units.found } else { none }
 }
 
 // Moves `known` to the start of a unit that `guess` has too, and returns where that is in its
@@ -281,7 +281,8 @@ fn meet(tables: Tables, data: [u8], edit known: Cursor, guess: Cursor) -> Size? 
   none
 }
 
-type Units { found: List<Unit>, left: Size, dcs: [Int; 3] = [0; 3] }
+// `end` is the position after the last unit that's been found.
+type Units { found: List<Unit>, left: Size, end: Size = 0, dcs: [Int; 3] = [0; 3] }
 
 // `starts` begins at a unit. Adds each that's followed by the start of another.
 fn Units.add(edit self, tables: Tables, data: [u8], starts: [u32]) -> ()? {
@@ -310,6 +311,7 @@ fn Units.add(edit self, tables: Tables, data: [u8], starts: [u32]) -> ()? {
     @dcs[member] = dc
   }
 
+  if count > 0 { @end = starts[count * unit_size] }
   @left -= count
   ()
 }

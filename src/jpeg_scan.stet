@@ -119,6 +119,10 @@ pub inline fn check_end(data: [u8], position: Size) {
   if position > 8 * data.size { fail damaged("it ends too soon") }
 }
 
+// Whether a whole byte is left, when the last block of some data ends at `position`. Damage often
+// decodes as blocks that are too short, and then this is the only sign of it.
+pub fn has_leftovers(data: [u8], position: Size) -> Bool { position + 8 <= 8 * data.size }
+
 // Adds what the scan has of the strip with this number. A scan that's been cut short at a restart
 // stops there.
 pub fn Reader.read(edit self, number: Size, edit strip: Strip, edit refiner: Refiner) {
@@ -143,8 +147,13 @@ pub fn Reader.read(edit self, number: Size, edit strip: Strip, edit refiner: Ref
       }
 
       units = Span { start: done, end: min(done + @units_left, scan.across) }
-      @read_units(data[..scan.ends[@stretches_begun - 1]], row, units, edit strip, edit refiner)
+      so_far = data[..scan.ends[@stretches_begun - 1]]
+      @read_units(so_far, row, units, edit strip, edit refiner)
       @units_left -= units.end - units.start
+      if @units_left == 0 and has_leftovers(so_far, @cursor.position) {
+        fail damaged("it has leftover compressed data")
+      }
+
       done = units.end
     }
   }
@@ -169,8 +178,8 @@ fn Scan.wanted_units(self, row: Size, strip: Strip) -> List<Span> {
 fn Reader.restart(edit self) {
   @cursor = Cursor { position: 8 * (@scan.ends[..@stretches_begun].last() else 0) }
   if edit @kind is :blocks(reader) { reader.restart([0; 3]) }
+  @units_left = min(@scan.interval, @scan.across * @scan.down - @stretches_begun * @scan.interval)
   @stretches_begun += 1
-  @units_left = @scan.interval
 }
 
 fn Reader.read_units(
