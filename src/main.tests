@@ -1295,3 +1295,69 @@ test "a photograph that has lost a disk sector gets no verdict" with scenarios {
     }
   })
 }
+
+// Writes a mask that's all letters.
+fn write_block(name: Str, width: Size, height: Size) {
+  write_file("a/{name}", plain_png(sketch(List.filled(height, "o".repeat(width)[..]))))
+}
+
+const fixed_on_white = """
+  Faintest dark overlay:  #00000089, opacity 137/255 (53.8%)
+  Faintest light overlay: none works
+  Proposed: put #00000089 under the text. Measured again, every word passes (lowest 4.54:1).
+  """
+
+test "a word fails all the way along a hard stop" with scenarios {
+  job_text = """
+    \{"ratio": 4.5, "size": [390, 640], "backgrounds": [
+      "linear-gradient(90deg, black 25%, white 25%)",
+      "linear-gradient(to right, black 25%, white 25%)"], "words": [
+      \{"text": "High", "mask": "word.png", "x": 58, "y": 0, "color": "white"},
+      \{"text": "Low", "mask": "word.png", "x": 58, "y": 600, "color": "white"}]}
+    """
+  stdout = """
+    linear-gradient(90deg, black 25%, white 25%): 2 of 2 words fail
+      "High" is under 4.50:1 at 20 of 800 pixels, down to 1.00:1 at (97, 0)
+      "Low" is under 4.50:1 at 20 of 800 pixels, down to 1.00:1 at (97, 600)
+    linear-gradient(to right, black 25%, white 25%): 2 of 2 words fail
+      "High" is under 4.50:1 at 20 of 800 pixels, down to 1.00:1 at (97, 0)
+      "Low" is under 4.50:1 at 20 of 800 pixels, down to 1.00:1 at (97, 600)
+
+    {fixed_on_white}
+
+    """
+  with_audit(job_text, () => {
+    write_block("word.png", 40, 20)
+    expect run_command("a") == CommandResult { exit_code: 1, stdout }
+  })
+}
+
+test "pixels at a hard stop have the color after it, on sides, corners and diagonals"
+    with scenarios {
+  job_text = job_on([
+    "linear-gradient(to left, black 42%, white 42%)",
+    "linear-gradient(180deg, black 50%, white 50%)",
+    "linear-gradient(225deg, black 50%, white 50%)",
+    "linear-gradient(to bottom left, black 46%, white 46%)",
+    "linear-gradient(to bottom right, black 50%, white 50%)",
+  ])
+  stdout = """
+    linear-gradient(to left, black 42%, white 42%): 1 of 1 word fails
+      "Hi" is under 4.50:1 at 375 of 625 pixels, down to 1.00:1 at (0, 0)
+    linear-gradient(180deg, black 50%, white 50%): 1 of 1 word fails
+      "Hi" is under 4.50:1 at 325 of 625 pixels, down to 1.00:1 at (0, 12)
+    linear-gradient(225deg, black 50%, white 50%): 1 of 1 word fails
+      "Hi" is under 4.50:1 at 325 of 625 pixels, down to 1.00:1 at (0, 0)
+    linear-gradient(to bottom left, black 46%, white 46%): 1 of 1 word fails
+      "Hi" is under 4.50:1 at 372 of 625 pixels, down to 1.00:1 at (0, 0)
+    linear-gradient(to bottom right, black 50%, white 50%): 1 of 1 word fails
+      "Hi" is under 4.50:1 at 325 of 625 pixels, down to 1.00:1 at (24, 0)
+
+    {fixed_on_white}
+
+    """
+  with_audit(job_text.replace(`"words"`, `"size": [25, 25], "words"`), () => {
+    write_block("word.png", 25, 25)
+    expect run_command("a") == CommandResult { exit_code: 1, stdout }
+  })
+}
