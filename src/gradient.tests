@@ -1,3 +1,5 @@
+import random
+
 fn drawn(arguments: Str, width: Size, height: Size) -> List<Rgba> {
   gradient = parse(arguments) else panic("it should parse")
   var pixels = List.filled(width * height, color.clear)
@@ -63,4 +65,97 @@ test "a gradient is read just if CSS mixes its colors in sRGB, as they're writte
   expect colors.parse(shade) is not none
   arguments = each("{shade}, red", "to top, red, {shade} 10% 20%, blue", "red, {shade}")
   expect (parse(arguments) is not none) == is_plain
+}
+
+// Every direction that whole numbers can describe, as steps to the right and down.
+fn exact_directions(width: Int, height: Int) -> List<(Text, Int, Int)> {
+  [
+    ("to top", 0, -1),
+    ("to right", 1, 0),
+    ("to bottom", 0, 1),
+    ("to left", -1, 0),
+    ("to top right", height, -width),
+    ("to bottom right", height, width),
+    ("to bottom left", -height, width),
+    ("to top left", -height, -width),
+    ("0deg", 0, -1),
+    ("45deg", 1, -1),
+    ("90deg", 1, 0),
+    ("135deg", 1, 1),
+    ("180deg", 0, 1),
+    ("225deg", -1, 1),
+    ("270deg", -1, 0),
+    ("315deg", -1, -1),
+  ]
+}
+
+test "a hard stop splits the pixels as whole numbers do" {
+  (width, height) = each((25, 25), (10, 30), (50, 5), (7, 13))
+  (direction, right, down) = exact_directions(width, height)[each(0..16)]
+  length = width * right.abs() + height * down.abs()
+  for percent in 0..=100 {
+    expected = List.filled_by(width * height, i => {
+      twice_along = (2 * (i % width) + 1 - width) * right + (2 * (i / width) + 1 - height) * down
+      if 50 * (twice_along + length) >= percent * length { u8(255) } else { 0 }
+    })
+
+    expect reds("{direction}, black {percent}%, white {percent}%", width, height) == expected
+  }
+}
+
+test "at any angle and size, a pixel at a hard stop has the color after it" (
+  tenths: i16,
+  seed: u32,
+) {
+  var rng = random.new(seed)
+  (width, height) = (rng.below(1 << rng.below(17)) + 1, rng.below(1 << rng.below(17)) + 1)
+  (x, y, degrees) = (rng.below(width), rng.below(height), F64(tenths) / 10.0)
+  (right, up) = (degrees.to_radians().sin(), degrees.to_radians().cos())
+  length = F64(width) * right.abs() + F64(height) * up.abs()
+  along = (F64(2 * x + 1 - width) * right - F64(2 * y + 1 - height) * up + length) / 2.0
+
+  // Just over a millionth of a pixel is too far to count.
+  for (gap, expected) in [(-1.01e-6, color.white), (0.0, color.white), (1.01e-6, color.black)] {
+    stop = "{(100.0 * (along + gap) / length).to_fixed(15)}%"
+    for stops in [
+      "black {stop}, white {stop}",
+      "red, black {stop}, blue {stop}, white {stop}, red",
+    ] {
+      var row = List.filled(width, color.clear)
+      (parse("{degrees}deg, {stops}") else panic("it should parse")).fill(
+        width,
+        height,
+        0,
+        y,
+        edit row,
+      )
+      expect row[x] == expected
+    }
+  }
+}
+
+// The pixel's middle is within a millionth of these stops, but only a hard stop may claim it.
+expect reds("to right, black 50.00001%, white 50.00002%", 1, 1) == [0]
+expect reds("to right, black 50.00001%, gray 50.00001%, white 50.00002%", 1, 1) == [128]
+
+test "a quarter turn draws just what its side does, with identical rows or columns" (
+  seed: u32,
+  turns: i8,
+) {
+  var rng = random.new(seed)
+  (width, height, quarter) = (rng.below(60) + 1, rng.below(60) + 1, rng.below(4))
+  stops = List
+    .filled_by(rng.below(3) + 2, _ => {
+      shade = rng.choice(["black", "white", "#0008", "#{rng.below(1 << 32).hex(8)}"])
+        else panic("there are some")
+      if rng.below(2) == 0 { shade } else { "{shade} {5 * rng.below(21)}%" }
+    })
+    .join(", ")
+
+  side = ["top", "right", "bottom", "left"][quarter]
+  pixels = drawn("{90 * quarter + 360 * Int(turns)}deg, {stops}", width, height)
+  expect pixels == drawn("to {side}, {stops}", width, height)
+  for i, pixel in pixels {
+    expect pixel == pixels[if side is "left" | "right" { i % width } else { i - i % width }]
+  }
 }
