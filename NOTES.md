@@ -28,6 +28,8 @@
 12. A step changes no measurement, "Faintest" line, "Proposed" line or exit code.
 13. A JPEG with a whole byte of compressed data left over, after any scan or restart interval, never
     gets a verdict, wherever the words are.
+14. A gradient that runs straight across has identical rows, and one that runs straight down has
+    identical columns.
 
 ## Other rules
 - Contrast is WCAG 2's, on sRGB, at every pixel that a letter touches, with the text's full color.

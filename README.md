@@ -51,6 +51,9 @@ The folder holds the pictures and an `audit.json` like this one. demo/ has a lon
 - Each of the `backgrounds` is a PNG or JPEG in sRGB, a CSS color, or a CSS `linear-gradient` with
   an angle in `deg` or a side or corner, and stops in percent. It has to be opaque. A gradient's
   colors are names, hex, `rgb`, `hsl` or `hwb`, since CSS doesn't mix the others in sRGB.
+- A pixel has the gradient's color at its middle. At a hard stop, that's the color after the stop,
+  and a middle within a millionth of a pixel may count as at it. `0deg`, `90deg`, `180deg` and
+  `270deg`, give or take whole turns, draw exactly what their sides do.
 - `layers` are optional, are written in the same ways, and may be translucent. They go over every
   background, from the bottom up. A proposed overlay goes over them, and under the text.
 - `size` is only needed if a background is a color or a gradient. Without screens, pictures are

@@ -5,8 +5,9 @@ import ./color { Rgba }
 // `toward` is a side or a corner, as steps of -1, 0 or 1 to the right and down.
 type Direction = degrees(F64) | toward(right: Int, down: Int)
 
-// `at` runs from 0 at the start of the gradient's line to 1 at its end.
-data Stop { color: Rgba, at: F64 }
+// `at` runs from 0 at the start of the gradient's line to 1 at its end. Stops that share a place
+// make a hard stop, and `hard_at` is the first such place from this one on.
+data Stop { color: Rgba, at: F64, hard_at: F64 = F64.infinity() }
 
 pub type Gradient { direction: Direction, stops: List<Stop> } where stops.size >= 2
 
@@ -57,7 +58,7 @@ fn number_before(text: Str, unit: Str) -> F64? {
 }
 
 fn parse_direction(text: Str) -> Direction? {
-  if number_before(text, "deg") is some(angle) { return :degrees(angle) }
+  if number_before(text, "deg") is some(angle) { return at_angle(angle) }
 
   var right = 0, down = 0
   for word in (try text.strip_prefix("to ")).words() {
@@ -71,6 +72,16 @@ fn parse_direction(text: Str) -> Direction? {
   }
 
   :toward(right, down)
+}
+
+// A quarter turn becomes its side, since its sine and cosine wouldn't be exact.
+fn at_angle(degrees: F64) -> Direction {
+  angle = degrees % 360.0
+  for i, side in [Direction.toward(0, -1), :toward(1, 0), :toward(0, 1), :toward(-1, 0)] {
+    if angle == F64(90 * i) or angle == F64(90 * i - 360) { return side }
+  }
+
+  :degrees(angle)
 }
 
 // As in CSS, no stop comes before an earlier one, and those with no place are spread evenly.
@@ -90,6 +101,11 @@ fn placed(shades: [Rgba], places: [F64?]) -> List<Stop> {
     stops.push(Stop { color: shades[i], at: end })
   }
 
+  for i in reverse 1..stops.size {
+    if stops[i - 1].at == stops[i].at { stops[i].hard_at = stops[i].at }
+    stops[i - 1].hard_at = stops[i].hard_at
+  }
+
   stops
 }
 
@@ -99,7 +115,7 @@ pub fn Gradient.is_opaque(self) -> Bool { @stops.all(stop => color.alpha(stop.co
 pub fn Gradient.fill(self, width: Int, height: Int, x: Int, y: Int, edit out: [Rgba]) {
   (w, h) = (F64(width), F64(height))
   (right, down) = match @direction {
-    :degrees(angle) => ((angle % 360.0).to_radians().sin(), -(angle % 360.0).to_radians().cos())
+    :degrees(angle) => (angle.to_radians().sin(), -angle.to_radians().cos())
     // This is square to the diagonal between the two other corners.
     :toward(across, along) => (F64(across) * h, F64(along) * w)
   }
@@ -107,15 +123,20 @@ pub fn Gradient.fill(self, width: Int, height: Int, x: Int, y: Int, edit out: [R
   length = (w * right).abs() + (h * down).abs()
   at_left_edge = ((0.5 - w / 2.0) * right + (F64(y) + 0.5 - h / 2.0) * down) / length + 0.5
   line = Line { start: at_left_edge, step: right / length }
+  reach = hard_stop_reach * (right * right + down * down).sqrt() / length
 
   // A row passes each stop only once, so it's drawn in stretches that lie between two stops.
   var done = 0
   while done < out.size {
-    next = @next_stop(line.at(F64(x + done)))
+    at = line.at(F64(x + done))
+    var next = @stops.partition_point(stop => stop.at <= at)
+    while next < @stops.size and @stops[next].edge(reach) <= at { next += 1 }
+    low = if next == 0 { -F64.infinity() } else { @stops[next - 1].edge(reach) }
+    high = if next == @stops.size { F64.infinity() } else { @stops[next].edge(reach) }
     var end = out.size
-    if @next_stop(line.at(F64(x + end - 1))) != next {
+    if not low <= line.at(F64(x + end - 1)) < high {
       end = done + 1
-      while @next_stop(line.at(F64(x + end))) == next { end += 1 }
+      while low <= line.at(F64(x + end)) < high { end += 1 }
     }
 
     if next == 0 or next == @stops.size {
@@ -133,7 +154,12 @@ data Line { start: F64, step: F64 }
 
 inline fn Line.at(self, x: F64) -> F64 { @start + @step * x }
 
-fn Gradient.next_stop(self, at: F64) -> Int { @stops.partition_point(stop => stop.at <= at) }
+// Rounding can leave a pixel's middle just short of a hard stop that it's exactly at. So one that's
+// within this much of a pixel counts as at it, which is far more than the rounding.
+const hard_stop_reach = 0.5e-6
+
+// Where pixels begin to be past this stop. `reach` is `hard_stop_reach` as a share of the line.
+inline fn Stop.edge(self, reach: F64) -> F64 { min(@at, @hard_at - reach) }
 
 const lanes = 8
 const lane_numbers: [F64; lanes] = [0.0, 1.0, 2.0, 3.0, 4.0, 5.0, 6.0, 7.0]
@@ -145,7 +171,9 @@ simd fn fade(before: Stop, after: Stop, line: Line, x: Int, edit out: [Rgba]) {
     column = F64(x + at)
     var progress = [0.0; lanes], row = [color.clear; lanes]
     for k in 0..lanes {
-      progress[k] = (line.at(column + lane_numbers[k]) - first) / span
+      // A pixel that counts as at a hard stop may be just short of it.
+      past = line.at(column + lane_numbers[k]) - first
+      progress[k] = (if past > 0.0 { past } else { 0.0 }) / span
     }
 
     for k in 0..lanes { row[k] = between(start, end, progress[k]) }
