@@ -75,6 +75,22 @@ pub fn exif_turn(turn: u8) -> List<u8> {
   concat(["MM", [0, 42, 0, 0, 0, 8, 0, 1], [1, 0x12, 0, 3, 0, 0, 0, 1, 0, turn, 0, 0]])
 }
 
+// The same, in either byte order, with any kind of value and any count of them. `value` has the
+// bytes of the first, from the highest.
+pub fn exif_with(is_little: Bool, kind: u16, count: u32, value: [u8]) -> List<u8> {
+  numbers: List<List<u8>> = [
+    [0, 42],
+    [0, 0, 0, 8],
+    [0, 1],
+    [1, 0x12],
+    copy kind.be_bytes()[..],
+    copy count.be_bytes()[..],
+    copy value,
+  ]
+  stored = numbers.flat_map(number => if is_little { number.reversed() } else { number })
+  concat([if is_little { "II" } else { "MM" }, stored, List.filled(8 - value.size, u8(0))])
+}
+
 // Compresses bytes that arrive in pieces.
 pub fn deflate(bytes: [u8], piece_size: Size = 1 << 18) -> List<u8> {
   var deflater = Deflater.new()

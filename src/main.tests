@@ -6,7 +6,7 @@ import ./color
 import ./jpeg
 import ./png
 import ./profile
-import ./helpers { deep_png, exif_turn, plain_png, sketch }
+import ./helpers { deep_png, exif_turn, exif_with, plain_png, sketch }
 import ./plain_drawing { noise, plain_crop }
 
 const job = """
@@ -1358,6 +1358,47 @@ test "pixels at a hard stop have the color after it, on sides, corners and diago
     """
   with_audit(job_text.replace(`"words"`, `"size": [25, 25], "words"`), () => {
     write_block("word.png", 25, 25)
+    expect run_command("a") == CommandResult { exit_code: 1, stdout }
+  })
+}
+
+// A black pixel and then a white one, as they're stored.
+fn png_with_exif(exif: [u8]) -> List<u8> {
+  plain = plain_png(sketch([".#"]))
+  concat([plain[..33], helpers.chunk("eXIf", exif), plain[33..]])
+}
+
+test "a turn that's stored in 32 bits is refused, in either byte order" with scenarios {
+  exif = exif_with(is_little: each(true, false), 4, 1, [0, 0, 0, 3])
+  with_audit(job_on([data_url(png_with_exif(exif))]), () => {
+    write_block("word.png", 1, 1)
+    result = run_command("a")
+    expect result.exit_code == 2 and result.stdout == ""
+    expect result.stderr.starts_with("legible: background 1: ") and result.stderr.contains("Exif")
+  })
+}
+
+test "an orientation of 0 or 1 in 32 bits is no turn, and one in 16 bits is obeyed" with scenarios {
+  notes = [
+    exif_with(is_little: true, 4, 1, [0, 0, 0, 1]),
+    exif_with(is_little: false, 4, 1, [0, 0, 0, 0]),
+    exif_with(is_little: true, 3, 1, [0, 3]),
+    exif_with(is_little: false, 3, 1, [0, 3]),
+  ]
+  stdout = """
+    background 1: every word passes (lowest 21.00:1)
+    background 2: every word passes (lowest 21.00:1)
+    background 3: 1 of 1 word fails
+      "Hi" is under 4.50:1 at 1 of 1 pixels, down to 1.00:1 at (0, 0)
+    background 4: 1 of 1 word fails
+      "Hi" is under 4.50:1 at 1 of 1 pixels, down to 1.00:1 at (0, 0)
+
+    {fixed_on_white}
+
+    """
+  urls = notes.map(exif => data_url(png_with_exif(exif)))
+  with_audit(job_on(urls.map(url => url[..])), () => {
+    write_block("word.png", 1, 1)
     expect run_command("a") == CommandResult { exit_code: 1, stdout }
   })
 }
