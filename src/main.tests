@@ -1402,3 +1402,23 @@ test "an orientation of 0 or 1 in 32 bits is no turn, and one in 16 bits is obey
     expect run_command("a") == CommandResult { exit_code: 1, stdout }
   })
 }
+
+test "an orientation that's unclear is refused, whatever the picture is used for" with scenarios {
+  exif = exif_with(is_little: false, 3, 2, [0, 1])
+  note = concat([[0xff, 0xe1], u16(exif.size + 8).be_bytes(), "Exif", [0, 0], exif])
+  (name, file) = each(
+    (each("photo", "layer", "word.png"), png_with_exif(exif)),
+    (each("photo", "layer"), concat([small_jpeg[..2], note, small_jpeg[2..]])),
+  )
+  plain = with_layers(job_on(["photo"]), ["layer"])
+  on_screen = plain
+    .replace(`"words"`, `"screens": [{"name": "a", "size": [2, 1], "words"`)
+    .replace(`, "backgrounds"`, `}], "backgrounds"`)
+  with_audit(each(plain, on_screen), () => {
+    for each_name in ["photo", "layer"] { write_file("a/{each_name}", png_with_exif([])) }
+    write_file("a/{name}", file)
+    result = run_command("a")
+    expect result.exit_code == 2 and result.stdout == ""
+    expect result.stderr.contains(" {name}: ") and result.stderr.contains("Exif")
+  })
+}
