@@ -53,6 +53,9 @@
 - Any `letters` but "light" or "dark" is bad input, even null.
 - A picture is turned as its first Exif data says, if that comes before its pixels. One that names
   no color space is taken as sRGB.
+- Exif's whole numbers are those of 8, 16 or 32 bits, so a fraction or a float is refused even if
+  it's 1. Exif data that's cut short is ignored, unless it has already given the orientation another
+  kind or count than one unsigned 16-bit number.
 - A color profile counts as sRGB if it has sRGB's primaries, shows each level within one level of
   where sRGB does, and has no lookup table.
 - A PNG is damaged if a chunk that bears on its pixels is repeated or out of place. Exif data is let

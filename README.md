@@ -144,6 +144,9 @@ one more closing line, to paste into a style sheet:
   like a light mask. Give it a white margin, and say that it's dark.
 - A CSS color outside sRGB is clamped. A PNG that gives only a gamma of 2.2, and a JPEG that names
   Adobe RGB only in its Exif data, are measured as sRGB. A screen may show any of them differently.
+- A JPEG or a PNG is only turned by an Exif orientation that's one unsigned 16-bit number. A single
+  whole number of another kind means no turn, unless it's from 2 to 8. That and any other orientation
+  is bad input, in a background, a layer or a mask, since there's no telling what a browser shows.
 - A JPEG is damaged if a whole byte of compressed data is left over after the last block of a scan
   or a restart interval. Fill bytes of 0xff before a marker are allowed, and so is anything after the
   picture's end marker. A JPEG that's padded with other bytes must be saved again.

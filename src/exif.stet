@@ -2,16 +2,19 @@
 // that note, so without it the words would be measured against the wrong pixels.
 import cursor
 import ./color
-import ./picture { Picture, Side }
+import ./picture { Picture, Side, Unreadable }
 
 const orientation_tag = 0x0112
 
 pub type Turn { orientation: u16 }
 
-// Like a browser, this ignores data that it can't read.
+pub const no_turn = Turn { orientation: 1 }
+
+// Like a browser, this ignores data that it can't read. It fails if the data gives an orientation
+// that browsers may not agree on.
 pub fn Turn.of(exif: [u8]) -> Turn {
-  found = orientation(exif) catch _ { 1 }
-  Turn { orientation: if found is 2..=8 { found } else { 1 } }
+  found = orientation(exif) catch cursor.Error(_) { return no_turn }
+  if found is 2..=8 { Turn { orientation: found } } else { no_turn }
 }
 
 pub fn Turn.is_upright(self) -> Bool { @orientation == 1 }
@@ -48,12 +51,38 @@ fn orientation(exif: [u8]) -> u16 {
   _ = header.bytes(4)
   _ = entries.bytes(header.u32(order))
   for _ in 0..entries.u16(order) {
-    tag = entries.u16(order)
-    _ = entries.bytes(6)  // The value's type and count
-    value = entries.u16(order)
-    if tag == orientation_tag { return value }
-    _ = entries.bytes(2)
+    (tag, kind, count) = (entries.u16(order), entries.u16(order), entries.u32(order))
+    if tag != orientation_tag {
+      _ = entries.bytes(4)
+      continue
+    }
+
+    if count == 1 and kind == unsigned_16 { return entries.u16(order) }
+    if count == 1 and whole_number(entries.rest, kind, order) is some(n) and n is not 2..=8 {
+      return 1
+    }
+
+    fail Unreadable {
+      why: "its Exif orientation isn't one unsigned 16-bit number, so save it again",
+    }
   }
 
   1
+}
+
+const unsigned_16 = 3
+
+// Reads one of Exif's other kinds of whole number. A negative one comes out as a large one.
+fn whole_number(value: [u8], kind: u16, order: cursor.ByteOrder) -> u32? {
+  var input = cursor.new(value)
+  {
+    match kind {
+      1 | 6 => some(u32(input.u8()))
+      8 => some(u32(input.u16(order)))
+      4 | 9 => some(input.u32(order))
+      else => none
+    }
+  } catch cursor.Error(_) {
+    none
+  }
 }

@@ -44,7 +44,7 @@ type Tables {
   restart_interval: Int = 0,
   is_jfif: Bool = false,
   adobe_transform: u8? = none,
-  exif: List<u8> = [],
+  turn: exif.Turn? = none,
   profile: List<u8> = [],
 }
 
@@ -69,7 +69,7 @@ pub fn Jpeg.open(take bytes: List<u8>) -> Jpeg {
 
   frame = found else fail damaged("it has no picture")
   is_rgb = frame.is_rgb(tables)
-  Jpeg { file, frame, is_rgb, turn: exif.Turn.of(tables.exif) }
+  Jpeg { file, frame, is_rgb, turn: tables.turn else exif.no_turn }
 }
 
 // As it's stored, before any turn.
@@ -134,8 +134,8 @@ fn read_segments(edit file: [u8], edit tables: Tables, edit frame: Frame?) {
       // A browser has decided how to show the picture by its first scan.
       0xe0 | 0xe1 | 0xee if frame is some(begun) and not begun.scans.is_empty() => {}
       0xe0 if body.starts_with("JFIF") => tables.is_jfif = true
-      0xe1 if body.starts_with("Exif") and body.size > 6 and tables.exif.is_empty() =>
-        tables.exif = copy body[6..]
+      0xe1 if body.starts_with("Exif") and body.size > 6 and tables.turn is none =>
+        tables.turn = exif.Turn.of(body[6..])
       0xe2 if body.starts_with("ICC_PROFILE") and body.size > 14 =>
         tables.profile.extend(body[14..])
       0xee if body.starts_with("Adobe") => tables.adobe_transform = body.get(11)

@@ -40,7 +40,7 @@ type Tables {
   restart_interval: Int = 0,
   is_jfif: Bool = false,
   adobe_transform: u8? = none,
-  exif: List<u8> = [],
+  turn: exif.Turn? = none,
   profile: List<u8> = [],
 }
 
@@ -60,7 +60,7 @@ pub fn decode(file: [u8]) -> Picture {
   }
 
   stored = to_picture(channels(frame, tables), frame.width, frame.height)
-  exif.Turn.of(tables.exif).upright(stored)
+  (tables.turn else exif.no_turn).upright(stored)
 }
 
 fn read_segments(file: [u8], edit tables: Tables) -> Frame {
@@ -92,8 +92,8 @@ fn read_segments(file: [u8], edit tables: Tables) -> Frame {
       }
       0xe0 | 0xe1 | 0xee if has_scan => {}
       0xe0 if body.starts_with("JFIF") => tables.is_jfif = true
-      0xe1 if body.starts_with("Exif") and body.size > 6 and tables.exif.is_empty() =>
-        tables.exif = copy body[6..]
+      0xe1 if body.starts_with("Exif") and body.size > 6 and tables.turn is none =>
+        tables.turn = exif.Turn.of(body[6..])
       0xe2 if body.starts_with("ICC_PROFILE") and body.size > 14 =>
         tables.profile.extend(body[14..])
       0xee if body.starts_with("Adobe") => tables.adobe_transform = body.get(11)

@@ -31,7 +31,7 @@ data Chunks {
   palette: List<u8> = [],
   transparency: List<u8> = [],
   stream: List<Span> = [],
-  turn: exif.Turn = exif.Turn.of([]),
+  turn: exif.Turn = exif.no_turn,
   color_notes: Map<Text, List<u8>> = Map(),  // the chunks that name a color space
 }
 
