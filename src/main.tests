@@ -1422,3 +1422,16 @@ test "an orientation that's unclear is refused, whatever the picture is used for
     expect result.stderr.contains(" {name}: ") and result.stderr.contains("Exif")
   })
 }
+
+// One word, "Sale", of a single pixel.
+fn job_on_dot(backgrounds: [Str], ink: Str) -> Text {
+  job_in_steps("5", "4.5", backgrounds, ink).replace(`"step": 5, `, "")
+}
+
+test "a color's name is refused if it's also a file's" with scenarios {
+  with_audit(job_on_dot(["snow"], "black"), () => {
+    write_file("a/snow", "any file\n")
+    result = run_command("a")
+    expect result.exit_code == 2 and result.stdout == "" and result.stderr.contains("./snow")
+  })
+}
