@@ -45,3 +45,15 @@ sed -n '/ on desktop:/,/^$/p' out | sed '/^$/d; s/ on desktop:/:/' | diff plain 
 grep -q '^desktop alone needs #0000006a (41.6%), set by "light" on sunset.jpg.$' out
 grep -q '^phone alone needs #00000065 ' out
 test -s screens/phone-1-sunset-marked.png
+
+# A link with a color's name counts as what it leads to. One that leaves the folder can't be followed,
+# so it may be a picture.
+sed 's/"snow.jpg"/"snow"/' "$project/demo/audit.json" > fixed/audit.json
+ln -s masks fixed/snow
+expect_exit 1 fixed
+for target in snow.jpg ../plain; do
+  rm fixed/snow
+  ln -s "$target" fixed/snow
+  expect_exit 2 fixed
+  grep -qF ./snow err
+done
