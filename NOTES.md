@@ -66,6 +66,9 @@
 - Words that overlap are each measured against the background, and not against each other.
 - `size` is at most 65,535 each way, as a JPEG's is.
 - Files are named relative to the audit's folder, and can't be outside it.
+- Only a color's name, including `transparent`, clashes with a file. `#fff`, `rgb(…)` and a gradient
+  are never files. A link counts as what it leads to, and as a file if it can't be followed out of
+  the folder.
 - A mask, background or layer that begins `data:` is never a file's name, so such a file is written
   `./data:…`. A data URL holds only a PNG. Its base64 has its padding, and no spaces, line breaks or
   URL-safe letters.

@@ -56,6 +56,8 @@ The folder holds the pictures and an `audit.json` like this one. demo/ has a lon
   `270deg`, give or take whole turns, draw exactly what their sides do.
 - `layers` are optional, are written in the same ways, and may be translucent. They go over every
   background, from the bottom up. A proposed overlay goes over them, and under the text.
+- A background or a layer that's a color's name, such as `snow`, is bad input if the folder has a
+  file of that name. Write `./snow` for the file, or the color in hex.
 - `size` is only needed if a background is a color or a gradient. Without screens, pictures are
   never scaled, so supply them at the size they're shown.
 - A word's `mask` is a PNG of it, white on black, black on white or any color on transparent, with

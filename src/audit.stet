@@ -62,7 +62,7 @@ fn Audit.scales(self) -> Bool { @screens.any(screen => screen.device is not none
 pub fn load(folder: Path) -> Audit {
   asked = read_job(folder)
   backgrounds =
-    List.filled_by(asked.backgrounds.size, i => list_background(asked.backgrounds[i], i))
+    List.filled_by(asked.backgrounds.size, i => list_background(folder, asked.backgrounds[i], i))
   step = asked.step else none
   files = files_of(asked, backgrounds)
   if asked.screens is some(listed) {
@@ -106,11 +106,12 @@ fn read_job(folder: Path) -> Job {
   }
 }
 
-fn list_background(written: job.Background, index: Size) -> Entry {
+fn list_background(folder: Path, written: job.Background, index: Size) -> Entry {
   match written {
     :plain(text) => Entry.of(text, "background", index)
     :placed(job.Placed { picture, position }) => {
       if not is_inline(picture) and not is_file_name(picture) {
+        check_hides_no_file(folder, picture)
         fail bad(picture, "\"picture\" can't be a color or a gradient")
       }
 
@@ -402,7 +403,11 @@ fn load_background(folder: Path, entry: Entry) -> Background {
     return reading_picture(name, () => Background.open_png(:bytes(read_inline(name, text))))
   }
 
-  if colors.parse(text) is some(solid) { return :paint(:solid(solid.rgba)) }
+  if colors.parse(text) is some(solid) {
+    check_hides_no_file(folder, text)
+    return :paint(:solid(solid.rgba))
+  }
+
   if is_gradient(text) {
     if text.strip_prefix("linear-gradient(") is some(rest)
         and gradient.parse(rest.trim_suffix(")")) is some(linear) {
@@ -418,6 +423,20 @@ fn load_background(folder: Path, entry: Entry) -> Background {
 
 fn is_file_name(text: Str) -> Bool {
   not is_inline(text) and colors.parse(text) is none and not is_gradient(text)
+}
+
+// Fails if this color or gradient is a color's name, and a file's too.
+fn check_hides_no_file(folder: Path, text: Str) {
+  if text.bytes.all(c => c.is_letter()) and may_be_file(locate(folder, text)) {
+    fail bad(text, "it's a color and a file, so write ./{text} for the file, or the color in hex")
+  }
+}
+
+// A link counts as what it leads to. What can't be looked at, such as a link out of the folder, may
+// be a file.
+pub fn may_be_file(path: Path) -> Bool {
+  found = io.stat(path) catch _ { return true }
+  found is some(stat) and stat.kind != :folder
 }
 
 fn locate(folder: Path, name: Str) -> Path {
