@@ -1486,3 +1486,48 @@ test "a color stays a color beside a folder, another name, or a file that isn't 
     expect run_with_paint(place, name) == before
   })
 }
+
+test "--out names the pictures that an earlier run left, and keeps them" with scenarios {
+  job_text = with_full_masks("""
+    \{"ratio": 7, "size": [2, 1], "backgrounds": ["#777"], "words": [
+      \{"text": "Day", "mask": "1x1", "color": "white"},
+      \{"text": "Night", "mask": "1x1", "x": 1, "color": "black"}]}
+    """)
+  stdout = """
+    #777: 2 of 2 words fail
+      "Day" is under 7.00:1 at 1 of 1 pixels, down to 4.47:1 at (0, 0)
+      "Night" is under 7.00:1 at 1 of 1 pixels, down to 4.68:1 at (1, 0)
+
+    Faintest dark overlay:  none works
+    Faintest light overlay: none works
+    No one overlay fixes every word. Change a text color, or move a word.
+
+    Saved 1-777-marked.png
+    Not from this run: 1-777-fixed.png
+    Not from this run: phone-2-snow-marked.png
+
+    """
+  kept = ["phone-2-snow-marked.png", "1-777-fixed.png", "logo.png", "older/1-777-fixed.png"]
+  with_audit(job_text, () => {
+    write_file("o/1-777-marked.png", "old\n")
+    for name in kept { write_file("o/{name}", "old\n") }
+    expect run_command("a --out o") == CommandResult { exit_code: 1, stdout }
+    expect kept.all(name => scenarios.read_file("o/{name}") == "old\n")
+  })
+}
+
+test "an old picture is named even if nothing is saved" with scenarios {
+  stdout = """
+    black: every word passes (lowest 21.00:1)
+
+    Every word passes on every background.
+
+    Not from this run: 1-black-marked.png
+
+    """
+  with_audit(job_on_dot(["black"], "white"), () => {
+    write_file("a/black/notes.txt", "a folder\n")
+    write_file("o/1-black-marked.png", "old\n")
+    expect run_command("a --out o") == CommandResult { exit_code: 0, stdout }
+  })
+}
