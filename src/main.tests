@@ -1,5 +1,6 @@
 // These tests run the real main on a simulated machine.
 import codec
+import file_details
 import random
 import server/scenarios { CommandResult, read_file_bytes, run_command, write_file }
 import ./color
@@ -1529,5 +1530,62 @@ test "an old picture is named even if nothing is saved" with scenarios {
     write_file("a/black/notes.txt", "a folder\n")
     write_file("o/1-black-marked.png", "old\n")
     expect run_command("a --out o") == CommandResult { exit_code: 0, stdout }
+  })
+}
+
+test "each picture in --out is either saved or named as old, and nothing else changes" (seed: u32)
+    with scenarios {
+  var rng = random.new(seed)
+  stems = ["1-photo", "2-111", "10-photo", "phone-1-photo", "Z", "é", ""]
+  var pictures = List<Text>(), others = List<Text>()
+  for stem in stems {
+    for kind in ["marked", "fixed"] {
+      if rng.below(4) == 0 { pictures.push("{stem}-{kind}.png") }
+      if rng.below(8) == 0 {
+        others += [
+          "{stem}{kind}.png",
+          "{stem}-{kind}.PNG",
+          "{stem}-{kind}.png.bak",
+          "x{stem}-{kind}.png/a-fixed.png",
+        ]
+      }
+    }
+  }
+
+  audits = [
+    job,
+    screens_job,
+    job_on_dot(["#111"], "white")[..],
+    job.replace(`"white", "ratio": 3`, `"black", "ratio": 7`)[..],
+  ]
+  with_audit(audits[rng.below(audits.size)], () => {
+    fresh = run_command("a --out fresh")
+    for name in pictures + others { write_file("o/{name}", "old") }
+    stale = pictures.filter(name => read_file_bytes("fresh/{name}") is none).sorted()
+    var stdout = copy fresh.stdout
+    if not stale.is_empty() and not stdout.contains("\nSaved ") { stdout.add("\n") }
+    for name in stale { stdout.add("Not from this run: {name}\n") }
+
+    expect run_command("a --out o") == CommandResult { ..fresh, stdout }
+    expect (stale + others).all(name => scenarios.read_file("o/{name}") == "old")
+  })
+}
+
+test "an old picture's name can't add a line to the report" with scenarios {
+  with_audit(job, () => {
+    write_file("o/\nSaved a-fixed.png", "old")
+    expect run_command("a --out o").stdout
+      .ends_with("\nNot from this run: \u{fffd}Saved a-fixed.png\n")
+  })
+}
+
+test "a folder that can't be listed gets a warning, and the same report and exit code"
+    with scenarios {
+  with_audit(job, () => {
+    fresh = run_command("a --out o")
+    file_details.chmod("o", 0o300)
+    result = run_command("a --out o")
+    expect result.exit_code == fresh.exit_code and result.stdout == fresh.stdout
+    expect result.stderr.starts_with("legible: couldn't look for old pictures: ")
   })
 }

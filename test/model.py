@@ -244,11 +244,22 @@ def add_step(folder, step):
         json.dump(dict(audit, step=step), file)
 
 
+def leave_old_pictures(rng, folder):
+    """Returns their names. The last two sort one way as bytes, and the other way as Stet's text."""
+    names = [b"1-0-fixed.png", b"1-0-marked.png", b"phone-2-1-fixed.png", b"\x80-fixed.png", "é-marked.png".encode()]
+    names = rng.sample(names, rng.choice([0, 0, 1, 3, 5]))
+    for name in names:
+        os.makedirs(folder, exist_ok=True)
+        open(os.path.join(folder.encode(), name), "wb").close()
+    return names
+
+
 def check(make, seed, width, height, steps):
     os.mkdir(f"in{seed}")
     names, screens = make(random.Random(seed), random.Random(f"style {seed}"), f"in{seed}", width, height)
     if step := steps[seed % len(steps)]:
         add_step(f"in{seed}", step)
+    old = leave_old_pictures(random.Random(f"old {seed}"), f"out{seed}")
     run = subprocess.run([os.environ["PROGRAM"], f"in{seed}", "--out", f"out{seed}"], capture_output=True, text=True)
 
     report, views = [], []
@@ -277,7 +288,6 @@ def check(make, seed, width, height, steps):
         if step:
             best, sentence, outcome = in_steps(pairs, best, step)
             report.append(sentence)
-        report.append("")
     else:
         report += ["", "Every word passes on every background."]
 
@@ -296,8 +306,10 @@ def check(make, seed, width, height, steps):
                 picture[y][x] == blend(pixel, best) or (x, y) in letters
                 for y, row in enumerate(scene) for x, pixel in enumerate(row)), seed
 
-    assert sorted(os.listdir(f"out{seed}")) == sorted(saved), seed
-    assert run.stdout.splitlines() == report + [f"Saved {name}" for name in saved], (seed, run, report)
+    stale = sorted(set(old) - {name.encode() for name in saved})
+    assert sorted(os.listdir(f"out{seed}".encode())) == sorted([name.encode() for name in saved] + stale), seed
+    files = [f"Saved {name}" for name in saved] + [f"Not from this run: {name.decode(errors='replace')}" for name in stale]
+    assert run.stdout.splitlines() == report + [""] * bool(files) + files, (seed, run, report)
     assert run.returncode == (1 if any_fails else 0), (seed, run)
     return outcome if any_fails else "passes"
 
