@@ -81,5 +81,6 @@
 - `screens`, a `position` or a screen's `layers` can't be null. Nor can there be a null `size` or
   `words` beside `screens`.
 - Saved pictures are compressed for speed, and not for size.
-- `--out` replaces pictures of the same name, but never an input. It removes nothing, so the
-  report's "Saved" lines say which pictures are from this run.
+- `--out` replaces pictures of the same name, but never an input.
+- "Not from this run" leaves out folders, and judges a link as it's judged beside a color's name.
+  If the `--out` folder can't be listed, there's a warning on standard error in place of those lines.

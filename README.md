@@ -29,6 +29,10 @@ magenta. A fixed picture shows the proposal, or the overlay in steps if the audi
 exit code is 0 if every word passes, 1 if any fails, 2 for bad input, and 3 if output couldn't be
 written.
 
+`--out` removes nothing. So the report ends with a line such as `Not from this run: 1-snow-fixed.png`
+for each file directly in that folder whose name ends `-marked.png` or `-fixed.png`, and that this
+run didn't save. They're sorted by their names' bytes, and don't change the exit code.
+
 ## Describing an audit
 
 The folder holds the pictures and an `audit.json` like this one. demo/ has a longer one.

@@ -1,8 +1,9 @@
 // Saves the pictures that show the findings.
 import cores
 import io
+import system
 import ./area { Area }
-import ./audit { Audit, Screen, reading_picture }
+import ./audit { Audit, Screen, may_be_file, reading_picture }
 import ./background { Background }
 import ./color { Rgba }
 import ./findings { Findings }
@@ -11,6 +12,9 @@ import ./picture { Side }
 import ./png_write
 import ./preview { Lettering, Preview }
 import ./scene { Scene }
+
+const marked_ending = "-marked.png"
+const fixed_ending = "-fixed.png"
 
 // `failing` says which words fail under the overlay.
 data Shot { file_name: Text, overlay: Rgba, failing: List<Bool> }
@@ -59,17 +63,26 @@ pub fn save(audit: Audit, findings: Findings, folder: Path, out: Path) -> List<T
   names
 }
 
+// The files in `out` that are named like a run's pictures, but that this run didn't save.
+pub fn stale_pictures(out: Path, saved: [Text]) -> List<Text> {
+  current = Set.of(saved)
+  io.list_names(out)
+    .filter(name => name.ends_with(marked_ending) or name.ends_with(fixed_ending))
+    .filter(name => not current.has(name) and may_be_file("{out}/{name}"))
+    .sorted_by(name => system.raw_name_bytes(name))
+}
+
 // The pictures to save of one background on one screen.
 fn plan(stem: Str, readings: [Reading], to_ship: Rgba?) -> List<Shot> {
   var shots = List<Shot>()
   failing = readings.map(reading => reading.failing > 0)
   if failing.has(true) {
-    shots.push(Shot { file_name: "{stem}-marked.png", overlay: color.clear, failing })
+    shots.push(Shot { file_name: "{stem}{marked_ending}", overlay: color.clear, failing })
   }
 
   if to_ship is some(overlay) {
     shots.push(Shot {
-      file_name: "{stem}-fixed.png",
+      file_name: "{stem}{fixed_ending}",
       overlay,
       failing: List.filled(readings.size, false),
     })

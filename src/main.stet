@@ -30,8 +30,17 @@ fn run(folder: Path, out: Path?) -> Bool {
   needs = List.filled_by(trails.size, s => Need.of(surveys[s], trails[s], loaded.step))
   findings = Findings.of(Survey.joined(surveys), loaded.step)
   saved = if out is some(dir) { evidence.save(loaded, findings, folder, dir) } else { [] }
-  io.write_stdout(report(loaded, findings, needs, saved))
+  stale = if out is some(dir) { look_for_stale(dir, saved) } else { [] }
+  io.write_stdout(report(loaded, findings, needs, saved, stale))
   findings.is_readable
+}
+
+// Old pictures never change the exit code, so a folder that can't be listed only gets a warning.
+fn look_for_stale(out: Path, saved: [Text]) -> List<Text> {
+  evidence.stale_pictures(out, saved) catch e {
+    io.print_error("legible: couldn't look for old pictures: {e}")
+    []
+  }
 }
 
 fn main() -> u8 {

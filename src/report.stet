@@ -9,9 +9,15 @@ import ./need { Need }
 import ./overlay { Fix }
 import ./stepped { InSteps }
 
-// `needs` has one for each screen that the audit lists, and `saved` has the names of the pictures
-// that were written.
-pub fn report(audit: Audit, findings: Findings, needs: [Need], saved: [Text]) -> Text {
+// `needs` has one for each screen that the audit lists. `saved` has the names of the pictures that
+// were written, and `stale` has those of the others in their folder.
+pub fn report(
+  audit: Audit,
+  findings: Findings,
+  needs: [Need],
+  saved: [Text],
+  stale: [Text],
+) -> Text {
   var text = ""
   for s, screen in audit.screens {
     readings = findings.readings.chunk(s, audit.backgrounds.size)
@@ -27,8 +33,12 @@ pub fn report(audit: Audit, findings: Findings, needs: [Need], saved: [Text]) ->
 
   text.add("\n{verdict(findings)}")
   if findings.in_steps is some(in_steps) { text.add("{steps_sentence(in_steps)}\n") }
-  if not saved.is_empty() { text.add("\n") }
+  if not saved.is_empty() or not stale.is_empty() { text.add("\n") }
   for name in saved { text.add("Saved {name}\n") }
+  for name in stale {
+    text.add("Not from this run: {printf.replace_control_chars(name)}\n")
+  }
+
   text
 }
 
