@@ -1,11 +1,7 @@
 # Notes
 
 ## Open questions
-- What should be given in steps when the proposal, rounded up, makes a word fail? A stronger overlay
-  can break a word that passed, such as black text beside white. Rule 3 outranks the rounding, so
-  the report gives the faintest step of either color that does work, or says that none works.
-- Should `--out` save fixed pictures when there's a proposal, but no step works? It saves none,
-  since there's nothing to ship.
+None.
 
 ## Rules that must always hold
 1. A ratio is never rounded up into a pass.
@@ -24,7 +20,8 @@
 9. Rules 3 and 4 hold for the overlay that's given for one screen, and for the one for all of them.
 10. Damage or transparency in a background is an error even where it's cropped away.
 11. An overlay that's given in steps is a whole number of them, and at most 100%. Rules 3, 4 and 9
-    hold for it, among the steps. It's the proposal rounded up, whenever that works.
+    hold for it, among the steps. It's the proposal rounded up, whenever that works. Otherwise it's
+    the faintest step of either color that does, or there's none.
 12. A step changes no measurement, "Faintest" line, "Proposed" line or exit code.
 13. A JPEG with a whole byte of compressed data left over, after any scan or restart interval, never
     gets a verdict, wherever the words are.
@@ -47,7 +44,8 @@
 - `step` is a whole percentage that divides 100, and is for the whole audit. Anything else is bad
   input, even null or `5.0`.
 - A percentage becomes an opacity out of 255 as it does in a layer: to the nearest, with halves up.
-- With a step, fixed pictures show the overlay in steps for all screens.
+- With a step, fixed pictures show the overlay in steps for all screens. If no step works, none are
+  saved, even if there's a proposal.
 - An overlay's percentage is rounded up, so that it converts back to the same opacity.
 - A dark mask gives the same report and pictures as its negative does as a light one.
 - Any `letters` but "light" or "dark" is bad input, even null.
