@@ -64,9 +64,10 @@ None.
 - Words that overlap are each measured against the background, and not against each other.
 - `size` is at most 65,535 each way, as a JPEG's is.
 - Files are named relative to the audit's folder, and can't be outside it.
-- Only a color's name, including `transparent`, clashes with a file. `#fff`, `rgb(…)` and a gradient
-  are never files. A link counts as what it leads to, and as a file if it can't be followed out of
-  the folder.
+- Only a color's name, including `transparent`, clashes with a file. `#fff`, `rgb(…)` and a
+  gradient are never files.
+- For that clash and for "Not from this run", a folder or a link to nothing isn't a file. A link
+  that leaves its folder can't be followed, and counts as one.
 - A mask, background or layer that begins `data:` is never a file's name, so such a file is written
   `./data:…`. A data URL holds only a PNG. Its base64 has its padding, and no spaces, line breaks or
   URL-safe letters.
@@ -80,5 +81,5 @@ None.
   `words` beside `screens`.
 - Saved pictures are compressed for speed, and not for size.
 - `--out` replaces pictures of the same name, but never an input.
-- "Not from this run" leaves out folders, and judges a link as it's judged beside a color's name.
-  If the `--out` folder can't be listed, there's a warning on standard error in place of those lines.
+- If the `--out` folder can't be listed, there's a warning on standard error in place of the "Not
+  from this run" lines.

@@ -29,9 +29,10 @@ magenta. A fixed picture shows the proposal, or the overlay in steps if the audi
 exit code is 0 if every word passes, 1 if any fails, 2 for bad input, and 3 if output couldn't be
 written.
 
-`--out` removes nothing. So the report ends with a line such as `Not from this run: 1-snow-fixed.png`
-for each file directly in that folder whose name ends `-marked.png` or `-fixed.png`, and that this
-run didn't save. They're sorted by their names' bytes, and don't change the exit code.
+`--out` removes nothing. For each file directly in that folder whose name ends `-marked.png` or
+`-fixed.png`, and that this run didn't save, the report ends with a line such as
+`Not from this run: 1-snow-fixed.png`. They're sorted by their names' bytes, and don't change the
+exit code.
 
 ## Describing an audit
 
@@ -151,11 +152,11 @@ one more closing line, to paste into a style sheet:
 - A CSS color outside sRGB is clamped. A PNG that gives only a gamma of 2.2, and a JPEG that names
   Adobe RGB only in its Exif data, are measured as sRGB. A screen may show any of them differently.
 - A JPEG or a PNG is only turned by an Exif orientation that's one unsigned 16-bit number. A single
-  whole number of another kind means no turn, unless it's from 2 to 8. That and any other orientation
-  is bad input, in a background, a layer or a mask, since there's no telling what a browser shows.
+  whole number of another kind that isn't from 2 to 8 means no turn. Any other orientation is bad
+  input, in a background, a layer or a mask, since there's no telling what a browser will show.
 - A JPEG is damaged if a whole byte of compressed data is left over after the last block of a scan
-  or a restart interval. Fill bytes of 0xff before a marker are allowed, and so is anything after the
-  picture's end marker. A JPEG that's padded with other bytes must be saved again.
+  or a restart interval. Fill bytes of 0xff before a marker are allowed, and so is anything after
+  the picture's end marker. A JPEG that's padded with other bytes must be saved again.
 - A JPEG has no checksum, so some damage still can't be found. One whose blocks still end in the
   right place is read, even with impossible coefficients, and a word can pass on the wrong pixels.
 
@@ -214,6 +215,11 @@ Only tested:
   that all that's under the letters is drawn. The tests keep plain versions of the JPEG decoder,
   decompression, PNG's filters and the drawing, and compare the fast ones with them on generated and
   damaged input.
+- That a JPEG with leftover data is refused, after each scan and restart interval of the samples,
+  and which Exif orientations are refused.
+- Which side of a hard stop a pixel is on, against whole-number arithmetic for sides, corners and
+  diagonals, and that a gradient that runs straight across or down has identical rows or columns.
+- That a color's name never hides a file, and which pictures are named as not from this run.
 - Reading audit.json, including its base64 and which ratio, color, place and `letters` each word
   gets, and refusing damaged, translucent, animated or non-sRGB pictures. The limits above say which
   can get through.
