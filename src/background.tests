@@ -1,7 +1,7 @@
 // Only the parts under the words are drawn. These tests compare those with the whole picture.
 import random
 import ./color { Rgba }
-import ./helpers { chunk, exif_turn, plain_png, sketch }
+import ./helpers { exif_turn, plain_png, sketch, with_changed_stream, with_chunk }
 import ./letters { Letters }
 import ./mask { Mask }
 import ./picture { Picture }
@@ -52,7 +52,7 @@ test "scattered words get a PNG's own pixels, under its layers" (
   (width, height) = (rng.below(400) + 1, rng.below(20) + 1)
   var file = plain_png(noise(edit rng, width, height), has_alpha)
   if is_turned {
-    file = concat([file[..33], chunk("eXIf", exif_turn(u8(rng.below(7) + 2))), file[33..]])
+    file = with_chunk(file, "eXIf", exif_turn(u8(rng.below(7) + 2)))
   }
 
   check_scattered_words(edit rng, file, png.decode(file))
@@ -114,16 +114,15 @@ test "a PNG is refused for a translucent pixel that's far from the words" {
   expect drawn_under([dash(0, 0, 1)], plain_png(whole)) fails Problem.translucent
 }
 
-// The chunk's own checksum is made right again, so that only decoding can find the damage.
 test "a PNG is refused for damage that's far from the words" (
   at: u16,
   change: u8,
   has_alpha: Bool,
 ) {
   var rng = random.new(1)
-  file = plain_png(noise(edit rng, 100, 30), has_alpha)
-  var stream = copy file[41..file.size - 16]
-  stream[stream.size - 1 - at % 5000] ^= max(change, 1)
-  damaged = concat([file[..33], chunk("IDAT", stream), chunk("IEND", [])])
+  damaged = with_changed_stream(plain_png(noise(edit rng, 100, 30), has_alpha), (edit stream) => {
+    stream[stream.size - 1 - at % 5000] ^= max(change, 1)
+  })
+
   expect drawn_under([dash(0, 0, 1)], damaged) fails Unreadable { .. }
 }

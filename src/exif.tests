@@ -29,7 +29,7 @@ test "data that's cut short is ignored" {
 // A small picture as it's shown with this Exif data, or none if that gets it refused.
 fn shown(exif: [u8]) -> Picture? {
   plain = helpers.plain_png(sketch(["#+.", "o  "]))
-  png.decode(concat([plain[..33], helpers.chunk("eXIf", exif), plain[33..]])) catch problem {
+  png.decode(helpers.with_chunk(plain, "eXIf", exif)) catch problem {
     expect problem.why.contains("Exif")
     return none
   }

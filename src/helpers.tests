@@ -70,13 +70,29 @@ pub fn chunk(name: Str, body: [u8]) -> List<u8> {
   concat([u32(body.size).be_bytes(), named, crc.crc32(0, named).be_bytes()])
 }
 
-// Exif data that holds only an orientation.
-pub fn exif_turn(turn: u8) -> List<u8> {
-  concat(["MM", [0, 42, 0, 0, 0, 8, 0, 1], [1, 0x12, 0, 3, 0, 0, 0, 1, 0, turn, 0, 0]])
+// A PNG's signature and its header chunk, which holds 13 bytes, come before any other chunk.
+const header_end = png.signature.size + chunk("IHDR", [u8(0); 13]).size
+
+// Adds a chunk to a PNG, just after its header.
+pub fn with_chunk(file: [u8], name: Str, body: [u8]) -> List<u8> {
+  concat([file[..header_end], chunk(name, body), file[header_end..]])
 }
 
-// The same, in either byte order, with any kind of value and any count of them. `value` has the
-// bytes of the first, from the highest.
+// Marks a PNG as having linear light, and so as not sRGB.
+pub fn with_linear_gamma(file: [u8]) -> List<u8> {
+  with_chunk(file, "gAMA", u32(100_000).be_bytes())
+}
+
+// Changes the compressed pixels of a file from `plain_png`. The chunk's own checksum is made right
+// again, so that only decoding can find the damage.
+pub fn with_changed_stream(file: [u8], change: fn(edit [u8])) -> List<u8> {
+  var stream = copy file[header_end + 8..][..Int(file.load_be32(header_end))]
+  change(edit stream)
+  concat([file[..header_end], chunk("IDAT", stream), chunk("IEND", [])])
+}
+
+// Exif data that holds only an orientation, in either byte order, with any kind of value and any
+// count of them. `value` has the bytes of the first, from the highest.
 pub fn exif_with(is_little: Bool, kind: u16, count: u32, value: [u8]) -> List<u8> {
   numbers: List<List<u8>> = [
     [0, 42],
@@ -90,6 +106,9 @@ pub fn exif_with(is_little: Bool, kind: u16, count: u32, value: [u8]) -> List<u8
   stored = numbers.flat_map(number => if is_little { number.reversed() } else { number })
   concat([if is_little { "II" } else { "MM" }, stored, List.filled(8 - value.size, u8(0))])
 }
+
+// The usual way to write it, as one unsigned 16-bit number.
+pub fn exif_turn(turn: u8) -> List<u8> { exif_with(is_little: false, 3, 1, [0, turn]) }
 
 // Compresses bytes that arrive in pieces.
 pub fn deflate(bytes: [u8], piece_size: Size = 1 << 18) -> List<u8> {

@@ -7,7 +7,10 @@ import ./color
 import ./jpeg
 import ./png
 import ./profile
-import ./helpers { deep_png, exif_turn, exif_with, plain_png, sketch }
+import ./helpers {
+  deep_png, exif_turn, exif_with, plain_png, sketch, with_changed_stream, with_chunk,
+  with_linear_gamma,
+}
 import ./plain_drawing { noise, plain_crop }
 
 const job = """
@@ -197,8 +200,7 @@ test "a word's color keeps its opacity" with scenarios {
 }
 
 test "only a mask may be in another color space" with scenarios {
-  plain = plain_png(sketch(["##"]))
-  linear = concat([plain[..33], helpers.chunk("gAMA", u32(100_000).be_bytes()), plain[33..]])
+  linear = with_linear_gamma(plain_png(sketch(["##"])))
   (name, exit_code) = each(("word.png", u8(1)), ("photo.png", u8(2)))
   with_audit(job_on(["photo.png"]), () => {
     write_file("a/{name}", linear)
@@ -237,13 +239,13 @@ test "a PNG that's read from the disk in pieces is measured, and checked to its 
 test "an animated PNG is refused, whatever it's used for" with scenarios {
   (still, white) = (plain_png(sketch(["..+"])), helpers.deflate([0, 255, 255, 255, 255]))
   frame_control = concat([[0, 0, 0, 0], [0, 0, 0, 1, 0, 0, 0, 1], [u8(0); 14]])
+  (announced, end) =
+    (with_chunk(still, "acTL", [0, 0, 0, 1, 0, 0, 0, 0]), helpers.chunk("IEND", []))
   animated = concat([
-    still[..33],
-    helpers.chunk("acTL", [0, 0, 0, 1, 0, 0, 0, 0]),
-    still[33..still.size - 12],
+    announced[..announced.size - end.size],
     helpers.chunk("fcTL", frame_control),
     helpers.chunk("fdAT", concat([[0, 0, 0, 1], white])),
-    helpers.chunk("IEND", []),
+    end,
   ])
   name = each("photo.png", "layer.png", "word.png")
   with_audit(job_on(["photo.png"]).replace(`"words"`, `"layers": ["layer.png"], "words"`), () => {
@@ -496,7 +498,6 @@ const small_jpeg: [u8] = embed "../samples/jpeg/gray.2b0ec0ef.jpg"
 
 test "a bad picture inside audit.json is called by its place, and isn't printed" with scenarios {
   plain = plain_png(sketch(["++##", "##+#"]))
-  linear = concat([plain[..33], helpers.chunk("gAMA", u32(100_000).be_bytes()), plain[33..]])
   not_png = "expected it to begin with data:image/png;base64,"
   (url, why) = each(
     ("data:image/png;base64,iVBOR*w0KGgo", "it isn't valid base64"),
@@ -505,7 +506,7 @@ test "a bad picture inside audit.json is called by its place, and isn't printed"
     ("data:linear-gradient(red, blue)", not_png),
     (data_url(small_jpeg), "it isn't a PNG"),
     (data_url(plain[..50]), "it's a damaged PNG: it ends too soon"),
-    (data_url(linear), profile.not_srgb().why),
+    (data_url(with_linear_gamma(plain)), profile.not_srgb().why),
   )
   (job_text, name) =
     each((job.replace("#111", url), "background 2"), (with_layers(job, ["#0001", url]), "layer 2"))
@@ -569,8 +570,8 @@ test "a screen gets the report and the pictures of an audit that's cut by hand" 
     with scenarios {
   var rng = random.new(seed)
   plain = plain_png(noise(edit rng, rng.below(150) + 1, rng.below(12) + 1), rng.below(2) == 0)
-  turn = helpers.chunk("eXIf", exif_turn(u8(rng.below(8) + 1)))
-  file = if rng.below(4) == 0 { copy small_jpeg } else { concat([plain[..33], turn, plain[33..]]) }
+  turn = exif_turn(u8(rng.below(8) + 1))
+  file = if rng.below(4) == 0 { copy small_jpeg } else { with_chunk(plain, "eXIf", turn) }
   whole = if file.starts_with(png.signature) { png.decode(file) } else { jpeg.decode(file) }
   (width, height) = (rng.below(150) + 2, rng.below(12) + 1)
   (across, down) = (rng.below(101), rng.below(101))
@@ -704,14 +705,9 @@ test "without screens, a null size or ratio is still one that's left out" with s
 
 test "damage is an error even where it's cropped away" with scenarios {
   tall = plain_png(sketch(List.filled(40, "..")))
-  var stream = copy tall[41..tall.size - 16]
-  stream[stream.size - 6] ^= 1
+  damaged = with_changed_stream(tall, (edit stream) => { stream[stream.size - 6] ^= 1 })
   with_audit(screens_job, () => {
-    write_file("a/photo.png", concat([
-      tall[..33],
-      helpers.chunk("IDAT", stream),
-      helpers.chunk("IEND", []),
-    ]))
+    write_file("a/photo.png", damaged)
     result = run_command("a")
     expect result.exit_code == 2 and result.stderr.starts_with("legible: photo.png: ")
   })
@@ -1364,10 +1360,7 @@ test "pixels at a hard stop have the color after it, on sides, corners and diago
 }
 
 // A black pixel and then a white one, as they're stored.
-fn png_with_exif(exif: [u8]) -> List<u8> {
-  plain = plain_png(sketch([".#"]))
-  concat([plain[..33], helpers.chunk("eXIf", exif), plain[33..]])
-}
+fn png_with_exif(exif: [u8]) -> List<u8> { with_chunk(plain_png(sketch([".#"])), "eXIf", exif) }
 
 test "a turn that's stored in 32 bits is refused, in either byte order" with scenarios {
   exif = exif_with(is_little: each(true, false), 4, 1, [0, 0, 0, 3])

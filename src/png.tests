@@ -1,5 +1,5 @@
 import random
-import ./helpers { checksum }
+import ./helpers { checksum, with_chunk, with_linear_gamma }
 
 const samples = embed "../samples/png/"
 
@@ -43,26 +43,22 @@ test "no header makes the decoder panic" (sample: u8, at: u8, byte: u8) {
   _ = decode(file) catch _ { return }
 }
 
-// Adds a chunk to a picture of two pixels, just after its header.
-fn with_chunk(name: Str, body: [u8]) -> List<u8> {
-  file = helpers.plain_png(helpers.sketch(["#."]))
-  concat([file[..33], helpers.chunk(name, body), file[33..]])
-}
+const two_pixels = helpers.plain_png(helpers.sketch(["#."]))
 
-expect decode(with_chunk("eXIf", helpers.exif_turn(6))) == helpers.sketch(["#", "."])
+expect decode(with_chunk(two_pixels, "eXIf", helpers.exif_turn(6))) == helpers.sketch(["#", "."])
 
 const srgb: [u8] = embed "../samples/profiles/srgb.icc"
 const display_p3: [u8] = embed "../samples/profiles/display-p3.icc"
 
 fn with_profile(icc: [u8]) -> List<u8> {
-  with_chunk("iCCP", concat(["name", [0, 0], helpers.deflate(icc)]))
+  with_chunk(two_pixels, "iCCP", concat(["name", [0, 0], helpers.deflate(icc)]))
 }
 
 test "sRGB is accepted, however it's declared" {
   file = each(
     with_profile(srgb),
-    with_chunk("gAMA", u32(45_455).be_bytes()),
-    with_chunk("cICP", [1, 13, 0, 1]),
+    with_chunk(two_pixels, "gAMA", u32(45_455).be_bytes()),
+    with_chunk(two_pixels, "cICP", [1, 13, 0, 1]),
   )
   expect decode(file).width == 2
 }
@@ -70,8 +66,8 @@ test "sRGB is accepted, however it's declared" {
 test "other color spaces are refused, unless only the shape matters" {
   file = each(
     with_profile(display_p3),
-    with_chunk("gAMA", u32(100_000).be_bytes()),
-    with_chunk("cICP", [9, 16, 0, 1]),
+    with_linear_gamma(two_pixels),
+    with_chunk(two_pixels, "cICP", [9, 16, 0, 1]),
   )
   expect decode(file) fails profile.not_srgb()
   expect decode(file, is_mask: true).width == 2
@@ -83,14 +79,14 @@ const p3_points: [u32; 8] = [31_270, 32_900, 68_000, 32_000, 26_500, 69_000, 15_
 
 fn chromaticities(points: [u32]) -> List<u8> { points.flat_map(point => copy point.be_bytes()[..]) }
 
-expect decode(with_chunk("cHRM", chromaticities(p3_points))) fails profile.not_srgb()
+expect decode(with_chunk(two_pixels, "cHRM", chromaticities(p3_points))) fails profile.not_srgb()
 
 test "a PNG is refused if any one of its chromaticities isn't sRGB's" {
   var points = copy srgb_points
-  expect decode(with_chunk("cHRM", chromaticities(points))).width == 2
+  expect decode(with_chunk(two_pixels, "cHRM", chromaticities(points))).width == 2
   edit point = points[each(0..8)]
   point = each(point - 1000, point + 1000)
-  expect decode(with_chunk("cHRM", chromaticities(points))) fails profile.not_srgb()
+  expect decode(with_chunk(two_pixels, "cHRM", chromaticities(points))) fails profile.not_srgb()
 }
 
 // Each chunk is left out, or says that the picture is sRGB, or says that it isn't.
@@ -102,27 +98,27 @@ test "of all the chunks that name a color space, the standard's first choice dec
     each(none, some(true), some(false)),
     each(none, some(true), some(false)),
   )
-  plain = helpers.plain_png(helpers.sketch(["#."]))
-  var file = copy plain[..33]
-  if points is some(says) {
-    file += helpers.chunk("cHRM", chromaticities(if says { srgb_points } else { p3_points }))
+
+  // Each goes in before the last, so the file has the standard's first choice at its end.
+  var file = copy two_pixels
+  if codes is some(says) {
+    file = with_chunk(file, "cICP", [if says { 1 } else { 12 }, 13, 0, 1])
   }
 
-  if gamma is some(says) {
-    file += helpers.chunk("gAMA", u32(if says { 45_455 } else { 100_000 }).be_bytes())
-  }
-
-  if is_marked { file += helpers.chunk("sRGB", [0]) }
   if icc is some(says) {
     stream = helpers.deflate(if says { srgb } else { display_p3 })
-    file += helpers.chunk("iCCP", concat(["name", [0, 0], stream]))
+    file = with_chunk(file, "iCCP", concat(["name", [0, 0], stream]))
   }
 
-  if codes is some(says) {
-    file += helpers.chunk("cICP", [if says { 1 } else { 12 }, 13, 0, 1])
+  if is_marked { file = with_chunk(file, "sRGB", [0]) }
+  if gamma is some(says) {
+    file = with_chunk(file, "gAMA", u32(if says { 45_455 } else { 100_000 }).be_bytes())
   }
 
-  file.extend(plain[33..])
+  if points is some(says) {
+    file = with_chunk(file, "cHRM", chromaticities(if says { srgb_points } else { p3_points }))
+  }
+
   if codes else icc else (is_marked or (gamma != false and points != false)) {
     expect decode(file).width == 2
   } else {
@@ -193,7 +189,7 @@ test "only a picture's own bits count in its clear color" {
   expect decode(file).pixels == [0xffffff00, color.black]
 }
 
-expect decode(with_chunk("1abc", [])) fails damaged("it has an unknown chunk")
+expect decode(with_chunk(two_pixels, "1abc", [])) fails damaged("it has an unknown chunk")
 
 // A browser draws the pixels as they arrive, by the first chunk of each name.
 test "a chunk that's late or repeated never changes a picture" (seed: u32) {
