@@ -1,11 +1,10 @@
 // Only the parts under the words are drawn. These tests compare those with the whole picture.
 import random
-import ./color { Rgba }
-import ./helpers { exif_turn, plain_png, sketch, with_changed_stream, with_chunk }
-import ./letters { Letters }
+import ./color
+import ./helpers { exif_turn, pixels_in_file, plain_png, sketch, with_changed_stream, with_chunk }
 import ./mask { Mask }
 import ./picture { Picture }
-import ./plain_drawing { any_paint, noise, plain_scene }
+import ./plain_drawing { any_paint, noise, plain_scene, plain_under }
 import ./plain_jpeg
 
 const jpegs = embed "../samples/jpeg/"
@@ -18,18 +17,6 @@ fn dash(x: Int, y: Int, length: Int) -> Mask {
   }
 }
 
-fn drawn_under(words: [Mask], file: [u8], layers: [Paint] = []) -> List<List<Rgba>> {
-  opened = Background.open(:bytes(copy file))
-  (width, height) = opened.size(layers, none)
-  var masks = List<read Mask>()
-  for word in words { masks.push(word) }
-  Letters.of(masks, layers, width, height).on(opened)
-}
-
-fn plain_under(words: [Mask], whole: Picture) -> List<List<Rgba>> {
-  words.map(word => word.runs.flat_map(run => copy whole.row(run.y)[run.x..run.x + run.length]))
-}
-
 // The words are short, so that there are gaps between the parts of a row that are drawn.
 fn check_scattered_words(edit rng: random.Rng, file: [u8], whole: Picture) {
   (width, height) = (whole.width, whole.height)
@@ -40,7 +27,7 @@ fn check_scattered_words(edit rng: random.Rng, file: [u8], whole: Picture) {
   })
 
   scene = plain_scene(:picture(whole), layers, width, height, color.clear)
-  expect drawn_under(words, file, layers) == plain_under(words, scene)
+  expect pixels_in_file(words, file, layers) == plain_under(words, scene)
 }
 
 test "scattered words get a PNG's own pixels, under its layers" (
@@ -77,7 +64,7 @@ test "words at both ends of a row, and in its middle, each get their own pixels"
   file = each(copy photograph, plain_png(stripe), plain_png(stripe, has_alpha: false))
   whole = if file.starts_with(png.signature) { stripe } else { plain_jpeg.decode(file) }
   words = [dash(790, 1, 10), dash(0, 1, 10), dash(380, 1, 10)]
-  expect drawn_under(words, file) == plain_under(words, whole)
+  expect pixels_in_file(words, file) == plain_under(words, whole)
 }
 
 test "a picture that's used as a layer has the plain version's pixels" {
@@ -92,7 +79,7 @@ test "a lone pixel of a JPEG is right in every row and every column" {
   whole = plain_jpeg.decode(file)
   for i in 0..max(whole.width, whole.height) {
     words = [dash(i % whole.width, i % whole.height, 1)]
-    expect drawn_under(words, file) == plain_under(words, whole)
+    expect pixels_in_file(words, file) == plain_under(words, whole)
   }
 }
 
@@ -101,9 +88,9 @@ test "every kind of PNG is measured if it's opaque, and refused if it isn't" {
   whole = png.decode(file)
   words = List.filled_by(whole.height, y => dash(0, y, whole.width))
   if whole.pixels.all(pixel => color.alpha(pixel) == 255) {
-    expect drawn_under(words, file) == plain_under(words, whole)
+    expect pixels_in_file(words, file) == plain_under(words, whole)
   } else {
-    expect drawn_under(words, file) fails Problem.translucent
+    expect pixels_in_file(words, file) fails Problem.translucent
   }
 }
 
@@ -111,7 +98,7 @@ test "a PNG is refused for a translucent pixel that's far from the words" {
   var rng = random.new(1)
   var whole = noise(edit rng, 200, 30)
   whole.pixels[each(199, 200 * 15 + 100, 200 * 30 - 1)] = 0xfffffffe
-  expect drawn_under([dash(0, 0, 1)], plain_png(whole)) fails Problem.translucent
+  expect pixels_in_file([dash(0, 0, 1)], plain_png(whole)) fails Problem.translucent
 }
 
 test "a PNG is refused for damage that's far from the words" (
@@ -124,5 +111,5 @@ test "a PNG is refused for damage that's far from the words" (
     stream[stream.size - 1 - at % 5000] ^= max(change, 1)
   })
 
-  expect drawn_under([dash(0, 0, 1)], damaged) fails Unreadable { .. }
+  expect pixels_in_file([dash(0, 0, 1)], damaged) fails Unreadable { .. }
 }

@@ -1,8 +1,13 @@
 import crc
+import ./background { Background }
+import ./color { Rgba }
 import ./deflate { Deflater }
 import ./inflate { inflate_up_to }
 import ./inflate_codes
-import ./picture { Picture }
+import ./letters { Letters }
+import ./mask { Mask }
+import ./paint { Paint }
+import ./picture { Picture, Side }
 import ./png
 import ./zlib
 
@@ -109,6 +114,24 @@ pub fn exif_with(is_little: Bool, kind: u16, count: u32, value: [u8]) -> List<u8
 
 // The usual way to write it, as one unsigned 16-bit number.
 pub fn exif_turn(turn: u8) -> List<u8> { exif_with(is_little: false, 3, 1, [0, turn]) }
+
+// Draws a background with its layers as an audit does, and returns the pixels under each word.
+pub fn pixels_under(
+  words: [Mask],
+  background: Background,
+  layers: [Paint] = [],
+  size: (Side, Side)? = none,
+) -> List<List<Rgba>> {
+  (width, height) = background.size(layers, size)
+  var masks = List<read Mask>()
+  for word in words { masks.push(word) }
+  Letters.of(masks, layers, width, height).on(background)
+}
+
+// The same, when the background is a PNG or a JPEG.
+pub fn pixels_in_file(words: [Mask], file: [u8], layers: [Paint] = []) -> List<List<Rgba>> {
+  pixels_under(words, Background.open(:bytes(copy file)), layers)
+}
 
 // Compresses bytes that arrive in pieces.
 pub fn deflate(bytes: [u8], piece_size: Size = 1 << 18) -> List<u8> {

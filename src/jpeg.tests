@@ -1,10 +1,8 @@
 import random
-import ./background
-import ./helpers { checksum }
+import ./helpers { checksum, pixels_in_file }
 import ./jpeg_index
-import ./letters { Letters }
 import ./mask { Mask }
-import ./plain_drawing { any_mask }
+import ./plain_drawing { any_mask, plain_under }
 import ./plain_jpeg
 
 const samples = embed "../samples/jpeg/"
@@ -90,14 +88,6 @@ test "only sRGB is accepted" {
   ]))) fails profile.not_srgb()
 }
 
-fn pixels_under(mask: Mask, file: [u8]) -> List<color.Rgba> {
-  photo = Jpeg.open(copy file)
-  var masks = List<read Mask>()
-  masks.push(mask)
-  letters = Letters.of(masks, [], photo.size().0, photo.size().1)
-  (letters.on(:jpeg(photo)) catch background.Problem(_) { panic("a JPEG is opaque") }).flatten()
-}
-
 test "the pixels under a word are the plain version's, and damage anywhere is found" (
   which: u8,
   seed: u32,
@@ -105,19 +95,18 @@ test "the pixels under a word are the plain version's, and damage anywhere is fo
 ) {
   var rng = random.new(seed), file = copy samples[Int(which) % samples.size].1
   (width, height) = Jpeg.open(copy file).size()
-  mask = any_mask(edit rng, width, height)
+  words = [any_mask(edit rng, width, height)]
   if damage is some((at, byte)) {
     first_scan = file.find_bytes([0xff, 0xda]) else panic("it has a scan")
     file[first_scan + Int(at) % (file.size - first_scan)] = byte
   }
 
   whole = plain_jpeg.decode(file) catch problem {
-    expect pixels_under(mask, file) fails problem
+    expect pixels_in_file(words, file) fails Unreadable { why: problem.why }
     return
   }
 
-  expect pixels_under(mask, file)
-    == mask.runs.flat_map(run => copy whole.row(run.y)[run.x..run.x + run.length])
+  expect pixels_in_file(words, file) == plain_under(words, whole)
 }
 
 test "ordinary baseline files are indexed, and not read in full" {
@@ -216,7 +205,7 @@ fn check_is_read(file: [u8], is_valid: Bool) {
   dot = Mask.of(helpers.sketch(["#"]), 0, 0, :light) catch _ { panic("it has a letter pixel") }
   expect ((decode(file).width > 0) catch _ { false }) == is_valid
   expect ((plain_jpeg.decode(file).width > 0) catch _ { false }) == is_valid
-  expect ((pixels_under(dot, file).size > 0) catch _ { false }) == is_valid
+  expect ((pixels_in_file([dot], file)[0].size > 0) catch Unreadable(_) { false }) == is_valid
 }
 
 // The limits in these tests are ITU T.81's, from annex B and sections F.1.2 and C.2.

@@ -1,52 +1,40 @@
 import random
 import sim
 import tasks
+import ./background { Problem }
 import ./gradient
-import ./helpers { sketch }
-import ./plain_drawing { any_mask, any_paint, plain_scene }
+import ./helpers { pixels_under, sketch }
+import ./plain_drawing { any_mask, any_paint, plain_scene, plain_under }
 
 fn drawing(rows: [Str]) -> Paint { :picture(sketch(rows)) }
 
-fn under(mask: Mask, paint: Paint, layers: [Paint], size: (Side, Side)?) -> List<Rgba> {
-  source = Background.paint(paint)
-  (width, height) = source.size(layers, size)
-  var masks = List<read Mask>()
-  masks.push(mask)
-  Letters.of(masks, layers, width, height).on(source).flatten()
-}
-
 test "the pixels under a word come from where it's placed" {
-  expect under(
-    Mask.of(sketch(["##.", ".##"]), 1, 1, :light),
-    drawing(["....", ".#+.", "..#."]),
-    [],
-    none,
-  ) == [0xffffffff, 0x808080ff, 0xffffffff, 0x000000ff]
+  word = Mask.of(sketch(["##.", ".##"]), 1, 1, :light)
+  expect pixels_under([word], :paint(drawing(["....", ".#+.", "..#."])))
+    == [[0xffffffff, 0x808080ff, 0xffffffff, 0x000000ff]]
 }
 
 test "layers are blended from the bottom up, and each is rounded" {
+  word = Mask.of(sketch(["##"]), 0, 0, :light)
   layers: List<Paint> = [drawing(["o "]), :solid(0xff000080)]
-  expect under(Mask.of(sketch(["##"]), 0, 0, :light), :solid(color.white), layers, (2, 1))
-    == [0xbf3f3fff, 0xff7f7fff]
+  expect pixels_under([word], :paint(:solid(color.white)), layers, (2, 1))
+    == [[0xbf3f3fff, 0xff7f7fff]]
 }
 
 test "a gradient spans the scene, and not the word" {
+  word = Mask.of(sketch(["#"]), 2, 0, :light)
   fade = gradient.parse("to right, black, white") else panic("it should parse")
-  expect under(Mask.of(sketch(["#"]), 2, 0, :light), :gradient(fade), [], (4, 1)) == [0x9f9f9fff]
+  expect pixels_under([word], :paint(:gradient(fade)), size: (4, 1)) == [[0x9f9f9fff]]
 }
 
 test "a scene that can't be measured is refused" {
-  dot = Mask.of(sketch(["#"]), 0, 0, :light)
-  expect under(dot, :solid(color.white), [], none) fails background.Problem.no_size
-  expect under(dot, drawing(["##"]), [], (1, 2)) fails background.Problem.wrong_size
-  expect under(
-    dot,
-    drawing(["##"]),
-    [drawing(["o"])],
-    none,
-  ) fails background.Problem.wrong_layer_size
-  expect under(dot, drawing(["#o"]), [], none) fails background.Problem.translucent
-  expect under(dot, :solid(0xfffffffe), [], (1, 1)) fails background.Problem.translucent
+  words = [Mask.of(sketch(["#"]), 0, 0, :light)]
+  white = Background.paint(drawing(["##"]))
+  expect pixels_under(words, :paint(:solid(color.white))) fails Problem.no_size
+  expect pixels_under(words, white, size: (1, 2)) fails Problem.wrong_size
+  expect pixels_under(words, white, [drawing(["o"])]) fails Problem.wrong_layer_size
+  expect pixels_under(words, :paint(drawing(["#o"]))) fails Problem.translucent
+  expect pixels_under(words, :paint(:solid(0xfffffffe)), size: (1, 1)) fails Problem.translucent
 }
 
 test "generated words get the plain version's pixels" (seed: u32) {
@@ -54,10 +42,9 @@ test "generated words get the plain version's pixels" (seed: u32) {
   (width, height) = (rng.below(200) + 1, rng.below(24) + 1)
   paint = any_paint(edit rng, width, height, is_opaque: true)
   layers = List.filled_by(rng.below(3), _ => any_paint(edit rng, width, height, is_opaque: false))
-  mask = any_mask(edit rng, width, height)
+  words = [any_mask(edit rng, width, height)]
   picture = plain_scene(paint, layers, width, height, color.clear)
-  expect under(mask, paint, layers, (width, height))
-    == mask.runs.flat_map(run => copy picture.row(run.y)[run.x..run.x + run.length])
+  expect pixels_under(words, :paint(paint), layers, (width, height)) == plain_under(words, picture)
 }
 
 // Gathers a word that has a letter pixel in rows 1 and 3, from white rows with these numbers.

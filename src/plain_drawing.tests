@@ -68,6 +68,11 @@ pub fn plain_scene(
   Picture { width, height, pixels }
 }
 
+// The pixels under each word, in a picture that's been drawn whole.
+pub fn plain_under(words: [Mask], whole: Picture) -> List<List<Rgba>> {
+  words.map(word => word.runs.flat_map(run => copy whole.row(run.y)[run.x..run.x + run.length]))
+}
+
 // What a screen shows of a picture. Each of its pixels asks each of the picture's how much they
 // overlap.
 pub fn plain_crop(picture: Picture, width: Side, height: Side, position: (Int, Int)) -> Picture {
