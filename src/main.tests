@@ -7,6 +7,7 @@ import ./color
 import ./jpeg
 import ./png
 import ./profile
+import ./end_to_end/audits { block, data_url, fixed_on_white, with_layers }
 import ./helpers {
   deep_png, exif_turn, exif_with, plain_png, sketch, with_changed_stream, with_chunk,
   with_linear_gamma,
@@ -34,9 +35,7 @@ test "a failing word is reported, with the overlay that fixes it" with scenarios
       "small" is under 4.50:1 at 2 of 2 pixels, down to 1.00:1 at (3, 1)
     #111: every word passes (lowest 18.88:1)
 
-    Faintest dark overlay:  #00000089, opacity 137/255 (53.8%)
-    Faintest light overlay: none works
-    Proposed: put #00000089 under the text. Measured again, every word passes (lowest 4.54:1).
+    {fixed_on_white}
 
     """
   with_audit(job, () => {
@@ -46,7 +45,7 @@ test "a failing word is reported, with the overlay that fixes it" with scenarios
 
 test "the proposal passes as a layer, and one step fainter fails" with scenarios {
   (layer, exit_code) = each(("#00000089", u8(0)), ("#00000088", u8(1)))
-  with_audit(job.replace(`"words"`, "\"layers\": [\"{layer}\"], \"words\""), () => {
+  with_audit(with_layers(job, [layer]), () => {
     result = run_command("a")
     expect result.exit_code == exit_code
     expect result.stdout.ends_with("\nEvery word passes on every background.\n") == (exit_code == 0)
@@ -144,9 +143,7 @@ test "each background gets its own readings, in whatever order they finish" with
     3.png: 1 of 1 word fails
       "Hi" is under 4.50:1 at 2 of 2 pixels, down to 3.94:1 at (0, 0)
 
-    Faintest dark overlay:  #00000089, opacity 137/255 (53.8%)
-    Faintest light overlay: none works
-    Proposed: put #00000089 under the text. Measured again, every word passes (lowest 4.54:1).
+    {fixed_on_white}
 
     """
   with_audit(job_on(["0.png", "1.png", "2.png", "3.png"]), () => {
@@ -178,8 +175,7 @@ test "backgrounds of different sizes are each measured and saved at their own" w
 }
 
 test "a gradient layer spans each background's own height" with scenarios {
-  layered = job_on(["photo.png", "short.png"])
-    .replace(`"words"`, `"layers": ["linear-gradient(black, white)"], "words"`)
+  layered = with_layers(job_on(["photo.png", "short.png"]), ["linear-gradient(black, white)"])
   with_audit(layered, () => {
     write_file("a/short.png", plain_png(sketch(["...."])))
     expect run_command("a").stdout
@@ -248,7 +244,7 @@ test "an animated PNG is refused, whatever it's used for" with scenarios {
     end,
   ])
   name = each("photo.png", "layer.png", "word.png")
-  with_audit(job_on(["photo.png"]).replace(`"words"`, `"layers": ["layer.png"], "words"`), () => {
+  with_audit(with_layers(job_on(["photo.png"]), ["layer.png"]), () => {
     for each_name in ["photo.png", "layer.png"] { write_file("a/{each_name}", still) }
     write_file("a/{name}", animated)
     expect run_command("a") == CommandResult {
@@ -317,8 +313,9 @@ fn check_on_stripe(job_text: Str, masks: [Str], check: fn(CommandResult)) {
   with_audit(job_text, () => {
     var inline_text = copy job_text
     for i, mask in masks {
-      write_file("a/{i}.png", codec.from_base64(mask) else panic("it's base64"))
-      inline_text = inline_text.replace("{i}.png", "data:image/png;base64,{mask}")
+      file = codec.from_base64(mask) else panic("it's base64")
+      write_file("a/{i}.png", file)
+      inline_text = inline_text.replace("{i}.png", data_url(file))
     }
 
     result = run_command("a")
@@ -335,9 +332,7 @@ fn failing_on_stripe(lines: [Str]) -> CommandResult {
   stdout = """
     linear-gradient(to right, white 25%, black 25%): {lines.join("\n  ")}
 
-    Faintest dark overlay:  #00000089, opacity 137/255 (53.8%)
-    Faintest light overlay: none works
-    Proposed: put #00000089 under the text. Measured again, every word passes (lowest 4.54:1).
+    {fixed_on_white}
 
     """
   CommandResult { exit_code: 1, stdout }
@@ -433,7 +428,7 @@ test "letters are light or dark, and nothing else" with scenarios {
 }
 
 test "a mask inside audit.json saves the pictures that its file does" with scenarios {
-  url = "data:image/png;base64,{codec.base64(plain_png(sketch(["##"])))}"
+  url = data_url(plain_png(sketch(["##"])))
   with_audit(job, () => {
     result = run_command("a --out from-file")
     write_file("a/audit.json", job.replace("word.png", url))
@@ -458,7 +453,7 @@ test "a bad mask inside audit.json is called by its word, and isn't printed" wit
     ("data:image/jpeg;base64,{margin_l}", not_png),
     ("data:image/png,{margin_l}", not_png),
     ("data:word.png", not_png),
-    (prefix + codec.base64("some other file"), "it isn't a PNG"),
+    (data_url("some other file"), "it isn't a PNG"),
     (prefix + margin_l[..40], "it's a damaged PNG: it ends too soon"),
     (copy prefix, "it's a damaged PNG: it ends too soon"),
   )
@@ -468,13 +463,6 @@ test "a bad mask inside audit.json is called by its word, and isn't printed" wit
     expect run_command("a")
       == CommandResult { exit_code: 2, stderr: "legible: the mask of \"Broken\": {why}\n" }
   })
-}
-
-fn data_url(file: [u8]) -> Text { "data:image/png;base64,{codec.base64(file)}" }
-
-fn with_layers(job_text: Str, layers: [Str]) -> Text {
-  list = layers.map(layer => "\"{layer}\"").join(", ")
-  job_text.replace(`"words"`, "\"layers\": [{list}], \"words\"")
 }
 
 test "a background or layer inside audit.json only changes what it's called" with scenarios {
@@ -727,50 +715,17 @@ test "--out never overwrites a screen's own mask or layer, or a placed picture" 
   })
 }
 
-// Masks that are all letters, by their sizes.
-const full_masks = [
-  (
-    "1x1",
-    "iVBORw0KGgoAAAANSUhEUgAAAAEAAAABCAYAAAAfFcSJAAAADUlEQVR4nGNgYGA4AQAAzQDJdJO8TwAAAABJRU5ErkJggg==",
-  ),
-  (
-    "2x1",
-    "iVBORw0KGgoAAAANSUhEUgAAAAIAAAABCAYAAAD0In+KAAAADklEQVR4nGNgYGA4AcIABLkBkS3UBQgAAAAASUVORK5CYII=",
-  ),
-  (
-    "2x2",
-    "iVBORw0KGgoAAAANSUhEUgAAAAIAAAACCAYAAABytg0kAAAAEElEQVR4nGNgYGA4AcUQBgAXggMhyDhJ4gAAAABJRU5ErkJggg==",
-  ),
-  (
-    "3x1",
-    "iVBORw0KGgoAAAANSUhEUgAAAAMAAAABCAYAAAAb4BS0AAAADklEQVR4nGNgYGA4AcMAC8UCWV2STo4AAAAASUVORK5CYII=",
-  ),
-  (
-    "3x3",
-    "iVBORw0KGgoAAAANSUhEUgAAAAMAAAADCAYAAABWKLW/AAAAEElEQVR4nGNgYGA4gYRxcAB+twcJjrfQXwAAAABJRU5ErkJggg==",
-  ),
-]
-
-fn with_full_masks(job_text: Str) -> Text {
-  var text = copy job_text
-  for (size, mask) in full_masks {
-    text = text.replace("\"{size}\"", "\"data:image/png;base64,{mask}\"")
-  }
-
-  text
-}
-
 test "a picture is scaled down, left alone or scaled up" with scenarios {
   job_text = """
     \{"ratio": 4.5, "backgrounds": [
       "data:image/png;base64,iVBORw0KGgoAAAANSUhEUgAAAAMAAAADCAIAAADZSiLoAAAAGElEQVR4nGMoAwMGIABSVVVVDHDw//9/AH24CJIWzWdUAAAAAElFTkSuQmCC"
     ], "screens": [
       \{"name": "small", "size": [2, 2], "words": [
-        \{"text": "All", "mask": "2x2", "color": "white"}]},
+        \{"text": "All", "mask": "{block(2, 2)}", "color": "white"}]},
       \{"name": "same", "size": [3, 3], "words": [
-        \{"text": "All", "mask": "3x3", "color": "white"}]},
+        \{"text": "All", "mask": "{block(3, 3)}", "color": "white"}]},
       \{"name": "large", "size": [4, 4], "words": [
-        \{"text": "Middle", "mask": "2x2", "color": "white", "x": 1, "y": 1}]}]}
+        \{"text": "Middle", "mask": "{block(2, 2)}", "color": "white", "x": 1, "y": 1}]}]}
     """
   stdout = """
     background 1 on small: 1 of 1 word fails
@@ -784,12 +739,10 @@ test "a picture is scaled down, left alone or scaled up" with scenarios {
     same alone needs #00000089 (53.8%), set by "All" on background 1.
     large alone needs #00000004 (1.6%), set by "Middle" on background 1.
 
-    Faintest dark overlay:  #00000089, opacity 137/255 (53.8%)
-    Faintest light overlay: none works
-    Proposed: put #00000089 under the text. Measured again, every word passes (lowest 4.54:1).
+    {fixed_on_white}
 
     """
-  with_audit(with_full_masks(job_text), () => {
+  with_audit(job_text, () => {
     expect run_command("a") == CommandResult { exit_code: 1, stdout }
   })
 }
@@ -801,7 +754,7 @@ test "an average of a half is rounded up" with scenarios {
       "data:image/png;base64,iVBORw0KGgoAAAANSUhEUgAAAAIAAAACCAIAAAD91JpzAAAAEUlEQVR4nGP4zwAE/8GIgQEAGfQC/rFXMo8AAAAASUVORK5CYII="
     ], "screens": [
       \{"name": "dot", "size": [1, 1], "words": [
-        \{"text": "Half", "mask": "1x1", "color": "white"}]}]}
+        \{"text": "Half", "mask": "{block(1, 1)}", "color": "white"}]}]}
     """
   stdout = """
     background 1 on dot: 1 of 1 word fails
@@ -815,7 +768,7 @@ test "an average of a half is rounded up" with scenarios {
     Proposed: put #00000002 under the text. Measured again, every word passes (lowest 4.54:1).
 
     """
-  with_audit(with_full_masks(job_text), () => {
+  with_audit(job_text, () => {
     expect run_command("a") == CommandResult { exit_code: 1, stdout }
   })
 }
@@ -827,11 +780,11 @@ test "a background's position wins over its screen's, and --out names the screen
       \{"picture": "data:image/png;base64,iVBORw0KGgoAAAANSUhEUgAAAAUAAAACCAIAAAAfCIEKAAAAG0lEQVR4nGNgYGDQ0NAICAhYsGDB////GdD4AJx0DIsdBeoBAAAAAElFTkSuQmCC", "position": [70, 0]}
     ], "screens": [
       \{"name": "middle", "size": [2, 2], "words": [
-        \{"text": "Go", "mask": "2x1", "color": "white"}]},
+        \{"text": "Go", "mask": "{block(2, 1)}", "color": "white"}]},
       \{"name": "right", "size": [2, 2], "position": [100, 50], "words": [
-        \{"text": "Go", "mask": "2x1", "color": "white"}]},
+        \{"text": "Go", "mask": "{block(2, 1)}", "color": "white"}]},
       \{"name": "low", "size": [2, 1], "words": [
-        \{"text": "Go", "mask": "2x1", "color": "white"}]}]}
+        \{"text": "Go", "mask": "{block(2, 1)}", "color": "white"}]}]}
     """
   stdout = """
     background 1 on middle: every word passes (lowest 8.06:1)
@@ -848,9 +801,7 @@ test "a background's position wins over its screen's, and --out names the screen
     right alone needs #00000089 (53.8%), set by "Go" on background 1.
     low alone needs no overlay.
 
-    Faintest dark overlay:  #00000089, opacity 137/255 (53.8%)
-    Faintest light overlay: none works
-    Proposed: put #00000089 under the text. Measured again, every word passes (lowest 4.54:1).
+    {fixed_on_white}
 
     Saved middle-1-background-1-fixed.png
     Saved middle-2-background-2-marked.png
@@ -863,7 +814,7 @@ test "a background's position wins over its screen's, and --out names the screen
     Saved low-2-background-2-fixed.png
 
     """
-  with_audit(with_full_masks(job_text), () => {
+  with_audit(job_text, () => {
     expect run_command("a --out o") == CommandResult { exit_code: 1, stdout }
   })
 }
@@ -875,12 +826,12 @@ test "a screen's layers replace the audit's, and a gradient has the screen's siz
       "linear-gradient(to right, black, white)"
     ], "screens": [
       \{"name": "shared", "size": [2, 1], "position": [50, 0], "words": [
-        \{"text": "Top", "mask": "2x1", "color": "white"}]},
+        \{"text": "Top", "mask": "{block(2, 1)}", "color": "white"}]},
       \{"name": "own", "size": [4, 2], "layers": ["#00000020"], "words": [
-        \{"text": "One", "mask": "1x1", "color": "white", "x": 0},
-        \{"text": "Two", "mask": "1x1", "color": "white", "x": 3, "y": 1}]},
+        \{"text": "One", "mask": "{block(1, 1)}", "color": "white", "x": 0},
+        \{"text": "Two", "mask": "{block(1, 1)}", "color": "white", "x": 3, "y": 1}]},
       \{"name": "bare", "size": [2, 1], "position": [50, 100], "layers": [], "words": [
-        \{"text": "Low", "mask": "2x1", "color": "white"}]}]}
+        \{"text": "Low", "mask": "{block(2, 1)}", "color": "white"}]}]}
     """
   stdout = """
     background 1 on shared: every word passes (lowest 4.00:1)
@@ -903,7 +854,7 @@ test "a screen's layers replace the audit's, and a gradient has the screen's siz
     Proposed: put #0000003d under the text. Measured again, every word passes (lowest 3.03:1).
 
     """
-  with_audit(with_full_masks(job_text), () => {
+  with_audit(job_text, () => {
     expect run_command("a") == CommandResult { exit_code: 1, stdout }
   })
 }
@@ -914,9 +865,9 @@ test "the overlay for all screens can be stronger than any of them needs alone" 
       "data:image/png;base64,iVBORw0KGgoAAAANSUhEUgAAAAIAAAABCAIAAAB7QOjdAAAAD0lEQVR4nGM4ceLE////ARG5BVbAD646AAAAAElFTkSuQmCC"
     ], "screens": [
       \{"name": "phone", "size": [1, 1], "position": [0, 50], "words": [
-        \{"text": "Menu", "mask": "1x1", "color": "white"}]},
+        \{"text": "Menu", "mask": "{block(1, 1)}", "color": "white"}]},
       \{"name": "desktop", "size": [2, 1], "words": [
-        \{"text": "Caption", "mask": "1x1", "color": "#777", "x": 1}]}]}
+        \{"text": "Caption", "mask": "{block(1, 1)}", "color": "#777", "x": 1}]}]}
     """
   stdout = """
     background 1 on phone: 1 of 1 word fails
@@ -931,7 +882,7 @@ test "the overlay for all screens can be stronger than any of them needs alone" 
     Proposed: put #000000d1 under the text. Measured again, every word passes (lowest 3.03:1).
 
     """
-  with_audit(with_full_masks(job_text), () => {
+  with_audit(job_text, () => {
     expect run_command("a") == CommandResult { exit_code: 1, stdout }
   })
 }
@@ -942,11 +893,11 @@ test "each screen may need its own color, or have no overlay that works" with sc
       "#777"
     ], "screens": [
       \{"name": "night", "size": [1, 1], "words": [
-        \{"text": "Moon", "mask": "1x1", "color": "white"}]},
+        \{"text": "Moon", "mask": "{block(1, 1)}", "color": "white"}]},
       \{"name": "day", "size": [1, 1], "words": [
-        \{"text": "Sun", "mask": "1x1", "color": "black"}]},
+        \{"text": "Sun", "mask": "{block(1, 1)}", "color": "black"}]},
       \{"name": "dusk", "size": [1, 1], "words": [
-        \{"text": "Fog", "mask": "1x1", "color": "#777"}]}]}
+        \{"text": "Fog", "mask": "{block(1, 1)}", "color": "#777"}]}]}
     """
   stdout = """
     #777 on night: 1 of 1 word fails
@@ -965,7 +916,7 @@ test "each screen may need its own color, or have no overlay that works" with sc
     No one overlay fixes every word. Change a text color, or move a word.
 
     """
-  with_audit(with_full_masks(job_text), () => {
+  with_audit(job_text, () => {
     expect run_command("a") == CommandResult { exit_code: 1, stdout }
   })
 }
@@ -976,12 +927,12 @@ test "a word that runs off one screen names it" with scenarios {
       "data:image/png;base64,iVBORw0KGgoAAAANSUhEUgAAAAQAAAACCAIAAADwyuo0AAAAC0lEQVR4nGNgwAUAABoAAbw84EEAAAAASUVORK5CYII="
     ], "screens": [
       \{"name": "desktop", "size": [4, 2], "words": [
-        \{"text": "Wide", "mask": "3x1", "color": "white"}]},
+        \{"text": "Wide", "mask": "{block(3, 1)}", "color": "white"}]},
       \{"name": "phone", "size": [2, 2], "words": [
-        \{"text": "Wide", "mask": "3x1", "color": "white"}]}]}
+        \{"text": "Wide", "mask": "{block(3, 1)}", "color": "white"}]}]}
     """
   stderr = "legible: screen \"phone\": \"Wide\" runs off its 2 by 2 pixels\n"
-  with_audit(with_full_masks(job_text), () => {
+  with_audit(job_text, () => {
     expect run_command("a") == CommandResult { exit_code: 2, stderr }
   })
 }
@@ -993,11 +944,11 @@ test "transparency is an error even where it's cropped away" with scenarios {
       "data:image/png;base64,iVBORw0KGgoAAAANSUhEUgAAAAMAAAABCAYAAAAb4BS0AAAAD0lEQVR4nGNgYGD4D8UNAA5/An+5HK9dAAAAAElFTkSuQmCC"
     ], "screens": [
       \{"name": "phone", "size": [1, 1], "position": [0, 0], "words": [
-        \{"text": "Go", "mask": "1x1", "color": "white"}]}]}
+        \{"text": "Go", "mask": "{block(1, 1)}", "color": "white"}]}]}
     """
   stderr =
     "legible: background 2: it isn't opaque, so list it in \"layers\", over what shows through it\n"
-  with_audit(with_full_masks(job_text), () => {
+  with_audit(job_text, () => {
     expect run_command("a") == CommandResult { exit_code: 2, stderr }
   })
 }
@@ -1005,11 +956,11 @@ test "transparency is an error even where it's cropped away" with scenarios {
 // One word on each of two screens, on plain colors.
 fn job_on_colors(backgrounds: [Str], ink: Str) -> Text {
   names = backgrounds.map(name => "\"{name}\"").join(", ")
-  with_full_masks("""
+  """
     \{"ratio": 3, "backgrounds": [{names}], "screens": [
-      \{"name": "a", "size": [1, 1], "words": [\{"text": "A", "mask": "1x1", "color": "{ink}"}]},
-      \{"name": "b", "size": [1, 1], "words": [\{"text": "B", "mask": "1x1", "color": "white"}]}]}
-    """)
+      \{"name": "a", "size": [1, 1], "words": [\{"text": "A", "mask": "{block(1, 1)}", "color": "{ink}"}]},
+      \{"name": "b", "size": [1, 1], "words": [\{"text": "B", "mask": "{block(1, 1)}", "color": "white"}]}]}
+    """
 }
 
 test "screens get no lines of their own if every word passes" with scenarios {
@@ -1052,10 +1003,10 @@ test "each screen names its first culprit, however late, in whatever order they 
 // One word, "Sale", on plain colors. `step` is as it's written in audit.json.
 fn job_in_steps(step: Str, ratio: Str, backgrounds: [Str], ink: Str) -> Text {
   names = backgrounds.map(name => "\"{name}\"").join(", ")
-  with_full_masks("""
+  """
     \{"ratio": {ratio}, "step": {step}, "size": [1, 1], "backgrounds": [{names}],
-      "words": [\{"text": "Sale", "mask": "1x1", "color": "{ink}"}]}
-    """)
+      "words": [\{"text": "Sale", "mask": "{block(1, 1)}", "color": "{ink}"}]}
+    """
 }
 
 test "a step whose opacity is just the proposal's is enough" with scenarios {
@@ -1105,8 +1056,8 @@ test "a step adds nothing if every word passes" with scenarios {
 test "no step works if no overlay does" with scenarios {
   job_text = """
     \{"ratio": 7, "step": 20, "size": [2, 1], "backgrounds": ["#777"], "words": [
-      \{"text": "Day", "mask": "1x1", "color": "white"},
-      \{"text": "Night", "mask": "1x1", "color": "black", "x": 1}]}
+      \{"text": "Day", "mask": "{block(1, 1)}", "color": "white"},
+      \{"text": "Night", "mask": "{block(1, 1)}", "color": "black", "x": 1}]}
     """
   stdout = """
     #777: 2 of 2 words fail
@@ -1119,7 +1070,7 @@ test "no step works if no overlay does" with scenarios {
     In steps of 20%: none works.
 
     """
-  with_audit(with_full_masks(job_text), () => {
+  with_audit(job_text, () => {
     expect run_command("a") == CommandResult { exit_code: 1, stdout }
   })
 }
@@ -1155,9 +1106,10 @@ table Clash | ground: Str | first: (Str, Str) | second: (Str, Str) | step: Int |
 
 fn Clash.words(self) -> Text {
   words = [@first, @second].map(
-    ((ink, ratio)) => with_full_masks(
-      "\{\"text\": \"Hi\", \"mask\": \"1x1\", \"color\": \"{ink}\", \"ratio\": {ratio}}"
-    )
+    ((
+      ink,
+      ratio,
+    )) => "\{\"text\": \"Hi\", \"mask\": \"{block(1, 1)}\", \"color\": \"{ink}\", \"ratio\": {ratio}}"
   )
   "\"size\": [1, 1], \"words\": [{words.join(", ")}]"
 }
@@ -1175,13 +1127,13 @@ test "a step that would break a word is never given" with scenarios {
     expect result.stdout.ends_with("\nIn steps of {clash.step}%: {clash.given}.\n")
     if clash.given == "none works" { return }
 
-    write_file("a/audit.json", clash.job("\"layers\": [\"{clash.given}\"], {clash.words()}"))
+    write_file("a/audit.json", with_layers(clash.job(clash.words()), [clash.given]))
     expect run_command("a").exit_code == 0
   })
 }
 
 test "each screen that needs an overlay gets its own in steps" with scenarios {
-  words = `"words": [{"text": "Chase", "mask": "1x1", "color": "white"}]`
+  words = "\"words\": [\{\"text\": \"Chase\", \"mask\": \"{block(1, 1)}\", \"color\": \"white\"}]"
   job_text = """
     \{"ratio": 4.5, "step": 10, "backgrounds": [
       "data:image/png;base64,iVBORw0KGgoAAAANSUhEUgAAAAMAAAABCAIAAACUgoPjAAAAEklEQVR4nGNYuXKliIjIhw8fABauBQh1I+PpAAAAAElFTkSuQmCC"
@@ -1207,14 +1159,14 @@ test "each screen that needs an overlay gets its own in steps" with scenarios {
     In steps of 10%: rgb(0 0 0 / 60%).
 
     """
-  with_audit(with_full_masks(job_text), () => {
+  with_audit(job_text, () => {
     expect run_command("a") == CommandResult { exit_code: 1, stdout }
   })
 }
 
 test "a screen is never given a step that would break one of its words" with scenarios {
   clash = each(Clash.all)
-  hopeless = with_full_masks(`"words": [{"text": "Fog", "mask": "1x1", "color": "gray"}]`)
+  hopeless = "\"words\": [\{\"text\": \"Fog\", \"mask\": \"{block(1, 1)}\", \"color\": \"gray\"}]"
   screens = """
     "screens": [\{"name": "a", {clash.words()}}, \{"name": "b", "size": [1, 1], {hopeless}}]
     """
@@ -1293,24 +1245,13 @@ test "a photograph that has lost a disk sector gets no verdict" with scenarios {
   })
 }
 
-// Writes a mask that's all letters.
-fn write_block(name: Str, width: Size, height: Size) {
-  write_file("a/{name}", plain_png(sketch(List.filled(height, "o".repeat(width)[..]))))
-}
-
-const fixed_on_white = """
-  Faintest dark overlay:  #00000089, opacity 137/255 (53.8%)
-  Faintest light overlay: none works
-  Proposed: put #00000089 under the text. Measured again, every word passes (lowest 4.54:1).
-  """
-
 test "a word fails all the way along a hard stop" with scenarios {
   job_text = """
     \{"ratio": 4.5, "size": [390, 640], "backgrounds": [
       "linear-gradient(90deg, black 25%, white 25%)",
       "linear-gradient(to right, black 25%, white 25%)"], "words": [
-      \{"text": "High", "mask": "word.png", "x": 58, "y": 0, "color": "white"},
-      \{"text": "Low", "mask": "word.png", "x": 58, "y": 600, "color": "white"}]}
+      \{"text": "High", "mask": "{block(40, 20)}", "x": 58, "y": 0, "color": "white"},
+      \{"text": "Low", "mask": "{block(40, 20)}", "x": 58, "y": 600, "color": "white"}]}
     """
   stdout = """
     linear-gradient(90deg, black 25%, white 25%): 2 of 2 words fail
@@ -1324,7 +1265,6 @@ test "a word fails all the way along a hard stop" with scenarios {
 
     """
   with_audit(job_text, () => {
-    write_block("word.png", 40, 20)
     expect run_command("a") == CommandResult { exit_code: 1, stdout }
   })
 }
@@ -1353,10 +1293,12 @@ test "pixels at a hard stop have the color after it, on sides, corners and diago
     {fixed_on_white}
 
     """
-  with_audit(job_text.replace(`"words"`, `"size": [25, 25], "words"`), () => {
-    write_block("word.png", 25, 25)
-    expect run_command("a") == CommandResult { exit_code: 1, stdout }
-  })
+  with_audit(
+    job_text.replace(`"words"`, `"size": [25, 25], "words"`).replace("word.png", block(25, 25)),
+    () => {
+      expect run_command("a") == CommandResult { exit_code: 1, stdout }
+    },
+  )
 }
 
 // A black pixel and then a white one, as they're stored.
@@ -1364,8 +1306,7 @@ fn png_with_exif(exif: [u8]) -> List<u8> { with_chunk(plain_png(sketch([".#"])),
 
 test "a turn that's stored in 32 bits is refused, in either byte order" with scenarios {
   exif = exif_with(is_little: each(true, false), 4, 1, [0, 0, 0, 3])
-  with_audit(job_on([data_url(png_with_exif(exif))]), () => {
-    write_block("word.png", 1, 1)
+  with_audit(job_on([data_url(png_with_exif(exif))]).replace("word.png", block(1, 1)), () => {
     result = run_command("a")
     expect result.exit_code == 2 and result.stdout == ""
     expect result.stderr.starts_with("legible: background 1: ") and result.stderr.contains("Exif")
@@ -1391,8 +1332,7 @@ test "an orientation of 0 or 1 in 32 bits is no turn, and one in 16 bits is obey
 
     """
   urls = notes.map(exif => data_url(png_with_exif(exif)))
-  with_audit(job_on(urls.map(url => url[..])), () => {
-    write_block("word.png", 1, 1)
+  with_audit(job_on(urls.map(url => url[..])).replace("word.png", block(1, 1)), () => {
     expect run_command("a") == CommandResult { exit_code: 1, stdout }
   })
 }
@@ -1445,9 +1385,10 @@ const paint_places = [
 fn run_with_paint(place: Str, name: Str) -> CommandResult {
   fields = place
     .replace("SCREEN", `"name": "a", "size": [1, 1], WORDS`)
-    .replace("WORDS", `"words": [{"text": "Sale", "mask": "1x1", "color": "black"}]`)
+    .replace("WORDS", `"words": [{"text": "Sale", "mask": "MASK", "color": "black"}]`)
     .replace("NAME", name)
-  write_file("a/audit.json", with_full_masks("\{\"ratio\": 4.5, {fields}}"))
+    .replace("MASK", block(1, 1))
+  write_file("a/audit.json", "\{\"ratio\": 4.5, {fields}}")
   run_command("a")
 }
 
@@ -1482,11 +1423,11 @@ test "a color stays a color beside a folder, another name, or a file that isn't 
 }
 
 test "--out names the pictures that an earlier run left, and keeps them" with scenarios {
-  job_text = with_full_masks("""
+  job_text = """
     \{"ratio": 7, "size": [2, 1], "backgrounds": ["#777"], "words": [
-      \{"text": "Day", "mask": "1x1", "color": "white"},
-      \{"text": "Night", "mask": "1x1", "x": 1, "color": "black"}]}
-    """)
+      \{"text": "Day", "mask": "{block(1, 1)}", "color": "white"},
+      \{"text": "Night", "mask": "{block(1, 1)}", "x": 1, "color": "black"}]}
+    """
   stdout = """
     #777: 2 of 2 words fail
       "Day" is under 7.00:1 at 1 of 1 pixels, down to 4.47:1 at (0, 0)
