@@ -7,7 +7,9 @@ import ./color
 import ./jpeg
 import ./png
 import ./profile
-import ./end_to_end/audits { block, data_url, fixed_on_white, with_layers }
+import ./end_to_end/audits {
+  audit_of, block, data_url, dot, fixed_on_white, hi, screen, with_layers, word,
+}
 import ./helpers {
   deep_png, exif_turn, exif_with, plain_png, sketch, with_changed_stream, with_chunk,
   with_linear_gamma,
@@ -126,13 +128,6 @@ test "pictures that can't be saved are lost output" with scenarios {
   })
 }
 
-// One white word, on backgrounds that each bring their own size.
-fn job_on(backgrounds: [Str]) -> Text {
-  names = backgrounds.map(name => "\"{name}\"").join(", ")
-  word = `{"text": "Hi", "mask": "word.png", "color": "white"}`
-  "\{\"ratio\": 4.5, \"letters\": \"light\", \"words\": [{word}], \"backgrounds\": [{names}]}"
-}
-
 test "each background gets its own readings, in whatever order they finish" with scenarios {
   stdout = """
     0.png: every word passes (lowest 21.00:1)
@@ -146,7 +141,7 @@ test "each background gets its own readings, in whatever order they finish" with
     {fixed_on_white}
 
     """
-  with_audit(job_on(["0.png", "1.png", "2.png", "3.png"]), () => {
+  with_audit(audit_of(["0.png", "1.png", "2.png", "3.png"], [hi]), () => {
     for i, row in ["..#", "+.#", ".#.", "++"] { write_file("a/{i}.png", plain_png(sketch([row]))) }
     simulate(only: [], () => {
       expect run_command("a") == CommandResult { exit_code: 1, stdout }
@@ -155,7 +150,7 @@ test "each background gets its own readings, in whatever order they finish" with
 }
 
 test "the first bad background is reported, in whatever order they finish" with scenarios {
-  with_audit(job_on(["photo.png", "clear.png", "gone.png", "audit.json"]), () => {
+  with_audit(audit_of(["photo.png", "clear.png", "gone.png", "audit.json"], [hi]), () => {
     write_file("a/clear.png", plain_png(sketch(["..o"])))
     simulate(only: [], () => {
       result = run_command("a")
@@ -166,7 +161,7 @@ test "the first bad background is reported, in whatever order they finish" with 
 }
 
 test "backgrounds of different sizes are each measured and saved at their own" with scenarios {
-  with_audit(job_on(["photo.png", "wide.png"]), () => {
+  with_audit(audit_of(["photo.png", "wide.png"], [hi]), () => {
     write_file("a/wide.png", plain_png(sketch(["#".repeat(70)])))
     expect run_command("a --out o").stdout.contains("wide.png: 1 of 1 word fails")
     fixed = png.decode(read_file_bytes("o/2-wide-fixed.png") else panic("it was saved"))
@@ -175,7 +170,8 @@ test "backgrounds of different sizes are each measured and saved at their own" w
 }
 
 test "a gradient layer spans each background's own height" with scenarios {
-  layered = with_layers(job_on(["photo.png", "short.png"]), ["linear-gradient(black, white)"])
+  layered =
+    with_layers(audit_of(["photo.png", "short.png"], [hi]), ["linear-gradient(black, white)"])
   with_audit(layered, () => {
     write_file("a/short.png", plain_png(sketch(["...."])))
     expect run_command("a").stdout
@@ -198,14 +194,14 @@ test "a word's color keeps its opacity" with scenarios {
 test "only a mask may be in another color space" with scenarios {
   linear = with_linear_gamma(plain_png(sketch(["##"])))
   (name, exit_code) = each(("word.png", u8(1)), ("photo.png", u8(2)))
-  with_audit(job_on(["photo.png"]), () => {
+  with_audit(audit_of(["photo.png"], [hi]), () => {
     write_file("a/{name}", linear)
     expect run_command("a").exit_code == exit_code
   })
 }
 
 test "a word has to fit on every background, and not just the first" with scenarios {
-  with_audit(job_on(["photo.png", "dot.png"]), () => {
+  with_audit(audit_of(["photo.png", "dot.png"], [hi]), () => {
     write_file("a/dot.png", plain_png(sketch(["."])))
     expect run_command("a") == CommandResult {
       exit_code: 2,
@@ -221,7 +217,7 @@ test "a PNG that's read from the disk in pieces is measured, and checked to its 
   photo.pixels[299 * 300..][..2].copy_from([color.black, 0x777777ff])
   file = plain_png(photo, has_alpha: false)
   expect file.size > 1 << 18
-  with_audit(job_on(["photo.png"]).replace(`"color"`, `"y": 299, "color"`), () => {
+  with_audit(audit_of(["photo.png"], [hi]).replace(`"color"`, `"y": 299, "color"`), () => {
     write_file("a/photo.png", file)
     expect run_command("a").stdout.contains("at 1 of 2 pixels, down to 4.47:1 at (1, 299)")
     write_file("a/photo.png", file[..file.size - 1])
@@ -244,7 +240,7 @@ test "an animated PNG is refused, whatever it's used for" with scenarios {
     end,
   ])
   name = each("photo.png", "layer.png", "word.png")
-  with_audit(with_layers(job_on(["photo.png"]), ["layer.png"]), () => {
+  with_audit(with_layers(audit_of(["photo.png"], [hi]), ["layer.png"]), () => {
     for each_name in ["photo.png", "layer.png"] { write_file("a/{each_name}", still) }
     write_file("a/{name}", animated)
     expect run_command("a") == CommandResult {
@@ -255,7 +251,7 @@ test "an animated PNG is refused, whatever it's used for" with scenarios {
 }
 
 test "a 16-bit mask's faintest pixels are measured" with scenarios {
-  with_audit(job_on(["photo.png"]), () => {
+  with_audit(audit_of(["photo.png"], [hi]), () => {
     write_file("a/photo.png", plain_png(sketch([".#"])))
     write_file("a/word.png", deep_png(0, 2, 1, [0xffff, 200]))
     expect run_command("a").stdout.contains("at 1 of 2 pixels, down to 1.00:1 at (1, 0)")
@@ -268,7 +264,7 @@ test "a 16-bit mask touches a pixel just if its sample isn't 0, in any channel" 
   levels: [u16; 7] = [0, 1, 128, 255, 0, 256, 0xffff]
   var samples = List.filled(levels.size * channels, u16(0))
   for x, level in levels { samples[x * channels + channel] = level }
-  with_audit(job_on(["photo.png"]), () => {
+  with_audit(audit_of(["photo.png"], [hi]), () => {
     write_file("a/photo.png", plain_png(sketch([".###.##"])))
     write_file("a/word.png", deep_png(kind, 7, 1, samples))
     expect run_command("a").stdout.contains("at 5 of 5 pixels")
@@ -276,20 +272,16 @@ test "a 16-bit mask touches a pixel just if its sample isn't 0, in any channel" 
 }
 
 test "a dark 16-bit mask's faintest pixels are measured" with scenarios {
-  with_audit(job_on(["photo.png"]).replace("light", "dark"), () => {
+  with_audit(audit_of(["photo.png"], [hi]).replace("light", "dark"), () => {
     write_file("a/photo.png", plain_png(sketch([".##"])))
     write_file("a/word.png", deep_png(0, 3, 1, [0, 0xfffe, 0xffff]))
     expect run_command("a").stdout.contains("at 1 of 2 pixels, down to 1.00:1 at (1, 0)")
   })
 }
 
-// These words, on a background that's white for its first quarter, and then black.
-fn job_on_stripe(width: Int, height: Int, words: Str) -> Text {
-  """
-    \{"ratio": 4.5, "size": [{width}, {height}], "words": [{words}],
-      "backgrounds": ["linear-gradient(to right, white 25%, black 25%)"]}
-    """
-}
+const stripe = "linear-gradient(to right, white 25%, black 25%)"
+
+const white_l = word("L", "0.png")
 
 // A black "L", cropped tight on white, and with a margin on off-white.
 const tight_l = "iVBORw0KGgoAAAANSUhEUgAAAAQAAAAFCAAAAABHxhIHAAAAEUlEQVR4nGNg+P//PwM6AQQArWsL9QH3TjgAAAAASUVORK5CYII="
@@ -297,8 +289,7 @@ const paper_l = "iVBORw0KGgoAAAANSUhEUgAAAAYAAAAHCAAAAAAO+2MxAAAAFUlEQVR4nGP4BQY
 
 test "a black-on-white mask gets no verdict if nothing says which way round it is" with scenarios {
   (width, height, mask) = each((4, 5, tight_l), (8, 7, paper_l))
-  word = `{"text": "L", "mask": "0.png", "color": "white"}`
-  check_on_stripe(job_on_stripe(width, height, word), [mask], result => {
+  check_on_stripe(audit_of([stripe], [white_l], size: (width, height)), [mask], result => {
     expect result.exit_code == 2 and result.stdout == ""
     expect result.stderr.starts_with("legible: 0.png: ") and result.stderr.contains(`set "letters"`)
   })
@@ -326,11 +317,9 @@ fn check_on_stripe(job_text: Str, masks: [Str], check: fn(CommandResult)) {
   })
 }
 
-fn all_dark(job_text: Str) -> Text { job_text.replace(`"words"`, `"letters": "dark", "words"`) }
-
 fn failing_on_stripe(lines: [Str]) -> CommandResult {
   stdout = """
-    linear-gradient(to right, white 25%, black 25%): {lines.join("\n  ")}
+    {stripe}: {lines.join("\n  ")}
 
     {fixed_on_white}
 
@@ -339,8 +328,8 @@ fn failing_on_stripe(lines: [Str]) -> CommandResult {
 }
 
 test "a dark mask has its letters measured" with scenarios {
-  word = `{"text": "L", "mask": "0.png", "color": "white"}`
-  check_on_stripe(all_dark(job_on_stripe(4, 5, word)), [tight_l], result => {
+  job_text = audit_of([stripe], [white_l], size: (4, 5), letters: "dark")
+  check_on_stripe(job_text, [tight_l], result => {
     expect result == failing_on_stripe([
       "1 of 1 word fails",
       `"L" is under 4.50:1 at 5 of 8 pixels, down to 1.00:1 at (0, 0)`,
@@ -349,11 +338,8 @@ test "a dark mask has its letters measured" with scenarios {
 }
 
 test "off-white paper is measured too, and one word's setting isn't another's" with scenarios {
-  words = """
-    \{"text": "paper", "mask": "0.png", "color": "white", "letters": "dark"},
-    \{"text": "margin", "mask": "1.png", "color": "white"}
-    """
-  check_on_stripe(job_on_stripe(8, 7, words), [paper_l, margin_l], result => {
+  words = [word("paper", "0.png", more: `"letters": "dark"`), word("margin", "1.png")]
+  check_on_stripe(audit_of([stripe], words, size: (8, 7)), [paper_l, margin_l], result => {
     expect result == failing_on_stripe([
       "2 of 2 words fail",
       `"paper" is under 4.50:1 at 14 of 42 pixels, down to 1.00:1 at (0, 0)`,
@@ -363,17 +349,17 @@ test "off-white paper is measured too, and one word's setting isn't another's" w
 }
 
 test "a word's own setting wins, and a mask with transparency heeds none" with scenarios {
-  words = """
-    \{"text": "soft", "mask": "0.png", "color": "white"},
-    \{"text": "own", "mask": "1.png", "color": "white", "letters": "light", "y": 5},
-    \{"text": "clear", "mask": "2.png", "color": "white", "y": 10}
-    """
+  words = [
+    word("soft", "0.png"),
+    word("own", "1.png", more: `"letters": "light", "y": 5`),
+    word("clear", "2.png", more: `"y": 10`),
+  ]
   masks = [
     "iVBORw0KGgoAAAANSUhEUgAAAAQAAAAFCAAAAABHxhIHAAAAE0lEQVR4nGNg+Pf/PwPDf1QCCACtVAv0rFfY6AAAAABJRU5ErkJggg==",
     "iVBORw0KGgoAAAANSUhEUgAAAAQAAAAFCAAAAABHxhIHAAAAEElEQVR4nGP4zwAE6AQQAABLzQf5TpawpAAAAABJRU5ErkJggg==",
     "iVBORw0KGgoAAAANSUhEUgAAAAQAAAAFCAYAAABirU3bAAAAE0lEQVR4nGNgYGD4z4AGyBSAYwD5Wwf5RUn7YAAAAABJRU5ErkJggg==",
   ]
-  check_on_stripe(all_dark(job_on_stripe(4, 15, words)), masks, result => {
+  check_on_stripe(audit_of([stripe], words, size: (4, 15), letters: "dark"), masks, result => {
     expect result == failing_on_stripe([
       "3 of 3 words fail",
       `"soft" is under 4.50:1 at 5 of 9 pixels, down to 1.00:1 at (0, 0)`,
@@ -384,8 +370,8 @@ test "a word's own setting wins, and a mask with transparency heeds none" with s
 }
 
 test "a mask that's plainly the other way round is refused" with scenarios {
-  word = `{"text": "L", "mask": "0.png", "color": "white"}`
-  check_on_stripe(all_dark(job_on_stripe(8, 7, word)), [margin_l], result => {
+  job_text = audit_of([stripe], [white_l], size: (8, 7), letters: "dark")
+  check_on_stripe(job_text, [margin_l], result => {
     expect result == CommandResult {
       exit_code: 2,
       stderr: "legible: 0.png: it looks light on black, but \"letters\" is \"dark\"\n",
@@ -394,14 +380,14 @@ test "a mask that's plainly the other way round is refused" with scenarios {
 }
 
 test "a mask with a black edge needs no setting" with scenarios {
-  word = `{"text": "L", "mask": "0.png", "color": "white", "x": 1}`
+  words = [word("L", "0.png", more: `"x": 1`)]
   stdout = """
-    linear-gradient(to right, white 25%, black 25%): every word passes (lowest 21.00:1)
+    {stripe}: every word passes (lowest 21.00:1)
 
     Every word passes on every background.
 
     """
-  check_on_stripe(job_on_stripe(8, 7, word), [margin_l], result => {
+  check_on_stripe(audit_of([stripe], words, size: (8, 7)), [margin_l], result => {
     expect result == CommandResult { exit_code: 0, stdout }
   })
 }
@@ -419,8 +405,8 @@ test "letters are light or dark, and nothing else" with scenarios {
     `{"dark": []}`,
   )
   before = each(`"words"`, `"color"`)
-  word = `{"text": "L", "mask": "0.png", "color": "white"}`
-  job_text = job_on_stripe(8, 7, word).replace(before, "\"letters\": {value}, {before}")
+  job_text =
+    audit_of([stripe], [white_l], size: (8, 7)).replace(before, "\"letters\": {value}, {before}")
   check_on_stripe(job_text, [margin_l], result => {
     expect result.exit_code == 2 and result.stdout == ""
     expect result.stderr.starts_with("legible: audit.json: ") and result.stderr.contains("letters")
@@ -457,8 +443,7 @@ test "a bad mask inside audit.json is called by its word, and isn't printed" wit
     (prefix + margin_l[..40], "it's a damaged PNG: it ends too soon"),
     (copy prefix, "it's a damaged PNG: it ends too soon"),
   )
-  word = "\{\"text\": \"Broken\", \"mask\": \"{mask}\", \"color\": \"white\"}"
-  with_audit(job_on_stripe(8, 7, word), () => {
+  with_audit(audit_of([stripe], [word("Broken", mask)], size: (8, 7)), () => {
     write_file("a/data:word.png", plain_png(sketch(["...", ".#.", "..."])))
     expect run_command("a")
       == CommandResult { exit_code: 2, stderr: "legible: the mask of \"Broken\": {why}\n" }
@@ -505,7 +490,7 @@ test "a bad picture inside audit.json is called by its place, and isn't printed"
 }
 
 test "a file whose name begins like a data URL can be named by its folder" with scenarios {
-  with_audit(job_on(["./data:photo.png"]), () => {
+  with_audit(audit_of(["./data:photo.png"], [hi]), () => {
     write_file("a/data:photo.png", plain_png(sketch([".."])))
     expect run_command("a").exit_code == 0
   })
@@ -685,7 +670,7 @@ test "without screens, what belongs to them is bad input" with scenarios {
 }
 
 test "without screens, a null size or ratio is still one that's left out" with scenarios {
-  nulls = job_on(["photo.png"])
+  nulls = audit_of(["photo.png"], [hi])
     .replace(`"words"`, `"size": null, "words"`)
     .replace(`"color"`, `"ratio": null, "color"`)
   with_audit(nulls, () => { expect run_command("a").exit_code == 1 })
@@ -953,14 +938,9 @@ test "transparency is an error even where it's cropped away" with scenarios {
   })
 }
 
-// One word on each of two screens, on plain colors.
-fn job_on_colors(backgrounds: [Str], ink: Str) -> Text {
-  names = backgrounds.map(name => "\"{name}\"").join(", ")
-  """
-    \{"ratio": 3, "backgrounds": [{names}], "screens": [
-      \{"name": "a", "size": [1, 1], "words": [\{"text": "A", "mask": "{block(1, 1)}", "color": "{ink}"}]},
-      \{"name": "b", "size": [1, 1], "words": [\{"text": "B", "mask": "{block(1, 1)}", "color": "white"}]}]}
-    """
+// The word on the second is white.
+fn two_screens(ink: Str) -> List<Text> {
+  [screen("a", 1, 1, [dot("A", ink)]), screen("b", 1, 1, [dot("B")])]
 }
 
 test "screens get no lines of their own if every word passes" with scenarios {
@@ -971,13 +951,13 @@ test "screens get no lines of their own if every word passes" with scenarios {
     Every word passes on every background.
 
     """
-  with_audit(job_on_colors(["black"], "white"), () => {
+  with_audit(audit_of(["black"], screens: two_screens("white"), ratio: "3"), () => {
     expect run_command("a") == CommandResult { exit_code: 0, stdout }
   })
 }
 
 test "an overlay can be set by a background that passes without one" with scenarios {
-  with_audit(job_on_colors(["#404040", "white"], "gray"), () => {
+  with_audit(audit_of(["#404040", "white"], screens: two_screens("gray"), ratio: "3"), () => {
     stdout = run_command("a").stdout
     expect stdout.contains("white on a: every word passes")
     expect stdout.contains(`a alone needs #000000c8 (78.5%), set by "A" on white.`)
@@ -987,10 +967,10 @@ test "an overlay can be set by a background that passes without one" with scenar
 test "each screen names its first culprit, however late, in whatever order they finish"
     with scenarios {
   (early, late) = each((0, 1), (3, 31), (31, 32), (33, 67))
-  var backgrounds = List.filled(70, "gray")
+  var backgrounds: List<Text> = List.filled(70, "gray")
   (backgrounds[early], backgrounds[late]) = ("#000", "#fff")
   (backgrounds[68], backgrounds[69]) = ("black", "white")
-  with_audit(job_on_colors(backgrounds, "black"), () => {
+  with_audit(audit_of(backgrounds, screens: two_screens("black"), ratio: "3"), () => {
     simulate(only: [], () => {
       expect run_command("a").stdout.lines().filter(line => line.contains(" alone ")) == [
         `a alone needs #ffffff5a (35.3%), set by "A" on #000.`,
@@ -998,15 +978,6 @@ test "each screen names its first culprit, however late, in whatever order they 
       ]
     })
   })
-}
-
-// One word, "Sale", on plain colors. `step` is as it's written in audit.json.
-fn job_in_steps(step: Str, ratio: Str, backgrounds: [Str], ink: Str) -> Text {
-  names = backgrounds.map(name => "\"{name}\"").join(", ")
-  """
-    \{"ratio": {ratio}, "step": {step}, "size": [1, 1], "backgrounds": [{names}],
-      "words": [\{"text": "Sale", "mask": "{block(1, 1)}", "color": "{ink}"}]}
-    """
 }
 
 test "a step whose opacity is just the proposal's is enough" with scenarios {
@@ -1020,7 +991,7 @@ test "a step whose opacity is just the proposal's is enough" with scenarios {
     In steps of 5%: rgb(0 0 0 / 45%).
 
     """
-  with_audit(job_in_steps("5", "4.5", ["#d7d7d7"], "white"), () => {
+  with_audit(audit_of(["#d7d7d7"], [dot("Sale")], size: (1, 1), step: "5"), () => {
     expect run_command("a") == CommandResult { exit_code: 1, stdout }
   })
 }
@@ -1036,7 +1007,8 @@ test "a light overlay is given in steps too" with scenarios {
     In steps of 25%: rgb(255 255 255 / 50%).
 
     """
-  with_audit(job_in_steps("25", "7", ["#203050"], "black"), () => {
+  job_text = audit_of(["#203050"], [dot("Sale", "black")], size: (1, 1), ratio: "7", step: "25")
+  with_audit(job_text, () => {
     expect run_command("a") == CommandResult { exit_code: 1, stdout }
   })
 }
@@ -1048,7 +1020,7 @@ test "a step adds nothing if every word passes" with scenarios {
     Every word passes on every background.
 
     """
-  with_audit(job_in_steps("5", "4.5", ["#123"], "white"), () => {
+  with_audit(audit_of(["#123"], [dot("Sale")], size: (1, 1), step: "5"), () => {
     expect run_command("a") == CommandResult { exit_code: 0, stdout }
   })
 }
@@ -1077,7 +1049,7 @@ test "no step works if no overlay does" with scenarios {
 
 test "a step is a whole percentage that divides 100" with scenarios {
   step = each("15", "null", "0", "-5", "200", "2.5", `"5"`, `"5%"`, "true", "[5]", "1e30")
-  with_audit(job_in_steps(step, "4.5", ["#123"], "white"), () => {
+  with_audit(audit_of(["#123"], [dot("Sale")], size: (1, 1), step: step), () => {
     result = run_command("a")
     expect result.exit_code == 2 and result.stdout == "" and result.stderr.contains("step")
   })
@@ -1104,44 +1076,35 @@ table Clash | ground: Str | first: (Str, Str) | second: (Str, Str) | step: Int |
   tie         | "gray"  | ("#787878", "2") | ("#787878", "2") | 25 | "#ffffff5e" | "rgb(255 255 255 / 50%)"
 }
 
-fn Clash.words(self) -> Text {
-  words = [@first, @second].map(
-    ((
-      ink,
-      ratio,
-    )) => "\{\"text\": \"Hi\", \"mask\": \"{block(1, 1)}\", \"color\": \"{ink}\", \"ratio\": {ratio}}"
-  )
-  "\"size\": [1, 1], \"words\": [{words.join(", ")}]"
+fn Clash.words(self) -> List<Text> {
+  [@first, @second].map(((ink, ratio)) => dot("Hi", ink, "\"ratio\": {ratio}"))
 }
 
-// `layout` has the rest of the audit's fields.
-fn Clash.job(self, layout: Str) -> Text {
-  "\{\"ratio\": 21, \"step\": {@step}, \"backgrounds\": [\"{@ground}\"], {layout}}"
+fn Clash.job(self) -> Text {
+  audit_of([@ground], @words(), size: (1, 1), ratio: "21", step: "{@step}")
 }
 
 test "a step that would break a word is never given" with scenarios {
   clash = each(Clash.all)
-  with_audit(clash.job(clash.words()), () => {
+  with_audit(clash.job(), () => {
     result = run_command("a")
     expect result.exit_code == 1 and result.stdout.contains("Proposed: put {clash.proposed} ")
     expect result.stdout.ends_with("\nIn steps of {clash.step}%: {clash.given}.\n")
     if clash.given == "none works" { return }
 
-    write_file("a/audit.json", with_layers(clash.job(clash.words()), [clash.given]))
+    write_file("a/audit.json", with_layers(clash.job(), [clash.given]))
     expect run_command("a").exit_code == 0
   })
 }
 
 test "each screen that needs an overlay gets its own in steps" with scenarios {
-  words = "\"words\": [\{\"text\": \"Chase\", \"mask\": \"{block(1, 1)}\", \"color\": \"white\"}]"
-  job_text = """
-    \{"ratio": 4.5, "step": 10, "backgrounds": [
-      "data:image/png;base64,iVBORw0KGgoAAAANSUhEUgAAAAMAAAABCAIAAACUgoPjAAAAEklEQVR4nGNYuXKliIjIhw8fABauBQh1I+PpAAAAAElFTkSuQmCC"
-    ], "screens": [
-      \{"name": "phone", "size": [1, 1], "position": [0, 50], {words}},
-      \{"name": "tablet", "size": [1, 1], "position": [50, 50], {words}},
-      \{"name": "desktop", "size": [1, 1], "position": [100, 50], {words}}]}
-    """
+  photo = "data:image/png;base64,iVBORw0KGgoAAAANSUhEUgAAAAMAAAABCAIAAACUgoPjAAAAEklEQVR4nGNYuXKliIjIhw8fABauBQh1I+PpAAAAAElFTkSuQmCC"
+  screens = [
+    screen("phone", 1, 1, [dot("Chase")], `"position": [0, 50]`),
+    screen("tablet", 1, 1, [dot("Chase")], `"position": [50, 50]`),
+    screen("desktop", 1, 1, [dot("Chase")], `"position": [100, 50]`),
+  ]
+  job_text = audit_of([photo], screens: screens, step: "10")
   stdout = """
     background 1 on phone: 1 of 1 word fails
       "Chase" is under 4.50:1 at 1 of 1 pixels, down to 2.35:1 at (0, 0)
@@ -1166,11 +1129,8 @@ test "each screen that needs an overlay gets its own in steps" with scenarios {
 
 test "a screen is never given a step that would break one of its words" with scenarios {
   clash = each(Clash.all)
-  hopeless = "\"words\": [\{\"text\": \"Fog\", \"mask\": \"{block(1, 1)}\", \"color\": \"gray\"}]"
-  screens = """
-    "screens": [\{"name": "a", {clash.words()}}, \{"name": "b", "size": [1, 1], {hopeless}}]
-    """
-  with_audit(clash.job(screens), () => {
+  screens = [screen("a", 1, 1, clash.words()), screen("b", 1, 1, [dot("Fog", "gray")])]
+  with_audit(audit_of([clash.ground], screens: screens, ratio: "21", step: "{clash.step}"), () => {
     stdout = run_command("a").stdout
     expect stdout.contains(
       " on {clash.ground}. In steps of {clash.step}%: {clash.given}.\nb alone has no overlay that works.\n"
@@ -1202,7 +1162,7 @@ test "--out with a step names the same pictures" with scenarios {
     Saved 2-d8d8d8-fixed.png
 
     """
-  with_audit(job_in_steps("5", "4.5", ["#333", "#d8d8d8"], "white"), () => {
+  with_audit(audit_of(["#333", "#d8d8d8"], [dot("Sale")], size: (1, 1), step: "5"), () => {
     expect run_command("a --out o") == CommandResult { exit_code: 1, stdout }
   })
 }
@@ -1220,7 +1180,7 @@ test "fixed pictures show the overlay in steps for all screens" with scenarios {
 }
 
 test "there's no fixed picture if no step works" with scenarios {
-  with_audit(Clash.broken.job(Clash.broken.words()), () => {
+  with_audit(Clash.broken.job(), () => {
     expect run_command("a --out o").stdout.ends_with("none works.\n\nSaved 1-white-marked.png\n")
     expect read_file_bytes("o/1-white-fixed.png") is none
   })
@@ -1232,9 +1192,12 @@ test "a photograph that has lost a disk sector gets no verdict" with scenarios {
   var damaged = copy sunset
   damaged[2048..2560].fill(0)
   job_text = each(
-    job_on(["sunset.jpg"]),
-    with_layers(job_on(["photo.png"]), ["sunset.jpg"]),
-    job_on_colors(["sunset.jpg"], "white"),
+    audit_of(["sunset.jpg"], [hi]),
+    with_layers(audit_of(["photo.png"], [hi]), ["sunset.jpg"]),
+    audit_of(["sunset.jpg"], screens: [
+      screen("a", 1, 1, [dot("A")]),
+      screen("b", 1, 1, [dot("B")]),
+    ]),
   )
   with_audit(job_text, () => {
     write_file("a/sunset.jpg", damaged)
@@ -1271,13 +1234,13 @@ test "a word fails all the way along a hard stop" with scenarios {
 
 test "pixels at a hard stop have the color after it, on sides, corners and diagonals"
     with scenarios {
-  job_text = job_on([
+  gradients: List<Text> = [
     "linear-gradient(to left, black 42%, white 42%)",
     "linear-gradient(180deg, black 50%, white 50%)",
     "linear-gradient(225deg, black 50%, white 50%)",
     "linear-gradient(to bottom left, black 46%, white 46%)",
     "linear-gradient(to bottom right, black 50%, white 50%)",
-  ])
+  ]
   stdout = """
     linear-gradient(to left, black 42%, white 42%): 1 of 1 word fails
       "Hi" is under 4.50:1 at 375 of 625 pixels, down to 1.00:1 at (0, 0)
@@ -1293,12 +1256,9 @@ test "pixels at a hard stop have the color after it, on sides, corners and diago
     {fixed_on_white}
 
     """
-  with_audit(
-    job_text.replace(`"words"`, `"size": [25, 25], "words"`).replace("word.png", block(25, 25)),
-    () => {
-      expect run_command("a") == CommandResult { exit_code: 1, stdout }
-    },
-  )
+  with_audit(audit_of(gradients, [word("Hi", block(25, 25))], size: (25, 25)), () => {
+    expect run_command("a") == CommandResult { exit_code: 1, stdout }
+  })
 }
 
 // A black pixel and then a white one, as they're stored.
@@ -1306,7 +1266,7 @@ fn png_with_exif(exif: [u8]) -> List<u8> { with_chunk(plain_png(sketch([".#"])),
 
 test "a turn that's stored in 32 bits is refused, in either byte order" with scenarios {
   exif = exif_with(is_little: each(true, false), 4, 1, [0, 0, 0, 3])
-  with_audit(job_on([data_url(png_with_exif(exif))]).replace("word.png", block(1, 1)), () => {
+  with_audit(audit_of([data_url(png_with_exif(exif))], [dot("Hi")]), () => {
     result = run_command("a")
     expect result.exit_code == 2 and result.stdout == ""
     expect result.stderr.starts_with("legible: background 1: ") and result.stderr.contains("Exif")
@@ -1332,7 +1292,7 @@ test "an orientation of 0 or 1 in 32 bits is no turn, and one in 16 bits is obey
 
     """
   urls = notes.map(exif => data_url(png_with_exif(exif)))
-  with_audit(job_on(urls.map(url => url[..])).replace("word.png", block(1, 1)), () => {
+  with_audit(audit_of(urls, [dot("Hi")]), () => {
     expect run_command("a") == CommandResult { exit_code: 1, stdout }
   })
 }
@@ -1344,11 +1304,9 @@ test "an orientation that's unclear is refused, whatever the picture is used for
     (each("photo", "layer", "word.png"), png_with_exif(exif)),
     (each("photo", "layer"), concat([small_jpeg[..2], note, small_jpeg[2..]])),
   )
-  plain = with_layers(job_on(["photo"]), ["layer"])
-  on_screen = plain
-    .replace(`"words"`, `"screens": [{"name": "a", "size": [2, 1], "words"`)
-    .replace(`, "backgrounds"`, `}], "backgrounds"`)
-  with_audit(each(plain, on_screen), () => {
+  job_text =
+    each(audit_of(["photo"], [hi]), audit_of(["photo"], screens: [screen("a", 2, 1, [hi])]))
+  with_audit(with_layers(job_text, ["layer"]), () => {
     for each_name in ["photo", "layer"] { write_file("a/{each_name}", png_with_exif([])) }
     write_file("a/{name}", file)
     result = run_command("a")
@@ -1357,13 +1315,8 @@ test "an orientation that's unclear is refused, whatever the picture is used for
   })
 }
 
-// One word, "Sale", of a single pixel.
-fn job_on_dot(backgrounds: [Str], ink: Str) -> Text {
-  job_in_steps("5", "4.5", backgrounds, ink).replace(`"step": 5, `, "")
-}
-
 test "a color's name is refused if it's also a file's" with scenarios {
-  with_audit(job_on_dot(["snow"], "black"), () => {
+  with_audit(audit_of(["snow"], [dot("Sale", "black")], size: (1, 1)), () => {
     write_file("a/snow", "any file\n")
     result = run_command("a")
     expect result.exit_code == 2 and result.stdout == "" and result.stderr.contains("./snow")
@@ -1385,9 +1338,8 @@ const paint_places = [
 fn run_with_paint(place: Str, name: Str) -> CommandResult {
   fields = place
     .replace("SCREEN", `"name": "a", "size": [1, 1], WORDS`)
-    .replace("WORDS", `"words": [{"text": "Sale", "mask": "MASK", "color": "black"}]`)
     .replace("NAME", name)
-    .replace("MASK", block(1, 1))
+    .replace("WORDS", "\"words\": [{dot("Sale", "black")}]")
   write_file("a/audit.json", "\{\"ratio\": 4.5, {fields}}")
   run_command("a")
 }
@@ -1460,7 +1412,7 @@ test "an old picture is named even if nothing is saved" with scenarios {
     Not from this run: 1-black-marked.png
 
     """
-  with_audit(job_on_dot(["black"], "white"), () => {
+  with_audit(audit_of(["black"], [dot("Sale")], size: (1, 1)), () => {
     write_file("a/black/notes.txt", "a folder\n")
     write_file("o/1-black-marked.png", "old\n")
     expect run_command("a --out o") == CommandResult { exit_code: 0, stdout }
@@ -1489,7 +1441,7 @@ test "each picture in --out is either saved or named as old, and nothing else ch
   audits = [
     job,
     screens_job,
-    job_on_dot(["#111"], "white")[..],
+    audit_of(["#111"], [dot("Sale")], size: (1, 1))[..],
     job.replace(`"white", "ratio": 3`, `"black", "ratio": 7`)[..],
   ]
   with_audit(audits[rng.below(audits.size)], () => {

@@ -1,5 +1,5 @@
-// What the tests in this folder share. Each of the other files runs the whole command, on one
-// topic.
+// Writes the audits for the tests in this folder. Each file here runs the whole command on one
+// topic, by `with_audit` in ../main.tests.
 import codec
 import ../helpers { plain_png, sketch }
 
@@ -10,11 +10,60 @@ pub fn block(width: Size, height: Size) -> Text {
   data_url(plain_png(sketch(List.filled(height, "o".repeat(width)[..]))))
 }
 
-// Adds layers to a whole audit.
-pub fn with_layers(job_text: Str, layers: [Str]) -> Text {
-  list = layers.map(layer => "\"{layer}\"").join(", ")
-  job_text.replace(`"backgrounds"`, "\"layers\": [{list}], \"backgrounds\"")
+// Writes a word for `audit_of`. `more` has any other fields.
+pub fn word(text: Str, mask: Str, ink: Str = "white", more: Str = "") -> Text {
+  object([field("text", text), field("mask", mask), field("color", ink), more])
 }
+
+// A word of a single pixel.
+pub fn dot(text: Str, ink: Str = "white", more: Str = "") -> Text {
+  word(text, block(1, 1), ink, more)
+}
+
+// A white word, whose mask is two pixels wide unless the test writes another.
+pub const hi = word("Hi", "word.png", more: `"letters": "light"`)
+
+// Writes a screen for `audit_of`. `more` has any other fields.
+pub fn screen(name: Str, width: Int, height: Int, words: [Text], more: Str = "") -> Text {
+  object([field("name", name), "\"size\": [{width}, {height}]", list("words", words), more])
+}
+
+// Writes an audit.json, leaving out whatever is empty. `ratio` and `step` go in just as they're
+// given.
+pub fn audit_of(
+  backgrounds: [Text],
+  words: [Text] = [],
+  screens: [Text] = [],
+  size: (Int, Int)? = none,
+  ratio: Str = "4.5",
+  step: Str = "",
+  letters: Str = "",
+) -> Text {
+  object([
+    "\"ratio\": {ratio}",
+    if step.is_empty() { "" } else { "\"step\": {step}" },
+    if size is some((width, height)) { "\"size\": [{width}, {height}]" } else { "" },
+    if letters.is_empty() { "" } else { field("letters", letters) },
+    list("backgrounds", quoted(backgrounds)),
+    list("words", words),
+    list("screens", screens),
+  ])
+}
+
+// Adds layers to a whole audit.
+pub fn with_layers(job_text: Str, layers: [Text]) -> Text {
+  job_text.replace(`"backgrounds"`, "{list("layers", quoted(layers))}, \"backgrounds\"")
+}
+
+fn object(fields: [Text]) -> Text { "\{{fields.filter(each => not each.is_empty()).join(", ")}}" }
+
+fn field(name: Str, text: Str) -> Text { "\"{name}\": \"{text}\"" }
+
+fn list(name: Str, items: [Text]) -> Text {
+  if items.is_empty() { "" } else { "\"{name}\": [{items.join(", ")}]" }
+}
+
+fn quoted(texts: [Text]) -> List<Text> { texts.map(text => "\"{text}\"") }
 
 // How a report ends if a white word is on white, and needs 4.5:1.
 pub const fixed_on_white = """
