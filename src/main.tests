@@ -1,28 +1,23 @@
-// These tests run the real main on a simulated machine.
+// These tests run the real main on a simulated machine. This file has the report, the verdict and
+// plain mistakes, and end_to_end/ has a file for each other topic.
 import codec
 import file_details
 import random
 import server/scenarios { CommandResult, read_file_bytes, run_command, write_file }
-import ./color
-import ./jpeg
-import ./png
-import ./profile
 import ./end_to_end/audits {
-  audit_of, block, data_url, dot, fixed_on_white, hi, screen, with_layers, word,
+  audit_of, block, data_url, dot, fixed_on_white, hi, job, screen, screens_job, small_jpeg,
+  with_layers, word,
 }
 import ./helpers {
-  deep_png, exif_turn, exif_with, plain_png, sketch, with_changed_stream, with_chunk,
-  with_linear_gamma,
+  exif_turn, exif_with, plain_png, sketch, with_changed_stream, with_chunk, with_linear_gamma,
 }
+import ./jpeg
 import ./plain_drawing { noise, plain_crop }
+import ./png
+import ./profile
 
-const job = """
-  \{"ratio": 4.5, "size": [4, 2], "backgrounds": ["photo.png", "#111"], "letters": "light", "words": [
-    \{"text": "Big", "mask": "word.png", "color": "white", "ratio": 3},
-    \{"text": "small", "mask": "word.png", "x": 2, "y": 1, "color": "#fff"}]}
-  """
-
-fn with_audit(json_text: Str, scene: fn()) {
+// Runs a scene with this audit in the folder a, beside a photograph, a mask and an empty mask.
+pub fn with_audit(json_text: Str, scene: fn()) {
   scenarios.run(main, autostart: false, files: [("a/audit.json", json_text)], () => {
     write_file("a/photo.png", plain_png(sketch(["++##", "##+#"])))
     write_file("a/word.png", plain_png(sketch(["##"])))
@@ -191,15 +186,6 @@ test "a word's color keeps its opacity" with scenarios {
   })
 }
 
-test "only a mask may be in another color space" with scenarios {
-  linear = with_linear_gamma(plain_png(sketch(["##"])))
-  (name, exit_code) = each(("word.png", u8(1)), ("photo.png", u8(2)))
-  with_audit(audit_of(["photo.png"], [hi]), () => {
-    write_file("a/{name}", linear)
-    expect run_command("a").exit_code == exit_code
-  })
-}
-
 test "a word has to fit on every background, and not just the first" with scenarios {
   with_audit(audit_of(["photo.png", "dot.png"], [hi]), () => {
     write_file("a/dot.png", plain_png(sketch(["."])))
@@ -250,206 +236,6 @@ test "an animated PNG is refused, whatever it's used for" with scenarios {
   })
 }
 
-test "a 16-bit mask's faintest pixels are measured" with scenarios {
-  with_audit(audit_of(["photo.png"], [hi]), () => {
-    write_file("a/photo.png", plain_png(sketch([".#"])))
-    write_file("a/word.png", deep_png(0, 2, 1, [0xffff, 200]))
-    expect run_command("a").stdout.contains("at 1 of 2 pixels, down to 1.00:1 at (1, 0)")
-  })
-}
-
-test "a 16-bit mask touches a pixel just if its sample isn't 0, in any channel" with scenarios {
-  (kind, channels, channel) =
-    each((u8(0), 1, 0), (u8(2), 3, each(0..3)), (u8(4), 2, 1), (u8(6), 4, 3))
-  levels: [u16; 7] = [0, 1, 128, 255, 0, 256, 0xffff]
-  var samples = List.filled(levels.size * channels, u16(0))
-  for x, level in levels { samples[x * channels + channel] = level }
-  with_audit(audit_of(["photo.png"], [hi]), () => {
-    write_file("a/photo.png", plain_png(sketch([".###.##"])))
-    write_file("a/word.png", deep_png(kind, 7, 1, samples))
-    expect run_command("a").stdout.contains("at 5 of 5 pixels")
-  })
-}
-
-test "a dark 16-bit mask's faintest pixels are measured" with scenarios {
-  with_audit(audit_of(["photo.png"], [hi]).replace("light", "dark"), () => {
-    write_file("a/photo.png", plain_png(sketch([".##"])))
-    write_file("a/word.png", deep_png(0, 3, 1, [0, 0xfffe, 0xffff]))
-    expect run_command("a").stdout.contains("at 1 of 2 pixels, down to 1.00:1 at (1, 0)")
-  })
-}
-
-const stripe = "linear-gradient(to right, white 25%, black 25%)"
-
-const white_l = word("L", "0.png")
-
-// A black "L", cropped tight on white, and with a margin on off-white.
-const tight_l = "iVBORw0KGgoAAAANSUhEUgAAAAQAAAAFCAAAAABHxhIHAAAAEUlEQVR4nGNg+P//PwM6AQQArWsL9QH3TjgAAAAASUVORK5CYII="
-const paper_l = "iVBORw0KGgoAAAANSUhEUgAAAAYAAAAHCAAAAAAO+2MxAAAAFUlEQVR4nGP4BQYMQIiHAgII+9cvAFEAITXhqcX5AAAAAElFTkSuQmCC"
-
-test "a black-on-white mask gets no verdict if nothing says which way round it is" with scenarios {
-  (width, height, mask) = each((4, 5, tight_l), (8, 7, paper_l))
-  check_on_stripe(audit_of([stripe], [white_l], size: (width, height)), [mask], result => {
-    expect result.exit_code == 2 and result.stdout == ""
-    expect result.stderr.starts_with("legible: 0.png: ") and result.stderr.contains(`set "letters"`)
-  })
-}
-
-// The same letter, white on black with a margin.
-const margin_l = "iVBORw0KGgoAAAANSUhEUgAAAAYAAAAHCAAAAAAO+2MxAAAAEklEQVR4nGNggIL/+CgggKkDAJ+RB/l0i3PdAAAAAElFTkSuQmCC"
-
-// Runs an audit whose masks are 0.png, 1.png and so on, given here in base64. It's run again with
-// them inside audit.json, which may only change what a message calls them.
-fn check_on_stripe(job_text: Str, masks: [Str], check: fn(CommandResult)) {
-  with_audit(job_text, () => {
-    var inline_text = copy job_text
-    for i, mask in masks {
-      file = codec.from_base64(mask) else panic("it's base64")
-      write_file("a/{i}.png", file)
-      inline_text = inline_text.replace("{i}.png", data_url(file))
-    }
-
-    result = run_command("a")
-    check(result)
-    write_file("b/audit.json", inline_text)
-    expect run_command("b")
-      == CommandResult { ..result, stderr: result.stderr.replace("0.png", `the mask of "L"`) }
-  })
-}
-
-fn failing_on_stripe(lines: [Str]) -> CommandResult {
-  stdout = """
-    {stripe}: {lines.join("\n  ")}
-
-    {fixed_on_white}
-
-    """
-  CommandResult { exit_code: 1, stdout }
-}
-
-test "a dark mask has its letters measured" with scenarios {
-  job_text = audit_of([stripe], [white_l], size: (4, 5), letters: "dark")
-  check_on_stripe(job_text, [tight_l], result => {
-    expect result == failing_on_stripe([
-      "1 of 1 word fails",
-      `"L" is under 4.50:1 at 5 of 8 pixels, down to 1.00:1 at (0, 0)`,
-    ])
-  })
-}
-
-test "off-white paper is measured too, and one word's setting isn't another's" with scenarios {
-  words = [word("paper", "0.png", more: `"letters": "dark"`), word("margin", "1.png")]
-  check_on_stripe(audit_of([stripe], words, size: (8, 7)), [paper_l, margin_l], result => {
-    expect result == failing_on_stripe([
-      "2 of 2 words fail",
-      `"paper" is under 4.50:1 at 14 of 42 pixels, down to 1.00:1 at (0, 0)`,
-      `"margin" is under 4.50:1 at 5 of 8 pixels, down to 1.00:1 at (1, 1)`,
-    ])
-  })
-}
-
-test "a word's own setting wins, and a mask with transparency heeds none" with scenarios {
-  words = [
-    word("soft", "0.png"),
-    word("own", "1.png", more: `"letters": "light", "y": 5`),
-    word("clear", "2.png", more: `"y": 10`),
-  ]
-  masks = [
-    "iVBORw0KGgoAAAANSUhEUgAAAAQAAAAFCAAAAABHxhIHAAAAE0lEQVR4nGNg+Pf/PwPDf1QCCACtVAv0rFfY6AAAAABJRU5ErkJggg==",
-    "iVBORw0KGgoAAAANSUhEUgAAAAQAAAAFCAAAAABHxhIHAAAAEElEQVR4nGP4zwAE6AQQAABLzQf5TpawpAAAAABJRU5ErkJggg==",
-    "iVBORw0KGgoAAAANSUhEUgAAAAQAAAAFCAYAAABirU3bAAAAE0lEQVR4nGNgYGD4z4AGyBSAYwD5Wwf5RUn7YAAAAABJRU5ErkJggg==",
-  ]
-  check_on_stripe(audit_of([stripe], words, size: (4, 15), letters: "dark"), masks, result => {
-    expect result == failing_on_stripe([
-      "3 of 3 words fail",
-      `"soft" is under 4.50:1 at 5 of 9 pixels, down to 1.00:1 at (0, 0)`,
-      `"own" is under 4.50:1 at 5 of 8 pixels, down to 1.00:1 at (0, 5)`,
-      `"clear" is under 4.50:1 at 5 of 8 pixels, down to 1.00:1 at (0, 10)`,
-    ])
-  })
-}
-
-test "a mask that's plainly the other way round is refused" with scenarios {
-  job_text = audit_of([stripe], [white_l], size: (8, 7), letters: "dark")
-  check_on_stripe(job_text, [margin_l], result => {
-    expect result == CommandResult {
-      exit_code: 2,
-      stderr: "legible: 0.png: it looks light on black, but \"letters\" is \"dark\"\n",
-    }
-  })
-}
-
-test "a mask with a black edge needs no setting" with scenarios {
-  words = [word("L", "0.png", more: `"x": 1`)]
-  stdout = """
-    {stripe}: every word passes (lowest 21.00:1)
-
-    Every word passes on every background.
-
-    """
-  check_on_stripe(audit_of([stripe], words, size: (8, 7)), [margin_l], result => {
-    expect result == CommandResult { exit_code: 0, stdout }
-  })
-}
-
-test "letters are light or dark, and nothing else" with scenarios {
-  value = each(
-    `"Dark"`,
-    `"black"`,
-    `""`,
-    "null",
-    "true",
-    "1",
-    `["dark"]`,
-    `{"dark": null}`,
-    `{"dark": []}`,
-  )
-  before = each(`"words"`, `"color"`)
-  job_text =
-    audit_of([stripe], [white_l], size: (8, 7)).replace(before, "\"letters\": {value}, {before}")
-  check_on_stripe(job_text, [margin_l], result => {
-    expect result.exit_code == 2 and result.stdout == ""
-    expect result.stderr.starts_with("legible: audit.json: ") and result.stderr.contains("letters")
-  })
-}
-
-test "a mask inside audit.json saves the pictures that its file does" with scenarios {
-  url = data_url(plain_png(sketch(["##"])))
-  with_audit(job, () => {
-    result = run_command("a --out from-file")
-    write_file("a/audit.json", job.replace("word.png", url))
-    expect run_command("a --out inline") == result
-    for name in ["1-photo-marked.png", "1-photo-fixed.png", "2-111-fixed.png"] {
-      expect read_file_bytes("inline/{name}") is some(saved)
-        and read_file_bytes("from-file/{name}") == saved
-    }
-  })
-}
-
-test "a bad mask inside audit.json is called by its word, and isn't printed" with scenarios {
-  prefix = "data:image/png;base64,"
-  (not_png, not_base64) = ("expected it to begin with {prefix}", "it isn't valid base64")
-  (mask, why) = each(
-    ("{prefix}iVBOR*w0KGgo", not_base64),
-    (prefix + margin_l.replace("/", "_").replace("+", "-"), not_base64),
-    (prefix + tight_l.trim_suffix("="), not_base64),
-    ("{prefix}{margin_l[..76]}\\n{margin_l[76..]}", not_base64),
-    ("{prefix} {margin_l}", not_base64),
-    ("data:", not_png),
-    ("data:image/jpeg;base64,{margin_l}", not_png),
-    ("data:image/png,{margin_l}", not_png),
-    ("data:word.png", not_png),
-    (data_url("some other file"), "it isn't a PNG"),
-    (prefix + margin_l[..40], "it's a damaged PNG: it ends too soon"),
-    (copy prefix, "it's a damaged PNG: it ends too soon"),
-  )
-  with_audit(audit_of([stripe], [word("Broken", mask)], size: (8, 7)), () => {
-    write_file("a/data:word.png", plain_png(sketch(["...", ".#.", "..."])))
-    expect run_command("a")
-      == CommandResult { exit_code: 2, stderr: "legible: the mask of \"Broken\": {why}\n" }
-  })
-}
-
 test "a background or layer inside audit.json only changes what it's called" with scenarios {
   (photo, layer) = (plain_png(sketch(["++##", "##+#"])), plain_png(sketch(["o  o", "  o "])))
   with_audit(with_layers(job, ["layer.png"]), () => {
@@ -466,8 +252,6 @@ test "a background or layer inside audit.json only changes what it's called" wit
     }
   })
 }
-
-const small_jpeg: [u8] = embed "../samples/jpeg/gray.2b0ec0ef.jpg"
 
 test "a bad picture inside audit.json is called by its place, and isn't printed" with scenarios {
   plain = plain_png(sketch(["++##", "##+#"]))
@@ -495,14 +279,6 @@ test "a file whose name begins like a data URL can be named by its folder" with 
     expect run_command("a").exit_code == 0
   })
 }
-
-const screens_job = """
-  \{"ratio": 4.5, "letters": "light", "backgrounds": ["photo.png", "#111"], "screens": [
-    \{"name": "desktop", "size": [8, 4], "words": [
-      \{"text": "Big", "mask": "word.png", "color": "white", "ratio": 3}]},
-    \{"name": "phone", "size": [2, 2], "position": [70, 50], "layers": [], "words": [
-      \{"text": "small", "mask": "./word.png", "y": 1, "color": "#fff"}]}]}
-  """
 
 test "the report and the pictures go screen by screen" with scenarios {
   with_audit(screens_job, () => {

@@ -71,3 +71,21 @@ pub const fixed_on_white = """
   Faintest light overlay: none works
   Proposed: put #00000089 under the text. Measured again, every word passes (lowest 4.54:1).
   """
+
+// These two are written out, so that a test can change any part of their text. In each, "small"
+// fails on photo.png.
+pub const job = """
+  \{"ratio": 4.5, "size": [4, 2], "backgrounds": ["photo.png", "#111"], "letters": "light", "words": [
+    \{"text": "Big", "mask": "word.png", "color": "white", "ratio": 3},
+    \{"text": "small", "mask": "word.png", "x": 2, "y": 1, "color": "#fff"}]}
+  """
+
+pub const screens_job = """
+  \{"ratio": 4.5, "letters": "light", "backgrounds": ["photo.png", "#111"], "screens": [
+    \{"name": "desktop", "size": [8, 4], "words": [
+      \{"text": "Big", "mask": "word.png", "color": "white", "ratio": 3}]},
+    \{"name": "phone", "size": [2, 2], "position": [70, 50], "layers": [], "words": [
+      \{"text": "small", "mask": "./word.png", "y": 1, "color": "#fff"}]}]}
+  """
+
+pub const small_jpeg: [u8] = embed "../../samples/jpeg/gray.2b0ec0ef.jpg"
