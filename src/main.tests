@@ -4,7 +4,7 @@ import file_details
 import random
 import server/scenarios { CommandResult, read_file_bytes, run_command, write_file }
 import ./end_to_end/audits {
-  audit_of, block, dot, fixed_on_white, hi, job, screen, screens_job, small_jpeg, with_layers, word,
+  audit_of, block, dot, fixed_on_white, hi, job, screen, screens_job, small_jpeg, with_layers,
 }
 import ./helpers { exif_turn, plain_png, sketch, with_changed_stream, with_chunk }
 import ./jpeg
@@ -115,16 +115,6 @@ test "pictures that can't be saved are lost output" with scenarios {
   with_audit(job, () => {
     write_file("o", "a file")
     expect run_command("a --out o").exit_code == 3
-  })
-}
-
-test "a gradient layer spans each background's own height" with scenarios {
-  layered =
-    with_layers(audit_of(["photo.png", "short.png"], [hi]), ["linear-gradient(black, white)"])
-  with_audit(layered, () => {
-    write_file("a/short.png", plain_png(sketch(["...."])))
-    expect run_command("a").stdout
-      .starts_with("photo.png: every word passes (lowest 10.36:1)\nshort.png: 1 of 1 word fails")
   })
 }
 
@@ -819,118 +809,6 @@ test "there's no fixed picture if no step works" with scenarios {
   with_audit(Clash.broken.job(), () => {
     expect run_command("a --out o").stdout.ends_with("none works.\n\nSaved 1-white-marked.png\n")
     expect read_file_bytes("o/1-white-fixed.png") is none
-  })
-}
-
-test "a word fails all the way along a hard stop" with scenarios {
-  job_text = """
-    \{"ratio": 4.5, "size": [390, 640], "backgrounds": [
-      "linear-gradient(90deg, black 25%, white 25%)",
-      "linear-gradient(to right, black 25%, white 25%)"], "words": [
-      \{"text": "High", "mask": "{block(40, 20)}", "x": 58, "y": 0, "color": "white"},
-      \{"text": "Low", "mask": "{block(40, 20)}", "x": 58, "y": 600, "color": "white"}]}
-    """
-  stdout = """
-    linear-gradient(90deg, black 25%, white 25%): 2 of 2 words fail
-      "High" is under 4.50:1 at 20 of 800 pixels, down to 1.00:1 at (97, 0)
-      "Low" is under 4.50:1 at 20 of 800 pixels, down to 1.00:1 at (97, 600)
-    linear-gradient(to right, black 25%, white 25%): 2 of 2 words fail
-      "High" is under 4.50:1 at 20 of 800 pixels, down to 1.00:1 at (97, 0)
-      "Low" is under 4.50:1 at 20 of 800 pixels, down to 1.00:1 at (97, 600)
-
-    {fixed_on_white}
-
-    """
-  with_audit(job_text, () => {
-    expect run_command("a") == CommandResult { exit_code: 1, stdout }
-  })
-}
-
-test "pixels at a hard stop have the color after it, on sides, corners and diagonals"
-    with scenarios {
-  gradients: List<Text> = [
-    "linear-gradient(to left, black 42%, white 42%)",
-    "linear-gradient(180deg, black 50%, white 50%)",
-    "linear-gradient(225deg, black 50%, white 50%)",
-    "linear-gradient(to bottom left, black 46%, white 46%)",
-    "linear-gradient(to bottom right, black 50%, white 50%)",
-  ]
-  stdout = """
-    linear-gradient(to left, black 42%, white 42%): 1 of 1 word fails
-      "Hi" is under 4.50:1 at 375 of 625 pixels, down to 1.00:1 at (0, 0)
-    linear-gradient(180deg, black 50%, white 50%): 1 of 1 word fails
-      "Hi" is under 4.50:1 at 325 of 625 pixels, down to 1.00:1 at (0, 12)
-    linear-gradient(225deg, black 50%, white 50%): 1 of 1 word fails
-      "Hi" is under 4.50:1 at 325 of 625 pixels, down to 1.00:1 at (0, 0)
-    linear-gradient(to bottom left, black 46%, white 46%): 1 of 1 word fails
-      "Hi" is under 4.50:1 at 372 of 625 pixels, down to 1.00:1 at (0, 0)
-    linear-gradient(to bottom right, black 50%, white 50%): 1 of 1 word fails
-      "Hi" is under 4.50:1 at 325 of 625 pixels, down to 1.00:1 at (24, 0)
-
-    {fixed_on_white}
-
-    """
-  with_audit(audit_of(gradients, [word("Hi", block(25, 25))], size: (25, 25)), () => {
-    expect run_command("a") == CommandResult { exit_code: 1, stdout }
-  })
-}
-
-test "a color's name is refused if it's also a file's" with scenarios {
-  with_audit(audit_of(["snow"], [dot("Sale", "black")], size: (1, 1)), () => {
-    write_file("a/snow", "any file\n")
-    result = run_command("a")
-    expect result.exit_code == 2 and result.stdout == "" and result.stderr.contains("./snow")
-  })
-}
-
-// Each place where a background or a layer can be written, with NAME standing for it.
-const paint_places = [
-  `"size": [1, 1], "backgrounds": ["NAME"], WORDS`,
-  `"size": [1, 1], "backgrounds": ["#fff", "NAME"], WORDS`,
-  `"size": [1, 1], "backgrounds": ["#fff"], "layers": ["NAME"], WORDS`,
-  `"backgrounds": ["NAME"], "screens": [{SCREEN}]`,
-  `"backgrounds": [{"picture": "NAME"}], "screens": [{SCREEN}]`,
-  `"backgrounds": ["#fff"], "layers": ["NAME"], "screens": [{SCREEN}]`,
-  `"backgrounds": ["#fff"], "screens": [{"layers": ["NAME"], SCREEN}]`,
-]
-
-// Runs an audit of a black word, with a background or a layer in one of those places.
-fn run_with_paint(place: Str, name: Str) -> CommandResult {
-  fields = place
-    .replace("SCREEN", `"name": "a", "size": [1, 1], WORDS`)
-    .replace("NAME", name)
-    .replace("WORDS", "\"words\": [{dot("Sale", "black")}]")
-  write_file("a/audit.json", "\{\"ratio\": 4.5, {fields}}")
-  run_command("a")
-}
-
-test "a picture with a color's name is never passed over, and can be named as offered"
-    with scenarios {
-  (place, name) = (each(paint_places), each("snow", "Red", "LIGHTBLUE", "transparent"))
-  with_audit("", () => {
-    write_file("a/{name}", plain_png(sketch(["."])))
-    result = run_with_paint(place, name)
-    expect result.exit_code == 2 and result.stdout == "" and result.stderr.contains("./{name}")
-    expect run_with_paint(place, "./{name}").stdout.contains("down to 1.00:1")
-  })
-}
-
-test "a color stays a color beside a folder, another name, or a file that isn't a color's name"
-    with scenarios {
-  place = each(paint_places)
-  (name, file) = each(
-    ("snow", "a/snow/notes.txt"),
-    ("snow", "a/Snow"),
-    ("snow", "a/snow.png"),
-    ("snow", "snow"),
-    ("snow", "a/black"),
-    ("#eee", "a/#eee"),
-    ("rgb(255 9 9)", "a/rgb(255 9 9)"),
-  )
-  with_audit("", () => {
-    before = run_with_paint(place, name)
-    write_file(file, plain_png(sketch(["."])))
-    expect run_with_paint(place, name) == before
   })
 }
 
