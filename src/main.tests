@@ -1,7 +1,7 @@
 // These tests run the real main on a simulated machine. This file has the report, the verdict and
 // plain mistakes, and end_to_end/ has a file for each other topic.
 import server/scenarios { CommandResult, run_command, write_file }
-import ./end_to_end/audits { fixed_on_white, job, with_layers }
+import ./end_to_end/audits { audit_of, dot, fixed_on_white, job, with_layers }
 import ./helpers { plain_png, sketch }
 
 // Runs a scene with this audit in the folder a, beside a photograph, a mask and an empty mask.
@@ -40,6 +40,22 @@ test "the proposal passes as a layer, and one step fainter fails" with scenarios
 test "dark text gets a light overlay" with scenarios {
   with_audit(job.replace("white", "black").replace("#fff", "#000"), () => {
     expect run_command("a").stdout.contains("Proposed: put #ffffff6b under")
+  })
+}
+
+test "the dark overlay is proposed if the light one is just as faint" with scenarios {
+  job_text = audit_of(["#9f5fc8"], [dot("Fog", "#777")], size: (1, 1), ratio: "2")
+  stdout = """
+    #9f5fc8: 1 of 1 word fails
+      "Fog" is under 2.00:1 at 1 of 1 pixels, down to 1.05:1 at (0, 0)
+
+    Faintest dark overlay:  #00000066, opacity 102/255 (40.0%)
+    Faintest light overlay: #ffffff66, opacity 102/255 (40.0%)
+    Proposed: put #00000066 under the text. Measured again, every word passes (lowest 2.00:1).
+
+    """
+  with_audit(job_text, () => {
+    expect run_command("a") == CommandResult { exit_code: 1, stdout }
   })
 }
 

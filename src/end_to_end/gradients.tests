@@ -2,7 +2,7 @@
 import server/scenarios { CommandResult, run_command, write_file }
 import ../helpers { plain_png, sketch }
 import ../main { with_audit }
-import ./audits { audit_of, block, fixed_on_white, hi, with_layers, word }
+import ./audits { audit_of, block, dot, fixed_on_white, hi, with_layers, word }
 
 test "a gradient layer spans each background's own height" with scenarios {
   layered =
@@ -11,6 +11,62 @@ test "a gradient layer spans each background's own height" with scenarios {
     write_file("a/short.png", plain_png(sketch(["...."])))
     expect run_command("a").stdout
       .starts_with("photo.png: every word passes (lowest 10.36:1)\nshort.png: 1 of 1 word fails")
+  })
+}
+
+test "a gradient layer spans each background's own width, with --out too" with scenarios {
+  // The second is 7 by 3, and the others are 2 by 1.
+  pictures: List<Text> = [
+    "data:image/png;base64,iVBORw0KGgoAAAANSUhEUgAAAAIAAAABCAIAAAB7QOjdAAAAC0lEQVR4nGPYBwYAD50Edbkck4oAAAAASUVORK5CYII=",
+    "data:image/png;base64,iVBORw0KGgoAAAANSUhEUgAAAAcAAAADCAIAAADQoYKSAAAAD0lEQVR4nGPYhw0wkCAKAAeeLsN2BWayAAAAAElFTkSuQmCC",
+    "data:image/png;base64,iVBORw0KGgoAAAANSUhEUgAAAAIAAAABCAIAAAB7QOjdAAAAC0lEQVR4nGPQAAMAA08A8bXx+9kAAAAASUVORK5CYII=",
+  ]
+  job_text = with_layers(audit_of(pictures, [dot("Go", more: `"x": 1`)]), [
+    "linear-gradient(to right, transparent, #000000d0)",
+  ])
+  stdout = """
+    background 1: every word passes (lowest 8.86:1)
+    background 2: 1 of 1 word fails
+      "Go" is under 4.50:1 at 1 of 1 pixels, down to 2.74:1 at (1, 0)
+    background 3: every word passes (lowest 19.02:1)
+
+    Faintest dark overlay:  #0000003e, opacity 62/255 (24.4%)
+    Faintest light overlay: none works
+    Proposed: put #0000003e under the text. Measured again, every word passes (lowest 4.54:1).
+
+    Saved 1-background-1-fixed.png
+    Saved 2-background-2-marked.png
+    Saved 2-background-2-fixed.png
+    Saved 3-background-3-fixed.png
+
+    """
+  with_audit(job_text, () => {
+    expect run_command("a --out o") == CommandResult { exit_code: 1, stdout }
+  })
+}
+
+test "a stop may have no place, two places, or a place before the last one's" with scenarios {
+  gradient = "linear-gradient(to right, #000, #494949, #c7c7c7 40% 50%, #101010 20%, #fff)"
+  words = [
+    word("Left", block(5, 1)),
+    word("Flat", block(1, 1), more: `"x": 5`),
+    word("After", block(2, 1), more: `"x": 6`),
+    word("Right", block(4, 1), more: `"x": 8`),
+  ]
+  job_text = audit_of([gradient], words, size: (12, 1))
+  stdout = """
+    linear-gradient(to right, #000, #494949, #c7c7c7 40% 50%, #101010 20%, #fff): 3 of 4 words fail
+      "Left" is under 4.50:1 at 2 of 5 pixels, down to 2.00:1 at (4, 0)
+      "Flat" is under 4.50:1 at 1 of 1 pixels, down to 1.69:1 at (5, 0)
+      "Right" is under 4.50:1 at 3 of 4 pixels, down to 1.19:1 at (11, 0)
+
+    Faintest dark overlay:  #0000007f, opacity 127/255 (49.9%)
+    Faintest light overlay: none works
+    Proposed: put #0000007f under the text. Measured again, every word passes (lowest 4.54:1).
+
+    """
+  with_audit(job_text, () => {
+    expect run_command("a") == CommandResult { exit_code: 1, stdout }
   })
 }
 

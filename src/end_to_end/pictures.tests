@@ -6,7 +6,9 @@ import ../helpers { exif_with, plain_png, sketch, with_chunk }
 import ../main { with_audit }
 import ../plain_drawing { noise }
 import ../png
-import ./audits { audit_of, data_url, dot, fixed_on_white, hi, screen, small_jpeg, with_layers }
+import ./audits {
+  audit_of, block, data_url, dot, fixed_on_white, hi, screen, small_jpeg, with_layers, word,
+}
 
 test "each background gets its own readings, in whatever order they finish" with scenarios {
   stdout = """
@@ -46,6 +48,26 @@ test "backgrounds of different sizes are each measured and saved at their own" w
     expect run_command("a --out o").stdout.contains("wide.png: 1 of 1 word fails")
     fixed = png.decode(read_file_bytes("o/2-wide-fixed.png") else panic("it was saved"))
     expect fixed.pixels == List.filled(2, color.white) + List.filled(68, u32(0x767676ff))
+  })
+}
+
+test "a picture layer goes under a later color, and translucent text goes over both"
+    with scenarios {
+  layer = "data:image/png;base64,iVBORw0KGgoAAAANSUhEUgAAAAMAAAABCAYAAAAb4BS0AAAAEklEQVR4nGNgYGA4AcRRQMwAAAjXASPoNOnzAAAAAElFTkSuQmCC"
+  words = [word("Title", block(3, 1), more: `"ratio": 3`), word("Note", block(2, 1), "#ffffffb3")]
+  job_text = with_layers(audit_of(["#e0d0a0"], words, size: (3, 1)), [layer, "#2040c050"])
+  stdout = """
+    #e0d0a0: 2 of 2 words fail
+      "Title" is under 3.00:1 at 1 of 3 pixels, down to 2.50:1 at (2, 0)
+      "Note" is under 4.50:1 at 1 of 2 pixels, down to 3.28:1 at (1, 0)
+
+    Faintest dark overlay:  #0000003b, opacity 59/255 (23.2%)
+    Faintest light overlay: none works
+    Proposed: put #0000003b under the text. Measured again, every word passes (lowest 4.07:1).
+
+    """
+  with_audit(job_text, () => {
+    expect run_command("a") == CommandResult { exit_code: 1, stdout }
   })
 }
 

@@ -2,7 +2,7 @@
 import server/scenarios { CommandResult, run_command, write_file }
 import ../helpers { plain_png, sketch, with_changed_stream }
 import ../main { with_audit }
-import ./audits { audit_of, block, hi, job, screens_job }
+import ./audits { audit_of, block, data_url, dot, hi, job, screen, screens_job, with_layers, word }
 
 // Makes one change to the audit with screens, and passes `check` the message that refuses it.
 fn check_refused(right: Str, wrong: Str, check: fn(Str)) {
@@ -99,6 +99,26 @@ test "a word that runs off one screen names it" with scenarios {
     """
   stderr = "legible: screen \"phone\": \"Wide\" runs off its 2 by 2 pixels\n"
   with_audit(job_text, () => {
+    expect run_command("a") == CommandResult { exit_code: 2, stderr }
+  })
+}
+
+test "every screen's masks are read before any layer or background" with scenarios {
+  screens = [
+    screen("phone", 1, 1, [dot("Fine")], `"layers": ["missing.png"]`),
+    screen("desktop", 1, 1, [dot("Fine"), word("Blank", data_url(plain_png(sketch([" "]))))]),
+  ]
+  stderr = "legible: screen \"desktop\": the mask of \"Blank\": it has no letter pixels\n"
+  with_audit(with_layers(audit_of(["gone.png"], screens: screens), ["lost.png"]), () => {
+    expect run_command("a") == CommandResult { exit_code: 2, stderr }
+  })
+}
+
+test "the audit's layers are read before a screen's own, and even if no screen uses them"
+    with scenarios {
+  phone = screen("phone", 1, 1, [dot("Fine")], each(`"layers": []`, `"layers": ["missing.png"]`))
+  stderr = "legible: a/lost.png: no such file or folder\n"
+  with_audit(with_layers(audit_of(["black"], screens: [phone]), ["lost.png"]), () => {
     expect run_command("a") == CommandResult { exit_code: 2, stderr }
   })
 }

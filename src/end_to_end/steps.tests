@@ -151,6 +151,39 @@ test "each screen that needs an overlay gets its own in steps" with scenarios {
   })
 }
 
+test "screens that need the same overlay can need different steps" with scenarios {
+  low = `"ratio": 2`
+  screens = [
+    screen("phone", 1, 1, [dot("Menu", more: low), dot("Title"), dot("Credit", "#505050", low)]),
+    screen("desktop", 1, 1, [dot("Title")]),
+  ]
+  job_text = audit_of(["#eee", "white"], screens: screens, ratio: "3", step: "20")
+  stdout = """
+    #eee on phone: 2 of 3 words fail
+      "Menu" is under 2.00:1 at 1 of 1 pixels, down to 1.16:1 at (0, 0)
+      "Title" is under 3.00:1 at 1 of 1 pixels, down to 1.16:1 at (0, 0)
+    white on phone: 2 of 3 words fail
+      "Menu" is under 2.00:1 at 1 of 1 pixels, down to 1.00:1 at (0, 0)
+      "Title" is under 3.00:1 at 1 of 1 pixels, down to 1.00:1 at (0, 0)
+    #eee on desktop: 1 of 1 word fails
+      "Title" is under 3.00:1 at 1 of 1 pixels, down to 1.16:1 at (0, 0)
+    white on desktop: 1 of 1 word fails
+      "Title" is under 3.00:1 at 1 of 1 pixels, down to 1.00:1 at (0, 0)
+
+    phone alone needs #0000006b (42.0%), set by "Title" on white. In steps of 20%: rgb(0 0 0 / 100%).
+    desktop alone needs #0000006b (42.0%), set by "Title" on white. In steps of 20%: rgb(0 0 0 / 60%).
+
+    Faintest dark overlay:  #0000006b, opacity 107/255 (42.0%)
+    Faintest light overlay: none works
+    Proposed: put #0000006b under the text. Measured again, every word passes (lowest 2.33:1).
+    In steps of 20%: rgb(0 0 0 / 100%).
+
+    """
+  with_audit(job_text, () => {
+    expect run_command("a") == CommandResult { exit_code: 1, stdout }
+  })
+}
+
 test "a screen is never given a step that would break one of its words" with scenarios {
   clash = each(Clash.all)
   screens = [screen("a", 1, 1, clash.words()), screen("b", 1, 1, [dot("Fog", "gray")])]
@@ -200,5 +233,26 @@ test "there's no fixed picture if no step works" with scenarios {
   with_audit(Clash.broken.job(), () => {
     expect run_command("a --out o").stdout.ends_with("none works.\n\nSaved 1-white-marked.png\n")
     expect read_file_bytes("o/1-white-fixed.png") is none
+  })
+}
+
+test "the proposal is still reported if no step works, and only the marks are saved"
+    with scenarios {
+  words = [dot("Day"), dot("Night", "black", `"x": 1`)]
+  job_text = audit_of(["white"], words, size: (2, 1), step: "5")
+  stdout = """
+    white: 1 of 2 words fails
+      "Day" is under 4.50:1 at 1 of 1 pixels, down to 1.00:1 at (0, 0)
+
+    Faintest dark overlay:  #00000089, opacity 137/255 (53.8%)
+    Faintest light overlay: none works
+    Proposed: put #00000089 under the text. Measured again, every word passes (lowest 4.54:1).
+    In steps of 5%: none works.
+
+    Saved 1-white-marked.png
+
+    """
+  with_audit(job_text, () => {
+    expect run_command("a --out o") == CommandResult { exit_code: 1, stdout }
   })
 }
