@@ -26,7 +26,7 @@ expect Mask.of(sketch(["###", "#.#", "###"]), 0, 0) fails Problem.unsure
 expect Mask.of(sketch(["###", "#.#", "###"]), 0, 0, :light) fails Problem.looks_dark
 expect Mask.of(sketch(["...", ".+.", "..."]), 0, 0, :dark) fails Problem.looks_light
 
-test "a mask is only inverted if its white border goes all the way around" {
+test "a light mask is only refused if its white border goes all the way around" {
   (x, y) = each((1, 0), (0, 1), (2, 1), (1, 2))
   var ring = sketch(["###", "#.#", "###"])
   ring.pixels[3 * y + x] = color.black

@@ -30,9 +30,10 @@ test "noise of any length is measured as in the plain version" (
   expect measure(sample, overlay) == plain_measure(sample, overlay)
 }
 
-test "one failing pixel is found in any lane, and after the last full row" {
-  at = each(0..53)
-  var pixels = List.filled(53, black)
+test "one failing pixel is found in any lane, and after the last full group" {
+  size = 2 * group_size + 53
+  at = each(0..size)
+  var pixels = List.filled(size, black)
   pixels[at] = 0x777777ff
   expect measure(Sample { pixels, ink: white, required: 450 }, clear)
     == Reading { failing: 1, worst: 447, worst_at: at }

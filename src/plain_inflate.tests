@@ -11,14 +11,6 @@ const slack = 16
 
 fn damaged() -> Unreadable { Unreadable { why: "its compressed data is damaged" } }
 
-// Fails unless the stream holds exactly `size` bytes.
-pub fn inflate(stream: [u8], size: Size) -> List<u8> {
-  if size > stream.size * max_growth { fail damaged() }
-  out = inflate_up_to(stream, size)
-  if out.size != size { fail damaged() }
-  out
-}
-
 // For a short stream whose size isn't known.
 pub fn inflate_all(stream: [u8]) -> List<u8> { inflate_up_to(stream, stream.size * max_growth) }
 
