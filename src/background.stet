@@ -44,7 +44,7 @@ pub fn Background.open_png(take source: Source) -> Background {
   :png(opened, source)
 }
 
-// Decodes all of it, for use as a layer.
+// Decodes all of it, for use as a layer or to be scaled for screens.
 pub fn Background.into_paint(take self) -> Paint {
   match take self {
     :paint(paint) => paint

@@ -37,8 +37,9 @@ data Chunks {
 
 fn damaged(what: Str) -> Unreadable { Unreadable { why: "it's a damaged PNG: {what}" } }
 
-// A PNG is several times a JPEG's size, so it's never held whole. Each function here is given a
-// `read`, which fills a slice from some place in the file, and returns how much there was.
+// A PNG is several times a JPEG's size, so a large background or layer is read from the disk in
+// pieces. Masks, small files and data URLs are held whole. Either way, each function here is given
+// a `read`, which fills a slice from some place in the file, and returns how much there was.
 const window_size = 1 << 16
 
 // `bytes` has the part of the file from `start` that was last read.
@@ -69,12 +70,12 @@ pub fn read_from(file: [u8], at: Size, edit into: [u8]) -> Size {
   found.size
 }
 
-// A file whose chunks have been checked. Its pixels are only checked as they're decoded. `size` is
-// how many bytes they have to decompress to.
+// A file whose chunks have been checked. Its pixels are only checked as they're decoded.
+// `inflated_bytes` is how many bytes they have to decompress to.
 pub type Png {
   chunks: Chunks,
   passes: List<Pass>,
-  size: Size,
+  inflated_bytes: Size,
   is_mask: Bool,
   pub readonly turn: exif.Turn,
 }
@@ -93,13 +94,13 @@ pub fn Png.open(read: fn(Size, edit [u8]) -> Size fails Unreadable, is_mask: Boo
     total += i128(pass.rows(header)) * (1 + pass.row_bytes(header))
   }
 
-  size = Size.of(total) else fail damaged("it's too short for its size")
-  if size > chunks.stream.sum(span => span.end - span.start) * max_growth {
+  inflated_bytes = Size.of(total) else fail damaged("it's too short for its size")
+  if inflated_bytes > chunks.stream.sum(span => span.end - span.start) * max_growth {
     fail inflate_codes.damaged()
   }
 
   turn = chunks.turn
-  Png { chunks, passes, size, is_mask, turn }
+  Png { chunks, passes, inflated_bytes, is_mask, turn }
 }
 
 // As it's stored, before any turn.
@@ -181,8 +182,8 @@ fn Png.each_line<E>(
 ) {
   var window = Window {}, unread = @chunks.stream.reversed()
   var pass = 0, rows = @unfilterer(0), bad_row: Unreadable? = none
-  size = inflate_with(
-    @size,
+  inflated = inflate_with(
+    @inflated_bytes,
     (edit input) => {
       edit span = unread.last() else return false
       piece = window.view(span.start, span.end - span.start, read)
@@ -208,7 +209,7 @@ fn Png.each_line<E>(
     },
   )
 
-  if size != @size { fail inflate_codes.damaged() }
+  if inflated != @inflated_bytes { fail inflate_codes.damaged() }
   if bad_row is some(problem) { fail problem }
 }
 
