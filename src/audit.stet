@@ -2,12 +2,13 @@
 import codec
 import colors
 import cores
-import io
 import json
-import ./background { Background, Source }
+import ./background { Background }
+import ./bad_input { BadInput, attempt, bad, load_each, reading_picture }
 import ./color { Rgba }
 import ./contrast { Ratio }
 import ./crop { Crop, Photo, Position }
+import ./disk
 import ./findings { Measured, Survey }
 import ./gradient
 import ./job { Job }
@@ -15,13 +16,10 @@ import ./letters { Letters }
 import ./mask { Mask, Tone }
 import ./measure { Sample }
 import ./paint { Paint }
-import ./picture { Side, Unreadable }
+import ./picture { Side }
 import ./png
 import ./steps { Step }
 import ./trail { Trail }
-
-// A mistake in the audit's files, as a message for the auditor.
-pub data BadInput { message: Text }
 
 pub data Word { text: Text, mask: Mask, ink: Rgba, required: Ratio }
 
@@ -99,7 +97,7 @@ fn add_files(edit files: List<Text>, layers: [Text], words: [job.Word]) {
 }
 
 fn read_job(folder: Path) -> Job {
-  source = read(folder, "audit.json")
+  source = disk.read(folder, "audit.json")
   json.decode_strict<Job>(source) catch json.Error(e) {
     mistake = bad("audit.json", "{e}")
     fail if job.screen_at(source, e) is some(name) { mistake.on_screen(name) } else { mistake }
@@ -166,8 +164,6 @@ fn Screen.check_fit(self, layers: [Text], width: Side, height: Side) {
     fail BadInput { message: "\"{word.text}\" runs off its {pixels}" }
   }
 }
-
-fn BadInput.on_screen(self, name: Str) -> BadInput { bad("screen \"{name}\"", @message) }
 
 // What's kept of the backgrounds for each screen. Only screens that the audit lists have trails.
 pub data Surveyed { surveys: List<Survey>, trails: List<Trail> }
@@ -316,42 +312,6 @@ pub fn Screen.size_of(self, shown: Background, name: Str) -> (Side, Side) {
   (width, height)
 }
 
-// Names the picture, if `work` finds something wrong with it.
-pub fn reading_picture<R, E>(
-  name: Str,
-  work: fn() -> R fails background.Problem | Unreadable | E,
-) -> R {
-  (work() catch background.Problem(problem) {
-    fail bad(name, problem.message)
-  }) catch Unreadable(e) {
-    fail bad(name, e.why)
-  }
-}
-
-type Outcome<R> = loaded(R) | refused(BadInput)
-
-fn attempt<R>(work: fn() -> R fails BadInput) -> Outcome<R> {
-  :loaded(work() catch mistake { return :refused(mistake) })
-}
-
-// Loads the items on all cores. A failure doesn't cancel the others, so that the mistake that's
-// reported is the first in the list, and not whichever was found soonest.
-fn load_each<T, R: Copy + Owned>(
-  items: [T],
-  load_one: concurrent fn(T) -> R fails BadInput,
-) -> List<R> {
-  outcomes = cores.map(items, item => attempt(() => load_one(item)))
-  var results = List<R>()
-  for outcome in take outcomes {
-    match take outcome {
-      :loaded(value) => results.push(value)
-      :refused(e) => fail e
-    }
-  }
-
-  results
-}
-
 fn load_words(folder: Path, asked: Job, words: [job.Word]) -> List<Word> {
   load_each(words, word => Word {
     text: word.text,
@@ -367,7 +327,7 @@ fn load_mask(folder: Path, word: job.Word, tone: Tone?) -> Mask {
     title = "the mask of \"{word.text}\""
     (title, read_inline(title, word.mask))
   } else {
-    (word.mask, read(folder, word.mask))
+    (word.mask, disk.read(folder, word.mask))
   }
 
   picture = png.decode(file, is_mask: true) catch picture.Unreadable(e) { fail bad(name, e.why) }
@@ -418,7 +378,7 @@ fn load_background(folder: Path, entry: Entry) -> Background {
     fail bad(name, "expected a gradient like {example}, with named, hex, rgb, hsl or hwb colors")
   }
 
-  reading_picture(name, () => Background.open(open_source(folder, text)))
+  reading_picture(name, () => Background.open(disk.open_source(folder, text)))
 }
 
 fn is_file_name(text: Str) -> Bool {
@@ -427,58 +387,9 @@ fn is_file_name(text: Str) -> Bool {
 
 // Fails if this color or gradient is a color's name, and a file's too.
 fn check_hides_no_file(folder: Path, text: Str) {
-  if text.bytes.all(c => c.is_letter()) and may_be_file(locate(folder, text)) {
+  if text.bytes.all(c => c.is_letter()) and disk.may_be_file(disk.locate(folder, text)) {
     fail bad(text, "it's a color and a file, so write ./{text} for the file, or the color in hex")
   }
 }
 
-// A link counts as what it leads to. What can't be looked at, such as a link out of the folder, may
-// be a file.
-pub fn may_be_file(path: Path) -> Bool {
-  found = io.stat(path) catch _ { return true }
-  found is some(stat) and stat.kind != :folder
-}
-
-fn locate(folder: Path, name: Str) -> Path {
-  folder.inside(name.trim_prefix("./")) else fail bad(name, "it isn't inside the audit's folder")
-}
-
-// Fails if writing these files in `out` would replace one of the audit's own files.
-pub fn Audit.check_not_inputs(self, folder: Path, out: Path, names: [Text]) {
-  replaced = Set.of(names.filter_map(name => identity("{out}/{name}")))
-  for name in @files {
-    if identity(locate(folder, name)) is some(file) and replaced.has(file) {
-      fail bad(name, "--out would overwrite it")
-    }
-  }
-}
-
-// Which file a path leads to, under any name. It's none if there's no such file.
-fn identity(path: Path) -> (Int, Int)? { io.stat(path).map(stat => (stat.device, stat.inode)) }
-
 fn is_gradient(text: Str) -> Bool { text.contains("-gradient(") and text.ends_with(")") }
-
-const large_file_size = 1 << 18
-
-// Anything that goes wrong with a large PNG goes wrong again when it's read whole, and is reported
-// then.
-fn open_source(folder: Path, name: Str) -> Source {
-  path = locate(folder, name)
-  if (open_large_png(path) catch _ { none }) is some(file) { return :large_png(file) }
-  :bytes(read(folder, name))
-}
-
-fn open_large_png(path: Path) -> io.File? {
-  stat = try io.stat(path)
-  if stat.kind != :file or stat.size < large_file_size { return none }
-  file = io.open(path)
-  start = try file.read_exact(0, png.signature.size)
-  if start == png.signature[..] { file } else { none }
-}
-
-fn read(folder: Path, name: Str) -> List<u8> {
-  path = locate(folder, name)
-  io.read(path) catch e { fail BadInput { message: "{e.unquoted()}" } }
-}
-
-fn bad(name: Str, why: Str) -> BadInput { BadInput { message: "{name}: {why}" } }

@@ -1,20 +1,18 @@
 // Saves the pictures that show the findings.
 import cores
 import io
-import system
 import ./area { Area }
-import ./audit { Audit, Screen, may_be_file, reading_picture }
+import ./audit { Audit, Screen }
 import ./background { Background }
+import ./bad_input { reading_picture }
 import ./color { Rgba }
 import ./findings { Findings }
 import ./measure { Reading }
+import ./out_folder { check_not_inputs, fixed_ending, marked_ending }
 import ./picture { Side }
 import ./png_write
 import ./preview { Lettering, Preview }
 import ./scene { Scene }
-
-const marked_ending = "-marked.png"
-const fixed_ending = "-fixed.png"
 
 // `failing` says which words fail under the overlay.
 data Shot { file_name: Text, overlay: Rgba, failing: List<Bool> }
@@ -23,7 +21,7 @@ data Shot { file_name: Text, overlay: Rgba, failing: List<Bool> }
 // Returns the names of the files.
 pub fn save(audit: Audit, findings: Findings, folder: Path, out: Path) -> List<Text> {
   // Nothing is written until the names have been checked against the audit's own files.
-  claim before io.save_with(_, _) { Audit.check_not_inputs returned _ }
+  claim before io.save_with(_, _) { check_not_inputs returned _ }
 
   // Each screen has a list of shots for each background.
   (count, to_ship) = (audit.backgrounds.size, findings.to_ship())
@@ -34,7 +32,7 @@ pub fn save(audit: Audit, findings: Findings, folder: Path, out: Path) -> List<T
   }))
 
   names = plans.flatten().flatten().map(shot => shot.file_name)
-  audit.check_not_inputs(folder, out, names)
+  check_not_inputs(audit.files, folder, out, names)
   io.make_folders(out)
   if names.is_empty() { return names }
 
@@ -61,15 +59,6 @@ pub fn save(audit: Audit, findings: Findings, folder: Path, out: Path) -> List<T
   })
 
   names
-}
-
-// The files in `out` that are named like a run's pictures, but that this run didn't save.
-pub fn stale_pictures(out: Path, saved: [Text]) -> List<Text> {
-  current = Set.of(saved)
-  io.list_names(out)
-    .filter(name => name.ends_with(marked_ending) or name.ends_with(fixed_ending))
-    .filter(name => not current.has(name) and may_be_file("{out}/{name}"))
-    .sorted_by(name => system.raw_name_bytes(name))
 }
 
 // The pictures to save of one background on one screen.

@@ -1,5 +1,6 @@
 import file_details
 import system { FakeDisk }
+import ./bad_input
 import ./findings { Survey }
 import ./helpers { plain_png, sketch }
 
@@ -64,7 +65,7 @@ test "--out replaces no file that the audit reads, under any name" {
     Findings.of(Survey.joined(loaded.survey("a").surveys)),
     "a",
     "a",
-  ) fails audit.BadInput { message: "{linked}: --out would overwrite it" }
+  ) fails bad_input.BadInput { message: "{linked}: --out would overwrite it" }
 
   expect io.read("a/{linked}") == before
 }

@@ -2,10 +2,12 @@ import cli
 import io
 import system
 import ./audit
+import ./bad_input { BadInput }
 import ./color
 import ./evidence
 import ./findings { Findings, Survey }
 import ./need { Need }
+import ./out_folder
 import ./overlay
 import ./report { report }
 
@@ -37,7 +39,7 @@ fn run(folder: Path, out: Path?) -> Bool {
 
 // Old pictures never change the exit code, so a folder that can't be listed only gets a warning.
 fn look_for_stale(out: Path, saved: [Text]) -> List<Text> {
-  evidence.stale_pictures(out, saved) catch e {
+  out_folder.stale_pictures(out, saved) catch e {
     io.print_error("legible: couldn't look for old pictures: {e}")
     []
   }
@@ -53,7 +55,7 @@ fn main() -> u8 {
   options = cli.read<Options>("legible") catch e { return cli.report(e) }
   is_readable = run(options.folder.path(), options.out?.path()) catch failure {
     return match failure {
-      audit.BadInput(e) => io.report(2, "legible: {system.unquoted_line(e.message)}")
+      BadInput(e) => io.report(2, "legible: {system.unquoted_line(e.message)}")
       io.Error(e) => io.report(3, "legible: output was lost: {e}")
     }
   }
