@@ -1,6 +1,4 @@
 // Reads what a job names, and collects the pixels under each word on each background.
-import codec
-import colors
 import cores
 import json
 import ./background { Background }
@@ -9,8 +7,8 @@ import ./color { Rgba }
 import ./contrast { Ratio }
 import ./crop { Crop, Photo, Position }
 import ./disk
+import ./entry { Entry }
 import ./findings { Measured, Survey }
-import ./gradient
 import ./job { Job }
 import ./letters { Letters }
 import ./mask { Mask, Tone }
@@ -25,14 +23,6 @@ pub data Word { text: Text, mask: Mask, ink: Rgba, required: Ratio }
 
 spec fn Word.is_sampled_by(self, sample: Sample) -> Bool {
   sample.ink == @ink and sample.required == @required and sample.pixels.size == @mask.places().size
-}
-
-// A background or a layer, as it's written in audit.json. Messages and the report use its `name`.
-pub data Entry { text: Text, name: Text, position: Position? = none }
-
-// `kind` and `index` say where it's listed.
-fn Entry.of(text: Str, kind: Str, index: Size) -> Entry {
-  Entry { text, name: if is_inline(text) { "{kind} {index + 1}" } else { text } }
 }
 
 // One layout of the words and layers, which is measured on every background. An audit that lists no
@@ -60,7 +50,7 @@ fn Audit.scales(self) -> Bool { @screens.any(screen => screen.device is not none
 pub fn load(folder: Path) -> Audit {
   asked = read_job(folder)
   backgrounds =
-    List.filled_by(asked.backgrounds.size, i => list_background(folder, asked.backgrounds[i], i))
+    List.filled_by(asked.backgrounds.size, i => Entry.background(folder, asked.backgrounds[i], i))
   step = asked.step else none
   files = files_of(asked, backgrounds)
   if asked.screens is some(listed) {
@@ -80,20 +70,15 @@ pub fn load(folder: Path) -> Audit {
 
 fn files_of(asked: Job, backgrounds: [Entry]) -> List<Text> {
   var files: List<Text> = ["audit.json"]
-  for entry in backgrounds {
-    if is_file_name(entry.text) { files.push(entry.text) }
-  }
-
-  add_files(edit files, asked.layers, asked.words else [])
-  for screen in asked.screens else [] { add_files(edit files, screen.layers else [], screen.words) }
+  files += backgrounds.filter_map(entry => entry.file_name())
+  files += files_in(asked.layers, asked.words else [])
+  for screen in asked.screens else [] { files += files_in(screen.layers else [], screen.words) }
   files
 }
 
-fn add_files(edit files: List<Text>, layers: [Text], words: [job.Word]) {
-  files.extend(layers.filter(text => is_file_name(text)))
-  for word in words {
-    if not is_inline(word.mask) { files.push(word.mask) }
-  }
+fn files_in(layers: [Text], words: [job.Word]) -> List<Text> {
+  Entry.layers(layers).filter_map(layer => layer.file_name())
+    + words.filter_map(word => Entry.mask(word).file_name())
 }
 
 fn read_job(folder: Path) -> Job {
@@ -101,20 +86,6 @@ fn read_job(folder: Path) -> Job {
   json.decode_strict<Job>(source) catch json.Error(e) {
     mistake = bad("audit.json", "{e}")
     fail if job.screen_at(source, e) is some(name) { mistake.on_screen(name) } else { mistake }
-  }
-}
-
-fn list_background(folder: Path, written: job.Background, index: Size) -> Entry {
-  match written {
-    :plain(text) => Entry.of(text, "background", index)
-    :placed(job.Placed { picture, position }) => {
-      if not is_inline(picture) and not is_file_name(picture) {
-        check_hides_no_file(folder, picture)
-        fail bad(picture, "\"picture\" can't be a color or a gradient")
-      }
-
-      Entry { ..Entry.of(picture, "background", index), position }
-    }
   }
 }
 
@@ -156,7 +127,7 @@ fn Screen.check_fit(self, layers: [Text], width: Side, height: Side) {
   pixels = "{width} by {height} pixels"
   for i, layer in @layers {
     if layer.size() is some(size) and size != (width, height) {
-      fail bad(Entry.of(layers[i], "layer", i).name, "it isn't {pixels}, and layers aren't scaled")
+      fail bad(Entry.layers(layers)[i].name, "it isn't {pixels}, and layers aren't scaled")
     }
   }
 
@@ -208,9 +179,9 @@ fn Audit.measure(self, folder: Path, entry: Entry, samplers: [Sampler]) -> List<
 // Returns what each screen shows of a background. A picture that's scaled is decoded whole, once
 // for them all.
 pub fn Audit.open(self, folder: Path, entry: Entry) -> List<Background> {
-  if not @scales() { return [load_background(folder, entry)] }
+  if not @scales() { return [entry.open(folder)] }
 
-  match take load_paint(folder, entry) {
+  match take entry.paint(folder) {
     :picture(picture) => {
       photo = Photo.of(picture) else fail bad(entry.name, background.Problem.translucent.message)
       @screens.map(screen => Background.paint(:crop(screen.crop(photo, entry.position))))
@@ -232,7 +203,7 @@ pub fn Audit.usual_size(self, folder: Path, screen: Screen) -> (Side, Side)? {
 
   // A mistake here is reported when this background's turn comes.
   first = @backgrounds[0]
-  screen.size_of(load_background(folder, first), first.name) catch BadInput(_) { return none }
+  screen.size_of(first.open(folder), first.name) catch BadInput(_) { return none }
 }
 
 // A screen, with its letters made ready for backgrounds of the usual size.
@@ -323,73 +294,11 @@ fn load_words(folder: Path, asked: Job, words: [job.Word]) -> List<Word> {
 
 // A mask can't be a JPEG, whose noise would count as letters.
 fn load_mask(folder: Path, word: job.Word, tone: Tone?) -> Mask {
-  (name, file) = if is_inline(word.mask) {
-    title = "the mask of \"{word.text}\""
-    (title, read_inline(title, word.mask))
-  } else {
-    (word.mask, disk.read(folder, word.mask))
-  }
-
-  picture = png.decode(file, is_mask: true) catch picture.Unreadable(e) { fail bad(name, e.why) }
-  Mask.of(picture, word.x, word.y, tone) catch problem { fail bad(name, problem.message) }
-}
-
-// Whether a picture is written out in audit.json, and isn't a file's name.
-fn is_inline(text: Str) -> Bool { text.starts_with("data:") }
-
-const inline_prefix = "data:image/png;base64,"
-
-fn read_inline(name: Str, url: Str) -> List<u8> {
-  encoded =
-    url.strip_prefix(inline_prefix) else fail bad(name, "expected it to begin with {inline_prefix}")
-  codec.from_base64_exact(encoded, codec.base64_standard)
-    else fail bad(name, "it isn't valid base64")
+  entry = Entry.mask(word)
+  picture = reading_picture(entry.name, () => png.decode(entry.bytes(folder), is_mask: true))
+  Mask.of(picture, word.x, word.y, tone) catch problem { fail bad(entry.name, problem.message) }
 }
 
 fn load_layers(folder: Path, texts: [Text]) -> List<Paint> {
-  load_each(
-    List.filled_by(texts.size, i => Entry.of(texts[i], "layer", i)),
-    layer => load_paint(folder, layer),
-  )
+  load_each(Entry.layers(texts), layer => layer.paint(folder))
 }
-
-fn load_paint(folder: Path, entry: Entry) -> Paint {
-  reading_picture(entry.name, () => load_background(folder, entry).into_paint())
-}
-
-fn load_background(folder: Path, entry: Entry) -> Background {
-  Entry { text, name, .. } = entry
-  if is_inline(text) {
-    return reading_picture(name, () => Background.open_png(:bytes(read_inline(name, text))))
-  }
-
-  if colors.parse(text) is some(solid) {
-    check_hides_no_file(folder, text)
-    return :paint(:solid(solid.rgba))
-  }
-
-  if is_gradient(text) {
-    if text.strip_prefix("linear-gradient(") is some(rest)
-        and gradient.parse(rest.trim_suffix(")")) is some(linear) {
-      return :paint(:gradient(linear))
-    }
-
-    example = "linear-gradient(to right, white, #0008 80%)"
-    fail bad(name, "expected a gradient like {example}, with named, hex, rgb, hsl or hwb colors")
-  }
-
-  reading_picture(name, () => Background.open(disk.open_source(folder, text)))
-}
-
-fn is_file_name(text: Str) -> Bool {
-  not is_inline(text) and colors.parse(text) is none and not is_gradient(text)
-}
-
-// Fails if this color or gradient is a color's name, and a file's too.
-fn check_hides_no_file(folder: Path, text: Str) {
-  if text.bytes.all(c => c.is_letter()) and disk.may_be_file(disk.locate(folder, text)) {
-    fail bad(text, "it's a color and a file, so write ./{text} for the file, or the color in hex")
-  }
-}
-
-fn is_gradient(text: Str) -> Bool { text.contains("-gradient(") and text.ends_with(")") }
