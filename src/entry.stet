@@ -2,7 +2,7 @@
 import codec
 import colors
 import ./background { Background }
-import ./bad_input { bad, reading_picture }
+import ./bad_input { bad, load_each, reading_picture }
 import ./color { Rgba }
 import ./crop { Position }
 import ./disk
@@ -84,6 +84,10 @@ pub fn Entry.open(self, folder: Path) -> Background {
 // Decodes all of a picture.
 pub fn Entry.paint(self, folder: Path) -> Paint {
   reading_picture(@name, () => @open(folder).into_paint())
+}
+
+pub fn load_layers(folder: Path, texts: [Text]) -> List<Paint> {
+  load_each(Entry.layers(texts), layer => layer.paint(folder))
 }
 
 const data_url_prefix = "data:image/png;base64,"

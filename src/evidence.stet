@@ -2,7 +2,7 @@
 import cores
 import io
 import ./area { Area }
-import ./audit { Audit, Screen }
+import ./audit { Audit }
 import ./background { Background }
 import ./bad_input { reading_picture }
 import ./color { Rgba }
@@ -13,6 +13,7 @@ import ./picture { Side }
 import ./png_write
 import ./preview { Lettering, Preview }
 import ./scene { Scene }
+import ./screen { Screen }
 
 // `failing` says which words fail under the overlay.
 data Shot { file_name: Text, overlay: Rgba, failing: List<Bool> }

@@ -3,6 +3,7 @@ import system { FakeDisk }
 import ./bad_input
 import ./findings { Survey }
 import ./helpers { plain_png, sketch }
+import ./surveying
 
 with Fs, Disk, FileInfo, FileControl = FakeDisk.new()
 
@@ -24,7 +25,7 @@ fn write_audit(background_count: Size, word_count: Size) {
 fn lookups_in_run() -> Int {
   before = FileInfo.stat.calls.size
   loaded = audit.load("a")
-  _ = save(loaded, Findings.of(Survey.joined(loaded.survey("a").surveys)), "a", "o")
+  _ = save(loaded, Findings.of(Survey.joined(surveying.survey(loaded, "a").surveys)), "a", "o")
   FileInfo.stat.calls.size - before
 }
 
@@ -62,7 +63,7 @@ test "--out replaces no file that the audit reads, under any name" {
   loaded = audit.load("a")
   expect save(
     loaded,
-    Findings.of(Survey.joined(loaded.survey("a").surveys)),
+    Findings.of(Survey.joined(surveying.survey(loaded, "a").surveys)),
     "a",
     "a",
   ) fails bad_input.BadInput { message: "{linked}: --out would overwrite it" }

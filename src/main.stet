@@ -10,6 +10,7 @@ import ./need { Need }
 import ./out_folder
 import ./overlay
 import ./report { report }
+import ./surveying
 
 // Measures the contrast of text at every letter pixel, and finds the faintest overlay that makes it
 // pass. Exits with 0 if every word passes, 1 if any fails, 2 for bad input and 3 if output was
@@ -28,7 +29,7 @@ fn run(folder: Path, out: Path?) -> Bool {
   }
 
   loaded = audit.load(folder)
-  audit.Surveyed { surveys, trails } = take loaded.survey(folder)
+  surveying.Surveyed { surveys, trails } = take surveying.survey(loaded, folder)
   needs = List.filled_by(trails.size, s => Need.of(surveys[s], trails[s], loaded.step))
   findings = Findings.of(Survey.joined(surveys), loaded.step)
   saved = if out is some(dir) { evidence.save(loaded, findings, folder, dir) } else { [] }

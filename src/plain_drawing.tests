@@ -1,13 +1,13 @@
 // The plain version of a scene and its preview, which draws a whole picture a pixel at a time.
 import random { Rng }
 import ./area { Span }
-import ./audit { Word }
 import ./color { Rgba, blend }
 import ./gradient
 import ./mask { Bounds, Mask }
 import ./measure { ratio_at }
 import ./paint { Paint }
 import ./picture { Picture, Side }
+import ./word { Word }
 
 pub fn any_paint(edit rng: Rng, width: Side, height: Side, is_opaque: Bool) -> Paint {
   shades = List.filled_by(

@@ -1,11 +1,11 @@
 // Draws the words on the rows of a scene, and marks whatever fails.
 import cpu/simd512
-import ./audit { Word }
 import ./color { Rgba }
 import ./lanes { Group, Lanes, group_size }
 import ./mask { Bounds }
 import ./measure { failing_lanes }
 import ./picture { Side }
+import ./word { Word }
 
 const marker: Rgba = 0xff00c8ff
 

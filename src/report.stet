@@ -1,13 +1,15 @@
 // Words the findings for the auditor.
 import printf
-import ./audit { Audit, Screen }
+import ./audit { Audit }
 import ./color { blue, green, red }
 import ./contrast { ratio_text }
 import ./findings { Findings }
 import ./measure { Reading }
 import ./need { Need }
 import ./overlay { Fix }
+import ./screen { Screen }
 import ./stepped { InSteps }
+import ./word { Word }
 
 // `needs` has one for each screen that the audit lists. `saved` has the names of the pictures that
 // were written, and `stale` has those of the others in their folder.
@@ -74,7 +76,7 @@ fn steps_sentence(in_steps: InSteps) -> Text {
   "{start}: rgb({red(tint)} {green(tint)} {blue(tint)} / {overlay.percent}%)."
 }
 
-fn background_lines(background: Str, words: [audit.Word], readings: [Reading]) -> Text {
+fn background_lines(background: Str, words: [Word], readings: [Reading]) -> Text {
   name = printf.replace_control_chars(background)
   failures = readings.count(reading => reading.failing > 0)
   if failures == 0 {

@@ -1,0 +1,77 @@
+// Collects the pixels under each word, on one background at a time.
+import ./audit { Audit }
+import ./background { Background }
+import ./bad_input { reading_picture }
+import ./color { Rgba }
+import ./letters { Letters }
+import ./mask { Mask }
+import ./measure { Sample }
+import ./picture { Side }
+import ./screen { Screen }
+import ./word { Word }
+
+spec fn is_sample_of(sample: Sample, word: Word) -> Bool {
+  sample.ink == word.ink
+    and sample.required == word.required
+    and sample.pixels.size == word.mask.places().size
+}
+
+// A screen, with its letters made ready for backgrounds of the usual size.
+pub type Sampler { screen: read Screen, usual: Letters? }
+  claim if @usual is some(letters) { has_letters(@screen, letters) }
+
+pub fn samplers_of(audit: Audit, folder: Path) -> List<Sampler> {
+  var samplers = List<Sampler>()
+  for screen in audit.screens {
+    usual =
+      audit.usual_size(folder, screen).map(((width, height)) => letters_of(screen, width, height))
+    samplers.push(Sampler { screen, usual })
+  }
+
+  samplers
+}
+
+pub fn Sampler.samples(self, background: Background, name: Str) -> List<Sample> {
+  // The report finds a reading's word, and the place of its worst pixel, by their indexes.
+  claim if succeeds {
+    result.size == @screen.words.size
+      and every i, word in @screen.words { is_sample_of(result[i], word) }
+  }
+
+  var samples = List<Sample>()
+  for i, pixels in take @pixels_under_words(background, name) {
+    word = @screen.words[i]
+    samples.push(Sample { pixels, ink: word.ink, required: word.required })
+  }
+
+  samples
+}
+
+spec fn has_letters(screen: Screen, letters: Letters) -> Bool {
+  letters.places.size == screen.words.size
+    and every i, word in screen.words { letters.places[i] == word.mask.places() }
+}
+
+fn letters_of(screen: Screen, width: Side, height: Side) -> Letters {
+  claim has_letters(screen, result)
+
+  var masks = List<read Mask>()
+  for word in screen.words { masks.push(word.mask) }
+  Letters.of(masks, screen.layers, width, height)
+}
+
+fn Sampler.pixels_under_words(self, background: Background, name: Str) -> List<List<Rgba>> {
+  claim if succeeds {
+    result.size == @screen.words.size
+      and every i, word in @screen.words { result[i].size == word.mask.places().size }
+  }
+
+  (width, height) = @screen.size_of(background, name)
+  reading_picture(name, () => {
+    if @usual is some(letters) and letters.scene.has_size(width, height) {
+      return letters.on(background)
+    }
+
+    letters_of(@screen, width, height).on(background)
+  })
+}
