@@ -1,15 +1,13 @@
 // Says which overlay one screen would need by itself, and what sets it.
 import ./color { clear, with_alpha }
 import ./findings { Findings, Survey }
-import ./measure { passes }
 import ./overlay { Fix, Shade, all_pass }
 import ./stepped { InSteps }
 import ./steps { Step }
-import ./trail { Trail }
+import ./trail { Trail, WordOn }
 
-// `set_by` is the first word that fails when the overlay is 1/255 fainter. It counts each word
-// on each background, in the report's order.
-pub type Need = nothing | overlay(fix: Fix, set_by: Size, in_steps: InSteps?) | impossible
+// `set_by` is the first word in the report that fails when the overlay is 1/255 fainter.
+pub type Need = nothing | overlay(fix: Fix, set_by: WordOn, in_steps: InSteps?) | impossible
 
 pub fn Need.of(survey: Survey, trail: Trail, step: Step?) -> Need {
   claim (result is :nothing) == all_pass(survey.backgrounds, clear)
@@ -25,9 +23,7 @@ pub fn Need.of(survey: Survey, trail: Trail, step: Step?) -> Need {
   }
 
   claim if result is :overlay(fix, set_by, _) {
-    fix.opacity > 0 and set_by < trail.words.size and every i in 0..=set_by {
-      passes(trail.words[i], with_alpha(fix.shade.tint, fix.opacity - 1)) == (i < set_by)
-    }
+    fix.opacity > 0 and trail.fails_first(set_by, with_alpha(fix.shade.tint, fix.opacity - 1))
   }
 
   claim if result is :overlay(fix, _, in_steps) {

@@ -50,8 +50,8 @@ fn need_line(audit: Audit, screen: Screen, need: Need) -> Text {
     :nothing => "{name} alone needs no overlay.\n"
     :impossible => "{name} alone has no overlay that works.\n"
     :overlay(fix, set_by, in_steps) => {
-      word = printf.replace_control_chars(screen.words[set_by % screen.words.size].text)
-      background = printf.replace_control_chars(audit.backgrounds[set_by / screen.words.size].name)
+      word = printf.replace_control_chars(screen.words[set_by.word].text)
+      background = printf.replace_control_chars(audit.backgrounds[set_by.background].name)
       ending = if in_steps is some(given) { " {steps_sentence(given)}" } else { "" }
       "{name} alone needs {hex(fix)} ({percent(fix.opacity)}), set by \"{word}\" on {background}.{ending}\n"
     }

@@ -33,9 +33,7 @@ pub fn survey(audit: Audit, folder: Path) -> Surveyed {
 
 fn Surveyed.add(edit self, background: Size, screens: [Measured]) {
   for s, measured in screens { @surveys[s].add(background, measured) }
-  for s, edit words in @trails {
-    for sample in screens[s].samples { words.add(sample) }
-  }
+  for s, edit trail in @trails { trail.add(screens[s].samples) }
 }
 
 fn measure(audit: Audit, folder: Path, entry: Entry, samplers: [Sampler]) -> List<Measured> {

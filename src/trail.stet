@@ -8,24 +8,39 @@ import ./palette { Palette }
 
 part proofs/trail
 
-// `words` has each word on each background so far, in the report's order. `firsts` has just the
+// One word on one background, by their indexes.
+pub data WordOn { background: Size, word: Size }
+
+// The report goes through the backgrounds, and through the words on each.
+spec fn comes_before(background: Int, word: Int, later_background: Int, later_word: Int) -> Bool {
+  background < later_background or (background == later_background and word < later_word)
+}
+
+// `backgrounds` has the words on each background so far. For each of those, `firsts` has just the
 // colors that were new there, for that color of text and ratio.
 pub type Trail {
   seen: Map<(Rgba, Ratio), Palette> = Map(),
-  firsts: List<Sample?> = [],
-  pub readonly words: ProofOnly<List<Sample>> = proof_only([]),
+  firsts: List<List<Sample?>> = [],
+  pub readonly backgrounds: ProofOnly<List<List<Sample>>> = proof_only([]),
 }
-  claim @firsts.size == @words.size
-  claim every kind, colors in @seen { kind == (colors.ink, colors.required) }
+  claim @firsts.size == @backgrounds.size
+    and every b, words in @backgrounds { @firsts[b].size == words.size }
+  claim are_keyed(@seen)
   claim every spot: Spot {
-    if is_in(@seen, spot) { is_among(@firsts, @firsts.size, spot) }
+    if is_in(@seen, spot) { is_among(@firsts, @firsts.size, 0, spot) }
   }
-  claim every i, word in @words {
-    every spot: Spot {
-      (if has(@firsts[i], spot) { word.has(spot) })
-        and (if word.has(spot) { is_among(@firsts, i + 1, spot) })
+  claim every b, words in @backgrounds {
+    every w, word in words {
+      every spot: Spot {
+        (if has(@firsts[b][w], spot) { word.has(spot) })
+          and (if word.has(spot) { is_among(@firsts, b, w + 1, spot) })
+      }
     }
   }
+
+spec fn are_keyed(seen: Map<(Rgba, Ratio), Palette>) -> Bool {
+  every kind, colors in seen { kind == (colors.ink, colors.required) }
+}
 
 spec fn is_in(seen: Map<(Rgba, Ratio), Palette>, spot: Spot) -> Bool {
   seen.get((spot.ink, spot.required)) is some(colors) and colors.has(spot)
@@ -33,40 +48,95 @@ spec fn is_in(seen: Map<(Rgba, Ratio), Palette>, spot: Spot) -> Bool {
 
 spec fn has(fresh: Sample?, spot: Spot) -> Bool { fresh is some(sample) and sample.has(spot) }
 
-spec fn is_among(firsts: [Sample?], count: Int, spot: Spot) -> Bool {
-  any i, fresh in firsts { i < count and has(fresh, spot) }
+// Whether the spot's color was new under some word that comes before this one.
+spec fn is_among(firsts: [List<Sample?>], background: Int, word: Int, spot: Spot) -> Bool {
+  any b, words in firsts {
+    any w, fresh in words { comes_before(b, w, background, word) and has(fresh, spot) }
+  }
 }
 
 pub fn Trail.new() -> Trail {
-  claim result.words.is_empty()
+  claim result.backgrounds.is_empty()
 
   Trail {}
 }
 
-pub fn Trail.add(edit self, sample: Sample) {
-  claim @words == old @words + [sample]
+// Adds the words on the next background.
+pub fn Trail.add(edit self, samples: [Sample]) {
+  claim @backgrounds == old @backgrounds + [samples]
 
-  Sample { pixels, ink, required } = sample
-  fresh = @seen.get_or_insert_by((ink, required), () => Palette.new(ink, required)).add_new(pixels)
-  @firsts.push(if fresh.is_empty() { none } else { Sample { pixels: fresh, ink, required } })
-  @words = proof_only(@words + [sample])
+  @firsts.push(new_colors(edit @seen, samples))
+  @backgrounds = proof_only(@backgrounds + [samples])
 }
 
-// Which of the words, counting from the first background's, is the first to fail under the overlay.
-pub fn Trail.first_failing(self, overlay: Rgba) -> Size? {
-  claim if result is some(i) { i < @words.size and not passes(@words[i], overlay) }
-  claim every i in 0..(result else @words.size) { passes(@words[i], overlay) }
-
-  for i, fresh in @firsts {
-    // Each color under an earlier word was new at or before it, and so has been measured.
-    invariant every word in @words[..i] { passes(word, overlay) }
-
-    if fresh is some(sample) and measure(sample, overlay).failing > 0 {
-      proof fewer_colors_pass(sample, @words[i], overlay)
-      return i
+// Adds each word's colors to those `seen`, and returns the ones that weren't there yet.
+fn new_colors(edit seen: Map<(Rgba, Ratio), Palette>, samples: [Sample]) -> List<Sample?> {
+  proved require are_keyed(seen)
+  claim are_keyed(seen) and result.size == samples.size
+  claim every spot: Spot {
+    if is_in(seen, spot) {
+      is_in(old seen, spot) or any fresh in result { has(fresh, spot) }
     }
+  }
 
-    proof first_colors_decide(@firsts, i + 1, @words[i], overlay)
+  claim every w, word in samples {
+    every spot: Spot {
+      (if has(result[w], spot) { word.has(spot) })
+        and (if word.has(spot) {
+          is_in(old seen, spot) or any fresh in result[..=w] { has(fresh, spot) }
+        })
+    }
+  }
+
+  var firsts = List<Sample?>()
+  for sample in samples {
+    Sample { pixels, ink, required } = sample
+    fresh = seen.get_or_insert_by((ink, required), () => Palette.new(ink, required)).add_new(pixels)
+    firsts.push(if fresh.is_empty() { none } else { Sample { pixels: fresh, ink, required } })
+  }
+
+  firsts
+}
+
+// Whether every word that comes before this one passes under the overlay.
+spec fn Trail.passes_before(self, background: Int, word: Int, overlay: Rgba) -> Bool {
+  every b, words in @backgrounds {
+    every w, sample in words {
+      if comes_before(b, w, background, word) { passes(sample, overlay) }
+    }
+  }
+}
+
+pub spec fn Trail.fails_first(self, at: WordOn, overlay: Rgba) -> Bool {
+  at.background < @backgrounds.size
+    and at.word < @backgrounds[at.background].size
+    and not passes(@backgrounds[at.background][at.word], overlay)
+    and @passes_before(at.background, at.word, overlay)
+}
+
+// The first word in the report that fails under the overlay.
+pub fn Trail.first_failing(self, overlay: Rgba) -> WordOn? {
+  claim if result is some(at) {
+    @fails_first(at, overlay)
+  } else {
+    @passes_before(@backgrounds.size, 0, overlay)
+  }
+
+  for background, words in @firsts {
+    invariant @passes_before(background, 0, overlay)
+
+    for word, fresh in words {
+      // Each color under an earlier word was new at or before it, and so has been measured.
+      invariant @passes_before(background, word, overlay)
+
+      spec whole = @backgrounds[background][word]
+      if fresh is some(sample) and measure(sample, overlay).failing > 0 {
+        proof fewer_colors_pass(sample, whole, overlay)
+        return WordOn { background, word }
+      }
+
+      proof first_colors_decide(@firsts, background, word + 1, whole, overlay)
+    }
   }
 
   none

@@ -9,23 +9,24 @@ test "the first word to fail is the one that measuring every pixel finds" (
   shades = List.filled_by(12, _ => u32(rng.below(1 << 32)) | 0xff)
   inks: [Rgba; 2] = [color.white, 0x000000cc]
   ratios: [Ratio; 2] = [110, 200]
-  words = List.filled_by(rng.below(20), _ => Sample {
+  count = rng.below(5) + 1
+  words = List.filled_by(count * rng.below(8), _ => Sample {
     pixels: List.filled_by(rng.below(4) + 1, _ => shades[rng.below(shades.size)]),
     ink: inks[rng.below(2)],
     required: ratios[rng.below(2)],
   })
 
-  for word in words { trail.add(word) }
-  expect trail.first_failing(overlay) == words.find_where(
+  for background in words.chunks(count) { trail.add(background) }
+  first = words.find_where(
     word => word.pixels.any(pixel => ratio_at(pixel, overlay, word.ink) < word.required)
   )
+  expect trail.first_failing(overlay)
+    == first.map(i => WordOn { background: i / count, word: i % count })
 }
 
 test "a color is only kept once, however often it's seen" {
   var trail = Trail.new()
-  for _ in 0..3 {
-    trail.add(Sample { pixels: List.filled(100, color.black), ink: color.white, required: 450 })
-  }
-
-  expect trail.firsts.map(fresh => fresh?.pixels.size) == [1, none, none]
+  word = Sample { pixels: List.filled(100, color.black), ink: color.white, required: 450 }
+  for _ in 0..2 { trail.add([word, word]) }
+  expect trail.firsts.flatten().map(fresh => fresh?.pixels.size) == [1, none, none, none]
 }

@@ -20,21 +20,33 @@ proof fn fewer_colors_pass(fresh: Sample, word: Sample, overlay: Rgba) {
   }
 }
 
-proof fn first_colors_decide(firsts: [Sample?], count: Int, word: Sample, overlay: Rgba) {
+proof fn first_colors_decide(
+  firsts: [List<Sample?>],
+  background: Int,
+  next: Int,
+  word: Sample,
+  overlay: Rgba,
+) {
   require every spot: Spot {
-    if word.has(spot) { is_among(firsts, count, spot) }
+    if word.has(spot) { is_among(firsts, background, next, spot) }
   }
 
-  require every i, fresh in firsts {
-    if i < count and fresh is some(sample) { passes(sample, overlay) }
+  require every b, words in firsts {
+    every w, fresh in words {
+      if comes_before(b, w, background, next) and fresh is some(sample) { passes(sample, overlay) }
+    }
   }
 
   claim passes(word, overlay)
 
   prove every pixel in word.pixels { ratio_at(pixel, overlay, word.ink) >= word.required } by {
     spot = Spot { pixel, ink: word.ink, required: word.required }
-    prove every i, fresh in firsts {
-      if i < count and has(fresh, spot) { spot.ratio(overlay) >= spot.required }
+    prove every b, words in firsts {
+      every w, fresh in words {
+        if comes_before(b, w, background, next) and has(fresh, spot) {
+          spot.ratio(overlay) >= spot.required
+        }
+      }
     } by {
       if fresh is some(sample) { color_passes(sample, spot, overlay) }
     }
