@@ -6,30 +6,47 @@ import ./crop { Photo }
 import ./disk
 import ./entry { Entry, load_layers }
 import ./job { Job }
+import ./layout { Layout }
+import ./paint { Paint }
 import ./picture { Side }
 import ./screen { Screen, load_screens }
 import ./steps { Step }
-import ./word { load_words }
+import ./word { Word, load_words }
+
+// Whether an audit lists screens. If it doesn't, it has a single layout, and nothing is scaled.
+pub type Setup =
+  | single(size: (Side, Side)?, layers: List<Paint>, words: List<Word>)
+  | screens(List<Screen>)
 
 // The backgrounds are only listed here, since all of them together may not fit in memory.
 pub data Audit {
   backgrounds: List<Entry>,
-  screens: List<Screen>,
+  setup: Setup,
   step: Step?,
   files: List<Text>,  // all that the audit reads
 }
 
-pub fn Audit.scales(self) -> Bool { @screens.any(screen => screen.device is not none) }
+pub fn Audit.layouts(self) -> List<Layout> {
+  match @setup {
+    :single(size, layers, words) => [Layout { screen_name: none, size, layers, words }]
+    :screens(screens) => {
+      var layouts = List<Layout>()
+      for screen in screens { layouts.push(screen.layout()) }
+      layouts
+    }
+  }
+}
 
 pub fn load(folder: Path) -> Audit {
   asked = read_job(folder)
   backgrounds =
     List.filled_by(asked.backgrounds.size, i => Entry.background(folder, asked.backgrounds[i], i))
-  step = asked.step else none
   files = files_of(asked, backgrounds)
-  if asked.screens is some(listed) {
-    return Audit { backgrounds, screens: load_screens(folder, asked, listed), step, files }
-  }
+  Audit { backgrounds, setup: load_setup(folder, asked), step: asked.step else none, files }
+}
+
+fn load_setup(folder: Path, asked: Job) -> Setup {
+  if asked.screens is some(listed) { return :screens(load_screens(folder, asked, listed)) }
 
   words = load_words(folder, asked, asked.words else panic("a job has words or screens"))
   layers = load_layers(folder, asked.layers)
@@ -39,7 +56,7 @@ pub fn load(folder: Path) -> Audit {
     none
   }
 
-  Audit { backgrounds, screens: [Screen { device: none, size, layers, words }], step, files }
+  :single(size, layers, words)
 }
 
 fn files_of(asked: Job, backgrounds: [Entry]) -> List<Text> {
@@ -63,26 +80,25 @@ fn read_job(folder: Path) -> Job {
   }
 }
 
-// Returns what each screen shows of a background. A picture that's scaled is decoded whole, once
-// for them all.
+// Returns the background as each layout has it. A picture that's scaled is decoded whole, once for
+// all the screens.
 pub fn Audit.open(self, folder: Path, entry: Entry) -> List<Background> {
-  if not @scales() { return [entry.open(folder)] }
-
+  :screens(screens) = @setup else return [entry.open(folder)]
   match take entry.paint(folder) {
     :picture(picture) => {
       photo = Photo.of(picture) else fail bad(entry.name, background.Problem.translucent.message)
-      @screens.map(screen => Background.paint(:crop(screen.crop(photo, entry.position))))
+      screens.map(screen => Background.paint(:crop(screen.crop(photo, entry.position))))
     }
-    other => @screens.map(_ => Background.paint(other))
+    other => screens.map(_ => Background.paint(other))
   }
 }
 
 // The backgrounds nearly always have one size, so what depends on it is made ready for them all.
-pub fn Audit.usual_size(self, folder: Path, screen: Screen) -> (Side, Side)? {
+pub fn Audit.usual_size(self, folder: Path, layout: Layout) -> (Side, Side)? {
   if @backgrounds.size == 1 { return none }
-  if screen.device is not none { return screen.size }
+  if @setup is :screens(_) { return layout.size }
 
   // A mistake here is reported when this background's turn comes.
   first = @backgrounds[0]
-  screen.size_of(first.open(folder), first.name) catch BadInput(_) { return none }
+  layout.size_of(first.open(folder), first.name) catch BadInput(_) { return none }
 }

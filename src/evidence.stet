@@ -7,13 +7,13 @@ import ./background { Background }
 import ./bad_input { reading_picture }
 import ./color { Rgba }
 import ./findings { Findings }
+import ./layout { Layout }
 import ./measure { Reading }
 import ./out_folder { check_not_inputs, fixed_ending, marked_ending }
 import ./picture { Side }
 import ./png_write
 import ./preview { Lettering, Preview }
 import ./scene { Scene }
-import ./screen { Screen }
 
 // `failing` says which words fail under the overlay.
 data Shot { file_name: Text, overlay: Rgba, failing: List<Bool> }
@@ -24,12 +24,12 @@ pub fn save(audit: Audit, findings: Findings, folder: Path, out: Path) -> List<T
   // Nothing is written until the names have been checked against the audit's own files.
   claim before io.save_with(_, _) { check_not_inputs returned _ }
 
-  // Each screen has a list of shots for each background.
-  (count, to_ship) = (audit.backgrounds.size, findings.to_ship())
-  plans = List.filled_by(audit.screens.size, s => List.filled_by(count, i => {
-    prefix = if audit.screens[s].device is some(device) { "{device.name}-" } else { "" }
+  // Each layout has a list of shots for each background.
+  (layouts, count, to_ship) = (audit.layouts(), audit.backgrounds.size, findings.to_ship())
+  plans = List.filled_by(layouts.size, n => List.filled_by(count, i => {
+    prefix = if layouts[n].screen_name is some(name) { "{name}-" } else { "" }
     stem = "{prefix}{i + 1}-{slug(audit.backgrounds[i].name)}"
-    plan(stem, findings.readings.chunk(s, count)[i], to_ship)
+    plan(stem, findings.readings.chunk(n, count)[i], to_ship)
   }))
 
   names = plans.flatten().flatten().map(shot => shot.file_name)
@@ -37,24 +37,24 @@ pub fn save(audit: Audit, findings: Findings, folder: Path, out: Path) -> List<T
   io.make_folders(out)
   if names.is_empty() { return names }
 
-  letterings = audit.screens.map(screen => Lettering.of(screen.words))
-  usual = audit.screens.map(
-    screen => audit.usual_size(folder, screen)
-      .map(((width, height)) => whole_scene(screen, width, height))
+  letterings = layouts.map(layout => Lettering.of(layout.words))
+  usual = layouts.map(
+    layout => audit.usual_size(folder, layout)
+      .map(((width, height)) => whole_scene(layout, width, height))
   )
   pictured = List.filled_by(count, i => i).filter(i => plans.any(shots => not shots[i].is_empty()))
   _ = cores.map(pictured, i => {
     entry = audit.backgrounds[i]
-    for s, background in audit.open(folder, entry) {
-      (screen, shots) = (audit.screens[s], plans[s][i])
+    for n, background in audit.open(folder, entry) {
+      (layout, shots) = (layouts[n], plans[n][i])
       if shots.is_empty() { continue }
-      (width, height) = screen.size_of(background, entry.name)
+      (width, height) = layout.size_of(background, entry.name)
       reading_picture(entry.name, () => {
-        if usual[s] is some(scene) and scene.has_size(width, height) {
-          return save_shots(background, scene, letterings[s], shots, out)
+        if usual[n] is some(scene) and scene.has_size(width, height) {
+          return save_shots(background, scene, letterings[n], shots, out)
         }
 
-        save_shots(background, whole_scene(screen, width, height), letterings[s], shots, out)
+        save_shots(background, whole_scene(layout, width, height), letterings[n], shots, out)
       })
     }
   })
@@ -62,7 +62,7 @@ pub fn save(audit: Audit, findings: Findings, folder: Path, out: Path) -> List<T
   names
 }
 
-// The pictures to save of one background on one screen.
+// The pictures to save of one background with one layout.
 fn plan(stem: Str, readings: [Reading], to_ship: Rgba?) -> List<Shot> {
   var shots = List<Shot>()
   failing = readings.map(reading => reading.failing > 0)
@@ -81,8 +81,8 @@ fn plan(stem: Str, readings: [Reading], to_ship: Rgba?) -> List<Shot> {
   shots
 }
 
-fn whole_scene(screen: Screen, width: Side, height: Side) -> Scene {
-  Scene.of(screen.layers, width, height, Area.everything(width))
+fn whole_scene(layout: Layout, width: Side, height: Side) -> Scene {
+  Scene.of(layout.layers, width, height, Area.everything(width))
 }
 
 // A background's two pictures are written side by side, so that it's only decoded once.

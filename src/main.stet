@@ -6,7 +6,6 @@ import ./bad_input { BadInput }
 import ./color
 import ./evidence
 import ./findings { Findings, Survey }
-import ./need { Need }
 import ./out_folder
 import ./overlay
 import ./report { report }
@@ -29,8 +28,7 @@ fn run(folder: Path, out: Path?) -> Bool {
   }
 
   loaded = audit.load(folder)
-  surveying.Surveyed { surveys, trails } = take surveying.survey(loaded, folder)
-  needs = List.filled_by(trails.size, s => Need.of(surveys[s], trails[s], loaded.step))
+  surveying.Surveyed { surveys, needs } = take surveying.survey(loaded, folder)
   findings = Findings.of(Survey.joined(surveys), loaded.step)
   saved = if out is some(dir) { evidence.save(loaded, findings, folder, dir) } else { [] }
   stale = if out is some(dir) { look_for_stale(dir, saved) } else { [] }

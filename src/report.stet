@@ -3,39 +3,54 @@ import printf
 import ./audit { Audit }
 import ./color { blue, green, red }
 import ./contrast { ratio_text }
+import ./entry { Entry }
 import ./findings { Findings }
 import ./measure { Reading }
-import ./need { Need }
 import ./overlay { Fix }
 import ./screen { Screen }
 import ./stepped { InSteps }
+import ./surveying { ScreenNeed }
 import ./word { Word }
 
-// `needs` has one for each screen that the audit lists. `saved` has the names of the pictures that
-// were written, and `stale` has those of the others in their folder.
+// `saved` has the names of the pictures that were written, and `stale` has those of the others in
+// their folder.
 pub fn report(
   audit: Audit,
   findings: Findings,
-  needs: [Need],
+  needs: [ScreenNeed],
   saved: [Text],
   stale: [Text],
 ) -> Text {
+  var text = reading_lines(audit, findings)
+  if not findings.is_readable {
+    add_paragraph(edit text, needs.map(each => need_line(each, audit.backgrounds)).join(""))
+  }
+
+  add_paragraph(edit text, verdict(findings))
+  if findings.in_steps is some(in_steps) { text.add("{steps_sentence(in_steps)}\n") }
+  add_paragraph(edit text, file_lines(saved, stale))
+  text
+}
+
+fn add_paragraph(edit text: Text, lines: Str) {
+  if not lines.is_empty() { text.add("\n{lines}") }
+}
+
+fn reading_lines(audit: Audit, findings: Findings) -> Text {
   var text = ""
-  for s, screen in audit.screens {
-    readings = findings.readings.chunk(s, audit.backgrounds.size)
+  for n, layout in audit.layouts() {
+    readings = findings.readings.chunk(n, audit.backgrounds.size)
+    where_shown = if layout.screen_name is some(name) { " on {name}" } else { "" }
     for i, background in audit.backgrounds {
-      text.add(background_lines(screen.title(background), screen.words, readings[i]))
+      text.add(background_lines(background.name + where_shown, layout.words, readings[i]))
     }
   }
 
-  if not findings.is_readable and not needs.is_empty() {
-    text.add("\n")
-    for s, need in needs { text.add(need_line(audit, audit.screens[s], need)) }
-  }
+  text
+}
 
-  text.add("\n{verdict(findings)}")
-  if findings.in_steps is some(in_steps) { text.add("{steps_sentence(in_steps)}\n") }
-  if not saved.is_empty() or not stale.is_empty() { text.add("\n") }
+fn file_lines(saved: [Text], stale: [Text]) -> Text {
+  var text = ""
   for name in saved { text.add("Saved {name}\n") }
   for name in stale {
     text.add("Not from this run: {printf.replace_control_chars(name)}\n")
@@ -44,14 +59,14 @@ pub fn report(
   text
 }
 
-fn need_line(audit: Audit, screen: Screen, need: Need) -> Text {
-  name = screen.device?.name else panic("a screen that's listed has a name")
-  match need {
+fn need_line(alone: ScreenNeed, backgrounds: [Entry]) -> Text {
+  Screen { name, words, .. } = alone.screen
+  match alone.need {
     :nothing => "{name} alone needs no overlay.\n"
     :impossible => "{name} alone has no overlay that works.\n"
     :overlay(fix, set_by, in_steps) => {
-      word = printf.replace_control_chars(screen.words[set_by.word].text)
-      background = printf.replace_control_chars(audit.backgrounds[set_by.background].name)
+      word = printf.replace_control_chars(words[set_by.word].text)
+      background = printf.replace_control_chars(backgrounds[set_by.background].name)
       ending = if in_steps is some(given) { " {steps_sentence(given)}" } else { "" }
       "{name} alone needs {hex(fix)} ({percent(fix.opacity)}), set by \"{word}\" on {background}.{ending}\n"
     }

@@ -3,11 +3,11 @@ import ./audit { Audit }
 import ./background { Background }
 import ./bad_input { reading_picture }
 import ./color { Rgba }
+import ./layout { Layout }
 import ./letters { Letters }
 import ./mask { Mask }
 import ./measure { Sample }
 import ./picture { Side }
-import ./screen { Screen }
 import ./word { Word }
 
 spec fn is_sample_of(sample: Sample, word: Word) -> Bool {
@@ -16,16 +16,16 @@ spec fn is_sample_of(sample: Sample, word: Word) -> Bool {
     and sample.pixels.size == word.mask.places().size
 }
 
-// A screen, with its letters made ready for backgrounds of the usual size.
-pub type Sampler { screen: read Screen, usual: Letters? }
-  claim if @usual is some(letters) { has_letters(@screen, letters) }
+// A layout, with its letters made ready for backgrounds of the usual size.
+pub type Sampler { layout: Layout, usual: Letters? }
+  claim if @usual is some(letters) { has_letters(@layout, letters) }
 
 pub fn samplers_of(audit: Audit, folder: Path) -> List<Sampler> {
   var samplers = List<Sampler>()
-  for screen in audit.screens {
+  for layout in audit.layouts() {
     usual =
-      audit.usual_size(folder, screen).map(((width, height)) => letters_of(screen, width, height))
-    samplers.push(Sampler { screen, usual })
+      audit.usual_size(folder, layout).map(((width, height)) => letters_of(layout, width, height))
+    samplers.push(Sampler { layout, usual })
   }
 
   samplers
@@ -34,44 +34,44 @@ pub fn samplers_of(audit: Audit, folder: Path) -> List<Sampler> {
 pub fn Sampler.samples(self, background: Background, name: Str) -> List<Sample> {
   // The report finds a reading's word, and the place of its worst pixel, by their indexes.
   claim if succeeds {
-    result.size == @screen.words.size
-      and every i, word in @screen.words { is_sample_of(result[i], word) }
+    result.size == @layout.words.size
+      and every i, word in @layout.words { is_sample_of(result[i], word) }
   }
 
   var samples = List<Sample>()
   for i, pixels in take @pixels_under_words(background, name) {
-    word = @screen.words[i]
+    word = @layout.words[i]
     samples.push(Sample { pixels, ink: word.ink, required: word.required })
   }
 
   samples
 }
 
-spec fn has_letters(screen: Screen, letters: Letters) -> Bool {
-  letters.places.size == screen.words.size
-    and every i, word in screen.words { letters.places[i] == word.mask.places() }
+spec fn has_letters(layout: Layout, letters: Letters) -> Bool {
+  letters.places.size == layout.words.size
+    and every i, word in layout.words { letters.places[i] == word.mask.places() }
 }
 
-fn letters_of(screen: Screen, width: Side, height: Side) -> Letters {
-  claim has_letters(screen, result)
+fn letters_of(layout: Layout, width: Side, height: Side) -> Letters {
+  claim has_letters(layout, result)
 
   var masks = List<read Mask>()
-  for word in screen.words { masks.push(word.mask) }
-  Letters.of(masks, screen.layers, width, height)
+  for word in layout.words { masks.push(word.mask) }
+  Letters.of(masks, layout.layers, width, height)
 }
 
 fn Sampler.pixels_under_words(self, background: Background, name: Str) -> List<List<Rgba>> {
   claim if succeeds {
-    result.size == @screen.words.size
-      and every i, word in @screen.words { result[i].size == word.mask.places().size }
+    result.size == @layout.words.size
+      and every i, word in @layout.words { result[i].size == word.mask.places().size }
   }
 
-  (width, height) = @screen.size_of(background, name)
+  (width, height) = @layout.size_of(background, name)
   reading_picture(name, () => {
     if @usual is some(letters) and letters.scene.has_size(width, height) {
       return letters.on(background)
     }
 
-    letters_of(@screen, width, height).on(background)
+    letters_of(@layout, width, height).on(background)
   })
 }
