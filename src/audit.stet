@@ -1,7 +1,7 @@
 // Reads audit.json with its masks and layers, and opens its backgrounds.
 import json
 import ./background { Background }
-import ./bad_input { BadInput, bad }
+import ./bad_input { bad }
 import ./crop { Photo }
 import ./disk
 import ./entry { Entry, load_layers }
@@ -91,14 +91,4 @@ pub fn Audit.open(self, folder: Path, entry: Entry) -> List<Background> {
     }
     other => screens.map(_ => Background.paint(other))
   }
-}
-
-// The backgrounds nearly always have one size, so what depends on it is made ready for them all.
-pub fn Audit.usual_size(self, folder: Path, layout: Layout) -> (Side, Side)? {
-  if @backgrounds.size == 1 { return none }
-  if @setup is :screens(_) { return layout.size }
-
-  // A mistake here is reported when this background's turn comes.
-  first = @backgrounds[0]
-  layout.size_of(first.open(folder), first.name) catch BadInput(_) { return none }
 }

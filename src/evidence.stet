@@ -10,6 +10,7 @@ import ./findings { Findings }
 import ./layout { Layout }
 import ./measure { Reading }
 import ./out_folder { check_not_inputs, fixed_ending, marked_ending }
+import ./per_size { PerSize }
 import ./picture { Side }
 import ./png_write
 import ./preview { Lettering, Preview }
@@ -38,24 +39,18 @@ pub fn save(audit: Audit, findings: Findings, folder: Path, out: Path) -> List<T
   if names.is_empty() { return names }
 
   letterings = layouts.map(layout => Lettering.of(layout.words))
-  usual = layouts.map(
-    layout => audit.usual_size(folder, layout)
-      .map(((width, height)) => whole_scene(layout, width, height))
-  )
+  var scenes = List<PerSize<Scene>>()
+  for layout in layouts { scenes.push(PerSize.of(audit, folder, layout, whole_scene)) }
   pictured = List.filled_by(count, i => i).filter(i => plans.any(shots => not shots[i].is_empty()))
   _ = cores.map(pictured, i => {
     entry = audit.backgrounds[i]
     for n, background in audit.open(folder, entry) {
-      (layout, shots) = (layouts[n], plans[n][i])
+      shots = plans[n][i]
       if shots.is_empty() { continue }
-      (width, height) = layout.size_of(background, entry.name)
-      reading_picture(entry.name, () => {
-        if usual[n] is some(scene) and scene.has_size(width, height) {
-          return save_shots(background, scene, letterings[n], shots, out)
-        }
-
-        save_shots(background, whole_scene(layout, width, height), letterings[n], shots, out)
-      })
+      size = layouts[n].size_of(background, entry.name)
+      reading_picture(entry.name, () => scenes[n].use(size, whole_scene, scene => {
+        save_shots(background, scene, letterings[n], shots, out)
+      }))
     }
   })
 

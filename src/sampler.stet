@@ -7,6 +7,7 @@ import ./layout { Layout }
 import ./letters { Letters }
 import ./mask { Mask }
 import ./measure { Sample }
+import ./per_size { PerSize }
 import ./picture { Side }
 import ./word { Word }
 
@@ -17,15 +18,13 @@ spec fn is_sample_of(sample: Sample, word: Word) -> Bool {
 }
 
 // A layout, with its letters made ready for backgrounds of the usual size.
-pub type Sampler { layout: Layout, usual: Letters? }
-  claim if @usual is some(letters) { has_letters(@layout, letters) }
+pub type Sampler { ready: PerSize<Letters> }
+  claim if @ready.usual is some((_, letters)) { has_letters(@ready.layout, letters) }
 
 pub fn samplers_of(audit: Audit, folder: Path) -> List<Sampler> {
   var samplers = List<Sampler>()
   for layout in audit.layouts() {
-    usual =
-      audit.usual_size(folder, layout).map(((width, height)) => letters_of(layout, width, height))
-    samplers.push(Sampler { layout, usual })
+    samplers.push(Sampler { ready: PerSize.of(audit, folder, layout, letters_of) })
   }
 
   samplers
@@ -34,13 +33,13 @@ pub fn samplers_of(audit: Audit, folder: Path) -> List<Sampler> {
 pub fn Sampler.samples(self, background: Background, name: Str) -> List<Sample> {
   // The report finds a reading's word, and the place of its worst pixel, by their indexes.
   claim if succeeds {
-    result.size == @layout.words.size
-      and every i, word in @layout.words { is_sample_of(result[i], word) }
+    result.size == @ready.layout.words.size
+      and every i, word in @ready.layout.words { is_sample_of(result[i], word) }
   }
 
   var samples = List<Sample>()
   for i, pixels in take @pixels_under_words(background, name) {
-    word = @layout.words[i]
+    word = @ready.layout.words[i]
     samples.push(Sample { pixels, ink: word.ink, required: word.required })
   }
 
@@ -62,16 +61,10 @@ fn letters_of(layout: Layout, width: Side, height: Side) -> Letters {
 
 fn Sampler.pixels_under_words(self, background: Background, name: Str) -> List<List<Rgba>> {
   claim if succeeds {
-    result.size == @layout.words.size
-      and every i, word in @layout.words { result[i].size == word.mask.places().size }
+    result.size == @ready.layout.words.size
+      and every i, word in @ready.layout.words { result[i].size == word.mask.places().size }
   }
 
-  (width, height) = @layout.size_of(background, name)
-  reading_picture(name, () => {
-    if @usual is some(letters) and letters.scene.has_size(width, height) {
-      return letters.on(background)
-    }
-
-    letters_of(@layout, width, height).on(background)
-  })
+  size = @ready.layout.size_of(background, name)
+  reading_picture(name, () => @ready.use(size, letters_of, letters => letters.on(background)))
 }

@@ -40,10 +40,6 @@ pub fn Scene.of(layers: [Paint], width: Side, height: Side, take area: Area) -> 
   Scene { width, height, area, row_starts, layers: prepared }
 }
 
-pub fn Scene.has_size(self, width: Side, height: Side) -> Bool {
-  @width == width and @height == height
-}
-
 simd fn Drawing.of(paint: Paint, width: Side, height: Side, area: Area, count: Size) -> Drawing {
   simd512.enable()
   var drawing = Drawing {}, line = List.filled(width.round_up(group_size), color.clear)
