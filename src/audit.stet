@@ -10,7 +10,7 @@ import ./layout { Layout }
 import ./paint { Paint }
 import ./picture { Side }
 import ./screen { Screen, load_screens }
-import ./steps { Step }
+import ./step_size { StepSize }
 import ./word { Word, load_words }
 
 // Whether an audit lists screens. If it doesn't, it has a single layout, and nothing is scaled.
@@ -22,7 +22,7 @@ pub type Setup =
 pub data Audit {
   backgrounds: List<Entry>,
   setup: Setup,
-  step: Step?,
+  step: StepSize?,
   files: List<Text>,  // all that the audit reads
 }
 

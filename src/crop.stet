@@ -1,11 +1,10 @@
 // Scales a photograph until it just covers a screen, and cuts off what overhangs.
 import cpu/simd512
 import ./color { Rgba }
+import ./percent { Percent }
 import ./picture { Picture, Side }
 
 part proofs/crop
-
-pub type Percent = Int where 0 <= it <= 100
 
 // How much of the overhang is cut from the left, and from the top.
 pub type Position = (Percent, Percent)

@@ -4,8 +4,8 @@ import ./contrast { Ratio }
 import ./measure { Reading, Sample, Spot, is_reading, measure_all, passes }
 import ./overlay { Fix, Shade, all_pass, faintest, is_faintest, was_seen }
 import ./palette { Palette, in_palettes, pages }
-import ./stepped { InSteps }
-import ./steps { Step }
+import ./step_choice { StepChoice }
+import ./step_size { StepSize }
 
 // Whether there's a reading for each word, in order, with no overlay.
 pub spec fn are_readings(readings: [Reading], samples: [Sample]) -> Bool {
@@ -108,11 +108,11 @@ pub data Findings {
   is_readable: Bool,
   dark: Fix?,
   light: Fix?,
-  in_steps: InSteps? = none,
+  in_steps: StepChoice? = none,
 }
 
 // allow(slow-guard): it goes through the readings anyway.
-pub fn Findings.of(survey: Survey, step: Step? = none) -> Findings {
+pub fn Findings.of(survey: Survey, step: StepSize? = none) -> Findings {
   // A background that was never added would have no failures, and so would pass.
   require survey.readings.all(words => not words.is_empty())
   claim result.readings.size == survey.backgrounds.size
@@ -155,7 +155,7 @@ pub fn Findings.of(survey: Survey, step: Step? = none) -> Findings {
   light = faintest(colors, :light, none, survey.backgrounds)
   var found = Findings { readings, is_readable: false, dark, light }
   if step is some(size) {
-    found.in_steps = InSteps.of(size, found.proposal(), colors, survey.backgrounds)
+    found.in_steps = StepChoice.of(size, found.proposal(), colors, survey.backgrounds)
   }
 
   found

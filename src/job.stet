@@ -4,7 +4,7 @@ import json { Json }
 import ./contrast { Ratio }
 import ./crop { Position }
 import ./mask { Tone }
-import ./steps { Step }
+import ./step_size { StepSize }
 
 // A ratio with more places is refused, so that it can't be rounded to one that's easier to meet.
 pub type Required = Decimal(2) where 1 <= it <= 21, "must be from 1 to 21"
@@ -15,7 +15,7 @@ type Length = u16 where it > 0, "can't be 0"
 // A `T??` tells a null from a field that's left out.
 pub data Job {
   ratio: Required,
-  step: Step?? = none,
+  step: StepSize?? = none,
   size: (Length, Length)?? = none,
   backgrounds: List<Background>,
   layers: List<Text> = [],

@@ -2,14 +2,14 @@
 import ./color { clear, with_alpha }
 import ./findings { Findings, Survey }
 import ./overlay { Fix, Shade, all_pass }
-import ./stepped { InSteps }
-import ./steps { Step }
+import ./step_choice { StepChoice }
+import ./step_size { StepSize }
 import ./trail { Trail, WordOn }
 
 // `set_by` is the first word in the report that fails when the overlay is 1/255 fainter.
-pub type Need = nothing | overlay(fix: Fix, set_by: WordOn, in_steps: InSteps?) | impossible
+pub type Need = nothing | overlay(fix: Fix, set_by: WordOn, in_steps: StepChoice?) | impossible
 
-pub fn Need.of(survey: Survey, trail: Trail, step: Step?) -> Need {
+pub fn Need.of(survey: Survey, trail: Trail, step: StepSize?) -> Need {
   claim (result is :nothing) == all_pass(survey.backgrounds, clear)
 
   // The overlay makes every word pass, and no fainter one of either color does.

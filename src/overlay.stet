@@ -4,7 +4,7 @@ import ./color { Rgba, with_alpha }
 import ./contrast { Ratio }
 import ./measure { Sample, Spot, has_color, measure, passes, ratio_at }
 import ./palette { Page, on_pages }
-import ./steps { Step, allows }
+import ./step_size { StepSize, allows }
 
 part proofs/overlay
 
@@ -32,7 +32,7 @@ pub spec fn all_pass(backgrounds: [List<Sample>], overlay: Rgba) -> Bool {
   }
 }
 
-spec fn fixes(backgrounds: [List<Sample>], shade: Shade, step: Step?, opacity: Int) -> Bool {
+spec fn fixes(backgrounds: [List<Sample>], shade: Shade, step: StepSize?, opacity: Int) -> Bool {
   0 <= opacity <= 255
     and allows(step, u8(opacity))
     and all_pass(backgrounds, with_alpha(shade.tint, u8(opacity)))
@@ -52,7 +52,7 @@ pub spec fn is_faintest(
   found: Fix?,
   backgrounds: [List<Sample>],
   shade: Shade,
-  step: Step?,
+  step: StepSize?,
 ) -> Bool {
   fix = found else return every opacity in 0..256 { not fixes(backgrounds, shade, step, opacity) }
   fix.shade == shade
@@ -71,7 +71,7 @@ pub spec fn is_faintest(
 pub fn faintest(
   pages: [Page],
   shade: Shade,
-  step: Step?,
+  step: StepSize?,
   backgrounds: ProofOnly<List<List<Sample>>>,
 ) -> Fix? {
   require pages.size > 0

@@ -2,7 +2,7 @@ import random
 import ./color { black, white }
 import ./palette { Palette }
 
-fn opacity_for(samples: [Sample], shade: Shade, step: Step? = none) -> u8? {
+fn opacity_for(samples: [Sample], shade: Shade, step: StepSize? = none) -> u8? {
   palettes = samples.map(sample => {
     var colors = Palette.new(sample.ink, sample.required)
     colors.add(sample.pixels)

@@ -8,7 +8,7 @@ import ./findings { Findings }
 import ./measure { Reading }
 import ./overlay { Fix }
 import ./screen { Screen }
-import ./stepped { InSteps }
+import ./step_choice { StepChoice }
 import ./surveying { ScreenNeed }
 import ./word { Word }
 
@@ -84,7 +84,7 @@ fn verdict(findings: Findings) -> Text {
     + "Proposed: put {hex(fix)} under the text. Measured again, every word passes (lowest {ratio_text(fix.lowest)}:1).\n"
 }
 
-fn steps_sentence(in_steps: InSteps) -> Text {
+fn steps_sentence(in_steps: StepChoice) -> Text {
   start = "In steps of {in_steps.step}%"
   overlay = in_steps.overlay else return "{start}: none works."
   tint = overlay.shade.tint

@@ -1,27 +1,27 @@
 // Chooses the overlay to ship, when overlays only come in steps.
 import ./color { Rgba, with_alpha }
-import ./crop { Percent }
 import ./measure { Sample, Spot }
 import ./overlay { Fix, Shade, all_pass, fainter, faintest, was_seen }
 import ./palette { Page, on_pages }
-import ./steps { Step, opacity_of, percent_of }
+import ./percent { Percent, opacity_of, percent_of }
+import ./step_size { StepSize }
 
 // An overlay as it's written in a style sheet.
-pub data Stepped { shade: Shade, percent: Percent }
+pub data PercentOverlay { shade: Shade, percent: Percent }
 
-pub fn Stepped.color(self) -> Rgba { with_alpha(@shade.tint, opacity_of(@percent)) }
+pub fn PercentOverlay.color(self) -> Rgba { with_alpha(@shade.tint, opacity_of(@percent)) }
 
-// `overlay` is none if no step of either color works.
-pub data InSteps { step: Step, overlay: Stepped? }
+// The overlay that was chosen for steps of this size. It's none if no step of either color works.
+pub data StepChoice { step: StepSize, overlay: PercentOverlay? }
 
-spec fn Stepped.works(self, backgrounds: [List<Sample>], step: Step) -> Bool {
+spec fn PercentOverlay.works(self, backgrounds: [List<Sample>], step: StepSize) -> Bool {
   @percent % step == 0 and all_pass(backgrounds, @color())
 }
 
 // The overlay is a whole number of steps and makes every word pass, and no fainter step of either
 // color does. With no overlay, no step works.
-pub spec fn InSteps.is_faintest(self, backgrounds: [List<Sample>]) -> Bool {
-  (if @overlay is some(given) { given.works(backgrounds, @step) }) and every other: Stepped {
+pub spec fn StepChoice.is_faintest(self, backgrounds: [List<Sample>]) -> Bool {
+  (if @overlay is some(given) { given.works(backgrounds, @step) }) and every other: PercentOverlay {
     if other.works(backgrounds, @step) {
       @overlay is some(given) and given.percent <= other.percent
     }
@@ -29,15 +29,15 @@ pub spec fn InSteps.is_faintest(self, backgrounds: [List<Sample>]) -> Bool {
 }
 
 // Whether this is the first step that's at least as strong as the fix, in its color.
-spec fn Stepped.rounds_up(self, fix: Fix, step: Step) -> Bool {
+spec fn PercentOverlay.rounds_up(self, fix: Fix, step: StepSize) -> Bool {
   @shade == fix.shade and opacity_of(@percent) >= fix.opacity and every lower: Percent {
     if lower < @percent and lower % step == 0 { opacity_of(lower) < fix.opacity }
   }
 }
 
 // The overlay is the proposal rounded up, unless a word would fail under that.
-pub spec fn InSteps.follows(self, proposal: Fix, backgrounds: [List<Sample>]) -> Bool {
-  every rounded: Stepped {
+pub spec fn StepChoice.follows(self, proposal: Fix, backgrounds: [List<Sample>]) -> Bool {
+  every rounded: PercentOverlay {
     if rounded.rounds_up(proposal, @step) and rounded.works(backgrounds, @step) {
       @overlay == rounded
     }
@@ -47,12 +47,12 @@ pub spec fn InSteps.follows(self, proposal: Fix, backgrounds: [List<Sample>]) ->
 // This is nearly always the proposal rounded up. But a stronger overlay can break a word that
 // passed, so the steps are measured too, and the faintest that works is chosen. The proposal's
 // color wins a tie.
-pub fn InSteps.of(
-  step: Step,
+pub fn StepChoice.of(
+  step: StepSize,
   proposal: Fix?,
   pages: [Page],
   backgrounds: ProofOnly<List<List<Sample>>>,
-) -> InSteps {
+) -> StepChoice {
   require pages.size > 0
   proved require every spot: Spot { on_pages(pages, spot) == was_seen(backgrounds, spot) }
   proved require every shade: Shade {
@@ -66,12 +66,15 @@ pub fn InSteps.of(
   claim result.step == step and result.is_faintest(backgrounds)
   claim if proposal is some(fix) { result.follows(fix, backgrounds) }
 
-  proposed = proposal else return InSteps { step, overlay: none }
+  proposed = proposal else return StepChoice { step, overlay: none }
   dark = faintest(pages, :dark, step, backgrounds)
   light = faintest(pages, :light, step, backgrounds)
   chosen = if proposed.shade is :dark { fainter(dark, light) } else { fainter(light, dark) }
-  InSteps {
+  StepChoice {
     step,
-    overlay: chosen.map(fix => Stepped { shade: fix.shade, percent: percent_of(fix.opacity) }),
+    overlay: chosen.map(fix => PercentOverlay {
+      shade: fix.shade,
+      percent: percent_of(fix.opacity),
+    }),
   }
 }
