@@ -6,18 +6,23 @@ import ./picture { Picture, Side, Unreadable }
 
 const orientation_tag = 0x0112
 
-pub type Turn { orientation: u16 }
+// Exif numbers the seven ways to flip or rotate a picture from 2 to 8.
+pub type Turn { orientation: u32 }
 
 pub const no_turn = Turn { orientation: 1 }
+
+// Any other number leaves the picture as it's stored.
+fn Turn.numbered(orientation: u32) -> Turn {
+  if orientation is 2..=8 { Turn { orientation } } else { no_turn }
+}
 
 // Like a browser, this ignores data that it can't read. It fails if the data gives an orientation
 // that browsers may not agree on.
 pub fn Turn.of(exif: [u8]) -> Turn {
-  found = orientation(exif) catch cursor.Error(_) { return no_turn }
-  if found is 2..=8 { Turn { orientation: found } } else { no_turn }
+  read_turn(exif) catch cursor.Error(_) { no_turn }
 }
 
-pub fn Turn.is_upright(self) -> Bool { @orientation == 1 }
+pub fn Turn.is_upright(self) -> Bool { self == no_turn }
 
 // The size of a picture once it's been turned.
 pub fn Turn.size(self, stored: (Side, Side)) -> (Side, Side) {
@@ -45,44 +50,52 @@ pub fn Turn.upright(self, take stored: Picture) -> Picture {
   Picture { width, height, pixels }
 }
 
-fn orientation(exif: [u8]) -> u16 {
+fn read_turn(exif: [u8]) -> Turn {
   order: cursor.ByteOrder = if exif.starts_with("II") { :little } else { :big }
   var header = cursor.new(exif), entries = cursor.new(exif)
   _ = header.bytes(4)
   _ = entries.bytes(header.u32(order))
   for _ in 0..entries.u16(order) {
-    (tag, kind, count) = (entries.u16(order), entries.u16(order), entries.u32(order))
-    if tag != orientation_tag {
-      _ = entries.bytes(4)
-      continue
-    }
-
-    if count == 1 and kind == unsigned_16 { return entries.u16(order) }
-    if count == 1 and whole_number(entries.rest, kind, order) is some(n) and n is not 2..=8 {
-      return 1
-    }
-
-    fail Unreadable {
-      why: "its Exif orientation isn't one unsigned 16-bit number, so save it again",
-    }
+    (tag, code, count) = (entries.u16(order), entries.u16(order), entries.u32(order))
+    if tag == orientation_tag { return turn_in(entries.rest, code, count, order) }
+    _ = entries.bytes(4)
   }
 
-  1
+  no_turn
 }
 
-const unsigned_16 = 3
+// Exif's kinds of whole number.
+table Kind    | code: u16 {
+  unsigned_8  | 1
+  unsigned_16 | 3
+  unsigned_32 | 4
+  signed_8    | 6
+  signed_16   | 8
+  signed_32   | 9
+}
 
-// Reads one of Exif's other kinds of whole number. A negative one comes out as a large one.
-fn whole_number(value: [u8], kind: u16, order: cursor.ByteOrder) -> u32? {
+// An orientation should be one unsigned 16-bit number. Browsers may obey or ignore another kind, so
+// that's only allowed if it comes to the same thing either way.
+fn turn_in(value: [u8], code: u16, count: u32, order: cursor.ByteOrder) -> Turn {
+  kind = Kind.all.first_where(each => each.code == code) else fail unclear()
+  if count != 1 { fail unclear() }
+  if kind is :unsigned_16 { return Turn.numbered(kind.read(value, order)) }
+
+  turn = Turn.numbered(kind.read(value, order) catch cursor.Error(_) { fail unclear() })
+  if not turn.is_upright() { fail unclear() }
+  turn
+}
+
+fn unclear() -> Unreadable {
+  Unreadable { why: "its Exif orientation isn't one unsigned 16-bit number, so save it again" }
+}
+
+// A negative number comes out as a large one.
+fn Kind.read(self, value: [u8], order: cursor.ByteOrder) -> u32 {
   var input = cursor.new(value)
-  {
-    match kind {
-      1 | 6 => some(u32(input.u8()))
-      8 => some(u32(input.u16(order)))
-      4 | 9 => some(input.u32(order))
-      else => none
-    }
-  } catch cursor.Error(_) {
-    none
+  match self {
+    :unsigned_8 | :signed_8 => input.u8()
+    :unsigned_16 | :signed_16 => input.u16(order)
+    :unsigned_32 | :signed_32 => input.u32(order)
   }
 }

@@ -19,7 +19,7 @@ test "each of the eight orientations" {
 test "little-endian data, with another entry first" {
   exif =
     concat(["II*", [0, 8, 0, 0, 0, 2, 0], [u8(1); 12], [0x12, 1, 3, 0, 1, 0, 0, 0, 6, 0, 0, 0]])
-  expect orientation(exif) == 6
+  expect Turn.of(exif).orientation == 6
 }
 
 test "data that's cut short is ignored" {
