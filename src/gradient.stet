@@ -1,15 +1,12 @@
 // CSS's linear gradients, with stops in percent.
 import colors
 import ./color { Rgba }
+import ./stops { Stop, Stops, Stretch, shading_at }
 
 // `toward` is a side or a corner, as steps of -1, 0 or 1 to the right and down.
 type Direction = degrees(F64) | toward(right: Int, down: Int)
 
-// `at` runs from 0 at the start of the gradient's line to 1 at its end. Stops that share a place
-// make a hard stop, and `hard_at` is the first such place from this one on.
-data Stop { color: Rgba, at: F64, hard_at: F64 = F64.infinity() }
-
-pub type Gradient { direction: Direction, stops: List<Stop> } where stops.size >= 2
+pub type Gradient { direction: Direction, stops: Stops }
 
 // Parses what's between the parentheses of `linear-gradient(…)`.
 pub fn parse(arguments: Str) -> Gradient? {
@@ -26,7 +23,7 @@ pub fn parse(arguments: Str) -> Gradient? {
   }
 
   if shades.size < 2 { return none }
-  Gradient { direction: direction else :toward(0, 1), stops: placed(shades, places) }
+  Gradient { direction: direction else :toward(0, 1), stops: Stops.of(shades, places) }
 }
 
 // CSS only mixes a gradient in sRGB if its colors are all written in these older ways. Otherwise it
@@ -84,96 +81,80 @@ fn at_angle(degrees: F64) -> Direction {
   :degrees(angle)
 }
 
-// As in CSS, no stop comes before an earlier one, and those with no place are spread evenly.
-fn placed(shades: [Rgba], places: [F64?]) -> List<Stop> {
-  var stops: List<Stop> = [Stop { color: shades[0], at: places[0] else 0.0 }]
-  for i in 1..shades.size {
-    if places[i] is none and i < shades.size - 1 { continue }
-    (known, start) = (stops.size - 1, stops[stops.size - 1].at)
-    end = max(places[i] else 1.0, start)
-    for between in known + 1..i {
-      stops.push(Stop {
-        color: shades[between],
-        at: start + (end - start) * F64(between - known) / F64(i - known),
-      })
-    }
-
-    stops.push(Stop { color: shades[i], at: end })
-  }
-
-  for i in reverse 1..stops.size {
-    if stops[i - 1].at == stops[i].at { stops[i].hard_at = stops[i].at }
-    stops[i - 1].hard_at = stops[i].hard_at
-  }
-
-  stops
-}
-
-pub fn Gradient.is_opaque(self) -> Bool { @stops.all(stop => color.alpha(stop.color) == 255) }
+pub fn Gradient.is_opaque(self) -> Bool { @stops.are_opaque() }
 
 // Writes the pixels from (x, y) rightward, when the gradient fills a box of this width and height.
 pub fn Gradient.fill(self, width: Int, height: Int, x: Int, y: Int, edit out: [Rgba]) {
-  (w, h) = (F64(width), F64(height))
-  (right, down) = match @direction {
-    :degrees(angle) => (angle.to_radians().sin(), -angle.to_radians().cos())
-    // This is square to the diagonal between the two other corners.
-    :toward(across, along) => (F64(across) * h, F64(along) * w)
+  line = Line.of(@direction, width, height, y)
+  onward = if line.step > 0.0 { 1 } else { -1 }
+  var done = 0, section = 0
+  while done < out.size {
+    section = @stops.section_at(line.at(F64(x + done)), line.pixel_length, guess: section + onward)
+    stretch = @stops.stretch_of(section, line.pixel_length)
+    end = done + line.count_in(stretch, x + done, out.size - done)
+    fill_section(@stops.sections[section], line, x + done, edit out[done..end])
+    done = end
   }
+}
 
-  length = (w * right).abs() + (h * down).abs()
-  at_left_edge = ((0.5 - w / 2.0) * right + (F64(y) + 0.5 - h / 2.0) * down) / length + 0.5
-  line = Line { start: at_left_edge, step: right / length }
-  reach = hard_stop_reach * (right * right + down * down).sqrt() / length
-
-  // A row passes each stop only once, so it's drawn in stretches that lie between two stops.
+// Draws pixels that have no hard stop among them.
+inline fn fill_section(section: [Stop], line: Line, x: Int, edit out: [Rgba]) {
   var done = 0
   while done < out.size {
-    at = line.at(F64(x + done))
-    var next = @stops.partition_point(stop => stop.at <= at)
-    while next < @stops.size and @stops[next].edge(reach) <= at { next += 1 }
-    low = if next == 0 { -F64.infinity() } else { @stops[next - 1].edge(reach) }
-    high = if next == @stops.size { F64.infinity() } else { @stops[next].edge(reach) }
-    var end = out.size
-    if not low <= line.at(F64(x + end - 1)) < high {
-      end = done + 1
-      while low <= line.at(F64(x + end)) < high { end += 1 }
-    }
-
-    if next == 0 or next == @stops.size {
-      out[done..end].fill(@stops[max(next - 1, 0)].color)
-    } else {
-      fade(@stops[next - 1], @stops[next], line, x + done, edit out[done..end])
+    (shading, stretch) = shading_at(section, line.at(F64(x + done)))
+    end = done + line.count_in(stretch, x + done, out.size - done)
+    match shading {
+      :flat(shade) => out[done..end].fill(shade)
+      :fade(before, after) => fade(before, after, line, x + done, edit out[done..end])
     }
 
     done = end
   }
 }
 
-// How far along the gradient each pixel of a row is.
-data Line { start: F64, step: F64 }
+// How far along the gradient the middle of each pixel of a row is. `pixel_length` is how far a move
+// of one pixel in the gradient's own direction would go.
+data Line { start: F64, step: F64, pixel_length: F64 }
+
+inline fn Line.of(direction: Direction, width: Int, height: Int, y: Int) -> Line {
+  (w, h) = (F64(width), F64(height))
+  (right, down) = match direction {
+    :degrees(angle) => (angle.to_radians().sin(), -angle.to_radians().cos())
+    // This is square to the diagonal between the two other corners.
+    :toward(across, along) => (F64(across) * h, F64(along) * w)
+  }
+
+  length = (w * right).abs() + (h * down).abs()
+  Line {
+    start: ((0.5 - w / 2.0) * right + (F64(y) + 0.5 - h / 2.0) * down) / length + 0.5,
+    step: right / length,
+    pixel_length: (right * right + down * down).sqrt() / length,
+  }
+}
 
 inline fn Line.at(self, x: F64) -> F64 { @start + @step * x }
 
-// Rounding can leave a pixel's middle just short of a hard stop that it's exactly at. So one that's
-// within this much of a pixel counts as at it, which is far more than the rounding.
-const hard_stop_reach = 0.5e-6
+// How many pixels are in the stretch, from the one at `x`, which is, and up to `most`. A row never
+// comes back to a stretch that it has left.
+inline fn Line.count_in(self, stretch: Stretch, x: Int, most: Int) -> Int {
+  if stretch.has(@at(F64(x + most - 1))) { return most }
 
-// Where pixels begin to be past this stop. `reach` is `hard_stop_reach` as a share of the line.
-inline fn Stop.edge(self, reach: F64) -> F64 { min(@at, @hard_at - reach) }
+  var count = 1
+  while stretch.has(@at(F64(x + count))) { count += 1 }
+  count
+}
 
 const lanes = 8
 const lane_numbers: [F64; lanes] = [0.0, 1.0, 2.0, 3.0, 4.0, 5.0, 6.0, 7.0]
 
-// The last row's spare lanes may be past the stop. They're computed, and thrown away.
+// The last row's spare lanes may be past either stop. They're computed, and thrown away.
 simd fn fade(before: Stop, after: Stop, line: Line, x: Int, edit out: [Rgba]) {
   (start, end, first, span) = (before.color, after.color, before.at, after.at - before.at)
   for at in 0..out.size by lanes {
     column = F64(x + at)
     var progress = [0.0; lanes], row = [color.clear; lanes]
     for k in 0..lanes {
-      // A pixel that counts as at a hard stop may be just short of it.
-      past = line.at(column + lane_numbers[k]) - first
-      progress[k] = (if past > 0.0 { past } else { 0.0 }) / span
+      progress[k] = (line.at(column + lane_numbers[k]) - first) / span
     }
 
     for k in 0..lanes { row[k] = between(start, end, progress[k]) }

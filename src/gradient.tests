@@ -103,6 +103,23 @@ test "a hard stop splits the pixels as whole numbers do" {
   }
 }
 
+test "stripes of any width each get their own pixels, in any direction" (seed: u32) {
+  var rng = random.new(seed)
+  (width, height) = (rng.below(60) + 1, rng.below(8) + 1)
+  (direction, right, down) = exact_directions(width, height)[rng.below(16)]
+  length = width * right.abs() + height * down.abs()
+
+  // Each stripe's red is its number. Some are thinner than a pixel, or have no width at all.
+  ends = List.filled_by(rng.below(30) + 1, _ => rng.below(101)).sorted()
+  stops = List.filled_by(ends.size, i => "rgb({i} 0 0) {ends[i]}%, rgb({i + 1} 0 0) {ends[i]}%")
+  expected = List.filled_by(width * height, i => {
+    twice_along = (2 * (i % width) + 1 - width) * right + (2 * (i / width) + 1 - height) * down
+    u8(ends.count(percent => 50 * (twice_along + length) >= percent * length))
+  })
+
+  expect reds("{direction}, {stops.join(", ")}", width, height) == expected
+}
+
 test "at any angle and size, a pixel at a hard stop has the color after it" (
   tenths: i16,
   seed: u32,
