@@ -71,13 +71,7 @@ pub fn Area.around(masks: [read Mask], width: Side) -> Area {
     }
 
     found.grow_to((mask.bounds.bottom + margin).ceil_div(tile_size), [])
-    for run in mask.runs {
-      invariant every done in masks[..i] {
-        every each in done.runs { has_tiles(found, each, width) }
-      }
-
-      add_tiles(edit found, run, width)
-    }
+    for run in mask.runs { add_tiles(edit found, run, width) }
   }
 
   Area { bands: found.map(tiles => Band.of(tiles)), below: Band {} }

@@ -200,7 +200,6 @@ simd fn Crop.average(self, left: Size, y: Int, start: Size, sums: [[u64; 4]], ed
     }
 
     spec end = column.first + column.shares.size
-    proof totals_are_bounded(self, left + x, y, end)
     prove every k in 0..4 {
       @total(left + x, y, k, end) == @total(left + x, y, k, @across.length)
     } by {

@@ -274,8 +274,6 @@ simd fn gather(
         }
     }
 
-    invariant every word, pixels in words { pixels.size == (old words)[word].size }
-
     words[piece.word][piece.to..][..piece_size].copy_from(line[piece.x..][..piece_size])
   }
 }

@@ -144,7 +144,6 @@ pub fn Mask.of(picture: Picture, left: i32, top: i32, tone: Tone? = none) -> Mas
   for y in 0..picture.height {
     invariant places_of(runs) == letters_in(picture, y, paper, left, top)
     invariant coverage.size == places_of(runs).size
-    invariant go_down(runs) and every run in runs { run.y < y + top }
 
     row = picture.row(y)
 

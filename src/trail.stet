@@ -123,8 +123,6 @@ pub fn Trail.first_failing(self, overlay: Rgba) -> WordOn? {
   }
 
   for background, words in @firsts {
-    invariant @passes_before(background, 0, overlay)
-
     for word, fresh in words {
       // Each color under an earlier word was new at or before it, and so has been measured.
       invariant @passes_before(background, word, overlay)

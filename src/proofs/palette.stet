@@ -60,6 +60,5 @@ proof fn Page.lists_its_colors(self, corners: [Rgba], words: [u32], shade: Rgba)
   if @has_color(shade) {
     i = 8 * (@palette.corner_of(shade) - @first_cube) + word_of(shade) / 2
     bit_of_color(corners[i / 8], shade)
-    prove has_bit(pair_at(words, i), lane_of(shade))
   }
 }
