@@ -52,7 +52,6 @@
   that leaves its folder can't be followed, and counts as one.
 - A mask, background or layer that begins `data:` is never a file's name, so such a file is written
   `./data:…`. A data URL's base64 has its padding, and no spaces, line breaks or URL-safe letters.
-- `--out` replaces pictures of the same name, but never an input.
 - If the `--out` folder can't be listed, there's a warning on standard error in place of the "Not
   from this run" lines.
 - Saved pictures are compressed for speed, and not for size.
