@@ -12,8 +12,8 @@ import ./paint { Paint }
 
 type Kind = data_url | color(Rgba) | gradient | file
 
-// Messages and the report use its `name`. Making one reads nothing, so most mistakes in it are only
-// found when it's opened.
+// Messages and the report use its `name`. Most mistakes in it are only found when it's opened,
+// which keeps them in the order that NOTES.md gives.
 pub type Entry {
   text: Text,
   kind: Kind,
@@ -21,7 +21,8 @@ pub type Entry {
   pub readonly position: Position? = none,
 }
 
-// `title` stands in for a data URL, which is too long to print. Only some entries `may_be_css`.
+// `title` stands in for a data URL, which is too long to print. A mask can't be CSS, so one that's
+// called `red` is a file.
 fn Entry.of(text: Str, title: Str, may_be_css: Bool) -> Entry {
   kind: Kind = if text.starts_with("data:") {
     :data_url
@@ -68,7 +69,7 @@ pub fn Entry.file_name(self) -> Text? {
   if @kind is :file { @text } else { none }
 }
 
-// Reads no more of a picture than it has to, until it's drawn.
+// A picture's pixels aren't decoded until it's drawn.
 pub fn Entry.open(self, folder: Path) -> Background {
   reading_picture(@name, () => match @kind {
     :data_url => Background.open_png(:bytes(@bytes(folder)))
