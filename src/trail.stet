@@ -89,6 +89,7 @@ fn new_colors(edit seen: Map<(Rgba, Ratio), Palette>, samples: [Sample]) -> List
   }
 
   var firsts = List<Sample?>()
+  firsts.reserve_exact(samples.size)
   for sample in samples {
     Sample { pixels, ink, required } = sample
     fresh = seen.get_or_insert_by((ink, required), () => Palette.new(ink, required)).add_new(pixels)
